@@ -1,7 +1,37 @@
 // Sample data that several modules' tests share.
+import ./neighbors { Neighbors }
 import ./places { Place }
 
 pub fn place(path: Str) -> Place {
   if path.is_empty() { return Place { names: [] } }
   Place.parse(path) else panic("a test names a valid place")
 }
+
+pub fn neighbor_table(rows: Str) -> Neighbors { Neighbors.parse("place,neighbor\n{rows}") }
+
+// A map with few places, so that generated households often share one.
+pub type Region = north | south
+pub type Settlement = bay | cape | inlet
+pub type District = east | west
+pub data Address { region: Region, settlement: Settlement, district: District }
+
+pub fn Address.place(self) -> Place {
+  Place { names: [@region.name, @settlement.name, @district.name] }
+}
+
+pub type Depth = Int where 1 <= it <= 3
+pub data Border { first: Address, first_depth: Depth, second: Address, second_depth: Depth }
+
+// Leaves out the borders between a place and its own part, which the program refuses.
+pub fn table_of(borders: [Border]) -> Neighbors {
+  var rows = ""
+  for border in borders {
+    first = border.first.place().ancestor(border.first_depth)
+    second = border.second.place().ancestor(border.second_depth)
+    if not first.contains(second) and not second.contains(first) { rows += "{first},{second}\n" }
+  }
+
+  neighbor_table(rows)
+}
+
+pub type Few = Int where 1 <= it <= 8

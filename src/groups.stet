@@ -1,0 +1,57 @@
+// Households that go into one folder together, and the decisions that brought them together.
+import ./places { Place }
+
+// The fewest households that a released group may hold.
+pub type Minimum = Int where it >= 1
+
+pub data Group {
+  // The smallest place that contains all of its districts.
+  home: Place,
+  districts: Set<Place>,
+  // Positions in the census's list of questionnaires.
+  members: List<Size>,
+}
+
+pub fn Group.in_district(district: Place, take members: List<Size>) -> Group {
+  Group { home: district, districts: Set.of([district]), members }
+}
+
+pub fn Group.is_small(self, minimum: Minimum) -> Bool { @members.size < minimum }
+
+pub fn Group.absorb(edit self, other: Group) {
+  claim @members == old @members + other.members
+  claim @home.contains(old @home) and @home.contains(other.home)
+
+  @home = @home.shared_with(other.home)
+  @districts.add_all(other.districts)
+  @members.extend(other.members)
+}
+
+pub fn merge(groups: [Group]) -> Group {
+  require not groups.is_empty()
+
+  var merged = groups[0]
+  for other in groups[1..] { merged.absorb(other) }
+  merged
+}
+
+// Enough to recognize a group in the report. A pool goes by the district that it grew from.
+pub data Label { district: Place, other_districts: Int, households: Int }
+
+pub fn Group.label(self) -> Label {
+  for district in @districts {
+    return Label { district, other_districts: @districts.size - 1, households: @members.size }
+  }
+
+  panic("a group has a district")
+}
+
+pub type Decision =
+  // A small group went to a neighbor, because the table has a row for these two places.
+  | pooled(small: Label, neighbor: Label, row: (Place, Place))
+  // Small groups with no neighbor in this place became one pool.
+  | lifted(small: List<Label>, to: Place)
+  // The last small group in this place went to one that was large enough.
+  | sheltered(small: Label, host: Label, place: Place)
+  // There was nobody left to pool with.
+  | stranded(Label)
