@@ -1,0 +1,71 @@
+// Reads the crews' tree. It goes through an open folder, so it follows no link.
+import codec
+import io
+import sha256
+import ./places { Place, district_depth }
+
+// One household's form.
+pub data Questionnaire {
+  // Relative to the top of the tree.
+  path: Text,
+  district: Place,
+  // The SHA-256 of its bytes, in hex.
+  digest: Text,
+}
+
+// Why an entry can't be counted as a household. Counting it could make a tiny group look large
+// enough.
+pub table Flaw | text: Str {
+  not_regular  | "it's a symbolic link or a special file"
+  clutter      | "it's hidden, a backup or a file manager's own"
+  misfiled     | "it isn't directly in a district's folder"
+  empty        | "it's empty"
+  hard_link    | "it's a second name for a file that's already counted"
+}
+
+pub data Stray { path: Text, flaw: Flaw }
+
+// Everything in the tree but its folders.
+pub data Census { questionnaires: List<Questionnaire> = [], strays: List<Stray> = [] }
+
+fn is_clutter(name: Str) -> Bool {
+  name.starts_with(".") or name.ends_with("~") or name is "Thumbs.db" | "desktop.ini"
+}
+
+fn flaw_of(entry: io.Entry, is_counted: Bool) -> Flaw? {
+  names = entry.name.split('/').list()
+  if entry.stat.kind is not :file { return :not_regular }
+  if names.any(name => is_clutter(name)) { return :clutter }
+  if names.size != district_depth + 1 { return :misfiled }
+  if entry.stat.size == 0 { return :empty }
+  if is_counted { return :hard_link }
+  none
+}
+
+fn read_questionnaire(source: io.Folder, entry: io.Entry) -> Questionnaire {
+  file = source.open(entry.name)
+  if file.stat() != entry.stat { fail file.error(:changed) }
+
+  var hash = sha256.Sha256()
+  file.read_with(chunk => hash.add(chunk))
+  district = Place.parse(entry.name.cut_last('/').0) else panic("it's in a district's folder")
+  Questionnaire { path: entry.name, district, digest: codec.hex(hash.digest()) }
+}
+
+// Fails if anything can't be read. Skipping a folder would leave its questionnaires unlisted.
+pub fn scan(source: io.Folder) -> Census uses files.read {
+  var census = Census {}, counted = Set<(Int, Int)>()
+  for entry in source.walk(enter: _ => true) {
+    if entry.stat.kind is :folder { continue }
+
+    identity = (entry.stat.device, entry.stat.inode)
+    if flaw_of(entry, counted.has(identity)) is some(flaw) {
+      census.strays.push(Stray { path: entry.name, flaw })
+    } else {
+      counted.add(identity)
+      census.questionnaires.push(read_questionnaire(source, entry))
+    }
+  }
+
+  census
+}

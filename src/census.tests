@@ -1,0 +1,45 @@
+import file_details
+import system { FakeDisk }
+import ./samples { place }
+
+with Fs, Disk, FileInfo, FileControl = FakeDisk.new()
+
+fn scanned() -> Census { scan(io.Folder.open_to_read("census")) }
+
+test "two files with the same bytes are two households" {
+  for name in ["1", "2"] { Fs.files["census/N/A/a/{name}"] = "abc".bytes }
+  digest = "ba7816bf8f01cfea414140de5dae2223b00361a396177a9cb410ff61f20015ad"
+  expect scanned().questionnaires == [
+    Questionnaire { path: "N/A/a/1", district: place("N/A/a"), digest },
+    Questionnaire { path: "N/A/a/2", district: place("N/A/a"), digest },
+  ]
+}
+
+test "whatever isn't a household's form is listed with its flaw" {
+  for path in ["N/.trash/a/1", "N/A/a/1", "N/A/a/1~", "N/A/a/Thumbs.db", "N/A/a/old/1", "N/notes"] {
+    Fs.files["census/{path}"] = "answers".bytes
+  }
+
+  Fs.files["census/N/A/a/blank"] = []
+  file_details.make_hard_link("census/N/A/a/1", "census/N/A/a/again")
+  file_details.make_symlink("a", "census/N/A/link")
+
+  census = scanned()
+  expect census.questionnaires.map(form => form.path) == ["N/A/a/1"]
+  expect census.strays.map(stray => "{stray.path} {stray.flaw.name}") == [
+    "N/.trash/a/1 clutter",
+    "N/A/a/1~ clutter",
+    "N/A/a/Thumbs.db clutter",
+    "N/A/a/again hard_link",
+    "N/A/a/blank empty",
+    "N/A/a/old/1 misfiled",
+    "N/A/link not_regular",
+    "N/notes misfiled",
+  ]
+}
+
+test "an unreadable file or folder stops the scan" {
+  Fs.files["census/N/A/a/1"] = "answers".bytes
+  file_details.set_metadata(io.Folder.open_to_edit("census"), each("N/A", "N/A/a/1"), mode: 0)
+  expect scanned() fails io.Error { reason: :denied, .. }
+}
