@@ -1,6 +1,8 @@
 // Sample data that several modules' tests share.
+import ./census { Questionnaire }
 import ./neighbors { Neighbors }
 import ./places { Place }
+import ./renaming { Form }
 
 pub fn place(path: Str) -> Place {
   if path.is_empty() { return Place { names: [] } }
@@ -35,3 +37,13 @@ pub fn table_of(borders: [Border]) -> Neighbors {
 }
 
 pub type Few = Int where 1 <= it <= 8
+
+// One household's form. Its number stands for its file's name and for its answers.
+pub fn form(district: Place, number: Int) -> Form {
+  original = Questionnaire { path: "{district}/{number}", district, digest: "answers {number}" }
+  Form { original, fresh_name: "fresh-{number}" }
+}
+
+pub fn filed(district: Str, first: Int, count: Size) -> List<Form> {
+  List.filled_by(count, index => form(place(district), first + index))
+}

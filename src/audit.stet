@@ -1,0 +1,53 @@
+// Checks a plan against the rules, with no regard for how it was made. Only a plan that has passed
+// can be written.
+import ./plans { Entry, Fate, Plan }
+import ./renaming { Form }
+
+pub type Approved { pub readonly plan: Plan }
+  // Every released group holds at least the minimum.
+  claim every entry in @plan.entries {
+    if entry.fate is :released(_) {
+      @plan.entries.count(other => other.fate == entry.fate) >= @plan.minimum
+    }
+  }
+  // No household is released under a place that it isn't in.
+  claim every entry in @plan.entries {
+    if entry.fate is :released(folder) { folder.home.contains(entry.form.original.district) }
+  }
+
+pub type Violation = not_accounted_for | small_group | wrong_place
+
+pub fn approve(take plan: Plan, forms: [Form]) -> Approved {
+  // Each questionnaire has exactly one fate.
+  claim if succeeds { result.plan.entries.map(entry => entry.form) == forms }
+
+  if plan.entries.map(entry => entry.form) != forms { fail Violation.not_accounted_for }
+
+  sizes = tally(plan.entries)
+  for entry in plan.entries {
+    :released(folder) = entry.fate else continue
+    if (sizes.get(entry.fate) else 0) < plan.minimum { fail Violation.small_group }
+    if not folder.home.contains(entry.form.original.district) { fail Violation.wrong_place }
+  }
+
+  Approved { plan }
+}
+
+fn tally(entries: [Entry]) -> Map<Fate, Int> {
+  claim every fate: Fate {
+    (result.get(fate) else 0) == entries.count(entry => entry.fate == fate)
+  }
+
+  var sizes = Map<Fate, Int>()
+  for entry in entries { sizes.increment(entry.fate) }
+  sizes
+}
+
+// No path names a place where fewer than the minimum live.
+pub proof fn no_tiny_place_is_named(approved: Approved, entry: Entry) {
+  require approved.plan.entries.has(entry)
+  claim if entry.fate is :released(folder) {
+    approved.plan.entries.count(other => folder.home.contains(other.form.original.district))
+      >= approved.plan.minimum
+  }
+}

@@ -1,0 +1,22 @@
+import ./plans { Destination }
+import ./samples { filed, place }
+
+fn sent_to(home: Str, forms: [Form]) -> List<Entry> {
+  forms.map(form => Entry { form, fate: :released(Destination { home: place(home), pool: none }) })
+}
+
+fn plan_of(take entries: List<Entry>) -> Plan { Plan { minimum: 3, entries, decisions: [] } }
+
+test "a plan that breaks a rule is refused" {
+  (large, small) = (filed("N/A/a", 0, 3), filed("N/A/b", 10, 2))
+  forms = large + small
+  _ = approve(plan_of(sent_to("N/A", forms)), forms)
+
+  expect approve(
+    plan_of(sent_to("N/A/a", large) + sent_to("N/A/b", small)),
+    forms,
+  ) fails :small_group
+  expect approve(plan_of(sent_to("N/A/a", forms)), forms) fails :wrong_place
+  expect approve(plan_of(sent_to("N/A", large)), forms) fails :not_accounted_for
+  expect approve(plan_of(sent_to("N/A", large + large[..2])), forms) fails :not_accounted_for
+}

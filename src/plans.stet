@@ -1,0 +1,24 @@
+// What a release will hold.
+import ./groups { Decision, Minimum }
+import ./places { Place }
+import ./renaming { Form }
+
+// A group's folder in the release: a district's own, or a pool's, inside the place that its
+// districts share.
+pub data Destination { home: Place, pool: Text? }
+
+pub Destination is Shown {
+  fn text(self) -> Text {
+    if @pool is some(name) { @home.path_of(name) } else { "{@home}" }
+  }
+}
+
+pub table Reason | text: Str {
+  too_few        | "there are too few households to pool it with"
+}
+
+pub type Fate = released(Destination) | withheld(Reason)
+
+pub data Entry { form: Form, fate: Fate }
+
+pub data Plan { minimum: Minimum, entries: List<Entry>, decisions: List<Decision> }

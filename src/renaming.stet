@@ -1,0 +1,25 @@
+// Fresh file names, and the secret order that comes with them.
+import codec
+import ./census { Questionnaire }
+
+pub type Extension = Text
+  where not it.is_empty() and it.bytes.all(byte => byte.is_letter() or byte.is_digit()),
+    "must be letters and digits"
+
+pub data Form { original: Questionnaire, fresh_name: Text }
+
+// Names are random, and keep nothing of the old ones, since even an extension can be one crew's
+// habit. The result is sorted by them. Later steps keep to that order wherever a researcher could
+// see one, as in the numbers of pools and inodes.
+pub fn rename(questionnaires: [Questionnaire], extension: Extension?) -> List<Form> {
+  claim result.size == questionnaires.size
+
+  suffix = if extension is some(letters) { ".{letters}" } else { "" }
+  var forms = questionnaires.map(original => Form {
+    original,
+    fresh_name: codec.hex(Random.bytes(16)) + suffix,
+  })
+
+  forms.sort_by(form => form.fresh_name[..])
+  forms
+}
