@@ -10,7 +10,7 @@ pub InvalidRow is Shown {
   fn text(self) -> LogLine {
     match self {
       :not_a_place(cell) => "{cell} isn't REGION, REGION/SETTLEMENT or REGION/SETTLEMENT/DISTRICT"
-      :overlapping(first, second) => "{first} and {second} overlap, so they can't be neighbors"
+      :overlapping(first, second) => "overlapping places can't be neighbors: {first} and {second}"
     }
   }
 }

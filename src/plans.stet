@@ -21,4 +21,10 @@ pub type Fate = released(Destination) | withheld(Reason)
 
 pub data Entry { form: Form, fate: Fate }
 
+// Relative to the top of the release. A withheld form has none.
+pub fn Entry.released_path(self) -> Text? {
+  :released(folder) = @fate else return none
+  "{folder}/{@form.fresh_name}"
+}
+
 pub data Plan { minimum: Minimum, entries: List<Entry>, decisions: List<Decision> }

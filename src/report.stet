@@ -1,0 +1,128 @@
+// The private report. Names are quoted as in JSON, so that none can pass for a line of its own.
+import json
+import ./census { Stray }
+import ./groups { Decision, Label }
+import ./neighbors { Neighbors }
+import ./places { Place }
+import ./plans { Entry, Plan }
+
+pub fn summary(plan: Plan, strays: [Stray]) -> Text {
+  released = plan.entries.map(entry => entry.fate).filter(fate => fate is :released(_))
+  group_count = Set.of(released).size.with_noun("group", "groups")
+  withheld = (plan.entries.size - released.size + strays.size).with_noun("file", "files")
+  "{households(released.size)} in {group_count}, {withheld} withheld"
+}
+
+pub fn render(title: Str, plan: Plan, strays: [Stray], neighbors: Neighbors) -> Text {
+  entries = plan.entries.sorted_by(entry => entry.form.original.path[..])
+  folders = by_folder(entries)
+
+  var text = "{title}: {summary(plan, strays)}\nMinimum: {households(plan.minimum)}\n"
+  text += "PRIVATE: this report undoes the pooling. Never share it with researchers.\n"
+  text += section("Warnings", warnings(plan, neighbors))
+  text += section("Decisions", plan.decisions.map(decision => describe_decision(decision)))
+  text += section("Groups", folders.flat_map(folder => describe_folder(folder)))
+  text += section("Withheld", withheld_lines(entries, strays))
+  text += section("Released", released_lines(entries))
+  text
+}
+
+// Signs of a mistake in the input, which only a person can judge.
+pub fn warnings(plan: Plan, neighbors: Neighbors) -> List<Text> {
+  districts = Set.of(plan.entries.map(entry => entry.form.original.district))
+  inhabited = Set.of(districts.keys().flat_map(district => district.lineage()))
+  var lines = neighbors.places()
+    .filter(place => not inhabited.has(place))
+    .map(place => "The neighbor table names {describe_place(place)}, which has no questionnaires.")
+
+  for folder in by_folder(plan.entries) {
+    distinct = Set.of(folder.entries.map(entry => entry.form.original.digest)).size
+    if distinct < plan.minimum {
+      lines.push(
+        "{json.quote(folder.path)} is too small if its identical files are copies of one form."
+      )
+    }
+  }
+
+  lines
+}
+
+data Folder { path: Text, entries: List<Entry> }
+
+fn by_folder(entries: [Entry]) -> List<Folder> {
+  var folders = List<Folder>()
+  for fate, members in entries.group_by(entry => entry.fate) {
+    if fate is :released(destination) {
+      folders.push(Folder { path: "{destination}", entries: members })
+    }
+  }
+
+  folders.sort_by(folder => folder.path[..])
+  folders
+}
+
+fn section(heading: Str, lines: [Text]) -> Text {
+  var text = "\n{heading}\n"
+  for line in lines { text += "  {line}\n" }
+  if lines.is_empty() { text += "  None.\n" }
+  text
+}
+
+fn households(count: Int) -> Text { count.with_noun("household", "households") }
+
+fn describe_place(place: Place) -> Text {
+  if place.names.is_empty() { "the top level" } else { json.quote("{place}") }
+}
+
+fn describe(label: Label) -> Text {
+  district = describe_place(label.district)
+  if label.other_districts == 0 { return "{district} ({label.households})" }
+  "the pool of {district} and {label.other_districts} more ({label.households})"
+}
+
+fn describe_all(labels: [Label]) -> Text { labels.map(label => describe(label)).join(", ") }
+
+fn describe_decision(decision: Decision) -> Text {
+  (action, reason): (Text, Text) = match decision {
+    :pooled(small, neighbor, (near, far)) => (
+      "Pooled {describe(small)} with {describe(neighbor)}",
+      "{describe_place(near)} neighbors {describe_place(far)}",
+    )
+    :lifted(small, place) => (
+      "Lifted {describe_all(small)} into one pool in {describe_place(place)}",
+      "none has a neighbor there",
+    )
+    :sheltered(small, host, place) => (
+      "Lifted {describe(small)} to {describe_place(place)}, along with {describe(host)}",
+      "no neighbor or small group was left there",
+    )
+    :stranded(small) => ("Withheld {describe(small)}", "nobody was left to pool with")
+  }
+
+  "{action}: {reason}."
+}
+
+fn describe_folder(folder: Folder) -> List<Text> {
+  districts = folder.entries
+    .group_by(entry => entry.form.original.district)
+    .map((district, local) => "  from {describe_place(district)}: {local.size}")
+  ["{json.quote(folder.path)}: {households(folder.entries.size)}"] + districts.sorted()
+}
+
+fn withheld_lines(entries: [Entry], strays: [Stray]) -> List<Text> {
+  var lines = List<Text>()
+  for entry in entries {
+    if entry.fate is :withheld(reason) {
+      lines.push("{json.quote(entry.form.original.path)}: {reason.text}")
+    }
+  }
+
+  lines + strays.map(stray => "{json.quote(stray.path)}: {stray.flaw.text}")
+}
+
+fn released_lines(entries: [Entry]) -> List<Text> {
+  entries.filter_map(entry => {
+    released_path = try entry.released_path()
+    "{json.quote(entry.form.original.path)} -> {json.quote(released_path)}"
+  })
+}
