@@ -1,0 +1,105 @@
+// Writes the release. It's built in a private folder beside its place, and then renamed into it.
+import codec
+import file_trees
+import io
+import sha256 { Sha256 }
+import system { EntryMetadata, UnpackStep }
+import ./audit { Approved }
+import ./census { Questionnaire }
+
+// 2000-01-01T00:00:00Z, which zip files and FAT disks can store too.
+const uniform_time = 946_684_800
+
+// The release's disk didn't take the uniform time, so the release was removed again.
+pub data TimesNotSet {}
+
+// A folder has no original.
+data Item { path: Text, original: Questionnaire? }
+
+// Inode numbers and birth times can't be set, and show the order of writing. So that's the order
+// of the released paths, which researchers can see anyway. It also puts each folder before its
+// contents.
+fn items_of(approved: Approved) -> List<Item> {
+  var items = List<Item>(), folders = Set<Text>()
+  folders.add("")
+  for entry in approved.plan.entries {
+    path = entry.released_path() else continue
+    for at, byte in path.bytes {
+      if byte == '/' { folders.add(path[..at]) }
+    }
+
+    items.push(Item { path, original: entry.form.original })
+  }
+
+  for path in folders { items.push(Item { path, original: none }) }
+  items.sort_by(item => item.path[..])
+  items
+}
+
+// A file that's being copied. Only its bytes are, and none of its times, modes or attributes.
+type Transfer { file: io.File, offset: Size = 0, hash: Sha256, expected_digest: Text }
+
+fn Transfer.new(source: io.Folder, original: Questionnaire) -> Transfer {
+  Transfer { file: source.open(original.path), hash: Sha256(), expected_digest: original.digest }
+}
+
+// Returns none at the end. Fails there if these weren't the bytes that the plan was made for.
+fn Transfer.next_chunk(edit self) -> List<u8>? {
+  chunk = @file.next_at(edit @offset) else {
+    if codec.hex(@hash.digest()) != @expected_digest { fail @file.error(:changed) }
+    return none
+  }
+
+  @hash.add(chunk)
+  chunk
+}
+
+type Copier { items: List<Item>, next_item: Size = 0, transfer: Transfer? = none }
+
+// Describes the next piece of the tree, or returns none once it's complete.
+fn Copier.step(edit self, source: io.Folder, edit output: List<u8>) -> UnpackStep? {
+  if edit @transfer is some(transfer) and transfer.next_chunk() is some(chunk) {
+    output.extend(chunk)
+    return :bytes
+  }
+
+  @transfer = none
+  item = try @items.get(@next_item)
+  @next_item += 1
+
+  // The top folder is there already, and only needs its time.
+  metadata = EntryMetadata { modified: uniform_time, is_duplicate: item.path.is_empty() }
+  original = item.original else return :folder(item.path, metadata)
+  @transfer = Transfer(source, original)
+  :file(item.path, metadata)
+}
+
+// Creates the folder `release`. It calls `before_publishing` once every file is copied, while
+// nobody else can see them. If that fails, no release appears.
+pub fn write<E>(
+  approved: Approved,
+  source: io.Folder,
+  release: Path,
+  before_publishing: fn() fails E,
+) {
+  options = system.TreeOptions {
+    max_total_bytes: Size.largest(),
+    max_entries: Size.largest(),
+    max_buffer_bytes: Size.largest(),
+    allow_control_chars: true,
+    mode: 0o644,
+  }
+
+  preserve = file_trees.Preserve { times: true }
+  var copier = Copier { items: items_of(approved) }
+  untimed = file_trees.save_tree_preserving(release, options, preserve, none, (_, edit output) => {
+    if copier.step(source, edit output) is some(step) { return step }
+    before_publishing()
+    :done
+  })
+
+  if not untimed.is_empty() {
+    io.remove_tree(release)
+    fail TimesNotSet {}
+  }
+}
