@@ -1,11 +1,4 @@
-import ./plans { Destination }
-import ./samples { filed, place }
-
-fn sent_to(home: Str, forms: [Form]) -> List<Entry> {
-  forms.map(form => Entry { form, fate: :released(Destination { home: place(home), pool: none }) })
-}
-
-fn plan_of(take entries: List<Entry>) -> Plan { Plan { minimum: 3, entries, decisions: [] } }
+import ./samples { filed, plan_of, sent_to }
 
 test "a plan that breaks a rule is refused" {
   (large, small) = (filed("N/A/a", 0, 3), filed("N/A/b", 10, 2))

@@ -1,7 +1,9 @@
 // Sample data that several modules' tests share.
 import ./census { Questionnaire }
+import ./groups { Minimum }
 import ./neighbors { Neighbors }
 import ./places { Place }
+import ./plans { Destination, Entry, Plan }
 import ./renaming { Form }
 
 pub fn place(path: Str) -> Place {
@@ -46,4 +48,28 @@ pub fn form(district: Place, number: Int) -> Form {
 
 pub fn filed(district: Str, first: Int, count: Size) -> List<Form> {
   List.filled_by(count, index => form(place(district), first + index))
+}
+
+pub fn corrected(forms: [Form]) -> List<Form> {
+  var changed = copy forms
+  for edit form in changed { form.original.digest += ", corrected" }
+  changed
+}
+
+pub fn refiled(forms: [Form], district: Str) -> List<Form> {
+  var moved = copy forms
+  for edit form in moved {
+    form.original.district = place(district)
+    form.original.path = "{district}/{form.fresh_name}"
+  }
+
+  moved
+}
+
+pub fn sent_to(home: Str, forms: [Form]) -> List<Entry> {
+  forms.map(form => Entry { form, fate: :released(Destination { home: place(home), pool: none }) })
+}
+
+pub fn plan_of(take entries: List<Entry>, minimum: Minimum = 3) -> Plan {
+  Plan { minimum, entries, decisions: [] }
 }

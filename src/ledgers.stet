@@ -1,0 +1,141 @@
+// What researchers have seen in all the releases so far.
+//
+// They can follow a questionnaire from one release to the next by its bytes. So they can tell two
+// households apart if some release put them in different folders, had only one of them, or showed a
+// change in only one. Households that they can't tell apart in those ways form a *cohort*. Whatever
+// they get by adding, subtracting or intersecting released groups is made of whole cohorts, so it's
+// enough that no cohort is small.
+import json { Json }
+import ./groups { Minimum }
+import ./plans { Destination, Plan }
+import ./renaming { Form }
+
+pub data Household {
+  // Where its questionnaire was last found.
+  path: Text,
+  // One for each version of the questionnaire that has been released.
+  digests: List<Text>,
+}
+
+pub data Cohort {
+  // What its households were promised. A later release with a lower minimum doesn't undo it.
+  minimum: Minimum,
+  households: List<Household>,
+} where not households.is_empty()
+
+pub data Ledger { releases: Size, cohorts: List<Cohort> }
+pub Ledger is Json { is_saved = true }
+
+pub fn Ledger.new() -> Ledger { Ledger { releases: 0, cohorts: [] } }
+
+pub fn Ledger.keeps_promises(self) -> Bool {
+  @cohorts.all(cohort => cohort.households.size >= cohort.minimum)
+}
+
+// The fewest households that a release with this minimum may set apart from the rest. A cohort
+// that's below a raised minimum is known to researchers already, so it only has to stay whole.
+pub fn Cohort.smallest_part(self, minimum: Minimum) -> Minimum {
+  claim result >= @minimum
+  claim result >= minimum or result >= @households.size
+
+  max(@minimum, min(minimum, @households.size))
+}
+
+// Where the ledger has a form's household.
+pub data Sighting {
+  cohort: Size,
+  position: Size,
+  // Which released version the form is. It's none if the form has changed to something new.
+  version: Size?,
+}
+
+// From the best to the weakest.
+table Evidence | has_path: Bool | has_bytes: Bool {
+  untouched    | true           | true
+  moved        | false          | true
+  corrected    | true           | false
+}
+
+fn Evidence.key(self, path: Str, digest: Str) -> (Text, Text) {
+  (if @has_path { path } else { "" }, if @has_bytes { digest } else { "" })
+}
+
+// Finds each form's household, or none for a newcomer. No two forms get the same one, even if their
+// bytes are the same.
+pub fn Ledger.recognize(self, forms: [Form]) -> List<Sighting?> {
+  var sightings: List<Sighting?> = List.filled(forms.size, none)
+  var is_found = @cohorts.map(cohort => List.filled(cohort.households.size, false))
+  for evidence in Evidence.all {
+    var candidates = @index_unfound(is_found, evidence)
+    for at, form in forms {
+      if sightings[at] is not none { continue }
+
+      edit matching =
+        candidates.get(evidence.key(form.original.path, form.original.digest)) else continue
+      while matching.pop() is some((cohort, position)) {
+        if is_found[cohort][position] { continue }  // Another of its versions was found first.
+
+        is_found[cohort][position] = true
+        version = @cohorts[cohort].households[position].digests.find(form.original.digest)
+        sightings[at] = Sighting { cohort, position, version }
+        break
+      }
+    }
+  }
+
+  sightings
+}
+
+fn Ledger.index_unfound(
+  self,
+  is_found: [List<Bool>],
+  evidence: Evidence,
+) -> Map<(Text, Text), List<(Size, Size)>> {
+  var index = Map<(Text, Text), List<(Size, Size)>>()
+  for number, cohort in @cohorts {
+    for position, household in cohort.households {
+      if is_found[number][position] { continue }
+      for digest in household.digests {
+        index.get_or_insert(evidence.key(household.path, digest), []).push((number, position))
+      }
+    }
+  }
+
+  index
+}
+
+// What one release shows of a household.
+type View = absent | shown(folder: Destination, version: Size?)
+
+data Seen { household: Household, view: View = :absent }
+
+// The ledger once researchers have this release too. The audit decides whether that's acceptable.
+pub fn Ledger.after(self, plan: Plan) -> Ledger {
+  sightings = @recognize(plan.entries.map(entry => entry.form))
+  var known = @cohorts.map(cohort => cohort.households.map(household => Seen { household }))
+  var newcomers = Map<Destination, List<Household>>()
+  for at, entry in plan.entries {
+    original = entry.form.original
+    if sightings[at] is some(sighting) {
+      edit seen = known[sighting.cohort][sighting.position]
+      seen.household.path = original.path
+      :released(folder) = entry.fate else continue
+      seen.household.digests.push_unique(original.digest)
+      seen.view = :shown(folder, sighting.version)
+    } else if entry.fate is :released(folder) {
+      newcomers.get_or_insert(folder, [])
+        .push(Household { path: original.path, digests: [original.digest] })
+    }
+  }
+
+  var cohorts = List<Cohort>()
+  for number, members in known {
+    minimum = @cohorts[number].smallest_part(plan.minimum)
+    for _, part in members.group_by(seen => seen.view) {
+      cohorts.push(Cohort { minimum, households: part.map(seen => seen.household) })
+    }
+  }
+
+  for _, households in newcomers { cohorts.push(Cohort { minimum: plan.minimum, households }) }
+  Ledger { releases: @releases + 1, cohorts }
+}
