@@ -1,9 +1,13 @@
 // Checks a plan against the rules, with no regard for how it was made. Only a plan that has passed
 // can be written.
+import ./ledgers { Ledger }
 import ./plans { Entry, Fate, Plan }
 import ./renaming { Form }
 
-pub type Approved { pub readonly plan: Plan }
+// A plan, and the ledger that has to be saved before anyone sees its release.
+pub type Approved { pub readonly plan: Plan, pub readonly ledger: Ledger }
+  // No cohort is smaller than its households were promised.
+  claim every cohort in @ledger.cohorts { cohort.households.size >= cohort.minimum }
   // Every released group holds at least the minimum.
   claim every entry in @plan.entries {
     if entry.fate is :released(_) {
@@ -15,9 +19,9 @@ pub type Approved { pub readonly plan: Plan }
     if entry.fate is :released(folder) { folder.home.contains(entry.form.original.district) }
   }
 
-pub type Violation = not_accounted_for | small_group | wrong_place
+pub type Violation = not_accounted_for | small_group | wrong_place | small_cohort
 
-pub fn approve(take plan: Plan, forms: [Form]) -> Approved {
+pub fn approve(take plan: Plan, forms: [Form], earlier: Ledger) -> Approved {
   // Each questionnaire has exactly one fate.
   claim if succeeds { result.plan.entries.map(entry => entry.form) == forms }
 
@@ -30,7 +34,9 @@ pub fn approve(take plan: Plan, forms: [Form]) -> Approved {
     if not folder.home.contains(entry.form.original.district) { fail Violation.wrong_place }
   }
 
-  Approved { plan }
+  ledger = earlier.after(plan)
+  if not ledger.keeps_promises() { fail Violation.small_cohort }
+  Approved { plan, ledger }
 }
 
 fn tally(entries: [Entry]) -> Map<Fate, Int> {

@@ -1,5 +1,6 @@
 // Households that go into one folder together, and the decisions that brought them together.
 import ./places { Place }
+import ./renaming { Form }
 
 // The fewest households that a released group may hold.
 pub type Minimum = Int where it >= 1
@@ -14,6 +15,15 @@ pub data Group {
 
 pub fn Group.in_district(district: Place, take members: List<Size>) -> Group {
   Group { home: district, districts: Set.of([district]), members }
+}
+
+// The groups are in order of their names, so that pooling breaks its ties the same way in every
+// run.
+pub fn by_district(members: [Size], forms: [Form]) -> List<Group> {
+  members
+    .group_by(member => forms[member].original.district)
+    .map((district, local) => Group.in_district(district, local))
+    .sorted_by(group => group.home.names)
 }
 
 pub fn Group.is_small(self, minimum: Minimum) -> Bool { @members.size < minimum }
@@ -55,3 +65,9 @@ pub type Decision =
   | sheltered(small: Label, host: Label, place: Place)
   // There was nobody left to pool with.
   | stranded(Label)
+  // An earlier group stays one pool, since a district's share of it is small.
+  | kept(Label)
+  // An earlier group was divided into districts that are each large enough.
+  | split(List<Label>)
+  // Some of an earlier group were withheld, to hide a few that are missing or have changed.
+  | shielded(present: Label, withheld: Int, missing: Int, changed: Int)

@@ -5,6 +5,7 @@ import system
 import ./audit
 import ./census
 import ./groups { Minimum }
+import ./ledgers { Ledger }
 import ./neighbors { Neighbors }
 import ./planning
 import ./renaming { Extension }
@@ -40,8 +41,9 @@ fn run(options: Options) {
 
   forms = renaming.rename(found.questionnaires, options.extension)
   approved = audit.approve(
-    planning.plan(forms, options.minimum, neighbors),
+    planning.plan(forms, Ledger(), options.minimum, neighbors),
     forms,
+    Ledger(),
   ) catch violation {
     panic("the plan failed its audit, so nothing was written: {violation.name}")
   }

@@ -1,28 +1,48 @@
 // Decides each questionnaire's fate. The audit checks the result before anything is written.
+import ./carrying { Returning }
 import ./groups { Decision, Group, Minimum }
+import ./ledgers { Ledger }
 import ./neighbors { Neighbors }
 import ./places { Place, district_depth }
 import ./plans { Destination, Entry, Plan }
 import ./pooling
 import ./renaming { Form }
 
-pub fn plan(forms: [Form], minimum: Minimum, neighbors: Neighbors) -> Plan uses nothing {
-  var decisions = List<Decision>()
-  var entries = forms.map(form => Entry { form, fate: :withheld(:too_few) })
+pub fn plan(forms: [Form], ledger: Ledger, minimum: Minimum, neighbors: Neighbors) -> Plan
+    uses nothing {
+  var entries = List<Entry>(), decisions = List<Decision>()
+  var newcomers = List<Size>(), returning = List.filled(ledger.cohorts.size, List<Returning>())
 
-  everyone = List.filled_by(forms.size, member => Size(member))
-  released = pooling.pool(by_district(everyone, forms), minimum, neighbors, edit decisions)
+  // Everyone starts out withheld, and stays so unless they end up in a group.
+  for member, sighting in ledger.recognize(forms) {
+    if sighting is some(found) {
+      returning[found.cohort].push(Returning { member, version: found.version })
+      entries.push(Entry { form: forms[member], fate: :withheld(:subtraction) })
+    } else {
+      newcomers.push(member)
+      entries.push(Entry { form: forms[member], fate: :withheld(:too_few) })
+    }
+  }
+
+  var carried = List<Group>()
+  for number, cohort in ledger.cohorts {
+    carried.append(carrying.carry(cohort, returning[number], forms, minimum, edit decisions))
+  }
+
+  // Subtraction can't expose these, so only a lack of partners can still hold them back.
+  for group in carried {
+    for member in group.members { entries[member].fate = :withheld(:too_few) }
+  }
+
+  // Subtracting the earlier releases leaves just the newcomers, so they have to reach the minimum
+  // by themselves.
+  arrived = pooling.pool(groups.by_district(newcomers, forms), minimum, neighbors, edit decisions)
+
+  // This gives each district's old and new households one folder, and pools the old groups that are
+  // below a raised minimum.
+  released = pooling.pool(carried + arrived, minimum, neighbors, edit decisions)
   assign_folders(edit entries, released)
   Plan { minimum, entries, decisions }
-}
-
-// The groups are in order of their names, so that pooling breaks its ties the same way in every
-// run.
-fn by_district(members: [Size], forms: [Form]) -> List<Group> {
-  members
-    .group_by(member => forms[member].original.district)
-    .map((district, local) => Group.in_district(district, local))
-    .sorted_by(group => group.home.names)
 }
 
 fn assign_folders(edit entries: List<Entry>, released: [Group]) {

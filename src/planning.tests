@@ -1,5 +1,5 @@
 import ./audit
-import ./samples { Address, Border, Few, filed, form, neighbor_table, table_of }
+import ./samples { Address, Border, Few, corrected, filed, form, neighbor_table, refiled, table_of }
 
 // Lists each folder and each reason for withholding, with its number of households.
 fn Plan.outline(self) -> Text {
@@ -14,7 +14,7 @@ fn Plan.outline(self) -> Text {
 }
 
 fn first_release(forms: [Form], rows: Str = "") -> Text {
-  plan(forms, 5, neighbor_table(rows)).outline()
+  plan(forms, Ledger(), 5, neighbor_table(rows)).outline()
 }
 
 test "a pool's folder names only the place that its districts share" {
@@ -42,6 +42,69 @@ test "a first release passes the audit, and withholds nobody unless the census i
   minimum: Few,
 ) {
   forms = List.filled_by(addresses.size, number => form(addresses[number].place(), number))
-  approved = audit.approve(plan(forms, minimum, table_of(borders)), forms)
+  approved = audit.approve(plan(forms, Ledger(), minimum, table_of(borders)), forms, Ledger())
   expect approved.plan.entries.all(entry => (entry.fate is :released(_)) == (forms.size >= minimum))
+}
+
+// Makes the next release, and returns its outline.
+fn Ledger.release(edit self, forms: [Form], minimum: Minimum = 5) -> Text {
+  approved = audit.approve(plan(forms, self, minimum, neighbor_table("")), forms, self)
+  self = approved.ledger
+  approved.plan.outline()
+}
+
+test "a pool isn't split just because its districts have grown" {
+  var ledger = Ledger()
+  expect ledger.release(filed("N/A/a", 0, 3) + filed("N/B/a", 20, 3)) == "N/pool-1=6"
+  expect ledger.release(filed("N/A/a", 0, 5) + filed("N/B/a", 20, 5)) == "(too_few)=4 N/pool-1=6"
+  expect ledger.release(filed("N/A/a", 0, 8) + filed("N/B/a", 20, 8))
+    == "N/A/a=5 N/B/a=5 N/pool-1=6"
+}
+
+test "latecomers wait until there are enough of them" {
+  var ledger = Ledger()
+  expect ledger.release(filed("N/A/a", 0, 9)) == "N/A/a=9"
+  expect ledger.release(filed("N/A/a", 0, 13)) == "(too_few)=4 N/A/a=9"
+  expect ledger.release(filed("N/A/a", 0, 14)) == "N/A/a=14"
+  expect ledger.release(filed("N/A/a", 0, 16) + filed("N/B/a", 20, 3)) == "N/A/a=14 N/pool-1=5"
+}
+
+test "others are withheld to hide a withdrawal, and return when it does" {
+  var ledger = Ledger()
+  forms = filed("N/A/a", 0, 12)
+  _ = ledger.release(forms)
+  expect ledger.release(forms[1..]) == "(subtraction)=4 N/A/a=7"
+  expect ledger.release(forms[1..].reversed()) == "(subtraction)=4 N/A/a=7"
+  expect ledger.release(forms[2..]) == "(subtraction)=10"
+  expect ledger.release(forms) == "N/A/a=12"
+}
+
+test "a few corrections are withheld, and many are released" {
+  var ledger = Ledger()
+  forms = filed("N/A/a", 0, 12)
+  _ = ledger.release(forms)
+  (count, expected) = each(
+    (1, "(subtraction)=5 N/A/a=7"),
+    (5, "N/A/a=12"),
+    (11, "(subtraction)=5 N/A/a=7"),
+    (12, "N/A/a=12"),
+  )
+  expect ledger.release(corrected(forms[..count]) + forms[count..]) == expected
+}
+
+test "a redrawn district is split only if both parts are large enough" {
+  var ledger = Ledger()
+  forms = filed("N/A/a", 0, 10)
+  _ = ledger.release(forms)
+  expect ledger.release(forms[..6] + refiled(forms[6..], "N/A/b")) == "N/A/pool-1=10"
+  expect ledger.release(forms[..5] + refiled(forms[5..], "N/A/b")) == "N/A/a=5 N/A/b=5"
+}
+
+test "a higher minimum pools old groups, and a lower one splits no pool" {
+  var ledger = Ledger()
+  forms = filed("N/A/a", 0, 3) + filed("N/B/a", 10, 3) + filed("N/C/a", 20, 5)
+  expect ledger.release(forms) == "N/C/a=5 N/pool-1=6"
+  expect ledger.release(forms, 2) == "N/C/a=5 N/pool-1=6"
+  expect ledger.release(forms, 8) == "N/pool-1=11"
+  expect ledger.release(forms, Int.max_value()) == "(too_few)=11"
 }

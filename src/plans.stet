@@ -14,7 +14,8 @@ pub Destination is Shown {
 }
 
 pub table Reason | text: Str {
-  too_few        | "there are too few households to pool it with"
+  too_few        | "there are too few households that it may be pooled with"
+  subtraction    | "comparing releases would reveal a small group"
 }
 
 pub type Fate = released(Destination) | withheld(Reason)

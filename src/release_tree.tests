@@ -2,6 +2,7 @@ import system { FakeDisk }
 import unix { FakeProcess }
 import ./audit
 import ./census
+import ./ledgers { Ledger }
 import ./planning
 import ./renaming
 import ./samples { neighbor_table }
@@ -14,7 +15,7 @@ fn approved_release() -> Approved {
   Fs.files["census/N/A/a/1"] = "short".bytes
   Fs.files["census/N/A/b/1"] = "long".repeat(100_000).into_bytes()
   forms = renaming.rename(census.scan(source()).questionnaires, none)
-  audit.approve(planning.plan(forms, 2, neighbor_table("")), forms)
+  audit.approve(planning.plan(forms, Ledger(), 2, neighbor_table("")), forms, Ledger())
 }
 
 test "files are copied whole, and everything has the same time" {

@@ -97,6 +97,14 @@ fn describe_decision(decision: Decision) -> Text {
       "no neighbor or small group was left there",
     )
     :stranded(small) => ("Withheld {describe(small)}", "nobody was left to pool with")
+    :kept(pool) =>
+      ("Kept {describe(pool)} together", "a split would let subtraction reveal a small group")
+    :split(districts) =>
+      ("Split an earlier group into {describe_all(districts)}", "each part is large enough")
+    :shielded(present, withheld, missing, changed) => (
+      "Withheld {withheld} from {describe(present)}",
+      "subtraction would expose its {missing} missing and {changed} changed, or the rest",
+    )
   }
 
   "{action}: {reason}."
