@@ -49,7 +49,13 @@ pub data Sighting {
   version: Size?,
 }
 
-// From the best to the weakest.
+pub type Standing =
+  | newcomer
+  | returning(Sighting)
+  // A released version of a household that's also here in another version. Researchers would know
+  // its bytes, so it can't hide among newcomers.
+  | second_version
+
 table Evidence | has_path: Bool | has_bytes: Bool {
   untouched    | true           | true
   moved        | false          | true
@@ -60,30 +66,53 @@ fn Evidence.key(self, path: Str, digest: Str) -> (Text, Text) {
   (if @has_path { path } else { "" }, if @has_bytes { digest } else { "" })
 }
 
-// Finds each form's household, or none for a newcomer. No two forms get the same one, even if their
-// bytes are the same.
-pub fn Ledger.recognize(self, forms: [Form]) -> List<Sighting?> {
-  var sightings: List<Sighting?> = List.filled(forms.size, none)
+// No two forms are taken for the same household, even if their bytes are the same.
+pub fn Ledger.recognize(self, forms: [Form]) -> List<Standing> {
+  var standings = List.filled(forms.size, Standing.newcomer)
+  @match_by(:untouched, forms, edit standings)
+  @match_by(:moved, forms, edit standings)
+  @mark_second_versions(forms, edit standings)
+  @match_by(:corrected, forms, edit standings)
+  standings
+}
+
+// Pairs the forms and the households that are both still unmatched.
+fn Ledger.match_by(self, evidence: Evidence, forms: [Form], edit standings: List<Standing>) {
   var is_found = @cohorts.map(cohort => List.filled(cohort.households.size, false))
-  for evidence in Evidence.all {
-    var candidates = @index_unfound(is_found, evidence)
-    for at, form in forms {
-      if sightings[at] is not none { continue }
-
-      edit matching =
-        candidates.get(evidence.key(form.original.path, form.original.digest)) else continue
-      while matching.pop() is some((cohort, position)) {
-        if is_found[cohort][position] { continue }  // Another of its versions was found first.
-
-        is_found[cohort][position] = true
-        version = @cohorts[cohort].households[position].digests.find(form.original.digest)
-        sightings[at] = Sighting { cohort, position, version }
-        break
-      }
-    }
+  for standing in standings {
+    if standing is :returning(sighting) { is_found[sighting.cohort][sighting.position] = true }
   }
 
-  sightings
+  var candidates = @index_unfound(is_found, evidence)
+  for at, form in forms {
+    if standings[at] is not :newcomer { continue }
+
+    key = evidence.key(form.original.path, form.original.digest)
+    edit matching = candidates.get(key) else continue
+    while matching.pop() is some((cohort, position)) {
+      if is_found[cohort][position] { continue }  // Another of its versions was found first.
+
+      is_found[cohort][position] = true
+      version = @cohorts[cohort].households[position].digests.find(form.original.digest)
+      standings[at] = :returning(Sighting { cohort, position, version })
+      break
+    }
+  }
+}
+
+fn Ledger.mark_second_versions(self, forms: [Form], edit standings: List<Standing>) {
+  var unmatched = Set<Text>()
+  for cohort in @cohorts {
+    for household in cohort.households { unmatched.extend(household.digests) }
+  }
+
+  for at, form in forms {
+    if standings[at] is :returning(_) { _ = unmatched.swap_remove(form.original.digest) }
+  }
+
+  for at, form in forms {
+    if unmatched.has(form.original.digest) { standings[at] = :second_version }
+  }
 }
 
 fn Ledger.index_unfound(
@@ -111,24 +140,28 @@ data Seen { household: Household, view: View = :absent }
 
 // The ledger once researchers have this release too. The audit decides whether that's acceptable.
 pub fn Ledger.after(self, plan: Plan) -> Ledger {
-  sightings = @recognize(plan.entries.map(entry => entry.form))
+  standings = @recognize(plan.entries.map(entry => entry.form))
   var known = @cohorts.map(cohort => cohort.households.map(household => Seen { household }))
-  var newcomers = Map<Destination, List<Household>>()
+  var newcomers = Map<Destination, List<Household>>(), cohorts = List<Cohort>()
   for at, entry in plan.entries {
     original = entry.form.original
-    if sightings[at] is some(sighting) {
-      edit seen = known[sighting.cohort][sighting.position]
-      seen.household.path = original.path
-      :released(folder) = entry.fate else continue
-      seen.household.digests.push_unique(original.digest)
-      seen.view = :shown(folder, sighting.version)
-    } else if entry.fate is :released(folder) {
-      newcomers.get_or_insert(folder, [])
-        .push(Household { path: original.path, digests: [original.digest] })
+    if standings[at] is :returning(sighting) {
+      known[sighting.cohort][sighting.position].household.path = original.path
+    }
+
+    :released(folder) = entry.fate else continue
+    household = Household { path: original.path, digests: [original.digest] }
+    match standings[at] {
+      :newcomer => newcomers.get_or_insert(folder, []).push(household)
+      :second_version => cohorts.push(Cohort { minimum: plan.minimum, households: [household] })
+      :returning(sighting) => {
+        edit seen = known[sighting.cohort][sighting.position]
+        seen.household.digests.push_unique(original.digest)
+        seen.view = :shown(folder, sighting.version)
+      }
     }
   }
 
-  var cohorts = List<Cohort>()
   for number, members in known {
     minimum = @cohorts[number].smallest_part(plan.minimum)
     for _, part in members.group_by(seen => seen.view) {

@@ -8,18 +8,21 @@ test "a household is recognized after a move or a correction" {
   ledger = Ledger().after(plan_of(sent_to("N", forms)))
   later = forms[..1] + refiled(forms[1..2], "S/B/b") + corrected(forms[2..]) + filed("N/A/a", 9, 1)
   expect ledger.recognize(later) == [
-    Sighting { cohort: 0, position: 0, version: 0 },
-    Sighting { cohort: 0, position: 1, version: 0 },
-    Sighting { cohort: 0, position: 2, version: none },
-    none,
+    :returning(Sighting { cohort: 0, position: 0, version: 0 }),
+    :returning(Sighting { cohort: 0, position: 1, version: 0 }),
+    :returning(Sighting { cohort: 0, position: 2, version: none }),
+    :newcomer,
   ]
 }
 
 test "a newcomer with the same answers isn't taken for a household that's still there" {
   forms = filed("N/A/a", 0, 3)
   ledger = Ledger().after(plan_of(sent_to("N", forms)))
-  sightings = ledger.recognize(refiled(forms[..1], "S/B/b") + forms)
-  expect sightings.map(sighting => sighting?.position) == [none, 0, 1, 2]
+  standings = ledger.recognize(refiled(forms[..1], "S/B/b") + forms)
+  expect standings[0] is :newcomer
+  for at in 0..3 {
+    expect standings[at + 1] is :returning(sighting) and sighting.position == at
+  }
 }
 
 test "an old version is recognized too, but each household only once" {
@@ -27,7 +30,7 @@ test "an old version is recognized too, but each household only once" {
   ledger =
     Ledger().after(plan_of(sent_to("N", forms))).after(plan_of(sent_to("N", corrected(forms))))
   expect ledger.recognize(refiled(forms[..1], "N/B/a") + refiled(corrected(forms[..1]), "N/C/a"))
-    == [Sighting { cohort: 0, position: 0, version: 0 }, none]
+    == [:returning(Sighting { cohort: 0, position: 0, version: 0 }), :second_version]
 }
 
 test "a cohort is divided by whatever researchers can see" {

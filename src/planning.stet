@@ -4,7 +4,7 @@ import ./groups { Decision, Group, Minimum }
 import ./ledgers { Ledger }
 import ./neighbors { Neighbors }
 import ./places { Place, district_depth }
-import ./plans { Destination, Entry, Plan }
+import ./plans { Destination, Entry, Plan, Reason }
 import ./pooling
 import ./renaming { Form }
 
@@ -14,14 +14,20 @@ pub fn plan(forms: [Form], ledger: Ledger, minimum: Minimum, neighbors: Neighbor
   var newcomers = List<Size>(), returning = List.filled(ledger.cohorts.size, List<Returning>())
 
   // Everyone starts out withheld, and stays so unless they end up in a group.
-  for member, sighting in ledger.recognize(forms) {
-    if sighting is some(found) {
-      returning[found.cohort].push(Returning { member, version: found.version })
-      entries.push(Entry { form: forms[member], fate: :withheld(:subtraction) })
-    } else {
-      newcomers.push(member)
-      entries.push(Entry { form: forms[member], fate: :withheld(:too_few) })
+  for member, standing in ledger.recognize(forms) {
+    reason: Reason = match standing {
+      :newcomer => {
+        newcomers.push(member)
+        :too_few
+      }
+      :returning(sighting) => {
+        returning[sighting.cohort].push(Returning { member, version: sighting.version })
+        :subtraction
+      }
+      :second_version => :second_version
     }
+
+    entries.push(Entry { form: forms[member], fate: :withheld(reason) })
   }
 
   var carried = List<Group>()

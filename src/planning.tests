@@ -108,3 +108,12 @@ test "a higher minimum pools old groups, and a lower one splits no pool" {
   expect ledger.release(forms, 8) == "N/pool-1=11"
   expect ledger.release(forms, Int.max_value()) == "(too_few)=11"
 }
+
+test "an old version that turns up beside its correction doesn't pass for a newcomer" {
+  var ledger = Ledger()
+  forms = filed("N/A/a", 0, 5)
+  _ = ledger.release(forms)
+  _ = ledger.release(corrected(forms))
+  later = corrected(forms) + refiled(forms[..1], "N/B/a") + filed("N/B/a", 10, 4)
+  expect ledger.release(later) == "(second_version)=1 (too_few)=4 N/A/a=5"
+}

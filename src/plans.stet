@@ -16,6 +16,7 @@ pub Destination is Shown {
 pub table Reason | text: Str {
   too_few        | "there are too few households that it may be pooled with"
   subtraction    | "comparing releases would reveal a small group"
+  second_version | "another version of the same questionnaire is in the tree"
 }
 
 pub type Fate = released(Destination) | withheld(Reason)

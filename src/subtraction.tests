@@ -1,0 +1,90 @@
+// Plays a researcher who keeps every release. The researcher sees only folders and bytes, and knows
+// nothing of the ledger or its cohorts.
+import ./audit
+import ./ledgers { Ledger }
+import ./planning
+import ./renaming { Form }
+import ./samples { Address, Border, Few, form, table_of }
+
+type Researcher {
+  // For each file's bytes, the releases and folders that they were seen in.
+  trails: Map<Text, List<Text>> = Map(),
+}
+
+// Files with the same trail are on the same side of every sum, difference and intersection.
+fn Researcher.smallest_isolated(self) -> Int? {
+  trails = @trails.values()
+  trails.map(trail => Int(trails.count(other => other == trail))).min()
+}
+
+type Change = withdraw | restore | correct | undo_correction | refile(Address) | take_name_of(u8)
+
+// A change affects a run of households that were filed one after another.
+type Event = arrive(Address, Few) | change(first: u8, count: Few, Change) | release
+
+data Filed { address: Address, file_number: Int, edits: Int = 0, is_present: Bool = true }
+
+fn apply(edit census: List<Filed>, at: Size, change: Change) {
+  match change {
+    :withdraw => census[at].is_present = false
+    :restore => census[at].is_present = true
+    :correct => census[at].edits += 1
+    :undo_correction => census[at].edits -= 1
+    :refile(address) => census[at].address = address
+    :take_name_of(choice) => {
+      other = Int(choice) % census.size
+      (census[at].file_number, census[other].file_number) =
+        (census[other].file_number, census[at].file_number)
+    }
+  }
+}
+
+fn forms_of(census: [Filed]) -> List<Form> {
+  var forms = List<Form>()
+  for household, filed in census {
+    var found = form(filed.address.place(), filed.file_number)
+    found.original.digest = "household {household}, edit {filed.edits}"
+    if filed.is_present { forms.push(found) }
+  }
+
+  forms
+}
+
+test "no history of releases lets a researcher isolate a small group" (
+  first_arrivals: [(Address, Few); 5],
+  later_events: List<Event>,
+  borders: List<Border>,
+  minimum: Few,
+) {
+  var events = List<Event>()
+  for (address, count) in first_arrivals { events.push(:arrive(address, count)) }
+  events.push(:release)
+  events.extend(later_events)
+  events.push(:release)
+
+  var census = List<Filed>(), ledger = Ledger(), researcher = Researcher {}
+  for event in events {
+    match event {
+      :arrive(address, count) => for _ in 0..count {
+        census.push(Filed { address, file_number: census.size })
+      }
+      :change(first, count, change) => for offset in 0..count {
+        apply(edit census, (Int(first) + offset) % census.size, change)
+      }
+      :release => {
+        // The table changes from one release to the next.
+        neighbors = table_of(borders.last_items(borders.size / (ledger.releases + 1)))
+        forms = forms_of(census)
+        approved = audit.approve(planning.plan(forms, ledger, minimum, neighbors), forms, ledger)
+        ledger = approved.ledger
+        for entry in approved.plan.entries {
+          :released(folder) = entry.fate else continue
+          researcher.trails.get_or_insert(entry.form.original.digest, [])
+            .push("{ledger.releases} {folder}")
+        }
+
+        if researcher.smallest_isolated() is some(households) { expect households >= minimum }
+      }
+    }
+  }
+}
