@@ -1,35 +1,52 @@
 // settlepool: copies a census tree for researchers, pooling the places that are too small.
 import cli
+import error
 import io
 import system
-import ./audit
-import ./census
+import ./audit { Approved }
+import ./census { Census }
 import ./groups { Minimum }
-import ./ledgers { Ledger }
 import ./neighbors { Neighbors }
 import ./planning
+import ./private_folder { LedgerProblem }
+import ./release_tree { TimesNotSet }
 import ./renaming { Extension }
 import ./report
 
-// Shows how the questionnaires in SOURCE/REGION/SETTLEMENT/DISTRICT would be pooled.
+// Copies the questionnaires in SOURCE/REGION/SETTLEMENT/DISTRICT to the new folder RELEASE, pooling
+// the folders that hold too few households.
 data Options {
   source: cli.File,
+  release: cli.File,
   minimum: Minimum,       // the fewest households that a group may hold
   neighbors: cli.File,    // a CSV table with the columns place and neighbor
+  private: cli.File,      // the folder for the reports and the ledger, the same for every release
+  first: Bool,            // start the ledger, as nothing has been released before
   extension: Extension?,  // end every fresh name with .EXT
+  dry_run: Bool,          // print the private report, and write nothing
 }
 
-Options is cli.Cli { source as "SOURCE", extension as "--extension EXT" }
+Options is cli.Cli {
+  source as "SOURCE", release as "RELEASE", extension as "--extension EXT"
+}
 
 // The command can't be carried out as it was given.
 data Refusal { message: LogLine }
+
+type Input { source: io.Folder, census: Census, neighbors: Neighbors }
+
+fn check_apart(first: Path, second: Path) {
+  if io.is_within(first, second) or io.is_within(second, first) {
+    fail Refusal { message: "neither of {first} and {second} may be inside the other" }
+  }
+}
 
 fn read_neighbors(path: Path) -> Neighbors {
   text = io.read_text(path)
   Neighbors.parse(text) catch e { fail Refusal { message: "{path}: {e}" } }
 }
 
-fn run(options: Options) {
+fn read_input(options: Options) -> Input {
   neighbors = read_neighbors(options.neighbors.path())
   source = io.Folder.open_to_read(options.source.path())
   found = census.scan(source)
@@ -39,16 +56,62 @@ fn run(options: Options) {
     }
   }
 
-  forms = renaming.rename(found.questionnaires, options.extension)
-  approved = audit.approve(
-    planning.plan(forms, Ledger(), options.minimum, neighbors),
-    forms,
-    Ledger(),
-  ) catch violation {
-    panic("the plan failed its audit, so nothing was written: {violation.name}")
-  }
+  Input { source, census: found, neighbors }
+}
 
-  io.write_stdout(report.render("Dry run", approved.plan, found.strays, neighbors))
+fn plan_release(options: Options, input: Input) -> Approved {
+  ledger = private_folder.load(options.private.path(), options.first)
+  forms = renaming.rename(input.census.questionnaires, options.extension)
+  plan = planning.plan(forms, ledger, options.minimum, input.neighbors)
+  audit.approve(plan, forms, ledger) catch violation {
+    panic("the plan failed its audit, so nothing was released: {violation.name}")
+  }
+}
+
+fn preview(options: Options, input: Input) {
+  approved = plan_release(options, input)
+  io.write_stdout(report.render("Dry run", approved.plan, input.census.strays, input.neighbors))
+}
+
+fn publish(options: Options, input: Input) {
+  (private, release) = (options.private.path(), options.release.path())
+  _lock = private_folder.lock(private, options.first)
+  if io.exists(release) { fail Refusal { message: "{release} already exists" } }
+
+  approved = plan_release(options, input)
+  title = "Release {approved.ledger.releases}"
+  text = report.render(title, approved.plan, input.census.strays, input.neighbors)
+
+  // A crash can leave the ledger with a release that nobody saw, which is harmless. The other order
+  // could leave a release that later ones don't guard against.
+  release_tree.write(
+    approved,
+    input.source,
+    release,
+    () => private_folder.record(private, approved, text),
+  )
+
+  Console.print("{title}: {report.summary(approved.plan, input.census.strays)}")
+  Console.line("Private report: {private_folder.report_path(private, approved.ledger.releases)}")
+  warnings = report.warnings(approved.plan, input.neighbors).size
+  if warnings > 0 {
+    io.print_error(
+      "settlepool: read the report's {warnings.with_noun("warning", "warnings")} first"
+    )
+  }
+}
+
+fn run(options: Options) {
+  // A dry run writes nothing.
+  claim if options.dry_run { publish never called }
+  claim never uses files except [files.read, publish]
+
+  check_apart(options.source.path(), options.release.path())
+  check_apart(options.source.path(), options.private.path())
+  check_apart(options.release.path(), options.private.path())
+
+  input = read_input(options)
+  if options.dry_run { preview(options, input) } else { publish(options, input) }
 }
 
 fn main() -> u8 {
@@ -56,7 +119,12 @@ fn main() -> u8 {
   run(options) catch failure {
     return match failure {
       Refusal(refusal) => io.report(2, "settlepool: {refusal.message}")
+      LedgerProblem(problem) =>
+        io.report(2, "settlepool: {options.private.path()} {problem.message}")
+      TimesNotSet(_) =>
+        io.report(1, "settlepool: the disk of {options.release.path()} won't set times")
       io.Error(e) => io.report(1, "settlepool: {e}")
+      error.Error(e) => io.report(1, "settlepool: can't write the release: {e.detail()}")
     }
   }
 

@@ -1,7 +1,9 @@
 // These tests run the real main on a simulated machine.
-import server/scenarios { CommandResult, run_command, write_file }
+import server/scenarios {
+  CommandResult, main_host, read_file, remove_file, run_command, write_file,
+}
 
-const settings = "--minimum 3 --neighbors neighbors.csv"
+const settings = "--minimum 3 --neighbors neighbors.csv --private private"
 
 // Every form has other answers, which say where it was filed.
 fn file_forms(district: Str, first: Int, count: Int) {
@@ -27,7 +29,7 @@ test "the report records each decision, group and withheld file" with scenarios 
     file_forms("N/Town/West", 1, 1)
     for path in ["S/A/a/1", "S/A/a/2", "S/B/a/1"] { write_file("census/{path}", "the same") }
 
-    printed = run_command("census {settings}").stdout
+    printed = run_command("census out {settings} --first --dry-run").stdout
     (head, some(released)) = printed.cut_text("\n\nReleased\n") else panic("a section is missing")
     expect released.lines().size == 10
     expect released.starts_with(`  "N/Bay/Shore/1.txt" -> "N/pool-1/`)
@@ -64,18 +66,101 @@ test "the report records each decision, group and withheld file" with scenarios 
 
 test "bad input is refused" with scenarios {
   with_census(() => {
-    expect run_command("census --minimum 0 --neighbors neighbors.csv").exit_code == 2
-    expect run_command("nowhere {settings}")
+    expect run_command(
+      "census out --minimum 0 --neighbors neighbors.csv --private private --first"
+    ).exit_code == 2
+    expect run_command("nowhere out {settings}")
       == CommandResult { exit_code: 1, stderr: "settlepool: \"nowhere\": no such file or folder\n" }
-    expect run_command("census/N {settings}")
+    expect run_command("census/N out {settings}")
       == refusal(`"census/N" has no questionnaires in REGION/SETTLEMENT/DISTRICT`)
 
     write_file("neighbors.csv", "place,neighbor\nN,N\n")
-    expect run_command("census {settings}")
+    expect run_command("census out {settings}")
       == refusal(`"neighbors.csv": overlapping places can't be neighbors: N and N`)
   })
 }
 
 fn refusal(message: Str) -> CommandResult {
   CommandResult { exit_code: 2, stderr: "settlepool: {message}\n" }
+}
+
+// Lists each released file's folder and answers.
+fn contents_of(release: Str) -> List<Text> {
+  main_host()
+    .edit_disk(disk => disk.files.filter_map((path, bytes) => {
+      below = try path.strip_prefix("{release}/")
+      "{below.cut_last('/').0}: {bytes.utf8_lossy()}"
+    }))
+    .sorted()
+}
+
+const first_contents: List<Text> = [
+  "N/Town/East: N/Town/East 1",
+  "N/Town/East: N/Town/East 2",
+  "N/Town/East: N/Town/East 3",
+  "N/pool-1: N/Bay/Shore 1",
+  "N/pool-1: N/Cape/Point 1",
+  "N/pool-1: N/Cape/Point 2",
+]
+
+test "a second release remembers the first" with scenarios {
+  with_census(() => {
+    expect run_command("census one {settings} --first") == CommandResult {
+      stdout: "Release 1: 6 households in 2 groups, 0 files withheld\nPrivate report: private/report-1.txt\n",
+    }
+
+    expect contents_of("one") == first_contents
+
+    // Point could now stand alone, but that would expose Shore's one household.
+    file_forms("N/Cape/Point", 3, 1)
+    expect run_command("census two {settings}").exit_code == 0
+    expect contents_of("two") == first_contents
+    second = read_file("private/report-2.txt") else panic("the report is missing")
+    expect second.contains(`Kept the pool of "N/Bay/Shore" and 1 more (3) together`)
+    expect second.contains("\nWithheld\n  \"N/Cape/Point/3.txt\": there are too few")
+  })
+}
+
+test "there's no release without the right ledger" with scenarios {
+  with_census(() => {
+    expect_problem("", :missing)
+    _ = run_command("census one {settings} --first")
+    expect_problem("--first", :started)
+
+    backup = read_file("private/ledger.json") else panic("the ledger is missing")
+    _ = run_command("census two {settings}")
+    write_file("private/ledger.json", backup)
+    expect_problem("", :stale)
+    write_file("private/ledger.json", backup.first_bytes(100))
+    expect_problem("", :damaged)
+    write_file("private/ledger.json", backup.replace(`"minimum":3`, `"minimum":4`))
+    expect_problem("", :damaged)
+    remove_file("private/ledger.json")
+    expect_problem("--first", :stale)
+  })
+}
+
+fn expect_problem(flags: Str, problem: LedgerProblem) {
+  expect run_command("census out {settings} {flags}") == refusal("private {problem.message}")
+  expect contents_of("out").is_empty()
+}
+
+test "the three folders have to be apart, and a release replaces nothing" with scenarios {
+  with_census(() => {
+    (release, private) = each(
+      ("census/out", "p"),
+      ("out", "census/p"),
+      ("out", "out/p"),
+      ("p/out", "p"),
+      ("out", "./out"),
+    )
+    ended = run_command(
+      "census {release} --private {private} --minimum 3 --neighbors neighbors.csv --first"
+    )
+    expect ended.exit_code == 2 and ended.stderr.contains("may be inside the other")
+
+    write_file("out/precious", "kept")
+    expect run_command("census out {settings} --first") == refusal(`"out" already exists`)
+    expect read_file("out/precious") == "kept"
+  })
 }

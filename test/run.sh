@@ -10,5 +10,5 @@ done
 mkfifo census/N/Bay/Shore/pipe
 printf 'place,neighbor\nN/Bay,N/Cape\n' > neighbors.csv
 
-"$PROGRAM" census --minimum 3 --neighbors neighbors.csv > report
-grep -q '4 households in 1 group, 1 file withheld' report
+"$PROGRAM" census release --minimum 3 --neighbors neighbors.csv --private private --first > out
+grep -q '4 households in 1 group, 1 file withheld' out
