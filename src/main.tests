@@ -1,6 +1,7 @@
 // These tests run the real main on a simulated machine.
 import server/scenarios {
-  CommandResult, main_host, read_file, remove_file, run_command, write_file,
+  CommandResult, HostProcess, main_host, power_loss, read_file, remove_file, run_command,
+  start_command, write_file,
 }
 
 const settings = "--minimum 3 --neighbors neighbors.csv --private private"
@@ -162,5 +163,39 @@ test "the three folders have to be apart, and a release replaces nothing" with s
     write_file("out/precious", "kept")
     expect run_command("census out {settings} --first") == refusal(`"out" already exists`)
     expect read_file("out/precious") == "kept"
+  })
+}
+
+fn start_release(name: Str) -> HostProcess { start_command("census {name} {settings}") }
+
+test "releases that start together take turns at the ledger" with scenarios {
+  with_census(() => {
+    _ = run_command("census one {settings} --first")
+    runs = ["a", "b", "c"].map(name => start_release(name))
+    for process in runs { expect process.wait_for_exit(1m) == 0 }
+    expect runs.map(process => "{process.stdout().first_bytes(9)}").sorted()
+      == ["Release 2", "Release 3", "Release 4"]
+  })
+}
+
+test "whatever fails, a release is whole and recorded, or isn't there" with scenarios {
+  with_census(() => {
+    _ = run_command("census one {settings} --first")
+    file_forms("S/Inlet/West", 1, 3)
+    whole = first_contents + [1, 2, 3].map(number => "S/Inlet/West: S/Inlet/West {number}")
+
+    ended = simulate(() => run_command("census two {settings}"))
+    power_loss()
+
+    is_published = main_host().edit_disk(disk => disk.is_folder("two"))
+    if ended.exit_code == 0 { expect is_published }
+    if is_published {
+      expect contents_of("two") == whole
+      expect read_file("private/report-2.txt")?.count(" -> ") == whole.size
+    }
+
+    again = run_command("census three {settings}")
+    expect contents_of("three") == whole
+    if is_published { expect again.stdout.starts_with("Release 3:") }
   })
 }
