@@ -1,5 +1,6 @@
 // Writes the release. It's built in a private folder beside its place, and then renamed into it.
 import codec
+import file_details
 import file_trees
 import io
 import sha256 { Sha256 }
@@ -101,5 +102,18 @@ pub fn write<E>(
   if not untimed.is_empty() {
     io.remove_tree(release)
     fail TimesNotSet {}
+  }
+
+  reset_access_times(release, copier.items)
+}
+
+// Saving the tree leaves its folders with a current access time, as any listing of them would.
+fn reset_access_times(release: Path, items: [Item]) {
+  top = io.Folder.open_to_edit(release)
+  accessed = system.FileTime.from_seconds(uniform_time)
+  for item in items {
+    if item.original is none {
+      file_details.set_metadata(top, item.path, accessed: accessed)
+    }
   }
 }

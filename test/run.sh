@@ -1,14 +1,62 @@
 #!/bin/sh
 # Tries the built program, $PROGRAM, on a real disk. It runs in an empty folder.
 set -eu
+export LC_ALL=C
+umask 022
 
-mkdir -p census/N/Bay/Shore census/N/Cape/Point
-for number in 1 2; do
-  echo "shore $number" > "census/N/Bay/Shore/$number.txt"
-  echo "point $number" > "census/N/Cape/Point/$number.txt"
-done
+expect() {
+  [ "$2" = "$3" ] || { echo "$1: expected '$3', but got '$2'"; exit 1; }
+}
+
+# The forms have awkward names, and modes and times that would tell them apart.
+file_forms() {
+  mkdir -p "census/$1"
+  for number in $(seq "$2"); do
+    form="census/$1/$(printf 'crew\n\377 %s.txt' "$number")"
+    echo "$1 $number" > "$form"
+    chmod "7${number}0" "$form"
+    touch -d "2026-05-0$number" "$form"
+  done
+}
+
+describe_census() {
+  find census -printf '%p %m %T@ %C@\n' | sort
+}
+
+file_forms 'N/Bay/Shore' 1
+file_forms 'N/Cape/Point' 2
+file_forms 'N/ᐃᖃᓗᐃᑦ/Road to Nowhere' 7
+file_forms "$(printf 'Qu\351bec/Inlet/tab\there')" 3
 mkfifo census/N/Bay/Shore/pipe
+echo 'not a form' > outside
+ln -s ../../../../outside census/N/Bay/Shore/link
+ln census/N/Bay/Shore/crew* census/N/Bay/Shore/twin
 printf 'place,neighbor\nN/Bay,N/Cape\n' > neighbors.csv
+before=$(describe_census)
 
-"$PROGRAM" census release --minimum 3 --neighbors neighbors.csv --private private --first > out
-grep -q '4 households in 1 group, 1 file withheld' out
+"$PROGRAM" census/ release/ --minimum 3 --neighbors neighbors.csv --private private/ --first \
+  --extension txt > out
+expect summary "$(head -1 out)" 'Release 1: 13 households in 3 groups, 3 files withheld'
+
+# This comes first, since reading a folder or a file moves its access time.
+expect 'top times' "$(stat -c '%X %Y' release release/N | sort -u)" '946684800 946684800'
+expect 'access times' "$(find release -type f -printf '%As\n' | sort -u)" 946684800
+expect times "$(find release -printf '%T@\n' | sort -u)" 946684800.0000000000
+expect modes "$(find release -printf '%y%m\n' | sort -u | tr '\n' ' ')" 'd755 f644 '
+expect names "$(find release -type f -printf '%f\n' | grep -cE '^[0-9a-f]{32}\.txt$')" 13
+expect 'tiny places' "$(find release | grep -E 'Bay|Shore|Cape|Point' || true)" ''
+expect 'odd folder' "$(ls "$(printf 'release/Qu\351bec/Inlet/tab\there')" | wc -l)" 3
+expect contents "$(find release -type f -exec cat {} + | sort)" "$(cat census/*/*/*/crew* | sort)"
+
+# Change times can't be set, so they mustn't show any order but that of the names.
+find release -type f -printf '%p|%C@\n' | sort | cut -d '|' -f 2 | sort -c
+
+expect 'private modes' "$(stat -c %a private private/* | tr '\n' ' ')" '700 600 600 '
+expect census "$(describe_census)" "$before"
+
+# A link can't smuggle a release into the census.
+ln -s census/N shortcut
+code=0
+"$PROGRAM" census shortcut/out --minimum 3 --neighbors neighbors.csv --private private 2> err ||
+  code=$?
+expect 'release inside the census' "$code $(grep -c 'inside the other' err)" '2 1'
