@@ -7,6 +7,7 @@
 // enough that no cohort is small.
 import json { Json }
 import ./groups { Minimum }
+import ./places { district_depth }
 import ./plans { Destination, Plan }
 import ./renaming { Form }
 
@@ -56,20 +57,36 @@ pub type Standing =
   // its bytes, so it can't hide among newcomers.
   | second_version
 
-table Evidence | has_path: Bool | has_bytes: Bool {
-  untouched    | true           | true
-  moved        | false          | true
-  corrected    | true           | false
+// What may have happened to a file since the last release. `renamed` changes one name in its path.
+type Evidence = untouched | renamed(level: Size) | moved | corrected
+
+// What would have stayed the same.
+fn Evidence.key(self, path: Str, digest: Str) -> (Text, Text) {
+  match self {
+    :untouched => (path, digest)
+    :renamed(level) => (without_name(path, level), digest)
+    :moved => ("", digest)
+    :corrected => (path, "")
+  }
 }
 
-fn Evidence.key(self, path: Str, digest: Str) -> (Text, Text) {
-  (if @has_path { path } else { "" }, if @has_bytes { digest } else { "" })
+fn without_name(path: Str, level: Size) -> Text {
+  var rest = ""
+  for at, name in path.split('/').list() {
+    if at != level { rest += "/{name}" }
+  }
+
+  rest
 }
 
 // No two forms are taken for the same household, even if their bytes are the same.
 pub fn Ledger.recognize(self, forms: [Form]) -> List<Standing> {
   var standings = List.filled(forms.size, Standing.newcomer)
   @match_by(:untouched, forms, edit standings)
+
+  // Bytes alone could mix up households with the same answers, and then their districts would be
+  // pooled.
+  for level in reverse 0..district_depth + 1 { @match_by(:renamed(level), forms, edit standings) }
   @match_by(:moved, forms, edit standings)
   @mark_second_versions(forms, edit standings)
   @match_by(:corrected, forms, edit standings)

@@ -117,3 +117,12 @@ test "an old version that turns up beside its correction doesn't pass for a newc
   later = corrected(forms) + refiled(forms[..1], "N/B/a") + filed("N/B/a", 10, 4)
   expect ledger.release(later) == "(second_version)=1 (too_few)=4 N/A/a=5"
 }
+
+test "renaming a settlement doesn't mix up households with the same answers" {
+  var ledger = Ledger()
+  for name in ["Old", "New"] {
+    var forms = filed("N/{name}/a", 0, 5) + filed("N/{name}/b", 0, 6)
+    for edit same in forms { same.original.digest = "the same answers" }
+    expect ledger.release(forms) == "N/{name}/a=5 N/{name}/b=6"
+  }
+}
