@@ -25,6 +25,11 @@ pub fn approve(take plan: Plan, forms: [Form], earlier: Ledger) -> Approved {
   // Each questionnaire has exactly one fate.
   claim if succeeds { result.plan.entries.map(entry => entry.form) == forms }
 
+  // The ledger that's checked is the one that this plan leads to.
+  claim if succeeds {
+    result.plan == old plan and result.ledger == earlier.after(old plan)
+  }
+
   if plan.entries.map(entry => entry.form) != forms { fail Violation.not_accounted_for }
 
   sizes = tally(plan.entries)

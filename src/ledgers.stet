@@ -187,5 +187,9 @@ pub fn Ledger.after(self, plan: Plan) -> Ledger {
   }
 
   for _, households in newcomers { cohorts.push(Cohort { minimum: plan.minimum, households }) }
+
+  // The entries' random order mustn't break the next release's ties, or shuffle its report.
+  for edit cohort in cohorts { cohort.households.sort_by(household => household.path[..]) }
+  cohorts.sort_by(cohort => cohort.households[0].path[..])
   Ledger { releases: @releases + 1, cohorts }
 }

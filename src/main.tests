@@ -122,6 +122,31 @@ test "a second release remembers the first" with scenarios {
   })
 }
 
+test "the report explains what a later release splits or withholds" with scenarios {
+  with_census(() => {
+    file_forms("S/Inlet/All", 1, 6)
+    _ = run_command("census one {settings} --first")
+    for number in 1..=3 {
+      remove_file("census/S/Inlet/All/{number}.txt")
+      write_file("census/S/Inlet/New/{number}.txt", "S/Inlet/All {number}")
+    }
+
+    remove_file("census/N/Town/East/1.txt")
+    file_forms("N/Town/West", 1, 2)
+
+    printed = run_command("census two {settings} --dry-run").stdout
+    expect printed.contains("""
+      Decisions
+        Kept the pool of "N/Bay/Shore" and 1 more (3) together: a split would let subtraction reveal a small group.
+        Withheld 2 from "N/Town/East" (2): with 1 missing and 0 changed, subtraction would reveal a small group.
+        Split an earlier group into "S/Inlet/All" (3), "S/Inlet/New" (3): each part is large enough.
+        Withheld "N/Town/West" (2): nobody was left to pool with.
+
+      Groups
+      """)
+  })
+}
+
 test "there's no release without the right ledger" with scenarios {
   with_census(() => {
     expect_problem("", :missing)

@@ -103,7 +103,7 @@ fn describe_decision(decision: Decision) -> Text {
       ("Split an earlier group into {describe_all(districts)}", "each part is large enough")
     :shielded(present, withheld, missing, changed) => (
       "Withheld {withheld} from {describe(present)}",
-      "subtraction would expose its {missing} missing and {changed} changed, or the rest",
+      "with {missing} missing and {changed} changed, subtraction would reveal a small group",
     )
   }
 
