@@ -2,12 +2,16 @@
 
 ## Open questions
 - **Is one file one household?** We assume so. Two files with the same bytes count as two
-  households, since nameless forms can agree. So a stray copy counts too.
+  households, since nameless forms can agree. So a stray copy counts too. The report warns of each
+  group that would be too small without its identical files.
 - **Do the answers themselves give a place away?** The spec speaks of paths and counts, so files are
   copied byte for byte. A form that names its district inside has to be cleaned beforehand.
 - **How much can a researcher subtract?** We assume that they hold every release, and match files by
   their bytes. So one late, corrected or withdrawn questionnaire is a "smaller group" too, and hiding
   it can mean withholding others. Comparing counts alone would withhold less, and protect less.
+- **Could the forms carry a private serial number?** Without one, a household is recognized by its
+  file's bytes or path. If both change between two releases, it counts as one withdrawal and one
+  newcomer, though a researcher might still notice that the answers are alike.
 
 ## Rules that must always hold
 1. Every released group holds at least the minimum number of households.
@@ -17,3 +21,27 @@
 5. A released file's name, times and order say nothing about where it was filed.
 6. A release appears whole or not at all, and never before its private records are saved.
 7. The crews' tree is never changed, and the private records never land in a release.
+
+## Other rules
+- These are listed as withheld, and never counted: symbolic links, special files, a second hard link
+  to a file, empty files, hidden names, names ending in `~`, Thumbs.db, desktop.ini, and files that
+  aren't directly in a district's folder.
+- An unreadable folder or questionnaire, or one that changes during the run, stops the release.
+- A source with no questionnaires is refused. One with too few makes an empty release.
+- The release folder must be new, and its parent must exist. The source, the release and the private
+  folder can't be inside one another.
+- Place names are compared exactly. A neighbor with no questionnaires is a warning in the report.
+- A small group prefers a small partner, then one that's pooled at a higher level, then the smallest.
+- A small group leaves its settlement or region only if no other group there can take it.
+- A questionnaire that's refiled stays with its earlier group, whose folder moves up to cover it.
+- Those who are withheld to hide an absence are picked at random, so a dry run may pick others. They
+  stay withheld until the absent files are back as they were, or all of them have changed.
+- If two released versions of one questionnaire are both in the tree, one is withheld.
+- A lower minimum doesn't weaken what earlier households were promised. A higher one pools the old
+  groups that are below it, but can't make researchers forget them.
+- `--first` is required when there's no ledger, and refused when there is. A ledger that's damaged,
+  or older than a report beside it, is refused.
+- Modification and access times are 2000-01-01T00:00:00Z. Linux can't set change or birth times, so
+  files are written in the order of their new paths. Modes are 644 and 755, less the umask.
+- A run that fails late may use up a release number, and leave a report with no release. One that's
+  killed may leave a private `.partial-tree-of-NAME` folder, which the next run for that name removes.
