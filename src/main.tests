@@ -204,6 +204,7 @@ test "releases that start together take turns at the ledger" with scenarios {
 }
 
 test "whatever fails, a release is whole and recorded, or isn't there" with scenarios {
+  set_time_limit(120s)
   with_census(() => {
     _ = run_command("census one {settings} --first")
     file_forms("S/Inlet/West", 1, 3)

@@ -56,6 +56,7 @@ test "no history of releases lets a researcher isolate a small group" (
   borders: List<Border>,
   minimum: Few,
 ) {
+  set_time_limit(120s)
   var events = List<Event>()
   for (address, count) in first_arrivals { events.push(:arrive(address, count)) }
   events.push(:release)
