@@ -49,8 +49,8 @@ group holds the minimum, no folder names a tiny or a wrong place, and no set of 
 ledger can tell apart is smaller than it was promised. It's proved that a plan which passes has those
 properties. The runtime lets the program write only to the release and the private folder.
 
-**Proved.** Pooling returns no group below the minimum. The number taken from a group to hide its
-absentees is the smallest that's safe. A dry run writes no file.
+**Proved.** A dry run writes no file. Given how many of a group are present and absent, the number
+withheld to hide the absent ones is the smallest that's safe. Counting them is only tested.
 
 **Only tested.** That plans pass the audit; that the scan finds every file; that the tree and the
 report match the plan; names, times and modes; and crashes, disk faults and simultaneous runs. That
