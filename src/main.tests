@@ -3,6 +3,7 @@ import server/scenarios {
   CommandResult, HostProcess, main_host, power_loss, read_file, remove_file, run_command,
   start_command, write_file,
 }
+import ./plans { Reason }
 
 const settings = "--minimum 3 --neighbors neighbors.csv --private private"
 
@@ -224,4 +225,85 @@ test "whatever fails, a release is whole and recorded, or isn't there" with scen
     expect contents_of("three") == whole
     if is_published { expect again.stdout.starts_with("Release 3:") }
   })
+}
+
+const minimum_five = "--minimum 5 --neighbors neighbors.csv --private private"
+
+// `groups` has each released folder, with its number of files.
+data Outcome { groups: Text, report: Text }
+
+// Releases districts of these sizes, lets `change` edit the tree, and releases it again.
+fn second_release(districts: [(Str, Int)], change: fn()) -> Outcome {
+  var outcome = Outcome { groups: "", report: "" }
+  scenarios.run(main, autostart: false, () => {
+    write_file("neighbors.csv", "place,neighbor\n")
+    for (district, count) in districts { file_forms(district, 1, count) }
+    expect run_command("census one {minimum_five} --first").exit_code == 0
+    change()
+    expect run_command("census two {minimum_five}").exit_code == 0
+    outcome.report = read_file("private/report-2.txt") else panic("the report is missing")
+    outcome.groups = contents_of("two")
+      .group_by(line => "{line.cut(':').0}")
+      .map((folder, files) => "{folder}={files.size}")
+      .join(" ")
+  })
+
+  outcome
+}
+
+fn Outcome.section(self, heading: Str) -> List<Text> {
+  (_, some(rest)) = @report.cut_text("\n{heading}\n") else panic("a section is missing")
+  rest.cut_text("\n\n").0.lines().map(line => "{line.trim()}").filter(line => line != "None.")
+}
+
+fn withheld_for(reason: Reason, paths: [Text]) -> List<Text> {
+  paths.map(path => "\"{path}\": {reason.text}")
+}
+
+fn numbered(district: Str, count: Size, ending: Str) -> List<Text> {
+  List.filled_by(count, index => "{district}/{index + 1}{ending}")
+}
+
+fn resave_forms(district: Str, count: Int) {
+  for number in 1..=count {
+    remove_file("census/{district}/{number}.txt")
+    write_file("census/{district}/{number}.csv", "{district} {number}\r\n")
+  }
+}
+
+test "a pool is withheld if re-saving one district would expose the other" with scenarios {
+  second = second_release([("Q/A/a", 3), ("Q/B/b", 6)], () => resave_forms("Q/B/b", 6))
+  expect second.groups == ""
+  expect second.section("Withheld")
+    == withheld_for(:subtraction, numbered("Q/A/a", 3, ".txt") + numbered("Q/B/b", 6, ".csv"))
+}
+
+test "a pool that's re-saved whole stays as it was" with scenarios {
+  second = second_release([("Q/A/a", 3), ("Q/B/b", 6)], () => {
+    resave_forms("Q/A/a", 3)
+    resave_forms("Q/B/b", 6)
+  })
+
+  expect second.groups == "Q/pool-1=9"
+  expect second.section("Withheld").is_empty()
+}
+
+test "a latecomer can't hide among re-saved forms" with scenarios {
+  second = second_release([("Q/C/c", 8)], () => {
+    resave_forms("Q/C/c", 8)
+    write_file("census/Q/C/c/9.csv", "late")
+  })
+
+  expect second.groups == "Q/C/c=8"
+  expect second.section("Withheld") == withheld_for(:too_few, ["Q/C/c/9.csv"])
+}
+
+test "newcomers aren't taken for a household that's missing elsewhere" with scenarios {
+  second = second_release([("Q/C/c", 12)], () => {
+    remove_file("census/Q/C/c/1.txt")
+    file_forms("Q/D/d", 1, 5)
+  })
+
+  expect second.groups == "Q/C/c=7 Q/D/d=5"
+  expect second.section("Withheld").size == 4
 }
