@@ -3,6 +3,7 @@
 import ./audit
 import ./ledgers { Ledger }
 import ./planning
+import ./plans { Plan }
 import ./renaming { Form }
 import ./samples { Address, Border, Few, form, table_of }
 
@@ -50,6 +51,52 @@ fn forms_of(census: [Filed]) -> List<Form> {
   forms
 }
 
+// A census, its ledger, and the researcher who gets its releases.
+type History {
+  minimum: Few,
+  borders: List<Border> = [],
+  census: List<Filed> = [],
+  ledger: Ledger = Ledger(),
+  researcher: Researcher = Researcher {},
+}
+
+fn History.arrive(edit self, address: Address, count: Few) {
+  for _ in 0..count { @census.push(Filed { address, file_number: @census.size }) }
+}
+
+// Releases these forms, and expects that the researcher still can't isolate a small group.
+fn History.release(edit self, forms: [Form]) -> Plan {
+  // The table changes from one release to the next.
+  neighbors = table_of(@borders.last_items(@borders.size / (@ledger.releases + 1)))
+  approved = audit.approve(planning.plan(forms, @ledger, @minimum, neighbors), forms, @ledger)
+  @ledger = approved.ledger
+  for entry in approved.plan.entries {
+    :released(folder) = entry.fate else continue
+    @researcher.trails.get_or_insert(entry.form.original.digest, [])
+      .push("{@ledger.releases} {folder}")
+  }
+
+  if @researcher.smallest_isolated() is some(households) { expect households >= @minimum }
+  approved.plan
+}
+
+// There's a release after the first arrivals, and another after the last event.
+fn History.play(edit self, first_arrivals: [(Address, Few)], later_events: [Event]) {
+  for (address, count) in first_arrivals { @arrive(address, count) }
+  _ = @release(forms_of(@census))
+  for event in later_events {
+    match event {
+      :arrive(address, count) => @arrive(address, count)
+      :change(first, count, change) => for offset in 0..count {
+        apply(edit @census, (Int(first) + offset) % @census.size, change)
+      }
+      :release => _ = @release(forms_of(@census))
+    }
+  }
+
+  _ = @release(forms_of(@census))
+}
+
 test "no history of releases lets a researcher isolate a small group" (
   first_arrivals: [(Address, Few); 5],
   later_events: List<Event>,
@@ -57,35 +104,6 @@ test "no history of releases lets a researcher isolate a small group" (
   minimum: Few,
 ) {
   set_time_limit(120s)
-  var events = List<Event>()
-  for (address, count) in first_arrivals { events.push(:arrive(address, count)) }
-  events.push(:release)
-  events.extend(later_events)
-  events.push(:release)
-
-  var census = List<Filed>(), ledger = Ledger(), researcher = Researcher {}
-  for event in events {
-    match event {
-      :arrive(address, count) => for _ in 0..count {
-        census.push(Filed { address, file_number: census.size })
-      }
-      :change(first, count, change) => for offset in 0..count {
-        apply(edit census, (Int(first) + offset) % census.size, change)
-      }
-      :release => {
-        // The table changes from one release to the next.
-        neighbors = table_of(borders.last_items(borders.size / (ledger.releases + 1)))
-        forms = forms_of(census)
-        approved = audit.approve(planning.plan(forms, ledger, minimum, neighbors), forms, ledger)
-        ledger = approved.ledger
-        for entry in approved.plan.entries {
-          :released(folder) = entry.fate else continue
-          researcher.trails.get_or_insert(entry.form.original.digest, [])
-            .push("{ledger.releases} {folder}")
-        }
-
-        if researcher.smallest_isolated() is some(households) { expect households >= minimum }
-      }
-    }
-  }
+  var history = History { minimum, borders }
+  history.play(first_arrivals, later_events)
 }
