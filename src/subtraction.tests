@@ -5,7 +5,7 @@ import ./ledgers { Ledger }
 import ./planning
 import ./plans { Plan }
 import ./renaming { Form }
-import ./samples { Address, Border, Few, form, table_of }
+import ./samples { Address, Border, Depth, Few, form, table_of }
 
 type Researcher {
   // For each file's bytes, the releases and folders that they were seen in.
@@ -18,12 +18,25 @@ fn Researcher.smallest_isolated(self) -> Int? {
   trails.map(trail => Int(trails.count(other => other == trail))).min()
 }
 
-type Change = withdraw | restore | correct | undo_correction | refile(Address) | take_name_of(u8)
+type Change =
+  | withdraw
+  | restore
+  | correct
+  | undo_correction
+  | refile(Address)
+  | take_name_of(u8)
+  | resave(shuffle: u8)
 
 // A change affects a run of households that were filed one after another.
 type Event = arrive(Address, Few) | change(first: u8, count: Few, Change) | release
 
-data Filed { address: Address, file_number: Int, edits: Int = 0, is_present: Bool = true }
+data Filed {
+  address: Address,
+  name_prefix: Text = "",
+  file_number: Int,
+  edits: Int = 0,
+  is_present: Bool = true,
+}
 
 fn apply(edit census: List<Filed>, at: Size, change: Change) {
   match change {
@@ -37,6 +50,11 @@ fn apply(edit census: List<Filed>, at: Size, change: Change) {
       (census[at].file_number, census[other].file_number) =
         (census[other].file_number, census[at].file_number)
     }
+    :resave(shuffle) => {
+      // The new names needn't sort as the old ones did.
+      census[at].name_prefix.insert(0, "{at * shuffle % 11}-")
+      census[at].edits += 1
+    }
   }
 }
 
@@ -44,6 +62,7 @@ fn forms_of(census: [Filed]) -> List<Form> {
   var forms = List<Form>()
   for household, filed in census {
     var found = form(filed.address.place(), filed.file_number)
+    found.original.path = found.original.district.path_of("{filed.name_prefix}{filed.file_number}")
     found.original.digest = "household {household}, edit {filed.edits}"
     if filed.is_present { forms.push(found) }
   }
@@ -106,4 +125,38 @@ test "no history of releases lets a researcher isolate a small group" (
   set_time_limit(120s)
   var history = History { minimum, borders }
   history.play(first_arrivals, later_events)
+}
+
+// Latecomers may arrive, all the forms in one place are saved again, and there's a release.
+data Round { latecomers: (Address, Few)?, resaved: Address, depth: Depth, shuffle: u8 }
+
+// Returns the place and the size of each released group.
+fn History.play_round(edit self, round: Round, saving: Change) -> List<Text> {
+  if round.latecomers is some((address, count)) { @arrive(address, count) }
+  resaved = round.resaved.place().ancestor(round.depth)
+  for at in 0..@census.size {
+    if resaved.contains(@census[at].address.place()) { apply(edit @census, at, saving) }
+  }
+
+  // The forms' order decides which districts give cover, so it mustn't depend on who is who.
+  @release(forms_of(@census).sorted_by(found => found.original.district.names)).entries
+    .group_by(entry => entry.fate)
+    .filter_map((fate, members) => {
+      :released(folder) = fate else return none
+      "{folder.home}={members.size}"
+    })
+    .sorted()
+}
+
+test "forms that are saved under new names give the counts that they would under their old ones" (
+  first_arrivals: [(Address, Few); 5],
+  rounds: [Round; 4],
+  minimum: Few,
+) {
+  var renamed = History { minimum }
+  renamed.play(first_arrivals, [])
+  var in_place = copy renamed
+  for round in rounds {
+    expect renamed.play_round(round, :resave(round.shuffle)) == in_place.play_round(round, :correct)
+  }
 }
