@@ -9,9 +9,6 @@
 - **How much can a researcher subtract?** We assume that they hold every release, and match files by
   their bytes. So one late, corrected or withdrawn questionnaire is a "smaller group" too, and hiding
   it can mean withholding others. Comparing counts alone would withhold less, and protect less.
-- **Could the forms carry a private serial number?** Without one, a household is recognized by its
-  file's bytes or path. If both change between two releases, it counts as one withdrawal and one
-  newcomer, though a researcher might still notice that the answers are alike.
 
 ## Rules that must always hold
 1. Every released group holds at least the minimum number of households.
@@ -21,6 +18,8 @@
 5. A released file's name, times and order say nothing about where it was filed.
 6. A release appears whole or not at all, and never before its private records are saved.
 7. The crews' tree is never changed, and the private records never land in a release.
+8. Saving a district's forms again under new names never lets the counts of two releases reveal a
+   group below the minimum.
 
 ## Other rules
 - These are listed as withheld, and never counted: symbolic links, special files, a second hard link

@@ -6,6 +6,7 @@
 // they get by adding, subtracting or intersecting released groups is made of whole cohorts, so it's
 // enough that no cohort is small.
 import json { Json }
+import system
 import ./groups { Minimum }
 import ./places { district_depth }
 import ./plans { Destination, Plan }
@@ -90,16 +91,23 @@ pub fn Ledger.recognize(self, forms: [Form]) -> List<Standing> {
   @match_by(:moved, forms, edit standings)
   @mark_second_versions(forms, edit standings)
   @match_by(:corrected, forms, edit standings)
+  @pair_with_missing(forms, edit standings)
   standings
 }
 
-// Pairs the forms and the households that are both still unmatched.
-fn Ledger.match_by(self, evidence: Evidence, forms: [Form], edit standings: List<Standing>) {
+// Says for each household of each cohort whether a form has been taken for it.
+fn Ledger.found_in(self, standings: [Standing]) -> List<List<Bool>> {
   var is_found = @cohorts.map(cohort => List.filled(cohort.households.size, false))
   for standing in standings {
     if standing is :returning(sighting) { is_found[sighting.cohort][sighting.position] = true }
   }
 
+  is_found
+}
+
+// Pairs the forms and the households that are both still unmatched.
+fn Ledger.match_by(self, evidence: Evidence, forms: [Form], edit standings: List<Standing>) {
+  var is_found = @found_in(standings)
   var candidates = @index_unfound(is_found, evidence)
   for at, form in forms {
     if standings[at] is not :newcomer { continue }
@@ -149,6 +157,46 @@ fn Ledger.index_unfound(
 
   index
 }
+
+// A form that's saved again under a new name keeps neither its path nor its bytes. As a newcomer,
+// it would be counted apart from its cohort, and researchers could subtract that count. So a
+// district's unrecognized files are taken for corrections of its missing households, one for one.
+fn Ledger.pair_with_missing(self, forms: [Form], edit standings: List<Standing>) {
+  missing = @missing_by_district(@found_in(standings))
+  var unrecognized = List<Size>()
+  for at, standing in standings {
+    if standing is :newcomer { unrecognized.push(at) }
+  }
+
+  for district, local in unrecognized.group_by(at => district_of(forms[at].original.path)) {
+    households = missing.get(district) else continue
+    sightings = households.sorted_by(sighting => byte_order(@last_path(sighting)))
+    files = local.sorted_by(at => byte_order(forms[at].original.path))
+    for rank, at in files.first_items(sightings.size) {
+      standings[at] = :returning(sightings[rank])
+    }
+  }
+}
+
+fn Ledger.missing_by_district(self, is_found: [List<Bool>]) -> Map<Text, List<Sighting>> {
+  var missing = List<Sighting>()
+  for cohort, members in is_found {
+    for position, is_here in members {
+      if not is_here { missing.push(Sighting { cohort, position, version: none }) }
+    }
+  }
+
+  missing.group_by(sighting => district_of(@last_path(sighting)))
+}
+
+fn Ledger.last_path(self, sighting: Sighting) -> Str {
+  @cohorts[sighting.cohort].households[sighting.position].path
+}
+
+fn district_of(path: Str) -> Text { path.cut_last('/').0 }
+
+// A path that isn't UTF-8 is escaped in its text, which would sort in another order.
+fn byte_order(path: Str) -> List<u8> { system.raw_name_bytes(path) }
 
 // What one release shows of a household.
 type View = absent | shown(folder: Destination, version: Size?)

@@ -1,5 +1,5 @@
 import ./plans { Entry }
-import ./samples { corrected, filed, plan_of, refiled, sent_to }
+import ./samples { corrected, filed, form, place, plan_of, refiled, sent_to }
 
 fn Ledger.sizes(self) -> List<Int> { @cohorts.map(cohort => Int(cohort.households.size)) }
 
@@ -47,4 +47,49 @@ test "a cohort is divided by whatever researchers can see" {
 test "a household that was never released isn't in the ledger" {
   held = filed("N/A/a", 0, 2).map(form => Entry { form, fate: :withheld(:too_few) })
   expect Ledger().after(plan_of(held)) == Ledger { releases: 1, cohorts: [] }
+}
+
+// Each form's answers are its name.
+fn named(district: Str, names: [Text]) -> List<Form> {
+  names.map(name => {
+    var found = form(place(district), 0)
+    (found.original.path, found.original.digest) = ("{district}/{name}", name)
+    found
+  })
+}
+
+// For each form, where its household was last found, or else why it has none.
+fn Ledger.taken_for(self, forms: [Form]) -> List<Text> {
+  @recognize(forms).map(standing => {
+    if standing is :returning(sighting) { "{@last_path(sighting)}" } else { "{standing}" }
+  })
+}
+
+test "unrecognized files pair with the missing in byte order, whatever their cohorts" {
+  earlier = sent_to("N", named("N/A/a", ["10", "9"])) + sent_to("N/A", named("N/A/a", ["2"]))
+  ledger = Ledger().after(plan_of(earlier))
+  expect ledger.taken_for(named("N/A/a", ["b", "a9", "Z", "a10"]) + named("N/A/ab", ["0"]))
+    == ["newcomer", "N/A/a/9", "N/A/a/10", "N/A/a/2", "newcomer"]
+}
+
+test "names that aren't UTF-8 pair in the order of their own bytes" {
+  latin = system.decode_file_name([0xc9])
+  ledger = Ledger().after(plan_of(sent_to("N", named("N/A/a", ["ᐃ", "{latin}"]))))
+  expect ledger.taken_for(named("N/A/a", ["1", "2"])) == ["N/A/a/{latin}", "N/A/a/ᐃ"]
+  expect ledger.taken_for(named("N/A/a", ["ᐃ.csv", "{latin}.csv"])) == ["N/A/a/ᐃ", "N/A/a/{latin}"]
+}
+
+test "only what no path or bytes can match is paired" {
+  ledger = Ledger().after(plan_of(sent_to("N", named("N/A/a", ["1", "2", "3"]))))
+  later = named("N/A/a", ["0"]) + named("S/B/b", ["1"]) + corrected(named("N/A/a", ["2"]))
+  expect ledger.taken_for(later) == ["N/A/a/3", "N/A/a/1", "N/A/a/2"]
+}
+
+test "a household is paired where it was last found, however long ago" {
+  ledger = Ledger()
+    .after(plan_of(sent_to("N", named("N/A/a", ["1"]))))
+    .after(plan_of(sent_to("N", named("N/B/b", ["1"]))))
+    .after(plan_of([]))
+    .after(plan_of([]))
+  expect ledger.taken_for(named("N/A/a", ["2"]) + named("N/B/b", ["3"])) == ["newcomer", "N/B/b/1"]
 }
