@@ -65,6 +65,8 @@ pub type Decision =
   | sheltered(small: Label, host: Label, place: Place)
   // There was nobody left to pool with.
   | stranded(Label)
+  // An unrecognized file was taken for a correction of one that's missing from its district.
+  | paired(missing: Text, found: Text)
   // An earlier group stays one pool, since a district's share of it is small.
   | kept(Label)
   // An earlier group was divided into districts that are each large enough.

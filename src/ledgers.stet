@@ -49,6 +49,8 @@ pub data Sighting {
   position: Size,
   // Which released version the form is. It's none if the form has changed to something new.
   version: Size?,
+  // Whether it's only a guess, since they share nothing but a district.
+  is_paired: Bool = false,
 }
 
 pub type Standing =
@@ -182,14 +184,16 @@ fn Ledger.missing_by_district(self, is_found: [List<Bool>]) -> Map<Text, List<Si
   var missing = List<Sighting>()
   for cohort, members in is_found {
     for position, is_here in members {
-      if not is_here { missing.push(Sighting { cohort, position, version: none }) }
+      if not is_here {
+        missing.push(Sighting { cohort, position, version: none, is_paired: true })
+      }
     }
   }
 
   missing.group_by(sighting => district_of(@last_path(sighting)))
 }
 
-fn Ledger.last_path(self, sighting: Sighting) -> Str {
+pub fn Ledger.last_path(self, sighting: Sighting) -> Str {
   @cohorts[sighting.cohort].households[sighting.position].path
 }
 

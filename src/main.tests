@@ -256,6 +256,10 @@ fn Outcome.section(self, heading: Str) -> List<Text> {
   rest.cut_text("\n\n").0.lines().map(line => "{line.trim()}").filter(line => line != "None.")
 }
 
+fn Outcome.pairs(self) -> List<Text> {
+  @section("Decisions").filter(line => line.starts_with("Paired"))
+}
+
 fn withheld_for(reason: Reason, paths: [Text]) -> List<Text> {
   paths.map(path => "\"{path}\": {reason.text}")
 }
@@ -276,6 +280,9 @@ test "a pool is withheld if re-saving one district would expose the other" with 
   expect second.groups == ""
   expect second.section("Withheld")
     == withheld_for(:subtraction, numbered("Q/A/a", 3, ".txt") + numbered("Q/B/b", 6, ".csv"))
+  why = "the first is missing, so the second counts as its correction"
+  expect second.pairs()
+    == numbered("Q/B/b", 6, "").map(stem => "Paired \"{stem}.txt\" with \"{stem}.csv\": {why}.")
 }
 
 test "a pool that's re-saved whole stays as it was" with scenarios {
@@ -306,4 +313,5 @@ test "newcomers aren't taken for a household that's missing elsewhere" with scen
 
   expect second.groups == "Q/C/c=7 Q/D/d=5"
   expect second.section("Withheld").size == 4
+  expect second.pairs().is_empty()
 }

@@ -1,7 +1,7 @@
 // Decides each questionnaire's fate. The audit checks the result before anything is written.
 import ./carrying { Returning }
 import ./groups { Decision, Group, Minimum }
-import ./ledgers { Ledger }
+import ./ledgers { Ledger, Standing }
 import ./neighbors { Neighbors }
 import ./places { Place, district_depth }
 import ./plans { Destination, Entry, Plan, Reason }
@@ -10,11 +10,12 @@ import ./renaming { Form }
 
 pub fn plan(forms: [Form], ledger: Ledger, minimum: Minimum, neighbors: Neighbors) -> Plan
     uses nothing {
-  var entries = List<Entry>(), decisions = List<Decision>()
+  standings = ledger.recognize(forms)
+  var entries = List<Entry>(), decisions = pairs_made(forms, standings, ledger)
   var newcomers = List<Size>(), returning = List.filled(ledger.cohorts.size, List<Returning>())
 
   // Everyone starts out withheld, and stays so unless they end up in a group.
-  for member, standing in ledger.recognize(forms) {
+  for member, standing in standings {
     reason: Reason = match standing {
       :newcomer => {
         newcomers.push(member)
@@ -49,6 +50,18 @@ pub fn plan(forms: [Form], ledger: Ledger, minimum: Minimum, neighbors: Neighbor
   released = pooling.pool(carried + arrived, minimum, neighbors, edit decisions)
   assign_folders(edit entries, released)
   Plan { minimum, entries, decisions }
+}
+
+// They're in order of path, so that the forms' random order doesn't shuffle the report.
+fn pairs_made(forms: [Form], standings: [Standing], ledger: Ledger) -> List<Decision> {
+  var pairs = List<(Text, Text)>()
+  for member, standing in standings {
+    if standing is :returning(sighting) and sighting.is_paired {
+      pairs.push((ledger.last_path(sighting), forms[member].original.path))
+    }
+  }
+
+  pairs.sorted().map(((missing, found)) => Decision.paired(missing, found))
 }
 
 fn assign_folders(edit entries: List<Entry>, released: [Group]) {

@@ -126,3 +126,17 @@ test "renaming a settlement doesn't mix up households with the same answers" {
     expect ledger.release(forms) == "N/{name}/a=5 N/{name}/b=6"
   }
 }
+
+test "a pair is listed once, and is undone if the missing form is back before it's released" {
+  var ledger = Ledger()
+  forms = filed("N/A/a", 0, 8)
+  _ = ledger.release(forms)
+  later = forms[1..] + filed("N/A/a", 8, 1)
+  pair = Decision.paired("N/A/a/0", "N/A/a/8")
+  for is_new in [true, false] {
+    expect plan(later, ledger, 5, neighbor_table("")).decisions.has(pair) == is_new
+    expect ledger.release(later) == "(subtraction)=8"
+  }
+
+  expect ledger.release(forms[..1] + later) == "(too_few)=1 N/A/a=8"
+}

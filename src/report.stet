@@ -97,6 +97,10 @@ fn describe_decision(decision: Decision) -> Text {
       "no neighbor or small group was left there",
     )
     :stranded(small) => ("Withheld {describe(small)}", "nobody was left to pool with")
+    :paired(missing, found) => (
+      "Paired {json.quote(missing)} with {json.quote(found)}",
+      "the first is missing, so the second counts as its correction",
+    )
     :kept(pool) =>
       ("Kept {describe(pool)} together", "a split would let subtraction reveal a small group")
     :split(districts) =>
