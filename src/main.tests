@@ -315,3 +315,29 @@ test "newcomers aren't taken for a household that's missing elsewhere" with scen
   expect second.section("Withheld").size == 4
   expect second.pairs().is_empty()
 }
+
+fn copy_forms(district: Str, count: Int) {
+  for number in 1..=count {
+    write_file("census/{district}/{number} - Copy.txt", "{district} {number}")
+  }
+}
+
+test "copies of a pool's forms don't make a group with a latecomer" with scenarios {
+  second = second_release([("Q/A/a", 3), ("Q/B/b", 4)], () => {
+    copy_forms("Q/B/b", 4)
+    file_forms("Q/B/b", 5, 1)
+  })
+
+  expect second.groups == "Q/pool-1=7"
+  expect second.section("Withheld").size == 5
+}
+
+test "copies don't join latecomers who are enough by themselves" with scenarios {
+  second = second_release([("Q/C/c", 8)], () => {
+    copy_forms("Q/C/c", 4)
+    file_forms("Q/C/c", 9, 5)
+  })
+
+  expect second.groups == "Q/C/c=13"
+  expect second.section("Withheld").size == 4
+}
