@@ -82,8 +82,21 @@ fn without_name(path: Str, level: Size) -> Text {
   rest
 }
 
+spec fn Ledger.has_released(self, form: Form) -> Bool {
+  any cohort in @cohorts {
+    any household in cohort.households { household.digests.has(form.original.digest) }
+  }
+}
+
 // No two forms are taken for the same household, even if their bytes are the same.
 pub fn Ledger.recognize(self, forms: [Form]) -> List<Standing> {
+  claim result.size == forms.size
+
+  // Bytes that researchers already have never count as a new household.
+  claim every at, form in forms {
+    if @has_released(form) { result[at] is not :newcomer }
+  }
+
   var standings = List.filled(forms.size, Standing.newcomer)
   @match_by(:untouched, forms, edit standings)
 

@@ -160,3 +160,27 @@ test "forms that are saved under new names give the counts that they would under
     expect renamed.play_round(round, :resave(round.shuffle)) == in_place.play_round(round, :correct)
   }
 }
+
+// Copies of a run of released files, in any version, turn up in one district along with latecomers.
+data Spill { first: u8, copies: Few, address: Address, latecomers: Few }
+
+test "no copies of released forms let a researcher isolate a small group" (
+  first_arrivals: [(Address, Few); 5],
+  later_events: [Event; 8],
+  spills: [Spill; 3],
+  minimum: Few,
+) {
+  var history = History { minimum }, copies = List<Form>()
+  history.play(first_arrivals, later_events)
+  for spill in spills {
+    released = history.researcher.trails.keys()
+    for offset in 0..min(spill.copies, released.size) {
+      var stray = form(spill.address.place(), -1 - copies.size)
+      stray.original.digest = released[(spill.first + offset) % released.size]
+      copies.push(stray)
+    }
+
+    history.arrive(spill.address, spill.latecomers)
+    _ = history.release(copies + forms_of(history.census))
+  }
+}
