@@ -20,6 +20,7 @@
 7. The crews' tree is never changed, and the private records never land in a release.
 8. Saving a district's forms again under new names never lets the counts of two releases reveal a
    group below the minimum.
+9. A copy of an already released form never counts as a newcomer.
 
 ## Other rules
 - These are listed as withheld, and never counted: symbolic links, special files, a second hard link

@@ -59,6 +59,8 @@ pub type Standing =
   // A released version of a household that's also here in another version. Researchers would know
   // its bytes, so it can't hide among newcomers.
   | second_version
+  // It's left over, and has the bytes of a released form. Researchers would know those too.
+  | released_copy
 
 // What may have happened to a file since the last release. `renamed` changes one name in its path.
 type Evidence = untouched | renamed(level: Size) | moved | corrected
@@ -82,9 +84,9 @@ fn without_name(path: Str, level: Size) -> Text {
   rest
 }
 
-spec fn Ledger.has_released(self, form: Form) -> Bool {
+spec fn Ledger.has_released(self, digest: Str) -> Bool {
   any cohort in @cohorts {
-    any household in cohort.households { household.digests.has(form.original.digest) }
+    any household in cohort.households { household.digests.has(digest) }
   }
 }
 
@@ -92,9 +94,13 @@ spec fn Ledger.has_released(self, form: Form) -> Bool {
 pub fn Ledger.recognize(self, forms: [Form]) -> List<Standing> {
   claim result.size == forms.size
 
-  // Bytes that researchers already have never count as a new household.
+  // Bytes that researchers already have never count as a new household, and no others as a copy.
   claim every at, form in forms {
-    if @has_released(form) { result[at] is not :newcomer }
+    if @has_released(form.original.digest) {
+      result[at] is not :newcomer
+    } else {
+      result[at] is not :released_copy
+    }
   }
 
   var standings = List.filled(forms.size, Standing.newcomer)
@@ -104,8 +110,11 @@ pub fn Ledger.recognize(self, forms: [Form]) -> List<Standing> {
   // pooled.
   for level in reverse 0..district_depth + 1 { @match_by(:renamed(level), forms, edit standings) }
   @match_by(:moved, forms, edit standings)
-  @mark_second_versions(forms, edit standings)
+
+  released = @released_digests()
+  mark_second_versions(released, forms, edit standings)
   @match_by(:corrected, forms, edit standings)
+  mark_copies(released, forms, edit standings)
   @pair_with_missing(forms, edit standings)
   standings
 }
@@ -120,8 +129,15 @@ fn Ledger.found_in(self, standings: [Standing]) -> List<List<Bool>> {
   is_found
 }
 
-// Pairs the forms and the households that are both still unmatched.
+spec fn only_matches_added(before: [Standing], after: [Standing]) -> Bool {
+  after.size == before.size
+    and every at, standing in after { standing == before[at] or standing is :returning(_) }
+}
+
+// Matches the forms and the households that are both still unmatched.
 fn Ledger.match_by(self, evidence: Evidence, forms: [Form], edit standings: List<Standing>) {
+  claim only_matches_added(old standings, standings)
+
   var is_found = @found_in(standings)
   var candidates = @index_unfound(is_found, evidence)
   for at, form in forms {
@@ -140,18 +156,33 @@ fn Ledger.match_by(self, evidence: Evidence, forms: [Form], edit standings: List
   }
 }
 
-fn Ledger.mark_second_versions(self, forms: [Form], edit standings: List<Standing>) {
-  var unmatched = Set<Text>()
+fn Ledger.released_digests(self) -> Set<Text> {
+  claim every digest: Text { result.has(digest) == @has_released(digest) }
+
+  var digests = Set<Text>()
   for cohort in @cohorts {
-    for household in cohort.households { unmatched.extend(household.digests) }
+    for household in cohort.households { digests.extend(household.digests) }
   }
 
+  digests
+}
+
+fn mark_second_versions(released: Set<Text>, forms: [Form], edit standings: List<Standing>) {
+  var unmatched = copy released
   for at, form in forms {
     if standings[at] is :returning(_) { _ = unmatched.swap_remove(form.original.digest) }
   }
 
   for at, form in forms {
     if unmatched.has(form.original.digest) { standings[at] = :second_version }
+  }
+}
+
+fn mark_copies(released: Set<Text>, forms: [Form], edit standings: List<Standing>) {
+  for at, form in forms {
+    if standings[at] is :newcomer and released.has(form.original.digest) {
+      standings[at] = :released_copy
+    }
   }
 }
 
@@ -177,6 +208,8 @@ fn Ledger.index_unfound(
 // it would be counted apart from its cohort, and researchers could subtract that count. So a
 // district's unrecognized files are taken for corrections of its missing households, one for one.
 fn Ledger.pair_with_missing(self, forms: [Form], edit standings: List<Standing>) {
+  claim only_matches_added(old standings, standings)
+
   missing = @missing_by_district(@found_in(standings))
   var unrecognized = List<Size>()
   for at, standing in standings {
@@ -235,7 +268,8 @@ pub fn Ledger.after(self, plan: Plan) -> Ledger {
     household = Household { path: original.path, digests: [original.digest] }
     match standings[at] {
       :newcomer => newcomers.get_or_insert(folder, []).push(household)
-      :second_version => cohorts.push(Cohort { minimum: plan.minimum, households: [household] })
+      :second_version | :released_copy =>
+        cohorts.push(Cohort { minimum: plan.minimum, households: [household] })
       :returning(sighting) => {
         edit seen = known[sighting.cohort][sighting.position]
         seen.household.digests.push_unique(original.digest)

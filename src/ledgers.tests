@@ -15,11 +15,11 @@ test "a household is recognized after a move or a correction" {
   ]
 }
 
-test "a newcomer with the same answers isn't taken for a household that's still there" {
+test "a file with the same answers isn't taken for a household that's still there" {
   forms = filed("N/A/a", 0, 3)
   ledger = Ledger().after(plan_of(sent_to("N", forms)))
   standings = ledger.recognize(refiled(forms[..1], "S/B/b") + forms)
-  expect standings[0] is :newcomer
+  expect standings[0] is :released_copy
   for at in 0..3 {
     expect standings[at + 1] is :returning(sighting) and sighting.position == at
   }
@@ -92,4 +92,27 @@ test "a household is paired where it was last found, however long ago" {
     .after(plan_of([]))
     .after(plan_of([]))
   expect ledger.taken_for(named("N/A/a", ["2"]) + named("N/B/b", ["3"])) == ["newcomer", "N/B/b/1"]
+}
+
+test "a copy is never paired with a missing household" {
+  forms = named("N/A/a", ["1", "2"])
+  ledger = Ledger().after(plan_of(sent_to("N", forms)))
+  expect ledger.taken_for(forms[..1] + refiled(forms[..1], "N/A/a") + named("N/A/a", ["z"]))
+    == ["N/A/a/1", "released_copy", "N/A/a/2"]
+}
+
+test "a copy of any released version is recognized" {
+  forms = named("N/A/a", ["1"])
+  ledger =
+    Ledger().after(plan_of(sent_to("N", forms))).after(plan_of(sent_to("N", corrected(forms))))
+  for version in [forms, corrected(forms)] {
+    expect ledger.taken_for(refiled(version, "S/B/b") + version) == ["released_copy", "N/A/a/1"]
+  }
+}
+
+test "a form that's corrected to another's answers isn't a copy" {
+  var forms = named("N/A/a", ["1", "2"])
+  ledger = Ledger().after(plan_of(sent_to("N", forms)))
+  forms[1].original.digest = forms[0].original.digest
+  expect ledger.taken_for(forms) == ["N/A/a/1", "N/A/a/2"]
 }

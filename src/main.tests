@@ -329,7 +329,9 @@ test "copies of a pool's forms don't make a group with a latecomer" with scenari
   })
 
   expect second.groups == "Q/pool-1=7"
-  expect second.section("Withheld").size == 5
+  expect second.section("Withheld")
+    == withheld_for(:released_copy, numbered("Q/B/b", 4, " - Copy.txt"))
+      + withheld_for(:too_few, ["Q/B/b/5.txt"])
 }
 
 test "copies don't join latecomers who are enough by themselves" with scenarios {
@@ -339,5 +341,6 @@ test "copies don't join latecomers who are enough by themselves" with scenarios 
   })
 
   expect second.groups == "Q/C/c=13"
-  expect second.section("Withheld").size == 4
+  expect second.section("Withheld")
+    == withheld_for(:released_copy, numbered("Q/C/c", 4, " - Copy.txt"))
 }

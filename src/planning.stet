@@ -26,6 +26,7 @@ pub fn plan(forms: [Form], ledger: Ledger, minimum: Minimum, neighbors: Neighbor
         :subtraction
       }
       :second_version => :second_version
+      :released_copy => :released_copy
     }
 
     entries.push(Entry { form: forms[member], fate: :withheld(reason) })

@@ -17,6 +17,7 @@ pub table Reason | text: Str {
   too_few        | "there are too few households that it may be pooled with"
   subtraction    | "comparing releases would reveal a small group"
   second_version | "another version of the same questionnaire is in the tree"
+  released_copy  | "it's a copy of a questionnaire that's already been released"
 }
 
 pub type Fate = released(Destination) | withheld(Reason)
