@@ -45,3 +45,5 @@
   files are written in the order of their new paths. Modes are 644 and 755, less the umask.
 - A run that fails late may use up a release number, and leave a report with no release. One that's
   killed may leave a private `.partial-tree-of-NAME` folder, which the next run for that name removes.
+- In the warning about identical files, a newcomer doesn't count if it has the bytes of a correction
+  anywhere in the tree.

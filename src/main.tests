@@ -344,3 +344,35 @@ test "copies don't join latecomers who are enough by themselves" with scenarios 
   expect second.section("Withheld")
     == withheld_for(:released_copy, numbered("Q/C/c", 4, " - Copy.txt"))
 }
+
+fn identical_files_in(folder: Str) -> Text {
+  "\"{folder}\" is too small if its identical files are copies of one form."
+}
+
+test "there's a warning if newcomers are too few without their identical files" with scenarios {
+  (identical, different) = each((5, 0), (2, 3), (2, 4), (0, 5), (0, 0))
+  second = second_release([("Q/C/c", 8)], () => {
+    for path in numbered("Q/C/c", identical, ".late") { write_file("census/{path}", "the same") }
+    file_forms("Q/C/c", 9, different)
+  })
+
+  expect second.groups == "Q/C/c={8 + identical + different}"
+  if identical > 0 and different < 4 {
+    expect second.section("Warnings") == [identical_files_in("Q/C/c")]
+  } else {
+    expect second.section("Warnings").is_empty()
+  }
+}
+
+test "there's a warning if newcomers only repeat this release's corrections" with scenarios {
+  second = second_release([("Q/A/a", 3), ("Q/B/b", 6)], () => {
+    resave_forms("Q/A/a", 3)
+    resave_forms("Q/B/b", 6)
+    for number in 1..=6 {
+      write_file("census/Q/B/b/Copy of {number}.csv", "Q/B/b {number}\r\n")
+    }
+  })
+
+  expect second.groups == "Q/B/b=6 Q/pool-1=9"
+  expect second.section("Warnings") == [identical_files_in("Q/B/b")]
+}

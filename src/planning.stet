@@ -29,7 +29,8 @@ pub fn plan(forms: [Form], ledger: Ledger, minimum: Minimum, neighbors: Neighbor
       :released_copy => :released_copy
     }
 
-    entries.push(Entry { form: forms[member], fate: :withheld(reason) })
+    is_newcomer = standing is :newcomer
+    entries.push(Entry { form: forms[member], fate: :withheld(reason), is_newcomer })
   }
 
   var carried = List<Group>()

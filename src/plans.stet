@@ -22,7 +22,7 @@ pub table Reason | text: Str {
 
 pub type Fate = released(Destination) | withheld(Reason)
 
-pub data Entry { form: Form, fate: Fate }
+pub data Entry { form: Form, fate: Fate, is_newcomer: Bool = false }
 
 // Relative to the top of the release. A withheld form has none.
 pub fn Entry.released_path(self) -> Text? {

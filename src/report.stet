@@ -1,7 +1,7 @@
 // The private report. Names are quoted as in JSON, so that none can pass for a line of its own.
 import json
 import ./census { Stray }
-import ./groups { Decision, Label }
+import ./groups { Decision, Label, Minimum }
 import ./neighbors { Neighbors }
 import ./places { Place }
 import ./plans { Entry, Plan }
@@ -35,9 +35,9 @@ pub fn warnings(plan: Plan, neighbors: Neighbors) -> List<Text> {
     .filter(place => not inhabited.has(place))
     .map(place => "The neighbor table names {describe_place(place)}, which has no questionnaires.")
 
+  known = digests_of(plan.entries, entry => not entry.is_newcomer)
   for folder in by_folder(plan.entries) {
-    distinct = Set.of(folder.entries.map(entry => entry.form.original.digest)).size
-    if distinct < plan.minimum {
+    if folder.depends_on_identical_files(known, plan.minimum) {
       lines.push(
         "{json.quote(folder.path)} is too small if its identical files are copies of one form."
       )
@@ -48,6 +48,23 @@ pub fn warnings(plan: Plan, neighbors: Neighbors) -> List<Text> {
 }
 
 data Folder { path: Text, entries: List<Entry> }
+
+// Subtraction isolates a folder's newcomers, so they have to be enough by themselves. One that has
+// the bytes of a `known` household's correction may be just a copy of it.
+fn Folder.depends_on_identical_files(self, known: Set<Text>, minimum: Minimum) -> Bool {
+  newcomers = digests_of(@entries, entry => entry.is_newcomer)
+  digests_of(@entries, _ => true).size < minimum
+    or (not newcomers.is_empty() and newcomers.count(digest => not known.has(digest)) < minimum)
+}
+
+fn digests_of(entries: [Entry], is_wanted: fn(Entry) -> Bool) -> Set<Text> {
+  var digests = Set<Text>()
+  for entry in entries {
+    if is_wanted(entry) { digests.add(entry.form.original.digest) }
+  }
+
+  digests
+}
 
 fn by_folder(entries: [Entry]) -> List<Folder> {
   var folders = List<Folder>()
