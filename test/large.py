@@ -1,5 +1,5 @@
 #!/usr/bin/env python3
-"""Makes two releases of about 50,000 households, more than Canada's three territories have, and
+"""Makes three releases of about 50,000 households, more than Canada's three territories have, and
 checks the rules from the trees and the reports alone."""
 import collections
 import json
@@ -38,7 +38,8 @@ def release(number, *flags):
     report = pathlib.Path(f"private/report-{number}.txt").read_text()
     lines = report.split("\nWithheld\n")[1].split("\n\n")[0].splitlines()
     withheld = [json.JSONDecoder().raw_decode(line[2:])[0] for line in lines if line != "  None."]
-    accounted_for = [form for _, form in released] + withheld
+    accounted_for = [form for _, form in released]
+    accounted_for += [pathlib.Path("census", path).read_text() for path in withheld]
     assert sorted(accounted_for) == sorted(form for _, form in files_in("census"))
     return {form: folder for folder, form in released}
 
@@ -61,4 +62,21 @@ for n in range(2000):
 second = release(2)
 assert len(second) > len(forms) + 2000 - 20 * 2 * MINIMUM
 trails = collections.Counter((first.get(form), second.get(form)) for form in {*first, *second})
+assert min(trails.values()) >= MINIMUM
+
+# One region saves all its forms again under new names, and another copies its released ones.
+for path in list(pathlib.Path("census/R0").glob("*/*/*")):
+    path.unlink()
+    file_form(f"{path.relative_to('census')}.csv")
+for form in second:
+    if form.startswith("R1/"):
+        pathlib.Path(f"census/{form} - Copy").write_text(form)
+
+third = release(3)
+assert len(list(files_in("release-3"))) == len(third)
+assert len(third) > len(second) - 20 * 2 * MINIMUM
+releases = [first, second, third]
+trails = collections.Counter(
+    tuple(folders.get(form) for folders in releases) for form in {*first, *second, *third}
+)
 assert min(trails.values()) >= MINIMUM
