@@ -1,19 +1,19 @@
 # Notes
 
 ## Open questions
-- **Is one file one household?** We assume so. Two files with the same bytes count as two
-  households, since nameless forms can agree. So a stray copy counts too. The report warns of each
-  group that would be too small without its identical files.
-- **Do the answers themselves give a place away?** The spec speaks of paths and counts, so files are
-  copied byte for byte. A form that names its district inside has to be cleaned beforehand.
-- **How much can a researcher subtract?** We assume that they hold every release, and match files by
-  their bytes. So one late, corrected or withdrawn questionnaire is a "smaller group" too, and hiding
-  it can mean withholding others. Comparing counts alone would withhold less, and protect less.
+- **Should the households that went missing most recently be paired first?** Pairing ignores how long
+  they've been missing. So if Q/B/b once lost a released group of 5 whose names sort first, and its 6
+  in a pool of 9 are re-saved, 5 of them are released as that old group. The count is one that
+  researchers had already, but one who matched answers, and not bytes, could isolate the other 4.
+- **Should a copy that overwrites another household's file be withheld?** It wouldn't be a newcomer,
+  so it counts as that household's correction. If it's released with enough other corrections,
+  researchers can single out the form that was copied.
 
 ## Rules that must always hold
 1. Every released group holds at least the minimum number of households.
 2. Each questionnaire appears exactly once, or is listed as withheld.
-3. Nobody can isolate fewer households than the minimum by comparing releases.
+3. Nobody can isolate fewer households than the minimum by comparing releases. Researchers hold
+   every release, and match files by their bytes.
 4. A released path never names a tiny place, or a place that the household isn't in.
 5. A released file's name, times and order say nothing about where it was filed.
 6. A release appears whole or not at all, and never before its private records are saved.
