@@ -64,7 +64,7 @@ Their limits:
   the missing form then returns, one of the two is withheld.
 - A pair may join the wrong two, even from different groups. That's safe against matching bytes, but
   not against a researcher who recognizes the same answers in other bytes.
-- Nobody is missing while a form's old bytes are still in the tree, even as a copy. Its new version
+- A household isn't missing while its old bytes are still in the tree, even as a copy. Its new version
   then counts as another household, so remove the old files when you re-save.
 - A true latecomer with the very same bytes as a released form is withheld as a copy.
 - A copy isn't recognized once its bytes change. One that takes a released household's path counts as
@@ -82,7 +82,7 @@ properties. The runtime lets the program write only to the release and the priva
 
 **Proved.** A dry run writes no file. Given how many of a group are present and absent, the number
 withheld to hide the absent ones is the smallest that's safe. Counting them is only tested. A file
-whose digest is in the ledger is never classed as a newcomer, and no other file is classed as a copy.
+with the checksum of a form in the ledger is never taken for a newcomer, nor any other file for a copy.
 That copies are then withheld, and never paired, is only tested.
 
 **Only tested.** That plans pass the audit; that the scan finds every file; that the tree and the
