@@ -71,8 +71,9 @@ fn assign_folders(edit entries: List<Entry>, released: [Group]) {
   taken = Set.of(released.flat_map(group => group.home.lineage()).map(place => "{place}"))
   var last_numbers = Map<Place, Int>()
 
-  // Pools are numbered in the forms' random order. The places' order would hint at who is in which.
-  for group in released.sorted_by(group => group.members[0]) {
+  // Pools are numbered in the order of their first fresh names, which researchers can see anyway.
+  // The places' order, or that of a pool's members, would hint at who is from where.
+  for group in released.sorted_by(group => group.first_member()) {
     var pool: Text? = none
     if group.home.names.size < district_depth {
       edit number = last_numbers.get_or_insert(group.home, 0)

@@ -36,6 +36,14 @@ test "pools are numbered by the order of the forms, and not of the places" {
   expect first_release(late + early, "N/A,N/B\nN/Y,N/Z") == "N/pool-1=8 N/pool-2=6"
 }
 
+// Researchers see each file's fresh name, and so the forms' order. If a pool's number followed the
+// first form of one of its districts, they could tell that the forms before that one are another's.
+test "a pool's number doesn't show which of its districts a form is from" {
+  (first, second) = each(("N/A/a", "N/B/a"), ("N/B/a", "N/A/a"))
+  forms = filed(first, 0, 3) + filed("N/Y/a", 20, 4) + filed("N/Z/a", 30, 4) + filed(second, 10, 3)
+  expect first_release(forms, "N/A,N/B\nN/Y,N/Z") == "N/pool-1=6 N/pool-2=8"
+}
+
 test "a first release passes the audit, and withholds nobody unless the census is too small" (
   addresses: List<Address>,
   borders: List<Border>,
