@@ -7,15 +7,39 @@ import ./plans { Plan }
 import ./renaming { Form }
 import ./samples { Address, Border, Depth, Few, form, table_of }
 
-type Researcher {
-  // For each file's bytes, the releases and folders that they were seen in.
-  trails: Map<Text, List<Text>> = Map(),
+// What the researcher has seen of one file's bytes.
+data Trail {
+  // The minimum that it was released under.
+  promise: Few,
+  // The folder that it was in, by the number of the release.
+  folders: Map<Size, Text> = Map(),
 }
 
-// Files with the same trail are on the same side of every sum, difference and intersection.
-fn Researcher.smallest_isolated(self) -> Int? {
-  trails = @trails.values()
-  trails.map(trail => Int(trails.count(other => other == trail))).min()
+type Researcher { trails: Map<Text, Trail> = Map() }
+
+fn Researcher.study(edit self, release: Size, plan: Plan) {
+  var files = List<(Text, Text)>()
+  for entry in plan.entries {
+    if entry.fate is :released(folder) { files.push((entry.form.original.digest, "{folder}")) }
+  }
+
+  // New bytes may be a correction of any that have gone, and then keep their promise.
+  var promise: Few = Few(plan.minimum)
+  for bytes, trail in @trails {
+    if not files.any(file => file.0 == bytes) { promise = min(promise, trail.promise) }
+  }
+
+  for (bytes, folder) in files {
+    @trails.get_or_insert(bytes, Trail { promise }).folders[release] = folder
+  }
+}
+
+// Files that were always in the same folders are on the same side of every sum, difference and
+// intersection.
+fn Researcher.expect_no_small_group(self) {
+  for _, trail in @trails {
+    expect @trails.count((_, other) => other.folders == trail.folders) >= trail.promise
+  }
 }
 
 type Change =
@@ -28,7 +52,11 @@ type Change =
   | resave(shuffle: u8)
 
 // A change affects a run of households that were filed one after another.
-type Event = arrive(Address, Few) | change(first: u8, count: Few, Change) | release
+type Event =
+  | arrive(Address, Few)
+  | change(first: u8, count: Few, Change)
+  | set_minimum(Few)
+  | release
 
 data Filed {
   address: Address,
@@ -89,13 +117,8 @@ fn History.release(edit self, forms: [Form]) -> Plan {
   neighbors = table_of(@borders.last_items(@borders.size / (@ledger.releases + 1)))
   approved = audit.approve(planning.plan(forms, @ledger, @minimum, neighbors), forms, @ledger)
   @ledger = approved.ledger
-  for entry in approved.plan.entries {
-    :released(folder) = entry.fate else continue
-    @researcher.trails.get_or_insert(entry.form.original.digest, [])
-      .push("{@ledger.releases} {folder}")
-  }
-
-  if @researcher.smallest_isolated() is some(households) { expect households >= @minimum }
+  @researcher.study(@ledger.releases, approved.plan)
+  @researcher.expect_no_small_group()
   approved.plan
 }
 
@@ -109,6 +132,7 @@ fn History.play(edit self, first_arrivals: [(Address, Few)], later_events: [Even
       :change(first, count, change) => for offset in 0..count {
         apply(edit @census, (Int(first) + offset) % @census.size, change)
       }
+      :set_minimum(minimum) => @minimum = minimum
       :release => _ = @release(forms_of(@census))
     }
   }
@@ -125,6 +149,18 @@ test "no history of releases lets a researcher isolate a small group" (
   set_time_limit(120s)
   var history = History { minimum, borders }
   history.play(first_arrivals, later_events)
+}
+
+test "no series of minimums lets a researcher isolate a small group" (
+  first_arrivals: [(Address, Few); 5],
+  rounds: [(Few, [Event; 2]); 4],
+  minimum: Few,
+) {
+  set_time_limit(120s)
+  var history = History { minimum }
+  history.play(first_arrivals, rounds.flat_map(((next, events)) => {
+    [Event.set_minimum(next), events[0], events[1], :release]
+  }))
 }
 
 // Latecomers may arrive, all the forms in one place are saved again, and there's a release.
