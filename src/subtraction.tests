@@ -11,34 +11,60 @@ import ./samples { Address, Border, Depth, Few, form, table_of }
 data Trail {
   // The minimum that it was released under.
   promise: Few,
-  // The folder that it was in, by the number of the release.
-  folders: Map<Size, Text> = Map(),
+  // How many households may have these bytes.
+  owners: Int,
+  // By the number of the release, a folder for each file that had them.
+  folders: Map<Size, List<Text>> = Map(),
 }
 
-type Researcher { trails: Map<Text, Trail> = Map() }
+fn Trail.folders_in(self, release: Size) -> [Text] { @folders.get(release) else [] }
 
-fn Researcher.study(edit self, release: Size, plan: Plan) {
+// How many of these bytes' owners may have been wherever `other` was, in every release.
+fn Trail.companions_of(self, other: Trail, releases: Size) -> Int {
+  if @owners == 1 { return Int(@folders == other.folders) }
+
+  // Identical files can't be followed one by one.
+  var most = @owners
+  for release in 1..=releases {
+    shown = @folders_in(release)
+    most = min(most, match other.folders_in(release).first() {
+      some(folder) => shown.count(each => each == folder)
+      none => @owners - shown.size
+    })
+  }
+
+  most
+}
+
+type Researcher { releases: Size = 0, trails: Map<Text, Trail> = Map() }
+
+fn Researcher.study(edit self, plan: Plan, owners_of: fn(Str) -> Int) {
+  @releases += 1
   var files = List<(Text, Text)>()
   for entry in plan.entries {
     if entry.fate is :released(folder) { files.push((entry.form.original.digest, "{folder}")) }
   }
 
   // New bytes may be a correction of any that have gone, and then keep their promise.
-  var promise: Few = Few(plan.minimum)
+  var promise = Few(plan.minimum)
   for bytes, trail in @trails {
-    if not files.any(file => file.0 == bytes) { promise = min(promise, trail.promise) }
+    if files.count(file => file.0 == bytes) < trail.owners { promise = min(promise, trail.promise) }
   }
 
   for (bytes, folder) in files {
-    @trails.get_or_insert(bytes, Trail { promise }).folders[release] = folder
+    edit trail = @trails.get_or_insert(bytes, Trail { promise, owners: owners_of(bytes) })
+    trail.folders.get_or_insert(@releases, []).push(folder)
+    if trail.owners > 1 { trail.promise = min(promise, trail.promise) }
   }
 }
 
 // Files that were always in the same folders are on the same side of every sum, difference and
 // intersection.
 fn Researcher.expect_no_small_group(self) {
-  for _, trail in @trails {
-    expect @trails.count((_, other) => other.folders == trail.folders) >= trail.promise
+  trails = @trails.values()
+  for trail in trails {
+    if trail.owners > 1 { continue }
+    expect trails.sum(other => other.companions_of(trail, @releases)) >= trail.promise
   }
 }
 
@@ -62,6 +88,7 @@ data Filed {
   address: Address,
   name_prefix: Text = "",
   file_number: Int,
+  answers: Text,
   edits: Int = 0,
   is_present: Bool = true,
 }
@@ -88,10 +115,10 @@ fn apply(edit census: List<Filed>, at: Size, change: Change) {
 
 fn forms_of(census: [Filed]) -> List<Form> {
   var forms = List<Form>()
-  for household, filed in census {
+  for filed in census {
     var found = form(filed.address.place(), filed.file_number)
     found.original.path = found.original.district.path_of("{filed.name_prefix}{filed.file_number}")
-    found.original.digest = "household {household}, edit {filed.edits}"
+    found.original.digest = "{filed.answers}, edit {filed.edits}"
     if filed.is_present { forms.push(found) }
   }
 
@@ -108,7 +135,9 @@ type History {
 }
 
 fn History.arrive(edit self, address: Address, count: Few) {
-  for _ in 0..count { @census.push(Filed { address, file_number: @census.size }) }
+  for _ in 0..count {
+    @census.push(Filed { address, file_number: @census.size, answers: "household {@census.size}" })
+  }
 }
 
 // Releases these forms, and expects that the researcher still can't isolate a small group.
@@ -117,7 +146,10 @@ fn History.release(edit self, forms: [Form]) -> Plan {
   neighbors = table_of(@borders.last_items(@borders.size / (@ledger.releases + 1)))
   approved = audit.approve(planning.plan(forms, @ledger, @minimum, neighbors), forms, @ledger)
   @ledger = approved.ledger
-  @researcher.study(@ledger.releases, approved.plan)
+  @researcher.study(
+    approved.plan,
+    bytes => @census.count(filed => filed.answers == bytes.cut(',').0),
+  )
   @researcher.expect_no_small_group()
   approved.plan
 }
@@ -161,6 +193,23 @@ test "no series of minimums lets a researcher isolate a small group" (
   history.play(first_arrivals, rounds.flat_map(((next, events)) => {
     [Event.set_minimum(next), events[0], events[1], :release]
   }))
+}
+
+test "identical files that are first released together don't let a researcher isolate others" (
+  first_arrivals: [(Address, Few); 5],
+  twins: [(u8, u8); 8],
+  rounds: [[Event; 3]; 4],
+  minimum: Few,
+) {
+  set_time_limit(120s)
+  var history = History { minimum }
+  for (address, count) in first_arrivals { history.arrive(address, count) }
+  for (one, other) in twins {
+    households = history.census.size
+    history.census[one % households].answers = history.census[other % households].answers
+  }
+
+  history.play([], rounds.flat_map(events => [events[0], events[1], events[2], :release]))
 }
 
 // Latecomers may arrive, all the forms in one place are saved again, and there's a release.
