@@ -59,7 +59,8 @@ path. Two rules cover the files that this leaves over:
 Their limits:
 
 - A form that changes both its bytes and its district isn't recognized. Its household counts as
-  missing, and its file as someone else's. So don't re-save forms and rename their place at once.
+  missing, and its file as someone else's. So make a release between re-saving forms and renaming
+  their place. It counts even if it withholds them.
 - A true latecomer may be taken for a correction, and be withheld as one. If it's released as one and
   the missing form then returns, one of the two is withheld.
 - A pair may join the wrong two, even from different groups. That's safe against matching bytes, but

@@ -17,6 +17,8 @@ pub data Household {
   path: Text,
   // One for each version of the questionnaire that has been released.
   digests: List<Text>,
+  // That of the version that was last found, if it has never been released.
+  withheld_digest: Text? = none,
 }
 
 pub data Cohort {
@@ -63,16 +65,26 @@ pub type Standing =
   | released_copy
 
 // What may have happened to a file since the last release. `renamed` changes one name in its path.
-type Evidence = untouched | renamed(level: Size) | moved | corrected
+type Evidence = untouched | renamed(level: Size) | moved | corrected | moved_while_withheld
 
 // What would have stayed the same.
 fn Evidence.key(self, path: Str, digest: Str) -> (Text, Text) {
   match self {
     :untouched => (path, digest)
     :renamed(level) => (without_name(path, level), digest)
-    :moved => ("", digest)
+    :moved | :moved_while_withheld => ("", digest)
     :corrected => (path, "")
   }
+}
+
+// The keys that this household's form may have.
+fn Evidence.keys_of(self, household: Household) -> List<(Text, Text)> {
+  if self is :moved_while_withheld {
+    digest = household.withheld_digest else return []
+    return [@key(household.path, digest)]
+  }
+
+  household.digests.map(digest => @key(household.path, digest))
 }
 
 fn without_name(path: Str, level: Size) -> Text {
@@ -115,6 +127,7 @@ pub fn Ledger.recognize(self, forms: [Form]) -> List<Standing> {
   mark_second_versions(released, forms, edit standings)
   @match_by(:corrected, forms, edit standings)
   mark_copies(released, forms, edit standings)
+  @match_by(:moved_while_withheld, forms, edit standings)
   @pair_with_missing(forms, edit standings)
   standings
 }
@@ -195,8 +208,8 @@ fn Ledger.index_unfound(
   for number, cohort in @cohorts {
     for position, household in cohort.households {
       if is_found[number][position] { continue }
-      for digest in household.digests {
-        index.get_or_insert(evidence.key(household.path, digest), []).push((number, position))
+      for key in evidence.keys_of(household) {
+        index.get_or_insert(key, []).push((number, position))
       }
     }
   }
@@ -261,7 +274,10 @@ pub fn Ledger.after(self, plan: Plan) -> Ledger {
   for at, entry in plan.entries {
     original = entry.form.original
     if standings[at] is :returning(sighting) {
-      known[sighting.cohort][sighting.position].household.path = original.path
+      edit found = known[sighting.cohort][sighting.position].household
+      is_withheld = entry.fate is :withheld(_) and sighting.version is none
+      found.path = original.path
+      found.withheld_digest = if is_withheld { original.digest } else { none }
     }
 
     :released(folder) = entry.fate else continue

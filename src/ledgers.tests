@@ -116,3 +116,23 @@ test "a form that's corrected to another's answers isn't a copy" {
   forms[1].original.digest = forms[0].original.digest
   expect ledger.taken_for(forms) == ["N/A/a/1", "N/A/a/2"]
 }
+
+test "a withheld correction is recognized after it moves, but only the latest" {
+  first = named("N/A/a", ["1"])
+  (second, third) = (corrected(first), corrected(corrected(first)))
+  var ledger = Ledger().after(plan_of(sent_to("N", first)))
+  for forms in [second, third] {
+    ledger = ledger.after(plan_of([Entry { form: forms[0], fate: :withheld(:subtraction) }]))
+  }
+
+  expect ledger.taken_for(refiled(third, "S/B/b")) == ["N/A/a/1"]
+  expect ledger.taken_for(refiled(second, "S/B/b")) == ["newcomer"]
+  expect ledger.taken_for(refiled(third, "S/B/b") + first) == ["newcomer", "N/A/a/1"]
+}
+
+test "a ledger from before withheld corrections were kept is still read" {
+  saved =
+    `{"releases":1,"cohorts":[{"minimum":1,"households":[{"path":"N/A/a/1","digests":["1"]}]}]}`
+  expect json.decode_saved<Ledger>(saved)
+    == Ledger().after(plan_of(sent_to("N", named("N/A/a", ["1"])), 1))
+}

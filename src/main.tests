@@ -285,6 +285,25 @@ test "a pool is withheld if re-saving one district would expose the other" with 
     == numbered("Q/B/b", 6, "").map(stem => "Paired \"{stem}.txt\" with \"{stem}.csv\": {why}.")
 }
 
+test "re-saved forms that were withheld are still known once their place is renamed"
+    with scenarios {
+  scenarios.run(main, autostart: false, () => {
+    write_file("neighbors.csv", "place,neighbor\n")
+    file_forms("Q/A/a", 1, 3)
+    file_forms("Q/B/b", 1, 6)
+    expect run_command("census one {minimum_five} --first").exit_code == 0
+    resave_forms("Q/B/b", 6)
+    expect run_command("census two {minimum_five}").exit_code == 0
+    for number in 1..=6 {
+      remove_file("census/Q/B/b/{number}.csv")
+      write_file("census/Q/Renamed/b/{number}.csv", "Q/B/b {number}\r\n")
+    }
+
+    expect run_command("census three {minimum_five}").stdout
+      .starts_with("Release 3: 0 households in 0 groups, 9 files withheld")
+  })
+}
+
 test "a pool that's re-saved whole stays as it was" with scenarios {
   second = second_release([("Q/A/a", 3), ("Q/B/b", 6)], () => {
     resave_forms("Q/A/a", 3)
