@@ -1,6 +1,13 @@
 // Works out which of the ledger's households each form is from.
 part of ledgers
 
+// Where the ledger has a household.
+data Slot { cohort: Size, position: Size }
+
+fn Ledger.household(self, slot: Slot) -> read Household {
+  @cohorts[slot.cohort].households[slot.position]
+}
+
 // Where the ledger has a form's household.
 pub data Sighting {
   cohort: Size,
@@ -10,6 +17,10 @@ pub data Sighting {
   // Whether it's only a guess, since they share nothing but a district.
   is_paired: Bool = false,
 }
+
+fn Sighting.slot(self) -> Slot { Slot { cohort: @cohort, position: @position } }
+
+pub fn Ledger.last_path(self, sighting: Sighting) -> Str { @household(sighting.slot()).path }
 
 pub type Standing =
   | newcomer
@@ -21,7 +32,13 @@ pub type Standing =
   | released_copy
 
 // What may have happened to a file since the last release. `renamed` changes one name in its path.
-type Evidence = untouched | renamed(level: Size) | moved | corrected | moved_while_withheld
+type Evidence =
+  | untouched
+  | renamed(level: Size)
+  | moved
+  | corrected
+  | moved_while_withheld
+  | resaved
 
 // What would have stayed the same.
 fn Evidence.key(self, path: Str, digest: Str) -> (Text, Text) {
@@ -30,17 +47,21 @@ fn Evidence.key(self, path: Str, digest: Str) -> (Text, Text) {
     :renamed(level) => (without_name(path, level), digest)
     :moved | :moved_while_withheld => ("", digest)
     :corrected => (path, "")
+    :resaved => (district_of(path), "")
   }
 }
 
 // The keys that this household's form may have.
 fn Evidence.keys_of(self, household: Household) -> List<(Text, Text)> {
-  if self is :moved_while_withheld {
-    digest = household.withheld_digest else return []
-    return [@key(household.path, digest)]
+  match self {
+    :untouched | :renamed(_) | :moved =>
+      household.digests.map(digest => @key(household.path, digest))
+    :corrected | :resaved => [@key(household.path, "")]
+    :moved_while_withheld => {
+      digest = household.withheld_digest else return []
+      [@key(household.path, digest)]
+    }
   }
-
-  household.digests.map(digest => @key(household.path, digest))
 }
 
 fn without_name(path: Str, level: Size) -> Text {
@@ -51,6 +72,11 @@ fn without_name(path: Str, level: Size) -> Text {
 
   rest
 }
+
+fn district_of(path: Str) -> Text { path.cut_last('/').0 }
+
+// A path that isn't UTF-8 is escaped in its text, which would sort in another order.
+fn byte_order(path: Str) -> List<u8> { system.raw_name_bytes(path) }
 
 spec fn Ledger.has_released(self, digest: Str) -> Bool {
   any cohort in @cohorts {
@@ -84,18 +110,12 @@ pub fn Ledger.recognize(self, forms: [Form]) -> List<Standing> {
   @match_by(:corrected, forms, edit standings)
   mark_copies(released, forms, edit standings)
   @match_by(:moved_while_withheld, forms, edit standings)
-  @pair_with_missing(forms, edit standings)
+
+  // A form that's saved again under a new name keeps neither its path nor its bytes. As a newcomer,
+  // it would be counted apart from its cohort, and researchers could subtract that count. So a
+  // district's unrecognized files are taken for corrections of its missing households, one for one.
+  @match_by(:resaved, forms, edit standings)
   standings
-}
-
-// Says for each household of each cohort whether a form has been taken for it.
-fn Ledger.found_in(self, standings: [Standing]) -> List<List<Bool>> {
-  var is_found = @cohorts.map(cohort => List.filled(cohort.households.size, false))
-  for standing in standings {
-    if standing is :returning(sighting) { is_found[sighting.cohort][sighting.position] = true }
-  }
-
-  is_found
 }
 
 spec fn only_matches_added(before: [Standing], after: [Standing]) -> Bool {
@@ -107,22 +127,77 @@ spec fn only_matches_added(before: [Standing], after: [Standing]) -> Bool {
 fn Ledger.match_by(self, evidence: Evidence, forms: [Form], edit standings: List<Standing>) {
   claim only_matches_added(old standings, standings)
 
-  var is_found = @found_in(standings)
-  var candidates = @index_unfound(is_found, evidence)
-  for at, form in forms {
-    if standings[at] is not :newcomer { continue }
+  var found = found_in(standings)
+  var missing = @slots_outside(found), unmatched = newcomers_in(standings)
+  if missing.is_empty() or unmatched.is_empty() { return }
 
-    key = evidence.key(form.original.path, form.original.digest)
-    edit matching = candidates.get(key) else continue
-    while matching.pop() is some((cohort, position)) {
-      if is_found[cohort][position] { continue }  // Another of its versions was found first.
+  // Pairs are made in byte order of path, and candidates are taken from the end.
+  is_paired = evidence is :resaved
+  if is_paired {
+    unmatched.sort_by(at => byte_order(forms[at].original.path))
+    missing.sort_by(slot => byte_order(@household(slot).path))
+    missing.reverse()
+  }
 
-      is_found[cohort][position] = true
-      version = @cohorts[cohort].households[position].digests.find(form.original.digest)
-      standings[at] = :returning(Sighting { cohort, position, version })
-      break
+  var candidates = @index(missing, evidence)
+  for at in unmatched {
+    original = forms[at].original
+    edit matching = candidates.get(evidence.key(original.path, original.digest)) else continue
+    slot = pop_unfound(edit matching, found) else continue
+    found.add(slot)
+    version = @household(slot).digests.find(original.digest)
+    standings[at] =
+      :returning(Sighting { cohort: slot.cohort, position: slot.position, version, is_paired })
+  }
+}
+
+// The households that a form has been taken for.
+fn found_in(standings: [Standing]) -> Set<Slot> {
+  var found = Set<Slot>()
+  for standing in standings {
+    if standing is :returning(sighting) { found.add(sighting.slot()) }
+  }
+
+  found
+}
+
+fn Ledger.slots_outside(self, found: Set<Slot>) -> List<Slot> {
+  var slots = List<Slot>()
+  for number, cohort in @cohorts {
+    for position in 0..cohort.households.size {
+      slot = Slot { cohort: number, position }
+      if not found.has(slot) { slots.push(slot) }
     }
   }
+
+  slots
+}
+
+fn newcomers_in(standings: [Standing]) -> List<Size> {
+  var newcomers = List<Size>()
+  for at, standing in standings {
+    if standing is :newcomer { newcomers.push(at) }
+  }
+
+  newcomers
+}
+
+fn Ledger.index(self, slots: [Slot], evidence: Evidence) -> Map<(Text, Text), List<Slot>> {
+  var index = Map<(Text, Text), List<Slot>>()
+  for slot in slots {
+    for key in evidence.keys_of(@household(slot)) { index.get_or_insert(key, []).push(slot) }
+  }
+
+  index
+}
+
+// A household is a candidate for each of its versions, and another may have been found first.
+fn pop_unfound(edit candidates: List<Slot>, found: Set<Slot>) -> Slot? {
+  while candidates.pop() is some(slot) {
+    if not found.has(slot) { return slot }
+  }
+
+  none
 }
 
 fn Ledger.released_digests(self) -> Set<Text> {
@@ -154,65 +229,3 @@ fn mark_copies(released: Set<Text>, forms: [Form], edit standings: List<Standing
     }
   }
 }
-
-fn Ledger.index_unfound(
-  self,
-  is_found: [List<Bool>],
-  evidence: Evidence,
-) -> Map<(Text, Text), List<(Size, Size)>> {
-  var index = Map<(Text, Text), List<(Size, Size)>>()
-  for number, cohort in @cohorts {
-    for position, household in cohort.households {
-      if is_found[number][position] { continue }
-      for key in evidence.keys_of(household) {
-        index.get_or_insert(key, []).push((number, position))
-      }
-    }
-  }
-
-  index
-}
-
-// A form that's saved again under a new name keeps neither its path nor its bytes. As a newcomer,
-// it would be counted apart from its cohort, and researchers could subtract that count. So a
-// district's unrecognized files are taken for corrections of its missing households, one for one.
-fn Ledger.pair_with_missing(self, forms: [Form], edit standings: List<Standing>) {
-  claim only_matches_added(old standings, standings)
-
-  missing = @missing_by_district(@found_in(standings))
-  var unrecognized = List<Size>()
-  for at, standing in standings {
-    if standing is :newcomer { unrecognized.push(at) }
-  }
-
-  for district, local in unrecognized.group_by(at => district_of(forms[at].original.path)) {
-    households = missing.get(district) else continue
-    sightings = households.sorted_by(sighting => byte_order(@last_path(sighting)))
-    files = local.sorted_by(at => byte_order(forms[at].original.path))
-    for rank, at in files.first_items(sightings.size) {
-      standings[at] = :returning(sightings[rank])
-    }
-  }
-}
-
-fn Ledger.missing_by_district(self, is_found: [List<Bool>]) -> Map<Text, List<Sighting>> {
-  var missing = List<Sighting>()
-  for cohort, members in is_found {
-    for position, is_here in members {
-      if not is_here {
-        missing.push(Sighting { cohort, position, version: none, is_paired: true })
-      }
-    }
-  }
-
-  missing.group_by(sighting => district_of(@last_path(sighting)))
-}
-
-pub fn Ledger.last_path(self, sighting: Sighting) -> Str {
-  @cohorts[sighting.cohort].households[sighting.position].path
-}
-
-fn district_of(path: Str) -> Text { path.cut_last('/').0 }
-
-// A path that isn't UTF-8 is escaped in its text, which would sort in another order.
-fn byte_order(path: Str) -> List<u8> { system.raw_name_bytes(path) }
