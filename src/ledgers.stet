@@ -9,6 +9,7 @@ part recognizing, recording
 
 import json { Json }
 import system
+import ./census { Questionnaire }
 import ./groups { Minimum }
 import ./places { district_depth }
 import ./plans { Destination, Plan }

@@ -40,19 +40,23 @@ type Evidence =
   | moved_while_withheld
   | resaved
 
+data Clue { path: Text = "", digest: Text = "" }
+
 // What would have stayed the same.
-fn Evidence.key(self, path: Str, digest: Str) -> (Text, Text) {
+fn Evidence.key(self, path: Str, digest: Str) -> Clue {
   match self {
-    :untouched => (path, digest)
-    :renamed(level) => (without_name(path, level), digest)
-    :moved | :moved_while_withheld => ("", digest)
-    :corrected => (path, "")
-    :resaved => (district_of(path), "")
+    :untouched => Clue { path, digest }
+    :renamed(level) => Clue { path: without_name(path, level), digest }
+    :moved | :moved_while_withheld => Clue { digest }
+    :corrected => Clue { path }
+    :resaved => Clue { path: district_of(path) }
   }
 }
 
 // The keys that this household's form may have.
-fn Evidence.keys_of(self, household: Household) -> List<(Text, Text)> {
+fn Evidence.keys_of(self, household: Household) -> List<Clue> {
+  claim every key: Clue { result.has(key) == @links(household, key) }
+
   match self {
     :untouched | :renamed(_) | :moved =>
       household.digests.map(digest => @key(household.path, digest))
@@ -61,6 +65,20 @@ fn Evidence.keys_of(self, household: Household) -> List<(Text, Text)> {
       digest = household.withheld_digest else return []
       [@key(household.path, digest)]
     }
+  }
+}
+
+fn Evidence.key_of(self, form: Form) -> Clue { @key(form.original.path, form.original.digest) }
+
+spec fn Evidence.links(self, household: Household, key: Clue) -> Bool {
+  match self {
+    :untouched => household.path == key.path and household.digests.has(key.digest)
+    :renamed(level) =>
+      without_name(household.path, level) == key.path and household.digests.has(key.digest)
+    :moved => key.path == "" and household.digests.has(key.digest)
+    :corrected => household.path == key.path and key.digest == ""
+    :moved_while_withheld => key.path == "" and household.withheld_digest == key.digest
+    :resaved => district_of(household.path) == key.path and key.digest == ""
   }
 }
 
@@ -84,16 +102,75 @@ spec fn Ledger.has_released(self, digest: Str) -> Bool {
   }
 }
 
-// No two forms are taken for the same household, even if their bytes are the same.
-pub fn Ledger.recognize(self, forms: [Form]) -> List<Standing> {
-  claim result.size == forms.size
+spec fn Ledger.has_slot(self, slot: Slot) -> Bool {
+  slot.cohort < @cohorts.size and slot.position < @cohorts[slot.cohort].households.size
+}
 
-  // Bytes that researchers already have never count as a new household, and no others as a copy.
+spec fn is_found(standings: [Standing], slot: Slot) -> Bool {
+  any standing in standings { standing is :returning(sighting) and sighting.slot() == slot }
+}
+
+spec fn is_one_to_one(standings: [Standing]) -> Bool {
+  every at, one in standings {
+    every other_at, other in standings {
+      if at != other_at and one is :returning(first) and other is :returning(second) {
+        first.slot() != second.slot()
+      }
+    }
+  }
+}
+
+// The form shares its bytes or its district with the household, and its version is the right one.
+spec fn Ledger.fits(self, original: Questionnaire, sighting: Sighting) -> Bool {
+  if not @has_slot(sighting.slot()) { return false }
+  household = @household(sighting.slot())
+  sighting.version == household.digests.find(original.digest)
+    and (household.digests.has(original.digest)
+      or household.withheld_digest == original.digest
+      or district_of(household.path) == district_of(original.path))
+}
+
+spec fn Ledger.all_fit(self, forms: [Form], standings: [Standing]) -> Bool {
+  standings.size == forms.size and every at, standing in standings {
+    if standing is :returning(sighting) { @fits(forms[at].original, sighting) }
+  }
+}
+
+pub fn Ledger.recognize(self, forms: [Form]) -> List<Standing> {
+  claim @all_fit(forms, result)
+
+  // No two forms are taken for the same household, even if their bytes are the same.
+  claim is_one_to_one(result)
+
+  // Bytes that researchers already have never count as a new household, nor are they paired. No
+  // others are taken for a copy or a second version.
   claim every at, form in forms {
     if @has_released(form.original.digest) {
-      result[at] is not :newcomer
+      result[at] is not :newcomer and not is_paired(result[at])
     } else {
-      result[at] is not :released_copy
+      result[at] is :newcomer | :returning(_)
+    }
+  }
+
+  // A file is a newcomer only if its district has no missing household left.
+  claim every at, form in forms {
+    every slot: Slot {
+      if result[at] is :newcomer
+          and @has_slot(slot)
+          and district_of(@household(slot).path) == district_of(form.original.path) {
+        is_found(result, slot)
+      }
+    }
+  }
+
+  // No household is missing while a file with bytes that it released is left over.
+  claim every at, form in forms {
+    every slot: Slot {
+      if result[at] is not :returning(_)
+          and @has_slot(slot)
+          and @household(slot).digests.has(form.original.digest) {
+        is_found(result, slot)
+      }
     }
   }
 
@@ -106,9 +183,9 @@ pub fn Ledger.recognize(self, forms: [Form]) -> List<Standing> {
   @match_by(:moved, forms, edit standings)
 
   released = @released_digests()
-  mark_second_versions(released, forms, edit standings)
+  set_aside(unmatched_digests(released, forms, standings), :second_version, forms, edit standings)
   @match_by(:corrected, forms, edit standings)
-  mark_copies(released, forms, edit standings)
+  set_aside(released, :released_copy, forms, edit standings)
   @match_by(:moved_while_withheld, forms, edit standings)
 
   // A form that's saved again under a new name keeps neither its path nor its bytes. As a newcomer,
@@ -118,41 +195,92 @@ pub fn Ledger.recognize(self, forms: [Form]) -> List<Standing> {
   standings
 }
 
-spec fn only_matches_added(before: [Standing], after: [Standing]) -> Bool {
-  after.size == before.size
-    and every at, standing in after { standing == before[at] or standing is :returning(_) }
+spec fn is_paired(standing: Standing) -> Bool {
+  standing is :returning(sighting) and sighting.is_paired
+}
+
+spec fn only_matches_added(before: [Standing], after: [Standing], evidence: Evidence) -> Bool {
+  after.size == before.size and every at, standing in after {
+    standing == before[at]
+      or (before[at] is :newcomer
+        and standing is :returning(sighting)
+        and sighting.is_paired == (evidence is :resaved))
+  }
 }
 
 // Matches the forms and the households that are both still unmatched.
 fn Ledger.match_by(self, evidence: Evidence, forms: [Form], edit standings: List<Standing>) {
-  claim only_matches_added(old standings, standings)
+  proved require @all_fit(forms, standings), is_one_to_one(standings)
+  claim @all_fit(forms, standings)
+  claim is_one_to_one(standings)
+  claim only_matches_added(old standings, standings, evidence)
+
+  // No match is left to make.
+  claim every at, form in forms {
+    every slot: Slot {
+      if standings[at] is :newcomer
+          and @has_slot(slot)
+          and evidence.links(@household(slot), evidence.key_of(form)) {
+        is_found(standings, slot)
+      }
+    }
+  }
 
   var found = found_in(standings)
   var missing = @slots_outside(found), unmatched = newcomers_in(standings)
   if missing.is_empty() or unmatched.is_empty() { return }
 
   // Pairs are made in byte order of path, and candidates are taken from the end.
-  is_paired = evidence is :resaved
-  if is_paired {
+  is_pairing = evidence is :resaved
+  if is_pairing {
     unmatched.sort_by(at => byte_order(forms[at].original.path))
     missing.sort_by(slot => byte_order(@household(slot).path))
     missing.reverse()
   }
 
   var candidates = @index(missing, evidence)
-  for at in unmatched {
-    original = forms[at].original
-    edit matching = candidates.get(evidence.key(original.path, original.digest)) else continue
+  for done, at in unmatched {
+    invariant @all_fit(forms, standings)
+    invariant is_one_to_one(standings)
+    invariant only_matches_added(old standings, standings, evidence)
+    invariant every later in done..unmatched.size { standings[unmatched[later]] is :newcomer }
+    invariant every slot: Slot { found.has(slot) == is_found(standings, slot) }
+    invariant @holds_only_linked(candidates, evidence)
+    invariant every slot: Slot {
+      every key: Clue {
+        if @has_slot(slot) and not found.has(slot) and evidence.links(@household(slot), key) {
+          is_candidate(candidates, key, slot)
+        }
+      }
+    }
+
+    invariant every earlier in 0..done {
+      every slot: Slot {
+        if standings[unmatched[earlier]] is :newcomer
+            and @has_slot(slot)
+            and evidence.links(@household(slot), evidence.key_of(forms[unmatched[earlier]])) {
+          found.has(slot)
+        }
+      }
+    }
+
+    edit matching = candidates.get(evidence.key_of(forms[at])) else continue
     slot = pop_unfound(edit matching, found) else continue
     found.add(slot)
-    version = @household(slot).digests.find(original.digest)
-    standings[at] =
-      :returning(Sighting { cohort: slot.cohort, position: slot.position, version, is_paired })
+    version = @household(slot).digests.find(forms[at].original.digest)
+    standings[at] = :returning(Sighting {
+      cohort: slot.cohort,
+      position: slot.position,
+      version,
+      is_paired: is_pairing,
+    })
   }
 }
 
 // The households that a form has been taken for.
 fn found_in(standings: [Standing]) -> Set<Slot> {
+  claim every slot: Slot { result.has(slot) == is_found(standings, slot) }
+
   var found = Set<Slot>()
   for standing in standings {
     if standing is :returning(sighting) { found.add(sighting.slot()) }
@@ -162,9 +290,24 @@ fn found_in(standings: [Standing]) -> Set<Slot> {
 }
 
 fn Ledger.slots_outside(self, found: Set<Slot>) -> List<Slot> {
+  claim every slot: Slot {
+    result.has(slot) == (@has_slot(slot) and not found.has(slot))
+  }
+
   var slots = List<Slot>()
   for number, cohort in @cohorts {
+    invariant every slot: Slot {
+      slots.has(slot) == (@has_slot(slot) and not found.has(slot) and slot.cohort < number)
+    }
+
     for position in 0..cohort.households.size {
+      invariant every slot: Slot {
+        slots.has(slot)
+          == (@has_slot(slot)
+            and not found.has(slot)
+            and (slot.cohort < number or (slot.cohort == number and slot.position < position)))
+      }
+
       slot = Slot { cohort: number, position }
       if not found.has(slot) { slots.push(slot) }
     }
@@ -174,6 +317,13 @@ fn Ledger.slots_outside(self, found: Set<Slot>) -> List<Slot> {
 }
 
 fn newcomers_in(standings: [Standing]) -> List<Size> {
+  claim every at in result { at < standings.size and standings[at] is :newcomer }
+  claim every at, standing in standings {
+    if standing is :newcomer { result.has(at) }
+  }
+
+  claim result.all_distinct(at => at)
+
   var newcomers = List<Size>()
   for at, standing in standings {
     if standing is :newcomer { newcomers.push(at) }
@@ -182,10 +332,51 @@ fn newcomers_in(standings: [Standing]) -> List<Size> {
   newcomers
 }
 
-fn Ledger.index(self, slots: [Slot], evidence: Evidence) -> Map<(Text, Text), List<Slot>> {
-  var index = Map<(Text, Text), List<Slot>>()
-  for slot in slots {
-    for key in evidence.keys_of(@household(slot)) { index.get_or_insert(key, []).push(slot) }
+spec fn is_candidate(index: Map<Clue, List<Slot>>, key: Clue, slot: Slot) -> Bool {
+  index.get(key) is some(slots) and slots.has(slot)
+}
+
+spec fn Ledger.holds_only_linked(self, index: Map<Clue, List<Slot>>, evidence: Evidence) -> Bool {
+  every key: Clue {
+    every slot: Slot {
+      if is_candidate(index, key, slot) {
+        @has_slot(slot) and evidence.links(@household(slot), key)
+      }
+    }
+  }
+}
+
+spec fn Ledger.holds_all_linked(
+  self,
+  index: Map<Clue, List<Slot>>,
+  evidence: Evidence,
+  slots: [Slot],
+) -> Bool {
+  every slot in slots {
+    every key: Clue {
+      if @has_slot(slot) and evidence.links(@household(slot), key) {
+        is_candidate(index, key, slot)
+      }
+    }
+  }
+}
+
+fn Ledger.index(self, slots: [Slot], evidence: Evidence) -> Map<Clue, List<Slot>> {
+  proved require every slot in slots { @has_slot(slot) }
+  claim @holds_only_linked(result, evidence)
+  claim @holds_all_linked(result, evidence, slots)
+
+  var index = Map<Clue, List<Slot>>()
+  for at, slot in slots {
+    invariant @holds_all_linked(index, evidence, slots[..at])
+
+    keys = evidence.keys_of(@household(slot))
+    for done, key in keys {
+      invariant @holds_all_linked(index, evidence, slots[..at])
+      invariant every earlier in keys[..done] { is_candidate(index, earlier, slot) }
+
+      index.get_or_insert(key, []).push(slot)
+    }
   }
 
   index
@@ -193,6 +384,11 @@ fn Ledger.index(self, slots: [Slot], evidence: Evidence) -> Map<(Text, Text), Li
 
 // A household is a candidate for each of its versions, and another may have been found first.
 fn pop_unfound(edit candidates: List<Slot>, found: Set<Slot>) -> Slot? {
+  claim if result is some(slot) { (old candidates).has(slot) and not found.has(slot) }
+  claim if result is none { candidates.is_empty() }
+  claim every slot in candidates { (old candidates).has(slot) }
+  claim every slot in old candidates { candidates.has(slot) or found.has(slot) or result == slot }
+
   while candidates.pop() is some(slot) {
     if not found.has(slot) { return slot }
   }
@@ -211,21 +407,31 @@ fn Ledger.released_digests(self) -> Set<Text> {
   digests
 }
 
-fn mark_second_versions(released: Set<Text>, forms: [Form], edit standings: List<Standing>) {
+// The released checksums that no matched form has.
+fn unmatched_digests(released: Set<Text>, forms: [Form], standings: [Standing]) -> Set<Text> {
+  proved require standings.size == forms.size
+  claim every digest: Text {
+    if result.has(digest) { released.has(digest) }
+  }
+
   var unmatched = copy released
   for at, form in forms {
     if standings[at] is :returning(_) { _ = unmatched.swap_remove(form.original.digest) }
   }
 
-  for at, form in forms {
-    if unmatched.has(form.original.digest) { standings[at] = :second_version }
-  }
+  unmatched
 }
 
-fn mark_copies(released: Set<Text>, forms: [Form], edit standings: List<Standing>) {
+// Gives this standing to the unmatched forms that have one of these checksums.
+fn set_aside(digests: Set<Text>, reason: Standing, forms: [Form], edit standings: List<Standing>) {
+  proved require standings.size == forms.size
+  claim standings.size == forms.size
+  claim every at, before in old standings {
+    is_left_over = before is :newcomer and digests.has(forms[at].original.digest)
+    standings[at] == if is_left_over { reason } else { before }
+  }
+
   for at, form in forms {
-    if standings[at] is :newcomer and released.has(form.original.digest) {
-      standings[at] = :released_copy
-    }
+    if standings[at] is :newcomer and digests.has(form.original.digest) { standings[at] = reason }
   }
 }
