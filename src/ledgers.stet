@@ -12,7 +12,7 @@ import system
 import ./census { Questionnaire }
 import ./groups { Minimum }
 import ./places { district_depth }
-import ./plans { Destination, Plan }
+import ./plans { Destination, Entry, Plan }
 import ./renaming { Form }
 
 pub data Household {

@@ -31,3 +31,5 @@ pub fn Entry.released_path(self) -> Text? {
 }
 
 pub data Plan { minimum: Minimum, entries: List<Entry>, decisions: List<Decision> }
+
+pub fn Plan.forms(self) -> List<Form> { @entries.map(entry => entry.form) }

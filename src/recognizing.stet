@@ -227,7 +227,7 @@ fn Ledger.match_by(self, evidence: Evidence, forms: [Form], edit standings: List
   }
 
   var found = found_in(standings)
-  var missing = @slots_outside(found), unmatched = newcomers_in(standings)
+  var missing = @slots().filter(slot => not found.has(slot)), unmatched = newcomers_in(standings)
   if missing.is_empty() or unmatched.is_empty() { return }
 
   // Pairs are made in byte order of path, and candidates are taken from the end.
@@ -289,27 +289,29 @@ fn found_in(standings: [Standing]) -> Set<Slot> {
   found
 }
 
-fn Ledger.slots_outside(self, found: Set<Slot>) -> List<Slot> {
-  claim every slot: Slot {
-    result.has(slot) == (@has_slot(slot) and not found.has(slot))
-  }
+// Each household's slot, once.
+fn Ledger.slots(self) -> List<Slot> {
+  claim every slot: Slot { result.has(slot) == @has_slot(slot) }
+  claim result.all_distinct(slot => slot)
 
   var slots = List<Slot>()
   for number, cohort in @cohorts {
     invariant every slot: Slot {
-      slots.has(slot) == (@has_slot(slot) and not found.has(slot) and slot.cohort < number)
+      slots.has(slot) == (@has_slot(slot) and slot.cohort < number)
     }
+
+    invariant slots.all_distinct(slot => slot)
 
     for position in 0..cohort.households.size {
       invariant every slot: Slot {
         slots.has(slot)
           == (@has_slot(slot)
-            and not found.has(slot)
             and (slot.cohort < number or (slot.cohort == number and slot.position < position)))
       }
 
-      slot = Slot { cohort: number, position }
-      if not found.has(slot) { slots.push(slot) }
+      invariant slots.all_distinct(slot => slot)
+
+      slots.push(Slot { cohort: number, position })
     }
   }
 

@@ -4,47 +4,229 @@ part of ledgers
 // What one release shows of a household.
 type View = absent | shown(folder: Destination, version: Size?)
 
-data Seen { household: Household, view: View = :absent }
+// What researchers knew of a household before. They know a copy's bytes, so it stands alone.
+type Past = in_cohort(Size) | unseen | copied(entry: Size)
+
+// Researchers can tell two households apart just if their trails differ.
+pub data Trail { past: Past, view: View, promise: Minimum }
+
+pub data Seen { household: Household, trail: Trail }
 
 // The ledger once researchers have this release too. The audit decides whether that's acceptable.
 pub fn Ledger.after(self, plan: Plan) -> Ledger {
-  standings = @recognize(plan.entries.map(entry => entry.form))
-  var known = @cohorts.map(cohort => cohort.households.map(household => Seen { household }))
-  var newcomers = Map<Destination, List<Household>>(), cohorts = List<Cohort>()
-  for at, entry in plan.entries {
-    original = entry.form.original
-    if standings[at] is :returning(sighting) {
-      edit found = known[sighting.cohort][sighting.position].household
-      is_withheld = entry.fate is :withheld(_) and sighting.version is none
-      found.path = original.path
-      found.withheld_digest = if is_withheld { original.digest } else { none }
-    }
+  claim result.releases == @releases + 1
 
-    :released(folder) = entry.fate else continue
-    household = Household { path: original.path, digests: [original.digest] }
-    match standings[at] {
-      :newcomer => newcomers.get_or_insert(folder, []).push(household)
-      :second_version | :released_copy =>
-        cohorts.push(Cohort { minimum: plan.minimum, households: [household] })
-      :returning(sighting) => {
-        edit seen = known[sighting.cohort][sighting.position]
-        seen.household.digests.push_unique(original.digest)
-        seen.view = :shown(folder, sighting.version)
-      }
-    }
-  }
+  // Nobody is lost or added, and households stay together just if nothing has set them apart.
+  claim is_divided_by_trail(result.cohorts, @observe(plan))
 
-  for number, members in known {
-    minimum = @cohorts[number].smallest_part(plan.minimum)
-    for _, part in members.group_by(seen => seen.view) {
-      cohorts.push(Cohort { minimum, households: part.map(seen => seen.household) })
-    }
-  }
+  Ledger { releases: @releases + 1, cohorts: divide(@observe(plan)) }
+}
 
-  for _, households in newcomers { cohorts.push(Cohort { minimum: plan.minimum, households }) }
+spec fn is_whole_trail(cohort: Cohort, trail: Trail, everyone: [Seen]) -> Bool {
+  cohort.minimum == trail.promise
+    and is_permutation(
+      cohort.households,
+      everyone.filter(seen => seen.trail == trail).map(seen => seen.household),
+    )
+}
+
+spec fn is_divided_by_trail(cohorts: [Cohort], everyone: [Seen]) -> Bool {
+  cohorts.sum(cohort => cohort.households.size) == everyone.size
+    and (every seen in everyone {
+      any cohort in cohorts { is_whole_trail(cohort, seen.trail, everyone) }
+    })
+    and (every cohort in cohorts {
+      any seen in everyone { is_whole_trail(cohort, seen.trail, everyone) }
+    })
+}
+
+fn divide(everyone: [Seen]) -> List<Cohort> {
+  claim is_divided_by_trail(result, everyone)
 
   // The entries' random order mustn't break the next release's ties, or shuffle its report.
-  for edit cohort in cohorts { cohort.households.sort_by(household => household.path[..]) }
-  cohorts.sort_by(cohort => cohort.households[0].path[..])
-  Ledger { releases: @releases + 1, cohorts }
+  sorted = everyone.sorted_by(seen => seen.household.path[..])
+  by_trail = sorted.group_by(seen => seen.trail)
+  cohorts = by_trail.map((trail, alike) => Cohort {
+    minimum: trail.promise,
+    households: alike.map(seen => seen.household),
+  })
+
+  spec groups = by_trail.entry_list()
+  prove every number, group in groups { is_whole_trail(cohorts[number], group.key, everyone) } by {
+    permutation_filter(sorted, everyone, seen => seen.trail == group.key)
+    permutation_map(
+      sorted.filter(seen => seen.trail == group.key),
+      everyone.filter(seen => seen.trail == group.key),
+      seen => seen.household,
+    )
+  }
+
+  prove every group in groups {
+    any seen in everyone { seen.trail == group.key }
+  }
+
+  prove every seen in everyone {
+    any group in groups { seen.trail == group.key }
+  }
+
+  proof sum_by_groups(sorted, seen => seen.trail, by_trail, _ => 1)
+  prove groups.sum(group => group.value.size) == everyone.size
+  prove cohorts.sum(cohort => cohort.households.size) == groups.sum(group => group.value.size)
+  cohorts
+}
+
+// The ledger's households, and then those that this release adds.
+pub fn Ledger.observe(self, plan: Plan) -> List<Seen> {
+  claim @is_observed(result, @slots(), plan, @recognize(plan.forms()))
+
+  standings = @recognize(plan.forms())
+  @follow_known(plan, standings) + follow_added(plan, standings)
+}
+
+spec fn Ledger.is_observed(
+  self,
+  everyone: [Seen],
+  slots: [Slot],
+  plan: Plan,
+  standings: [Standing],
+) -> Bool {
+  added = positions_added(plan, standings, plan.entries.size)
+  everyone.size == slots.size + added.size
+    and (every rank, slot in slots { @is_followed(slot, everyone[rank], plan, standings) })
+    and (every rank, at in added { is_added(at, everyone[slots.size + rank], plan, standings) })
+}
+
+// `seen` is the household `before`, once its form has met this fate.
+spec fn is_updated(seen: Seen, before: Household, entry: Entry, version: Size?) -> Bool {
+  digest = entry.form.original.digest
+  seen.household.path == entry.form.original.path and match entry.fate {
+    :released(folder) => seen.trail.view == :shown(folder, version)
+      and seen.household.digests == before.digests + if version is none { [digest] } else { [] }
+      and seen.household.withheld_digest is none
+    :withheld(_) => seen.trail.view is :absent
+      and seen.household.digests == before.digests
+      and seen.household.withheld_digest == if version is none { some(digest) } else { none }
+  }
+}
+
+spec fn Ledger.is_followed(
+  self,
+  slot: Slot,
+  seen: Seen,
+  plan: Plan,
+  standings: [Standing],
+) -> Bool {
+  @has_slot(slot)
+    and seen.trail.past == :in_cohort(slot.cohort)
+    and seen.trail.promise == @cohorts[slot.cohort].smallest_part(plan.minimum)
+    and (is_found(standings, slot)
+      or (seen.household == @household(slot) and seen.trail.view is :absent))
+    and every at, entry in plan.entries {
+      if standings.get(at) is some(:returning(sighting)) and sighting.slot() == slot {
+        is_updated(seen, @household(slot), entry, sighting.version)
+      }
+    }
+}
+
+// The entries that are released, and aren't from any of the ledger's households.
+spec fn positions_added(plan: Plan, standings: [Standing], end: Int) -> [Int] {
+  range_list(0, end).filter(at => {
+    plan.entries.get(at)?.fate is some(:released(_))
+      and standings.get(at) is not some(:returning(_))
+  })
+}
+
+spec fn is_added(at: Int, seen: Seen, plan: Plan, standings: [Standing]) -> Bool {
+  entry = plan.entries.get(at) else return false
+  is_updated(seen, Household { path: "", digests: [] }, entry, none)
+    and seen.trail.promise == plan.minimum
+    and if standings.get(at) is some(:newcomer) {
+      seen.trail.past is :unseen
+    } else {
+      seen.trail.past is :copied(position) and position == at
+    }
+}
+
+fn Ledger.follow_known(self, plan: Plan, standings: [Standing]) -> List<Seen> {
+  proved require standings.size == plan.entries.size, is_one_to_one(standings)
+  claim result.size == @slots().size
+  claim every rank, slot in @slots() { @is_followed(slot, result[rank], plan, standings) }
+
+  matches = matches_in(standings)
+  var known = List<Seen>()
+  slots = @slots()
+  for done, slot in slots {
+    invariant known.size == done
+    invariant every rank in 0..done { @is_followed(slots[rank], known[rank], plan, standings) }
+
+    promise = @cohorts[slot.cohort].smallest_part(plan.minimum)
+    trail = Trail { past: :in_cohort(slot.cohort), view: :absent, promise }
+    var seen = Seen { household: @household(slot), trail }
+    if matches.get(slot) is some((at, version)) { seen.update(plan.entries[at], version) }
+    known.push(seen)
+  }
+
+  known
+}
+
+// For each household that was found, the position of its form and the form's version.
+fn matches_in(standings: [Standing]) -> Map<Slot, (Size, Size?)> {
+  claim every slot: Slot { result.has(slot) == is_found(standings, slot) }
+  claim every slot: Slot {
+    if result.get(slot) is some((at, version)) {
+      standings.get(at) is some(:returning(sighting))
+        and sighting.slot() == slot
+        and sighting.version == version
+    }
+  }
+
+  var matches = Map<Slot, (Size, Size?)>()
+  for at, standing in standings {
+    if standing is :returning(sighting) { matches[sighting.slot()] = (at, sighting.version) }
+  }
+
+  matches
+}
+
+fn follow_added(plan: Plan, standings: [Standing]) -> List<Seen> {
+  proved require standings.size == plan.entries.size
+  claim result.size == positions_added(plan, standings, plan.entries.size).size
+  claim every rank, at in positions_added(plan, standings, plan.entries.size) {
+    is_added(at, result[rank], plan, standings)
+  }
+
+  var added = List<Seen>()
+  for at, entry in plan.entries {
+    invariant added.size == positions_added(plan, standings, at).size
+    invariant every rank, earlier in positions_added(plan, standings, at) {
+      is_added(earlier, added[rank], plan, standings)
+    }
+
+    if entry.fate is :withheld(_) or standings[at] is :returning(_) { continue }
+
+    past: Past = if standings[at] is :newcomer { :unseen } else { :copied(at) }
+    trail = Trail { past, view: :absent, promise: plan.minimum }
+    var seen = Seen { household: Household { path: "", digests: [] }, trail }
+    seen.update(entry, none)
+    added.push(seen)
+  }
+
+  added
+}
+
+fn Seen.update(edit self, entry: Entry, version: Size?) {
+  proved require @trail.view is :absent
+  claim is_updated(self, old @household, entry, version)
+  claim @trail.past == old @trail.past and @trail.promise == old @trail.promise
+
+  original = entry.form.original
+  @household.path = original.path
+  @household.withheld_digest = none
+  match entry.fate {
+    :released(folder) => {
+      @trail.view = :shown(folder, version)
+      if version is none { @household.digests.push(original.digest) }
+    }
+    :withheld(_) => if version is none { @household.withheld_digest = original.digest }
+  }
 }
