@@ -30,7 +30,20 @@ pub fn approve(take plan: Plan, forms: [Form], earlier: Ledger) -> Approved {
     result.plan == old plan and result.ledger == earlier.after(old plan)
   }
 
-  if plan.entries.map(entry => entry.form) != forms { fail Violation.not_accounted_for }
+  // Whoever researchers can tell from the rest is among as many as they were promised.
+  claim if succeeds { ledgers.hides_everyone(earlier.observe(old plan)) }
+
+  // Subtracting the earlier releases leaves a folder's newcomers, so they reach the minimum alone.
+  claim if succeeds {
+    ledgers.hides_newcomers(old plan, earlier.recognize((old plan).forms()))
+  }
+
+  // Researchers would know a copy's bytes, and could single it out.
+  claim if succeeds and (old plan).minimum > 1 {
+    ledgers.withholds_copies(old plan, earlier.recognize((old plan).forms()))
+  }
+
+  if plan.forms() != forms { fail Violation.not_accounted_for }
 
   sizes = tally(plan.entries)
   for entry in plan.entries {
@@ -41,6 +54,7 @@ pub fn approve(take plan: Plan, forms: [Form], earlier: Ledger) -> Approved {
 
   ledger = earlier.after(plan)
   if not ledger.keeps_promises() { fail Violation.small_cohort }
+  proof ledgers.promises_hide_everyone(earlier, plan)
   Approved { plan, ledger }
 }
 

@@ -5,14 +5,14 @@
 // change in only one. Households that they can't tell apart in those ways form a *cohort*. Whatever
 // they get by adding, subtracting or intersecting released groups is made of whole cohorts, so it's
 // enough that no cohort is small.
-part recognizing, recording
+part recognizing, recording, proofs/ledgers
 
 import json { Json }
 import system
 import ./census { Questionnaire }
 import ./groups { Minimum }
 import ./places { district_depth }
-import ./plans { Destination, Entry, Plan }
+import ./plans { Destination, Entry, Fate, Plan }
 import ./renaming { Form }
 
 pub data Household {

@@ -19,7 +19,27 @@ pub fn Ledger.after(self, plan: Plan) -> Ledger {
   // Nobody is lost or added, and households stay together just if nothing has set them apart.
   claim is_divided_by_trail(result.cohorts, @observe(plan))
 
-  Ledger { releases: @releases + 1, cohorts: divide(@observe(plan)) }
+  // The ledger forgets no released bytes, and has no others.
+  claim every digest: Text {
+    result.has_released(digest) == (@has_released(digest) or releases_bytes(plan, digest))
+  }
+
+  everyone = @observe(plan)
+  later = Ledger { releases: @releases + 1, cohorts: divide(everyone) }
+  prove every digest: Text {
+    later.has_released(digest) == (@has_released(digest) or releases_bytes(plan, digest))
+  } by {
+    dividing_keeps_bytes(later, everyone, digest)
+    observing_keeps_bytes(self, everyone, @slots(), plan, @recognize(plan.forms()), digest)
+  }
+
+  later
+}
+
+spec fn releases_bytes(plan: Plan, digest: Str) -> Bool {
+  any entry in plan.entries {
+    entry.fate is :released(_) and entry.form.original.digest == digest
+  }
 }
 
 spec fn is_whole_trail(cohort: Cohort, trail: Trail, everyone: [Seen]) -> Bool {
@@ -228,5 +248,29 @@ fn Seen.update(edit self, entry: Entry, version: Size?) {
       if version is none { @household.digests.push(original.digest) }
     }
     :withheld(_) => if version is none { @household.withheld_digest = original.digest }
+  }
+}
+
+pub spec fn hides_everyone(everyone: [Seen]) -> Bool {
+  every seen in everyone {
+    everyone.count(other => other.trail == seen.trail) >= seen.trail.promise
+  }
+}
+
+spec fn is_newcomer_in(plan: Plan, standings: [Standing], at: Int, folder: Destination) -> Bool {
+  standings.get(at) is some(:newcomer) and plan.entries.get(at)?.fate == Fate.released(folder)
+}
+
+pub spec fn hides_newcomers(plan: Plan, standings: [Standing]) -> Bool {
+  every folder: Destination {
+    newcomers =
+      range_list(0, plan.entries.size).count(at => is_newcomer_in(plan, standings, at, folder))
+    newcomers == 0 or newcomers >= plan.minimum
+  }
+}
+
+pub spec fn withholds_copies(plan: Plan, standings: [Standing]) -> Bool {
+  every at, entry in plan.entries {
+    if standings.get(at) is some(:released_copy | :second_version) { entry.fate is :withheld(_) }
   }
 }

@@ -1,0 +1,174 @@
+// Lemmas for the ledger's claims.
+part of ledgers
+
+spec fn has_bytes(everyone: [Seen], digest: Str) -> Bool {
+  any seen in everyone { seen.household.digests.has(digest) }
+}
+
+proof fn dividing_keeps_bytes(later: Ledger, everyone: [Seen], digest: Str) {
+  require is_divided_by_trail(later.cohorts, everyone)
+  claim later.has_released(digest) == has_bytes(everyone, digest)
+
+  prove every cohort in later.cohorts {
+    every seen in everyone {
+      if is_whole_trail(cohort, seen.trail, everyone) {
+        cohort.households.has(seen.household) and every household in cohort.households {
+          any other in everyone { other.household == household }
+        }
+      }
+    }
+  }
+}
+
+proof fn observing_keeps_bytes(
+  earlier: Ledger,
+  everyone: [Seen],
+  slots: [Slot],
+  plan: Plan,
+  standings: [Standing],
+  digest: Str,
+) {
+  require earlier.is_observed(everyone, slots, plan, standings)
+  require every slot: Slot { slots.has(slot) == earlier.has_slot(slot) }
+  require standings.size == plan.entries.size
+  require every at, standing in standings {
+    if standing is :returning(sighting) { earlier.fits(plan.entries[at].form.original, sighting) }
+  }
+
+  claim has_bytes(everyone, digest)
+    == (earlier.has_released(digest) or releases_bytes(plan, digest))
+
+  added = positions_added(plan, standings, plan.entries.size)
+  prove every number, cohort in earlier.cohorts {
+    every position, household in cohort.households {
+      if household.digests.has(digest) { has_bytes(everyone, digest) }
+    }
+  } by {
+    prove slots.has(Slot { cohort: number, position })
+  }
+
+  prove every at, entry in plan.entries {
+    if entry.fate is :released(_) and entry.form.original.digest == digest {
+      has_bytes(everyone, digest)
+    }
+  } by {
+    if standings[at] is :returning(sighting) {
+      prove slots.has(sighting.slot())
+    } else {
+      prove added.has(at)
+    }
+  }
+
+  prove every rank, seen in everyone {
+    if seen.household.digests.has(digest) {
+      earlier.has_released(digest) or releases_bytes(plan, digest)
+    }
+  } by {
+    if rank < slots.size {
+      prove earlier.is_followed(slots[rank], seen, plan, standings)
+    } else {
+      prove is_added(added[rank - slots.size], seen, plan, standings)
+    }
+  }
+}
+
+proof fn large_cohorts_hide_everyone(cohorts: [Cohort], everyone: [Seen]) {
+  require is_divided_by_trail(cohorts, everyone)
+  require every cohort in cohorts { cohort.households.size >= cohort.minimum }
+  claim hides_everyone(everyone)
+
+  prove every seen in everyone {
+    every cohort in cohorts {
+      if is_whole_trail(cohort, seen.trail, everyone) {
+        cohort.households.size == everyone.count(other => other.trail == seen.trail)
+      }
+    }
+  } by {
+    permutation_size(
+      cohort.households,
+      everyone.filter(other => other.trail == seen.trail).map(other => other.household),
+    )
+  }
+}
+
+proof fn copies_stand_alone(
+  earlier: Ledger,
+  everyone: [Seen],
+  slots: [Slot],
+  plan: Plan,
+  standings: [Standing],
+) {
+  require earlier.is_observed(everyone, slots, plan, standings), hides_everyone(everyone)
+  claim if plan.minimum > 1 { withholds_copies(plan, standings) }
+
+  added = positions_added(plan, standings, plan.entries.size)
+  prove added.all_distinct(at => at)
+  prove every rank, at in added { plan.minimum == 1 or standings.get(at) is some(:newcomer) } by {
+    mine = slots.size + rank
+    if standings.get(at) is not some(:newcomer) {
+      prove every other, seen in everyone {
+        other == mine or seen.trail != everyone[mine].trail
+      } by {
+        if other < slots.size {
+          prove earlier.is_followed(slots[other], seen, plan, standings)
+        } else {
+          prove is_added(added[other - slots.size], seen, plan, standings)
+        }
+      }
+
+      count_differs_at(everyone, mine, seen => seen.trail == everyone[mine].trail, _ => false)
+    }
+  }
+
+  prove every at, entry in plan.entries {
+    if entry.fate is :released(_) and standings.get(at) is not some(:returning(_)) { added.has(at) }
+  }
+}
+
+proof fn newcomers_share_a_trail(
+  earlier: Ledger,
+  everyone: [Seen],
+  slots: [Slot],
+  plan: Plan,
+  standings: [Standing],
+  folder: Destination,
+) {
+  require earlier.is_observed(everyone, slots, plan, standings)
+  claim everyone.count(
+    seen => seen.trail == Trail { past: :unseen, view: :shown(folder, none), promise: plan.minimum }
+  ) == range_list(0, plan.entries.size).count(at => is_newcomer_in(plan, standings, at, folder))
+
+  trail = Trail { past: :unseen, view: :shown(folder, none), promise: plan.minimum }
+  added = positions_added(plan, standings, plan.entries.size)
+  (known, new) = (everyone[..slots.size], everyone[slots.size..])
+  prove known.count(seen => seen.trail == trail) == 0
+  prove every rank, at in added {
+    (new[rank].trail == trail) == is_newcomer_in(plan, standings, at, folder)
+  }
+
+  prove new.map(seen => seen.trail == trail)
+    == added.map(at => is_newcomer_in(plan, standings, at, folder))
+  prove new.count(seen => seen.trail == trail)
+    == added.count(at => is_newcomer_in(plan, standings, at, folder))
+  prove added.count(at => is_newcomer_in(plan, standings, at, folder))
+    == range_list(0, plan.entries.size).count(at => is_newcomer_in(plan, standings, at, folder))
+  count_join(known, new, seen => seen.trail == trail)
+}
+
+pub proof fn promises_hide_everyone(earlier: Ledger, plan: Plan) {
+  require earlier.after(plan).keeps_promises()
+  claim hides_everyone(earlier.observe(plan))
+  claim hides_newcomers(plan, earlier.recognize(plan.forms()))
+  claim if plan.minimum > 1 { withholds_copies(plan, earlier.recognize(plan.forms())) }
+
+  (everyone, standings) = (earlier.observe(plan), earlier.recognize(plan.forms()))
+  large_cohorts_hide_everyone(earlier.after(plan).cohorts, everyone)
+  copies_stand_alone(earlier, everyone, earlier.slots(), plan, standings)
+  prove every folder: Destination {
+    newcomers =
+      range_list(0, plan.entries.size).count(at => is_newcomer_in(plan, standings, at, folder))
+    newcomers == 0 or newcomers >= plan.minimum
+  } by {
+    newcomers_share_a_trail(earlier, everyone, earlier.slots(), plan, standings, folder)
+  }
+}
