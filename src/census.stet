@@ -42,7 +42,13 @@ fn flaw_of(entry: io.Entry, is_counted: Bool) -> Flaw? {
   none
 }
 
+spec fn is_in_its_district(questionnaire: Questionnaire) -> Bool {
+  questionnaire.district.names == questionnaire.path.cut_last('/').0.parts('/')
+}
+
 fn read_questionnaire(source: io.Folder, entry: io.Entry) -> Questionnaire {
+  claim if succeeds { result.path == entry.name and is_in_its_district(result) }
+
   file = source.open(entry.name)
   if file.stat() != entry.stat { fail file.error(:changed) }
 
@@ -54,8 +60,30 @@ fn read_questionnaire(source: io.Folder, entry: io.Entry) -> Questionnaire {
 
 // Fails if anything can't be read. Skipping a folder would leave its questionnaires unlisted.
 pub fn scan(source: io.Folder) -> Census uses files.read {
+  classify(source, source.walk(enter: _ => true))
+}
+
+spec fn lists_each_once(census: Census, entries: [io.Entry]) -> Bool {
+  every path: Text {
+    census.questionnaires.count(found => found.path == path)
+        + census.strays.count(stray => stray.path == path)
+      == entries.count(entry => entry.stat.kind is not :folder and entry.name == path)
+  }
+}
+
+fn classify(source: io.Folder, entries: [io.Entry]) -> Census {
+  // Each file is either a questionnaire or a stray.
+  claim if succeeds { lists_each_once(result, entries) }
+
+  // A questionnaire's district is the folder that it's in.
+  claim if succeeds {
+    every found in result.questionnaires { is_in_its_district(found) }
+  }
+
   var census = Census {}, counted = Set<(Int, Int)>()
-  for entry in source.walk(enter: _ => true) {
+  for at, entry in entries {
+    invariant lists_each_once(census, entries[..at])
+
     if entry.stat.kind is :folder { continue }
 
     identity = (entry.stat.device, entry.stat.inode)

@@ -60,6 +60,16 @@ fn read_input(options: Options) -> Input {
 }
 
 fn plan_release(options: Options, input: Input) -> Approved {
+  // Each questionnaire that the scan found has exactly one fate.
+  claim if succeeds {
+    is_permutation(
+      result.plan.entries.map(entry => entry.form.original),
+      input.census.questionnaires,
+    )
+  }
+
+  claim if succeeds { result.plan.minimum == options.minimum }
+
   ledger = private_folder.load(options.private.path(), options.first)
   forms = renaming.rename(input.census.questionnaires, options.extension)
   plan = planning.plan(forms, ledger, options.minimum, input.neighbors)

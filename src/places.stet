@@ -12,6 +12,8 @@ pub Place is Shown {
 
 // Reads REGION, REGION/SETTLEMENT or REGION/SETTLEMENT/DISTRICT.
 pub fn Place.parse(path: Str) -> Place? {
+  claim if result is some(place) { place.names == path.bytes.parts('/') }
+
   names: List<Text> = path.split('/').map(name => "{name}")
   if names.size > district_depth or names.any(name => name.is_empty()) { return none }
   Place { names }

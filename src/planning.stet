@@ -10,6 +10,8 @@ import ./renaming { Form }
 
 pub fn plan(forms: [Form], ledger: Ledger, minimum: Minimum, neighbors: Neighbors) -> Plan
     uses nothing {
+  claim result.minimum == minimum
+
   standings = ledger.recognize(forms)
   var entries = List<Entry>(), decisions = pairs_made(forms, standings, ledger)
   var newcomers = List<Size>(), returning = List.filled(ledger.cohorts.size, List<Returning>())

@@ -12,7 +12,11 @@ pub data Form { original: Questionnaire, fresh_name: Text }
 // habit. The result is sorted by them. Later steps keep to that order wherever a researcher could
 // see one, as in the numbers of pools and inodes.
 pub fn rename(questionnaires: [Questionnaire], extension: Extension?) -> List<Form> {
-  claim result.size == questionnaires.size
+  // Each questionnaire gets exactly one form.
+  claim is_permutation(result.map(form => form.original), questionnaires)
+
+  // Their order is that of the fresh names.
+  claim every at in 1..result.size { result[at - 1].fresh_name <= result[at].fresh_name }
 
   suffix = if extension is some(letters) { ".{letters}" } else { "" }
   var forms = questionnaires.map(original => Form {
