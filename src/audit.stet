@@ -1,5 +1,6 @@
 // Checks a plan against the rules, with no regard for how it was made. Only a plan that has passed
 // can be written.
+import ./layout
 import ./ledgers { Ledger }
 import ./plans { Entry, Fate, Plan }
 import ./renaming { Form }
@@ -18,8 +19,10 @@ pub type Approved { pub readonly plan: Plan, pub readonly ledger: Ledger }
   claim every entry in @plan.entries {
     if entry.fate is :released(folder) { folder.home.contains(entry.form.original.district) }
   }
+  // Different groups have different folders, and different files have different paths.
+  claim layout.has_separate_folders(@plan.entries) and layout.has_separate_files(@plan.entries)
 
-pub type Violation = not_accounted_for | small_group | wrong_place | small_cohort
+pub type Violation = not_accounted_for | small_group | wrong_place | clashing_paths | small_cohort
 
 pub fn approve(take plan: Plan, forms: [Form], earlier: Ledger) -> Approved {
   // Each questionnaire has exactly one fate.
@@ -50,6 +53,10 @@ pub fn approve(take plan: Plan, forms: [Form], earlier: Ledger) -> Approved {
     :released(folder) = entry.fate else continue
     if (sizes.get(entry.fate) else 0) < plan.minimum { fail Violation.small_group }
     if not folder.home.contains(entry.form.original.district) { fail Violation.wrong_place }
+  }
+
+  if not layout.are_folders_separate(plan.entries) or not layout.are_files_separate(plan.entries) {
+    fail Violation.clashing_paths
   }
 
   ledger = earlier.after(plan)

@@ -1,4 +1,5 @@
-import ./samples { filed, plan_of, refiled, sent_to }
+import ./plans { Destination }
+import ./samples { filed, place, plan_of, refiled, sent_to }
 
 test "a plan that breaks a rule is refused" {
   (large, small) = (filed("N/A/a", 0, 3), filed("N/A/b", 10, 2))
@@ -29,6 +30,28 @@ test "a plan whose groups are large enough is refused if subtraction leaves a sm
 test "a plan that releases a copy among enough newcomers is refused" {
   forms = filed("N/A/a", 0, 3)
   earlier = Ledger().after(plan_of(sent_to("N", forms)))
-  later = forms + refiled(forms[..1], "N/A/a") + filed("N/A/a", 10, 3)
+  var copies = refiled(forms[..1], "N/A/a")
+  copies[0].fresh_name = "fresh-copy"
+  later = forms + copies + filed("N/A/a", 10, 3)
   expect approve(plan_of(sent_to("N", later)), later, earlier) fails :small_cohort
+}
+
+test "a plan is refused if a pool's folder is a real place's too" {
+  (pooled, real) = (filed("N/A/a", 0, 3), each("N/A/pool-1", "N/pool-1/a", "pool-1/A/a"))
+  home = place(real.cut_text("pool-1").0.trim_suffix("/"))
+  others = filed(real, 10, 3)
+  (pool, is_free) = each(("pool-1", false), ("pool-", true), ("pool-10", true))
+  entries = pooled.map(form => Entry { form, fate: :released(Destination { home, pool }) })
+  plan = plan_of(entries + sent_to(real, others))
+  if is_free {
+    expect approve(plan, pooled + others, Ledger()) succeeds
+  } else {
+    expect approve(plan, pooled + others, Ledger()) fails :clashing_paths
+  }
+}
+
+test "a plan is refused if a file would replace another, or be in a folder of its own" {
+  var forms = filed("N/A/a", 0, 3)
+  forms[2].fresh_name = each("fresh-0", "below/fresh-2")
+  expect approve(plan_of(sent_to("N/A/a", forms)), forms, Ledger()) fails :clashing_paths
 }

@@ -148,3 +148,19 @@ test "a pair is listed once, and is undone if the missing form is back before it
 
   expect ledger.release(forms[..1] + later) == "(too_few)=1 N/A/a=8"
 }
+
+type PlaceName = north | pool_1 | pool_2
+
+fn PlaceName.spelled(self) -> Text { @name.replace("_", "-") }
+
+test "a plan passes the audit, whichever places are named like pools" (
+  districts: [([PlaceName; 3], Few); 6],
+  minimum: Few,
+) {
+  var forms = List<Form>()
+  for (names, count) in districts {
+    forms += filed(names.map(name => name.spelled()).join("/"), forms.size, count)
+  }
+
+  expect audit.approve(plan(forms, Ledger(), minimum, neighbor_table("")), forms, Ledger()) succeeds
+}

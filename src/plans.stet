@@ -13,6 +13,19 @@ pub Destination is Shown {
   }
 }
 
+// What the paths of its files begin with.
+pub fn Destination.prefix(self) -> Text {
+  claim result == @spelling()
+
+  "{self}/"
+}
+
+// A folder's path has its home's names and its pool's, and no others.
+pub spec fn Destination.spelling(self) -> [u8] {
+  names = if @pool is some(name) { @home.names + [name] } else { @home.names }
+  names.join("/") + "/"
+}
+
 pub table Reason | text: Str {
   too_few        | "there are too few households that it may be pooled with"
   subtraction    | "comparing releases would reveal a small group"
@@ -26,8 +39,13 @@ pub data Entry { form: Form, fate: Fate, is_newcomer: Bool = false }
 
 // Relative to the top of the release. A withheld form has none.
 pub fn Entry.released_path(self) -> Text? {
+  claim match @fate {
+    :released(folder) => result is some(path) and path == folder.spelling() + @form.fresh_name
+    :withheld(_) => result is none
+  }
+
   :released(folder) = @fate else return none
-  "{folder}/{@form.fresh_name}"
+  folder.prefix() + @form.fresh_name
 }
 
 pub data Plan { minimum: Minimum, entries: List<Entry>, decisions: List<Decision> }
