@@ -68,7 +68,11 @@ fn plan_release(options: Options, input: Input) -> Approved {
     )
   }
 
+  // The audit goes by the minimum that was asked for, and the ledger that was saved.
   claim if succeeds { result.plan.minimum == options.minimum }
+  claim before audit.approve(_, _, earlier) {
+    last private_folder.load returned saved and earlier == saved
+  }
 
   ledger = private_folder.load(options.private.path(), options.first)
   forms = renaming.rename(input.census.questionnaires, options.extension)
@@ -84,6 +88,22 @@ fn preview(options: Options, input: Input) {
 }
 
 fn publish(options: Options, input: Input) {
+  // The ledger is read only after the lock is taken.
+  claim before private_folder.load(_, _) { private_folder.lock returned _ }
+
+  // The plan that's written and recorded is the one that the audit has just approved.
+  claim before release_tree.items_of(entries) {
+    last plan_release returned approved and entries == approved.plan.entries
+  }
+
+  claim before private_folder.record(_, recorded, _) {
+    last plan_release returned approved and recorded == approved
+  }
+
+  // The records are saved once every file is copied, and no run succeeds without them.
+  claim before private_folder.record(_, _, _) { last release_tree.Copier.step returned none }
+  claim if succeeds { private_folder.record returned _ }
+
   (private, release) = (options.private.path(), options.release.path())
   _lock = private_folder.lock(private, options.first)
   if io.exists(release) { fail Refusal { message: "{release} already exists" } }

@@ -7,6 +7,7 @@ import sha256 { Sha256 }
 import system { EntryMetadata, UnpackStep }
 import ./audit { Approved }
 import ./census { Questionnaire }
+import ./plans { Entry }
 
 // 2000-01-01T00:00:00Z, which zip files and FAT disks can store too.
 const uniform_time = 946_684_800
@@ -17,22 +18,67 @@ pub data TimesNotSet {}
 // A folder has no original.
 data Item { path: Text, original: Questionnaire? }
 
+spec fn is_file_of(item: Item, entry: Entry) -> Bool {
+  entry.fate is :released(folder)
+    and item.path == folder.spelling() + entry.form.fresh_name
+    and item.original == entry.form.original
+}
+
+spec fn has_each_file_once(items: [Item], entries: [Entry]) -> Bool {
+  every file: Item {
+    if file.original is not none {
+      items.count(item => item == file) == entries.count(entry => is_file_of(file, entry))
+    }
+  }
+}
+
+spec fn leads_to_a_file(path: Str, entries: [Entry]) -> Bool {
+  path.is_empty() or any entry in entries {
+    entry.fate is :released(folder)
+      and (path + "/").is_prefix_of(folder.spelling() + entry.form.fresh_name)
+  }
+}
+
 // Inode numbers and birth times can't be set, and show the order of writing. So that's the order
 // of the released paths, which researchers can see anyway. It also puts each folder before its
 // contents.
-fn items_of(approved: Approved) -> List<Item> {
+fn items_of(entries: [Entry]) -> List<Item> {
+  // The files are those that the plan releases, each once and at its planned path.
+  claim has_each_file_once(result, entries)
+
+  // There's no empty folder, whose name could give a tiny place away.
+  claim every item in result {
+    if item.original is none { leads_to_a_file(item.path, entries) }
+  }
+
+  claim every at in 1..result.size { result[at - 1].path <= result[at].path }
+
   var items = List<Item>(), folders = Set<Text>()
   folders.add("")
-  for entry in approved.plan.entries {
+  for done, entry in entries {
+    invariant has_each_file_once(items, entries[..done])
+    invariant every item in items { item.original is not none }
+    invariant every path in folders { leads_to_a_file(path, entries) }
+
     path = entry.released_path() else continue
     for at, byte in path.bytes {
+      invariant every folder in folders { leads_to_a_file(folder, entries) }
+
       if byte == '/' { folders.add(path[..at]) }
     }
 
     items.push(Item { path, original: entry.form.original })
   }
 
-  for path in folders { items.push(Item { path, original: none }) }
+  for path in folders {
+    invariant has_each_file_once(items, entries)
+    invariant every item in items {
+      if item.original is none { leads_to_a_file(item.path, entries) }
+    }
+
+    items.push(Item { path, original: none })
+  }
+
   items.sort_by(item => item.path[..])
   items
 }
@@ -46,6 +92,14 @@ fn Transfer.new(source: io.Folder, original: Questionnaire) -> Transfer {
 
 // Returns none at the end. Fails there if these weren't the bytes that the plan was made for.
 fn Transfer.next_chunk(edit self) -> List<u8>? {
+  claim @expected_digest == old @expected_digest
+  claim if succeeds {
+    match result {
+      some(chunk) => @hash.is_after_add(old @hash, chunk)
+      none => codec.hex((old @hash).digest()) == @expected_digest
+    }
+  }
+
   chunk = @file.next_at(edit @offset) else {
     if codec.hex(@hash.digest()) != @expected_digest { fail @file.error(:changed) }
     return none
@@ -57,8 +111,46 @@ fn Transfer.next_chunk(edit self) -> List<u8>? {
 
 type Copier { items: List<Item>, next_item: Size = 0, transfer: Transfer? = none }
 
+spec fn describes(step: UnpackStep, item: Item) -> Bool {
+  match step {
+    :folder(path, metadata) =>
+      item.original is none and path == item.path and metadata.modified == uniform_time
+    :file(path, metadata) =>
+      item.original is not none and path == item.path and metadata.modified == uniform_time
+    else => false
+  }
+}
+
 // Describes the next piece of the tree, or returns none once it's complete.
 fn Copier.step(edit self, source: io.Folder, edit output: List<u8>) -> UnpackStep? {
+  claim @items == old @items
+
+  // Each item is described once, in order and with the uniform time.
+  claim if succeeds {
+    match result {
+      none => @next_item == old @next_item and @next_item >= @items.size
+      some(:bytes) => @next_item == old @next_item
+      some(step) => @next_item == old @next_item + 1
+        and @items.get(old @next_item) is some(item)
+        and describes(step, item)
+        and @transfer?.expected_digest == item.original?.digest
+    }
+  }
+
+  // A file's bytes all go into its checksum, and it ends only if that's the expected one.
+  claim if succeeds {
+    if result is some(:bytes) {
+      old @transfer is some(before)
+        and @transfer is some(after)
+        and after.expected_digest == before.expected_digest
+        and (old output).is_prefix_of(output)
+        and after.hash.is_after_add(before.hash, output[(old output).size..])
+    } else {
+      output == old output
+        and if old @transfer is some(last) { codec.hex(last.hash.digest()) == last.expected_digest }
+    }
+  }
+
   if edit @transfer is some(transfer) and transfer.next_chunk() is some(chunk) {
     output.extend(chunk)
     return :bytes
@@ -83,6 +175,9 @@ pub fn write<E>(
   release: Path,
   before_publishing: fn() fails E,
 ) {
+  // What's copied is the approved plan.
+  claim before Copier.step(copier, _, _) { copier.items == items_of(approved.plan.entries) }
+
   options = system.TreeOptions {
     max_total_bytes: Size.largest(),
     max_entries: Size.largest(),
@@ -92,7 +187,7 @@ pub fn write<E>(
   }
 
   preserve = file_trees.Preserve { times: true }
-  var copier = Copier { items: items_of(approved) }
+  var copier = Copier { items: items_of(approved.plan.entries) }
   untimed = file_trees.save_tree_preserving(release, options, preserve, none, (_, edit output) => {
     if copier.step(source, edit output) is some(step) { return step }
     before_publishing()
