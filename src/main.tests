@@ -4,6 +4,7 @@ import server/scenarios {
   start_command, write_file,
 }
 import ./plans { Reason }
+import ./samples { Address, Few }
 
 const settings = "--minimum 3 --neighbors neighbors.csv --private private"
 
@@ -394,4 +395,77 @@ test "there's a warning if newcomers only repeat this release's corrections" wit
 
   expect second.groups == "Q/B/b=6 Q/pool-1=9"
   expect second.section("Warnings") == [identical_files_in("Q/B/b")]
+}
+
+// The bytes of each file below a folder, by its path from there.
+fn files_below(top: Str) -> Map<Text, Text> {
+  Map.of_pairs(main_host().edit_disk(disk => disk.files.filter_map((path, bytes) => {
+    ("{try path.strip_prefix("{top}/")}", "{bytes.utf8_lossy()}")
+  })))
+}
+
+fn folder_of(path: Str) -> Text { path.cut_last('/').0 }
+
+fn name_of(path: Str) -> Text { path.cut_last('/').1 else path }
+
+// Makes a release, and checks it from the two trees and the report alone.
+fn expect_faithful_release(number: Int, minimum: Few) {
+  filed = files_below("census")
+  options = "--minimum {minimum} --neighbors neighbors.csv --private private"
+  first = if number == 1 { " --first" } else { "" }
+  expect run_command("census out{number} {options}{first}").exit_code == 0
+  expect files_below("census") == filed
+
+  report = read_file("private/report-{number}.txt") else panic("the report is missing")
+  outcome = Outcome { groups: "", report }
+  var expected = Map<Text, Text>()
+  var listed = outcome.section("Withheld").map(line => "{line.split('"').list()[1]}")
+  for line in outcome.section("Released") {
+    [_, source, _, target, _] = line.split('"').list() else panic("a line has two paths")
+    listed.push(source)
+    expect not expected.has(target)
+    expected[target] = filed[source]
+    expect source.starts_with(folder_of(target).cut_text("pool-").0)
+  }
+
+  expect listed.sorted() == filed.keys().sorted()
+  expect files_below("out{number}") == expected
+
+  groups = expected.keys().sorted().group_by(path => folder_of(path))
+  for folder, paths in groups {
+    expect paths.size >= minimum
+
+    // A pool's number says no more than its files' names do.
+    (home, some(digits)) = folder.cut_text("pool-") else continue
+    pool = digits.to_int() else panic("a pool has a number")
+    if pool > 1 {
+      expect name_of(groups["{home}pool-{pool - 1}"][0]) < name_of(paths[0])
+    }
+  }
+}
+
+type Handful = Int where 1 <= it <= 4
+
+test "every release on the disk agrees with its report, and keeps the rules" (
+  districts: [(Address, Handful); 6],
+  latecomers: (Address, Handful),
+  withdrawn: u8,
+  corrected: u8,
+  copied: u8,
+  minimums: [Few; 2],
+) with scenarios {
+  set_time_limit(120s)
+  scenarios.run(main, autostart: false, () => {
+    write_file("neighbors.csv", "place,neighbor\nnorth/bay,north/cape\n")
+    write_file("census/north/notes", "not a form")
+    for at, (address, count) in districts { file_forms("{address.place()}", 10 * at, count) }
+    expect_faithful_release(1, minimums[0])
+
+    filed = files_below("census").entry_list()
+    write_file("census/south/bay/east/copy", filed[copied % filed.size].value)
+    write_file("census/{filed[corrected % filed.size].key}", "corrected")
+    remove_file("census/{filed[withdrawn % filed.size].key}")
+    file_forms("{latecomers.0.place()}", 100, latecomers.1)
+    expect_faithful_release(2, minimums[1])
+  })
 }
