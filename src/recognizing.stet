@@ -226,9 +226,12 @@ fn Ledger.match_by(self, evidence: Evidence, forms: [Form], edit standings: List
     }
   }
 
+  var unmatched = newcomers_in(standings)
+  if unmatched.is_empty() { return }
+
   var found = found_in(standings)
-  var missing = @slots().filter(slot => not found.has(slot)), unmatched = newcomers_in(standings)
-  if missing.is_empty() or unmatched.is_empty() { return }
+  var missing = @slots().filter(slot => not found.has(slot))
+  if missing.is_empty() { return }
 
   // Pairs are made in byte order of path, and candidates are taken from the end.
   is_pairing = evidence is :resaved
