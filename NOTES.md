@@ -8,6 +8,10 @@
 - **Should a copy that overwrites another household's file be withheld?** It wouldn't be a newcomer,
   so it counts as that household's correction. If it's released with enough other corrections,
   researchers can single out the form that was copied.
+- **Should changed forms be withheld if their old group is below a raised minimum?** They're released
+  under the old one. So if a released group of 3 goes missing, the minimum rises to 8, and 3 latecomers
+  in its district are taken for its corrections, researchers can isolate those 3. Withholding them
+  would also withhold every such group that's really corrected or re-saved, for good.
 
 ## Rules that must always hold
 1. Every released group holds at least the minimum number of households.
@@ -36,6 +40,8 @@
 - A questionnaire that's refiled stays with its earlier group, whose folder moves up to cover it.
 - Those who are withheld to hide an absence are picked at random, so a dry run may pick others. They
   stay withheld until the absent files are back as they were, or all of them have changed.
+- A correction that was withheld is recognized by its bytes too, if nothing else matches its household.
+- A place's pools are numbered in the order of their first file names.
 - If two released versions of one questionnaire are both in the tree, one is withheld.
 - A lower minimum doesn't weaken what earlier households were promised. A higher one pools the old
   groups that are below it, but can't make researchers forget them.

@@ -43,3 +43,11 @@ test "an unreadable file or folder stops the scan" {
   file_details.set_metadata(io.Folder.open_to_edit("census"), each("N/A", "N/A/a/1"), mode: 0)
   expect scanned() fails io.Error { reason: :denied, .. }
 }
+
+test "a file that changes after it's listed stops the scan" {
+  Fs.files["census/N/A/a/1"] = "answers".bytes
+  source = io.Folder.open_to_read("census")
+  entries = source.walk(enter: _ => true)
+  Fs.files["census/N/A/a/1"] = []
+  expect classify(source, entries) fails io.Error { reason: :changed, .. }
+}

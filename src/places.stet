@@ -21,6 +21,8 @@ pub fn Place.parse(path: Str) -> Place? {
 
 // Whether `other` is this place or a part of it.
 pub fn Place.contains(self, other: Place) -> Bool {
+  claim result == @names.is_prefix_of(other.names)
+
   @names.size <= other.names.size and other.names[..@names.size] == @names
 }
 

@@ -87,6 +87,17 @@ test "others are withheld to hide a withdrawal, and return when it does" {
   expect ledger.release(forms) == "N/A/a=12"
 }
 
+test "the forms' secret order alone decides who hides a withdrawal" {
+  var ledger = Ledger()
+  forms = filed("N/A/a", 10, 12)
+  _ = ledger.release(forms)
+  start = each(1..12)
+  shuffled = forms[start..] + forms[1..start]
+  entries = plan(shuffled, ledger, 5, neighbor_table("")).entries
+  expect entries.filter(entry => entry.fate is :withheld(_)).map(entry => entry.form)
+    == shuffled[7..]
+}
+
 test "a few corrections are withheld, and many are released" {
   var ledger = Ledger()
   forms = filed("N/A/a", 0, 12)
@@ -115,6 +126,14 @@ test "a higher minimum pools old groups, and a lower one splits no pool" {
   expect ledger.release(forms, 2) == "N/C/a=5 N/pool-1=6"
   expect ledger.release(forms, 8) == "N/pool-1=11"
   expect ledger.release(forms, Int.max_value()) == "(too_few)=11"
+}
+
+// This is an open question in NOTES.md.
+test "latecomers who are taken for a whole missing group are released under its old minimum" {
+  var ledger = Ledger()
+  others = filed("N/B/b", 10, 8)
+  expect ledger.release(filed("N/A/a", 0, 3) + others, 3) == "N/A/a=3 N/B/b=8"
+  expect ledger.release(filed("N/A/a", 3, 3) + others, 8) == "N/pool-1=11"
 }
 
 test "an old version that turns up beside its correction doesn't pass for a newcomer" {
