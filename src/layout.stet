@@ -65,7 +65,6 @@ pub fn are_files_separate(entries: [Entry]) -> Bool {
 
   var paths = Set<Text>()
   for at, entry in entries {
-    invariant has_separate_files(entries[..at])
     invariant every earlier in entries[..at] {
       if earlier.fate is :released(folder) {
         any path in paths { path == folder.spelling() + earlier.form.fresh_name }

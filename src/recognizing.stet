@@ -70,6 +70,7 @@ fn Evidence.keys_of(self, household: Household) -> List<Clue> {
 
 fn Evidence.key_of(self, form: Form) -> Clue { @key(form.original.path, form.original.digest) }
 
+// Whether a form with this key may be the household's.
 spec fn Evidence.links(self, household: Household, key: Clue) -> Bool {
   match self {
     :untouched => household.path == key.path and household.digests.has(key.digest)
@@ -244,8 +245,6 @@ fn Ledger.match_by(self, evidence: Evidence, forms: [Form], edit standings: List
   var candidates = @index(missing, evidence)
   for done, at in unmatched {
     invariant @all_fit(forms, standings)
-    invariant is_one_to_one(standings)
-    invariant only_matches_added(old standings, standings, evidence)
     invariant every later in done..unmatched.size { standings[unmatched[later]] is :newcomer }
     invariant every slot: Slot { found.has(slot) == is_found(standings, slot) }
     invariant @holds_only_linked(candidates, evidence)
@@ -299,20 +298,12 @@ fn Ledger.slots(self) -> List<Slot> {
 
   var slots = List<Slot>()
   for number, cohort in @cohorts {
-    invariant every slot: Slot {
-      slots.has(slot) == (@has_slot(slot) and slot.cohort < number)
-    }
-
-    invariant slots.all_distinct(slot => slot)
-
     for position in 0..cohort.households.size {
       invariant every slot: Slot {
         slots.has(slot)
           == (@has_slot(slot)
             and (slot.cohort < number or (slot.cohort == number and slot.position < position)))
       }
-
-      invariant slots.all_distinct(slot => slot)
 
       slots.push(Slot { cohort: number, position })
     }

@@ -7,7 +7,7 @@ type View = absent | shown(folder: Destination, version: Size?)
 // What researchers knew of a household before. They know a copy's bytes, so it stands alone.
 type Past = in_cohort(Size) | unseen | copied(entry: Size)
 
-// Researchers can tell two households apart just if their trails differ.
+// What researchers have seen of a household. Those with the same trail form a cohort.
 pub data Trail { past: Past, view: View, promise: Minimum }
 
 pub data Seen { household: Household, trail: Trail }
@@ -42,6 +42,7 @@ spec fn releases_bytes(plan: Plan, digest: Str) -> Bool {
   }
 }
 
+// The cohort is all the households with this trail, and no others.
 spec fn is_whole_trail(cohort: Cohort, trail: Trail, everyone: [Seen]) -> Bool {
   cohort.minimum == trail.promise
     and is_permutation(
@@ -129,6 +130,7 @@ spec fn is_updated(seen: Seen, before: Household, entry: Entry, version: Size?) 
   }
 }
 
+// `seen` is the household in this slot. It's unchanged and absent unless a form was taken for it.
 spec fn Ledger.is_followed(
   self,
   slot: Slot,
@@ -148,7 +150,7 @@ spec fn Ledger.is_followed(
     }
 }
 
-// The entries that are released, and aren't from any of the ledger's households.
+// The entries before `end` that are released, and aren't from any of the ledger's households.
 spec fn positions_added(plan: Plan, standings: [Standing], end: Int) -> [Int] {
   range_list(0, end).filter(at => {
     plan.entries.get(at)?.fate is some(:released(_))

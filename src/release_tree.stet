@@ -62,8 +62,6 @@ fn items_of(entries: [Entry]) -> List<Item> {
 
     path = entry.released_path() else continue
     for at, byte in path.bytes {
-      invariant every folder in folders { leads_to_a_file(folder, entries) }
-
       if byte == '/' { folders.add(path[..at]) }
     }
 
@@ -72,9 +70,6 @@ fn items_of(entries: [Entry]) -> List<Item> {
 
   for path in folders {
     invariant has_each_file_once(items, entries)
-    invariant every item in items {
-      if item.original is none { leads_to_a_file(item.path, entries) }
-    }
 
     items.push(Item { path, original: none })
   }

@@ -102,26 +102,11 @@ proof fn copies_stand_alone(
   claim if plan.minimum > 1 { withholds_copies(plan, standings) }
 
   added = positions_added(plan, standings, plan.entries.size)
-  prove added.all_distinct(at => at)
   prove every rank, at in added { plan.minimum == 1 or standings.get(at) is some(:newcomer) } by {
     mine = slots.size + rank
     if standings.get(at) is not some(:newcomer) {
-      prove every other, seen in everyone {
-        other == mine or seen.trail != everyone[mine].trail
-      } by {
-        if other < slots.size {
-          prove earlier.is_followed(slots[other], seen, plan, standings)
-        } else {
-          prove is_added(added[other - slots.size], seen, plan, standings)
-        }
-      }
-
-      count_differs_at(everyone, mine, seen => seen.trail == everyone[mine].trail, _ => false)
+      prove every other, seen in everyone { other == mine or seen.trail != everyone[mine].trail }
     }
-  }
-
-  prove every at, entry in plan.entries {
-    if entry.fate is :released(_) and standings.get(at) is not some(:returning(_)) { added.has(at) }
   }
 }
 
@@ -140,19 +125,13 @@ proof fn newcomers_share_a_trail(
 
   trail = Trail { past: :unseen, view: :shown(folder, none), promise: plan.minimum }
   added = positions_added(plan, standings, plan.entries.size)
-  (known, new) = (everyone[..slots.size], everyone[slots.size..])
-  prove known.count(seen => seen.trail == trail) == 0
+  new = everyone[slots.size..]
   prove every rank, at in added {
     (new[rank].trail == trail) == is_newcomer_in(plan, standings, at, folder)
   }
 
-  prove new.map(seen => seen.trail == trail)
-    == added.map(at => is_newcomer_in(plan, standings, at, folder))
   prove new.count(seen => seen.trail == trail)
     == added.count(at => is_newcomer_in(plan, standings, at, folder))
-  prove added.count(at => is_newcomer_in(plan, standings, at, folder))
-    == range_list(0, plan.entries.size).count(at => is_newcomer_in(plan, standings, at, folder))
-  count_join(known, new, seen => seen.trail == trail)
 }
 
 pub proof fn promises_hide_everyone(earlier: Ledger, plan: Plan) {
