@@ -62,7 +62,8 @@ Their limits:
   missing, and its file as someone else's. So make a release between re-saving forms and renaming
   their place. It counts even if it withholds them.
 - A true latecomer may be taken for a correction, and be withheld as one. If it's released as one and
-  the missing form then returns, one of the two is withheld.
+  the missing form then returns, one of the two is withheld. It gets only the minimum that the missing
+  household was promised, even if that has been raised since.
 - A pair may join the wrong two, even from different groups. That's safe against matching bytes, but
   not against a researcher who recognizes the same answers in other bytes.
 - A household isn't missing while its old bytes are still in the tree, even as a copy. Its new version
@@ -76,21 +77,50 @@ Their limits:
 
 ## What's checked
 
-**Checked on every run.** An audit stops the run unless each questionnaire has exactly one fate, each
-group holds the minimum, no folder names a tiny or a wrong place, and no set of households that the
-ledger can tell apart is smaller than it was promised. It's proved that a plan which passes has those
-properties. The runtime lets the program write only to the release and the private folder.
+**Checked on every run.** An audit stops the run unless its plan keeps these rules. It's proved that
+a plan which passes does keep them, and only tested that plans pass.
 
-**Proved.** A dry run writes no file. Given how many of a group are present and absent, the number
-withheld to hide the absent ones is the smallest that's safe. Counting them is only tested. A file
-with the checksum of a form in the ledger is never taken for a newcomer, nor any other file for a copy.
-That copies are then withheld, and never paired, is only tested.
+- Each questionnaire that the scan found has exactly one fate.
+- Each group holds the minimum, and so do its newcomers, if it has any.
+- No group is put under a tiny place, or one that a member isn't in.
+- Groups have separate folders, and files have separate paths.
+- Households that every release has shown alike are at least as many as they were promised.
+- No file that's taken for a copy or a second version is released, unless the minimum is 1.
 
-**Only tested.** That plans pass the audit; that the scan finds every file; that the tree and the
-report match the plan; names, times and modes; and crashes, disk faults and simultaneous runs. That
-the ledger sees all that a researcher could is tested against a simulated one, on generated histories.
-Pairing is tested on examples, and on histories of latecomers and re-saved places, where new names
-must give the same counts as the old ones.
+A copied file must also have the checksum that the scan found. The runtime lets the program write
+only to the release and the private folder.
+
+**Proved,** with where each proof stops:
+
+- *The scan.* Each file that the walk lists is either a questionnaire of the district that it's in, or
+  set aside. That the walk finds every file, and which are set aside, is only tested.
+- *Names.* A fresh name is 16 random bytes and the extension.
+- *Recognizing.* No two files are taken for one household, and none for a household that shares neither
+  its checksum nor its district. A file is a newcomer only if its district has no missing household
+  left. One with a released checksum is never a newcomer or paired, and no other is taken for a copy.
+  Which of several possible households a file is taken for is only tested.
+- *The ledger.* After a release it has every earlier household and released checksum, and the new ones.
+  Two households stay together just if they were together or are both newcomers, and the release shows
+  them alike. No promise is lowered. This goes by whom each file was taken for, so it doesn't cover the
+  limits above.
+- *Withholding.* Given how many of a group are present and absent, the number withheld to hide the
+  absent ones is the smallest that's safe. Counting and picking them is only tested.
+- *Writing.* The list to write has each released file once, at its planned path, and no folder that
+  doesn't lead to one. Its items are described in order of path, with the uniform time. That this makes
+  the same tree on the disk is only tested.
+- *The order of a run.* The ledger is read after the lock is taken, and the audit goes by it. The
+  approved plan is recorded once its last file is copied, and no release succeeds without that. That
+  the lock is held to the end, and the release appears only afterward, is only tested. A dry run writes
+  no file.
+
+**Only tested,** besides those: which groups are pooled; pools' numbers; the report, including its
+list of withheld files; saving and reading the ledger; times and modes on a real disk; and crashes,
+disk faults and simultaneous runs. Generated releases are checked from their trees and reports alone.
+
+That the ledger sees all that a researcher could is tested against two simulated ones, on generated
+histories in which the minimum changes too. One follows bytes, and meets copies and identical files.
+The other subtracts bare counts, in histories where no file can be taken for the wrong household. A
+third test expects re-saved places to give the same counts under new names as under their old ones.
 
 A release of 344,000 households took 29 seconds and 1 GB of memory, and the next, with every form
 re-saved, took 32 seconds and 1.2 GB.
