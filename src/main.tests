@@ -365,6 +365,15 @@ test "copies don't join latecomers who are enough by themselves" with scenarios 
     == withheld_for(:released_copy, numbered("Q/C/c", 4, " - Copy.txt"))
 }
 
+test "copies that overwrite another district's forms don't give a pool away" with scenarios {
+  second = second_release([("Q/A/a", 3), ("Q/B/b", 6), ("R/C/c", 6)], () => {
+    for number in 1..=6 { write_file("census/R/C/c/{number}.txt", "Q/B/b {number}") }
+  })
+
+  expect second.groups == "Q/pool-1=9"
+  expect second.section("Withheld") == withheld_for(:released_copy, numbered("R/C/c", 6, ".txt"))
+}
+
 fn identical_files_in(folder: Str) -> Text {
   "\"{folder}\" is too small if its identical files are copies of one form."
 }
