@@ -153,6 +153,13 @@ pub fn Ledger.recognize(self, forms: [Form]) -> List<Standing> {
     }
   }
 
+  // Researchers would link such bytes to whoever released them, so they stand for nobody else.
+  claim every at, form in forms {
+    if @has_released(form.original.digest) and result[at] is :returning(sighting) {
+      @household(sighting.slot()).digests.has(form.original.digest)
+    }
+  }
+
   // A file is a newcomer only if its district has no missing household left.
   claim every at, form in forms {
     every slot: Slot {

@@ -269,3 +269,23 @@ test "no copies of released forms let a researcher isolate a small group" (
     _ = history.release(copies + forms_of(history.census))
   }
 }
+
+test "no copies over other households' files let a researcher isolate a small group" (
+  first_arrivals: [(Address, Few); 5],
+  later_events: [Event; 8],
+  overwrites: [(u8, u8, Few); 3],
+  minimum: Few,
+) {
+  var history = History { minimum }
+  history.play(first_arrivals, later_events)
+  var forms = forms_of(history.census)
+  for (source, target, count) in overwrites {
+    released = history.researcher.trails.keys()
+    for offset in 0..min(count, min(released.size, forms.size)) {
+      forms[(Int(target) + offset) % forms.size].original.digest =
+        released[(Int(source) + offset) % released.size]
+    }
+
+    _ = history.release(forms)
+  }
+}
