@@ -5,9 +5,6 @@
   they've been missing. So if Q/B/b once lost a released group of 5 whose names sort first, and its 6
   in a pool of 9 are re-saved, 5 of them are released as that old group. The count is one that
   researchers had already, but one who matched answers, and not bytes, could isolate the other 4.
-- **Should a copy that overwrites another household's file be withheld?** It wouldn't be a newcomer,
-  so it counts as that household's correction. If it's released with enough other corrections,
-  researchers can single out the form that was copied.
 - **Should changed forms be withheld if their old group is below a raised minimum?** They're released
   under the old one. So if a released group of 3 goes missing, the minimum rises to 8, and 3 latecomers
   in its district are taken for its corrections, researchers can isolate those 3. Withholding them
@@ -24,7 +21,7 @@
 7. The crews' tree is never changed, and the private records never land in a release.
 8. Saving a district's forms again under new names never lets the counts of two releases reveal a
    group below the minimum.
-9. A copy of an already released form never counts as a newcomer.
+9. A copy of an already released form never counts as a newcomer, or as another household's correction.
 
 ## Other rules
 - These are listed as withheld, and never counted: symbolic links, special files, a second hard link

@@ -51,7 +51,7 @@ The forms carry no serial number, so a released household is recognized by its f
 path. Two rules cover the files that this leaves over:
 
 1. **A file with the bytes of any released version of a form is withheld as a copy.** It counts toward
-   no group, and is never paired.
+   no group, and is never paired. If it overwrote another household's file, that household is missing.
 2. **A district's other unrecognized files count as corrections of its missing households,** which are
    the released ones that were last found there, however long ago. They pair one for one, both in byte
    order of path, and the report lists the run's pairs under Decisions. Only the rest are newcomers.
@@ -68,9 +68,9 @@ Their limits:
   not against a researcher who recognizes the same answers in other bytes.
 - A household isn't missing while its old bytes are still in the tree, even as a copy. Its new version
   then counts as another household, so remove the old files when you re-save.
-- A true latecomer with the very same bytes as a released form is withheld as a copy.
-- A copy isn't recognized once its bytes change. One that takes a released household's path counts as
-  that household's correction.
+- A true latecomer or correction with the very same bytes as another's released form is withheld as a
+  copy.
+- A copy isn't recognized once its bytes change.
 - Identical files that are first released together count as separate households, and so do copies
   that the ledger already holds. The report warns if a folder, or its newcomers, would be too few
   without the identical files.
@@ -97,8 +97,9 @@ only to the release and the private folder.
 - *Names.* A fresh name is 16 random bytes and the extension.
 - *Recognizing.* No two files are taken for one household, and none for a household that shares neither
   its checksum nor its district. A file is a newcomer only if its district has no missing household
-  left. One with a released checksum is never a newcomer or paired, and no other is taken for a copy.
-  Which of several possible households a file is taken for is only tested.
+  left. One with a released checksum is taken for a household that released it, or else for a copy or
+  a second version, and no other file is taken for those two. Which of several possible households a
+  file is taken for is only tested.
 - *The ledger.* After a release it has every earlier household and released checksum, and the new ones.
   Two households stay together just if they were together or are both newcomers, and the release shows
   them alike. No promise is lowered. This goes by whom each file was taken for, so it doesn't cover the

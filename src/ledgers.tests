@@ -110,11 +110,11 @@ test "a copy of any released version is recognized" {
   }
 }
 
-test "a form that's corrected to another's answers isn't a copy" {
+test "a form that's changed to another's released bytes is a copy" {
   var forms = named("N/A/a", ["1", "2"])
   ledger = Ledger().after(plan_of(sent_to("N", forms)))
   forms[1].original.digest = forms[0].original.digest
-  expect ledger.taken_for(forms) == ["N/A/a/1", "N/A/a/2"]
+  expect ledger.taken_for(forms) == ["N/A/a/1", "released_copy"]
 }
 
 test "a withheld correction is recognized after it moves, but only the latest" {

@@ -182,6 +182,38 @@ pub fn Ledger.recognize(self, forms: [Form]) -> List<Standing> {
     }
   }
 
+  var standings = @match_released_bytes(forms)
+  released = @released_digests()
+  set_aside(unmatched_digests(released, forms, standings), :second_version, forms, edit standings)
+  set_aside(released, :released_copy, forms, edit standings)
+  @match_by(:corrected, forms, edit standings)
+  @match_by(:moved_while_withheld, forms, edit standings)
+
+  // A form that's saved again under a new name keeps neither its path nor its bytes. As a newcomer,
+  // it would be counted apart from its cohort, and researchers could subtract that count. So a
+  // district's unrecognized files are taken for corrections of its missing households, one for one.
+  @match_by(:resaved, forms, edit standings)
+  standings
+}
+
+spec fn is_released_version(standing: Standing) -> Bool {
+  standing is :returning(sighting) and sighting.version is not none and not sighting.is_paired
+}
+
+// Matches each household with a form that has bytes which it released, if there's one left.
+fn Ledger.match_released_bytes(self, forms: [Form]) -> List<Standing> {
+  claim @all_fit(forms, result) and is_one_to_one(result)
+  claim every standing in result { standing is :newcomer or is_released_version(standing) }
+  claim every at, form in forms {
+    every slot: Slot {
+      if result[at] is :newcomer
+          and @has_slot(slot)
+          and @household(slot).digests.has(form.original.digest) {
+        is_found(result, slot)
+      }
+    }
+  }
+
   var standings = List.filled(forms.size, Standing.newcomer)
   @match_by(:untouched, forms, edit standings)
 
@@ -189,17 +221,6 @@ pub fn Ledger.recognize(self, forms: [Form]) -> List<Standing> {
   // pooled.
   for level in reverse 0..district_depth + 1 { @match_by(:renamed(level), forms, edit standings) }
   @match_by(:moved, forms, edit standings)
-
-  released = @released_digests()
-  set_aside(unmatched_digests(released, forms, standings), :second_version, forms, edit standings)
-  @match_by(:corrected, forms, edit standings)
-  set_aside(released, :released_copy, forms, edit standings)
-  @match_by(:moved_while_withheld, forms, edit standings)
-
-  // A form that's saved again under a new name keeps neither its path nor its bytes. As a newcomer,
-  // it would be counted apart from its cohort, and researchers could subtract that count. So a
-  // district's unrecognized files are taken for corrections of its missing households, one for one.
-  @match_by(:resaved, forms, edit standings)
   standings
 }
 
@@ -212,7 +233,8 @@ spec fn only_matches_added(before: [Standing], after: [Standing], evidence: Evid
     standing == before[at]
       or (before[at] is :newcomer
         and standing is :returning(sighting)
-        and sighting.is_paired == (evidence is :resaved))
+        and sighting.is_paired == (evidence is :resaved)
+        and if evidence is :untouched | :renamed(_) | :moved { sighting.version is not none })
   }
 }
 
