@@ -336,6 +336,22 @@ test "newcomers aren't taken for a household that's missing elsewhere" with scen
   expect second.pairs().is_empty()
 }
 
+test "the released names don't show that others were withheld to hide a withdrawal" with scenarios {
+  scenarios.run(main, autostart: false, () => {
+    options = "--minimum 60 --neighbors neighbors.csv --private private"
+    write_file("neighbors.csv", "place,neighbor\n")
+    file_forms("Q/C/c", 1, 121)
+    expect run_command("census one {options} --first").exit_code == 0
+    remove_file("census/Q/C/c/1.txt")
+    expect run_command("census two {options}").exit_code == 0
+
+    // A quarter of all names begin with c to f, so 61 fair ones lack them once in 40 million times.
+    names = files_below("two/Q/C/c").keys()
+    expect names.size == 61
+    expect names.any(name => name[0] >= 'c')
+  })
+}
+
 fn copy_forms(district: Str, count: Int) {
   for number in 1..=count {
     write_file("census/{district}/{number} - Copy.txt", "{district} {number}")
