@@ -183,3 +183,34 @@ test "a plan passes the audit, whichever places are named like pools" (
 
   expect audit.approve(plan(forms, Ledger(), minimum, neighbor_table("")), forms, Ledger()) succeeds
 }
+
+// Fair names begin with 7.5 on average. The mean of n strays 30/√n from that, which is 6.5 standard
+// deviations, less than once in a billion times.
+test "whoever is withheld, and why, the names that are released stay evenly spread" (
+  households: [Few; 2],
+  withdrawn: Few?,
+  changed: Few?,
+  is_duplicated: Bool,
+  minimum: Few,
+) {
+  var ledger = Ledger()
+  forms = filed("N/A/a", 0, 10 + households[0]) + filed("N/A/b", 20, households[1])
+  _ = ledger.release(forms, minimum)
+
+  var later: List<Form> = forms[withdrawn else 0..]
+  corrections = min(changed else 0, later.size)
+  later = corrected(later[..corrections]) + later[corrections..]
+  if is_duplicated { later = refiled(later, "S/B/a") + refiled(later, "S/B/b") }
+
+  var digits = List<Int>()
+  for _ in 0..40 {
+    renamed = renaming.rename(later.map(form => form.original), none)
+    for entry in plan(renamed, ledger, minimum, neighbor_table("")).entries {
+      if entry.fate is :released(_) {
+        digits.push(entry.form.fresh_name[0].to_digit(16) else panic("a name is hex"))
+      }
+    }
+  }
+
+  expect (F64(digits.sum()) - 7.5 * F64(digits.size)).abs() <= 30.0 * F64(digits.size).sqrt()
+}
