@@ -16,7 +16,8 @@
 3. Nobody can isolate fewer households than the minimum by comparing releases. Researchers hold
    every release, and match files by their bytes.
 4. A released path never names a tiny place, or a place that the household isn't in.
-5. A released file's name, times and order say nothing about where it was filed.
+5. A released file's name, times and order say nothing about where it was filed, or about who
+   was withheld.
 6. A release appears whole or not at all, and never before its private records are saved.
 7. The crews' tree is never changed, and the private records never land in a release.
 8. Saving a district's forms again under new names never lets the counts of two releases reveal a

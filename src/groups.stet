@@ -28,8 +28,10 @@ pub fn by_district(members: [Size], forms: [Form]) -> List<Group> {
 
 pub fn Group.is_small(self, minimum: Minimum) -> Bool { @members.size < minimum }
 
-// The member that's first in the forms' order, whichever district it's from.
-pub fn Group.first_member(self) -> Size { @members.min() else panic("a group has a member") }
+// The first of its fresh names, whichever district that's from.
+pub fn Group.first_name(self, forms: [Form]) -> Text {
+  @members.map(member => forms[member].fresh_name).min() else panic("a group has a member")
+}
 
 pub fn Group.absorb(edit self, other: Group) {
   claim @members == old @members + other.members

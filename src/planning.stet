@@ -52,7 +52,7 @@ pub fn plan(forms: [Form], ledger: Ledger, minimum: Minimum, neighbors: Neighbor
   // This gives each district's old and new households one folder, and pools the old groups that are
   // below a raised minimum.
   released = pooling.pool(carried + arrived, minimum, neighbors, edit decisions)
-  assign_folders(edit entries, released)
+  assign_folders(edit entries, released, forms)
   Plan { minimum, entries, decisions }
 }
 
@@ -68,14 +68,14 @@ fn pairs_made(forms: [Form], standings: [Standing], ledger: Ledger) -> List<Deci
   pairs.sorted().map(((missing, found)) => Decision.paired(missing, found))
 }
 
-fn assign_folders(edit entries: List<Entry>, released: [Group]) {
+fn assign_folders(edit entries: List<Entry>, released: [Group], forms: [Form]) {
   // A real place may be called pool-1.
   taken = Set.of(released.flat_map(group => group.home.lineage()).map(place => "{place}"))
   var last_numbers = Map<Place, Int>()
 
   // Pools are numbered in the order of their first fresh names, which researchers can see anyway.
   // The places' order, or that of a pool's members, would hint at who is from where.
-  for group in released.sorted_by(group => group.first_member()) {
+  for group in released.sorted_by(group => group.first_name(forms)) {
     var pool: Text? = none
     if group.home.names.size < district_depth {
       edit number = last_numbers.get_or_insert(group.home, 0)

@@ -29,18 +29,19 @@ test "a pool doesn't take a real place's name" {
   expect first_release(forms) == "N/A/pool-1=5 N/A/pool-2=6"
 }
 
-test "pools are numbered by the order of the forms, and not of the places" {
-  early = filed("N/A/a", 0, 3) + filed("N/B/a", 10, 3)
-  late = filed("N/Y/a", 20, 4) + filed("N/Z/a", 30, 4)
-  expect first_release(early + late, "N/A,N/B\nN/Y,N/Z") == "N/pool-1=6 N/pool-2=8"
-  expect first_release(late + early, "N/A,N/B\nN/Y,N/Z") == "N/pool-1=8 N/pool-2=6"
+test "pools are numbered by their first names, whatever the order of the forms or the places" {
+  (early, late, expected) =
+    each((10, 50, "N/pool-1=6 N/pool-2=8"), (50, 10, "N/pool-1=8 N/pool-2=6"))
+  six = filed("N/A/a", early, 3) + filed("N/B/a", early + 10, 3)
+  eight = filed("N/Y/a", late, 4) + filed("N/Z/a", late + 10, 4)
+  expect first_release(each(six + eight, eight + six), "N/A,N/B\nN/Y,N/Z") == expected
 }
 
-// Researchers see each file's fresh name, and so the forms' order. If a pool's number followed the
-// first form of one of its districts, they could tell that the forms before that one are another's.
+// Researchers see each file's fresh name. If a pool's number followed the first name in one of its
+// districts, they could tell that the names before that one are another's.
 test "a pool's number doesn't show which of its districts a form is from" {
   (first, second) = each(("N/A/a", "N/B/a"), ("N/B/a", "N/A/a"))
-  forms = filed(first, 0, 3) + filed("N/Y/a", 20, 4) + filed("N/Z/a", 30, 4) + filed(second, 10, 3)
+  forms = filed(first, 0, 3) + filed("N/Y/a", 20, 4) + filed("N/Z/a", 30, 4) + filed(second, 40, 3)
   expect first_release(forms, "N/A,N/B\nN/Y,N/Z") == "N/pool-1=6 N/pool-2=8"
 }
 

@@ -1,4 +1,4 @@
-// Fresh file names, and the secret order that comes with them.
+// Fresh file names, and a secret order for the forms.
 import codec
 import ./census { Questionnaire }
 
@@ -13,8 +13,8 @@ fn suffix_of(extension: Extension?) -> Text {
 }
 
 // Names are random, and keep nothing of the old ones, since even an extension can be one crew's
-// habit. The result is sorted by them. Later steps keep to that order wherever a researcher could
-// see one, as in the numbers of pools and inodes.
+// habit. The result is shuffled, since its order decides who is withheld where there's a choice.
+// Sorting by name would leave only the low names in the release, and show that there was one.
 pub fn rename(questionnaires: [Questionnaire], extension: Extension?) -> List<Form> {
   // Each questionnaire gets exactly one form.
   claim is_permutation(result.map(form => form.original), questionnaires)
@@ -26,15 +26,12 @@ pub fn rename(questionnaires: [Questionnaire], extension: Extension?) -> List<Fo
     }
   }
 
-  // Their order is that of the fresh names.
-  claim every at in 1..result.size { result[at - 1].fresh_name <= result[at].fresh_name }
-
   suffix = suffix_of(extension)
   var forms = questionnaires.map(original => Form {
     original,
     fresh_name: codec.hex(Random.bytes(16)) + suffix,
   })
 
-  forms.sort_by(form => form.fresh_name[..])
+  for at in 1..forms.size { forms.swap(at, Random.below(at + 1)) }
   forms
 }

@@ -12,3 +12,9 @@ test "names and their order are new each time, and nobody is lost" {
   expect first.map(form => form.original) != second.map(form => form.original)
   expect originals.all(original => first.count(form => form.original == original) == 1)
 }
+
+test "every order comes up" {
+  originals = filed("N/A/a", 0, 3).map(form => form.original)
+  orders = List.filled_by(200, _ => rename(originals, none).map(form => form.original.path))
+  expect Set.of(orders).size == 6
+}
