@@ -276,6 +276,15 @@ fn resave_forms(district: Str, count: Int) {
   }
 }
 
+test "files that Windows and Office leave behind aren't taken for households" with scenarios {
+  leftover = each("Desktop.ini", "THUMBS.DB", "~$1.docx")
+  with_census(() => {
+    write_file("census/N/Cape/Point/{leftover}", "not a form")
+    expect run_command("census one {settings} --first").exit_code == 0
+    expect contents_of("one") == first_contents
+  })
+}
+
 test "a pool is withheld if re-saving one district would expose the other" with scenarios {
   second = second_release([("Q/A/a", 3), ("Q/B/b", 6)], () => resave_forms("Q/B/b", 6))
   expect second.groups == ""
