@@ -38,6 +38,33 @@ test "whatever isn't a household's form is listed with its flaw" {
   ]
 }
 
+test "clutter is set aside however it's capitalized, and forms with similar names aren't" (
+  capitals: [Bool; 11],
+) {
+  (name, is_form) = each(
+    ("thumbs.db", false),
+    ("desktop.ini", false),
+    (".ds_store", false),
+    ("form.txt~", false),
+    ("~$form.docx", false),
+    ("thumbs.txt", true),
+    ("desktop.in", true),
+    ("form~1.txt", true),
+    ("~form.txt", true),
+  )
+
+  var spelled = ""
+  for at in 0..name.size {
+    letter = name[at..at + 1]
+    spelled += if capitals[at] { letter.upper_ascii() } else { letter }
+  }
+
+  Fs.files["census/N/A/a/{spelled}"] = "answers".bytes
+  census = scanned()
+  expect census.questionnaires.size == Int(is_form)
+  expect census.strays.count(stray => stray.flaw is :clutter) == Int(not is_form)
+}
+
 test "an unreadable file or folder stops the scan" {
   Fs.files["census/N/A/a/1"] = "answers".bytes
   file_details.set_metadata(io.Folder.open_to_edit("census"), each("N/A", "N/A/a/1"), mode: 0)
