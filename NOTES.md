@@ -26,8 +26,8 @@
 
 ## Other rules
 - These are listed as withheld, and never counted: symbolic links, special files, a second hard link
-  to a file, empty files, hidden names, names ending in `~`, Thumbs.db, desktop.ini, and files that
-  aren't directly in a district's folder.
+  to a file, empty files, hidden names, names that begin with `~$` or end in `~`, Thumbs.db and
+  desktop.ini in any capitals, and files that aren't directly in a district's folder.
 - An unreadable folder or questionnaire, or one that changes during the run, stops the release.
 - A source with no questionnaires is refused. One with too few makes an empty release.
 - The release folder must be new, and its parent must exist. The source, the release and the private

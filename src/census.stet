@@ -28,8 +28,13 @@ pub data Stray { path: Text, flaw: Flaw }
 // Everything in the tree but its folders.
 pub data Census { questionnaires: List<Questionnaire> = [], strays: List<Stray> = [] }
 
+// Windows ignores the case of its own names, and Office hides the ~$ file beside an open document.
 fn is_clutter(name: Str) -> Bool {
-  name.starts_with(".") or name.ends_with("~") or name is "Thumbs.db" | "desktop.ini"
+  name.starts_with(".")
+    or name.starts_with("~$")
+    or name.ends_with("~")
+    or name.equals_no_case_ascii("thumbs.db")
+    or name.equals_no_case_ascii("desktop.ini")
 }
 
 fn flaw_of(entry: io.Entry, is_counted: Bool) -> Flaw? {
