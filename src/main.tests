@@ -431,6 +431,21 @@ test "there's a warning if newcomers only repeat this release's corrections" wit
   expect second.section("Warnings") == [identical_files_in("Q/B/b")]
 }
 
+// Whether to withhold these is an open question in NOTES.md.
+test "there's a warning if forms are corrected and their backups are left" with scenarios {
+  second = second_release([("Q/A/a", 3), ("Q/B/b", 6)], () => {
+    for number in 1..=6 {
+      write_file("census/Q/B/b/{number}.txt.bak", "Q/B/b {number}")
+      write_file("census/Q/B/b/{number}.txt", "Q/B/b {number}, corrected")
+    }
+  })
+
+  expect second.groups == "Q/B/b=6 Q/pool-1=9"
+  expect second.section("Warnings") == numbered("Q/B/b", 6, ".txt").map(path => {
+    "\"{path}\" counts as a newcomer, but may be from the same household as \"{path}.bak\"."
+  })
+}
+
 // The bytes of each file below a folder, by its path from there.
 fn files_below(top: Str) -> Map<Text, Text> {
   Map.of_pairs(main_host().edit_disk(disk => disk.files.filter_map((path, bytes) => {
