@@ -1,4 +1,5 @@
 import ./audit
+import ./report
 import ./samples { Address, Border, Few, corrected, filed, form, neighbor_table, refiled, table_of }
 
 // Lists each folder and each reason for withholding, with its number of households.
@@ -214,4 +215,31 @@ test "whoever is withheld, and why, the names that are released stay evenly spre
   }
 
   expect (F64(digits.sum()) - 7.5 * F64(digits.size)).abs() <= 30.0 * F64(digits.size).sqrt()
+}
+
+type Accident = corrected_in_place | corrected_and_withheld | resaved_and_withheld
+
+test "a new version whose old one is in the tree is never a newcomer without a warning" (
+  households: Few,
+  affected: Few,
+  accident: Accident,
+  backups: Address,
+  minimum: Few,
+) {
+  var ledger = Ledger()
+  (changing, steady) = (filed("N/A/a", 0, affected), filed("N/A/b", 10, 8 + households))
+  _ = ledger.release(changing + steady, minimum)
+
+  var changed = corrected(changing)
+  if accident is :resaved_and_withheld { changed = refiled(changed, "N/A/a") }
+  if accident is not :corrected_in_place { _ = ledger.release(changed + steady, Int.max_value()) }
+
+  latecomers = filed("N/A/b", 30, 2)
+  later = changed + steady + latecomers + refiled(changing, "{backups.place()}")
+  planned = plan(later, ledger, minimum, neighbor_table(""))
+  warnings = report.warnings(planned, neighbor_table(""))
+  for entry in planned.entries {
+    is_named = warnings.any(line => line.starts_with("\"{entry.form.original.path}\""))
+    expect is_named == (entry.is_newcomer and not latecomers.has(entry.form))
+  }
 }
