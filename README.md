@@ -67,7 +67,9 @@ Their limits:
 - A pair may join the wrong two, even from different groups. That's safe against matching bytes, but
   not against a researcher who recognizes the same answers in other bytes.
 - A household isn't missing while its old bytes are still in the tree, even as a copy. Its new version
-  then counts as another household, so remove the old files when you re-save.
+  then counts as another household, **which can give a pool away, so remove old files and backups**
+  when you correct or re-save. The report warns, in that one release, if the new version is at the
+  household's last path or was withheld before. It can't if the new version arrives under a new name.
 - A true latecomer or correction with the very same bytes as another's released form is withheld as a
   copy.
 - A copy isn't recognized once its bytes change.

@@ -13,6 +13,7 @@ pub fn plan(forms: [Form], ledger: Ledger, minimum: Minimum, neighbors: Neighbor
   claim result.minimum == minimum
 
   standings = ledger.recognize(forms)
+  rivals = ledger.rivals(forms, standings)
   var entries = List<Entry>(), decisions = pairs_made(forms, standings, ledger)
   var newcomers = List<Size>(), returning = List.filled(ledger.cohorts.size, List<Returning>())
 
@@ -32,7 +33,8 @@ pub fn plan(forms: [Form], ledger: Ledger, minimum: Minimum, neighbors: Neighbor
     }
 
     is_newcomer = standing is :newcomer
-    entries.push(Entry { form: forms[member], fate: :withheld(reason), is_newcomer })
+    rival = rivals.get(member)
+    entries.push(Entry { form: forms[member], fate: :withheld(reason), is_newcomer, rival })
   }
 
   var carried = List<Group>()

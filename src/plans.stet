@@ -35,7 +35,13 @@ pub table Reason | text: Str {
 
 pub type Fate = released(Destination) | withheld(Reason)
 
-pub data Entry { form: Form, fate: Fate, is_newcomer: Bool = false }
+pub data Entry {
+  form: Form,
+  fate: Fate,
+  is_newcomer: Bool = false,
+  // The path of a recognized form whose household this newcomer may really be from.
+  rival: Text? = none,
+}
 
 // Relative to the top of the release. A withheld form has none.
 pub fn Entry.released_path(self) -> Text? {

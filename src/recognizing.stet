@@ -224,6 +224,27 @@ fn Ledger.match_released_bytes(self, forms: [Form]) -> List<Standing> {
   standings
 }
 
+// Finds the newcomers that are at a household's last path, or have the bytes that were withheld for
+// it, although another form was taken for that household. Returns that other form's path for each.
+pub fn Ledger.rivals(self, forms: [Form], standings: [Standing]) -> Map<Size, Text> {
+  var rivals = Map<Size, Text>()
+  newcomers = newcomers_in(standings)
+  for evidence in [Evidence.corrected, :moved_while_withheld] {
+    var by_key = newcomers.group_by(at => evidence.key_of(forms[at]))
+    for at, standing in standings {
+      :returning(sighting) = standing else continue
+      for key in evidence.keys_of(@household(sighting.slot())) {
+        // Each is named once, even if many households had the same bytes withheld.
+        for newcomer in by_key.swap_remove(key) else [] {
+          rivals[newcomer] = forms[at].original.path
+        }
+      }
+    }
+  }
+
+  rivals
+}
+
 spec fn is_paired(standing: Standing) -> Bool {
   standing is :returning(sighting) and sighting.is_paired
 }

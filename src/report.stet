@@ -44,7 +44,13 @@ pub fn warnings(plan: Plan, neighbors: Neighbors) -> List<Text> {
     }
   }
 
-  lines
+  lines + plan.entries.filter_map(entry => describe_rival(entry)).sorted()
+}
+
+// It's given even for a newcomer that's withheld, since the next ledger no longer has the clue.
+fn describe_rival(entry: Entry) -> Text? {
+  (path, rival) = (json.quote(entry.form.original.path), json.quote(try entry.rival))
+  "{path} counts as a newcomer, but may be from the same household as {rival}."
 }
 
 data Folder { path: Text, entries: List<Entry> }
