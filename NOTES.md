@@ -1,6 +1,24 @@
 # Notes
 
 ## Open questions
+Each of these can break rule 3 today. The examples have a pool of 9, with 3 from A and 6 from B.
+
+- **Should a new version be withheld while its old one is still in the tree?** If B's six are corrected
+  and their backups stay, the new versions are released as newcomers, and 9 less 6 gives away A's 3.
+  The report warns if they kept their paths or were withheld before. Withholding those would also hold
+  back a true latecomer that takes a renamed form's name. Six that are saved beside the old ones under
+  new names look just like latecomers, so they get no warning, and break rule 8 too.
+- **Should identical files be released in different folders?** If B's folder is copied to another
+  district before the first release, researchers find its six in both, and isolate A's 3, with no
+  warning. Copies of six withheld corrections are released as newcomers too, with one. Withholding or
+  warning of all identical files would be a nuisance if households often give the same answers.
+- **Should the office be able to say that nobody saw a release?** One that fails late or is thrown away
+  counts as seen. So if it had A's 3 alone under a minimum of 3, and researchers only get later ones with
+  a minimum of 8, those 3 can still go missing with no cover. The cure today is to restore the whole
+  private folder from before that release.
+- **Which other files aren't households?** Names such as `1.txt.bak`, `1.tmp` and `notes.txt` count as
+  households, so they can make a tiny place look large enough, against rule 1. A pattern for the
+  forms' names would rule them out.
 - **Should the households that went missing most recently be paired first?** Pairing ignores how long
   they've been missing. So if Q/B/b once lost a released group of 5 whose names sort first, and its 6
   in a pool of 9 are re-saved, 5 of them are released as that old group. The count is one that
@@ -28,7 +46,9 @@
 - These are listed as withheld, and never counted: symbolic links, special files, a second hard link
   to a file, empty files, hidden names, names that begin with `~$` or end in `~`, Thumbs.db and
   desktop.ini in any capitals, and files that aren't directly in a district's folder.
-- An unreadable folder or questionnaire, or one that changes during the run, stops the release.
+- An unreadable folder or questionnaire stops the release, and so does a questionnaire that changes
+  before it's copied. The tree is listed once, before any wait for another run, and files that arrive
+  after that are left for the next release.
 - A source with no questionnaires is refused. One with too few makes an empty release.
 - The release folder must be new, and its parent must exist. The source, the release and the private
   folder can't be inside one another.
@@ -43,6 +63,7 @@
 - If two released versions of one questionnaire are both in the tree, one is withheld.
 - A lower minimum doesn't weaken what earlier households were promised. A higher one pools the old
   groups that are below it, but can't make researchers forget them.
+- A dry run doesn't check that the release folder can be made.
 - `--first` is required when there's no ledger, and refused when there is. A ledger that's damaged,
   or older than a report beside it, is refused.
 - Modification and access times are 2000-01-01T00:00:00Z. Linux can't set change or birth times, so

@@ -24,7 +24,8 @@ office/report-1.txt says why, and what became of each file. To preview the next 
     ./settlepool census autumn --minimum 5 --neighbors neighbors.csv --private office --extension txt
 
 **Use the same private folder for every release of a census, back it up, and never share it.** Each
-release limits the later ones, so try `--dry-run` first.
+release limits the later ones, even if it's never shared, so try `--dry-run` first and read its
+warnings.
 
 A row of the neighbor table names two regions, settlements or districts, and holds both ways. The
 exit code is 0 on success, 2 if the command was refused, and 1 if a file couldn't be read or written.
@@ -75,7 +76,8 @@ Their limits:
 - A copy isn't recognized once its bytes change.
 - Identical files that are first released together count as separate households, and so do copies
   that the ledger already holds. The report warns if a folder, or its newcomers, would be too few
-  without the identical files.
+  without the identical files. It doesn't warn of identical files in different folders, which
+  researchers can match.
 
 ## What's checked
 
@@ -96,7 +98,8 @@ only to the release and the private folder.
 
 - *The scan.* Each file that the walk lists is either a questionnaire of the district that it's in, or
   set aside. That the walk finds every file, and which are set aside, is only tested.
-- *Names.* A fresh name is 16 random bytes and the extension.
+- *Names.* A fresh name is 16 random bytes and the extension. That the names have no say in who is
+  withheld is only tested.
 - *Recognizing.* No two files are taken for one household, and none for a household that shares neither
   its checksum nor its district. A file is a newcomer only if its district has no missing household
   left. One with a released checksum is taken for a household that released it, or else for a copy or
@@ -117,7 +120,7 @@ only to the release and the private folder.
   no file.
 
 **Only tested,** besides those: which groups are pooled; pools' numbers; the report, including its
-list of withheld files; saving and reading the ledger; times and modes on a real disk; and crashes,
+warnings and its list of withheld files; saving and reading the ledger; times and modes on a real disk; and crashes,
 disk faults and simultaneous runs. Generated releases are checked from their trees and reports alone.
 
 That the ledger sees all that a researcher could is tested against two simulated ones, on generated

@@ -112,8 +112,9 @@ fn publish(options: Options, input: Input) {
   title = "Release {approved.ledger.releases}"
   text = report.render(title, approved.plan, input.census.strays, input.neighbors)
 
-  // A crash can leave the ledger with a release that nobody saw, which is harmless. The other order
-  // could leave a release that later ones don't guard against.
+  // A crash can leave the ledger with a release that nobody saw, which only matters for privacy if
+  // the minimum is then raised (NOTES.md). The other order could leave a release that later ones
+  // don't guard against.
   release_tree.write(
     approved,
     input.source,
