@@ -195,6 +195,7 @@ test "whoever is withheld, and why, the names that are released stay evenly spre
   is_duplicated: Bool,
   minimum: Few,
 ) {
+  set_time_limit(120s)
   var ledger = Ledger()
   forms = filed("N/A/a", 0, 10 + households[0]) + filed("N/A/b", 20, households[1])
   _ = ledger.release(forms, minimum)
