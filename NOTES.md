@@ -1,7 +1,7 @@
 # Notes
 
 ## Open questions
-Each of these can break rule 3 today. The examples have a pool of 9, with 3 from A and 6 from B.
+Each of these can give a small group away today. The examples have a pool of 9, with 3 from A and 6 from B.
 
 - **Should a new version be withheld while its old one is still in the tree?** If B's six are corrected
   and their backups stay, the new versions are released as newcomers, and 9 less 6 gives away A's 3.
@@ -15,7 +15,7 @@ Each of these can break rule 3 today. The examples have a pool of 9, with 3 from
 - **Should the office be able to say that nobody saw a release?** One that fails late or is thrown away
   counts as seen. So if it had A's 3 alone under a minimum of 3, and researchers only get later ones with
   a minimum of 8, those 3 can still go missing with no cover. The cure today is to restore the whole
-  private folder from before that release.
+  private folder from before that release, which is safe only if no later one has been shared.
 - **Which other files aren't households?** Names such as `1.txt.bak`, `1.tmp` and `notes.txt` count as
   households, so they can make a tiny place look large enough, against rule 1. A pattern for the
   forms' names would rule them out.
