@@ -233,20 +233,33 @@ const minimum_five = "--minimum 5 --neighbors neighbors.csv --private private"
 // `groups` has each released folder, with its number of files.
 data Outcome { groups: Text, report: Text }
 
-// Releases districts of these sizes, lets `change` edit the tree, and releases it again.
-fn second_release(districts: [(Str, Int)], change: fn()) -> Outcome {
-  var outcome = Outcome { groups: "", report: "" }
+fn with_districts(districts: [(Str, Int)], scene: fn()) {
   scenarios.run(main, autostart: false, () => {
     write_file("neighbors.csv", "place,neighbor\n")
     for (district, count) in districts { file_forms(district, 1, count) }
-    expect run_command("census one {minimum_five} --first").exit_code == 0
+    scene()
+  })
+}
+
+fn make_release(number: Int, minimum: Int = 5) -> Outcome {
+  options = "--minimum {minimum} --neighbors neighbors.csv --private private"
+  first = if number == 1 { " --first" } else { "" }
+  expect run_command("census out{number} {options}{first}").exit_code == 0
+  report = read_file("private/report-{number}.txt") else panic("the report is missing")
+  groups = contents_of("out{number}")
+    .group_by(line => "{line.cut(':').0}")
+    .map((folder, files) => "{folder}={files.size}")
+    .join(" ")
+  Outcome { groups, report }
+}
+
+// Releases districts of these sizes, lets `change` edit the tree, and releases it again.
+fn second_release(districts: [(Str, Int)], change: fn()) -> Outcome {
+  var outcome = Outcome { groups: "", report: "" }
+  with_districts(districts, () => {
+    _ = make_release(1)
     change()
-    expect run_command("census two {minimum_five}").exit_code == 0
-    outcome.report = read_file("private/report-2.txt") else panic("the report is missing")
-    outcome.groups = contents_of("two")
-      .group_by(line => "{line.cut(':').0}")
-      .map((folder, files) => "{folder}={files.size}")
-      .join(" ")
+    outcome = make_release(2)
   })
 
   outcome
@@ -460,13 +473,9 @@ fn name_of(path: Str) -> Text { path.cut_last('/').1 else path }
 // Makes a release, and checks it from the two trees and the report alone.
 fn expect_faithful_release(number: Int, minimum: Few) {
   filed = files_below("census")
-  options = "--minimum {minimum} --neighbors neighbors.csv --private private"
-  first = if number == 1 { " --first" } else { "" }
-  expect run_command("census out{number} {options}{first}").exit_code == 0
+  outcome = make_release(number, minimum)
   expect files_below("census") == filed
 
-  report = read_file("private/report-{number}.txt") else panic("the report is missing")
-  outcome = Outcome { groups: "", report }
   var expected = Map<Text, Text>()
   var listed = outcome.section("Withheld").map(line => "{line.split('"').list()[1]}")
   for line in outcome.section("Released") {
