@@ -459,6 +459,89 @@ test "there's a warning if forms are corrected and their backups are left" with 
   })
 }
 
+fn with_pool_of_nine(scene: fn()) {
+  with_districts([("Q/A/a", 3), ("Q/B/b", 6)], () => {
+    expect make_release(1).groups == "Q/pool-1=9"
+    scene()
+  })
+}
+
+fn correct_forms(district: Str, count: Int) {
+  for number in 1..=count {
+    write_file("census/{district}/{number}.txt", "{district} {number}, corrected")
+  }
+}
+
+fn copy_files(sources: [Text], targets: [Text]) {
+  for at, source in sources {
+    write_file("census/{targets[at]}", read_file("census/{source}") else panic("it was filed"))
+  }
+}
+
+fn remove_files(paths: [Text]) {
+  for path in paths { remove_file("census/{path}") }
+}
+
+fn Outcome.withheld_paths(self) -> List<Text> {
+  @section("Withheld").map(line => "{line.split('"').list()[1]}")
+}
+
+test "corrections are withheld while their old versions are in the tree" with scenarios {
+  forms = numbered("Q/B/b", 6, ".txt")
+  backups = each(numbered("Q/B/b", 6, " old.txt"), numbered("Q/B/old", 6, ".txt"))
+  last = each(3, 4)
+  with_pool_of_nine(() => {
+    copy_files(forms, backups)
+    correct_forms("Q/B/b", 6)
+    for number in 2..last {
+      later = make_release(number)
+      expect contents_of("out{number}") == contents_of("out1")
+      expect later.withheld_paths() == forms
+    }
+
+    remove_files(backups)
+    tidied = make_release(last)
+    expect tidied.groups == ""
+    expect tidied.section("Withheld")
+      == withheld_for(:subtraction, numbered("Q/A/a", 3, ".txt") + forms)
+    expect tidied.pairs().is_empty()
+  })
+}
+
+test "re-saved forms are withheld once their old files are put back" with scenarios {
+  with_pool_of_nine(() => {
+    resave_forms("Q/B/b", 6)
+    expect make_release(2).groups == ""
+    file_forms("Q/B/b", 1, 6)
+    for number in 3..=4 {
+      later = make_release(number)
+      expect later.groups == "Q/pool-1=9"
+      expect later.withheld_paths() == numbered("Q/B/b", 6, ".csv")
+    }
+  })
+}
+
+test "copies of corrections don't make a group" with scenarios {
+  with_pool_of_nine(() => {
+    correct_forms("Q/B/b", 6)
+    copy_files(numbered("Q/B/b", 6, ".txt"), numbered("Q/B/b", 6, " - Copy.txt"))
+    second = make_release(2)
+    expect second.groups == ""
+    expect second.withheld_paths().size == 15
+  })
+}
+
+test "a latecomer that takes a renamed form's name is withheld alone" with scenarios {
+  second = second_release([("Q/C/c", 8)], () => {
+    copy_files(["Q/C/c/8.txt"], ["Q/C/c/9.txt"])
+    write_file("census/Q/C/c/8.txt", "late")
+    file_forms("Q/C/c", 10, 5)
+  })
+
+  expect second.groups == "Q/C/c=13"
+  expect second.withheld_paths() == ["Q/C/c/8.txt"]
+}
+
 // The bytes of each file below a folder, by its path from there.
 fn files_below(top: Str) -> Map<Text, Text> {
   Map.of_pairs(main_host().edit_disk(disk => disk.files.filter_map((path, bytes) => {
@@ -477,7 +560,7 @@ fn expect_faithful_release(number: Int, minimum: Few) {
   expect files_below("census") == filed
 
   var expected = Map<Text, Text>()
-  var listed = outcome.section("Withheld").map(line => "{line.split('"').list()[1]}")
+  var listed = outcome.withheld_paths()
   for line in outcome.section("Released") {
     [_, source, _, target, _] = line.split('"').list() else panic("a line has two paths")
     listed.push(source)
