@@ -171,6 +171,13 @@ pub fn Ledger.recognize(self, forms: [Form]) -> List<Standing> {
     }
   }
 
+  // A file that's where a household's was, or has bytes that were withheld for it, isn't a stranger.
+  claim every at, form in forms {
+    every slot: Slot {
+      if is_stranger(result[at]) and @has_slot(slot) { not @household(slot).knows(form.original) }
+    }
+  }
+
   // No household is missing while a file with bytes that it released is left over.
   claim every at, form in forms {
     every slot: Slot {
@@ -194,6 +201,13 @@ pub fn Ledger.recognize(self, forms: [Form]) -> List<Standing> {
   // district's unrecognized files are taken for corrections of its missing households, one for one.
   @match_by(:resaved, forms, edit standings)
   standings
+}
+
+// Nothing but its district links the file to a released household.
+spec fn is_stranger(standing: Standing) -> Bool { standing is :newcomer or is_paired(standing) }
+
+spec fn Household.knows(self, original: Questionnaire) -> Bool {
+  @path == original.path or @withheld_digest == original.digest
 }
 
 spec fn is_released_version(standing: Standing) -> Bool {

@@ -1,0 +1,151 @@
+// Plays an office that corrects released forms in place, and scatters their backups and copies. A
+// referee knows whose each file really is.
+import ./audit
+import ./groups { Minimum }
+import ./ledgers { Ledger, Standing }
+import ./planning
+import ./renaming { Form }
+import ./samples { Address, Few, form, neighbor_table }
+
+data File {
+  address: Address,
+  name: Int,
+  // A latecomer's has none. The others were all in the first release.
+  household: Int?,
+  answers: Text,
+  is_present: Bool = true,
+  // The last release took it for a household.
+  is_taken: Bool = false,
+  // It was left over with bytes that weren't released, and has been left over in each release
+  // since.
+  is_doubted: Bool = false,
+}
+
+fn File.form(self) -> Form {
+  var found = form(@address.place(), @name)
+  found.original.digest = @answers
+  found
+}
+
+type Change =
+  | correct(backup: Address?, duplicate: Address?)
+  | duplicate(Address)
+  | move(Address)
+  | remove
+  | restore
+
+// A change affects a run of files that were made one after another.
+type Step = change(first: u8, count: Few, Change) | arrive(Address, Few) | set_minimum(Few)
+
+type Office {
+  minimum: Minimum = 1,
+  files: List<File> = [],
+  names_used: Int = 0,
+  ledger: Ledger = Ledger(),
+  released: Set<Text> = Set(),
+}
+
+fn first_answers(household: Int) -> Text { "household {household}" }
+
+fn Office.new_name(edit self) -> Int {
+  @names_used += 1
+  @names_used
+}
+
+fn Office.add(edit self, address: Address, household: Int?, answers: Str) {
+  name = @new_name()
+  @files.push(File { address, name, household, answers })
+}
+
+fn Office.apply(edit self, at: Size, change: Change) {
+  file = copy @files[at]
+  if file.household is none or file.is_present == (change is :restore) { return }
+  match change {
+    // README.md says that a copy of a released form isn't recognized once its bytes change.
+    :correct(backup, duplicate) => if file.is_taken or file.is_doubted {
+      answers = "correction {@new_name()}"
+      @files[at].answers = answers
+      if backup is some(address) { @add(address, file.household, file.answers) }
+      if duplicate is some(address) { @add(address, file.household, answers) }
+    }
+    :duplicate(address) => @add(address, file.household, file.answers)
+    :move(address) => @files[at] = File { ..file, address, name: @new_name() }
+    :remove => @files[at] = File { ..file, is_present: false, is_taken: false, is_doubted: false }
+    :restore => @files[at].is_present = true
+  }
+}
+
+fn Office.take_step(edit self, step: Step) {
+  match step {
+    :change(first, count, change) => {
+      filed = @files.size
+      for offset in 0..min(count, filed) { @apply((Int(first) + offset) % filed, change) }
+    }
+    :arrive(address, count) => for _ in 0..count { @add(address, none, "late {@files.size}") }
+    :set_minimum(minimum) => @minimum = minimum
+  }
+}
+
+// The first released answers of the household that a file was taken for.
+fn Office.taken_for(self, standing: Standing) -> Text? {
+  :returning(sighting) = standing else return none
+  @ledger.cohorts[sighting.cohort].households[sighting.position].digests[0]
+}
+
+// Each household that has any files counts once, as itself.
+fn Office.expect_each_counts_once(self, files: [File], standings: [Standing]) {
+  found = standings.filter_map(standing => @taken_for(standing))
+  for at, file in files {
+    household = file.household else continue
+    expect standings[at] is not :newcomer
+    expect found.count(answers => answers == first_answers(household)) == 1
+    if @taken_for(standings[at]) is some(answers) { expect answers == first_answers(household) }
+  }
+}
+
+fn Office.release(edit self) {
+  present = @files.filter(file => file.is_present)
+  forms = present.map(file => file.form())
+  standings = @ledger.recognize(forms)
+  if @ledger.releases > 0 { @expect_each_counts_once(present, standings) }
+
+  plan = planning.plan(forms, @ledger, @minimum, neighbor_table(""))
+  @ledger = audit.approve(plan, forms, @ledger).ledger
+  var at = 0
+  for edit file in @files {
+    if not file.is_present { continue }
+
+    is_counted = standings[at] is :newcomer | :returning(_)
+    is_released = plan.entries[at].fate is :released(_)
+    expect is_counted or not is_released
+
+    // A latecomer is only doubted if it was once taken for a missing household.
+    if file.household is none and not file.is_taken and not file.is_doubted { expect is_counted }
+
+    file.is_taken = standings[at] is :returning(_) or is_released
+    file.is_doubted = not is_counted and (file.is_doubted or not @released.has(file.answers))
+    if is_released { @released.add(file.answers) }
+    at += 1
+  }
+}
+
+test "a form that's corrected in place counts once, wherever its backups and copies are kept" (
+  first_arrivals: [(Address, Few); 3],
+  steps: [Step; 12],
+  minimum: Few,
+) {
+  set_time_limit(120s)
+  var office = Office {}
+  for (address, count) in first_arrivals {
+    for _ in 0..count {
+      office.add(address, office.files.size, first_answers(office.files.size))
+    }
+  }
+
+  office.minimum = min(minimum, office.files.size)
+  office.release()
+  for step in steps {
+    office.take_step(step)
+    office.release()
+  }
+}
