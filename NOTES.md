@@ -3,15 +3,10 @@
 ## Open questions
 Each of these can give a small group away today. The examples have a pool of 9, with 3 from A and 6 from B.
 
-- **Should a new version be withheld while its old one is still in the tree?** If B's six are corrected
-  and their backups stay, the new versions are released as newcomers, and 9 less 6 gives away A's 3.
-  The report warns if they kept their paths or were withheld before. Withholding those would also hold
-  back a true latecomer that takes a renamed form's name. Six that are saved beside the old ones under
-  new names look just like latecomers, so they get no warning, and break rule 8 too.
 - **Should identical files be released in different folders?** If B's folder is copied to another
   district before the first release, researchers find its six in both, and isolate A's 3, with no
-  warning. Copies of six withheld corrections are released as newcomers too, with one. Withholding or
-  warning of all identical files would be a nuisance if households often give the same answers.
+  warning. Withholding or warning of
+  all identical files would be a nuisance if households often give the same answers.
 - **Should the office be able to say that nobody saw a release?** One that fails late or is thrown away
   counts as seen. So if it had A's 3 alone under a minimum of 3, and researchers only get later ones with
   a minimum of 8, those 3 can still go missing with no cover. The cure today is to restore the whole
@@ -39,8 +34,10 @@ Each of these can give a small group away today. The examples have a pool of 9, 
 6. A release appears whole or not at all, and never before its private records are saved.
 7. The crews' tree is never changed, and the private records never land in a release.
 8. Saving a district's forms again under new names never lets the counts of two releases reveal a
-   group below the minimum.
+   group below the minimum, so long as the old files are removed before the next release.
 9. A copy of an already released form never counts as a newcomer, or as another household's correction.
+10. A released form that's corrected in place never counts as a second household, wherever its backups
+    and copies are kept.
 
 ## Other rules
 - These are listed as withheld, and never counted: symbolic links, special files, a second hard link
@@ -70,5 +67,7 @@ Each of these can give a small group away today. The examples have a pool of 9, 
   files are written in the order of their new paths. Modes are 644 and 755, less the umask.
 - A run that fails late may use up a release number, and leave a report with no release. One that's
   killed may leave a private `.partial-tree-of-NAME` folder, which the next run for that name removes.
-- In the warning about identical files, a newcomer doesn't count if it has the bytes of a correction
-  anywhere in the tree.
+- If a household's old version is removed and several of its withheld files are left, the one that
+  replaced it is its correction. If that one has moved too, any of them may be.
+- A withheld version's path is forgotten once a release finds its household, and nothing left over at
+  that path. Its bytes are never forgotten.

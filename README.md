@@ -49,11 +49,17 @@ Researchers can match files between releases by their bytes. So in a later relea
 ## Re-saved and copied forms
 
 The forms carry no serial number, so a released household is recognized by its file's bytes or its
-path. Two rules cover the files that this leaves over:
+path. Three rules cover the files that this leaves over:
 
 1. **A file with the bytes of any released version of a form is withheld as a copy.** It counts toward
    no group, and is never paired. If it overwrote another household's file, that household is missing.
-2. **A district's other unrecognized files count as corrections of its missing households,** which are
+2. **A file that may be a second version from a counted household is withheld.** That's one at the last
+   path of a household that another file was taken for, or with the bytes of a household's correction,
+   whether that's in the tree or was withheld earlier. It counts toward no group, and is never paired.
+   The report's warning names the other file, and you should remove the outdated one. While the file
+   keeps its path or its bytes, it's withheld from later releases too. Once the old version is
+   removed, it's that household's correction.
+3. **A district's other unrecognized files count as corrections of its missing households,** which are
    the released ones that were last found there, however long ago. They pair one for one, both in byte
    order of path, and the report lists the run's pairs under Decisions. Only the rest are newcomers.
 
@@ -67,13 +73,18 @@ Their limits:
   household was promised, even if that has been raised since.
 - A pair may join the wrong two, even from different groups. That's safe against matching bytes, but
   not against a researcher who recognizes the same answers in other bytes.
-- A household isn't missing while its old bytes are still in the tree, even as a copy. Its new version
-  then counts as another household, **which can give a pool away, so remove old files and backups**
-  when you correct or re-save. The report warns, in that one release, if the new version is at the
-  household's last path or was withheld before. It can't if the new version arrives under a new name.
+- A new version that arrives under a new name beside its old one can't be told from a latecomer. It
+  counts as another household, with no warning, **which can give a pool away, so remove the old files**
+  before a release when you re-save. The same goes for a backup of a version that no release has found.
+- Rule 2 also withholds a true latecomer that takes a renamed form's name, that has a correction's very
+  bytes, or that was paired with a household whose form has since returned. It becomes that household's
+  correction if the other file goes. To free it, change both its name and its bytes between two releases.
+- A copy of a correction that's put at another household's own path counts as that one's correction,
+  since households may give the same answers. So may copies of forms that were re-saved under new
+  names since the last release: they're paired like any other files, and can crowd out true ones.
 - A true latecomer or correction with the very same bytes as another's released form is withheld as a
   copy.
-- A copy isn't recognized once its bytes change.
+- A copy of a released form isn't recognized once its bytes change, unless rule 2 has withheld it.
 - Identical files that are first released together count as separate households, and so do copies
   that the ledger already holds. The report warns if a folder, or its newcomers, would be too few
   without the identical files. It doesn't warn of identical files in different folders, which

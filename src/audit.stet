@@ -41,7 +41,7 @@ pub fn approve(take plan: Plan, forms: [Form], earlier: Ledger) -> Approved {
     ledgers.hides_newcomers(old plan, earlier.recognize((old plan).forms()))
   }
 
-  // Researchers would know a copy's bytes, and could single it out.
+  // Researchers would know a copy's bytes, and could single it out. A rival would count twice.
   claim if succeeds and (old plan).minimum > 1 {
     ledgers.withholds_copies(old plan, earlier.recognize((old plan).forms()))
   }

@@ -1,5 +1,5 @@
 import ./plans { Destination }
-import ./samples { filed, place, plan_of, refiled, sent_to }
+import ./samples { corrected, filed, place, plan_of, refiled, sent_to }
 
 test "a plan that breaks a rule is refused" {
   (large, small) = (filed("N/A/a", 0, 3), filed("N/A/b", 10, 2))
@@ -33,6 +33,14 @@ test "a plan that releases a copy among enough newcomers is refused" {
   var copies = refiled(forms[..1], "N/A/a")
   copies[0].fresh_name = "fresh-copy"
   later = forms + copies + filed("N/A/a", 10, 3)
+  expect approve(plan_of(sent_to("N", later)), later, earlier) fails :small_cohort
+}
+
+test "a plan that releases corrections beside their old versions is refused" {
+  forms = filed("N/A/a", 0, 3)
+  earlier = Ledger().after(plan_of(sent_to("N", forms)))
+  var later = corrected(forms) + refiled(forms, "N/A/a")
+  for at in 0..3 { later[at].fresh_name += "-corrected" }
   expect approve(plan_of(sent_to("N", later)), later, earlier) fails :small_cohort
 }
 

@@ -5,7 +5,7 @@
 // change in only one. Households that they can't tell apart in those ways form a *cohort*. Whatever
 // they get by adding, subtracting or intersecting released groups is made of whole cohorts, so it's
 // enough that no cohort is small.
-part recognizing, recording, proofs/ledgers
+part recognizing, rivals, recording, proofs/ledgers
 
 import json { Json }
 import system
@@ -22,6 +22,11 @@ pub data Household {
   digests: List<Text>,
   // That of the version that was last found, if it has never been released.
   withheld_digest: Text? = none,
+  // Where its rivals were when it was last found. The first is the likeliest to be its correction.
+  rival_paths: List<Text> = [],
+  // Those of all the rivals that it has had, and of the versions that were withheld before the
+  // last.
+  rival_digests: List<Text> = [],
 }
 
 pub data Cohort {

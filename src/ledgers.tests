@@ -117,20 +117,65 @@ test "a form that's changed to another's released bytes is a copy" {
   expect ledger.taken_for(forms) == ["N/A/a/1", "released_copy"]
 }
 
-test "a withheld correction is recognized after it moves, but only the latest" {
+test "a withheld correction is recognized after it moves, and the latest comes first" {
   first = named("N/A/a", ["1"])
   (second, third) = (corrected(first), corrected(corrected(first)))
   var ledger = Ledger().after(plan_of(sent_to("N", first)))
-  for forms in [second, third] {
-    ledger = ledger.after(plan_of([Entry { form: forms[0], fate: :withheld(:subtraction) }]))
-  }
+  for forms in [second, third] { ledger = ledger.withholding(forms) }
 
   expect ledger.taken_for(refiled(third, "S/B/b")) == ["N/A/a/1"]
-  expect ledger.taken_for(refiled(second, "S/B/b")) == ["newcomer"]
-  expect ledger.taken_for(refiled(third, "S/B/b") + first) == ["newcomer", "N/A/a/1"]
+  expect ledger.taken_for(refiled(second, "S/B/b")) == ["N/A/a/1"]
+  expect ledger.taken_for(refiled(second, "S/B/a") + refiled(third, "S/B/b"))
+    == ["rival", "N/A/a/1"]
+  expect ledger.taken_for(refiled(third, "S/B/b") + first) == ["rival", "N/A/a/1"]
 }
 
-test "a ledger from before withheld corrections were kept is still read" {
+// Records a release that has none of these forms.
+fn Ledger.withholding(self, forms: [Form]) -> Ledger {
+  @after(plan_of(forms.map(form => Entry { form, fate: :withheld(:subtraction) })))
+}
+
+test "a correction or its copy isn't paired with a household that's missing" {
+  forms = named("N/A/a", ["1", "2"])
+  ledger = Ledger().after(plan_of(sent_to("N", forms)))
+  other = refiled(each(forms[..1], corrected(forms[..1])), "N/A/a")
+  expect ledger.taken_for(corrected(forms[..1]) + other).sorted() == ["N/A/a/1", "rival"]
+}
+
+test "a rival isn't taken for a missing household that once had its path" {
+  forms = named("N/A/a", ["1", "2"])
+  (staying, missing) = each((0, 1), (1, 0))
+  var renumbered: List<Form> = [forms[staying]]
+  renumbered[0].original.path = forms[missing].original.path
+  ledger = Ledger().after(plan_of(sent_to("N", forms))).withholding(renumbered)
+  later = corrected(renumbered) + refiled(renumbered, "S/B/b")
+  expect ledger.recognize(later)[0] is :rival
+  expect ledger.withholding(later).recognize(later)[0] is :rival
+
+  // Without its old version, it's a correction of the household whose file it replaced.
+  expect ledger.withholding(later).taken_for(later[..1]) == [later[1].original.path]
+}
+
+test "once the old version is removed, the file that replaced it comes before any copy" {
+  forms = named("N/A/a", ["1"])
+  (changed, copies) = (corrected(forms), refiled(corrected(forms), each("A/A/a", "S/B/b")))
+  everything = copies + changed + refiled(forms, "N/A/old")
+  ledger =
+    Ledger().after(plan_of(sent_to("N", forms))).withholding(everything).withholding(everything)
+  expect ledger.taken_for(copies + changed) == ["rival", "N/A/old/fresh-0"]
+  expect ledger.taken_for(changed + copies) == ["N/A/old/fresh-0", "rival"]
+}
+
+test "a rival's path is free once a release has found nothing there, but its bytes stay known" {
+  forms = named("N/A/a", ["1"])
+  (changed, backup) = (corrected(forms), refiled(forms, "N/A/a"))
+  ledger = Ledger().after(plan_of(sent_to("N", forms))).withholding(backup + changed)
+  expect ledger.recognize(backup + corrected(changed))[1] is :rival
+  expect ledger.withholding(backup).recognize(backup + corrected(changed))[1] is :newcomer
+  expect ledger.withholding(backup).recognize(backup + changed)[1] is :rival
+}
+
+test "a ledger from before withheld corrections and rivals were kept is still read" {
   saved =
     `{"releases":1,"cohorts":[{"minimum":1,"households":[{"path":"N/A/a/1","digests":["1"]}]}]}`
   expect json.decode_saved<Ledger>(saved)

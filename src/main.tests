@@ -431,7 +431,7 @@ test "there's a warning if newcomers are too few without their identical files" 
   }
 }
 
-test "there's a warning if newcomers only repeat this release's corrections" with scenarios {
+test "copies of re-saved forms are withheld while those are released" with scenarios {
   second = second_release([("Q/A/a", 3), ("Q/B/b", 6)], () => {
     resave_forms("Q/A/a", 3)
     resave_forms("Q/B/b", 6)
@@ -440,22 +440,23 @@ test "there's a warning if newcomers only repeat this release's corrections" wit
     }
   })
 
-  expect second.groups == "Q/B/b=6 Q/pool-1=9"
-  expect second.section("Warnings") == [identical_files_in("Q/B/b")]
+  expect second.groups == "Q/pool-1=9"
+  expect second.section("Withheld")
+    == withheld_for(:rival, List.filled_by(6, index => "Q/B/b/Copy of {index + 1}.csv"))
 }
 
-// Whether to withhold these is an open question in NOTES.md.
 test "there's a warning if forms are corrected and their backups are left" with scenarios {
   second = second_release([("Q/A/a", 3), ("Q/B/b", 6)], () => {
     for number in 1..=6 {
-      write_file("census/Q/B/b/{number}.txt.bak", "Q/B/b {number}")
+      write_file("census/Q/B/b/{number} old.txt", "Q/B/b {number}")
       write_file("census/Q/B/b/{number}.txt", "Q/B/b {number}, corrected")
     }
   })
 
-  expect second.groups == "Q/B/b=6 Q/pool-1=9"
-  expect second.section("Warnings") == numbered("Q/B/b", 6, ".txt").map(path => {
-    "\"{path}\" counts as a newcomer, but may be from the same household as \"{path}.bak\"."
+  expect second.groups == "Q/pool-1=9"
+  advice = "If so, remove the outdated one."
+  expect second.section("Warnings") == numbered("Q/B/b", 6, "").map(stem => {
+    "\"{stem}.txt\" may be from the same household as \"{stem} old.txt\". {advice}"
   })
 }
 
@@ -496,7 +497,7 @@ test "corrections are withheld while their old versions are in the tree" with sc
     for number in 2..last {
       later = make_release(number)
       expect contents_of("out{number}") == contents_of("out1")
-      expect later.withheld_paths() == forms
+      expect later.section("Withheld") == withheld_for(:rival, forms)
     }
 
     remove_files(backups)
@@ -516,7 +517,7 @@ test "re-saved forms are withheld once their old files are put back" with scenar
     for number in 3..=4 {
       later = make_release(number)
       expect later.groups == "Q/pool-1=9"
-      expect later.withheld_paths() == numbered("Q/B/b", 6, ".csv")
+      expect later.section("Withheld") == withheld_for(:rival, numbered("Q/B/b", 6, ".csv"))
     }
   })
 }
@@ -539,7 +540,7 @@ test "a latecomer that takes a renamed form's name is withheld alone" with scena
   })
 
   expect second.groups == "Q/C/c=13"
-  expect second.withheld_paths() == ["Q/C/c/8.txt"]
+  expect second.section("Withheld") == withheld_for(:rival, ["Q/C/c/8.txt"])
 }
 
 // The bytes of each file below a folder, by its path from there.

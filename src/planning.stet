@@ -19,6 +19,7 @@ pub fn plan(forms: [Form], ledger: Ledger, minimum: Minimum, neighbors: Neighbor
 
   // Everyone starts out withheld, and stays so unless they end up in a group.
   for member, standing in standings {
+    var rival: Text? = none
     reason: Reason = match standing {
       :newcomer => {
         newcomers.push(member)
@@ -30,10 +31,14 @@ pub fn plan(forms: [Form], ledger: Ledger, minimum: Minimum, neighbors: Neighbor
       }
       :second_version => :second_version
       :released_copy => :released_copy
+      :rival => {
+        taken = rivals[member] else panic("a rival's household was found")
+        rival = forms[taken].original.path
+        :rival
+      }
     }
 
     is_newcomer = standing is :newcomer
-    rival = rivals.get(member)
     entries.push(Entry { form: forms[member], fate: :withheld(reason), is_newcomer, rival })
   }
 

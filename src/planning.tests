@@ -167,7 +167,7 @@ test "a pair is listed once, and is undone if the missing form is back before it
     expect ledger.release(later) == "(subtraction)=8"
   }
 
-  expect ledger.release(forms[..1] + later) == "(too_few)=1 N/A/a=8"
+  expect ledger.release(forms[..1] + later) == "(rival)=1 N/A/a=8"
 }
 
 type PlaceName = north | pool_1 | pool_2
@@ -220,7 +220,7 @@ test "whoever is withheld, and why, the names that are released stay evenly spre
 
 type Accident = corrected_in_place | corrected_and_withheld | resaved_and_withheld
 
-test "a new version whose old one is in the tree is never a newcomer without a warning" (
+test "a new version whose old one is in the tree is withheld, with a warning that names both" (
   households: Few,
   affected: Few,
   accident: Accident,
@@ -239,8 +239,13 @@ test "a new version whose old one is in the tree is never a newcomer without a w
   later = changed + steady + latecomers + refiled(changing, "{backups.place()}")
   planned = plan(later, ledger, minimum, neighbor_table(""))
   warnings = report.warnings(planned, neighbor_table(""))
-  for entry in planned.entries {
-    is_named = warnings.any(line => line.starts_with("\"{entry.form.original.path}\""))
-    expect is_named == (entry.is_newcomer and not latecomers.has(entry.form))
+  expect warnings.size == affected
+  for at, entry in planned.entries {
+    expect (entry.fate == :withheld(:rival)) == (at < affected)
+    expect entry.is_newcomer == latecomers.has(entry.form)
+    if at < affected {
+      (new, backup) = (entry.form.original.path, later[later.size - affected + at].original.path)
+      expect warnings.any(line => line.starts_with("\"{new}\"") and line.contains("\"{backup}\""))
+    }
   }
 }

@@ -31,6 +31,7 @@ pub table Reason | text: Str {
   subtraction    | "comparing releases would reveal a small group"
   second_version | "another version of the same questionnaire is in the tree"
   released_copy  | "it's a copy of a questionnaire that's already been released"
+  rival          | "it may be a correction or a copy from a household that's already counted"
 }
 
 pub type Fate = released(Destination) | withheld(Reason)
@@ -39,7 +40,7 @@ pub data Entry {
   form: Form,
   fate: Fate,
   is_newcomer: Bool = false,
-  // The path of a recognized form whose household this newcomer may really be from.
+  // If it's withheld as a rival, the path of the form that was taken for its household.
   rival: Text? = none,
 }
 

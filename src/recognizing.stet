@@ -30,6 +30,8 @@ pub type Standing =
   | second_version
   // It's left over, and has the bytes of a released form. Researchers would know those too.
   | released_copy
+  // It's left over, and may be a new version from a household that another form was taken for.
+  | rival
 
 // What may have happened to a file since the last release. `renamed` changes one name in its path.
 type Evidence =
@@ -38,6 +40,9 @@ type Evidence =
   | moved
   | corrected
   | moved_while_withheld
+  | stayed_as_first_rival
+  | stayed_as_rival
+  | moved_as_rival
   | resaved
 
 data Clue { path: Text = "", digest: Text = "" }
@@ -47,8 +52,8 @@ fn Evidence.key(self, path: Str, digest: Str) -> Clue {
   match self {
     :untouched => Clue { path, digest }
     :renamed(level) => Clue { path: without_name(path, level), digest }
-    :moved | :moved_while_withheld => Clue { digest }
-    :corrected => Clue { path }
+    :moved | :moved_while_withheld | :moved_as_rival => Clue { digest }
+    :corrected | :stayed_as_first_rival | :stayed_as_rival => Clue { path }
     :resaved => Clue { path: district_of(path) }
   }
 }
@@ -65,6 +70,12 @@ fn Evidence.keys_of(self, household: Household) -> List<Clue> {
       digest = household.withheld_digest else return []
       [@key(household.path, digest)]
     }
+    :stayed_as_first_rival => {
+      path = household.rival_paths.first() else return []
+      [@key(path, "")]
+    }
+    :stayed_as_rival => household.rival_paths.map(path => @key(path, ""))
+    :moved_as_rival => household.rival_digests.map(digest => @key(household.path, digest))
   }
 }
 
@@ -79,6 +90,9 @@ spec fn Evidence.links(self, household: Household, key: Clue) -> Bool {
     :moved => key.path == "" and household.digests.has(key.digest)
     :corrected => household.path == key.path and key.digest == ""
     :moved_while_withheld => key.path == "" and household.withheld_digest == key.digest
+    :stayed_as_first_rival => household.rival_paths.first() == key.path and key.digest == ""
+    :stayed_as_rival => household.rival_paths.has(key.path) and key.digest == ""
+    :moved_as_rival => key.path == "" and household.rival_digests.has(key.digest)
     :resaved => district_of(household.path) == key.path and key.digest == ""
   }
 }
@@ -121,13 +135,13 @@ spec fn is_one_to_one(standings: [Standing]) -> Bool {
   }
 }
 
-// The form shares its bytes or its district with the household, and its version is the right one.
+// The household knows the form or shares its district, and its version is the right one.
 spec fn Ledger.fits(self, original: Questionnaire, sighting: Sighting) -> Bool {
   if not @has_slot(sighting.slot()) { return false }
   household = @household(sighting.slot())
   sighting.version == household.digests.find(original.digest)
     and (household.digests.has(original.digest)
-      or household.withheld_digest == original.digest
+      or household.knows(original)
       or district_of(household.path) == district_of(original.path))
 }
 
@@ -147,9 +161,9 @@ pub fn Ledger.recognize(self, forms: [Form]) -> List<Standing> {
   // others are taken for a copy or a second version.
   claim every at, form in forms {
     if @has_released(form.original.digest) {
-      result[at] is not :newcomer and not is_paired(result[at])
+      not is_stranger(result[at]) and result[at] is not :rival
     } else {
-      result[at] is :newcomer | :returning(_)
+      result[at] is :newcomer | :returning(_) | :rival
     }
   }
 
@@ -171,10 +185,22 @@ pub fn Ledger.recognize(self, forms: [Form]) -> List<Standing> {
     }
   }
 
-  // A file that's where a household's was, or has bytes that were withheld for it, isn't a stranger.
+  // A file that's where a household's was, or has bytes that were withheld for it, isn't a
+  // stranger.
   claim every at, form in forms {
     every slot: Slot {
       if is_stranger(result[at]) and @has_slot(slot) { not @household(slot).knows(form.original) }
+    }
+  }
+
+  // A newcomer isn't a copy of a correction or a rival. Nor is a copy of a correction paired,
+  // unless that correction was paired itself.
+  claim every at, form in forms {
+    every other_at, other in forms {
+      if form.original.digest == other.original.digest {
+        (result[at] is :newcomer) == (result[other_at] is :newcomer)
+          and if is_paired(result[at]) { is_paired(result[other_at]) or result[other_at] is :rival }
+      }
     }
   }
 
@@ -193,22 +219,25 @@ pub fn Ledger.recognize(self, forms: [Form]) -> List<Standing> {
   released = @released_digests()
   set_aside(unmatched_digests(released, forms, standings), :second_version, forms, edit standings)
   set_aside(released, :released_copy, forms, edit standings)
-  @match_by(:corrected, forms, edit standings)
+  @match_by(:corrected, forms, edit standings, except: @contested_paths(standings))
   @match_by(:moved_while_withheld, forms, edit standings)
+  @match_by(:stayed_as_first_rival, forms, edit standings)
+  @match_by(:stayed_as_rival, forms, edit standings)
+  @match_by(:moved_as_rival, forms, edit standings)
+
+  // Paired with whoever is missing, a rival would count as a second household too.
+  @set_aside_rivals(forms, edit standings)
 
   // A form that's saved again under a new name keeps neither its path nor its bytes. As a newcomer,
   // it would be counted apart from its cohort, and researchers could subtract that count. So a
   // district's unrecognized files are taken for corrections of its missing households, one for one.
   @match_by(:resaved, forms, edit standings)
+  @set_aside_rivals(forms, edit standings)
   standings
 }
 
 // Nothing but its district links the file to a released household.
 spec fn is_stranger(standing: Standing) -> Bool { standing is :newcomer or is_paired(standing) }
-
-spec fn Household.knows(self, original: Questionnaire) -> Bool {
-  @path == original.path or @withheld_digest == original.digest
-}
 
 spec fn is_released_version(standing: Standing) -> Bool {
   standing is :returning(sighting) and sighting.version is not none and not sighting.is_paired
@@ -238,27 +267,6 @@ fn Ledger.match_released_bytes(self, forms: [Form]) -> List<Standing> {
   standings
 }
 
-// Finds the newcomers that are at a household's last path, or have the bytes that were withheld for
-// it, although another form was taken for that household. Returns that other form's path for each.
-pub fn Ledger.rivals(self, forms: [Form], standings: [Standing]) -> Map<Size, Text> {
-  var rivals = Map<Size, Text>()
-  newcomers = newcomers_in(standings)
-  for evidence in [Evidence.corrected, :moved_while_withheld] {
-    var by_key = newcomers.group_by(at => evidence.key_of(forms[at]))
-    for at, standing in standings {
-      :returning(sighting) = standing else continue
-      for key in evidence.keys_of(@household(sighting.slot())) {
-        // Each is named once, even if many households had the same bytes withheld.
-        for newcomer in by_key.swap_remove(key) else [] {
-          rivals[newcomer] = forms[at].original.path
-        }
-      }
-    }
-  }
-
-  rivals
-}
-
 spec fn is_paired(standing: Standing) -> Bool {
   standing is :returning(sighting) and sighting.is_paired
 }
@@ -273,8 +281,15 @@ spec fn only_matches_added(before: [Standing], after: [Standing], evidence: Evid
   }
 }
 
-// Matches the forms and the households that are both still unmatched.
-fn Ledger.match_by(self, evidence: Evidence, forms: [Form], edit standings: List<Standing>) {
+// Matches the forms and the households that are both still unmatched, except for the forms at some
+// paths.
+fn Ledger.match_by(
+  self,
+  evidence: Evidence,
+  forms: [Form],
+  edit standings: List<Standing>,
+  except: Set<Text> = Set(),
+) {
   proved require @all_fit(forms, standings), is_one_to_one(standings)
   claim @all_fit(forms, standings)
   claim is_one_to_one(standings)
@@ -284,6 +299,7 @@ fn Ledger.match_by(self, evidence: Evidence, forms: [Form], edit standings: List
   claim every at, form in forms {
     every slot: Slot {
       if standings[at] is :newcomer
+          and not except.has(form.original.path)
           and @has_slot(slot)
           and evidence.links(@household(slot), evidence.key_of(form)) {
         is_found(standings, slot)
@@ -291,7 +307,7 @@ fn Ledger.match_by(self, evidence: Evidence, forms: [Form], edit standings: List
     }
   }
 
-  var unmatched = newcomers_in(standings)
+  var unmatched = newcomers_in(standings).filter(at => not except.has(forms[at].original.path))
   if unmatched.is_empty() { return }
 
   var found = found_in(standings)

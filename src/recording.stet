@@ -174,7 +174,7 @@ fn Ledger.follow_known(self, plan: Plan, standings: [Standing]) -> List<Seen> {
   claim result.size == @slots().size
   claim every rank, slot in @slots() { @is_followed(slot, result[rank], plan, standings) }
 
-  matches = matches_in(standings)
+  (matches, rivals) = (matches_in(standings), @rivals_by_form(plan.forms(), standings))
   var known = List<Seen>()
   slots = @slots()
   for done, slot in slots {
@@ -184,7 +184,11 @@ fn Ledger.follow_known(self, plan: Plan, standings: [Standing]) -> List<Seen> {
     promise = @cohorts[slot.cohort].smallest_part(plan.minimum)
     trail = Trail { past: :in_cohort(slot.cohort), view: :absent, promise }
     var seen = Seen { household: @household(slot), trail }
-    if matches.get(slot) is some((at, version)) { seen.update(plan.entries[at], version) }
+    if matches.get(slot) is some((at, version)) {
+      seen.household.remember_rivals(plan.entries[at].form.original, rivals.get(at) else [])
+      seen.update(plan.entries[at], version)
+    }
+
     known.push(seen)
   }
 
@@ -273,6 +277,8 @@ pub spec fn hides_newcomers(plan: Plan, standings: [Standing]) -> Bool {
 
 pub spec fn withholds_copies(plan: Plan, standings: [Standing]) -> Bool {
   every at, entry in plan.entries {
-    if standings.get(at) is some(:released_copy | :second_version) { entry.fate is :withheld(_) }
+    if standings.get(at) is some(:released_copy | :second_version | :rival) {
+      entry.fate is :withheld(_)
+    }
   }
 }

@@ -35,9 +35,8 @@ pub fn warnings(plan: Plan, neighbors: Neighbors) -> List<Text> {
     .filter(place => not inhabited.has(place))
     .map(place => "The neighbor table names {describe_place(place)}, which has no questionnaires.")
 
-  known = digests_of(plan.entries, entry => not entry.is_newcomer)
   for folder in by_folder(plan.entries) {
-    if folder.depends_on_identical_files(known, plan.minimum) {
+    if folder.depends_on_identical_files(plan.minimum) {
       lines.push(
         "{json.quote(folder.path)} is too small if its identical files are copies of one form."
       )
@@ -47,20 +46,17 @@ pub fn warnings(plan: Plan, neighbors: Neighbors) -> List<Text> {
   lines + plan.entries.filter_map(entry => describe_rival(entry)).sorted()
 }
 
-// It's given even for a newcomer that's withheld, since the next ledger no longer has the clue.
 fn describe_rival(entry: Entry) -> Text? {
   (path, rival) = (json.quote(entry.form.original.path), json.quote(try entry.rival))
-  "{path} counts as a newcomer, but may be from the same household as {rival}."
+  "{path} may be from the same household as {rival}. If so, remove the outdated one."
 }
 
 data Folder { path: Text, entries: List<Entry> }
 
-// Subtraction isolates a folder's newcomers, so they have to be enough by themselves. One that has
-// the bytes of a `known` household's correction may be just a copy of it.
-fn Folder.depends_on_identical_files(self, known: Set<Text>, minimum: Minimum) -> Bool {
-  newcomers = digests_of(@entries, entry => entry.is_newcomer)
+// Subtraction isolates a folder's newcomers, so they have to be enough by themselves.
+fn Folder.depends_on_identical_files(self, minimum: Minimum) -> Bool {
   digests_of(@entries, _ => true).size < minimum
-    or (not newcomers.is_empty() and newcomers.count(digest => not known.has(digest)) < minimum)
+    or 0 < digests_of(@entries, entry => entry.is_newcomer).size < minimum
 }
 
 fn digests_of(entries: [Entry], is_wanted: fn(Entry) -> Bool) -> Set<Text> {
