@@ -543,6 +543,17 @@ test "a latecomer that takes a renamed form's name is withheld alone" with scena
   expect second.section("Withheld") == withheld_for(:rival, ["Q/C/c/8.txt"])
 }
 
+test "backups don't make a tiny place look large enough" with scenarios {
+  backups = ["1.txt.bak", "2.TMP", "3.Old", "3.txt.orig"].map(name => "Q/A/a/{name}")
+  with_districts([("Q/A/a", 3), ("Q/C/c.old", 8)], () => {
+    for path in backups { write_file("census/{path}", "an earlier version, {path}") }
+    first = make_release(1)
+    expect first.groups == "Q/pool-1=11"
+    expect first.section("Withheld")
+      == backups.map(path => "\"{path}\": it's hidden, a backup or a file manager's own")
+  })
+}
+
 // The bytes of each file below a folder, by its path from there.
 fn files_below(top: Str) -> Map<Text, Text> {
   Map.of_pairs(main_host().edit_disk(disk => disk.files.filter_map((path, bytes) => {
