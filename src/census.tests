@@ -38,6 +38,23 @@ test "whatever isn't a household's form is listed with its flaw" {
   ]
 }
 
+fn capitalized(name: Str, capitals: [Bool]) -> Text {
+  var spelled = ""
+  for at in 0..name.size {
+    letter = name[at..at + 1]
+    spelled += if capitals[at] { letter.upper_ascii() } else { letter }
+  }
+
+  spelled
+}
+
+fn expect_form_or_clutter(path: Str, is_form: Bool) {
+  Fs.files["census/{path}"] = "answers".bytes
+  census = scanned()
+  expect census.questionnaires.size == Int(is_form)
+  expect census.strays.count(stray => stray.flaw is :clutter) == Int(not is_form)
+}
+
 test "clutter is set aside however it's capitalized, and forms with similar names aren't" (
   capitals: [Bool; 11],
 ) {
@@ -53,16 +70,25 @@ test "clutter is set aside however it's capitalized, and forms with similar name
     ("~form.txt", true),
   )
 
-  var spelled = ""
-  for at in 0..name.size {
-    letter = name[at..at + 1]
-    spelled += if capitals[at] { letter.upper_ascii() } else { letter }
-  }
+  expect_form_or_clutter("N/A/a/{capitalized(name, capitals)}", is_form)
+}
 
-  Fs.files["census/N/A/a/{spelled}"] = "answers".bytes
-  census = scanned()
-  expect census.questionnaires.size == Int(is_form)
-  expect census.strays.count(stray => stray.flaw is :clutter) == Int(not is_form)
+test "a backup's ending sets a file aside in any capitals, and never a place" (
+  capitals: [Bool; 5],
+) {
+  ending = capitalized(each(".bak", ".tmp", ".old", ".orig"), capitals)
+  (path, is_form) = each(
+    ("N/A/a/1{ending}", false),
+    ("N/A/a/1.txt{ending}", false),
+    ("N/A/a/1{ending}.txt", true),
+    ("N/A/a/1{ending}s", true),
+    ("N/A/a/1 {ending[1..]}", true),
+    ("N/A/a/{ending[1..]}", true),
+    ("N{ending}/A/a/1", true),
+    ("N/A{ending}/a/1", true),
+    ("N/A/a{ending}/1", true),
+  )
+  expect_form_or_clutter(path, is_form)
 }
 
 test "an unreadable file or folder stops the scan" {
