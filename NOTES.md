@@ -11,9 +11,6 @@ Each of these can give a small group away today. The examples have a pool of 9, 
   counts as seen. So if it had A's 3 alone under a minimum of 3, and researchers only get later ones with
   a minimum of 8, those 3 can still go missing with no cover. The cure today is to restore the whole
   private folder from before that release, which is safe only if no later one has been shared.
-- **Which other files aren't households?** Names such as `1.txt.bak`, `1.tmp` and `notes.txt` count as
-  households, so they can make a tiny place look large enough, against rule 1. A pattern for the
-  forms' names would rule them out.
 - **Should the households that went missing most recently be paired first?** Pairing ignores how long
   they've been missing. So if Q/B/b once lost a released group of 5 whose names sort first, and its 6
   in a pool of 9 are re-saved, 5 of them are released as that old group. The count is one that
@@ -42,7 +39,7 @@ Each of these can give a small group away today. The examples have a pool of 9, 
 ## Other rules
 - These are listed as withheld, and never counted: symbolic links, special files, a second hard link
   to a file, empty files, hidden names, names that begin with `~$` or end in `~`, Thumbs.db and
-  desktop.ini in any capitals, and files that aren't directly in a district's folder.
+  desktop.ini in any capitals, backups (README.md), and files that aren't directly in a district's folder.
 - An unreadable folder or questionnaire stops the release, and so does a questionnaire that changes
   before it's copied. The tree is listed once, before any wait for another run, and files that arrive
   after that are left for the next release.

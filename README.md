@@ -35,6 +35,11 @@ exit code is 0 on success, 2 if the command was refused, and 1 if a file couldn'
 One file is one household, except as below. Contents are copied byte for byte, so the office has to
 clean any answers that name a place.
 
+Files whose names end in .bak, .tmp, .old or .orig, in any capitals, are withheld as backups, even if
+they're true forms. Places may have such names. If one of these files was once released as a household,
+that household now counts as missing. **Other stray files, such as notes.txt, count as households,** and
+removing them is the office's job.
+
 It works within each settlement, then each region, then the whole census. Small groups first join
 their neighbors. Those that are left are lifted into one pool, and if that's still small, it joins
 another group in the same place. A pool's path names only the place that all its members share.

@@ -37,10 +37,16 @@ fn is_clutter(name: Str) -> Bool {
     or name.equals_no_case_ascii("desktop.ini")
 }
 
+// This is for files alone, since a place's name may end like this.
+fn is_backup(path: Str) -> Bool {
+  lower = path.lower_ascii()
+  [".bak", ".tmp", ".old", ".orig"].any(ending => lower.ends_with(ending))
+}
+
 fn flaw_of(entry: io.Entry, is_counted: Bool) -> Flaw? {
   names = entry.name.split('/').list()
   if entry.stat.kind is not :file { return :not_regular }
-  if names.any(name => is_clutter(name)) { return :clutter }
+  if names.any(name => is_clutter(name)) or is_backup(entry.name) { return :clutter }
   if names.size != district_depth + 1 { return :misfiled }
   if entry.stat.size == 0 { return :empty }
   if is_counted { return :hard_link }
