@@ -554,6 +554,24 @@ test "backups don't make a tiny place look large enough" with scenarios {
   })
 }
 
+test "a group below a raised minimum is withheld once it changes, until that's lowered"
+    with scenarios {
+  (change, ending) = each(("corrected", ".txt"), ("replaced", ".csv"))
+  with_districts([("Q/A/a", 3), ("Q/B/b", 9)], () => {
+    expect make_release(1, minimum: 3).groups == "Q/A/a=3 Q/B/b=9"
+    remove_files(numbered("Q/A/a", 3, ".txt"))
+    changed = numbered("Q/A/a", 3, ending)
+    for path in changed { write_file("census/{path}", "{change} {path}") }
+
+    raised = make_release(2, minimum: 8)
+    expect raised.groups == "Q/B/b=9"
+    expect raised.section("Withheld") == withheld_for(:subtraction, changed)
+
+    expect make_release(3, minimum: 3).groups == "Q/A/a=3 Q/B/b=9"
+    expect contents_of("out3")[..3] == changed.map(path => "Q/A/a: {change} {path}")
+  })
+}
+
 // The bytes of each file below a folder, by its path from there.
 fn files_below(top: Str) -> Map<Text, Text> {
   Map.of_pairs(main_host().edit_disk(disk => disk.files.filter_map((path, bytes) => {
