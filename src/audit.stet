@@ -41,6 +41,9 @@ pub fn approve(take plan: Plan, forms: [Form], earlier: Ledger) -> Approved {
     ledgers.hides_newcomers(old plan, earlier.recognize((old plan).forms()))
   }
 
+  // So do the files in a folder that researchers haven't seen, whoever they were taken for.
+  claim if succeeds { earlier.hides_unseen(old plan) }
+
   // Researchers would know a copy's bytes, and could single it out. A rival would count twice.
   claim if succeeds and (old plan).minimum > 1 {
     ledgers.withholds_copies(old plan, earlier.recognize((old plan).forms()))

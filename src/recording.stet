@@ -275,6 +275,17 @@ pub spec fn hides_newcomers(plan: Plan, standings: [Standing]) -> Bool {
   }
 }
 
+spec fn Ledger.unseen_in(self, entries: [Entry], fate: Fate) -> Int {
+  entries.count(entry => entry.fate == fate and not @has_released(entry.form.original.digest))
+}
+
+pub spec fn Ledger.hides_unseen(self, plan: Plan) -> Bool {
+  every folder: Destination {
+    unseen = @unseen_in(plan.entries, :released(folder))
+    unseen == 0 or unseen >= plan.minimum
+  }
+}
+
 pub spec fn withholds_copies(plan: Plan, standings: [Standing]) -> Bool {
   every at, entry in plan.entries {
     if standings.get(at) is some(:released_copy | :second_version | :rival) {

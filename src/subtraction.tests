@@ -9,7 +9,7 @@ import ./samples { Address, Border, Depth, Few, form, table_of }
 
 // What the researcher has seen of one file's bytes.
 data Trail {
-  // The minimum that it was released under.
+  // The minimum that it was first released under.
   promise: Few,
   // How many households may have these bytes.
   owners: Int,
@@ -45,16 +45,13 @@ fn Researcher.study(edit self, plan: Plan, owners_of: fn(Str) -> Int) {
     if entry.fate is :released(folder) { files.push((entry.form.original.digest, "{folder}")) }
   }
 
-  // New bytes may be a correction of any that have gone, and then keep their promise.
-  var promise = Few(plan.minimum)
-  for bytes, trail in @trails {
-    if files.count(file => file.0 == bytes) < trail.owners { promise = min(promise, trail.promise) }
-  }
+  // Whoever they're from, new bytes get today's minimum.
+  unseen = files.filter(file => not @trails.has(file.0))
+  for _, together in unseen.group_by(file => file.1) { expect together.size >= plan.minimum }
 
   for (bytes, folder) in files {
-    edit trail = @trails.get_or_insert(bytes, Trail { promise, owners: owners_of(bytes) })
-    trail.folders.get_or_insert(@releases, []).push(folder)
-    if trail.owners > 1 { trail.promise = min(promise, trail.promise) }
+    fresh = Trail { promise: Few(plan.minimum), owners: owners_of(bytes) }
+    @trails.get_or_insert(bytes, fresh).folders.get_or_insert(@releases, []).push(folder)
   }
 }
 
