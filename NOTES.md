@@ -15,10 +15,6 @@ Each of these can give a small group away today. The examples have a pool of 9, 
   they've been missing. So if Q/B/b once lost a released group of 5 whose names sort first, and its 6
   in a pool of 9 are re-saved, 5 of them are released as that old group. The count is one that
   researchers had already, but one who matched answers, and not bytes, could isolate the other 4.
-- **Should changed forms be withheld if their old group is below a raised minimum?** They're released
-  under the old one. So if a released group of 3 goes missing, the minimum rises to 8, and 3 latecomers
-  in its district are taken for its corrections, researchers can isolate those 3. Withholding them
-  would also withhold every such group that's really corrected or re-saved, for good.
 
 ## Rules that must always hold
 1. Every released group holds at least the minimum number of households.
@@ -35,6 +31,7 @@ Each of these can give a small group away today. The examples have a pool of 9, 
 9. A copy of an already released form never counts as a newcomer, or as another household's correction.
 10. A released form that's corrected in place never counts as a second household, wherever its backups
     and copies are kept.
+11. A released folder that has any files researchers haven't seen has at least today's minimum of them.
 
 ## Other rules
 - These are listed as withheld, and never counted: symbolic links, special files, a second hard link
@@ -55,8 +52,8 @@ Each of these can give a small group away today. The examples have a pool of 9, 
 - A correction that was withheld is recognized by its bytes too, if nothing else matches its household.
 - A place's pools are numbered in the order of their first file names.
 - If two released versions of one questionnaire are both in the tree, one is withheld.
-- A lower minimum doesn't weaken what earlier households were promised. A higher one pools the old
-  groups that are below it, but can't make researchers forget them.
+- A lower minimum doesn't weaken what earlier households were promised. A higher one pools the
+  unchanged groups that are below it, but can't make researchers forget them.
 - A dry run doesn't check that the release folder can be made.
 - `--first` is required when there's no ledger, and refused when there is. A ledger that's damaged,
   or older than a report beside it, is refused.

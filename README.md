@@ -50,6 +50,9 @@ Researchers can match files between releases by their bytes. So in a later relea
 - New questionnaires are pooled among themselves, and withheld until there are enough. So a
   district's households may be in both its own folder and a pool.
 - If a few of a group are withdrawn or corrected, they're left out along with enough others to hide them.
+- Bytes that researchers haven't seen get today's minimum. So if that's been raised, an old group below
+  it is pooled while it's unchanged, and withheld once it changes. Even its true corrections then wait
+  for a lower minimum, and aren't pooled with other changed or new forms.
 
 ## Re-saved and copied forms
 
@@ -74,8 +77,7 @@ Their limits:
   missing, and its file as someone else's. So make a release between re-saving forms and renaming
   their place. It counts even if it withholds them.
 - A true latecomer may be taken for a correction, and be withheld as one. If it's released as one and
-  the missing form then returns, one of the two is withheld. It gets only the minimum that the missing
-  household was promised, even if that has been raised since.
+  the missing form then returns, one of the two is withheld.
 - A pair may join the wrong two, even from different groups. That's safe against matching bytes, but
   not against a researcher who recognizes the same answers in other bytes.
 - A new version that arrives under a new name beside its old one can't be told from a latecomer. It

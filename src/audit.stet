@@ -22,7 +22,13 @@ pub type Approved { pub readonly plan: Plan, pub readonly ledger: Ledger }
   // Different groups have different folders, and different files have different paths.
   claim layout.has_separate_folders(@plan.entries) and layout.has_separate_files(@plan.entries)
 
-pub type Violation = not_accounted_for | small_group | wrong_place | clashing_paths | small_cohort
+pub type Violation =
+  | not_accounted_for
+  | small_group
+  | wrong_place
+  | clashing_paths
+  | small_cohort
+  | few_unseen
 
 pub fn approve(take plan: Plan, forms: [Form], earlier: Ledger) -> Approved {
   // Each questionnaire has exactly one fate.
@@ -64,6 +70,7 @@ pub fn approve(take plan: Plan, forms: [Form], earlier: Ledger) -> Approved {
 
   ledger = earlier.after(plan)
   if not ledger.keeps_promises() { fail Violation.small_cohort }
+  if not earlier.are_unseen_hidden(plan) { fail Violation.few_unseen }
   proof ledgers.promises_hide_everyone(earlier, plan)
   Approved { plan, ledger }
 }

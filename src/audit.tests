@@ -27,6 +27,15 @@ test "a plan whose groups are large enough is refused if subtraction leaves a sm
   expect approve(plan_of(sent_to("N", later)), later, earlier) fails :small_cohort
 }
 
+test "a plan is refused if a folder's changed forms are below a raised minimum" {
+  (small, large) = (filed("N/A/a", 0, 3), filed("N/B/b", 10, 9))
+  earlier = Ledger().after(plan_of(sent_to("N/A/a", small) + sent_to("N/B/b", large)))
+  expect approve(plan_of(sent_to("N", small + large), 8), small + large, earlier) succeeds
+
+  later = corrected(small) + large
+  expect approve(plan_of(sent_to("N", later), 8), later, earlier) fails :few_unseen
+}
+
 test "a plan that releases a copy among enough newcomers is refused" {
   forms = filed("N/A/a", 0, 3)
   earlier = Ledger().after(plan_of(sent_to("N", forms)))

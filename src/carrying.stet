@@ -34,11 +34,13 @@ pub fn carry(
 ) -> List<Group> {
   least = cohort.smallest_part(minimum)
 
-  // Researchers can see whose files have changed, so each version is a part of its own.
-  var parts = returning
-    .group_by(household => household.version)
-    .map((_, alike) => alike.map(household => household.member))
-    .filter(part => part.size >= least)
+  // Researchers can see whose files have changed, so each version is a part of its own. Bytes that
+  // they haven't seen get today's minimum, even if the cohort is below it.
+  var parts = List<List<Size>>()
+  for version, alike in returning.group_by(household => household.version) {
+    needed = if version is none { max(least, minimum) } else { least }
+    if alike.size >= needed { parts.push(alike.map(household => household.member)) }
+  }
 
   if parts.find_max_by(part => part.size) is some(largest) {
     absent = cohort.households.size - parts.sum(part => part.size)

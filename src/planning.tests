@@ -130,12 +130,12 @@ test "a higher minimum pools old groups, and a lower one splits no pool" {
   expect ledger.release(forms, Int.max_value()) == "(too_few)=11"
 }
 
-// This is an open question in NOTES.md.
-test "latecomers who are taken for a whole missing group are released under its old minimum" {
+test "latecomers who are taken for a whole missing group get today's minimum" {
   var ledger = Ledger()
   others = filed("N/B/b", 10, 8)
   expect ledger.release(filed("N/A/a", 0, 3) + others, 3) == "N/A/a=3 N/B/b=8"
-  expect ledger.release(filed("N/A/a", 3, 3) + others, 8) == "N/pool-1=11"
+  expect ledger.release(filed("N/A/a", 3, 3) + others, 8) == "(subtraction)=3 N/B/b=8"
+  expect ledger.release(filed("N/A/a", 0, 3) + others, 8) == "N/pool-1=11"
 }
 
 test "an old version that turns up beside its correction doesn't pass for a newcomer" {

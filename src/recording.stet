@@ -286,6 +286,22 @@ pub spec fn Ledger.hides_unseen(self, plan: Plan) -> Bool {
   }
 }
 
+pub fn Ledger.are_unseen_hidden(self, plan: Plan) -> Bool {
+  claim if result { @hides_unseen(plan) }
+
+  released = @released_digests()
+  var unseen = Map<Fate, Int>()
+  for at, entry in plan.entries {
+    invariant every fate: Fate {
+      (unseen.get(fate) else 0) == @unseen_in(plan.entries[..at], fate)
+    }
+
+    if not released.has(entry.form.original.digest) { unseen.increment(entry.fate) }
+  }
+
+  unseen.all((fate, files) => fate is :withheld(_) or files >= plan.minimum)
+}
+
 pub spec fn withholds_copies(plan: Plan, standings: [Standing]) -> Bool {
   every at, entry in plan.entries {
     if standings.get(at) is some(:released_copy | :second_version | :rival) {
