@@ -572,6 +572,17 @@ test "a group below a raised minimum is withheld once it changes, until that's l
   })
 }
 
+test "there's a warning if a folder that was filed twice gives a pool away" with scenarios {
+  with_districts([("Q/A/a", 3), ("Q/B/b", 6), ("R/C/c", 8)], () => {
+    copy_files(numbered("Q/B/b", 6, ".txt"), numbered("R/C/c", 6, " of B.txt"))
+    first = make_release(1)
+    expect first.groups == "Q/pool-1=9 R/C/c=14"
+    expect first.section("Warnings") == [
+      `"Q/pool-1" is too small without the files that are also in other folders, such as "R/C/c".`,
+    ]
+  })
+}
+
 // The bytes of each file below a folder, by its path from there.
 fn files_below(top: Str) -> Map<Text, Text> {
   Map.of_pairs(main_host().edit_disk(disk => disk.files.filter_map((path, bytes) => {
