@@ -3,10 +3,6 @@
 ## Open questions
 Each of these can give a small group away today. The examples have a pool of 9, with 3 from A and 6 from B.
 
-- **Should identical files be released in different folders?** If B's folder is copied to another
-  district before the first release, researchers find its six in both, and isolate A's 3, with no
-  warning. Withholding or warning of
-  all identical files would be a nuisance if households often give the same answers.
 - **Should the office be able to say that nobody saw a release?** One that fails late or is thrown away
   counts as seen. So if it had A's 3 alone under a minimum of 3, and researchers only get later ones with
   a minimum of 8, those 3 can still go missing with no cover. The cure today is to restore the whole

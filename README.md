@@ -94,8 +94,12 @@ Their limits:
 - A copy of a released form isn't recognized once its bytes change, unless rule 2 has withheld it.
 - Identical files that are first released together count as separate households, and so do copies
   that the ledger already holds. The report warns if a folder, or its newcomers, would be too few
-  without the identical files. It doesn't warn of identical files in different folders, which
-  researchers can match.
+  without the identical files.
+- Researchers can match identical files in different folders, so **a folder that's filed twice can give
+  a pool away.** Those files are released, since households may give the same answers. The report warns
+  of each folder that would be below the minimum without them, and names one of the other folders. By
+  then the release counts, unless it's a dry run. The warning compares only this release's folders, and
+  counts a folder's old and new files together.
 
 ## What's checked
 

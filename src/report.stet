@@ -35,10 +35,21 @@ pub fn warnings(plan: Plan, neighbors: Neighbors) -> List<Text> {
     .filter(place => not inhabited.has(place))
     .map(place => "The neighbor table names {describe_place(place)}, which has no questionnaires.")
 
-  for folder in by_folder(plan.entries) {
+  folders = by_folder(plan.entries)
+  holders = holders_by_digest(folders)
+  for at, folder in folders {
+    path = json.quote(folder.path)
     if folder.depends_on_identical_files(plan.minimum) {
+      lines.push("{path} is too small if its identical files are copies of one form.")
+    }
+
+    // Researchers can set apart the files that they find in two folders, and count the rest.
+    elsewhere =
+      folder.entries.filter_map(entry => holders[entry.form.original.digest].other_than(at))
+    if folder.entries.size - elsewhere.size < plan.minimum and elsewhere.min() is some(other) {
+      example = json.quote(folders[other].path)
       lines.push(
-        "{json.quote(folder.path)} is too small if its identical files are copies of one form."
+        "{path} is too small without the files that are also in other folders, such as {example}."
       )
     }
   }
@@ -57,6 +68,24 @@ data Folder { path: Text, entries: List<Entry> }
 fn Folder.depends_on_identical_files(self, minimum: Minimum) -> Bool {
   digests_of(@entries, _ => true).size < minimum
     or 0 < digests_of(@entries, entry => entry.is_newcomer).size < minimum
+}
+
+// The positions of the first and the last folder that have a file with certain bytes.
+data Holders { first: Size, last: Size }
+
+fn Holders.other_than(self, folder: Size) -> Size? {
+  if @first != folder { @first } else if @last != folder { @last } else { none }
+}
+
+fn holders_by_digest(folders: [Folder]) -> Map<Text, Holders> {
+  var holders = Map<Text, Holders>()
+  for at, folder in folders {
+    for entry in folder.entries {
+      holders.get_or_insert(entry.form.original.digest, Holders { first: at, last: at }).last = at
+    }
+  }
+
+  holders
 }
 
 fn digests_of(entries: [Entry], is_wanted: fn(Entry) -> Bool) -> Set<Text> {
