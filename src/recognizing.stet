@@ -323,6 +323,8 @@ fn Ledger.match_by(
   }
 
   var candidates = @index(missing, evidence)
+  if candidates.is_empty() { return }
+
   for done, at in unmatched {
     invariant @all_fit(forms, standings)
     invariant every later in done..unmatched.size { standings[unmatched[later]] is :newcomer }

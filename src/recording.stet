@@ -171,6 +171,7 @@ spec fn is_added(at: Int, seen: Seen, plan: Plan, standings: [Standing]) -> Bool
 
 fn Ledger.follow_known(self, plan: Plan, standings: [Standing]) -> List<Seen> {
   proved require standings.size == plan.entries.size, is_one_to_one(standings)
+  proved require @all_fit(plan.forms(), standings)
   claim result.size == @slots().size
   claim every rank, slot in @slots() { @is_followed(slot, result[rank], plan, standings) }
 

@@ -11,22 +11,77 @@ spec fn Household.knows(self, original: Questionnaire) -> Bool {
     or @rival_digests.has(original.digest)
 }
 
+// A household that was found knows the file, or was found in a correction with the same bytes.
+spec fn Ledger.is_claimed(
+  self,
+  original: Questionnaire,
+  forms: [Form],
+  standings: [Standing],
+) -> Bool {
+  any at, standing in standings {
+    standing is :returning(sighting)
+      and @has_slot(sighting.slot())
+      and (@household(sighting.slot()).knows(original)
+        or (sighting.version is none and forms.get(at)?.original.digest == original.digest))
+  }
+}
+
 // For each rival, the position of the form that was taken for its household. A file with released
 // bytes is withheld as a copy, but is listed too, so that it's still known if they change.
 pub fn Ledger.rivals(self, forms: [Form], standings: [Standing]) -> List<Size?> {
+  proved require @all_fit(forms, standings)
+  claim result.size == forms.size
+  claim every rival_of in result {
+    if rival_of is some(taken) { standings.get(taken) is some(:returning(_)) }
+  }
+
+  claim every at, form in forms {
+    if standings[at] is not :returning(_) and @is_claimed(form.original, forms, standings) {
+      result[at] is not none
+    }
+  }
+
+  // Left-over files with the same bytes are all rivals, or none is.
+  claim every at, form in forms {
+    every other_at, other in forms {
+      if form.original.digest == other.original.digest and result[other_at] is not none {
+        standings[at] is :returning(_) or result[at] is not none
+      }
+    }
+  }
+
   var by_path = Map<Text, Size>(), by_digest = Map<Text, Size>()
   for at, standing in standings {
+    invariant leads_to_found(by_path, standings) and leads_to_found(by_digest, standings)
+    invariant every original: Questionnaire {
+      if @is_claimed(original, forms, standings[..at]) {
+        by_path.has(original.path) or by_digest.has(original.digest)
+      }
+    }
+
     :returning(sighting) = standing else continue
     household = @household(sighting.slot())
     by_path[household.path] = at
-    for path in household.rival_paths { by_path[path] = at }
-    for digest in household.rival_digests { by_digest[digest] = at }
+    put_each(edit by_path, household.rival_paths, at)
+    put_each(edit by_digest, household.rival_digests, at)
     if household.withheld_digest is some(digest) { by_digest[digest] = at }
     if sighting.version is none { by_digest[forms[at].original.digest] = at }
   }
 
   // A copy of a rival is one too.
+  spec claimed = by_digest
   for at, form in forms {
+    invariant leads_to_found(by_digest, standings)
+    invariant every digest: Text {
+      if claimed.has(digest) { by_digest.has(digest) }
+    }
+
+    invariant every earlier in 0..at {
+      if standings[earlier] is not :returning(_) and by_path.has(forms[earlier].original.path) {
+        by_digest.has(forms[earlier].original.digest)
+      }
+    }
+
     if standings[at] is not :returning(_) and by_path.get(form.original.path) is some(taken) {
       by_digest[form.original.digest] = taken
     }
@@ -38,7 +93,39 @@ pub fn Ledger.rivals(self, forms: [Form], standings: [Standing]) -> List<Size?> 
   })
 }
 
+spec fn leads_to_found(positions: Map<Text, Size>, standings: [Standing]) -> Bool {
+  every key: Text {
+    if positions.get(key) is some(at) { standings.get(at) is some(:returning(_)) }
+  }
+}
+
+fn put_each(edit positions: Map<Text, Size>, keys: [Text], at: Size) {
+  claim every key: Text {
+    positions.get(key) == if keys.has(key) { some(at) } else { (old positions).get(key) }
+  }
+
+  for key in keys { positions[key] = at }
+}
+
 fn Ledger.set_aside_rivals(self, forms: [Form], edit standings: List<Standing>) {
+  proved require @all_fit(forms, standings)
+  claim standings.size == forms.size
+  claim every at, before in old standings {
+    standings[at] == before or (before is :newcomer and standings[at] is :rival)
+  }
+
+  claim every at, form in forms {
+    if standings[at] is :newcomer { not @is_claimed(form.original, forms, old standings) }
+  }
+
+  claim every at, form in forms {
+    every other_at, other in forms {
+      if form.original.digest == other.original.digest and standings[at] is :newcomer {
+        standings[other_at] == (old standings)[other_at]
+      }
+    }
+  }
+
   if not standings.has(:newcomer) { return }
 
   for at, taken in @rivals(forms, standings) {
@@ -49,14 +136,22 @@ fn Ledger.set_aside_rivals(self, forms: [Form], edit standings: List<Standing>) 
 // The paths where a new version may be a rival, or was one. A missing household may have been at
 // the same path long ago, and mustn't take that file for its own correction.
 fn Ledger.contested_paths(self, standings: [Standing]) -> Set<Text> {
+  claim every path: Text {
+    if result.has(path) {
+      any slot: Slot {
+        @has_slot(slot)
+          and (@household(slot).rival_paths.has(path)
+            or (is_found(standings, slot) and @household(slot).path == path))
+      }
+    }
+  }
+
   var paths = Set<Text>()
   for standing in standings {
     if standing is :returning(sighting) { paths.add(@household(sighting.slot()).path) }
   }
 
-  for cohort in @cohorts {
-    for household in cohort.households { paths.extend(household.rival_paths) }
-  }
+  for slot in @slots() { paths.extend(@household(slot).rival_paths) }
 
   paths
 }
@@ -67,6 +162,8 @@ fn Ledger.rivals_by_form(
   forms: [Form],
   standings: [Standing],
 ) -> Map<Size, List<Questionnaire>> {
+  proved require @all_fit(forms, standings)
+
   var by_form = Map<Size, List<Questionnaire>>()
   for at, rival_of in @rivals(forms, standings) {
     if rival_of is some(taken) { by_form.get_or_insert(taken, []).push(forms[at].original) }
