@@ -36,6 +36,21 @@ pub fn Ledger.after(self, plan: Plan) -> Ledger {
   later
 }
 
+// The ledger gets each rival's path and bytes, so a file with either is no newcomer the next time.
+pub proof fn rivals_are_remembered(earlier: Ledger, plan: Plan) {
+  claim if earlier.after(plan) returns later and earlier.recognize(plan.forms()) returns standings {
+    every at, rival_of in earlier.rivals(plan.forms(), standings) {
+      if rival_of is not none {
+        any cohort in later.cohorts {
+          any household in cohort.households { household.has_rival(plan.entries[at].form.original) }
+        }
+      }
+    }
+  }
+
+  dividing_keeps_households(earlier.after(plan).cohorts, earlier.observe(plan))
+}
+
 spec fn releases_bytes(plan: Plan, digest: Str) -> Bool {
   any entry in plan.entries {
     entry.fate is :released(_) and entry.form.original.digest == digest
@@ -99,9 +114,19 @@ fn divide(everyone: [Seen]) -> List<Cohort> {
 // The ledger's households, and then those that this release adds.
 pub fn Ledger.observe(self, plan: Plan) -> List<Seen> {
   claim @is_observed(result, @slots(), plan, @recognize(plan.forms()))
+  claim has_rivals(result, plan, @rivals(plan.forms(), @recognize(plan.forms())))
 
-  standings = @recognize(plan.forms())
-  @follow_known(plan, standings) + follow_added(plan, standings)
+  forms = plan.forms()
+  standings = @recognize(forms)
+  @follow_known(plan, standings, @rivals(forms, standings)) + follow_added(plan, standings)
+}
+
+spec fn has_rivals(everyone: [Seen], plan: Plan, rivals: [Size?]) -> Bool {
+  every at, entry in plan.entries {
+    if rivals.get(at) is some(some(_)) {
+      any seen in everyone { seen.household.has_rival(entry.form.original) }
+    }
+  }
 }
 
 spec fn Ledger.is_observed(
@@ -169,24 +194,35 @@ spec fn is_added(at: Int, seen: Seen, plan: Plan, standings: [Standing]) -> Bool
     }
 }
 
-fn Ledger.follow_known(self, plan: Plan, standings: [Standing]) -> List<Seen> {
+fn Ledger.follow_known(self, plan: Plan, standings: [Standing], rivals: [Size?]) -> List<Seen> {
   proved require standings.size == plan.entries.size, is_one_to_one(standings)
+  proved require rivals.size == standings.size
+  proved require every rival_of in rivals {
+    if rival_of is some(taken) { standings.get(taken) is some(:returning(_)) }
+  }
+
   proved require @all_fit(plan.forms(), standings)
   claim result.size == @slots().size
   claim every rank, slot in @slots() { @is_followed(slot, result[rank], plan, standings) }
+  claim has_rivals(result, plan, rivals)
 
-  (matches, rivals) = (matches_in(standings), @rivals_by_form(plan.forms(), standings))
+  (matches, by_form) = (matches_in(standings), rivals_by_form(plan.forms(), rivals))
   var known = List<Seen>()
   slots = @slots()
   for done, slot in slots {
     invariant known.size == done
     invariant every rank in 0..done { @is_followed(slots[rank], known[rank], plan, standings) }
+    invariant every rank in 0..done {
+      if matches.get(slots[rank]) is some((at, _)) {
+        every rival in by_form.get(at) else [] { known[rank].household.has_rival(rival) }
+      }
+    }
 
     promise = @cohorts[slot.cohort].smallest_part(plan.minimum)
     trail = Trail { past: :in_cohort(slot.cohort), view: :absent, promise }
     var seen = Seen { household: @household(slot), trail }
     if matches.get(slot) is some((at, version)) {
-      seen.household.remember_rivals(plan.entries[at].form.original, rivals.get(at) else [])
+      seen.household.remember_rivals(plan.entries[at].form.original, by_form.get(at) else [])
       seen.update(plan.entries[at], version)
     }
 
@@ -244,6 +280,8 @@ fn follow_added(plan: Plan, standings: [Standing]) -> List<Seen> {
 fn Seen.update(edit self, entry: Entry, version: Size?) {
   proved require @trail.view is :absent
   claim is_updated(self, old @household, entry, version)
+  claim @household.rival_paths == old @household.rival_paths
+  claim @household.rival_digests == old @household.rival_digests
   claim @trail.past == old @trail.past and @trail.promise == old @trail.promise
 
   original = entry.form.original

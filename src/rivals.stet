@@ -157,28 +157,42 @@ fn Ledger.contested_paths(self, standings: [Standing]) -> Set<Text> {
 }
 
 // The files that are rivals of each form, by that form's position.
-fn Ledger.rivals_by_form(
-  self,
-  forms: [Form],
-  standings: [Standing],
-) -> Map<Size, List<Questionnaire>> {
-  proved require @all_fit(forms, standings)
+fn rivals_by_form(forms: [Form], rivals: [Size?]) -> Map<Size, List<Questionnaire>> {
+  proved require rivals.size == forms.size
+  claim every at, rival_of in rivals {
+    if rival_of is some(taken) { (result.get(taken) else []).has(forms[at].original) }
+  }
 
   var by_form = Map<Size, List<Questionnaire>>()
-  for at, rival_of in @rivals(forms, standings) {
+  for at, rival_of in rivals {
+    invariant every earlier in 0..at {
+      if rivals[earlier] is some(taken) {
+        (by_form.get(taken) else []).has(forms[earlier].original)
+      }
+    }
+
     if rival_of is some(taken) { by_form.get_or_insert(taken, []).push(forms[at].original) }
   }
 
   by_form
 }
 
+spec fn Household.has_rival(self, original: Questionnaire) -> Bool {
+  @rival_paths.has(original.path) and @rival_digests.has(original.digest)
+}
+
 // The household is about to be updated with the form that was `taken` for it, which replaces its
 // path and its withheld bytes.
 fn Household.remember_rivals(edit self, taken: Questionnaire, rivals: [Questionnaire]) {
+  claim every rival in rivals { @has_rival(rival) }
+  claim @digests == old @digests
+
   // A rival at the form's own path comes before any copy, and stays there in later releases.
-  paths = Set.of(rivals.map(rival => rival.path).sorted())
-  stayed = ([@path] + @rival_paths).filter(path => paths.has(path))
-  @rival_paths = Set.of(stayed).union(paths).keys()
+  found = Set.of(rivals.map(rival => rival.path))
+  var paths = Set.of(([@path] + @rival_paths).filter(path => found.has(path)))
+  paths.extend(rivals.sorted_by(rival => rival.path[..]).map(rival => rival.path))
+  prove every rival in rivals { paths.has(rival.path) }
+  @rival_paths = paths.keys()
 
   var digests = Set.of(@rival_digests)
   if @withheld_digest is some(replaced) and replaced != taken.digest { digests.add(replaced) }

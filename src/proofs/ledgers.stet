@@ -20,6 +20,19 @@ proof fn dividing_keeps_bytes(later: Ledger, everyone: [Seen], digest: Str) {
   }
 }
 
+proof fn dividing_keeps_households(cohorts: [Cohort], everyone: [Seen]) {
+  require is_divided_by_trail(cohorts, everyone)
+  claim every seen in everyone {
+    any cohort in cohorts { cohort.households.has(seen.household) }
+  }
+
+  prove every cohort in cohorts {
+    every seen in everyone {
+      if is_whole_trail(cohort, seen.trail, everyone) { cohort.households.has(seen.household) }
+    }
+  }
+}
+
 proof fn observing_keeps_bytes(
   earlier: Ledger,
   everyone: [Seen],
