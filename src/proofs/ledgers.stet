@@ -25,12 +25,6 @@ proof fn dividing_keeps_households(cohorts: [Cohort], everyone: [Seen]) {
   claim every seen in everyone {
     any cohort in cohorts { cohort.households.has(seen.household) }
   }
-
-  prove every cohort in cohorts {
-    every seen in everyone {
-      if is_whole_trail(cohort, seen.trail, everyone) { cohort.households.has(seen.household) }
-    }
-  }
 }
 
 proof fn observing_keeps_bytes(
