@@ -358,6 +358,12 @@ test "newcomers aren't taken for a household that's missing elsewhere" with scen
   expect second.pairs().is_empty()
 }
 
+test "a group that's withheld whole isn't reported as split" with scenarios {
+  second = second_release([("Q/C/c", 8)], () => remove_file("census/Q/C/c/1.txt"))
+  why = "with 1 missing and 0 changed, subtraction would reveal a small group"
+  expect second.section("Decisions") == ["Withheld 7 from \"Q/C/c\" (7): {why}."]
+}
+
 test "the released names don't show that others were withheld to hide a withdrawal" with scenarios {
   scenarios.run(main, autostart: false, () => {
     options = "--minimum 60 --neighbors neighbors.csv --private private"
