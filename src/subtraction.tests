@@ -148,6 +148,10 @@ fn History.release(edit self, forms: [Form]) -> Plan {
     bytes => @census.count(filed => filed.answers == bytes.cut(',').0),
   )
   @researcher.expect_no_small_group()
+  for decision in approved.plan.decisions {
+    if decision is :split(parts) { expect parts.size >= 2 }
+  }
+
   approved.plan
 }
 
