@@ -70,7 +70,7 @@ fn divide(
   edit decisions: List<Decision>,
 ) -> List<Group> {
   districts = groups.by_district(members, forms)
-  if districts.size == 1 { return districts }
+  if districts.size <= 1 { return districts }
 
   if districts.any(district => district.is_small(least)) {
     pool = groups.merge(districts)
