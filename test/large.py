@@ -1,5 +1,5 @@
 #!/usr/bin/env python3
-"""Makes three releases of about 50,000 households, more than Canada's three territories have, and
+"""Makes five releases of about 50,000 households, more than Canada's three territories have, and
 checks the rules from the trees and the reports alone."""
 import collections
 import json
@@ -80,3 +80,12 @@ trails = collections.Counter(
     tuple(folders.get(form) for folders in releases) for form in {*first, *second, *third}
 )
 assert min(trails.values()) >= MINIMUM
+
+# A third region corrects its released forms in place, and keeps their backups through two releases.
+for form in third:
+    if form.startswith("R2/"):
+        pathlib.Path(f"census/{form} old").write_text(form)
+        pathlib.Path(f"census/{form}").write_text(f"{form}, corrected")
+
+for number in [4, 5]:
+    assert release(number).keys() == third.keys()
