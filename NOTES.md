@@ -1,16 +1,17 @@
 # Notes
 
 ## Open questions
-Each of these can give a small group away today. The examples have a pool of 9, with 3 from A and 6 from B.
+The examples have a pool of 9, with 3 from A and 6 from B.
 
-- **Should the office be able to say that nobody saw a release?** One that fails late or is thrown away
-  counts as seen. So if it had A's 3 alone under a minimum of 3, and researchers only get later ones with
-  a minimum of 8, those 3 can still go missing with no cover. The cure today is to restore the whole
-  private folder from before that release, which is safe only if no later one has been shared.
-- **Should the households that went missing most recently be paired first?** Pairing ignores how long
-  they've been missing. So if Q/B/b once lost a released group of 5 whose names sort first, and its 6
-  in a pool of 9 are re-saved, 5 of them are released as that old group. The count is one that
-  researchers had already, but one who matched answers, and not bytes, could isolate the other 4.
+- **Should rule 10 hold even where a file wouldn't have been a newcomer?** Today it does, so README.md's
+  rule 2 comes before pairing, and goes by every correction that was withheld and not just the last.
+  Otherwise B's six, corrected beside their backups, could be released as six who once went missing
+  from B. The price is that a re-saved form which takes a renamed form's name is withheld, and its own
+  household counts as missing.
+- **Should two households that are corrected to the same bytes be withheld?** If copies of B's six
+  corrections are put at the paths of another district's six, they count as that district's corrections,
+  against rule 10, and can give away A's 3. They look just like households that give the same answers,
+  so they're released, with the warning about files that are in two folders.
 
 ## Rules that must always hold
 1. Every released group holds at least the minimum number of households.
@@ -32,7 +33,8 @@ Each of these can give a small group away today. The examples have a pool of 9, 
 ## Other rules
 - These are listed as withheld, and never counted: symbolic links, special files, a second hard link
   to a file, empty files, hidden names, names that begin with `~$` or end in `~`, Thumbs.db and
-  desktop.ini in any capitals, backups (README.md), and files that aren't directly in a district's folder.
+  desktop.ini in any capitals, the backups that README.md names, and files that aren't directly in a
+  district's folder.
 - An unreadable folder or questionnaire stops the release, and so does a questionnaire that changes
   before it's copied. The tree is listed once, before any wait for another run, and files that arrive
   after that are left for the next release.
@@ -46,6 +48,7 @@ Each of these can give a small group away today. The examples have a pool of 9, 
 - Those who are withheld to hide an absence are picked at random, so a dry run may pick others. They
   stay withheld until the absent files are back as they were, or all of them have changed.
 - A correction that was withheld is recognized by its bytes too, if nothing else matches its household.
+  The latest comes first.
 - A place's pools are numbered in the order of their first file names.
 - If two released versions of one questionnaire are both in the tree, one is withheld.
 - A lower minimum doesn't weaken what earlier households were promised. A higher one pools the

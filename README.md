@@ -25,7 +25,9 @@ office/report-1.txt says why, and what became of each file. To preview the next 
 
 **Use the same private folder for every release of a census, back it up, and never share it.** Each
 release limits the later ones, even if it's never shared, so try `--dry-run` first and read its
-warnings.
+warnings. A release that's recorded and then fails or is thrown away counts as seen too. So if it had a
+group of 3 under a minimum of 3, those 3 can later go missing with no cover, even if researchers only
+ever get releases with a higher minimum.
 
 A row of the neighbor table names two regions, settlements or districts, and holds both ways. The
 exit code is 0 on success, 2 if the command was refused, and 1 if a file couldn't be read or written.
@@ -78,11 +80,15 @@ Their limits:
   their place. It counts even if it withholds them.
 - A true latecomer may be taken for a correction, and be withheld as one. If it's released as one and
   the missing form then returns, one of the two is withheld.
-- A pair may join the wrong two, even from different groups. That's safe against matching bytes, but
-  not against a researcher who recognizes the same answers in other bytes.
+- Pairing ignores how long a household has been missing, and may join the wrong two, even from
+  different groups. That's safe against matching bytes, but not against a researcher who recognizes the
+  same answers in other bytes.
 - A new version that arrives under a new name beside its old one can't be told from a latecomer. It
   counts as another household, with no warning, **which can give a pool away, so remove the old files**
   before a release when you re-save. The same goes for a backup of a version that no release has found.
+- A household's last path is that of the file that was last taken for it. That's the backup's, if a
+  release found the form itself gone, empty or a second hard link, or was made beside a correction by a
+  build without rule 2. A correction at the form's own path then has a new name, as above.
 - Rule 2 also withholds a true latecomer that takes a renamed form's name, that has a correction's very
   bytes, or that was paired with a household whose form has since returned. It becomes that household's
   correction if the other file goes. To free it, change both its name and its bytes between two releases.
@@ -107,7 +113,8 @@ Their limits:
 a plan which passes does keep them, and only tested that plans pass.
 
 - Each questionnaire that the scan found has exactly one fate.
-- Each group holds the minimum, and so do its newcomers, if it has any.
+- Each group holds today's minimum. So do its newcomers, if it has any, and so do its files whose bytes
+  have never been released.
 - No group is put under a tiny place, or one that a member isn't in.
 - Groups have separate folders, and files have separate paths.
 - Households that every release has shown alike are at least as many as they were promised.
@@ -122,15 +129,19 @@ only to the release and the private folder.
   set aside. That the walk finds every file, and which are set aside, is only tested.
 - *Names.* A fresh name is 16 random bytes and the extension. That the names have no say in who is
   withheld is only tested.
-- *Recognizing.* No two files are taken for one household, and none for a household that shares neither
-  its checksum nor its district. A file is a newcomer only if its district has no missing household
-  left. One with a released checksum is taken for a household that released it, or else for a copy or
-  a second version, and no other file is taken for those two. Which of several possible households a
-  file is taken for is only tested.
+- *Recognizing.* No two files are taken for one household, and none for a household unless they share a
+  district, or the ledger has the file's checksum or path for it. A file is a newcomer only if its
+  district has no missing household left. One with a released checksum is taken for a household that
+  released it, or else withheld by rule 1, which withholds no other file. No file is a newcomer or is
+  paired if it's at a household's last path, or has a path or a checksum that the ledger keeps as
+  withheld for one. No newcomer has the bytes of a correction in the tree, or of a file that rule 2
+  withholds. That rule 2 withholds no others, and which of several possible households a file is taken
+  for, is only tested.
 - *The ledger.* After a release it has every earlier household and released checksum, and the new ones.
-  Two households stay together just if they were together or are both newcomers, and the release shows
-  them alike. No promise is lowered. This goes by whom each file was taken for, so it doesn't cover the
-  limits above.
+  It has the path and the checksum of each file that's found to be a household's second version under
+  rule 2, but that they last beyond the next release is only tested. Two households stay together just
+  if they were together or are both newcomers, and the release shows them alike. No promise is lowered.
+  This goes by whom each file was taken for, so it doesn't cover the limits above.
 - *Withholding.* Given how many of a group are present and absent, the number withheld to hide the
   absent ones is the smallest that's safe. Counting and picking them is only tested.
 - *Writing.* The list to write has each released file once, at its planned path, and no folder that
@@ -148,7 +159,9 @@ disk faults and simultaneous runs. Generated releases are checked from their tre
 That the ledger sees all that a researcher could is tested against two simulated ones, on generated
 histories in which the minimum changes too. One follows bytes, and meets copies and identical files.
 The other subtracts bare counts, in histories where no file can be taken for the wrong household. A
-third test expects re-saved places to give the same counts under new names as under their old ones.
+third test expects re-saved places to give the same counts under new names as under their old ones. A
+fourth corrects forms in place, scatters their backups and copies, and expects each to count once.
 
-A release of 344,000 households took 29 seconds and 1 GB of memory, and the next, with every form
-re-saved, took 32 seconds and 1.2 GB.
+A release of 340,000 households took 21 seconds and 1.1 GB of memory. The next, with every form
+re-saved, took 31 seconds and 1.2 GB, and one with every form corrected beside its backup took 39
+seconds and 1.7 GB.

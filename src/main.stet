@@ -113,7 +113,7 @@ fn publish(options: Options, input: Input) {
   text = report.render(title, approved.plan, input.census.strays, input.neighbors)
 
   // A crash can leave the ledger with a release that nobody saw, which only matters for privacy if
-  // the minimum is then raised (NOTES.md). The other order could leave a release that later ones
+  // the minimum is then raised (README.md). The other order could leave a release that later ones
   // don't guard against.
   release_tree.write(
     approved,

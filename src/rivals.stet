@@ -152,7 +152,6 @@ fn Ledger.contested_paths(self, standings: [Standing]) -> Set<Text> {
   }
 
   for slot in @slots() { paths.extend(@household(slot).rival_paths) }
-
   paths
 }
 
