@@ -1,17 +1,7 @@
 # Notes
 
 ## Open questions
-The examples have a pool of 9, with 3 from A and 6 from B.
-
-- **Should rule 10 hold even where a file wouldn't have been a newcomer?** Today it does, so README.md's
-  rule 2 comes before pairing, and goes by every correction that was withheld and not just the last.
-  Otherwise B's six, corrected beside their backups, could be released as six who once went missing
-  from B. The price is that a re-saved form which takes a renamed form's name is withheld, and its own
-  household counts as missing.
-- **Should two households that are corrected to the same bytes be withheld?** If copies of B's six
-  corrections are put at the paths of another district's six, they count as that district's corrections,
-  against rule 10, and can give away A's 3. They look just like households that give the same answers,
-  so they're released, with the warning about files that are in two folders.
+None.
 
 ## Rules that must always hold
 1. Every released group holds at least the minimum number of households.
@@ -27,8 +17,12 @@ The examples have a pool of 9, with 3 from A and 6 from B.
    group below the minimum, so long as the old files are removed before the next release.
 9. A copy of an already released form never counts as a newcomer, or as another household's correction.
 10. A released form that's corrected in place never counts as a second household, wherever its backups
-    and copies are kept.
+    and copies are kept, except that a copy of the correction at another household's own path counts as
+    that household's correction.
 11. A released folder that has any files researchers haven't seen has at least today's minimum of them.
+12. A stand-in has bytes that its own household released. It appears only while that household is found
+    in the crews' tree, and never beside another version of it.
+13. `--previous` never makes a release hold fewer households, and its folders are only read.
 
 ## Other rules
 - These are listed as withheld, and never counted: symbolic links, special files, a second hard link
@@ -45,8 +39,20 @@ The examples have a pool of 9, with 3 from A and 6 from B.
 - A small group prefers a small partner, then one that's pooled at a higher level, then the smallest.
 - A small group leaves its settlement or region only if no other group there can take it.
 - A questionnaire that's refiled stays with its earlier group, whose folder moves up to cover it.
-- Those who are withheld to hide an absence are picked at random, so a dry run may pick others. They
-  stay withheld until the absent files are back as they were, or all of them have changed.
+- An earlier group is shown safely if each version's share, and the share that's left out, is empty or
+  reaches the minimum that applies to it today. A release takes a safe way with the most households, and
+  of those, one with the fewest stand-ins.
+- Among equal households, those who are withheld as cover or get a stand-in are picked at random, so a
+  dry run may pick others. Cover comes from the version with the most households first.
+- A household's newest version is the last to have been released for the first time. Only that one can
+  stand in, and it can for a file that has gone back to an older version too.
+- A household that was found by pairing gets no stand-in until a version of it has been released since.
+  A ledger that can't say is taken to have paired each household with a withheld file that it never
+  released. One with several releases and no trace of withheld files is taken to have paired them all.
+- Links and special files in a `--previous` folder count as files that were never released. A file that's
+  reached twice counts once. An unreadable file there stops the run, even if it wouldn't be used.
+- The report lists a replaced correction under Withheld and its stand-in under Stand-ins, and neither
+  under Released. Its warnings about identical files go by the stand-in's bytes.
 - A correction that was withheld is recognized by its bytes too, if nothing else matches its household.
   The latest comes first.
 - A place's pools are numbered in the order of their first file names.
