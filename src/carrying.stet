@@ -2,27 +2,10 @@
 import ./groups { Decision, Group, Minimum }
 import ./ledgers { Cohort }
 import ./renaming { Form }
+import ./showing { Share }
 
 // One of a cohort's households that's still in the census.
 pub data Returning { member: Size, version: Size? }
-
-// How many of the `available` households have to be withheld too, to hide the `absent` ones.
-fn cover_needed(available: Size, absent: Size, least: Minimum) -> Size {
-  require available >= least
-  claim result <= available
-  claim is_safe_part(absent + result, least) and is_safe_part(available - result, least)
-
-  // Nobody is withheld in vain.
-  claim every fewer in 0..result {
-    not is_safe_part(absent + fewer, least) or not is_safe_part(available - fewer, least)
-  }
-
-  if absent == 0 or absent >= least { return 0 }
-  shortfall = least - absent
-  if available - shortfall >= least { shortfall } else { available }
-}
-
-spec fn is_safe_part(households: Int, least: Int) -> Bool { households == 0 or households >= least }
 
 // Returns the groups in which the cohort may appear. Whoever isn't in one has to be withheld.
 pub fn carry(
@@ -36,19 +19,18 @@ pub fn carry(
 
   // Researchers can see whose files have changed, so each version is a part of its own. Bytes that
   // they haven't seen get today's minimum, even if the cohort is below it.
+  by_version = returning.group_by(household => household.version)
+  shares = by_version.map((version, alike) => Share {
+    households: alike.size,
+    needed: if version is none { max(least, minimum) } else { least },
+  })
+
+  // The forms are in a secret order. If researchers could work out who is cover, it would hide
+  // nobody.
+  way = showing.choose(shares, cohort.households.size, least)
   var parts = List<List<Size>>()
-  for version, alike in returning.group_by(household => household.version) {
-    needed = if version is none { max(least, minimum) } else { least }
-    if alike.size >= needed { parts.push(alike.map(household => household.member)) }
-  }
-
-  if parts.find_max_by(part => part.size) is some(largest) {
-    absent = cohort.households.size - parts.sum(part => part.size)
-
-    // The forms are in a secret order. If researchers could work out who is cover, it would hide
-    // nobody.
-    edit part = parts[largest]
-    part.truncate(part.size - cover_needed(part.size, absent, least))
+  for at, alike in by_version.values() {
+    parts.push(alike[..way[at].own].map(household => household.member))
   }
 
   withheld = returning.size - parts.sum(part => part.size)

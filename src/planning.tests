@@ -113,6 +113,18 @@ test "a few corrections are withheld, and many are released" {
   expect ledger.release(corrected(forms[..count]) + forms[count..]) == expected
 }
 
+test "cover comes from several versions, or the smallest is dropped" {
+  (missing, changed, unchanged, expected) = each(
+    (3, 6, 6, "(subtraction)=2 N/A/a=10"),
+    (1, 5, 7, "(subtraction)=5 N/A/a=7"),
+    (1, 7, 5, "(subtraction)=5 N/A/a=7"),
+  )
+  var ledger = Ledger()
+  forms = filed("N/A/a", 0, missing + changed + unchanged)
+  _ = ledger.release(forms)
+  expect ledger.release(corrected(forms[..changed]) + forms.last_items(unchanged)) == expected
+}
+
 test "a redrawn district is split only if both parts are large enough" {
   var ledger = Ledger()
   forms = filed("N/A/a", 0, 10)
