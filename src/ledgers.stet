@@ -27,6 +27,14 @@ pub data Household {
   // Those of all the rivals that it has had, and of the versions that were withheld before the
   // last.
   rival_digests: List<Text> = [],
+  // Whether it's been found by pairing, with no version released since. Older ledgers don't say.
+  is_paired: Bool? = none,
+}
+
+// A file that's paired and not released leaves its checksum among the withheld ones.
+fn Household.may_be_paired(self) -> Bool {
+  @is_paired
+    else (@withheld_digest is not none or @rival_digests.any(digest => not @digests.has(digest)))
 }
 
 pub data Cohort {
@@ -39,6 +47,12 @@ pub data Ledger { releases: Size, cohorts: List<Cohort> }
 pub Ledger is Json { is_saved = true }
 
 pub fn Ledger.new() -> Ledger { Ledger { releases: 0, cohorts: [] } }
+
+pub fn Ledger.assume_all_paired(edit self) {
+  for edit cohort in @cohorts {
+    for edit household in cohort.households { household.is_paired = true }
+  }
+}
 
 pub fn Ledger.keeps_promises(self) -> Bool {
   @cohorts.all(cohort => cohort.households.size >= cohort.minimum)

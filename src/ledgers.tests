@@ -178,6 +178,41 @@ test "a rival's path is free once a release has found nothing there, but its byt
 test "a ledger from before withheld corrections and rivals were kept is still read" {
   saved =
     `{"releases":1,"cohorts":[{"minimum":1,"households":[{"path":"N/A/a/1","digests":["1"]}]}]}`
-  expect json.decode_saved<Ledger>(saved)
-    == Ledger().after(plan_of(sent_to("N", named("N/A/a", ["1"])), 1))
+  var expected = Ledger().after(plan_of(sent_to("N", named("N/A/a", ["1"])), 1))
+  expected.cohorts[0].households[0].is_paired = none
+  expect json.decode_saved<Ledger>(saved) == expected
+}
+
+fn Ledger.is_anyone_paired(self) -> Bool {
+  @cohorts.any(cohort => cohort.households.any(household => household.may_be_paired()))
+}
+
+test "a pairing is remembered until a version of the household is released" {
+  (form, late) = (named("N/A/a", ["1"]), named("N/A/a", ["2"]))
+  first = Ledger().after(plan_of(sent_to("N", form)))
+  expect not first.withholding(corrected(form)).is_anyone_paired()
+  expect not first.after(plan_of(sent_to("N", late))).is_anyone_paired()
+
+  var ledger = first.withholding(late)
+  for forms in [late, corrected(late), [], form, corrected(form)] {
+    ledger = ledger.withholding(forms)
+    expect ledger.is_anyone_paired()
+  }
+
+  expect not ledger.after(plan_of(sent_to("N", each(form, corrected(form))))).is_anyone_paired()
+}
+
+test "an older ledger's withheld corrections are taken to have been paired" {
+  (fields, is_paired) = each(
+    (`"rival_digests":[]`, false),
+    (`"rival_digests":["1"]`, false),
+    (`"rival_digests":["2"]`, true),
+    (`"withheld_digest":"2"`, true),
+  )
+  household = `{"path":"N/A/a/1","digests":["1"],` + fields + `}`
+  ledger = json.decode_saved<Ledger>(
+    `{"releases":2,"cohorts":[{"minimum":1,"households":[` + household + `]}]}`
+  )
+  expect ledger.is_anyone_paired() == is_paired
+  expect ledger.withholding(corrected(named("N/A/a", ["1"]))).is_anyone_paired() == is_paired
 }

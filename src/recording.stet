@@ -171,6 +171,9 @@ spec fn Ledger.is_followed(
     and every at, entry in plan.entries {
       if standings.get(at) is some(:returning(sighting)) and sighting.slot() == slot {
         is_updated(seen, @household(slot), entry, sighting.version)
+          and seen.household.is_paired == some(
+            entry.fate is :withheld(_) and (sighting.is_paired or @household(slot).may_be_paired())
+          )
       }
     }
 }
@@ -221,9 +224,10 @@ fn Ledger.follow_known(self, plan: Plan, standings: [Standing], rivals: [Size?])
     promise = @cohorts[slot.cohort].smallest_part(plan.minimum)
     trail = Trail { past: :in_cohort(slot.cohort), view: :absent, promise }
     var seen = Seen { household: @household(slot), trail }
-    if matches.get(slot) is some((at, version)) {
+    if matches.get(slot) is some((at, sighting)) {
+      seen.household.is_paired = sighting.is_paired or seen.household.may_be_paired()
       seen.household.remember_rivals(plan.entries[at].form.original, by_form.get(at) else [])
-      seen.update(plan.entries[at], version)
+      seen.update(plan.entries[at], sighting.version)
     }
 
     known.push(seen)
@@ -232,20 +236,18 @@ fn Ledger.follow_known(self, plan: Plan, standings: [Standing], rivals: [Size?])
   known
 }
 
-// For each household that was found, the position of its form and the form's version.
-fn matches_in(standings: [Standing]) -> Map<Slot, (Size, Size?)> {
+// For each household that was found, the position of its form and how it was found.
+fn matches_in(standings: [Standing]) -> Map<Slot, (Size, Sighting)> {
   claim every slot: Slot { result.has(slot) == is_found(standings, slot) }
   claim every slot: Slot {
-    if result.get(slot) is some((at, version)) {
-      standings.get(at) is some(:returning(sighting))
-        and sighting.slot() == slot
-        and sighting.version == version
+    if result.get(slot) is some((at, sighting)) {
+      standings.get(at) == Standing.returning(sighting) and sighting.slot() == slot
     }
   }
 
-  var matches = Map<Slot, (Size, Size?)>()
+  var matches = Map<Slot, (Size, Sighting)>()
   for at, standing in standings {
-    if standing is :returning(sighting) { matches[sighting.slot()] = (at, sighting.version) }
+    if standing is :returning(sighting) { matches[sighting.slot()] = (at, sighting) }
   }
 
   matches
@@ -282,6 +284,8 @@ fn Seen.update(edit self, entry: Entry, version: Size?) {
   claim is_updated(self, old @household, entry, version)
   claim @household.rival_paths == old @household.rival_paths
   claim @household.rival_digests == old @household.rival_digests
+  claim @household.is_paired
+    == if entry.fate is :released(_) { some(false) } else { old @household.is_paired }
   claim @trail.past == old @trail.past and @trail.promise == old @trail.promise
 
   original = entry.form.original
@@ -290,6 +294,7 @@ fn Seen.update(edit self, entry: Entry, version: Size?) {
   match entry.fate {
     :released(folder) => {
       @trail.view = :shown(folder, version)
+      @household.is_paired = false
       if version is none { @household.digests.push(original.digest) }
     }
     :withheld(_) => if version is none { @household.withheld_digest = original.digest }

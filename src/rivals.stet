@@ -184,7 +184,7 @@ spec fn Household.has_rival(self, original: Questionnaire) -> Bool {
 // path and its withheld bytes.
 fn Household.remember_rivals(edit self, taken: Questionnaire, rivals: [Questionnaire]) {
   claim every rival in rivals { @has_rival(rival) }
-  claim @digests == old @digests
+  claim @digests == old @digests and @is_paired == old @is_paired
 
   // A rival at the form's own path comes before any copy, and stays there in later releases.
   found = Set.of(rivals.map(rival => rival.path))
