@@ -2,7 +2,7 @@
 import ./groups { Decision, Group, Minimum }
 import ./ledgers { Cohort }
 import ./renaming { Form }
-import ./showing { Share }
+import ./showing { Choice, Share }
 
 // One of a cohort's households that's still in the census.
 pub data Returning { member: Size, version: Size? }
@@ -19,7 +19,9 @@ pub fn carry(
 
   // Researchers can see whose files have changed, so each version is a part of its own. Bytes that
   // they haven't seen get today's minimum, even if the cohort is below it.
-  by_version = returning.group_by(household => household.version)
+  var by_version = returning.group_by(household => household.version)
+  _ = by_version.get_or_insert(cohort.newest_version(), [])
+  newest = by_version.keys().find(cohort.newest_version()) else panic("it has a share")
   shares = by_version.map((version, alike) => Share {
     households: alike.size,
     needed: if version is none { max(least, minimum) } else { least },
@@ -27,7 +29,7 @@ pub fn carry(
 
   // The forms are in a secret order. If researchers could work out who is cover, it would hide
   // nobody.
-  way = showing.choose(shares, cohort.households.size, least)
+  way = Choice { shares, newest, size: cohort.households.size, least }.best_way()
   var parts = List<List<Size>>()
   for at, alike in by_version.values() {
     parts.push(alike[..way[at].own].map(household => household.member))

@@ -66,3 +66,6 @@ pub fn Cohort.smallest_part(self, minimum: Minimum) -> Minimum {
 
   max(@minimum, min(minimum, @households.size))
 }
+
+// Its households have always been shown alike, so they've released as many versions as each other.
+pub fn Cohort.newest_version(self) -> Size? { Size.of(@households[0].digests.size - 1) }
