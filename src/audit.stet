@@ -29,6 +29,7 @@ pub type Violation =
   | clashing_paths
   | small_cohort
   | few_unseen
+  | wrong_stand_in
 
 pub fn approve(take plan: Plan, forms: [Form], earlier: Ledger) -> Approved {
   // Each questionnaire has exactly one fate.
@@ -55,7 +56,14 @@ pub fn approve(take plan: Plan, forms: [Form], earlier: Ledger) -> Approved {
     ledgers.withholds_copies(old plan, earlier.recognize((old plan).forms()))
   }
 
+  // A stand-in is its own household's newest version, in place of the one form that was taken for
+  // it.
+  claim if succeeds {
+    earlier.allows_stand_ins(old plan, earlier.recognize((old plan).forms()))
+  }
+
   if plan.forms() != forms { fail Violation.not_accounted_for }
+  if not earlier.are_stand_ins_allowed(plan) { fail Violation.wrong_stand_in }
 
   sizes = tally(plan.entries)
   for entry in plan.entries {

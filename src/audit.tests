@@ -1,5 +1,5 @@
 import ./plans { Destination }
-import ./samples { corrected, filed, place, plan_of, refiled, sent_to }
+import ./samples { corrected, earlier_file, filed, place, plan_of, refiled, sent_to }
 
 test "a plan that breaks a rule is refused" {
   (large, small) = (filed("N/A/a", 0, 3), filed("N/A/b", 10, 2))
@@ -71,4 +71,41 @@ test "a plan is refused if a file would replace another, or be in a folder of it
   var forms = filed("N/A/a", 0, 3)
   forms[2].fresh_name = each("fresh-0", "below/fresh-2")
   expect approve(plan_of(sent_to("N/A/a", forms)), forms, Ledger()) fails :clashing_paths
+}
+
+// Releases these forms in N, with a stand-in for the first.
+fn approve_stand_in(digest: Str, forms: [Form], earlier: Ledger) -> Approved {
+  var entries = sent_to("N", forms)
+  entries[0].stand_in = earlier_file(digest)
+  approve(plan_of(entries), forms, earlier)
+}
+
+test "a stand-in counts as unchanged, and its correction is remembered as withheld" {
+  forms = filed("N/A/a", 0, 3)
+  earlier = Ledger().after(plan_of(sent_to("N", forms)))
+  var expected = Ledger { ..earlier, releases: 2 }
+  expected.cohorts[0].households[0].withheld_digest = "answers 0, corrected"
+  expect approve_stand_in("answers 0", corrected(forms[..1]) + forms[1..], earlier).ledger
+    == expected
+}
+
+test "a stand-in is refused unless it's its own household's newest version" {
+  (first, second) = (filed("N/A/a", 0, 3), corrected(filed("N/A/a", 0, 3)))
+  earlier = Ledger().after(plan_of(sent_to("N", first))).after(plan_of(sent_to("N", second)))
+  later = each(corrected(second[..1]), first[..1]) + second[1..]
+  expect approve_stand_in("answers 0, corrected", later, earlier) succeeds
+  wrong = each("answers 0", "answers 1, corrected", "never released")
+  expect approve_stand_in(wrong, later, earlier) fails :wrong_stand_in
+}
+
+test "a stand-in is refused for a file that's paired, unchanged, new or beside its old version" {
+  forms = filed("N/A/a", 0, 3)
+  earlier = Ledger().after(plan_of(sent_to("N", forms)))
+  first = each(
+    filed("N/A/a", 9, 1),
+    forms[..1],
+    filed("N/B/b", 9, 3),
+    corrected(forms[..1]) + refiled(forms[..1], "N/A/a"),
+  )
+  expect approve_stand_in("answers 0", first + forms[1..], earlier) fails :wrong_stand_in
 }

@@ -1,6 +1,7 @@
 // What a release will hold.
 import ./groups { Decision, Minimum }
 import ./places { Place }
+import ./previous { EarlierFile }
 import ./renaming { Form }
 
 // A group's folder in the release: a district's own, or a pool's, inside the place that its
@@ -32,6 +33,7 @@ pub table Reason | text: Str {
   second_version | "another version of the same questionnaire is in the tree"
   released_copy  | "it's a copy of a questionnaire that's already been released"
   rival          | "it may be a correction or a copy from a household that's already counted"
+  replaced       | "it has to wait, and its household's newest released version stands in for it"
 }
 
 pub type Fate = released(Destination) | withheld(Reason)
@@ -42,6 +44,19 @@ pub data Entry {
   is_newcomer: Bool = false,
   // If it's withheld as a rival, the path of the form that was taken for its household.
   rival: Text? = none,
+  // What's released in its place. The fate is then its household's, and the form itself is
+  // withheld.
+  stand_in: EarlierFile? = none,
+}
+
+// The checksum of the bytes that researchers get, if it's released.
+pub fn Entry.shown_digest(self) -> Str {
+  if @stand_in is some(file) { file.digest } else { @form.original.digest }
+}
+
+// Why the form itself isn't in the release, if it isn't.
+pub fn Entry.withheld_for(self) -> Reason? {
+  if @fate is :withheld(reason) { reason } else if @stand_in is none { none } else { :replaced }
 }
 
 // Relative to the top of the release. A withheld form has none.

@@ -53,7 +53,7 @@ pub proof fn rivals_are_remembered(earlier: Ledger, plan: Plan) {
 
 spec fn releases_bytes(plan: Plan, digest: Str) -> Bool {
   any entry in plan.entries {
-    entry.fate is :released(_) and entry.form.original.digest == digest
+    entry.fate is :released(_) and entry.shown_digest() == digest
   }
 }
 
@@ -143,16 +143,18 @@ spec fn Ledger.is_observed(
 }
 
 // `seen` is the household `before`, once its form has met this fate.
-spec fn is_updated(seen: Seen, before: Household, entry: Entry, version: Size?) -> Bool {
-  digest = entry.form.original.digest
-  seen.household.path == entry.form.original.path and match entry.fate {
-    :released(folder) => seen.trail.view == :shown(folder, version)
-      and seen.household.digests == before.digests + if version is none { [digest] } else { [] }
-      and seen.household.withheld_digest is none
-    :withheld(_) => seen.trail.view is :absent
-      and seen.household.digests == before.digests
-      and seen.household.withheld_digest == if version is none { some(digest) } else { none }
-  }
+spec fn is_updated(seen: Seen, before: Household, entry: Entry) -> Bool {
+  (filed, shown) = (entry.form.original.digest, entry.shown_digest())
+  is_waiting =
+    not before.digests.has(filed) and (entry.fate is :withheld(_) or entry.stand_in is not none)
+  seen.household.path == entry.form.original.path
+    and seen.household.withheld_digest == (if is_waiting { some(filed) } else { none })
+    and match entry.fate {
+      :released(folder) => seen.trail.view == :shown(folder, before.digests.find(shown))
+        and seen.household.digests
+          == before.digests + if before.digests.has(shown) { [] } else { [shown] }
+      :withheld(_) => seen.trail.view is :absent and seen.household.digests == before.digests
+    }
 }
 
 // `seen` is the household in this slot. It's unchanged and absent unless a form was taken for it.
@@ -170,7 +172,7 @@ spec fn Ledger.is_followed(
       or (seen.household == @household(slot) and seen.trail.view is :absent))
     and every at, entry in plan.entries {
       if standings.get(at) is some(:returning(sighting)) and sighting.slot() == slot {
-        is_updated(seen, @household(slot), entry, sighting.version)
+        is_updated(seen, @household(slot), entry)
           and seen.household.is_paired == some(
             entry.fate is :withheld(_) and (sighting.is_paired or @household(slot).may_be_paired())
           )
@@ -188,7 +190,7 @@ spec fn positions_added(plan: Plan, standings: [Standing], end: Int) -> [Int] {
 
 spec fn is_added(at: Int, seen: Seen, plan: Plan, standings: [Standing]) -> Bool {
   entry = plan.entries.get(at) else return false
-  is_updated(seen, Household { path: "", digests: [] }, entry, none)
+  is_updated(seen, Household { path: "", digests: [] }, entry)
     and seen.trail.promise == plan.minimum
     and if standings.get(at) is some(:newcomer) {
       seen.trail.past is :unseen
@@ -227,7 +229,7 @@ fn Ledger.follow_known(self, plan: Plan, standings: [Standing], rivals: [Size?])
     if matches.get(slot) is some((at, sighting)) {
       seen.household.is_paired = sighting.is_paired or seen.household.may_be_paired()
       seen.household.remember_rivals(plan.entries[at].form.original, by_form.get(at) else [])
-      seen.update(plan.entries[at], sighting.version)
+      seen.update(plan.entries[at])
     }
 
     known.push(seen)
@@ -272,16 +274,16 @@ fn follow_added(plan: Plan, standings: [Standing]) -> List<Seen> {
     past: Past = if standings[at] is :newcomer { :unseen } else { :copied(at) }
     trail = Trail { past, view: :absent, promise: plan.minimum }
     var seen = Seen { household: Household { path: "", digests: [] }, trail }
-    seen.update(entry, none)
+    seen.update(entry)
     added.push(seen)
   }
 
   added
 }
 
-fn Seen.update(edit self, entry: Entry, version: Size?) {
+fn Seen.update(edit self, entry: Entry) {
   proved require @trail.view is :absent
-  claim is_updated(self, old @household, entry, version)
+  claim is_updated(self, old @household, entry)
   claim @household.rival_paths == old @household.rival_paths
   claim @household.rival_digests == old @household.rival_digests
   claim @household.is_paired
@@ -291,13 +293,15 @@ fn Seen.update(edit self, entry: Entry, version: Size?) {
   original = entry.form.original
   @household.path = original.path
   @household.withheld_digest = none
-  match entry.fate {
-    :released(folder) => {
-      @trail.view = :shown(folder, version)
-      @household.is_paired = false
-      if version is none { @household.digests.push(original.digest) }
-    }
-    :withheld(_) => if version is none { @household.withheld_digest = original.digest }
+  if entry.withheld_for() is not none and not @household.digests.has(original.digest) {
+    @household.withheld_digest = original.digest
+  }
+
+  if entry.fate is :released(folder) {
+    version = @household.digests.find(entry.shown_digest())
+    @trail.view = :shown(folder, version)
+    @household.is_paired = false
+    if version is none { @household.digests.push(entry.shown_digest()) }
   }
 }
 
@@ -320,7 +324,7 @@ pub spec fn hides_newcomers(plan: Plan, standings: [Standing]) -> Bool {
 }
 
 spec fn Ledger.unseen_in(self, entries: [Entry], fate: Fate) -> Int {
-  entries.count(entry => entry.fate == fate and not @has_released(entry.form.original.digest))
+  entries.count(entry => entry.fate == fate and not @has_released(entry.shown_digest()))
 }
 
 pub spec fn Ledger.hides_unseen(self, plan: Plan) -> Bool {
@@ -340,7 +344,7 @@ pub fn Ledger.are_unseen_hidden(self, plan: Plan) -> Bool {
       (unseen.get(fate) else 0) == @unseen_in(plan.entries[..at], fate)
     }
 
-    if not released.has(entry.form.original.digest) { unseen.increment(entry.fate) }
+    if not released.has(entry.shown_digest()) { unseen.increment(entry.fate) }
   }
 
   unseen.all((fate, files) => fate is :withheld(_) or files >= plan.minimum)

@@ -4,6 +4,7 @@ import ./groups { Minimum }
 import ./neighbors { Neighbors }
 import ./places { Place }
 import ./plans { Destination, Entry, Plan }
+import ./previous { EarlierFile, Previous }
 import ./renaming { Form }
 
 pub fn place(path: Str) -> Place {
@@ -72,4 +73,13 @@ pub fn sent_to(home: Str, forms: [Form]) -> List<Entry> {
 
 pub fn plan_of(take entries: List<Entry>, minimum: Minimum = 3) -> Plan {
   Plan { minimum, entries, decisions: [] }
+}
+
+pub fn earlier_file(digest: Str) -> EarlierFile { EarlierFile { folder: 0, path: digest, digest } }
+
+// One earlier release, whose files have these checksums.
+pub fn folder_with(digests: [Text]) -> Previous {
+  var folder = Previous { folders: 1 }
+  for digest in digests { folder.add(earlier_file(digest)) }
+  folder
 }

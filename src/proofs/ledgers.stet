@@ -55,9 +55,7 @@ proof fn observing_keeps_bytes(
   }
 
   prove every at, entry in plan.entries {
-    if entry.fate is :released(_) and entry.form.original.digest == digest {
-      has_bytes(everyone, digest)
-    }
+    if entry.fate is :released(_) and entry.shown_digest() == digest { has_bytes(everyone, digest) }
   } by {
     if standings[at] is :returning(sighting) {
       prove slots.has(sighting.slot())
