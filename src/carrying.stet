@@ -5,14 +5,16 @@ import ./renaming { Form }
 import ./showing { Choice, Share }
 
 // One of a cohort's households that's still in the census.
-pub data Returning { member: Size, version: Size? }
+pub data Returning { member: Size, version: Size?, has_stand_in: Bool }
 
 // Returns the groups in which the cohort may appear. Whoever isn't in one has to be withheld.
+// Those of their members who appear by a stand-in are added to `replaced`.
 pub fn carry(
   cohort: Cohort,
   returning: [Returning],
   forms: [Form],
   minimum: Minimum,
+  edit replaced: List<Size>,
   edit decisions: List<Decision>,
 ) -> List<Group> {
   least = cohort.smallest_part(minimum)
@@ -25,14 +27,25 @@ pub fn carry(
   shares = by_version.map((version, alike) => Share {
     households: alike.size,
     needed: if version is none { max(least, minimum) } else { least },
+    replaceable: alike.count(household => household.has_stand_in),
   })
 
   // The forms are in a secret order. If researchers could work out who is cover, it would hide
   // nobody.
   way = Choice { shares, newest, size: cohort.households.size, least }.best_way()
-  var parts = List<List<Size>>()
+  var parts = List.filled(way.size, List<Size>())
   for at, alike in by_version.values() {
-    parts.push(alike[..way[at].own].map(household => household.member))
+    var left = copy way[at]
+    for household in alike {
+      if household.has_stand_in and left.replaced > 0 {
+        left.replaced -= 1
+        replaced.push(household.member)
+        parts[newest].push(household.member)
+      } else if left.own > 0 {
+        left.own -= 1
+        parts[at].push(household.member)
+      }
+    }
   }
 
   withheld = returning.size - parts.sum(part => part.size)

@@ -6,10 +6,16 @@ import ./neighbors { Neighbors }
 import ./places { Place, district_depth }
 import ./plans { Destination, Entry, Plan, Reason }
 import ./pooling
+import ./previous { EarlierFile, Previous }
 import ./renaming { Form }
 
-pub fn plan(forms: [Form], ledger: Ledger, minimum: Minimum, neighbors: Neighbors) -> Plan
-    uses nothing {
+pub fn plan(
+  forms: [Form],
+  ledger: Ledger,
+  minimum: Minimum,
+  neighbors: Neighbors,
+  previous: Previous = Previous {},
+) -> Plan uses nothing {
   claim result.minimum == minimum
 
   standings = ledger.recognize(forms)
@@ -26,7 +32,13 @@ pub fn plan(forms: [Form], ledger: Ledger, minimum: Minimum, neighbors: Neighbor
         :too_few
       }
       :returning(sighting) => {
-        returning[sighting.cohort].push(Returning { member, version: sighting.version })
+        has_stand_in = find_stand_in(standing, ledger, previous) is not none
+        returning[sighting.cohort].push(Returning {
+          member,
+          version: sighting.version,
+          has_stand_in,
+        })
+
         :subtraction
       }
       :second_version => :second_version
@@ -42,9 +54,11 @@ pub fn plan(forms: [Form], ledger: Ledger, minimum: Minimum, neighbors: Neighbor
     entries.push(Entry { form: forms[member], fate: :withheld(reason), is_newcomer, rival })
   }
 
-  var carried = List<Group>()
+  var carried = List<Group>(), replaced = List<Size>()
   for number, cohort in ledger.cohorts {
-    carried.append(carrying.carry(cohort, returning[number], forms, minimum, edit decisions))
+    carried.append(
+      carrying.carry(cohort, returning[number], forms, minimum, edit replaced, edit decisions)
+    )
   }
 
   // Subtraction can't expose these, so only a lack of partners can still hold them back.
@@ -60,7 +74,22 @@ pub fn plan(forms: [Form], ledger: Ledger, minimum: Minimum, neighbors: Neighbor
   // below a raised minimum.
   released = pooling.pool(carried + arrived, minimum, neighbors, edit decisions)
   assign_folders(edit entries, released, forms)
+  for member in replaced {
+    if entries[member].fate is :released(_) {
+      entries[member].stand_in = find_stand_in(standings[member], ledger, previous)
+    }
+  }
+
   Plan { minimum, entries, decisions }
+}
+
+// The checksum of the version that may stand in for a form, whether or not it's to be had.
+fn stand_in_digest(standing: Standing, ledger: Ledger) -> Text? {
+  if standing is :returning(sighting) { ledger.stand_in_digest(sighting) } else { none }
+}
+
+fn find_stand_in(standing: Standing, ledger: Ledger, previous: Previous) -> EarlierFile? {
+  previous.find(try stand_in_digest(standing, ledger))
 }
 
 // They're in order of path, so that the forms' random order doesn't shuffle the report.

@@ -1,12 +1,14 @@
 import ./audit
 import ./report
-import ./samples { Address, Border, Few, corrected, filed, form, neighbor_table, refiled, table_of }
+import ./samples {
+  Address, Border, Few, corrected, filed, folder_with, form, neighbor_table, refiled, table_of,
+}
 
 // Lists each folder and each reason for withholding, with its number of households.
 fn Plan.outline(self) -> Text {
   @entries
     .group_by(entry => match entry.fate {
-      :released(folder) => "{folder}"
+      :released(folder) => if entry.stand_in is none { "{folder}" } else { "{folder}(stand-ins)" }
       :withheld(reason) => "({reason.name})"
     })
     .map((name, entries) => "{name}={entries.size}")
@@ -57,8 +59,13 @@ test "a first release passes the audit, and withholds nobody unless the census i
 }
 
 // Makes the next release, and returns its outline.
-fn Ledger.release(edit self, forms: [Form], minimum: Minimum = 5) -> Text {
-  approved = audit.approve(plan(forms, self, minimum, neighbor_table("")), forms, self)
+fn Ledger.release(
+  edit self,
+  forms: [Form],
+  minimum: Minimum = 5,
+  previous: Previous = Previous {},
+) -> Text {
+  approved = audit.approve(plan(forms, self, minimum, neighbor_table(""), previous), forms, self)
   self = approved.ledger
   approved.plan.outline()
 }
@@ -180,6 +187,75 @@ test "a pair is listed once, and is undone if the missing form is back before it
   }
 
   expect ledger.release(forms[..1] + later) == "(rival)=1 N/A/a=8"
+}
+
+fn kept(forms: [Form]) -> Previous { folder_with(forms.map(form => form.original.digest)) }
+
+test "cover returns once a correction has a stand-in" {
+  var ledger = Ledger()
+  forms = filed("N/A/a", 0, 12)
+  _ = ledger.release(forms)
+  later = corrected(forms[..1]) + forms[1..]
+  expect ledger.release(later, previous: kept(forms[1..])) == "(subtraction)=5 N/A/a=7"
+  expect ledger.release(later, previous: kept(forms)) == "N/A/a(stand-ins)=1 N/A/a=11"
+}
+
+test "the forms' secret order alone decides who gets a stand-in, among those who have one" {
+  var ledger = Ledger()
+  forms = filed("N/A/a", 0, 12)
+  _ = ledger.release(forms)
+  start = each(0..9)
+  shuffled = corrected(forms[start..9] + forms[..start])
+  entries = plan(shuffled + forms[9..], ledger, 5, neighbor_table(""), kept(forms[3..])).entries
+  expect entries.filter(entry => entry.stand_in is not none).map(entry => entry.form)
+    == shuffled.filter(form => not corrected(forms[..3]).has(form))[..2]
+}
+
+test "a form that goes back to an older version has its newest stand in" {
+  var ledger = Ledger()
+  forms = filed("N/A/a", 0, 8)
+  for versions in [forms, corrected(forms), forms] { _ = ledger.release(versions) }
+  previous = kept(forms + corrected(forms))
+  expect ledger.release(forms[..1] + corrected(forms[1..]), 5, previous)
+    == "N/A/a(stand-ins)=1 N/A/a=7"
+  expect ledger.release(corrected(forms[..1]) + forms[1..], 5, previous)
+    == "N/A/a(stand-ins)=7 N/A/a=1"
+}
+
+test "a copy of a replaced correction is a rival, and its backup takes the stand-in's place" {
+  var ledger = Ledger()
+  forms = filed("N/A/a", 0, 8)
+  _ = ledger.release(forms)
+  changed = corrected(forms[..1])
+  _ = ledger.release(changed + forms[1..], 5, kept(forms))
+
+  var stray = refiled(changed, "N/B/b")
+  stray[0].fresh_name = "fresh-stray"
+  expect ledger.release(corrected(changed) + stray + forms[1..], 5, kept(forms))
+    == "(rival)=1 N/A/a(stand-ins)=1 N/A/a=7"
+  expect ledger.release(changed + refiled(forms[..1], "N/A/a") + forms[1..], 5, kept(forms))
+    == "(rival)=1 N/A/a=8"
+}
+
+test "a paired household gets a stand-in only once a version of it has been released" {
+  var ledger = Ledger()
+  (forms, resaved) = (filed("N/A/a", 0, 8), filed("N/A/a", 10, 8))
+  _ = ledger.release(forms)
+  previous = kept(forms + resaved)
+  for first in [resaved[..1], resaved[..1], corrected(resaved[..1])] {
+    expect ledger.release(first + forms[1..], 5, previous) == "(subtraction)=8"
+  }
+
+  expect ledger.release(resaved, 5, previous) == "N/A/a=8"
+  expect ledger.release(corrected(resaved[..1]) + resaved[1..], 5, previous)
+    == "N/A/a(stand-ins)=1 N/A/a=7"
+}
+
+test "a group that's too small to be released has no stand-ins" {
+  var ledger = Ledger()
+  forms = filed("N/A/a", 0, 5)
+  _ = ledger.release(forms)
+  expect ledger.release(corrected(forms[..1]) + forms[1..], 6, kept(forms)) == "(too_few)=5"
 }
 
 type PlaceName = north | pool_1 | pool_2
