@@ -1,7 +1,10 @@
 # Notes
 
 ## Open questions
-None.
+- **Should a file that was once paired never get a stand-in?** Say that a form is removed, and a latecomer
+  is paired with it. The form then returns and is released, which ends the bar on stand-ins, as the ticket
+  says. If it's now withdrawn for good, the latecomer counts as its correction, and the withdrawn form goes
+  out again as a stand-in. To stop that, the ledger would have to remember which files were paired.
 
 ## Rules that must always hold
 1. Every released group holds at least the minimum number of households.

@@ -4,9 +4,9 @@ import ./audit
 import ./groups { Minimum }
 import ./ledgers { Ledger }
 import ./planning
-import ./plans { Destination, Plan }
+import ./plans { Destination, Entry, Plan }
 import ./renaming { Form }
-import ./samples { Address, Border, Depth, Few, form, table_of }
+import ./samples { Address, Border, Depth, Few, folder_with, form, table_of }
 
 // How a release showed a household. `version` counts its different files that were released before.
 data Shown { folder: Destination, version: Int? }
@@ -40,11 +40,17 @@ type Office {
   census: List<Household> = [],
   ledger: Ledger = Ledger(),
   counts: List<Count> = [],
+  uses_stand_ins: Bool = false,
+  released: List<Text> = [],
 }
 
 // Each household's fresh name gives its number away, but only to the referee.
+fn entry_of(plan: Plan, number: Int) -> Entry? {
+  plan.entries.first_where(entry => entry.form.fresh_name == "fresh-{number}")
+}
+
 fn folder_of(plan: Plan, number: Int) -> Destination? {
-  entry = try plan.entries.first_where(entry => entry.form.fresh_name == "fresh-{number}")
+  entry = try entry_of(plan, number)
   if entry.fate is :released(folder) { folder } else { none }
 }
 
@@ -54,8 +60,12 @@ fn Office.release(edit self) {
     if household.is_present { forms.push(household.form(number)) }
   }
 
-  plan = planning.plan(forms, @ledger, @minimum, table_of(@borders))
+  plan = planning.plan(forms, @ledger, @minimum, table_of(@borders), folder_with(@released))
   @ledger = audit.approve(plan, forms, @ledger).ledger
+  for entry in plan.entries {
+    if @uses_stand_ins and entry.fate is :released(_) { @released.push(entry.shown_digest()) }
+  }
+
   @make_promises()
   @record_trails(plan)
   @subtract_counts(plan)
@@ -87,9 +97,14 @@ fn Office.make_promises(edit self) {
 fn Office.record_trails(edit self, plan: Plan) {
   for number, edit household in @census {
     if folder_of(plan, number) is some(folder) {
-      version = household.released_edits.find(household.edits)
-      household.trail.push(Shown { folder, version })
-      household.released_edits.push_unique(household.edits)
+      var edits = household.edits
+      if entry_of(plan, number)?.stand_in is some(file) {
+        edits = household.released_edits.last() else panic("it has released a version")
+        expect file.digest == Household { ..household, edits }.form(number).original.digest
+      }
+
+      household.trail.push(Shown { folder, version: household.released_edits.find(edits) })
+      household.released_edits.push_unique(edits)
     } else if household.is_released() {
       household.trail.push(none)
     }
@@ -198,4 +213,17 @@ test "no history of releases lets a researcher count a small group" (
   set_time_limit(120s)
   var office = Office { minimum, borders }
   office.play(first_arrivals, steps)
+}
+
+test "no history of releases with stand-ins lets a researcher count a small group" (
+  first_arrivals: [(Address, Few); 4],
+  rounds: [(u8, Few, Step); 4],
+  borders: List<Border>,
+  minimum: Few,
+) {
+  set_time_limit(120s)
+  var office = Office { minimum, borders, uses_stand_ins: true }
+  office.play(first_arrivals, rounds.flat_map(((first, corrections, step)) => {
+    [Step.change(first, corrections, :correct), step]
+  }))
 }

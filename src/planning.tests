@@ -251,6 +251,16 @@ test "a paired household gets a stand-in only once a version of it has been rele
     == "N/A/a(stand-ins)=1 N/A/a=7"
 }
 
+// NOTES.md asks whether it should.
+test "a latecomer that was once paired gets a stand-in if the form is released and withdrawn again" {
+  var ledger = Ledger()
+  (forms, late) = (filed("N/A/a", 0, 8), filed("N/A/a", 10, 1))
+  _ = ledger.release(forms)
+  expect ledger.release(late + forms[1..], 5, kept(forms)) == "(subtraction)=8"
+  expect ledger.release(late + forms, 5, kept(forms)) == "(rival)=1 N/A/a=8"
+  expect ledger.release(late + forms[1..], 5, kept(forms)) == "N/A/a(stand-ins)=1 N/A/a=7"
+}
+
 test "a group that's too small to be released has no stand-ins" {
   var ledger = Ledger()
   forms = filed("N/A/a", 0, 5)

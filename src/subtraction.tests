@@ -5,7 +5,7 @@ import ./ledgers { Ledger }
 import ./planning
 import ./plans { Plan }
 import ./renaming { Form }
-import ./samples { Address, Border, Depth, Few, form, table_of }
+import ./samples { Address, Border, Depth, Few, folder_with, form, table_of }
 
 // What the researcher has seen of one file's bytes.
 data Trail {
@@ -42,7 +42,7 @@ fn Researcher.study(edit self, plan: Plan, owners_of: fn(Str) -> Int) {
   @releases += 1
   var files = List<(Text, Text)>()
   for entry in plan.entries {
-    if entry.fate is :released(folder) { files.push((entry.form.original.digest, "{folder}")) }
+    if entry.fate is :released(folder) { files.push((entry.shown_digest(), "{folder}")) }
   }
 
   // Whoever they're from, new bytes get today's minimum.
@@ -129,6 +129,8 @@ type History {
   census: List<Filed> = [],
   ledger: Ledger = Ledger(),
   researcher: Researcher = Researcher {},
+  // Which of the released files, taken in turn, the next release is given by --previous.
+  kept: [Bool; 5] = [false; 5],
 }
 
 fn History.arrive(edit self, address: Address, count: Few) {
@@ -137,11 +139,23 @@ fn History.arrive(edit self, address: Address, count: Few) {
   }
 }
 
+fn households_in(plan: Plan) -> Int { plan.entries.count(entry => entry.fate is :released(_)) }
+
 // Releases these forms, and expects that the researcher still can't isolate a small group.
 fn History.release(edit self, forms: [Form]) -> Plan {
   // The table changes from one release to the next.
   neighbors = table_of(@borders.last_items(@borders.size / (@ledger.releases + 1)))
-  approved = audit.approve(planning.plan(forms, @ledger, @minimum, neighbors), forms, @ledger)
+  var kept = List<Text>()
+  for at, bytes in @researcher.trails.keys() {
+    if @kept[at % 5] { kept.push(bytes) }
+  }
+
+  plan = planning.plan(forms, @ledger, @minimum, neighbors, folder_with(kept))
+  if not kept.is_empty() {
+    expect households_in(plan) >= households_in(planning.plan(forms, @ledger, @minimum, neighbors))
+  }
+
+  approved = audit.approve(plan, forms, @ledger)
   @ledger = approved.ledger
   @researcher.study(
     approved.plan,
@@ -211,6 +225,27 @@ test "identical files that are first released together don't let a researcher is
   }
 
   history.play([], rounds.flat_map(events => [events[0], events[1], events[2], :release]))
+}
+
+test "stand-ins never let a researcher isolate a small group, nor make a release smaller" (
+  first_arrivals: [(Address, Few); 5],
+  twins: [(u8, u8)?; 4],
+  rounds: [(u8, Few, [Event; 2], [Bool; 5]?); 5],
+  minimum: Few,
+) {
+  set_time_limit(120s)
+  var history = History { minimum }
+  for (address, count) in first_arrivals { history.arrive(address, count) }
+  for twin in twins {
+    (one, other) = twin else continue
+    households = history.census.size
+    history.census[one % households].answers = history.census[other % households].answers
+  }
+
+  for (first, corrections, events, kept) in rounds {
+    history.kept = kept else [true; 5]
+    history.play([], [Event.change(first, corrections, :correct), events[0], events[1]])
+  }
 }
 
 // Latecomers may arrive, all the forms in one place are saved again, and there's a release.

@@ -4,8 +4,9 @@ import ./audit
 import ./groups { Minimum }
 import ./ledgers { Ledger, Standing }
 import ./planning
+import ./plans { Plan }
 import ./renaming { Form }
-import ./samples { Address, Few, form, neighbor_table }
+import ./samples { Address, Few, folder_with, form, neighbor_table }
 
 data File {
   address: Address,
@@ -43,6 +44,11 @@ type Office {
   names_used: Int = 0,
   ledger: Ledger = Ledger(),
   released: Set<Text> = Set(),
+  uses_stand_ins: Bool = false,
+  // The answers that each of the first households last had released for the first time.
+  newest: Map<Int, Text> = Map(),
+  // The first answers of the households that were paired, and haven't been released since.
+  paired: Set<Text> = Set(),
 }
 
 fn first_answers(household: Int) -> Text { "household {household}" }
@@ -103,13 +109,33 @@ fn Office.expect_each_counts_once(self, files: [File], standings: [Standing]) {
   }
 }
 
+// A stand-in is its own household's newest version, and no household is in a release twice.
+fn Office.expect_true_stand_ins(edit self, files: [File], plan: Plan) {
+  var shown = Set<Int>()
+  for at, entry in plan.entries {
+    household = files[at].household else continue
+    if entry.fate is :withheld(_) { continue }
+
+    expect not shown.has(household)
+    shown.add(household)
+    if entry.stand_in is some(file) {
+      expect @newest.get(household) == file.digest
+    } else if not @released.has(files[at].answers) {
+      @newest[household] = files[at].answers
+    }
+  }
+}
+
 fn Office.release(edit self) {
   present = @files.filter(file => file.is_present)
   forms = present.map(file => file.form())
   standings = @ledger.recognize(forms)
+  taken_for = standings.map(standing => @taken_for(standing))
   if @ledger.releases > 0 { @expect_each_counts_once(present, standings) }
 
-  plan = planning.plan(forms, @ledger, @minimum, neighbor_table(""))
+  previous = folder_with(if @uses_stand_ins { @released.keys() } else { [] })
+  plan = planning.plan(forms, @ledger, @minimum, neighbor_table(""), previous)
+  @expect_true_stand_ins(present, plan)
   @ledger = audit.approve(plan, forms, @ledger).ledger
   var at = 0
   for edit file in @files {
@@ -119,12 +145,19 @@ fn Office.release(edit self) {
     is_released = plan.entries[at].fate is :released(_)
     expect is_counted or not is_released
 
+    // A latecomer that's paired doesn't bring back a household that has withdrawn.
+    if taken_for[at] is some(household) {
+      if standings[at] is :returning(sighting) and sighting.is_paired { @paired.add(household) }
+      if @paired.has(household) { expect plan.entries[at].stand_in is none }
+      if is_released { _ = @paired.swap_remove(household) }
+    }
+
     // A latecomer is only doubted if it was once taken for a missing household.
     if file.household is none and not file.is_taken and not file.is_doubted { expect is_counted }
 
     file.is_taken = standings[at] is :returning(_) or is_released
     file.is_doubted = not is_counted and (file.is_doubted or not @released.has(file.answers))
-    if is_released { @released.add(file.answers) }
+    if is_released { @released.add(plan.entries[at].shown_digest()) }
     at += 1
   }
 }
@@ -135,7 +168,7 @@ test "a form that's corrected in place counts once, wherever its backups and cop
   minimum: Few,
 ) {
   set_time_limit(120s)
-  var office = Office {}
+  var office = Office { uses_stand_ins: each(false, true) }
   for (address, count) in first_arrivals {
     for _ in 0..count {
       office.add(address, office.files.size, first_answers(office.files.size))
