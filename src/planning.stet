@@ -80,7 +80,29 @@ pub fn plan(
     }
   }
 
-  Plan { minimum, entries, decisions }
+  if previous.folders == 0 { return Plan { minimum, entries, decisions } }
+
+  ignored_files = previous.count_except(ledger.released_digests())
+  lacking_stand_ins = count_lacking_stand_ins(entries, standings, ledger, previous)
+  Plan { minimum, entries, decisions, ignored_files, lacking_stand_ins }
+}
+
+fn count_lacking_stand_ins(
+  entries: [Entry],
+  standings: [Standing],
+  ledger: Ledger,
+  previous: Previous,
+) -> Size {
+  var count = 0
+  for member, entry in entries {
+    if entry.fate is :withheld(_)
+        and stand_in_digest(standings[member], ledger) is some(digest)
+        and previous.find(digest) is none {
+      count += 1
+    }
+  }
+
+  count
 }
 
 // The checksum of the version that may stand in for a form, whether or not it's to be had.

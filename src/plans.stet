@@ -70,6 +70,15 @@ pub fn Entry.released_path(self) -> Text? {
   folder.prefix() + @form.fresh_name
 }
 
-pub data Plan { minimum: Minimum, entries: List<Entry>, decisions: List<Decision> }
+pub data Plan {
+  minimum: Minimum,
+  entries: List<Entry>,
+  decisions: List<Decision>,
+  // The files in the earlier releases' folders that were never released.
+  ignored_files: Size = 0,
+  // The households that are left out, and would be allowed a stand-in that those folders don't
+  // have.
+  lacking_stand_ins: Size = 0,
+}
 
 pub fn Plan.forms(self) -> List<Form> { @entries.map(entry => entry.form) }

@@ -5,16 +5,32 @@ pub data EarlierFile {
   folder: Size,
   // Relative to that folder.
   path: Text,
+  // The path with its folder's before it, for the report.
+  name: Text,
   digest: Text,
 }
 
 // The first file that was found with certain bytes, and how many have them.
 pub data Alike { first: EarlierFile, files: Size }
 
-pub data Previous { folders: Size = 0, by_digest: Map<Text, Alike> = Map() }
+pub data Previous {
+  folders: Size = 0,
+  by_digest: Map<Text, Alike> = Map(),
+  // Links and special files, which no release has.
+  unread: Size = 0,
+}
 
 pub fn Previous.add(edit self, file: EarlierFile) {
   @by_digest.get_or_insert(file.digest, Alike { first: file, files: 0 }).files += 1
 }
 
 pub fn Previous.find(self, digest: Str) -> EarlierFile? { @by_digest.get(digest)?.first }
+
+pub fn Previous.count_except(self, digests: Set<Text>) -> Size {
+  var count = @unread
+  for digest, alike in @by_digest {
+    if not digests.has(digest) { count += alike.files }
+  }
+
+  count
+}

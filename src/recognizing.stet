@@ -474,7 +474,7 @@ fn pop_unfound(edit candidates: List<Slot>, found: Set<Slot>) -> Slot? {
   none
 }
 
-fn Ledger.released_digests(self) -> Set<Text> {
+pub fn Ledger.released_digests(self) -> Set<Text> {
   claim every digest: Text { result.has(digest) == @has_released(digest) }
 
   var digests = Set<Text>()

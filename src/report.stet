@@ -9,8 +9,10 @@ import ./plans { Entry, Plan }
 pub fn summary(plan: Plan, strays: [Stray]) -> Text {
   released = plan.entries.map(entry => entry.fate).filter(fate => fate is :released(_))
   group_count = Set.of(released).size.with_noun("group", "groups")
-  withheld = (plan.entries.size - released.size + strays.size).with_noun("file", "files")
-  "{households(released.size)} in {group_count}, {withheld} withheld"
+  withheld = plan.entries.count(entry => entry.withheld_for() is not none) + strays.size
+  stand_ins = plan.entries.count(entry => entry.stand_in is not none)
+  among = if stand_ins == 0 { "" } else { " ({stand_ins.with_noun("stand-in", "stand-ins")})" }
+  "{households(released.size)}{among} in {group_count}, {files(withheld)} withheld"
 }
 
 pub fn render(title: Str, plan: Plan, strays: [Stray], neighbors: Neighbors) -> Text {
@@ -23,6 +25,8 @@ pub fn render(title: Str, plan: Plan, strays: [Stray], neighbors: Neighbors) -> 
   text += section("Decisions", plan.decisions.map(decision => describe_decision(decision)))
   text += section("Groups", folders.flat_map(folder => describe_folder(folder)))
   text += section("Withheld", withheld_lines(entries, strays))
+  stand_ins = entries.filter_map(entry => describe_stand_in(entry))
+  if not stand_ins.is_empty() { text += section("Stand-ins", stand_ins) }
   text += section("Released", released_lines(entries))
   text
 }
@@ -35,6 +39,15 @@ pub fn warnings(plan: Plan, neighbors: Neighbors) -> List<Text> {
     .filter(place => not inhabited.has(place))
     .map(place => "The neighbor table names {describe_place(place)}, which has no questionnaires.")
 
+  if plan.ignored_files > 0 {
+    lines.push("Ignored {files(plan.ignored_files)} in the --previous folders, as never released.")
+  }
+
+  if plan.lacking_stand_ins > 0 {
+    lacking = households(plan.lacking_stand_ins)
+    lines.push("Left out {lacking} whose newest released version is in no --previous folder.")
+  }
+
   folders = by_folder(plan.entries)
   holders = holders_by_digest(folders)
   for at, folder in folders {
@@ -44,8 +57,7 @@ pub fn warnings(plan: Plan, neighbors: Neighbors) -> List<Text> {
     }
 
     // Researchers can set apart the files that they find in two folders, and count the rest.
-    elsewhere =
-      folder.entries.filter_map(entry => holders[entry.form.original.digest].other_than(at))
+    elsewhere = folder.entries.filter_map(entry => holders[entry.shown_digest()].other_than(at))
     if folder.entries.size - elsewhere.size < plan.minimum and elsewhere.min() is some(other) {
       example = json.quote(folders[other].path)
       lines.push(
@@ -81,7 +93,7 @@ fn holders_by_digest(folders: [Folder]) -> Map<Text, Holders> {
   var holders = Map<Text, Holders>()
   for at, folder in folders {
     for entry in folder.entries {
-      holders.get_or_insert(entry.form.original.digest, Holders { first: at, last: at }).last = at
+      holders.get_or_insert(entry.shown_digest(), Holders { first: at, last: at }).last = at
     }
   }
 
@@ -91,7 +103,7 @@ fn holders_by_digest(folders: [Folder]) -> Map<Text, Holders> {
 fn digests_of(entries: [Entry], is_wanted: fn(Entry) -> Bool) -> Set<Text> {
   var digests = Set<Text>()
   for entry in entries {
-    if is_wanted(entry) { digests.add(entry.form.original.digest) }
+    if is_wanted(entry) { digests.add(entry.shown_digest()) }
   }
 
   digests
@@ -117,6 +129,8 @@ fn section(heading: Str, lines: [Text]) -> Text {
 }
 
 fn households(count: Int) -> Text { count.with_noun("household", "households") }
+
+fn files(count: Int) -> Text { count.with_noun("file", "files") }
 
 fn describe_place(place: Place) -> Text {
   if place.names.is_empty() { "the top level" } else { json.quote("{place}") }
@@ -172,7 +186,7 @@ fn describe_folder(folder: Folder) -> List<Text> {
 fn withheld_lines(entries: [Entry], strays: [Stray]) -> List<Text> {
   var lines = List<Text>()
   for entry in entries {
-    if entry.fate is :withheld(reason) {
+    if entry.withheld_for() is some(reason) {
       lines.push("{json.quote(entry.form.original.path)}: {reason.text}")
     }
   }
@@ -180,8 +194,14 @@ fn withheld_lines(entries: [Entry], strays: [Stray]) -> List<Text> {
   lines + strays.map(stray => "{json.quote(stray.path)}: {stray.flaw.text}")
 }
 
+fn describe_stand_in(entry: Entry) -> Text? {
+  (earlier, released_path) = (try entry.stand_in, try entry.released_path())
+  "{json.quote(entry.form.original.path)}: {json.quote(earlier.name)} -> {json.quote(released_path)}"
+}
+
 fn released_lines(entries: [Entry]) -> List<Text> {
   entries.filter_map(entry => {
+    if entry.stand_in is not none { return none }
     released_path = try entry.released_path()
     "{json.quote(entry.form.original.path)} -> {json.quote(released_path)}"
   })

@@ -75,7 +75,9 @@ pub fn plan_of(take entries: List<Entry>, minimum: Minimum = 3) -> Plan {
   Plan { minimum, entries, decisions: [] }
 }
 
-pub fn earlier_file(digest: Str) -> EarlierFile { EarlierFile { folder: 0, path: digest, digest } }
+pub fn earlier_file(digest: Str) -> EarlierFile {
+  EarlierFile { folder: 0, path: digest, name: "earlier/{digest}", digest }
+}
 
 // One earlier release, whose files have these checksums.
 pub fn folder_with(digests: [Text]) -> Previous {
