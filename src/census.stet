@@ -57,16 +57,21 @@ spec fn is_in_its_district(questionnaire: Questionnaire) -> Bool {
   questionnaire.district.names == questionnaire.path.cut_last('/').0.parts('/')
 }
 
-fn read_questionnaire(source: io.Folder, entry: io.Entry) -> Questionnaire {
-  claim if succeeds { result.path == entry.name and is_in_its_district(result) }
-
-  file = source.open(entry.name)
+// The SHA-256 of a file that a walk of the folder listed, in hex.
+pub fn read_digest(folder: io.Folder, entry: io.Entry) -> Text {
+  file = folder.open(entry.name)
   if file.stat() != entry.stat { fail file.error(:changed) }
 
   var hash = sha256.Sha256()
   file.read_with(chunk => hash.add(chunk))
+  codec.hex(hash.digest())
+}
+
+fn read_questionnaire(source: io.Folder, entry: io.Entry) -> Questionnaire {
+  claim if succeeds { result.path == entry.name and is_in_its_district(result) }
+
   district = Place.parse(entry.name.cut_last('/').0) else panic("it's in a district's folder")
-  Questionnaire { path: entry.name, district, digest: codec.hex(hash.digest()) }
+  Questionnaire { path: entry.name, district, digest: read_digest(source, entry) }
 }
 
 // Fails if anything can't be read. Skipping a folder would leave its questionnaires unlisted.

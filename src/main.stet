@@ -9,7 +9,7 @@ import ./groups { Minimum }
 import ./neighbors { Neighbors }
 import ./planning
 import ./private_folder { LedgerProblem }
-import ./release_tree { TimesNotSet }
+import ./release_tree { Sources, TimesNotSet }
 import ./renaming { Extension }
 import ./report
 
@@ -33,7 +33,7 @@ Options is cli.Cli {
 // The command can't be carried out as it was given.
 data Refusal { message: LogLine }
 
-type Input { source: io.Folder, census: Census, neighbors: Neighbors }
+type Input { sources: Sources, census: Census, neighbors: Neighbors }
 
 fn check_apart(first: Path, second: Path) {
   if io.is_within(first, second) or io.is_within(second, first) {
@@ -56,7 +56,7 @@ fn read_input(options: Options) -> Input {
     }
   }
 
-  Input { source, census: found, neighbors }
+  Input { sources: Sources { census: source }, census: found, neighbors }
 }
 
 fn plan_release(options: Options, input: Input) -> Approved {
@@ -117,7 +117,7 @@ fn publish(options: Options, input: Input) {
   // don't guard against.
   release_tree.write(
     approved,
-    input.source,
+    input.sources,
     release,
     () => private_folder.record(private, approved, text),
   )

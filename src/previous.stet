@@ -1,4 +1,6 @@
 // The earlier releases that `--previous` names. Their files are known by their bytes alone.
+import io
+import ./census
 
 pub data EarlierFile {
   // Its folder's position among those that were named.
@@ -33,4 +35,25 @@ pub fn Previous.count_except(self, digests: Set<Text>) -> Size {
   }
 
   count
+}
+
+// Follows no link, and fails if anything can't be read. The folders may overlap.
+pub fn scan(folders: [io.Folder]) -> Previous uses files.read {
+  var previous = Previous { folders: folders.size }, counted = Set<(Int, Int)>()
+  for at, folder in folders {
+    for entry in folder.walk(enter: _ => true) {
+      identity = (entry.stat.device, entry.stat.inode)
+      if entry.stat.kind is :folder or counted.has(identity) { continue }
+
+      counted.add(identity)
+      if entry.stat.kind is :file {
+        (name, digest) = (folder.name_of(entry.name), census.read_digest(folder, entry))
+        previous.add(EarlierFile { folder: at, path: entry.name, name, digest })
+      } else {
+        previous.unread += 1
+      }
+    }
+  }
+
+  previous
 }

@@ -6,7 +6,6 @@ import io
 import sha256 { Sha256 }
 import system { EntryMetadata, UnpackStep }
 import ./audit { Approved }
-import ./census { Questionnaire }
 import ./plans { Entry }
 
 // 2000-01-01T00:00:00Z, which zip files and FAT disks can store too.
@@ -15,13 +14,29 @@ const uniform_time = 946_684_800
 // The release's disk didn't take the uniform time, so the release was removed again.
 pub data TimesNotSet {}
 
+// The crews' tree, and the earlier releases in the order that they were scanned.
+pub data Sources { census: io.Folder, previous: List<io.Folder> = [] }
+
+// A file to copy, from one of the earlier releases or else from the crews' tree.
+data Original { previous: Size?, path: Text, digest: Text }
+
+fn original_of(entry: Entry) -> Original {
+  claim result.digest == entry.shown_digest()
+
+  if entry.stand_in is some(file) {
+    return Original { previous: file.folder, path: file.path, digest: file.digest }
+  }
+
+  Original { previous: none, path: entry.form.original.path, digest: entry.form.original.digest }
+}
+
 // A folder has no original.
-data Item { path: Text, original: Questionnaire? }
+data Item { path: Text, original: Original? }
 
 spec fn is_file_of(item: Item, entry: Entry) -> Bool {
   entry.fate is :released(folder)
     and item.path == folder.spelling() + entry.form.fresh_name
-    and item.original == entry.form.original
+    and item.original == original_of(entry)
 }
 
 spec fn has_each_file_once(items: [Item], entries: [Entry]) -> Bool {
@@ -65,7 +80,7 @@ fn items_of(entries: [Entry]) -> List<Item> {
       if byte == '/' { folders.add(path[..at]) }
     }
 
-    items.push(Item { path, original: entry.form.original })
+    items.push(Item { path, original: original_of(entry) })
   }
 
   for path in folders {
@@ -81,8 +96,13 @@ fn items_of(entries: [Entry]) -> List<Item> {
 // A file that's being copied. Only its bytes are, and none of its times, modes or attributes.
 type Transfer { file: io.File, offset: Size = 0, hash: Sha256, expected_digest: Text }
 
-fn Transfer.new(source: io.Folder, original: Questionnaire) -> Transfer {
-  Transfer { file: source.open(original.path), hash: Sha256(), expected_digest: original.digest }
+fn Transfer.new(sources: Sources, original: Original) -> Transfer {
+  file = match original.previous {
+    some(folder) => sources.previous[folder].open(original.path)
+    none => sources.census.open(original.path)
+  }
+
+  Transfer { file, hash: Sha256(), expected_digest: original.digest }
 }
 
 // Returns none at the end. Fails there if these weren't the bytes that the plan was made for.
@@ -117,7 +137,7 @@ spec fn describes(step: UnpackStep, item: Item) -> Bool {
 }
 
 // Describes the next piece of the tree, or returns none once it's complete.
-fn Copier.step(edit self, source: io.Folder, edit output: List<u8>) -> UnpackStep? {
+fn Copier.step(edit self, sources: Sources, edit output: List<u8>) -> UnpackStep? {
   claim @items == old @items
 
   // Each item is described once, in order and with the uniform time.
@@ -158,7 +178,7 @@ fn Copier.step(edit self, source: io.Folder, edit output: List<u8>) -> UnpackSte
   // The top folder is there already, and only needs its time.
   metadata = EntryMetadata { modified: uniform_time, is_duplicate: item.path.is_empty() }
   original = item.original else return :folder(item.path, metadata)
-  @transfer = Transfer(source, original)
+  @transfer = Transfer(sources, original)
   :file(item.path, metadata)
 }
 
@@ -166,7 +186,7 @@ fn Copier.step(edit self, source: io.Folder, edit output: List<u8>) -> UnpackSte
 // nobody else can see them. If that fails, no release appears.
 pub fn write<E>(
   approved: Approved,
-  source: io.Folder,
+  sources: Sources,
   release: Path,
   before_publishing: fn() fails E,
 ) {
@@ -184,7 +204,7 @@ pub fn write<E>(
   preserve = file_trees.Preserve { times: true }
   var copier = Copier { items: items_of(approved.plan.entries) }
   untimed = file_trees.save_tree_preserving(release, options, preserve, none, (_, edit output) => {
-    if copier.step(source, edit output) is some(step) { return step }
+    if copier.step(sources, edit output) is some(step) { return step }
     before_publishing()
     :done
   })

@@ -4,23 +4,24 @@ import ./audit
 import ./census
 import ./ledgers { Ledger }
 import ./planning
+import ./previous
 import ./renaming
 import ./samples { neighbor_table }
 
 with Fs, Disk, FileInfo, FileControl = FakeDisk.new(), Process = FakeProcess.new()
 
-fn source() -> io.Folder { io.Folder.open_to_read("census") }
+fn sources() -> Sources { Sources { census: io.Folder.open_to_read("census") } }
 
 fn approved_release() -> Approved {
   Fs.files["census/N/A/a/1"] = "short".bytes
   Fs.files["census/N/A/b/1"] = "long".repeat(100_000).into_bytes()
-  forms = renaming.rename(census.scan(source()).questionnaires, none)
+  forms = renaming.rename(census.scan(sources().census).questionnaires, none)
   audit.approve(planning.plan(forms, Ledger(), 2, neighbor_table("")), forms, Ledger())
 }
 
 test "files are copied whole, and everything has the same time" {
   approved = approved_release()
-  write(approved, source(), "release", () => { expect not io.exists("release") })
+  write(approved, sources(), "release", () => { expect not io.exists("release") })
 
   for entry in approved.plan.entries {
     path = entry.released_path() else panic("it's released")
@@ -36,7 +37,7 @@ test "files are copied whole, and everything has the same time" {
 test "a file that changes after the scan stops the release" {
   approved = approved_release()
   Fs.files["census/N/A/a/1"] = "other".bytes
-  expect write(approved, source(), "release", () => io.save("ledger", "")) fails io.Error {
+  expect write(approved, sources(), "release", () => io.save("ledger", "")) fails io.Error {
     reason: :changed,
     ..,
   }
@@ -46,7 +47,7 @@ test "a file that changes after the scan stops the release" {
 
 test "nothing is left if the records can't be saved" {
   approved = approved_release()
-  expect write(approved, source(), "release", () => io.save("missing/ledger", "")) fails io.Error {
+  expect write(approved, sources(), "release", () => io.save("missing/ledger", "")) fails io.Error {
     reason: :missing,
     ..,
   }
@@ -57,6 +58,30 @@ test "nothing is left if the records can't be saved" {
 test "nothing is left if the disk won't set a time" {
   approved = approved_release()
   FileControl.set_times_in.answer_next(:failed(each(:denied, :unsupported)))
-  expect write(approved, source(), "release", () => {}) fails TimesNotSet {}
+  expect write(approved, sources(), "release", () => {}) fails TimesNotSet {}
   expect io.list_names(".") == ["census"]
+}
+
+test "a stand-in that changes after the scan stops the release" {
+  first = approved_release()
+  write(first, sources(), "one", () => {})
+  Fs.files["census/N/A/a/1"] = "corrected".bytes
+
+  both = Sources {
+    census: io.Folder.open_to_read("census"),
+    previous: [io.Folder.open_to_read("one")],
+  }
+
+  forms = renaming.rename(census.scan(both.census).questionnaires, none)
+  plan = planning.plan(forms, first.ledger, 2, neighbor_table(""), previous.scan(both.previous))
+  [stand_in] = plan.entries.filter_map(entry => entry.stand_in) else panic("there's one")
+  second = audit.approve(plan, forms, first.ledger)
+
+  Fs.files[stand_in.name] = "other".bytes
+  expect write(second, both, "two", () => io.save("ledger", "")) fails io.Error {
+    reason: :changed,
+    ..,
+  }
+
+  expect io.list_names(".") == ["census", "one"]
 }
