@@ -8,6 +8,7 @@ import ./census { Census }
 import ./groups { Minimum }
 import ./neighbors { Neighbors }
 import ./planning
+import ./previous { Previous }
 import ./private_folder { LedgerProblem }
 import ./release_tree { Sources, TimesNotSet }
 import ./renaming { Extension }
@@ -18,26 +19,43 @@ import ./report
 data Options {
   source: cli.File,
   release: cli.File,
-  minimum: Minimum,       // the fewest households that a group may hold
-  neighbors: cli.File,    // a CSV table with the columns place and neighbor
-  private: cli.File,      // the folder for the reports and the ledger, the same for every release
-  first: Bool,            // start the ledger, as nothing has been released before
+  minimum: Minimum,     // the fewest households that a group may hold
+  neighbors: cli.File,  // a CSV table with the columns place and neighbor
+  private: cli.File,    // the folder for the reports and the ledger, the same for every release
+  first: Bool,          // start the ledger, as nothing has been released before
+  // an earlier release, whose files may stand in for corrections that wait
+  previous: List<cli.File>,
   extension: Extension?,  // end every fresh name with .EXT
   dry_run: Bool,          // print the private report, and write nothing
 }
 
 Options is cli.Cli {
-  source as "SOURCE", release as "RELEASE", extension as "--extension EXT"
+  source as "SOURCE",
+  release as "RELEASE",
+  previous as "--previous FOLDER",
+  extension as "--extension EXT"
 }
 
 // The command can't be carried out as it was given.
 data Refusal { message: LogLine }
 
-type Input { sources: Sources, census: Census, neighbors: Neighbors }
+type Input { sources: Sources, census: Census, previous: Previous, neighbors: Neighbors }
 
 fn check_apart(first: Path, second: Path) {
   if io.is_within(first, second) or io.is_within(second, first) {
     fail Refusal { message: "neither of {first} and {second} may be inside the other" }
+  }
+}
+
+fn check_previous(options: Options) {
+  for folder in options.previous {
+    if options.first {
+      fail Refusal { message: "a first release has no --previous" }
+    }
+
+    check_apart(folder.path(), options.source.path())
+    check_apart(folder.path(), options.release.path())
+    check_apart(folder.path(), options.private.path())
   }
 }
 
@@ -56,7 +74,14 @@ fn read_input(options: Options) -> Input {
     }
   }
 
-  Input { sources: Sources { census: source }, census: found, neighbors }
+  folders = options.previous.map(folder => io.Folder.open_to_read(folder.path()))
+  earlier = previous.scan(folders)
+  Input {
+    sources: Sources { census: source, previous: folders },
+    census: found,
+    previous: earlier,
+    neighbors,
+  }
 }
 
 fn plan_release(options: Options, input: Input) -> Approved {
@@ -76,7 +101,7 @@ fn plan_release(options: Options, input: Input) -> Approved {
 
   ledger = private_folder.load(options.private.path(), options.first)
   forms = renaming.rename(input.census.questionnaires, options.extension)
-  plan = planning.plan(forms, ledger, options.minimum, input.neighbors)
+  plan = planning.plan(forms, ledger, options.minimum, input.neighbors, input.previous)
   audit.approve(plan, forms, ledger) catch violation {
     panic("the plan failed its audit, so nothing was released: {violation.name}")
   }
@@ -140,6 +165,7 @@ fn run(options: Options) {
   check_apart(options.source.path(), options.release.path())
   check_apart(options.source.path(), options.private.path())
   check_apart(options.release.path(), options.private.path())
+  check_previous(options)
 
   input = read_input(options)
   if options.dry_run { preview(options, input) } else { publish(options, input) }

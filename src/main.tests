@@ -241,8 +241,9 @@ fn with_districts(districts: [(Str, Int)], scene: fn()) {
   })
 }
 
-fn make_release(number: Int, minimum: Int = 5) -> Outcome {
-  options = "--minimum {minimum} --neighbors neighbors.csv --private private"
+fn make_release(number: Int, minimum: Int = 5, previous: [Int] = []) -> Outcome {
+  var options = "--minimum {minimum} --neighbors neighbors.csv --private private"
+  for earlier in previous { options += " --previous out{earlier}" }
   first = if number == 1 { " --first" } else { "" }
   expect run_command("census out{number} {options}{first}").exit_code == 0
   report = read_file("private/report-{number}.txt") else panic("the report is missing")
@@ -589,6 +590,157 @@ test "there's a warning if a folder that was filed twice gives a pool away" with
   })
 }
 
+fn Outcome.summary(self) -> Str { @report.cut('\n').0 }
+
+// How many of a district's forms a release has in their first version, and how many corrected.
+fn versions_in(release: Str, district: Str) -> (Int, Int) {
+  forms = contents_of(release).filter(line => line.contains(": {district} "))
+  corrections = forms.count(line => line.ends_with("corrected"))
+  (forms.size - corrections, corrections)
+}
+
+test "old versions stand in until enough corrections have gathered" with scenarios {
+  with_districts([("Q/C/c", 12)], () => {
+    _ = make_release(1)
+    first = files_below("out1")
+    correct_forms("Q/C/c", 2)
+    summary = "12 households (2 stand-ins) in 1 group, 2 files withheld"
+    expect run_command("census out2 {minimum_five} --previous out1 --dry-run").stdout
+      .starts_with("Dry run: {summary}\n")
+
+    second = make_release(2, previous: [1])
+    expect second.summary() == "Release 2: {summary}"
+    expect contents_of("out2") == contents_of("out1")
+    expect second.section("Withheld") == withheld_for(:replaced, numbered("Q/C/c", 2, ".txt"))
+    expect second.section("Warnings").is_empty()
+    expect files_below("out1") == first
+
+    correct_forms("Q/C/c", 5)
+    third = make_release(3, previous: [2])
+    expect third.summary() == "Release 3: 12 households in 1 group, 0 files withheld"
+    expect third.groups == "Q/C/c=12" and versions_in("out3", "Q/C/c") == (7, 5)
+  })
+}
+
+test "stand-ins hide the few forms that weren't corrected" with scenarios {
+  with_districts([("Q/C/c", 12)], () => {
+    _ = make_release(1)
+    correct_forms("Q/C/c", 9)
+    second = make_release(2, previous: [1])
+    expect second.summary() == "Release 2: 12 households (2 stand-ins) in 1 group, 2 files withheld"
+    expect second.groups == "Q/C/c=12" and versions_in("out2", "Q/C/c") == (5, 7)
+  })
+}
+
+test "a group shows the most households that it can, with the fewest stand-ins" with scenarios {
+  stand_ins = each(2, 0)
+  with_districts([("Q/C/c", 20), ("Q/D/d", 15)], () => {
+    _ = make_release(1)
+    remove_files(numbered("Q/C/c", 20, ".txt")[17..] + numbered("Q/D/d", 15, ".txt")[12..])
+    correct_forms("Q/C/c", 4)
+    correct_forms("Q/D/d", 6)
+    second = if stand_ins > 0 { make_release(2, previous: [1]) } else { make_release(2) }
+    expect second.groups == "Q/C/c={13 + stand_ins} Q/D/d=10"
+    expect second.report.count(Reason.replaced.text) == stand_ins
+    expect versions_in("out2", "Q/C/c") == (13 + stand_ins, 0)
+    expect versions_in("out2", "Q/D/d") == (5, 5)
+    expect second.section("Warnings").is_empty()
+  })
+}
+
+test "a latecomer that's paired doesn't bring a withdrawn form back" with scenarios {
+  with_districts([("Q/C/c", 12)], () => {
+    _ = make_release(1)
+    remove_file("census/Q/C/c/1.txt")
+    file_forms("Q/C/c", 13, 1)
+    for later in [make_release(2, previous: [1]), make_release(3, previous: [1, 2])] {
+      expect later.groups == "Q/C/c=7"
+      expect later.section("Withheld").size == 5 and later.section("Warnings").is_empty()
+    }
+
+    expect contents_of("out3") == contents_of("out2")
+    expect not contents_of("out2").has("Q/C/c: Q/C/c 1")
+  })
+}
+
+test "a pool that was withheld returns once it's given the release with its versions"
+    with scenarios {
+  with_pool_of_nine(() => {
+    correct_forms("Q/B/b", 6)
+    expect make_release(2).groups == ""
+    third = make_release(3, previous: [2])
+    expect third.groups == ""
+    expect third.section("Warnings")
+      == ["Left out 6 households whose newest released version is in no --previous folder."]
+    expect make_release(4, previous: [1]).section("Stand-ins").size == 6
+    expect contents_of("out4") == contents_of("out1")
+  })
+}
+
+test "stand-ins let a changed group below a raised minimum be pooled" with scenarios {
+  with_districts([("Q/A/a", 3), ("Q/B/b", 9)], () => {
+    _ = make_release(1, minimum: 3)
+    correct_forms("Q/A/a", 3)
+    second = make_release(2, minimum: 8, previous: [1])
+    expect second.groups == "Q/pool-1=12" and second.section("Stand-ins").size == 3
+    expect files_below("out2").values().sorted() == files_below("out1").values().sorted()
+  })
+}
+
+test "only the newest version stands in, where its household is filed today" with scenarios {
+  with_districts([("Q/C/c", 8)], () => {
+    _ = make_release(1)
+    correct_forms("Q/C/c", 8)
+    _ = make_release(2, previous: [1])
+    expect versions_in("out2", "Q/C/c") == (0, 8)
+    corrections = files_below("out2").values().sorted()
+    write_file("census/Q/C/c/1.txt", "corrected again")
+    expect make_release(3, previous: [1]).groups == ""
+
+    write_file("out2/notes.txt", "other bytes")
+    fourth = make_release(4, previous: [2])
+    expect fourth.groups == "Q/C/c=8" and fourth.section("Stand-ins").size == 1
+    expect fourth.section("Warnings")
+      == ["Ignored 1 file in the --previous folders, as never released."]
+    expect files_below("out4").values().sorted() == corrections
+
+    copy_files(["Q/C/c/1.txt"], ["Q/D/d/1.txt"])
+    remove_files(["Q/C/c/1.txt"])
+    expect make_release(5, previous: [4]).groups == "Q/pool-1=8"
+    expect files_below("out5").values().sorted() == corrections
+  })
+}
+
+test "an earlier release has to be readable, and apart from the other folders" with scenarios {
+  (arguments, exit_code) = each(
+    ("out2 --previous census", 2),
+    ("out2 --previous private", 2),
+    ("out2 --previous .", 2),
+    ("out2 --previous census/Q", 2),
+    ("out2 --previous private/old", 2),
+    ("out2 --previous out1 --previous out2", 2),
+    ("out2 --previous out2/Q", 2),
+    ("out1/Q/out2 --previous out1", 2),
+    ("out2 --previous out1 --previous nowhere", 1),
+    ("out2 --previous neighbors.csv", 1),
+  )
+  with_pool_of_nine(() => {
+    before = main_host().edit_disk(disk => copy disk.files)
+    expect run_command("census {arguments} {minimum_five}{each("", " --dry-run")}").exit_code
+      == exit_code
+    expect main_host().edit_disk(disk => disk.files == before and not disk.is_folder("out2"))
+  })
+}
+
+test "a first release has no earlier one" with scenarios {
+  with_pool_of_nine(() => {
+    expect run_command(
+      "census out2 --minimum 5 --neighbors neighbors.csv --private new --first --previous out1"
+    ) == refusal("a first release has no --previous")
+    expect main_host().edit_disk(disk => not disk.is_folder("out2") and not disk.is_folder("new"))
+  })
+}
+
 // The bytes of each file below a folder, by its path from there.
 fn files_below(top: Str) -> Map<Text, Text> {
   Map.of_pairs(main_host().edit_disk(disk => disk.files.filter_map((path, bytes) => {
@@ -601,9 +753,9 @@ fn folder_of(path: Str) -> Text { path.cut_last('/').0 }
 fn name_of(path: Str) -> Text { path.cut_last('/').1 else path }
 
 // Makes a release, and checks it from the two trees and the report alone.
-fn expect_faithful_release(number: Int, minimum: Few) {
+fn expect_faithful_release(number: Int, minimum: Few, previous: [Int] = []) {
   filed = files_below("census")
-  outcome = make_release(number, minimum)
+  outcome = make_release(number, minimum, previous)
   expect files_below("census") == filed
 
   var expected = Map<Text, Text>()
@@ -613,6 +765,18 @@ fn expect_faithful_release(number: Int, minimum: Few) {
     listed.push(source)
     expect not expected.has(target)
     expected[target] = filed[source]
+    expect source.starts_with(folder_of(target).cut_text("pool-").0)
+  }
+
+  for line in if outcome.summary().contains("stand-in") {
+    outcome.section("Stand-ins")
+  } else {
+    []
+  } {
+    [_, source, _, earlier, _, target, _] =
+      line.split('"').list() else panic("a line has three paths")
+    expect outcome.withheld_paths().has(source) and not expected.has(target)
+    expected[target] = read_file("./{earlier}") else panic("it's in an earlier release")
     expect source.starts_with(folder_of(target).cut_text("pool-").0)
   }
 
@@ -641,6 +805,7 @@ test "every release on the disk agrees with its report, and keeps the rules" (
   corrected: u8,
   copied: u8,
   minimums: [Few; 2],
+  has_previous: Bool,
 ) with scenarios {
   set_time_limit(120s)
   scenarios.run(main, autostart: false, () => {
@@ -654,6 +819,7 @@ test "every release on the disk agrees with its report, and keeps the rules" (
     write_file("census/{filed[corrected % filed.size].key}", "corrected")
     remove_file("census/{filed[withdrawn % filed.size].key}")
     file_forms("{latecomers.0.place()}", 100, latecomers.1)
-    expect_faithful_release(2, minimums[1])
+    previous: List<Int> = if has_previous { [1] } else { [] }
+    expect_faithful_release(2, minimums[1], previous)
   })
 }
