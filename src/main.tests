@@ -732,6 +732,26 @@ test "an earlier release has to be readable, and apart from the other folders" w
   })
 }
 
+test "whatever fails, a release has its stand-in and is recorded, or isn't there" with scenarios {
+  set_time_limit(120s)
+  with_census(() => {
+    _ = run_command("census one {settings} --first")
+    correct_forms("N/Bay/Shore", 1)
+    ended = simulate(() => run_command("census two {settings} --previous one"))
+    power_loss()
+
+    is_published = main_host().edit_disk(disk => disk.is_folder("two"))
+    if ended.exit_code == 0 { expect is_published }
+    if is_published {
+      expect contents_of("two") == first_contents
+      expect read_file("private/report-2.txt")?.contains("(1 stand-in)") == true
+    }
+
+    _ = run_command("census three {settings} --previous one")
+    expect contents_of("one") == first_contents and contents_of("three") == first_contents
+  })
+}
+
 test "a first release has no earlier one" with scenarios {
   with_pool_of_nine(() => {
     expect run_command(

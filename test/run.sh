@@ -60,3 +60,38 @@ code=0
 "$PROGRAM" census shortcut/out --minimum 3 --neighbors neighbors.csv --private private 2> err ||
   code=$?
 expect 'release inside the census' "$code $(grep -c 'inside the other' err)" '2 1'
+
+# A stand-in looks like any other file, whatever has happened to the earlier release.
+release_again() {
+  code=0
+  "$PROGRAM" census again --minimum 3 --neighbors neighbors.csv --private private "$@" > out \
+    2> err || code=$?
+}
+
+for refused in shortcut private . .. again/N; do
+  release_again --previous "$refused"
+  expect "--previous $refused" "$code" 2
+done
+
+release_again --previous release --previous nowhere/at/all
+expect 'missing earlier release' "$code $(ls private | wc -l)" '1 2'
+
+earlier=$(grep -rl 'Point 1' release)
+mv "$earlier" moved
+ln -s "$PWD/moved" "$earlier"
+mkfifo release/pipe
+for form in census/N/Cape/Point/*1.txt; do echo corrected > "$form"; done
+release_again --previous release --dry-run
+expect 'linked version' "$(grep -cE 'Ignored 2 files|Left out 1 household' out)" 2
+
+mkdir kept
+mv moved kept/.odd.bak
+chmod 400 kept/.odd.bak
+touch kept/.odd.bak
+release_again --previous release/ --previous kept/ --extension csv
+expect summary "$(head -1 out)" 'Release 2: 13 households (1 stand-in) in 3 groups, 4 files withheld'
+expect 'stand-in times' "$(find again -type f -printf '%As %Ts %m\n' | sort -u)" \
+  '946684800 946684800 644'
+expect 'stand-in names' "$(find again -type f -printf '%f\n' | grep -cE '^[0-9a-f]{32}\.csv$')" 13
+expect 'stand-in' "$(cat again/N/pool-1/* | grep -c 'Point 1')" 1
+expect 'earlier file' "$(grep -c '"kept/.odd.bak" -> "N/pool-1/' private/report-2.txt)" 1
