@@ -7,7 +7,7 @@ pub data Share {
   needed: Minimum,
   // How many of them have a stand-in, and so may be shown in the newest version instead.
   replaceable: Size = 0,
-}
+} where replaceable <= households
 
 // How many of a share's households are shown in their own files, and how many by stand-ins. The
 // rest are left out.
@@ -21,11 +21,13 @@ pub data Choice {
   size: Size,
   // Those who are left out have to be none, or at least this many.
   least: Minimum,
-} where newest < shares.size
+} where newest < shares.size and least <= size
 
 // Returns a portion for each share. Of the safe ways, it's one that shows the most households, and
 // of those, one with the fewest stand-ins.
 pub fn Choice.best_way(self) -> List<Portion> {
+  claim @is_safe(result)
+
   var possible = List<Size>()
   for at, share in @shares {
     if share.households >= share.needed or at == @newest { possible.push(at) }
@@ -51,40 +53,68 @@ fn rank(way: [Portion]) -> (Int, Int) { (shown(way), -way.sum(portion => portion
 
 // The best safe way that shows all of these versions and no others, if there is one.
 fn Choice.show_in(self, versions: [Size]) -> List<Portion>? {
-  var way = List.filled(@shares.size, Portion {})
-  for at in versions { way[at].own = @shares[at].households }
-
-  dropped = List.filled_by(@shares.size, at => at).filter(at => not versions.has(at))
-  has_newest = versions.has(@newest)
-  most = shown(way) + if has_newest { dropped.sum(at => @shares[at].replaceable) } else { 0 }
-  total = most - cover_needed(@size - most, @least)
-
-  // Stand-ins make up the total, and the newest version's own minimum. For that, they may have to
-  // replace files that could have been shown.
-  if has_newest {
-    var wanted = max(max(total - shown(way), @shares[@newest].needed - way[@newest].own), 0)
-    for at in dropped {
-      way[at].replaced = min(wanted, @shares[at].replaceable)
-      wanted -= way[at].replaced
-    }
-
-    for at in versions {
-      way[at].replaced = min(min(wanted, @shares[at].replaceable), @spare(way, at))
-      way[at].own -= way[at].replaced
-      wanted -= way[at].replaced
-    }
-
-    if wanted > 0 { return none }
+  proved require every at in versions {
+    @shares.get(at) is some(share) and (share.households >= share.needed or at == @newest)
   }
 
-  var cover = shown(way) - total
+  claim if result is some(way) { @is_safe(way) }
+
+  var way = List.filled_by(@shares.size, at => Portion {
+    own: if versions.has(at) { @shares[at].households } else { 0 },
+  })
+
+  if versions.has(@newest) and not @add_stand_ins(edit way, versions) { return none }
+
+  var cover = cover_needed(@size - shown(way), @least)
   for at in versions.sorted_by(version => -@shares[version].households) {
+    invariant @has_safe_versions(way)
+    invariant is_safe_part(@left_out(way) + cover, @least)
+
     taken = min(cover, @spare(way, at))
     way[at].own -= taken
     cover -= taken
   }
 
   if cover == 0 { way } else { none }
+}
+
+// Adds the stand-ins that wouldn't just be withheld as cover, or more if the newest version needs
+// them to reach its minimum. Returns false if there aren't enough for that.
+fn Choice.add_stand_ins(self, edit way: List<Portion>, versions: [Size]) -> Bool {
+  proved require @fits(way), @has_safe_other_versions(way)
+  proved require every portion in way { portion.replaced == 0 }
+  proved require every at in versions { at < way.size }
+  proved require every at, portion in way { versions.has(at) or portion.own == 0 }
+  claim if result { @has_safe_versions(way) }
+
+  dropped = List.filled_by(@shares.size, at => at).filter(at => not versions.has(at))
+  most = shown(way) + dropped.sum(at => @shares[at].replaceable)
+  total = most - cover_needed(@size - most, @least)
+  var wanted = max(max(total - shown(way), @shares[@newest].needed - way[@newest].own), 0)
+
+  for at in dropped {
+    invariant @fits(way) and @has_safe_other_versions(way)
+    invariant every other, portion in way { versions.has(other) or portion.own == 0 }
+    invariant way[@newest].own + stand_ins_in(way) + wanted >= @shares[@newest].needed
+
+    added = min(wanted, @shares[at].replaceable - way[at].replaced)
+    way[at].replaced += added
+    wanted -= added
+  }
+
+  // Files that could have been shown themselves are the last to be replaced.
+  for at in versions {
+    invariant @fits(way) and @has_safe_other_versions(way)
+    invariant way[@newest].own + stand_ins_in(way) + wanted >= @shares[@newest].needed
+
+    if at == @newest { continue }
+
+    added = min(min(wanted, @shares[at].replaceable - way[at].replaced), @spare(way, at))
+    way[at] = Portion { own: way[at].own - added, replaced: way[at].replaced + added }
+    wanted -= added
+  }
+
+  wanted == 0
 }
 
 // How many of its own files a version can do without. The newest has none while it needs stand-ins.
@@ -99,5 +129,34 @@ fn cover_needed(absent: Size, least: Minimum) -> Size {
 
   if absent == 0 or absent >= least { 0 } else { least - absent }
 }
+
+// Each version's share, and the share that's left out, is empty or large enough.
+spec fn Choice.is_safe(self, way: [Portion]) -> Bool {
+  @has_safe_versions(way) and is_safe_part(@left_out(way), @least)
+}
+
+spec fn Choice.left_out(self, way: [Portion]) -> Int {
+  @size - way.sum(portion => portion.own + portion.replaced)
+}
+
+spec fn Choice.has_safe_versions(self, way: [Portion]) -> Bool {
+  @fits(way)
+    and @has_safe_other_versions(way)
+    and is_safe_part(way[@newest].own + stand_ins_in(way), @shares[@newest].needed)
+}
+
+spec fn Choice.has_safe_other_versions(self, way: [Portion]) -> Bool {
+  way.size == @shares.size
+    and every at, share in @shares { at == @newest or is_safe_part(way[at].own, share.needed) }
+}
+
+// Nobody is shown twice, or by a stand-in that they lack.
+spec fn Choice.fits(self, way: [Portion]) -> Bool {
+  way.size == @shares.size and every at, share in @shares {
+    way[at].own + way[at].replaced <= share.households and way[at].replaced <= share.replaceable
+  }
+}
+
+spec fn stand_ins_in(way: [Portion]) -> Int { way.sum(portion => portion.replaced) }
 
 spec fn is_safe_part(households: Int, least: Int) -> Bool { households == 0 or households >= least }
