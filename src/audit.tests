@@ -76,7 +76,7 @@ test "a plan is refused if a file would replace another, or be in a folder of it
 // Releases these forms in N, with a stand-in for the first.
 fn approve_stand_in(digest: Str, forms: [Form], earlier: Ledger) -> Approved {
   var entries = sent_to("N", forms)
-  entries[0].stand_in = earlier_file(digest)
+  entries[0].stand_in = Frozen.of(earlier_file(digest))
   approve(plan_of(entries), forms, earlier)
 }
 

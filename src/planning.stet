@@ -110,7 +110,7 @@ fn stand_in_digest(standing: Standing, ledger: Ledger) -> Text? {
   if standing is :returning(sighting) { ledger.stand_in_digest(sighting) } else { none }
 }
 
-fn find_stand_in(standing: Standing, ledger: Ledger, previous: Previous) -> EarlierFile? {
+fn find_stand_in(standing: Standing, ledger: Ledger, previous: Previous) -> Frozen<EarlierFile>? {
   previous.find(try stand_in_digest(standing, ledger))
 }
 

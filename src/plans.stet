@@ -46,7 +46,7 @@ pub data Entry {
   rival: Text? = none,
   // What's released in its place. The fate is then its household's, and the form itself is
   // withheld.
-  stand_in: EarlierFile? = none,
+  stand_in: Frozen<EarlierFile>? = none,
 }
 
 // The checksum of the bytes that researchers get, if it's released.

@@ -13,7 +13,7 @@ pub data EarlierFile {
 }
 
 // The first file that was found with certain bytes, and how many have them.
-pub data Alike { first: EarlierFile, files: Size }
+pub data Alike { first: Frozen<EarlierFile>, files: Size }
 
 pub data Previous {
   folders: Size = 0,
@@ -23,10 +23,10 @@ pub data Previous {
 }
 
 pub fn Previous.add(edit self, file: EarlierFile) {
-  @by_digest.get_or_insert(file.digest, Alike { first: file, files: 0 }).files += 1
+  @by_digest.get_or_insert(file.digest, Alike { first: Frozen.of(file), files: 0 }).files += 1
 }
 
-pub fn Previous.find(self, digest: Str) -> EarlierFile? { @by_digest.get(digest)?.first }
+pub fn Previous.find(self, digest: Str) -> Frozen<EarlierFile>? { @by_digest.get(digest)?.first }
 
 pub fn Previous.count_except(self, digests: Set<Text>) -> Size {
   var count = @unread

@@ -10,7 +10,8 @@ test "a file is known by its bytes, whatever its name" {
   Fs.files["two/{path}"] = "abc".bytes
   io.make_folders("one")
   found = scan([io.Folder.open_to_read("one"), io.Folder.open_to_read("two")])
-  expect found.find(abc) == EarlierFile { folder: 1, path, name: "two/{path}", digest: abc }
+  expect found.find(abc)
+    == Frozen.of(EarlierFile { folder: 1, path, name: "two/{path}", digest: abc })
   expect found.count_except(Set.of([abc])) == 0
 }
 

@@ -79,11 +79,11 @@ test "the report gives each stand-in, and counts what the earlier releases lack 
 test "the warnings of identical files go by a stand-in's bytes, and not its correction's" {
   (twin, warning) = each((1, "if its identical files"), (3, "without the files that are also"))
   var entries = sent_to("N/A/a", filed("N/A/a", 0, 3)) + sent_to("N/B/b", filed("N/B/b", 3, 4))
-  entries[0].stand_in = earlier_file("answers {twin}")
+  entries[0].stand_in = Frozen.of(earlier_file("answers {twin}"))
   [line] = warnings(plan_of(entries), neighbor_table("")) else panic("there's one warning")
   expect line.starts_with(`"N/A/a" is too small ` + warning)
 
-  entries[0].stand_in = earlier_file("answers 0")
+  entries[0].stand_in = Frozen.of(earlier_file("answers 0"))
   entries[0].form.original.digest = "answers {twin}"
   expect warnings(plan_of(entries), neighbor_table("")).is_empty()
 }
