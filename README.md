@@ -23,6 +23,14 @@ office/report-1.txt says why, and what became of each file. To preview the next 
     ./settlepool census autumn --minimum 5 --neighbors neighbors.csv --private office --dry-run
     ./settlepool census autumn --minimum 5 --neighbors neighbors.csv --private office --extension txt
 
+Now correct a form. That would take all of Apex out with it, unless its old version stands in:
+
+    echo corrected > census/Qikiqtaaluk/Iqaluit/Apex/1.txt
+    ./settlepool census winter --minimum 5 --neighbors neighbors.csv --private office \
+      --previous spring --previous autumn
+
+This prints `Release 3: 15 households (1 stand-in) in 2 groups, 1 file withheld`.
+
 **Use the same private folder for every release of a census, back it up, and never share it.** Each
 release limits the later ones, even if it's never shared, so try `--dry-run` first and read its
 warnings. A release that's recorded and then fails or is thrown away counts as seen too. So if it had a
@@ -51,10 +59,46 @@ Researchers can match files between releases by their bytes. So in a later relea
 - An earlier pool stays together, unless each district's share of it reaches the minimum.
 - New questionnaires are pooled among themselves, and withheld until there are enough. So a
   district's households may be in both its own folder and a pool.
-- If a few of a group are withdrawn or corrected, they're left out along with enough others to hide them.
+- If a few of a group are withdrawn or corrected, they're left out along with enough others to hide them,
+  unless the corrections have stand-ins. Each version's share of the group, and the share that's left
+  out, is empty or reaches its minimum. Of the ways to do that, a release takes one with the most
+  households, and of those, one with the fewest stand-ins.
 - Bytes that researchers haven't seen get today's minimum. So if that's been raised, an old group below
   it is pooled while it's unchanged, and withheld once it changes. Even its true corrections then wait
-  for a lower minimum, and aren't pooled with other changed or new forms.
+  for a lower minimum, and aren't pooled with other changed or new forms. Their stand-ins can be pooled.
+
+## Stand-ins
+
+`--previous FOLDER` names an earlier release. It may be repeated, and works in dry runs. The folders are
+only read, their files are known by their bytes, and links inside them aren't followed. The option is
+refused with `--first`, or if a folder is, holds or is inside the source, the new release or the private
+folder. The run stops and records nothing if a folder can't be read, or a stand-in changes before it's
+copied.
+
+A household's *newest version* is the last of its versions to have been released for the first time. If
+its file now differs from that and has to wait, the newest version is taken from the folders and *stands
+in* for it. Researchers see an unchanged form, placed by where the household is filed today. The
+correction is listed as withheld, and goes out once enough have gathered. A missing household gets no
+stand-in, since it may have withdrawn. Nor does one that was found by pairing (rule 3 below), until a
+version of it has been released since.
+
+The report's Stand-ins section gives each correction's path, the earlier file and its new path. One
+warning counts the folders' files that were never released, which are ignored. Another counts the
+households that were left out and would have been allowed a stand-in, but whose version was in none of
+the folders.
+
+Their limits:
+
+- **Researchers get outdated answers without being told.**
+- **An old version that must not go out again has to be taken out of the folders,** every copy of it.
+- A latecomer at a withdrawn form's very path counts as its correction, and so gets a stand-in. So does
+  any other file that's taken for the household without being paired, such as a latecomer that rule 2
+  withheld while the form was still there. To withdraw a form for certain, take it out of the folders too.
+- Once a paired latecomer is released, it and the form that it was paired with are versions of one
+  household, so the latecomer's answers can stand in for that form.
+- A private folder from before this option can't say whether a withheld correction was paired, so it's
+  assumed that it was. That household gets no stand-in until a version of it has been released.
+- Reading the folders may move their access times, as any reading does.
 
 ## Re-saved and copied forms
 
@@ -119,6 +163,9 @@ a plan which passes does keep them, and only tested that plans pass.
 - Groups have separate folders, and files have separate paths.
 - Households that every release has shown alike are at least as many as they were promised.
 - No file that's taken for a copy or a second version is released, unless the minimum is 1.
+- A stand-in has the checksum that its household last added to the ledger, and is released in place of the
+  one file in the tree that was taken for that household. That file wasn't paired, and the ledger doesn't
+  have the household as paired.
 
 A copied file must also have the checksum that the scan found. The runtime lets the program write
 only to the release and the private folder.
@@ -141,27 +188,32 @@ only to the release and the private folder.
   It has the path and the checksum of each file that's found to be a household's second version under
   rule 2, but that they last beyond the next release is only tested. Two households stay together just
   if they were together or are both newcomers, and the release shows them alike. No promise is lowered.
+  A stand-in counts as its version, and its correction's checksum is kept as withheld. A household that's
+  paired stays marked until it's released, but what's assumed of an older ledger is only tested.
   This goes by whom each file was taken for, so it doesn't cover the limits above.
-- *Withholding.* Given how many of a group are present and absent, the number withheld to hide the
-  absent ones is the smallest that's safe. Counting and picking them is only tested.
-- *Writing.* The list to write has each released file once, at its planned path, and no folder that
-  doesn't lead to one. Its items are described in order of path, with the uniform time. That this makes
-  the same tree on the disk is only tested.
+- *Withholding.* Given how many of a group are in each version and have stand-ins, the numbers that are
+  chosen are safe. That they release the most households, with the fewest stand-ins, is only tested,
+  against a search of every way. So is counting and picking the households.
+- *Writing.* The list to write has each released file or stand-in once, at its planned path, and no
+  folder that doesn't lead to one. Its items are described in order of path, with the uniform time. That
+  this makes the same tree on the disk is only tested.
 - *The order of a run.* The ledger is read after the lock is taken, and the audit goes by it. The
   approved plan is recorded once its last file is copied, and no release succeeds without that. That
   the lock is held to the end, and the release appears only afterward, is only tested. A dry run writes
   no file.
 
-**Only tested,** besides those: which groups are pooled; pools' numbers; the report, including its
-warnings and its list of withheld files; saving and reading the ledger; times and modes on a real disk; and crashes,
-disk faults and simultaneous runs. Generated releases are checked from their trees and reports alone.
+**Only tested,** besides those: which groups are pooled; pools' numbers; reading the `--previous`
+folders, and that they never make a release smaller; the report, including its warnings and its list of
+withheld files; saving and reading the ledger; times and modes on a real disk; and crashes, disk faults
+and simultaneous runs. Generated releases are checked from their trees and reports alone.
 
 That the ledger sees all that a researcher could is tested against two simulated ones, on generated
 histories in which the minimum changes too. One follows bytes, and meets copies and identical files.
 The other subtracts bare counts, in histories where no file can be taken for the wrong household. A
 third test expects re-saved places to give the same counts under new names as under their old ones. A
-fourth corrects forms in place, scatters their backups and copies, and expects each to count once.
+fourth corrects forms in place, scatters their backups and copies, and expects each to count once. Both
+researchers and the fourth test also meet stand-ins.
 
 A release of 340,000 households took 21 seconds and 1.1 GB of memory. The next, with every form
 re-saved, took 31 seconds and 1.2 GB, and one with every form corrected beside its backup took 39
-seconds and 1.7 GB.
+seconds and 1.7 GB. One with 40,000 stand-ins, given three earlier releases, took 31 seconds and 1.5 GB.
