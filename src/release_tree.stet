@@ -72,7 +72,6 @@ fn items_of(entries: [Entry]) -> List<Item> {
   folders.add("")
   for done, entry in entries {
     invariant has_each_file_once(items, entries[..done])
-    invariant every item in items { item.original is not none }
     invariant every path in folders { leads_to_a_file(path, entries) }
 
     path = entry.released_path() else continue

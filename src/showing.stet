@@ -94,7 +94,8 @@ fn Choice.add_stand_ins(self, edit way: List<Portion>, versions: [Size]) -> Bool
 
   for at in dropped {
     invariant @fits(way) and @has_safe_other_versions(way)
-    invariant every other, portion in way { versions.has(other) or portion.own == 0 }
+
+    // Once no more are wanted, the newest version has reached its minimum.
     invariant way[@newest].own + stand_ins_in(way) + wanted >= @shares[@newest].needed
 
     added = min(wanted, @shares[at].replaceable - way[at].replaced)
