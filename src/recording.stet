@@ -29,8 +29,15 @@ pub fn Ledger.after(self, plan: Plan) -> Ledger {
   prove every digest: Text {
     later.has_released(digest) == (@has_released(digest) or releases_bytes(plan, digest))
   } by {
-    dividing_keeps_bytes(later, everyone, digest)
-    observing_keeps_bytes(self, everyone, @slots(), plan, @recognize(plan.forms()), digest)
+    // Each half is proved by itself, which keeps the search short.
+    prove later.has_released(digest) == has_bytes(everyone, digest) by {
+      dividing_keeps_bytes(later, everyone, digest)
+    }
+
+    prove has_bytes(everyone, digest)
+        == (@has_released(digest) or releases_bytes(plan, digest)) by {
+      observing_keeps_bytes(self, everyone, @slots(), plan, @recognize(plan.forms()), digest)
+    }
   }
 
   later
