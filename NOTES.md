@@ -1,10 +1,10 @@
 # Notes
 
 ## Open questions
-- **Should a file that was once paired never get a stand-in?** Say that a form is removed, and a latecomer
-  is paired with it. The form then returns and is released, which ends the bar on stand-ins, as the ticket
-  says. If it's now withdrawn for good, the latecomer counts as its correction, and the withdrawn form goes
-  out again as a stand-in. To stop that, the ledger would have to remember which files were paired.
+- **Should a form be withheld because it has the very bytes of a listed household's?** It may be a copy, or
+  another household that gave the same answers, and nothing tells them apart. It's withheld today, since a
+  release must never have a listed household's answers. If many households give the same answers, listing
+  one of them leaves them all out.
 
 ## Rules that must always hold
 1. Every released group holds at least the minimum number of households.
@@ -26,6 +26,10 @@
 12. A stand-in has bytes that its own household released. It appears only while that household is found
     in the crews' tree, and never beside another version of it.
 13. `--previous` never makes a release hold fewer households, and its folders are only read.
+14. A release never has the answers of a household on its `--leave-out` list: not in the listed file, and
+    not in a copy, another version or a stand-in that the tree or the ledger links to it.
+15. A line of that list that's neither empty nor a questionnaire's path refuses the run, and nothing is
+    recorded. The list applies to its own run only.
 
 ## Other rules
 - These are listed as withheld, and never counted: symbolic links, special files, a second hard link
@@ -73,3 +77,11 @@
   replaced it is its correction. If that one has moved too, any of them may be.
 - A withheld version's path is forgotten once a release finds its household, and nothing left over at
   that path. Its bytes are never forgotten.
+- A listed file is recognized and paired like any other, and recorded like any other that's withheld. A
+  household that the list keeps out counts as missing from its group, in the report's Decisions too. The
+  warning about versions that are in no `--previous` folder doesn't count a stand-in that the list bars.
+- A listed file always gets the list's reason, even if it's a copy. An unlisted copy or second version keeps
+  its own reason. Any other file that the list keeps out "may have the answers of a household that asked
+  to be left out".
+- The list's lines are compared with paths byte for byte, so they needn't be UTF-8, and a line of spaces is
+  refused. So is a second `--leave-out`.
