@@ -5,7 +5,7 @@
 // change in only one. Households that they can't tell apart in those ways form a *cohort*. Whatever
 // they get by adding, subtracting or intersecting released groups is made of whole cohorts, so it's
 // enough that no cohort is small.
-part recognizing, rivals, stand_ins, recording, proofs/ledgers
+part recognizing, rivals, stand_ins, barring, recording, proofs/ledgers
 
 import json { Json }
 import system

@@ -216,3 +216,56 @@ test "an older ledger's withheld corrections are taken to have been paired" {
   expect ledger.is_anyone_paired() == is_paired
   expect ledger.withholding(corrected(named("N/A/a", ["1"]))).is_anyone_paired() == is_paired
 }
+
+fn Ledger.barred_by(self, listed: Form, forms: [Form]) -> List<Text> {
+  @barred_digests(Set.of([listed.original.path]), forms, @recognize(forms)).keys().sorted()
+}
+
+test "a listed newcomer bars its own bytes alone" {
+  (forms, late) = (named("N/A/a", ["1", "2"]), named("N/A/a", ["3", "4"]))
+  expect Ledger().after(plan_of(sent_to("N", forms))).barred_by(late[0], forms + late) == ["3"]
+}
+
+test "any of a household's files bars all of them, and none of another's" {
+  (form, other) = (named("N/A/a", ["1"]), named("N/A/a", ["2"]))
+  ledger = Ledger().after(plan_of(sent_to("N", form + other)))
+  files = corrected(form)
+    + refiled(form, "N/A/old")
+    + refiled(form, "S/B/copies")
+    + refiled(corrected(form), "S/C/copies")
+  expect ledger.barred_by(files[each(0..4)], files + other) == ["1", "1, corrected"]
+}
+
+test "a listed household's earlier versions are barred, whether or not they were released" {
+  var form = named("N/A/a", ["1"])
+  var ledger = Ledger()
+  var versions: List<Text> = []
+  for is_released in [true, true, false, false] {
+    ledger = if is_released {
+      ledger.after(plan_of(sent_to("N", form)))
+    } else {
+      ledger.withholding(form)
+    }
+
+    versions.push(form[0].original.digest)
+    form = corrected(form)
+  }
+
+  expect ledger.barred_by(form[0], form) == versions + [form[0].original.digest]
+}
+
+test "a file at a rival's path bars its household, even with new bytes" {
+  form = named("N/A/a", ["1"])
+  backup = refiled(form, "N/A/old")
+  ledger = Ledger().after(plan_of(sent_to("N", form))).withholding(corrected(form) + backup)
+  files = corrected(corrected(form)) + backup
+  expect ledger.barred_by(files[each(0, 1)], files)
+    == ["1", "1, corrected", "1, corrected, corrected"]
+}
+
+test "a form that has taken another's name bars only its own household" {
+  forms = named("N/A/a", ["1", "2"])
+  var swapped = copy forms
+  (swapped[0].original.digest, swapped[1].original.digest) = ("2", "1")
+  expect Ledger().after(plan_of(sent_to("N", forms))).barred_by(swapped[0], swapped) == ["2"]
+}
