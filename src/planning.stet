@@ -15,24 +15,29 @@ pub fn plan(
   minimum: Minimum,
   neighbors: Neighbors,
   previous: Previous = Previous {},
+  listed: Set<Text> = Set(),
 ) -> Plan uses nothing {
   claim result.minimum == minimum
 
   standings = ledger.recognize(forms)
   rivals = ledger.rivals(forms, standings)
+  barred = ledger.barred_digests(listed, forms, standings)
   var entries = List<Entry>(), decisions = pairs_made(forms, standings, ledger)
   var newcomers = List<Size>(), returning = List.filled(ledger.cohorts.size, List<Returning>())
 
   // Everyone starts out withheld, and stays so unless they end up in a group.
   for member, standing in standings {
+    original = forms[member].original
     var rival: Text? = none
-    reason: Reason = match standing {
+    var reason: Reason = match standing {
+      // To researchers, a released household that's left out is missing, and it's hidden like one.
+      :newcomer | :returning(_) if barred.has(original.digest) => :barred
       :newcomer => {
         newcomers.push(member)
         :too_few
       }
       :returning(sighting) => {
-        has_stand_in = find_stand_in(standing, ledger, previous) is not none
+        has_stand_in = find_stand_in(standing, ledger, previous, barred) is not none
         returning[sighting.cohort].push(Returning {
           member,
           version: sighting.version,
@@ -49,6 +54,8 @@ pub fn plan(
         :rival
       }
     }
+
+    if listed.has(original.path) { reason = :listed }
 
     is_newcomer = standing is :newcomer
     entries.push(Entry { form: forms[member], fate: :withheld(reason), is_newcomer, rival })
@@ -76,14 +83,14 @@ pub fn plan(
   assign_folders(edit entries, released, forms)
   for member in replaced {
     if entries[member].fate is :released(_) {
-      entries[member].stand_in = find_stand_in(standings[member], ledger, previous)
+      entries[member].stand_in = find_stand_in(standings[member], ledger, previous, barred)
     }
   }
 
   if previous.folders == 0 { return Plan { minimum, entries, decisions } }
 
   ignored_files = previous.count_except(ledger.released_digests())
-  lacking_stand_ins = count_lacking_stand_ins(entries, standings, ledger, previous)
+  lacking_stand_ins = count_lacking_stand_ins(entries, standings, ledger, previous, barred)
   Plan { minimum, entries, decisions, ignored_files, lacking_stand_ins }
 }
 
@@ -92,11 +99,13 @@ fn count_lacking_stand_ins(
   standings: [Standing],
   ledger: Ledger,
   previous: Previous,
+  barred: Set<Text>,
 ) -> Size {
   var count = 0
   for member, entry in entries {
     if entry.fate is :withheld(_)
-        and stand_in_digest(standings[member], ledger) is some(digest)
+        and not barred.has(entry.form.original.digest)
+        and stand_in_digest(standings[member], ledger, barred) is some(digest)
         and previous.find(digest) is none {
       count += 1
     }
@@ -106,12 +115,19 @@ fn count_lacking_stand_ins(
 }
 
 // The checksum of the version that may stand in for a form, whether or not it's to be had.
-fn stand_in_digest(standing: Standing, ledger: Ledger) -> Text? {
-  if standing is :returning(sighting) { ledger.stand_in_digest(sighting) } else { none }
+fn stand_in_digest(standing: Standing, ledger: Ledger, barred: Set<Text>) -> Text? {
+  :returning(sighting) = standing else return none
+  digest = try ledger.stand_in_digest(sighting)
+  if barred.has(digest) { none } else { digest }
 }
 
-fn find_stand_in(standing: Standing, ledger: Ledger, previous: Previous) -> Frozen<EarlierFile>? {
-  previous.find(try stand_in_digest(standing, ledger))
+fn find_stand_in(
+  standing: Standing,
+  ledger: Ledger,
+  previous: Previous,
+  barred: Set<Text>,
+) -> Frozen<EarlierFile>? {
+  previous.find(try stand_in_digest(standing, ledger, barred))
 }
 
 // They're in order of path, so that the forms' random order doesn't shuffle the report.

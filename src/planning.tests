@@ -58,14 +58,19 @@ test "a first release passes the audit, and withholds nobody unless the census i
   expect approved.plan.entries.all(entry => (entry.fate is :released(_)) == (forms.size >= minimum))
 }
 
+fn paths_of(forms: [Form]) -> Set<Text> { Set.of(forms.map(form => form.original.path)) }
+
 // Makes the next release, and returns its outline.
 fn Ledger.release(
   edit self,
   forms: [Form],
   minimum: Minimum = 5,
   previous: Previous = Previous {},
+  listed: [Form] = [],
 ) -> Text {
-  approved = audit.approve(plan(forms, self, minimum, neighbor_table(""), previous), forms, self)
+  paths = paths_of(listed)
+  planned = plan(forms, self, minimum, neighbor_table(""), previous, paths)
+  approved = audit.approve(planned, forms, self)
   self = approved.ledger
   approved.plan.outline()
 }
@@ -251,7 +256,7 @@ test "a paired household gets a stand-in only once a version of it has been rele
     == "N/A/a(stand-ins)=1 N/A/a=7"
 }
 
-// NOTES.md asks whether it should.
+// README.md gives this as a limit.
 test "a latecomer that was once paired gets a stand-in if the form is released and withdrawn again" {
   var ledger = Ledger()
   (forms, late) = (filed("N/A/a", 0, 8), filed("N/A/a", 10, 1))
@@ -266,6 +271,79 @@ test "a group that's too small to be released has no stand-ins" {
   forms = filed("N/A/a", 0, 5)
   _ = ledger.release(forms)
   expect ledger.release(corrected(forms[..1]) + forms[1..], 6, kept(forms)) == "(too_few)=5"
+}
+
+test "listed newcomers count toward no group" {
+  var ledger = Ledger()
+  forms = filed("N/A/a", 0, 6) + filed("N/B/b", 10, 5)
+  expect ledger.release(forms, listed: forms[..2]) == "(listed)=2 N/pool-1=9"
+  expect ledger.release(forms) == "(too_few)=2 N/pool-1=9"
+}
+
+test "others are withheld to hide a listed household, and return when it does" {
+  var ledger = Ledger()
+  forms = filed("N/A/a", 0, 12)
+  _ = ledger.release(forms)
+  expect ledger.release(forms, listed: forms[..1]) == "(listed)=1 (subtraction)=4 N/A/a=7"
+  expect ledger.release(forms) == "N/A/a=12"
+}
+
+test "a listed household gets no stand-in, and isn't said to lack one" {
+  var ledger = Ledger()
+  forms = filed("N/A/a", 0, 12)
+  _ = ledger.release(forms)
+  later = corrected(forms[..1]) + forms[1..]
+  previous = kept(each(forms, forms[1..]))
+  expect plan(
+    later,
+    ledger,
+    5,
+    neighbor_table(""),
+    previous,
+    paths_of(later[..1]),
+  ).lacking_stand_ins == 0
+  expect ledger.release(later, 5, previous, later[..1]) == "(listed)=1 (subtraction)=4 N/A/a=7"
+  expect ledger.release(later, 5, kept(forms)) == "N/A/a(stand-ins)=1 N/A/a=11"
+}
+
+test "a listed form's backup or copy doesn't go out in its place, nor it in theirs" {
+  var ledger = Ledger()
+  forms = filed("N/A/a", 0, 12)
+  _ = ledger.release(forms)
+  (own, spare) = (forms[..1], refiled(forms[..1], "N/A/a"))
+  (listed, unlisted, reason) = each(
+    (corrected(own), spare, "(barred)=1 (listed)=1"),
+    (spare, own, "(barred)=1 (listed)=1"),
+    (corrected(spare), corrected(own), "(barred)=1 (listed)=1"),
+    (spare, corrected(own), "(listed)=1 (rival)=1"),
+    (own, spare, "(listed)=1 (released_copy)=1"),
+  )
+  expect ledger.release(listed + unlisted + forms[1..], 5, kept(forms), listed)
+    == "{reason} (subtraction)=4 N/A/a=7"
+}
+
+test "a newcomer with a listed form's very bytes is withheld" {
+  var ledger = Ledger()
+  forms = filed("N/A/a", 0, 6)
+  expect ledger.release(forms + refiled(forms[..1], "N/B/b"), listed: forms[..1])
+    == "(barred)=1 (listed)=1 N/A/a=5"
+}
+
+test "a listed household's old answers don't stand in for another that gave the same" {
+  var ledger = Ledger()
+  var forms = filed("N/A/a", 0, 12)
+  forms[1].original.digest = forms[0].original.digest
+  _ = ledger.release(forms)
+  later = corrected(filed("N/A/a", 0, 2)) + forms[2..]
+  expect ledger.release(later, 5, kept(forms), later[..1]) == "(listed)=1 (subtraction)=4 N/A/a=7"
+}
+
+test "a listed form that's re-saved is still paired, so the others aren't taken for newcomers" {
+  var ledger = Ledger()
+  _ = ledger.release(filed("N/A/a", 0, 12))
+  resaved = filed("N/A/a", 20, 12)
+  expect ledger.release(resaved, listed: resaved[..1]) == "(listed)=1 (subtraction)=4 N/A/a=7"
+  expect ledger.release(resaved) == "N/A/a=12"
 }
 
 type PlaceName = north | pool_1 | pool_2

@@ -34,6 +34,8 @@ pub table Reason | text: Str {
   released_copy  | "it's a copy of a questionnaire that's already been released"
   rival          | "it may be a correction or a copy from a household that's already counted"
   replaced       | "it has to wait, and its household's newest released version stands in for it"
+  listed         | "it's on the --leave-out list"
+  barred         | "it may have the answers of a household that asked to be left out"
 }
 
 pub type Fate = released(Destination) | withheld(Reason)
