@@ -84,4 +84,4 @@
   its own reason. Any other file that the list keeps out "may have the answers of a household that asked
   to be left out".
 - The list's lines are compared with paths byte for byte, so they needn't be UTF-8, and a line of spaces is
-  refused. So is a second `--leave-out`.
+  refused. If `--leave-out` is repeated, every list applies.

@@ -30,8 +30,14 @@ pub type Violation =
   | small_cohort
   | few_unseen
   | wrong_stand_in
+  | listed_answers
 
-pub fn approve(take plan: Plan, forms: [Form], earlier: Ledger) -> Approved {
+pub fn approve(
+  take plan: Plan,
+  forms: [Form],
+  earlier: Ledger,
+  listed: Set<Text> = Set(),
+) -> Approved {
   // Each questionnaire has exactly one fate.
   claim if succeeds { result.plan.entries.map(entry => entry.form) == forms }
 
@@ -64,6 +70,7 @@ pub fn approve(take plan: Plan, forms: [Form], earlier: Ledger) -> Approved {
 
   if plan.forms() != forms { fail Violation.not_accounted_for }
   if not earlier.are_stand_ins_allowed(plan) { fail Violation.wrong_stand_in }
+  if not earlier.are_listed_left_out(plan, listed) { fail Violation.listed_answers }
 
   sizes = tally(plan.entries)
   for entry in plan.entries {

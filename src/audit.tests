@@ -74,10 +74,10 @@ test "a plan is refused if a file would replace another, or be in a folder of it
 }
 
 // Releases these forms in N, with a stand-in for the first.
-fn approve_stand_in(digest: Str, forms: [Form], earlier: Ledger) -> Approved {
+fn approve_stand_in(digest: Str, forms: [Form], earlier: Ledger, listed: [Text] = []) -> Approved {
   var entries = sent_to("N", forms)
   entries[0].stand_in = Frozen.of(earlier_file(digest))
-  approve(plan_of(entries), forms, earlier)
+  approve(plan_of(entries), forms, earlier, Set.of(listed))
 }
 
 test "a stand-in counts as unchanged, and its correction is remembered as withheld" {
@@ -108,4 +108,23 @@ test "a stand-in is refused for a file that's paired, unchanged, new or beside i
     corrected(forms[..1]) + refiled(forms[..1], "N/A/a"),
   )
   expect approve_stand_in("answers 0", first + forms[1..], earlier) fails :wrong_stand_in
+}
+
+test "a plan is refused if it releases a listed form, or its backup" {
+  forms = filed("N/A/a", 0, 3)
+  earlier = Ledger().after(plan_of(sent_to("N", forms)))
+  listed: Set<Text> = Set.of(["N/A/a/0"])
+  expect approve(plan_of(sent_to("N", forms)), forms, earlier, listed) fails :listed_answers
+
+  correction = Entry { form: corrected(forms)[0], fate: :withheld(:listed) }
+  plan = plan_of([correction] + sent_to("N", refiled(forms[..1], "N/A/a") + forms[1..]))
+  expect approve(plan, plan.forms(), earlier) succeeds
+  expect approve(plan, plan.forms(), earlier, listed) fails :listed_answers
+}
+
+test "a stand-in is refused for a listed form" {
+  forms = filed("N/A/a", 0, 3)
+  earlier = Ledger().after(plan_of(sent_to("N", forms)))
+  later = corrected(forms[..1]) + forms[1..]
+  expect approve_stand_in("answers 0", later, earlier, ["N/A/a/0"]) fails :listed_answers
 }

@@ -32,6 +32,17 @@ pub fn Ledger.barred_digests(
   barred
 }
 
+pub fn Ledger.are_listed_left_out(self, plan: Plan, listed: Set<Text>) -> Bool {
+  if listed.is_empty() { return true }
+
+  forms = plan.forms()
+  barred = @barred_digests(listed, forms, @recognize(forms))
+  plan.entries.all(entry => {
+    entry.fate is :withheld(_)
+      or not (barred.has(entry.form.original.digest) or barred.has(entry.shown_digest()))
+  })
+}
+
 fn digests_at(paths: Set<Text>, forms: [Form]) -> Set<Text> {
   var digests = Set<Text>()
   for form in forms {

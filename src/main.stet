@@ -6,6 +6,7 @@ import system
 import ./audit { Approved }
 import ./census { Census }
 import ./groups { Minimum }
+import ./leave_out
 import ./neighbors { Neighbors }
 import ./planning
 import ./previous { Previous }
@@ -25,6 +26,8 @@ data Options {
   first: Bool,          // start the ledger, as nothing has been released before
   // an earlier release, whose files may stand in for corrections that wait
   previous: List<cli.File>,
+  // a file with the path of a questionnaire to withhold on each line, relative to SOURCE
+  leave_out: List<cli.File>,
   extension: Extension?,  // end every fresh name with .EXT
   dry_run: Bool,          // print the private report, and write nothing
 }
@@ -33,13 +36,20 @@ Options is cli.Cli {
   source as "SOURCE",
   release as "RELEASE",
   previous as "--previous FOLDER",
+  leave_out as "--leave-out LIST",
   extension as "--extension EXT"
 }
 
 // The command can't be carried out as it was given.
 data Refusal { message: LogLine }
 
-type Input { sources: Sources, census: Census, previous: Previous, neighbors: Neighbors }
+type Input {
+  sources: Sources,
+  census: Census,
+  previous: Previous,
+  neighbors: Neighbors,
+  listed: Set<Text>,
+}
 
 fn check_apart(first: Path, second: Path) {
   if io.is_within(first, second) or io.is_within(second, first) {
@@ -64,6 +74,15 @@ fn read_neighbors(path: Path) -> Neighbors {
   Neighbors.parse(text) catch e { fail Refusal { message: "{path}: {e}" } }
 }
 
+fn read_list(path: Path, found: Census) -> Set<Text> {
+  list = io.read(path)
+  leave_out.parse(list, found.questionnaires) catch line {
+    fail Refusal {
+      message: "{path}: line {line.number} isn't the path of a questionnaire in the source",
+    }
+  }
+}
+
 fn read_input(options: Options) -> Input {
   neighbors = read_neighbors(options.neighbors.path())
   source = io.Folder.open_to_read(options.source.path())
@@ -74,6 +93,10 @@ fn read_input(options: Options) -> Input {
     }
   }
 
+  // If a second list replaced the first, the first's households would go out.
+  var listed = Set<Text>()
+  for list in options.leave_out { listed.add_all(read_list(list.path(), found)) }
+
   folders = options.previous.map(folder => io.Folder.open_to_read(folder.path()))
   earlier = previous.scan(folders)
   Input {
@@ -81,6 +104,7 @@ fn read_input(options: Options) -> Input {
     census: found,
     previous: earlier,
     neighbors,
+    listed,
   }
 }
 
@@ -95,14 +119,15 @@ fn plan_release(options: Options, input: Input) -> Approved {
 
   // The audit goes by the minimum that was asked for, and the ledger that was saved.
   claim if succeeds { result.plan.minimum == options.minimum }
-  claim before audit.approve(_, _, earlier) {
+  claim before audit.approve(_, _, earlier, _) {
     last private_folder.load returned saved and earlier == saved
   }
 
   ledger = private_folder.load(options.private.path(), options.first)
   forms = renaming.rename(input.census.questionnaires, options.extension)
-  plan = planning.plan(forms, ledger, options.minimum, input.neighbors, input.previous)
-  audit.approve(plan, forms, ledger) catch violation {
+  plan =
+    planning.plan(forms, ledger, options.minimum, input.neighbors, input.previous, input.listed)
+  audit.approve(plan, forms, ledger, input.listed) catch violation {
     panic("the plan failed its audit, so nothing was released: {violation.name}")
   }
 }

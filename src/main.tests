@@ -241,9 +241,14 @@ fn with_districts(districts: [(Str, Int)], scene: fn()) {
   })
 }
 
-fn make_release(number: Int, minimum: Int = 5, previous: [Int] = []) -> Outcome {
+fn make_release(number: Int, minimum: Int = 5, previous: [Int] = [], list: Str? = none) -> Outcome {
   var options = "--minimum {minimum} --neighbors neighbors.csv --private private"
   for earlier in previous { options += " --previous out{earlier}" }
+  if list is some(text) {
+    write_file("list.txt", text)
+    options += " --leave-out list.txt"
+  }
+
   first = if number == 1 { " --first" } else { "" }
   expect run_command("census out{number} {options}{first}").exit_code == 0
   report = read_file("private/report-{number}.txt") else panic("the report is missing")
@@ -758,6 +763,136 @@ test "a first release has no earlier one" with scenarios {
       "census out2 --minimum 5 --neighbors neighbors.csv --private new --first --previous out1"
     ) == refusal("a first release has no --previous")
     expect main_host().edit_disk(disk => not disk.is_folder("out2") and not disk.is_folder("new"))
+  })
+}
+
+fn answers_in(district: Str, first: Int, last: Int) -> List<Text> {
+  List.filled_by(last - first + 1, index => "{district}: {district} {first + index}").sorted()
+}
+
+const listed_reason = "it's on the --leave-out list"
+
+test "listed forms are withheld, and the report says why" with scenarios {
+  list = each("Q/C/c/1.txt\nQ/C/c/2.txt\n", "\u{FEFF}Q/C/c/1.txt\r\n\r\nQ/C/c/1.txt\r\nQ/C/c/2.txt")
+  with_districts([("Q/C/c", 8)], () => {
+    write_file("list.txt", list)
+    before = main_host().edit_disk(disk => copy disk.files)
+    summary = "6 households in 1 group, 2 files withheld"
+    expect run_command("census out1 {minimum_five} --first --leave-out list.txt --dry-run").stdout
+      .starts_with("Dry run: {summary}\n")
+    expect main_host().edit_disk(disk => disk.files == before and not disk.is_folder("private"))
+
+    first = make_release(1, list: list)
+    expect first.summary() == "Release 1: {summary}"
+    expect contents_of("out1") == answers_in("Q/C/c", 3, 8)
+    expect first.section("Withheld")
+      == ["\"Q/C/c/1.txt\": {listed_reason}", "\"Q/C/c/2.txt\": {listed_reason}"]
+  })
+}
+
+test "an empty list changes nothing" with scenarios {
+  with_districts([("Q/C/c", 8)], () => {
+    expect make_release(1, list: "").section("Withheld").is_empty()
+    expect contents_of("out1") == answers_in("Q/C/c", 1, 8)
+  })
+}
+
+test "a list applies to its own run only" with scenarios {
+  with_districts([("Q/C/c", 8), ("Q/D/d", 5)], () => {
+    listed = numbered("Q/D/d", 5, ".txt")
+    first = make_release(1, list: listed.join("\n"))
+    expect first.groups == "Q/C/c=8" and first.section("Withheld") == withheld_for(:listed, listed)
+
+    second = make_release(2)
+    expect second.groups == "Q/C/c=8 Q/D/d=5" and second.section("Withheld").is_empty()
+  })
+}
+
+test "a listed latecomer is withheld alone" with scenarios {
+  with_districts([("Q/C/c", 8)], () => {
+    _ = make_release(1)
+    file_forms("Q/C/c", 9, 6)
+    expect make_release(2, list: "Q/C/c/9.txt\n").section("Withheld")
+      == withheld_for(:listed, ["Q/C/c/9.txt"])
+    expect contents_of("out2") == (answers_in("Q/C/c", 1, 8) + answers_in("Q/C/c", 10, 14)).sorted()
+  })
+}
+
+test "a list leaves other households their stand-ins" with scenarios {
+  with_districts([("Q/C/c", 12)], () => {
+    _ = make_release(1)
+    correct_forms("Q/C/c", 1)
+    file_forms("Q/D/d", 1, 6)
+    expect make_release(2, previous: [1], list: "Q/D/d/6.txt\n").summary()
+      == "Release 2: 17 households (1 stand-in) in 2 groups, 2 files withheld"
+    expect contents_of("out2") == answers_in("Q/C/c", 1, 12) + answers_in("Q/D/d", 1, 5)
+  })
+}
+
+test "a release is empty if everyone is listed" with scenarios {
+  with_districts([("Q/C/c", 8)], () => {
+    expect make_release(1, list: numbered("Q/C/c", 8, ".txt").join("\n")).summary()
+      == "Release 1: 0 households in 0 groups, 8 files withheld"
+    expect contents_of("out1").is_empty() and main_host().edit_disk(disk => disk.is_folder("out1"))
+  })
+}
+
+// Expects that the run ends like this, with or without --dry-run, and leaves no trace.
+fn expect_stopped(options: Str, ending: CommandResult) {
+  before = main_host().edit_disk(disk => copy disk.files)
+  expect run_command("census out2 {minimum_five} {options}{each("", " --dry-run")}") == ending
+  expect main_host().edit_disk(disk => disk.files == before and not disk.is_folder("out2"))
+}
+
+test "a slip in the list refuses the run, and names its line" with scenarios {
+  slip = each("Q/C/c/99.txt", "q/c/c/1.txt", "./Q/C/c/1.txt", "Q/C/c", "Q/C/c/2.txt.bak")
+  with_districts([("Q/C/c", 8)], () => {
+    write_file("census/Q/C/c/2.txt.bak", "a backup")
+    _ = make_release(1)
+    write_file("list.txt", "\n{slip}\n")
+    expect_stopped(
+      "--leave-out list.txt",
+      refusal(`"list.txt": line 2 isn't the path of a questionnaire in the source`),
+    )
+  })
+}
+
+test "a list that can't be read stops the run" with scenarios {
+  with_pool_of_nine(() => {
+    expect_stopped("--leave-out nowhere", CommandResult {
+      exit_code: 1,
+      stderr: "settlepool: \"nowhere\": no such file or folder\n",
+    })
+  })
+}
+
+test "a second list adds to the first" with scenarios {
+  with_districts([("Q/C/c", 8)], () => {
+    write_file("one.txt", "Q/C/c/1.txt\n")
+    write_file("two.txt", "Q/C/c/2.txt\n")
+    lists = "--leave-out one.txt --leave-out two.txt"
+    expect run_command("census out1 {minimum_five} --first {lists}").exit_code == 0
+    expect contents_of("out1") == answers_in("Q/C/c", 3, 8)
+  })
+}
+
+test "a listed correction's old answers go out neither as a stand-in nor as a backup"
+    with scenarios {
+  has_backup = each(false, true)
+  with_districts([("Q/C/c", 12)], () => {
+    _ = make_release(1)
+    if has_backup { copy_files(["Q/C/c/1.txt"], ["Q/C/c/1 old.txt"]) }
+    correct_forms("Q/C/c", 1)
+    for number in 2..=3 {
+      later = make_release(number, previous: [1], list: "Q/C/c/1.txt\n")
+      expect later.groups == "Q/C/c=7" and later.report.count(listed_reason) == 1
+      expect later.report.contains("\"Q/C/c/1 old.txt\": {Reason.barred.text}") == has_backup
+      expect not contents_of("out{number}").has("Q/C/c: Q/C/c 1")
+    }
+
+    expect contents_of("out3") == contents_of("out2")
+    _ = make_release(4, previous: [1])
+    expect contents_of("out4") == contents_of("out1")
   })
 }
 

@@ -70,7 +70,7 @@ fn Ledger.release(
 ) -> Text {
   paths = paths_of(listed)
   planned = plan(forms, self, minimum, neighbor_table(""), previous, paths)
-  approved = audit.approve(planned, forms, self)
+  approved = audit.approve(planned, forms, self, paths)
   self = approved.ledger
   approved.plan.outline()
 }
