@@ -42,6 +42,8 @@ type Office {
   counts: List<Count> = [],
   uses_stand_ins: Bool = false,
   released: List<Text> = [],
+  // The households that are on the next release's list. The numbers wrap around.
+  listed: List<u8> = [],
 }
 
 // Each household's fresh name gives its number away, but only to the referee.
@@ -55,13 +57,17 @@ fn folder_of(plan: Plan, number: Int) -> Destination? {
 }
 
 fn Office.release(edit self) {
-  var forms = List<Form>()
+  var forms = List<Form>(), listed = Set<Text>()
   for number, household in @census {
-    if household.is_present { forms.push(household.form(number)) }
+    if not household.is_present { continue }
+
+    found = household.form(number)
+    if @listed.any(choice => choice % @census.size == number) { listed.add(found.original.path) }
+    forms.push(found)
   }
 
-  plan = planning.plan(forms, @ledger, @minimum, table_of(@borders), folder_with(@released))
-  @ledger = audit.approve(plan, forms, @ledger).ledger
+  plan = planning.plan(forms, @ledger, @minimum, table_of(@borders), folder_with(@released), listed)
+  @ledger = audit.approve(plan, forms, @ledger, listed).ledger
   for entry in plan.entries {
     if @uses_stand_ins and entry.fate is :released(_) { @released.push(entry.shown_digest()) }
   }
@@ -226,4 +232,19 @@ test "no history of releases with stand-ins lets a researcher count a small grou
   office.play(first_arrivals, rounds.flat_map(((first, corrections, step)) => {
     [Step.change(first, corrections, :correct), step]
   }))
+}
+
+test "no history of releases with lists lets a researcher count a small group" (
+  first_arrivals: [(Address, Few); 4],
+  rounds: [([u8?; 3], Step); 4],
+  borders: List<Border>,
+  minimum: Few,
+) {
+  set_time_limit(120s)
+  var office = Office { minimum, borders, uses_stand_ins: true }
+  office.play(first_arrivals, [])
+  for (listed, step) in rounds {
+    office.listed = listed.filter_map(choice => choice)
+    office.play([], [step])
+  }
 }

@@ -131,6 +131,8 @@ type History {
   researcher: Researcher = Researcher {},
   // Which of the released files, taken in turn, the next release is given by --previous.
   kept: [Bool; 5] = [false; 5],
+  // Which forms are on the next release's list. The numbers wrap around.
+  listed: List<u8> = [],
 }
 
 fn History.arrive(edit self, address: Address, count: Few) {
@@ -150,12 +152,22 @@ fn History.release(edit self, forms: [Form]) -> Plan {
     if @kept[at % 5] { kept.push(bytes) }
   }
 
-  plan = planning.plan(forms, @ledger, @minimum, neighbors, folder_with(kept))
+  asking = @listed.filter_map(choice => forms.get(choice % max(forms.size, 1))?.original)
+  listed = Set.of(asking.map(original => original.path))
+  plan = planning.plan(forms, @ledger, @minimum, neighbors, folder_with(kept), listed)
   if not kept.is_empty() {
-    expect households_in(plan) >= households_in(planning.plan(forms, @ledger, @minimum, neighbors))
+    without = planning.plan(forms, @ledger, @minimum, neighbors, listed: listed)
+    expect households_in(plan) >= households_in(without)
   }
 
-  approved = audit.approve(plan, forms, @ledger)
+  for entry in plan.entries {
+    expect (entry.fate == :withheld(:listed)) == listed.has(entry.form.original.path)
+    if entry.fate is :released(_) {
+      expect asking.all(original => original.digest != entry.shown_digest())
+    }
+  }
+
+  approved = audit.approve(plan, forms, @ledger, listed)
   @ledger = approved.ledger
   @researcher.study(
     approved.plan,
@@ -227,6 +239,15 @@ test "identical files that are first released together don't let a researcher is
   history.play([], rounds.flat_map(events => [events[0], events[1], events[2], :release]))
 }
 
+// Gives the first household of each pair the second's answers.
+fn History.make_twins(edit self, twins: [(u8, u8)?]) {
+  for twin in twins {
+    (one, other) = twin else continue
+    households = @census.size
+    @census[one % households].answers = @census[other % households].answers
+  }
+}
+
 test "stand-ins never let a researcher isolate a small group, nor make a release smaller" (
   first_arrivals: [(Address, Few); 5],
   twins: [(u8, u8)?; 4],
@@ -236,15 +257,26 @@ test "stand-ins never let a researcher isolate a small group, nor make a release
   set_time_limit(120s)
   var history = History { minimum }
   for (address, count) in first_arrivals { history.arrive(address, count) }
-  for twin in twins {
-    (one, other) = twin else continue
-    households = history.census.size
-    history.census[one % households].answers = history.census[other % households].answers
-  }
-
+  history.make_twins(twins)
   for (first, corrections, events, kept) in rounds {
     history.kept = kept else [true; 5]
     history.play([], [Event.change(first, corrections, :correct), events[0], events[1]])
+  }
+}
+
+test "lists that come and go never let a researcher isolate a small group" (
+  first_arrivals: [(Address, Few); 5],
+  twins: [(u8, u8)?; 4],
+  rounds: [([u8?; 3], [Event; 2], [Bool; 5]); 5],
+  minimum: Few,
+) {
+  set_time_limit(120s)
+  var history = History { minimum }
+  for (address, count) in first_arrivals { history.arrive(address, count) }
+  history.make_twins(twins)
+  for (listed, events, kept) in rounds {
+    (history.listed, history.kept) = (listed.filter_map(choice => choice), kept)
+    history.play([], events)
   }
 }
 

@@ -126,7 +126,22 @@ fn Office.expect_true_stand_ins(edit self, files: [File], plan: Plan) {
   }
 }
 
-fn Office.release(edit self) {
+// Nothing of a listed household's goes out, whichever of its files is listed. Only a latecomer that
+// was once taken for another household can have that one barred in vain.
+fn expect_left_out(asking: [File], files: [File], plan: Plan) {
+  is_doubtful = asking.any(file => file.household is none)
+  for at, entry in plan.entries {
+    household = files[at].household
+    if household is not none and asking.any(file => file.household == household) {
+      expect entry.fate is :withheld(_)
+    } else if household is not none and not is_doubtful {
+      expect entry.fate != :withheld(:barred)
+    }
+  }
+}
+
+// `choices` picks the files to list.
+fn Office.release(edit self, choices: [u8] = []) {
   present = @files.filter(file => file.is_present)
   forms = present.map(file => file.form())
   standings = @ledger.recognize(forms)
@@ -134,9 +149,12 @@ fn Office.release(edit self) {
   if @ledger.releases > 0 { @expect_each_counts_once(present, standings) }
 
   previous = folder_with(if @uses_stand_ins { @released.keys() } else { [] })
-  plan = planning.plan(forms, @ledger, @minimum, neighbor_table(""), previous)
+  asking = choices.filter_map(choice => present.get(choice % max(present.size, 1)))
+  listed = Set.of(asking.map(file => file.form().original.path))
+  plan = planning.plan(forms, @ledger, @minimum, neighbor_table(""), previous, listed)
+  expect_left_out(asking, present, plan)
   @expect_true_stand_ins(present, plan)
-  @ledger = audit.approve(plan, forms, @ledger).ledger
+  @ledger = audit.approve(plan, forms, @ledger, listed).ledger
   var at = 0
   for edit file in @files {
     if not file.is_present { continue }
@@ -162,14 +180,13 @@ fn Office.release(edit self) {
   }
 }
 
-test "a form that's corrected in place counts once, wherever its backups and copies are kept" (
-  first_arrivals: [(Address, Few); 3],
-  steps: [Step; 12],
+fn Office.after_first_release(
+  arrivals: [(Address, Few)],
   minimum: Few,
-) {
-  set_time_limit(120s)
-  var office = Office { uses_stand_ins: each(false, true) }
-  for (address, count) in first_arrivals {
+  uses_stand_ins: Bool,
+) -> Office {
+  var office = Office { uses_stand_ins }
+  for (address, count) in arrivals {
     for _ in 0..count {
       office.add(address, office.files.size, first_answers(office.files.size))
     }
@@ -177,8 +194,31 @@ test "a form that's corrected in place counts once, wherever its backups and cop
 
   office.minimum = min(minimum, office.files.size)
   office.release()
+  office
+}
+
+test "a form that's corrected in place counts once, wherever its backups and copies are kept" (
+  first_arrivals: [(Address, Few); 3],
+  steps: [Step; 12],
+  minimum: Few,
+) {
+  set_time_limit(120s)
+  var office = Office.after_first_release(first_arrivals, minimum, each(false, true))
   for step in steps {
     office.take_step(step)
     office.release()
+  }
+}
+
+test "listing any of a household's files keeps all its answers out" (
+  first_arrivals: [(Address, Few); 3],
+  rounds: [(Step, [u8?; 2]); 12],
+  minimum: Few,
+) {
+  set_time_limit(120s)
+  var office = Office.after_first_release(first_arrivals, minimum, uses_stand_ins: true)
+  for (step, choices) in rounds {
+    office.take_step(step)
+    office.release(choices.filter_map(choice => choice))
   }
 }
