@@ -1,6 +1,6 @@
 #!/usr/bin/env python3
 """Takes about 10,000 households through four rounds of 50 corrections and 10 withdrawals, with
-stand-ins, and checks the rules from the trees alone."""
+stand-ins, and then a round with a --leave-out list. It checks the rules from the trees alone."""
 import collections
 import os
 import pathlib
@@ -30,6 +30,12 @@ def release(number, *flags):
             shown[form] = (path.parent.relative_to(f"release-{number}"), version)
     assert min(collections.Counter(folder for folder, _ in shown.values()).values()) >= MINIMUM
     return shown
+
+
+def check_trails(shown):
+    releases.append(shown)
+    trails = collections.Counter(tuple(each.get(form) for each in releases) for form in newest)
+    assert min(trails.values()) >= MINIMUM
 
 
 def file_form(form, version):
@@ -64,6 +70,17 @@ for number in range(2, 6):
         assert form in filed and version in (filed[form], newest[form])
         newest[form] = version
 
-    releases.append(shown)
-    trails = collections.Counter(tuple(each.get(form) for each in releases) for form in newest)
-    assert min(trails.values()) >= MINIMUM
+    check_trails(shown)
+
+# Of those who ask to be left out, some are corrected, and some of those have a backup.
+asking = rng.sample(sorted(shown), 60)
+for form in asking[:20]:
+    pathlib.Path(f"census/{form} old").write_text(f"{form} {newest[form]}")
+for form in asking[:40]:
+    file_form(form, 6)
+pathlib.Path("list.txt").write_text("\n".join(asking))
+
+last = release(6, "--leave-out=list.txt", *[f"--previous=release-{n}" for n in range(1, 6)])
+assert not last.keys() & set(asking)
+assert len(last) >= len(shown) - len(asking) * (2 * MINIMUM - 1)
+check_trails(last)

@@ -95,3 +95,23 @@ expect 'stand-in times' "$(find again -type f -printf '%As %Ts %m\n' | sort -u)"
 expect 'stand-in names' "$(find again -type f -printf '%f\n' | grep -cE '^[0-9a-f]{32}\.csv$')" 13
 expect 'stand-in' "$(cat again/N/pool-1/* | grep -c 'Point 1')" 1
 expect 'earlier file' "$(grep -c '"kept/.odd.bak" -> "N/pool-1/' private/report-2.txt)" 1
+
+# A list names a form by its path's bytes, and may be kept in the private folder.
+inlet=$(printf 'Qu\351bec/Inlet/tab\there')
+for number in 4 5 6 7; do echo "late $number" > "census/$inlet/$number.txt"; done
+printf '%s\r\n' "$inlet/4.txt" > private/list
+rm -r again
+for slip in link pipe twin; do
+  echo "N/Bay/Shore/$slip" > slip
+  release_again --leave-out private/list --leave-out slip
+  expect "$slip on a list" "$code $(grep -c '"slip": line 1 ' err)" '2 1'
+done
+
+release_again --leave-out census
+expect 'a folder as a list' "$code $(ls private | wc -l)" '1 4'
+release_again --leave-out ''
+expect 'a list with no name' "$code $(ls private | wc -l)" '2 4'
+
+release_again --leave-out private/list
+expect 'left out' "$code $(cat "again/$inlet"/* | grep late | sort | tr '\n' ' ')" \
+  '0 late 5 late 6 late 7 '
