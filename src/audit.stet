@@ -68,6 +68,22 @@ pub fn approve(
     earlier.allows_stand_ins(old plan, earlier.recognize((old plan).forms()))
   }
 
+  // Nothing is released that may be from the same household as a listed file.
+  claim if succeeds {
+    earlier.leaves_out(listed, old plan, (old plan).forms(), earlier.recognize((old plan).forms()))
+  }
+
+  // Whoever they're taken for, researchers get neither a listed file's bytes nor a stand-in for it.
+  claim if succeeds {
+    every asking in result.plan.entries {
+      if listed.has(asking.form.original.path) {
+        asking.fate is :withheld(_) and every entry in result.plan.entries {
+          if entry.fate is :released(_) { entry.shown_digest() != asking.form.original.digest }
+        }
+      }
+    }
+  }
+
   if plan.forms() != forms { fail Violation.not_accounted_for }
   if not earlier.are_stand_ins_allowed(plan) { fail Violation.wrong_stand_in }
   if not earlier.are_listed_left_out(plan, listed) { fail Violation.listed_answers }

@@ -10,6 +10,50 @@ fn tie_of(form: Form, standing: Standing) -> Tie {
   :left_at(form.original.path)
 }
 
+spec fn is_listed(digest: Str, listed: Set<Text>, forms: [Form]) -> Bool {
+  any form in forms {
+    listed.has(form.original.path) and form.original.digest == digest
+  }
+}
+
+// The ledger has these bytes for the household. Or they're in a file that was taken for it, or
+// that's left over where its form or a rival was.
+spec fn Ledger.may_be_from(
+  self,
+  slot: Slot,
+  digest: Str,
+  forms: [Form],
+  standings: [Standing],
+) -> Bool {
+  if not @has_slot(slot) { return false }
+  household = @household(slot)
+  household.digests.has(digest)
+    or household.rival_digests.has(digest)
+    or household.withheld_digest == digest
+    or any at, form in forms {
+      form.original.digest == digest and match standings.get(at) {
+        some(:returning(sighting)) => sighting.slot() == slot
+        else =>
+          household.path == form.original.path or household.rival_paths.has(form.original.path)
+      }
+    }
+}
+
+// A listed file has these bytes, or may be from the same household as they are.
+spec fn Ledger.is_barred(
+  self,
+  digest: Str,
+  listed: Set<Text>,
+  forms: [Form],
+  standings: [Standing],
+) -> Bool {
+  is_listed(digest, listed, forms) or any slot: Slot {
+    @may_be_from(slot, digest, forms, standings) and any asked: Text {
+      is_listed(asked, listed, forms) and @may_be_from(slot, asked, forms, standings)
+    }
+  }
+}
+
 // The checksums that a release mustn't have, if the files at these paths are to be left out.
 pub fn Ledger.barred_digests(
   self,
@@ -18,21 +62,55 @@ pub fn Ledger.barred_digests(
   standings: [Standing],
 ) -> Set<Text> {
   proved require standings.size == forms.size
+  claim every digest: Text {
+    result.has(digest) == @is_barred(digest, listed, forms, standings)
+  }
 
   if listed.is_empty() { return Set() }
 
   asked = digests_at(listed, forms)
   by_tie = digests_by_tie(forms, standings)
   var barred = copy asked
-  for slot in @slots() {
+  slots = @slots()
+  for done, slot in slots {
+    invariant every digest: Text {
+      barred.has(digest)
+        == (asked.has(digest) or any earlier in slots[..done] {
+          @may_be_from(earlier, digest, forms, standings) and any other: Text {
+            asked.has(other) and @may_be_from(earlier, other, forms, standings)
+          }
+        })
+    }
+
     answers = @answers_of(slot, by_tie)
+    prove every digest: Text {
+      answers.has(digest) == @may_be_from(slot, digest, forms, standings)
+    }
+
     if answers.any(digest => asked.has(digest)) { barred.extend(answers) }
   }
 
   barred
 }
 
+pub spec fn Ledger.leaves_out(
+  self,
+  listed: Set<Text>,
+  plan: Plan,
+  forms: [Form],
+  standings: [Standing],
+) -> Bool {
+  every entry in plan.entries {
+    if entry.fate is :released(_) {
+      not @is_barred(entry.form.original.digest, listed, forms, standings)
+        and not @is_barred(entry.shown_digest(), listed, forms, standings)
+    }
+  }
+}
+
 pub fn Ledger.are_listed_left_out(self, plan: Plan, listed: Set<Text>) -> Bool {
+  claim result == @leaves_out(listed, plan, plan.forms(), @recognize(plan.forms()))
+
   if listed.is_empty() { return true }
 
   forms = plan.forms()
@@ -44,6 +122,8 @@ pub fn Ledger.are_listed_left_out(self, plan: Plan, listed: Set<Text>) -> Bool {
 }
 
 fn digests_at(paths: Set<Text>, forms: [Form]) -> Set<Text> {
+  claim every digest: Text { result.has(digest) == is_listed(digest, paths, forms) }
+
   var digests = Set<Text>()
   for form in forms {
     if paths.has(form.original.path) { digests.add(form.original.digest) }
@@ -52,11 +132,31 @@ fn digests_at(paths: Set<Text>, forms: [Form]) -> Set<Text> {
   digests
 }
 
+spec fn is_tied(by_tie: Map<Tie, List<Text>>, tie: Tie, digest: Str) -> Bool {
+  by_tie.get(tie) is some(digests) and digests.has(digest)
+}
+
 fn digests_by_tie(forms: [Form], standings: [Standing]) -> Map<Tie, List<Text>> {
   proved require standings.size == forms.size
+  claim every tie: Tie {
+    every digest: Text {
+      is_tied(result, tie, digest) == any at, form in forms {
+        form.original.digest == digest and tie_of(form, standings[at]) == tie
+      }
+    }
+  }
 
   var by_tie = Map<Tie, List<Text>>()
   for at, form in forms {
+    invariant every tie: Tie {
+      every digest: Text {
+        is_tied(by_tie, tie, digest) == any earlier in 0..at {
+          forms[earlier].original.digest == digest
+            and tie_of(forms[earlier], standings[earlier]) == tie
+        }
+      }
+    }
+
     by_tie.get_or_insert(tie_of(form, standings[at]), []).push(form.original.digest)
   }
 
@@ -65,6 +165,18 @@ fn digests_by_tie(forms: [Form], standings: [Standing]) -> Map<Tie, List<Text>> 
 
 // The checksums of all that may be this household's answers, in the ledger or in the tree.
 fn Ledger.answers_of(self, slot: Slot, by_tie: Map<Tie, List<Text>>) -> List<Text> {
+  proved require @has_slot(slot)
+  claim every digest: Text {
+    household = @household(slot)
+    result.has(digest)
+      == (household.digests.has(digest)
+        or household.rival_digests.has(digest)
+        or household.withheld_digest == digest
+        or is_tied(by_tie, :taken_for(slot), digest)
+        or is_tied(by_tie, :left_at(household.path), digest)
+        or any path in household.rival_paths { is_tied(by_tie, :left_at(path), digest) })
+  }
+
   household = @household(slot)
   var answers = household.digests + household.rival_digests
   if household.withheld_digest is some(digest) { answers.push(digest) }

@@ -117,10 +117,10 @@ fn plan_release(options: Options, input: Input) -> Approved {
     )
   }
 
-  // The audit goes by the minimum that was asked for, and the ledger that was saved.
+  // The audit goes by the minimum and the list that were given, and the ledger that was saved.
   claim if succeeds { result.plan.minimum == options.minimum }
-  claim before audit.approve(_, _, earlier, _) {
-    last private_folder.load returned saved and earlier == saved
+  claim before audit.approve(_, _, earlier, listed) {
+    listed == input.listed and last private_folder.load returned saved and earlier == saved
   }
 
   ledger = private_folder.load(options.private.path(), options.first)
