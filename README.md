@@ -31,6 +31,16 @@ Now correct a form. That would take all of Apex out with it, unless its old vers
 
 This prints `Release 3: 15 households (1 stand-in) in 2 groups, 1 file withheld`.
 
+If a household asks not to be shared, list its form:
+
+    file_forms 'Qikiqtaaluk/Pangnirtung/Fiord' 6
+    echo 'Qikiqtaaluk/Pangnirtung/Fiord/3.txt' > not-shared.txt
+    ./settlepool census summer --minimum 5 --neighbors neighbors.csv --private office \
+      --previous winter --leave-out not-shared.txt
+
+This prints `Release 4: 20 households (1 stand-in) in 3 groups, 2 files withheld`. **The list has to be
+given for every release.** It isn't remembered, so a form that's no longer listed can go out again.
+
 **Use the same private folder for every release of a census, back it up, and never share it.** Each
 release limits the later ones, even if it's never shared, so try `--dry-run` first and read its
 warnings. A release that's recorded and then fails or is thrown away counts as seen too. So if it had a
@@ -94,11 +104,42 @@ Their limits:
 - A latecomer at a withdrawn form's very path counts as its correction, and so gets a stand-in. So does
   any other file that's taken for the household without being paired, such as a latecomer that rule 2
   withheld while the form was still there. To withdraw a form for certain, take it out of the folders too.
+- That a file was once paired isn't remembered. Say that a latecomer is paired with a removed form, which
+  then returns and is released. If the form is now withdrawn for good, the latecomer counts as its
+  correction, and the withdrawn form goes out again as a stand-in.
 - Once a paired latecomer is released, it and the form that it was paired with are versions of one
   household, so the latecomer's answers can stand in for that form.
 - A private folder from before this option can't say whether a withheld correction was paired, so it's
   assumed that it was. That household gets no stand-in until a version of it has been released.
 - Reading the folders may move their access times, as any reading does.
+
+## Leaving households out
+
+`--leave-out LIST` names a text file with one questionnaire's path on each line, relative to the source.
+Paths are compared exactly. Empty lines, repeated lines, Windows line endings and a byte order mark are
+allowed. Any other line refuses the run, and the message gives the first one's number. That includes a
+folder, and a file that's set aside, such as a backup. A list that can't be read stops the run. Nothing is
+recorded in either case. If the option is repeated, every list applies.
+
+Each listed file is withheld, and so is whatever else may have its household's answers:
+
+- any file with the same bytes
+- if it may be a released household's, by its bytes, its path or pairing, that household's other versions
+  and their copies. So neither a backup nor a stand-in goes out in its place.
+
+A listed household that was released before counts as missing, so others of its group are left out to
+hide it. That may be the whole group.
+
+The list's limits:
+
+- **A version that can't be linked to the listed file has to be listed too.** That's one with other bytes,
+  if the household was never released, or if the limits below keep either file from being recognized.
+  Where a listed form isn't recognized, take its old versions out of the `--previous` folders too.
+- It goes by today's paths, so bring it up to date when forms are renamed. A path with a line break in
+  it can't be listed.
+- Doubt counts against sharing. Another household with the very same answers is left out too, and so is
+  one that a listed latecomer was taken for, or is withheld beside under rule 2 below.
+- Keep the list out of the districts' folders, where it would count as a household and be released.
 
 ## Re-saved and copied forms
 
@@ -166,6 +207,9 @@ a plan which passes does keep them, and only tested that plans pass.
 - A stand-in has the checksum that its household last added to the ledger, and is released in place of the
   one file in the tree that was taken for that household. That file wasn't paired, and the ledger doesn't
   have the household as paired.
+- No listed file is released or has a stand-in, and nothing is released with its checksum. Nor is anything
+  with a checksum of a released household that the file may be from. A household's checksums are those in
+  the ledger, and those of the file that was taken for it and of the files left over at its known paths.
 
 A copied file must also have the checksum that the scan found. The runtime lets the program write
 only to the release and the private folder.
@@ -174,6 +218,9 @@ only to the release and the private folder.
 
 - *The scan.* Each file that the walk lists is either a questionnaire of the district that it's in, or
   set aside. That the walk finds every file, and which are set aside, is only tested.
+- *The list.* It's refused just if a line is neither empty nor a questionnaire's path, and the first such
+  line is named. Otherwise its paths are just its lines. Dropping the byte order mark, and handing every
+  list's paths on to the run, is only tested.
 - *Names.* A fresh name is 16 random bytes and the extension. That the names have no say in who is
   withheld is only tested.
 - *Recognizing.* No two files are taken for one household, and none for a household unless they share a
@@ -212,8 +259,10 @@ histories in which the minimum changes too. One follows bytes, and meets copies 
 The other subtracts bare counts, in histories where no file can be taken for the wrong household. A
 third test expects re-saved places to give the same counts under new names as under their old ones. A
 fourth corrects forms in place, scatters their backups and copies, and expects each to count once. Both
-researchers and the fourth test also meet stand-ins.
+researchers and the fourth test also meet stand-ins and lists, and that test expects none of a listed
+household's answers to go out, whichever of its files is listed.
 
 A release of 340,000 households took 21 seconds and 1.1 GB of memory. The next, with every form
 re-saved, took 31 seconds and 1.2 GB, and one with every form corrected beside its backup took 39
 seconds and 1.7 GB. One with 40,000 stand-ins, given three earlier releases, took 31 seconds and 1.5 GB.
+One with 40,000 listed forms took 21 seconds and 1.0 GB.
