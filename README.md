@@ -194,60 +194,66 @@ Their limits:
 
 ## What's checked
 
+**Nothing proves that a file is taken for the right household.** Below, a household's file means the one
+that the program took for it. Where that's wrong, every check can pass while a pool is given away, or a
+listed or withdrawn household's answers go out. The limits above and the two bugs in REVIEWS.md are such
+cases. Files count as having the same bytes if their SHA-256 checksums are equal.
+
 **Checked on every run.** An audit stops the run unless its plan keeps these rules. It's proved that
 a plan which passes does keep them, and only tested that plans pass.
 
-- Each questionnaire that the scan found has exactly one fate.
-- Each group holds today's minimum. So do its newcomers, if it has any, and so do its files whose bytes
-  have never been released.
+- Each questionnaire that the scan found is either released once or withheld.
+- Each group holds today's minimum. So do its newcomers, and its files whose bytes have never been
+  released, if it has any.
 - No group is put under a tiny place, or one that a member isn't in.
 - Groups have separate folders, and files have separate paths.
-- Households that every release has shown alike are at least as many as they were promised.
+- Comparing releases sets apart no fewer households than the minimum that they were first released under.
+  Two are set apart if a release has only one of them, or has them in different folders or versions. A raised
+  minimum applies from then on, except that a group which was already smaller only has to stay whole.
 - No file that's taken for a copy or a second version is released, unless the minimum is 1.
-- A stand-in has the checksum that its household last added to the ledger, and is released in place of the
-  one file in the tree that was taken for that household. That file wasn't paired, and the ledger doesn't
-  have the household as paired.
-- No listed file is released or has a stand-in, and nothing is released with its checksum. Nor is anything
-  with a checksum of a released household that the file may be from. A household's checksums are those in
-  the ledger, and those of the file that was taken for it and of the files left over at its known paths.
+- A stand-in is its household's newest version, and is released in place of that household's file. A
+  household that was paired gets none until a version of it has been released.
+- No listed file is released or has a stand-in, and nothing is released with its bytes.
+- If a listed file is a known version of a released household, none of its known versions is released. Those
+  are the ones in the ledger, its file, and the files left over at its known paths. They don't include a file
+  at its path that was taken for another household.
 
-A copied file must also have the checksum that the scan found. The runtime lets the program write
+A copied file must also have the bytes that the scan found. The runtime lets the program write
 only to the release and the private folder.
 
 **Proved,** with where each proof stops:
 
-- *The scan.* Each file that the walk lists is either a questionnaire of the district that it's in, or
-  set aside. That the walk finds every file, and which are set aside, is only tested.
+- *The scan.* Each file that's found is either a questionnaire of the district that it's in, or set aside.
+  That every file is found, and which are set aside, is only tested.
 - *The list.* It's refused just if a line is neither empty nor a questionnaire's path, and the first such
-  line is named. Otherwise its paths are just its lines. Dropping the byte order mark, and handing every
-  list's paths on to the run, is only tested.
+  line is named. Otherwise its paths are just its lines. Handling line endings and the byte order mark, and
+  handing every list's paths on to the run, is only tested.
 - *Names.* A fresh name is 16 random bytes and the extension. That the names have no say in who is
   withheld is only tested.
-- *Recognizing.* No two files are taken for one household, and none for a household unless they share a
-  district, or the ledger has the file's checksum or path for it. A file is a newcomer only if its
-  district has no missing household left. One with a released checksum is taken for a household that
-  released it, or else withheld by rule 1, which withholds no other file. No file is a newcomer or is
-  paired if it's at a household's last path, or has a path or a checksum that the ledger keeps as
-  withheld for one. No newcomer has the bytes of a correction in the tree, or of a file that rule 2
-  withholds. That rule 2 withholds no others, and which of several possible households a file is taken
-  for, is only tested.
-- *The ledger.* After a release it has every earlier household and released checksum, and the new ones.
-  It has the path and the checksum of each file that's found to be a household's second version under
-  rule 2, but that they last beyond the next release is only tested. Two households stay together just
-  if they were together or are both newcomers, and the release shows them alike. No promise is lowered.
-  A stand-in counts as its version, and its correction's checksum is kept as withheld. A household that's
-  paired stays marked until it's released, but what's assumed of an older ledger is only tested.
-  This goes by whom each file was taken for, so it doesn't cover the limits above.
-- *Withholding.* Given how many of a group are in each version and have stand-ins, the numbers that are
-  chosen are safe. That they release the most households, with the fewest stand-ins, is only tested,
-  against a search of every way. So is counting and picking the households.
-- *Writing.* The list to write has each released file or stand-in once, at its planned path, and no
-  folder that doesn't lead to one. Its items are described in order of path, with the uniform time. That
-  this makes the same tree on the disk is only tested.
-- *The order of a run.* The ledger is read after the lock is taken, and the audit goes by it. The
-  approved plan is recorded once its last file is copied, and no release succeeds without that. That
-  the lock is held to the end, and the release appears only afterward, is only tested. A dry run writes
-  no file.
+- *Recognizing.* No two files are taken for one household. A file is taken for one only if they share a
+  district, or the ledger has the file's bytes or path for it. Of the three rules for re-saved and copied forms:
+  1. A file with released bytes is taken for a household that released them, or else for a copy. This rule
+     applies to no other file.
+  2. A file is neither a newcomer nor paired if it's at a household's last path, or has a path or bytes that
+     the ledger keeps as withheld for one. No newcomer has the bytes of a correction in the tree, or of a
+     file that this rule withholds. That it withholds no others is only tested.
+  3. A file is a newcomer only if its district has no missing household left.
+- *The ledger.* A release adds its households and their released bytes, and loses no earlier ones. Two
+  households stay together just if they were together or are both newcomers, and the release shows them
+  alike. No household's minimum is lowered. A stand-in is recorded as the version that it is, and its
+  correction as withheld. A paired household stays marked until it's released, but what's assumed of an
+  older ledger is only tested. The path and the bytes of each file that rule 2 withholds are recorded, but
+  that they last beyond the next release is only tested.
+- *Withholding.* In the numbers that are chosen for an earlier group, each version's share, and the share
+  that's left out, is empty or reaches its minimum. That they release the most households, with the fewest
+  stand-ins, is only tested, against a search of every way. So is counting and picking the households.
+- *Writing.* The program asks for each released file or stand-in to be written once, at its planned path, and
+  for no empty folder but an empty release's own. It asks in order of path, with the uniform modification
+  time. That the disk then has this tree is only tested.
+- *The order of a run.* A release takes the lock before it reads the ledger, and the audit goes by that
+  ledger. The audited plan is recorded once its last file is copied, and no release succeeds without that.
+  That the lock is held to the end, and the release appears only after it's recorded, is only tested. A dry
+  run writes no file.
 
 **Only tested,** besides those: which groups are pooled; pools' numbers; reading the `--previous`
 folders, and that they never make a release smaller; the report, including its warnings and its list of
@@ -255,12 +261,12 @@ withheld files; saving and reading the ledger; times and modes on a real disk; a
 and simultaneous runs. Generated releases are checked from their trees and reports alone.
 
 That the ledger sees all that a researcher could is tested against two simulated ones, on generated
-histories in which the minimum changes too. One follows bytes, and meets copies and identical files.
-The other subtracts bare counts, in histories where no file can be taken for the wrong household. A
-third test expects re-saved places to give the same counts under new names as under their old ones. A
-fourth corrects forms in place, scatters their backups and copies, and expects each to count once. Both
-researchers and the fourth test also meet stand-ins and lists, and that test expects none of a listed
-household's answers to go out, whichever of its files is listed.
+histories in which the minimum changes too. One follows bytes, and meets copies and identical files. The
+other subtracts bare counts, in histories where no file can be taken for the wrong household. A third
+test expects re-saved places to give the same counts under new names as under their old ones, but it has
+no lists. A fourth corrects forms in place, scatters their backups and copies, and expects each to count
+once. Both researchers and the fourth test also meet stand-ins and lists, and that test expects none of
+a listed household's answers to go out, whichever of its files is listed.
 
 A release of 340,000 households took 21 seconds and 1.1 GB of memory. The next, with every form
 re-saved, took 31 seconds and 1.2 GB, and one with every form corrected beside its backup took 39
