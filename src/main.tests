@@ -896,6 +896,45 @@ test "a listed correction's old answers go out neither as a stand-in nor as a ba
   })
 }
 
+fn private_file(name: Str) -> Text { read_file("private/{name}") else panic("it was saved") }
+
+test "the office's own records refuse the run if they're among the forms" with scenarios {
+  with_districts([("Q/C/c", 12)], () => {
+    _ = make_release(1)
+    (ledger, first_report) = (private_file("ledger.json"), private_file("report-1.txt"))
+    _ = make_release(2)
+    dry_run = run_command("census out3 {minimum_five} --dry-run").stdout
+    write_file("list.txt", "Q/C/c/2.txt\n")
+
+    (path, bytes, what, options) = each(
+      ("Q/C/office/ledger.json", ledger, "is a private ledger", ""),
+      ("Q/C/office/report-1.txt", first_report, "is a private report", ""),
+      ("Q/C/c/13.txt", ledger, "is a private ledger", ""),
+      ("Q/C/c/preview.txt", dry_run, "is a private report", ""),
+      ("Q/C/c/optout.txt", "Q/C/c/1.txt\n", is_a_list, "--leave-out census/Q/C/c/optout.txt"),
+      ("Q/C/c/13.txt", "Q/C/c/2.txt\n", is_a_list, "--leave-out list.txt"),
+    )
+    write_file("census/{path}", bytes)
+    before = main_host().edit_disk(disk => copy disk.files)
+    expect run_command("census out3 {minimum_five} {options}{each("", " --dry-run")}")
+      == refusal("\"census/{path}\" {what}, so move it out of the districts' folders")
+    expect main_host().edit_disk(disk => disk.files == before and not disk.is_folder("out3"))
+  })
+}
+
+const is_a_list = "has the bytes of a --leave-out list"
+
+test "the office's records may be where they're no questionnaires" with scenarios {
+  with_districts([("Q/C/c", 12)], () => {
+    _ = make_release(1)
+    write_file("census/optout.txt", "Q/C/c/1.txt\n")
+    write_file("census/Q/C/c/ledger.bak", private_file("ledger.json"))
+    write_file("census/Q/report-1.txt", private_file("report-1.txt"))
+    expect run_command("census out2 {minimum_five} --leave-out census/optout.txt").stdout
+      .starts_with("Release 2: 7 households in 1 group, 8 files withheld")
+  })
+}
+
 // The bytes of each file below a folder, by its path from there.
 fn files_below(top: Str) -> Map<Text, Text> {
   Map.of_pairs(main_host().edit_disk(disk => disk.files.filter_map((path, bytes) => {
