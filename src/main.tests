@@ -1017,3 +1017,33 @@ test "every release on the disk agrees with its report, and keeps the rules" (
     expect_faithful_release(2, minimums[1], previous)
   })
 }
+
+test "whatever the program writes for the office refuses the run as a form, and a quotation doesn't" (
+  districts: [(Address, Handful); 3],
+  minimums: [Few; 2],
+  is_corrected: Bool,
+  choice: u8,
+  address: Address,
+) with scenarios {
+  set_time_limit(120s)
+  with_districts([], () => {
+    for at, (home, count) in districts { file_forms("{home.place()}", 10 * at, count) }
+    _ = make_release(1, minimums[0])
+    var records = files_below("private").values()
+    if is_corrected {
+      write_file("census/{districts[0].0.place()}/0.txt", "corrected")
+    }
+
+    _ = make_release(2, 1000 * Int(choice > 200) + minimums[1], previous: [1])
+    records += files_below("private").values()
+    records.push(run_command("census out3 {minimum_five} --dry-run").stdout)
+
+    (path, record) = ("census/{address.place()}/stray", records[choice % records.size])
+    write_file(path, record)
+    ended = run_command("census out3 {minimum_five}")
+    expect ended.exit_code == 2 and ended.stderr.contains(path) and files_below("out3").is_empty()
+
+    write_file(path, "We were shown this: {record}")
+    expect run_command("census out3 {minimum_five}").exit_code == 0
+  })
+}
