@@ -1,10 +1,7 @@
 # Notes
 
 ## Open questions
-- **Should a form be withheld because it has the very bytes of a listed household's?** It may be a copy, or
-  another household that gave the same answers, and nothing tells them apart. It's withheld today, since a
-  release must never have a listed household's answers. If many households give the same answers, listing
-  one of them leaves them all out.
+None.
 
 ## Rules that must always hold
 1. Every released group holds at least the minimum number of households.
@@ -30,6 +27,8 @@
     not in a copy, another version or a stand-in that the tree or the ledger links to it.
 15. A line of that list that's neither empty nor a questionnaire's path refuses the run, and nothing is
     recorded. The list applies to its own run only.
+16. A questionnaire that's an unedited ledger or report, or has the bytes of one of the run's lists,
+    refuses the run, and nothing is recorded.
 
 ## Other rules
 - These are listed as withheld, and never counted: symbolic links, special files, a second hard link

@@ -60,6 +60,15 @@ they're true forms. Places may have such names. If one of these files was once r
 that household now counts as missing. **Other stray files, such as notes.txt, count as households,** and
 removing them is the office's job.
 
+The run is refused, even a dry run, if a questionnaire is one of the program's own ledgers or reports,
+however old, or has the very bytes of one of the run's `--leave-out` lists. The message names the file, and
+nothing is recorded. This has two limits:
+
+- **Edited copies aren't recognized,** and nor is a list that the run wasn't given. A ledger or a report
+  is known by its first lines, so any change to those hides it, even new line endings.
+- **Nothing stops a private folder from being put inside an earlier release,** unless that release is
+  given to `--previous`. Look through a release before you hand it over.
+
 It works within each settlement, then each region, then the whole census. Small groups first join
 their neighbors. Those that are left are lifted into one pool, and if that's still small, it joins
 another group in the same place. A pool's path names only the place that all its members share.
@@ -139,7 +148,7 @@ The list's limits:
   it can't be listed.
 - Doubt counts against sharing. Another household with the very same answers is left out too, and so is
   one that a listed latecomer was taken for, or is withheld beside under rule 2 below.
-- Keep the list out of the districts' folders, where it would count as a household and be released.
+- Keep old lists out of the districts' folders, where they would count as households and be released.
 
 ## Re-saved and copied forms
 

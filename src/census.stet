@@ -2,6 +2,7 @@
 import codec
 import io
 import sha256
+import ./office_records { OfficeRecord }
 import ./places { Place, district_depth }
 
 // One household's form.
@@ -24,6 +25,9 @@ pub table Flaw | text: Str {
 }
 
 pub data Stray { path: Text, flaw: Flaw }
+
+// One of the office's own records would count as a household, and undo the pooling if it went out.
+pub data MisplacedRecord { path: Text, record: OfficeRecord }
 
 // Everything in the tree but its folders.
 pub data Census { questionnaires: List<Questionnaire> = [], strays: List<Stray> = [] }
@@ -57,21 +61,33 @@ spec fn is_in_its_district(questionnaire: Questionnaire) -> Bool {
   questionnaire.district.names == questionnaire.path.cut_last('/').0.parts('/')
 }
 
-// The SHA-256 of a file that a walk of the folder listed, in hex.
-pub fn read_digest(folder: io.Folder, entry: io.Entry) -> Text {
+// A file's SHA-256 in hex, and enough of its first bytes to tell whether it's an office record.
+pub data Contents { digest: Text, head: List<u8> }
+
+// Reads a file that a walk of the folder listed.
+pub fn read_contents(folder: io.Folder, entry: io.Entry) -> Contents {
   file = folder.open(entry.name)
   if file.stat() != entry.stat { fail file.error(:changed) }
 
-  var hash = sha256.Sha256()
-  file.read_with(chunk => hash.add(chunk))
-  codec.hex(hash.digest())
+  var hash = sha256.Sha256(), head = List<u8>()
+  file.read_with(chunk => {
+    hash.add(chunk)
+    head.extend(chunk.first_items(office_records.head_size - head.size))
+  })
+
+  Contents { digest: codec.hex(hash.digest()), head }
 }
 
 fn read_questionnaire(source: io.Folder, entry: io.Entry) -> Questionnaire {
   claim if succeeds { result.path == entry.name and is_in_its_district(result) }
 
   district = Place.parse(entry.name.cut_last('/').0) else panic("it's in a district's folder")
-  Questionnaire { path: entry.name, district, digest: read_digest(source, entry) }
+  contents = read_contents(source, entry)
+  if office_records.recognize(contents.head) is some(record) {
+    fail MisplacedRecord { path: entry.name, record }
+  }
+
+  Questionnaire { path: entry.name, district, digest: contents.digest }
 }
 
 // Fails if anything can't be read. Skipping a folder would leave its questionnaires unlisted.

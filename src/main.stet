@@ -1,10 +1,12 @@
 // settlepool: copies a census tree for researchers, pooling the places that are too small.
 import cli
+import codec
 import error
 import io
+import sha256
 import system
 import ./audit { Approved }
-import ./census { Census }
+import ./census { Census, MisplacedRecord }
 import ./groups { Minimum }
 import ./leave_out
 import ./neighbors { Neighbors }
@@ -76,6 +78,11 @@ fn read_neighbors(path: Path) -> Neighbors {
 
 fn read_list(path: Path, found: Census) -> Set<Text> {
   list = io.read(path)
+  digest = codec.hex(sha256.sha256(list))
+  if found.questionnaires.first_where(form => form.digest == digest) is some(form) {
+    fail MisplacedRecord { path: form.path, record: :list }
+  }
+
   leave_out.parse(list, found.questionnaires) catch line {
     fail Refusal {
       message: "{path}: line {line.number} isn't the path of a questionnaire in the source",
@@ -201,6 +208,10 @@ fn main() -> u8 {
   run(options) catch failure {
     return match failure {
       Refusal(refusal) => io.report(2, "settlepool: {refusal.message}")
+      MisplacedRecord(file) => io.report(
+        2,
+        "settlepool: the source's {file.path} {file.record.text}, so move it out of the districts",
+      )
       LedgerProblem(problem) =>
         io.report(2, "settlepool: {options.private.path()} {problem.message}")
       TimesNotSet(_) =>

@@ -917,7 +917,7 @@ test "the office's own records refuse the run if they're among the forms" with s
     write_file("census/{path}", bytes)
     before = main_host().edit_disk(disk => copy disk.files)
     expect run_command("census out3 {minimum_five} {options}{each("", " --dry-run")}")
-      == refusal("\"census/{path}\" {what}, so move it out of the districts' folders")
+      == refusal("the source's {path} {what}, so move it out of the districts")
     expect main_host().edit_disk(disk => disk.files == before and not disk.is_folder("out3"))
   })
 }
@@ -1038,12 +1038,12 @@ test "whatever the program writes for the office refuses the run as a form, and 
     records += files_below("private").values()
     records.push(run_command("census out3 {minimum_five} --dry-run").stdout)
 
-    (path, record) = ("census/{address.place()}/stray", records[choice % records.size])
-    write_file(path, record)
+    (path, record) = ("{address.place()}/stray", records[choice % records.size])
+    write_file("census/{path}", record)
     ended = run_command("census out3 {minimum_five}")
     expect ended.exit_code == 2 and ended.stderr.contains(path) and files_below("out3").is_empty()
 
-    write_file(path, "We were shown this: {record}")
+    write_file("census/{path}", "We were shown this: {record}")
     expect run_command("census out3 {minimum_five}").exit_code == 0
   })
 }

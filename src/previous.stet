@@ -47,7 +47,7 @@ pub fn scan(folders: [io.Folder]) -> Previous uses files.read {
 
       counted.add(identity)
       if entry.stat.kind is :file {
-        (name, digest) = (folder.name_of(entry.name), census.read_digest(folder, entry))
+        (name, digest) = (folder.name_of(entry.name), census.read_contents(folder, entry).digest)
         previous.add(EarlierFile { folder: at, path: entry.name, name, digest })
       } else {
         previous.unread += 1
