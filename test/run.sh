@@ -115,3 +115,12 @@ expect 'a list with no name' "$code $(ls private | wc -l)" '2 4'
 release_again --leave-out private/list
 expect 'left out' "$code $(cat "again/$inlet"/* | grep late | sort | tr '\n' ' ')" \
   '0 late 5 late 6 late 7 '
+
+# A release counts even if its summary is lost, and the office is told so.
+code=0
+"$PROGRAM" census unheard --minimum 3 --neighbors neighbors.csv --private other --first \
+  > /dev/full 2> err || code=$?
+expect 'lost summary' "$code $(grep -c 'release 1 was made and recorded' err)" '1 1'
+expect 'unheard release' "$(find unheard -type f | wc -l)" 17
+"$PROGRAM" census heard --minimum 3 --neighbors neighbors.csv --private other > out
+expect 'next release' "$(head -1 out | cut -d : -f 1)" 'Release 2'
