@@ -48,7 +48,8 @@ group of 3 under a minimum of 3, those 3 can later go missing with no cover, eve
 ever get releases with a higher minimum.
 
 A row of the neighbor table names two regions, settlements or districts, and holds both ways. The
-exit code is 0 on success, 2 if the command was refused, and 1 if a file couldn't be read or written.
+exit code is 0 on success, 2 if the command was refused, and 1 if a file couldn't be read or written. It's
+also 1 if a release's summary can't be printed, and standard error then says that it was made and recorded.
 
 ## How it pools
 

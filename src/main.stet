@@ -45,6 +45,9 @@ Options is cli.Cli {
 // The command can't be carried out as it was given.
 data Refusal { message: LogLine }
 
+// The release is there and counts, although the office couldn't be told.
+data SummaryLost { release: Size, cause: io.Error }
+
 type Input {
   sources: Sources,
   census: Census,
@@ -179,14 +182,20 @@ fn publish(options: Options, input: Input) {
     () => private_folder.record(private, approved, text),
   )
 
-  Console.print("{title}: {report.summary(approved.plan, input.census.strays)}")
-  Console.line("Private report: {private_folder.report_path(private, approved.ledger.releases)}")
+  number = approved.ledger.releases
+  summary = report.summary(approved.plan, input.census.strays)
+  pointer: LogLine = "Private report: {private_folder.report_path(private, number)}"
+  var lost: io.Error? = none
+  io.write_stdout("{title}: {summary}\n{pointer}\n") catch e { lost = e }
+
   warnings = report.warnings(approved.plan, input.neighbors).size
   if warnings > 0 {
     io.print_error(
       "settlepool: read the report's {warnings.with_noun("warning", "warnings")} first"
     )
   }
+
+  if lost is some(cause) { fail SummaryLost { release: number, cause } }
 }
 
 fn run(options: Options) {
@@ -216,6 +225,10 @@ fn main() -> u8 {
         io.report(2, "settlepool: {options.private.path()} {problem.message}")
       TimesNotSet(_) =>
         io.report(1, "settlepool: the disk of {options.release.path()} won't set times")
+      SummaryLost(lost) => io.report(
+        1,
+        "settlepool: release {lost.release} was made and recorded, but its summary was lost: {lost.cause}",
+      )
       io.Error(e) => io.report(1, "settlepool: {e}")
       error.Error(e) => io.report(1, "settlepool: can't write the release: {e.detail()}")
     }
