@@ -935,6 +935,71 @@ test "the office's records may be where they're no questionnaires" with scenario
   })
 }
 
+fn paths_in(district: Str, first: Int, last: Int, ending: Str = ".txt") -> List<Text> {
+  List.filled_by(last - first + 1, index => "{district}/{(first + index).zero_pad(2)}{ending}")
+}
+
+// Like `file_forms`, but the names have two digits, so that they sort by number.
+fn file_in_order(district: Str, first: Int, last: Int) {
+  for at, path in paths_in(district, first, last) {
+    write_file("census/{path}", "{district} {first + at}")
+  }
+}
+
+fn resave_as(sources: [Text], targets: [Text]) {
+  for at, source in sources {
+    answers = read_file("census/{source}") else panic("it was filed")
+    remove_file("census/{source}")
+    write_file("census/{targets[at]}", "{answers}\r\n")
+  }
+}
+
+// New names for these of Q/C/c's forms, which sort as the old ones do, or the other way.
+fn new_names(first: Int, last: Int, is_reversed: Bool) -> List<Text> {
+  names = paths_in("Q/C/c", first, last, ".csv")
+  if is_reversed { names.reversed() } else { names }
+}
+
+test "re-saved forms aren't taken for households that were already gone" with scenarios {
+  (households, tiny, expected) = each(
+    (10, 2, ["Q/pool-1=12", "Q/pool-1=7", "", ""]),
+    (20, 0, ["Q/C/c=20", "Q/C/c=15", "Q/C/c=15", "Q/C/c=15"]),
+  )
+  with_districts([("Q/T/t", tiny)], () => {
+    file_in_order("Q/C/c", 1, households)
+    expect make_release(1).groups == expected[0]
+    remove_files(paths_in("Q/C/c", 1, 5))
+    expect make_release(2).groups == expected[1]
+    resave_as(paths_in("Q/C/c", 6, households), new_names(6, households, each(false, true)))
+    for number in 3..=4 { expect make_release(number).groups == expected[number - 1] }
+  })
+}
+
+test "re-saving a district that has listed forms doesn't give its pool away" with scenarios {
+  (earlier, names) = (each(0, 1), new_names(1, 10, each(false, true)))
+  with_districts([("Q/T/t", 2)], () => {
+    file_in_order("Q/C/c", 1, 10)
+    if earlier == 1 { expect make_release(1).groups == "Q/pool-1=12" }
+    expect make_release(earlier + 1, list: paths_in("Q/C/c", 1, 5).join("\n")).groups
+      == "Q/pool-1=7"
+    resave_as(paths_in("Q/C/c", 1, 10), names)
+    expect make_release(earlier + 2, list: names[..5].join("\n")).groups == ""
+  })
+}
+
+test "one listed form doesn't keep its re-saved district out" with scenarios {
+  names = new_names(1, 9, each(false, true))
+  with_districts([], () => {
+    file_in_order("Q/C/c", 1, 9)
+    expect make_release(1, list: "Q/C/c/01.txt").groups == "Q/C/c=8"
+    resave_as(paths_in("Q/C/c", 1, 9), names)
+    for number in 2..=3 {
+      expect make_release(number, list: names[0]).groups == "Q/C/c=8"
+      expect contents_of("out{number}") == answers_in("Q/C/c", 2, 9).map(line => "{line}\r\n")
+    }
+  })
+}
+
 // The bytes of each file below a folder, by its path from there.
 fn files_below(top: Str) -> Map<Text, Text> {
   Map.of_pairs(main_host().edit_disk(disk => disk.files.filter_map((path, bytes) => {
