@@ -88,6 +88,8 @@ data Filed {
   answers: Text,
   edits: Int = 0,
   is_present: Bool = true,
+  // It's on every list, under whatever name it has by then.
+  has_opted_out: Bool = false,
 }
 
 fn apply(edit census: List<Filed>, at: Size, change: Change) {
@@ -152,7 +154,8 @@ fn History.release(edit self, forms: [Form]) -> Plan {
     if @kept[at % 5] { kept.push(bytes) }
   }
 
-  asking = @listed.filter_map(choice => forms.get(choice % max(forms.size, 1))?.original)
+  var asking = @listed.filter_map(choice => forms.get(choice % max(forms.size, 1))?.original)
+  asking += forms_of(@census.filter(filed => filed.has_opted_out)).map(found => found.original)
   listed = Set.of(asking.map(original => original.path))
   plan = planning.plan(forms, @ledger, @minimum, neighbors, folder_with(kept), listed)
   if not kept.is_empty() {
@@ -308,6 +311,40 @@ test "forms that are saved under new names give the counts that they would under
 ) {
   var renamed = History { minimum }
   renamed.play(first_arrivals, [])
+  var in_place = copy renamed
+  for round in rounds {
+    expect renamed.play_round(round, :resave(round.shuffle)) == in_place.play_round(round, :correct)
+  }
+}
+
+type Loss = withdraw | opt_out | opt_in
+
+fn History.lose(edit self, first: u8, count: Few, loss: Loss) {
+  for offset in 0..count {
+    edit filed = @census[(Int(first) + offset) % @census.size]
+    if loss is :withdraw {
+      filed.is_present = false
+    } else {
+      filed.has_opted_out = loss is :opt_out
+    }
+  }
+}
+
+test "new names give the old names' counts, whoever earlier releases found gone or listed" (
+  first_arrivals: [(Address, Few); 5],
+  losses: [(u8, Few, Loss, (Address, Few)?); 3],
+  rounds: [Round; 2],
+  minimum: Few,
+) {
+  set_time_limit(120s)
+  var renamed = History { minimum }
+  for (address, count) in first_arrivals { renamed.arrive(address, count) }
+  for (first, count, loss, latecomers) in losses {
+    renamed.lose(first, count, loss)
+    if latecomers is some((address, arriving)) { renamed.arrive(address, arriving) }
+    renamed.play([], [])
+  }
+
   var in_place = copy renamed
   for round in rounds {
     expect renamed.play_round(round, :resave(round.shuffle)) == in_place.play_round(round, :correct)
