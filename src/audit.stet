@@ -32,12 +32,7 @@ pub type Violation =
   | wrong_stand_in
   | listed_answers
 
-pub fn approve(
-  take plan: Plan,
-  forms: [Form],
-  earlier: Ledger,
-  listed: Set<Text> = Set(),
-) -> Approved {
+pub fn approve(take plan: Plan, forms: [Form], earlier: Ledger) -> Approved {
   // Each questionnaire has exactly one fate.
   claim if succeeds { result.plan.entries.map(entry => entry.form) == forms }
 
@@ -51,7 +46,7 @@ pub fn approve(
 
   // Subtracting the earlier releases leaves a folder's newcomers, so they reach the minimum alone.
   claim if succeeds {
-    ledgers.hides_newcomers(old plan, earlier.recognize((old plan).forms()))
+    ledgers.hides_newcomers(old plan, earlier.standings(old plan))
   }
 
   // So do the files in a folder that researchers haven't seen, whoever they were taken for.
@@ -59,24 +54,24 @@ pub fn approve(
 
   // Researchers would know a copy's bytes, and could single it out. A rival would count twice.
   claim if succeeds and (old plan).minimum > 1 {
-    ledgers.withholds_copies(old plan, earlier.recognize((old plan).forms()))
+    ledgers.withholds_copies(old plan, earlier.standings(old plan))
   }
 
   // A stand-in is its own household's newest version, in place of the one form that was taken for
   // it.
   claim if succeeds {
-    earlier.allows_stand_ins(old plan, earlier.recognize((old plan).forms()))
+    earlier.allows_stand_ins(old plan, earlier.standings(old plan))
   }
 
   // Nothing is released that may be from the same household as a listed file.
   claim if succeeds {
-    earlier.leaves_out(listed, old plan, (old plan).forms(), earlier.recognize((old plan).forms()))
+    earlier.leaves_out((old plan).listed, old plan, (old plan).forms(), earlier.standings(old plan))
   }
 
   // Whoever they're taken for, researchers get neither a listed file's bytes nor a stand-in for it.
   claim if succeeds {
     every asking in result.plan.entries {
-      if listed.has(asking.form.original.path) {
+      if result.plan.listed.has(asking.form.original.path) {
         asking.fate is :withheld(_) and every entry in result.plan.entries {
           if entry.fate is :released(_) { entry.shown_digest() != asking.form.original.digest }
         }
@@ -86,7 +81,7 @@ pub fn approve(
 
   if plan.forms() != forms { fail Violation.not_accounted_for }
   if not earlier.are_stand_ins_allowed(plan) { fail Violation.wrong_stand_in }
-  if not earlier.are_listed_left_out(plan, listed) { fail Violation.listed_answers }
+  if not earlier.are_listed_left_out(plan) { fail Violation.listed_answers }
 
   sizes = tally(plan.entries)
   for entry in plan.entries {

@@ -77,13 +77,14 @@ test "a plan is refused if a file would replace another, or be in a folder of it
 fn approve_stand_in(digest: Str, forms: [Form], earlier: Ledger, listed: [Text] = []) -> Approved {
   var entries = sent_to("N", forms)
   entries[0].stand_in = Frozen.of(earlier_file(digest))
-  approve(plan_of(entries), forms, earlier, Set.of(listed))
+  approve(Plan { ..plan_of(entries), listed: Set.of(listed) }, forms, earlier)
 }
 
 test "a stand-in counts as unchanged, and its correction is remembered as withheld" {
   forms = filed("N/A/a", 0, 3)
   earlier = Ledger().after(plan_of(sent_to("N", forms)))
   var expected = Ledger { ..earlier, releases: 2 }
+  for edit household in expected.cohorts[0].households { household.last_found = 2 }
   expected.cohorts[0].households[0].withheld_digest = "answers 0, corrected"
   expect approve_stand_in("answers 0", corrected(forms[..1]) + forms[1..], earlier).ledger
     == expected
@@ -114,12 +115,16 @@ test "a plan is refused if it releases a listed form, or its backup" {
   forms = filed("N/A/a", 0, 3)
   earlier = Ledger().after(plan_of(sent_to("N", forms)))
   listed: Set<Text> = Set.of(["N/A/a/0"])
-  expect approve(plan_of(sent_to("N", forms)), forms, earlier, listed) fails :listed_answers
+  expect approve(
+    Plan { ..plan_of(sent_to("N", forms)), listed },
+    forms,
+    earlier,
+  ) fails :listed_answers
 
   correction = Entry { form: corrected(forms)[0], fate: :withheld(:listed) }
   plan = plan_of([correction] + sent_to("N", refiled(forms[..1], "N/A/a") + forms[1..]))
   expect approve(plan, plan.forms(), earlier) succeeds
-  expect approve(plan, plan.forms(), earlier, listed) fails :listed_answers
+  expect approve(Plan { ..plan, listed }, plan.forms(), earlier) fails :listed_answers
 }
 
 test "a stand-in is refused for a listed form" {

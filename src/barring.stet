@@ -108,13 +108,12 @@ pub spec fn Ledger.leaves_out(
   }
 }
 
-pub fn Ledger.are_listed_left_out(self, plan: Plan, listed: Set<Text>) -> Bool {
-  claim result == @leaves_out(listed, plan, plan.forms(), @recognize(plan.forms()))
+pub fn Ledger.are_listed_left_out(self, plan: Plan) -> Bool {
+  claim result == @leaves_out(plan.listed, plan, plan.forms(), @standings(plan))
 
-  if listed.is_empty() { return true }
+  if plan.listed.is_empty() { return true }
 
-  forms = plan.forms()
-  barred = @barred_digests(listed, forms, @recognize(forms))
+  barred = @barred_digests(plan.listed, plan.forms(), @standings(plan))
   plan.entries.all(entry => {
     entry.fate is :withheld(_)
       or not (barred.has(entry.form.original.digest) or barred.has(entry.shown_digest()))

@@ -67,7 +67,7 @@ fn Office.release(edit self) {
   }
 
   plan = planning.plan(forms, @ledger, @minimum, table_of(@borders), folder_with(@released), listed)
-  @ledger = audit.approve(plan, forms, @ledger, listed).ledger
+  @ledger = audit.approve(plan, forms, @ledger).ledger
   for entry in plan.entries {
     if @uses_stand_ins and entry.fate is :released(_) { @released.push(entry.shown_digest()) }
   }

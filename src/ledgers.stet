@@ -5,7 +5,7 @@
 // change in only one. Households that they can't tell apart in those ways form a *cohort*. Whatever
 // they get by adding, subtracting or intersecting released groups is made of whole cohorts, so it's
 // enough that no cohort is small.
-part recognizing, rivals, stand_ins, barring, recording, proofs/ledgers
+part recognizing, pairing, rivals, stand_ins, barring, recording, proofs/ledgers
 
 import json { Json }
 import system
@@ -29,6 +29,10 @@ pub data Household {
   rival_digests: List<Text> = [],
   // Whether it's been found by pairing, with no version released since. Older ledgers don't say.
   is_paired: Bool? = none,
+  // The number of the last release that found it. It's 0 if an older ledger doesn't say.
+  last_found: Size = 0,
+  // Whether that release's list kept it out.
+  was_listed: Bool = false,
 }
 
 // A file that's paired and not released leaves its checksum among the withheld ones.

@@ -94,6 +94,14 @@ test "a household is paired where it was last found, however long ago" {
   expect ledger.taken_for(named("N/A/a", ["2"]) + named("N/B/b", ["3"])) == ["newcomer", "N/B/b/1"]
 }
 
+test "a form that's re-saved as it's first listed keeps its place in the names' order" {
+  ledger = Ledger().after(plan_of(sent_to("N", named("N/A/a", ["1", "2", "3"]))))
+  standings = ledger.recognize(named("N/A/a", ["a", "b", "c"]), Set.of(["N/A/a/a"]))
+  for at, standing in standings {
+    expect standing is :returning(sighting) and sighting.position == at
+  }
+}
+
 test "a copy is never paired with a missing household" {
   forms = named("N/A/a", ["1", "2"])
   ledger = Ledger().after(plan_of(sent_to("N", forms)))
@@ -180,6 +188,7 @@ test "a ledger from before withheld corrections and rivals were kept is still re
     `{"releases":1,"cohorts":[{"minimum":1,"households":[{"path":"N/A/a/1","digests":["1"]}]}]}`
   var expected = Ledger().after(plan_of(sent_to("N", named("N/A/a", ["1"])), 1))
   expected.cohorts[0].households[0].is_paired = none
+  expected.cohorts[0].households[0].last_found = 0
   expect json.decode_saved<Ledger>(saved) == expected
 }
 

@@ -128,16 +128,19 @@ fn plan_release(options: Options, input: Input) -> Approved {
   }
 
   // The audit goes by the minimum and the list that were given, and the ledger that was saved.
-  claim if succeeds { result.plan.minimum == options.minimum }
-  claim before audit.approve(_, _, earlier, listed) {
-    listed == input.listed and last private_folder.load returned saved and earlier == saved
+  claim if succeeds {
+    result.plan.minimum == options.minimum and result.plan.listed == input.listed
+  }
+
+  claim before audit.approve(_, _, earlier) {
+    last private_folder.load returned saved and earlier == saved
   }
 
   ledger = private_folder.load(options.private.path(), options.first)
   forms = renaming.rename(input.census.questionnaires, options.extension)
   plan =
     planning.plan(forms, ledger, options.minimum, input.neighbors, input.previous, input.listed)
-  audit.approve(plan, forms, ledger, input.listed) catch violation {
+  audit.approve(plan, forms, ledger) catch violation {
     panic("the plan failed its audit, so nothing was released: {violation.name}")
   }
 }

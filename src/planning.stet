@@ -17,9 +17,9 @@ pub fn plan(
   previous: Previous = Previous {},
   listed: Set<Text> = Set(),
 ) -> Plan uses nothing {
-  claim result.minimum == minimum
+  claim result.minimum == minimum and result.listed == listed
 
-  standings = ledger.recognize(forms)
+  standings = ledger.recognize(forms, listed)
   rivals = ledger.rivals(forms, standings)
   barred = ledger.barred_digests(listed, forms, standings)
   var entries = List<Entry>(), decisions = pairs_made(forms, standings, ledger)
@@ -87,11 +87,11 @@ pub fn plan(
     }
   }
 
-  if previous.folders == 0 { return Plan { minimum, entries, decisions } }
+  if previous.folders == 0 { return Plan { minimum, entries, decisions, listed } }
 
   ignored_files = previous.count_except(ledger.released_digests())
   lacking_stand_ins = count_lacking_stand_ins(entries, standings, ledger, previous, barred)
-  Plan { minimum, entries, decisions, ignored_files, lacking_stand_ins }
+  Plan { minimum, entries, decisions, listed, ignored_files, lacking_stand_ins }
 }
 
 fn count_lacking_stand_ins(

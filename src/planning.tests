@@ -68,9 +68,8 @@ fn Ledger.release(
   previous: Previous = Previous {},
   listed: [Form] = [],
 ) -> Text {
-  paths = paths_of(listed)
-  planned = plan(forms, self, minimum, neighbor_table(""), previous, paths)
-  approved = audit.approve(planned, forms, self, paths)
+  planned = plan(forms, self, minimum, neighbor_table(""), previous, paths_of(listed))
+  approved = audit.approve(planned, forms, self)
   self = approved.ledger
   approved.plan.outline()
 }

@@ -76,6 +76,8 @@ pub data Plan {
   minimum: Minimum,
   entries: List<Entry>,
   decisions: List<Decision>,
+  // The paths on the run's --leave-out lists.
+  listed: Set<Text> = Set(),
   // The files in the earlier releases' folders that were never released.
   ignored_files: Size = 0,
   // The households that are left out, and would be allowed a stand-in that those folders don't

@@ -151,7 +151,12 @@ spec fn Ledger.all_fit(self, forms: [Form], standings: [Standing]) -> Bool {
   }
 }
 
-pub fn Ledger.recognize(self, forms: [Form]) -> List<Standing> {
+// The standings that the plan's forms have under its list.
+pub fn Ledger.standings(self, plan: Plan) -> List<Standing> {
+  @recognize(plan.forms(), plan.listed)
+}
+
+pub fn Ledger.recognize(self, forms: [Form], listed: Set<Text> = Set()) -> List<Standing> {
   claim @all_fit(forms, result)
 
   // No two forms are taken for the same household, even if their bytes are the same.
@@ -228,10 +233,9 @@ pub fn Ledger.recognize(self, forms: [Form]) -> List<Standing> {
   // Paired with whoever is missing, a rival would count as a second household too.
   @set_aside_rivals(forms, edit standings)
 
-  // A form that's saved again under a new name keeps neither its path nor its bytes. As a newcomer,
-  // it would be counted apart from its cohort, and researchers could subtract that count. So a
-  // district's unrecognized files are taken for corrections of its missing households, one for one.
-  @match_by(:resaved, forms, edit standings)
+  [unlisted_lineup, listed_lineup] = @line_up(listed, forms, standings)
+  @match_by(:resaved, forms, edit standings, among: unlisted_lineup)
+  @match_by(:resaved, forms, edit standings, among: listed_lineup)
   @set_aside_rivals(forms, edit standings)
   standings
 }
@@ -282,13 +286,14 @@ spec fn only_matches_added(before: [Standing], after: [Standing], evidence: Evid
 }
 
 // Matches the forms and the households that are both still unmatched, except for the forms at some
-// paths.
+// paths. If there's a lineup, only its members take part.
 fn Ledger.match_by(
   self,
   evidence: Evidence,
   forms: [Form],
   edit standings: List<Standing>,
   except: Set<Text> = Set(),
+  among: Lineup? = none,
 ) {
   proved require @all_fit(forms, standings), is_one_to_one(standings)
   claim @all_fit(forms, standings)
@@ -299,6 +304,7 @@ fn Ledger.match_by(
   claim every at, form in forms {
     every slot: Slot {
       if standings[at] is :newcomer
+          and among is none
           and not except.has(form.original.path)
           and @has_slot(slot)
           and evidence.links(@household(slot), evidence.key_of(form)) {
@@ -308,10 +314,15 @@ fn Ledger.match_by(
   }
 
   var unmatched = newcomers_in(standings).filter(at => not except.has(forms[at].original.path))
+  if among is some(lineup) {
+    unmatched.retain(at => lineup.paths.has(forms[at].original.path))
+  }
+
   if unmatched.is_empty() { return }
 
   var found = found_in(standings)
   var missing = @slots().filter(slot => not found.has(slot))
+  if among is some(lineup) { missing.retain(slot => lineup.slots.has(slot)) }
   if missing.is_empty() { return }
 
   // Pairs are made in byte order of path, and candidates are taken from the end.
@@ -371,6 +382,15 @@ fn found_in(standings: [Standing]) -> Set<Slot> {
   }
 
   found
+}
+
+fn Ledger.missing(self, standings: [Standing]) -> List<Slot> {
+  claim every slot: Slot {
+    result.has(slot) == (@has_slot(slot) and not is_found(standings, slot))
+  }
+
+  found = found_in(standings)
+  @slots().filter(slot => not found.has(slot))
 }
 
 // Each household's slot, once.

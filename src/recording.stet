@@ -36,7 +36,7 @@ pub fn Ledger.after(self, plan: Plan) -> Ledger {
 
     prove has_bytes(everyone, digest)
         == (@has_released(digest) or releases_bytes(plan, digest)) by {
-      observing_keeps_bytes(self, everyone, @slots(), plan, @recognize(plan.forms()), digest)
+      observing_keeps_bytes(self, everyone, @slots(), plan, @standings(plan), digest)
     }
   }
 
@@ -45,7 +45,7 @@ pub fn Ledger.after(self, plan: Plan) -> Ledger {
 
 // The ledger gets each rival's path and bytes, so a file with either is no newcomer the next time.
 pub proof fn rivals_are_remembered(earlier: Ledger, plan: Plan) {
-  claim if earlier.after(plan) returns later and earlier.recognize(plan.forms()) returns standings {
+  claim if earlier.after(plan) returns later and earlier.standings(plan) returns standings {
     every at, rival_of in earlier.rivals(plan.forms(), standings) {
       if rival_of is not none {
         any cohort in later.cohorts {
@@ -120,12 +120,13 @@ fn divide(everyone: [Seen]) -> List<Cohort> {
 
 // The ledger's households, and then those that this release adds.
 pub fn Ledger.observe(self, plan: Plan) -> List<Seen> {
-  claim @is_observed(result, @slots(), plan, @recognize(plan.forms()))
-  claim has_rivals(result, plan, @rivals(plan.forms(), @recognize(plan.forms())))
+  claim @is_observed(result, @slots(), plan, @standings(plan))
+  claim has_rivals(result, plan, @rivals(plan.forms(), @standings(plan)))
 
   forms = plan.forms()
-  standings = @recognize(forms)
-  @follow_known(plan, standings, @rivals(forms, standings)) + follow_added(plan, standings)
+  standings = @standings(plan)
+  @follow_known(plan, standings, @rivals(forms, standings))
+    + follow_added(plan, standings, @releases + 1)
 }
 
 spec fn has_rivals(everyone: [Seen], plan: Plan, rivals: [Size?]) -> Bool {
@@ -180,6 +181,7 @@ spec fn Ledger.is_followed(
     and every at, entry in plan.entries {
       if standings.get(at) is some(:returning(sighting)) and sighting.slot() == slot {
         is_updated(seen, @household(slot), entry)
+          and seen.household.last_found == @releases + 1
           and seen.household.is_paired == some(
             entry.fate is :withheld(_) and (sighting.is_paired or @household(slot).may_be_paired())
           )
@@ -236,7 +238,7 @@ fn Ledger.follow_known(self, plan: Plan, standings: [Standing], rivals: [Size?])
     if matches.get(slot) is some((at, sighting)) {
       seen.household.is_paired = sighting.is_paired or seen.household.may_be_paired()
       seen.household.remember_rivals(plan.entries[at].form.original, by_form.get(at) else [])
-      seen.update(plan.entries[at])
+      seen.update(plan.entries[at], @releases + 1)
     }
 
     known.push(seen)
@@ -262,7 +264,7 @@ fn matches_in(standings: [Standing]) -> Map<Slot, (Size, Sighting)> {
   matches
 }
 
-fn follow_added(plan: Plan, standings: [Standing]) -> List<Seen> {
+fn follow_added(plan: Plan, standings: [Standing], release: Size) -> List<Seen> {
   proved require standings.size == plan.entries.size
   claim result.size == positions_added(plan, standings, plan.entries.size).size
   claim every rank, at in positions_added(plan, standings, plan.entries.size) {
@@ -281,16 +283,17 @@ fn follow_added(plan: Plan, standings: [Standing]) -> List<Seen> {
     past: Past = if standings[at] is :newcomer { :unseen } else { :copied(at) }
     trail = Trail { past, view: :absent, promise: plan.minimum }
     var seen = Seen { household: Household { path: "", digests: [] }, trail }
-    seen.update(entry)
+    seen.update(entry, release)
     added.push(seen)
   }
 
   added
 }
 
-fn Seen.update(edit self, entry: Entry) {
+fn Seen.update(edit self, entry: Entry, release: Size) {
   proved require @trail.view is :absent
   claim is_updated(self, old @household, entry)
+  claim @household.last_found == release
   claim @household.rival_paths == old @household.rival_paths
   claim @household.rival_digests == old @household.rival_digests
   claim @household.is_paired
@@ -299,6 +302,8 @@ fn Seen.update(edit self, entry: Entry) {
 
   original = entry.form.original
   @household.path = original.path
+  @household.last_found = release
+  @household.was_listed = entry.fate is :withheld(:listed | :barred)
   @household.withheld_digest = none
   if entry.withheld_for() is not none and not @household.digests.has(original.digest) {
     @household.withheld_digest = original.digest

@@ -31,11 +31,11 @@ pub spec fn Ledger.allows_stand_ins(self, plan: Plan, standings: [Standing]) -> 
 }
 
 pub fn Ledger.are_stand_ins_allowed(self, plan: Plan) -> Bool {
-  claim if result { @allows_stand_ins(plan, @recognize(plan.forms())) }
+  claim if result { @allows_stand_ins(plan, @standings(plan)) }
 
   if plan.entries.all(entry => entry.stand_in is none) { return true }
 
-  standings = @recognize(plan.forms())
+  standings = @standings(plan)
   for at, entry in plan.entries {
     file = entry.stand_in else continue
     :returning(sighting) = standings[at] else return false

@@ -170,7 +170,7 @@ fn History.release(edit self, forms: [Form]) -> Plan {
     }
   }
 
-  approved = audit.approve(plan, forms, @ledger, listed)
+  approved = audit.approve(plan, forms, @ledger)
   @ledger = approved.ledger
   @researcher.study(
     approved.plan,

@@ -144,17 +144,17 @@ fn expect_left_out(asking: [File], files: [File], plan: Plan) {
 fn Office.release(edit self, choices: [u8] = []) {
   present = @files.filter(file => file.is_present)
   forms = present.map(file => file.form())
-  standings = @ledger.recognize(forms)
+  asking = choices.filter_map(choice => present.get(choice % max(present.size, 1)))
+  listed = Set.of(asking.map(file => file.form().original.path))
+  standings = @ledger.recognize(forms, listed)
   taken_for = standings.map(standing => @taken_for(standing))
   if @ledger.releases > 0 { @expect_each_counts_once(present, standings) }
 
   previous = folder_with(if @uses_stand_ins { @released.keys() } else { [] })
-  asking = choices.filter_map(choice => present.get(choice % max(present.size, 1)))
-  listed = Set.of(asking.map(file => file.form().original.path))
   plan = planning.plan(forms, @ledger, @minimum, neighbor_table(""), previous, listed)
   expect_left_out(asking, present, plan)
   @expect_true_stand_ins(present, plan)
-  @ledger = audit.approve(plan, forms, @ledger, listed).ledger
+  @ledger = audit.approve(plan, forms, @ledger).ledger
   var at = 0
   for edit file in @files {
     if not file.is_present { continue }

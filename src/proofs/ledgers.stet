@@ -142,10 +142,10 @@ proof fn newcomers_share_a_trail(
 pub proof fn promises_hide_everyone(earlier: Ledger, plan: Plan) {
   require earlier.after(plan).keeps_promises()
   claim hides_everyone(earlier.observe(plan))
-  claim hides_newcomers(plan, earlier.recognize(plan.forms()))
-  claim if plan.minimum > 1 { withholds_copies(plan, earlier.recognize(plan.forms())) }
+  claim hides_newcomers(plan, earlier.standings(plan))
+  claim if plan.minimum > 1 { withholds_copies(plan, earlier.standings(plan)) }
 
-  (everyone, standings) = (earlier.observe(plan), earlier.recognize(plan.forms()))
+  (everyone, standings) = (earlier.observe(plan), earlier.standings(plan))
   large_cohorts_hide_everyone(earlier.after(plan).cohorts, everyone)
   copies_stand_alone(earlier, everyone, earlier.slots(), plan, standings)
   prove every folder: Destination {
