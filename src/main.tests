@@ -1000,6 +1000,51 @@ test "one listed form doesn't keep its re-saved district out" with scenarios {
   })
 }
 
+// Takes out of the ledger what builds before `last_found` didn't record.
+fn age_ledger() {
+  var saved = private_file("ledger.json")
+  for number in 0..10 { saved = saved.replace(`,"last_found":` + "{number}", "") }
+  for field in [`"was_listed":true`, `"was_listed":false`, `"doubts":[]`] {
+    saved = saved.replace(",{field}", "")
+  }
+
+  write_file("private/ledger.json", saved)
+}
+
+test "an older ledger, which can't say who was gone, doesn't give a re-saved pool away"
+    with scenarios {
+  with_districts([("Q/T/t", 2)], () => {
+    file_in_order("Q/C/c", 1, 10)
+    _ = make_release(1)
+    remove_files(paths_in("Q/C/c", 1, 5))
+    expect make_release(2).groups == "Q/pool-1=7"
+    age_ledger()
+    resave_as(paths_in("Q/C/c", 6, 10), new_names(6, 10, each(false, true)))
+    for number in 3..=4 { expect make_release(number).groups == "" }
+
+    // Nor do they pass for newcomers once their settlement is renamed.
+    move_files(paths_in("Q/C/c", 6, 10, ".csv"), paths_in("Q/New/c", 6, 10, ".csv"))
+    expect make_release(5).groups == ""
+  })
+}
+
+fn move_files(sources: [Text], targets: [Text]) {
+  copy_files(sources, targets)
+  remove_files(sources)
+}
+
+test "forms that are re-saved as others withdraw aren't taken for those" with scenarios {
+  with_districts([("Q/T/t", 2)], () => {
+    file_in_order("Q/C/c", 6, 10)
+    expect make_release(1).groups == "Q/pool-1=7"
+    file_in_order("Q/C/c", 1, 5)
+    expect make_release(2).groups == "Q/C/c=5 Q/pool-1=7"
+    remove_files(paths_in("Q/C/c", 1, 5))
+    resave_as(paths_in("Q/C/c", 6, 10), new_names(6, 10, each(false, true)))
+    for number in 3..=4 { expect make_release(number).groups == "" }
+  })
+}
+
 // The bytes of each file below a folder, by its path from there.
 fn files_below(top: Str) -> Map<Text, Text> {
   Map.of_pairs(main_host().edit_disk(disk => disk.files.filter_map((path, bytes) => {
