@@ -351,6 +351,43 @@ test "new names give the old names' counts, whoever earlier releases found gone 
   }
 }
 
+// How many of each cohort are found and unlisted in the census as it is, if that's sure.
+fn History.turnout(self) -> List<Int>? {
+  listed =
+    Set.of(forms_of(@census.filter(filed => filed.has_opted_out)).map(found => found.original.path))
+  forms = forms_of(@census)
+  var counts = List.filled(@ledger.cohorts.size, 0)
+  for at, standing in @ledger.recognize(forms, listed) {
+    :returning(sighting) = standing else return none
+    counts[sighting.cohort] += Int(not listed.has(forms[at].original.path))
+  }
+
+  counts
+}
+
+test "forms that are re-saved just as others leave count in their own groups, or aren't counted" (
+  batches: [(Address, Few); 4],
+  earlier: (u8, Few)?,
+  leaving: (u8, Few, Bool),
+  shuffle: u8,
+  is_older_ledger: Bool,
+) {
+  var history = History { minimum: 1 }
+  for batch in batches { history.play([batch], []) }
+  if earlier is some((first, count)) { history.lose(first, count, :withdraw) }
+  history.play([], [])
+  for edit cohort in history.ledger.cohorts {
+    for edit household in cohort.households {
+      if is_older_ledger { household.last_found = 0 }
+    }
+  }
+
+  history.lose(leaving.0, leaving.1, if leaving.2 { :withdraw } else { :opt_out })
+  truth = history.turnout() else panic("unchanged forms are recognized")
+  for at in 0..history.census.size { apply(edit history.census, at, :resave(shuffle)) }
+  if history.turnout() is some(counts) { expect counts == truth }
+}
+
 // Copies of a run of released files, in any version, turn up in one district along with latecomers.
 data Spill { first: u8, copies: Few, address: Address, latecomers: Few }
 
