@@ -52,7 +52,8 @@ pub fn approve(take plan: Plan, forms: [Form], earlier: Ledger) -> Approved {
   // So do the files in a folder that researchers haven't seen, whoever they were taken for.
   claim if succeeds { earlier.hides_unseen(old plan) }
 
-  // Researchers would know a copy's bytes, and could single it out. A rival would count twice.
+  // Researchers would know a copy's bytes, and could single it out. A rival would count twice, and
+  // a file in doubt might.
   claim if succeeds and (old plan).minimum > 1 {
     ledgers.withholds_copies(old plan, earlier.standings(old plan))
   }

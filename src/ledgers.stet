@@ -5,7 +5,7 @@
 // change in only one. Households that they can't tell apart in those ways form a *cohort*. Whatever
 // they get by adding, subtracting or intersecting released groups is made of whole cohorts, so it's
 // enough that no cohort is small.
-part recognizing, pairing, rivals, stand_ins, barring, recording, proofs/ledgers
+part recognizing, pairing, rivals, doubts, stand_ins, barring, recording, proofs/ledgers
 
 import json { Json }
 import system
@@ -35,6 +35,9 @@ pub data Household {
   was_listed: Bool = false,
 }
 
+// Where its form and its rivals were last found.
+fn Household.paths(self) -> List<Text> { [@path] + @rival_paths }
+
 // A file that's paired and not released leaves its checksum among the withheld ones.
 fn Household.may_be_paired(self) -> Bool {
   @is_paired
@@ -47,7 +50,7 @@ pub data Cohort {
   households: List<Household>,
 } where not households.is_empty()
 
-pub data Ledger { releases: Size, cohorts: List<Cohort> }
+pub data Ledger { releases: Size, cohorts: List<Cohort>, doubts: List<Doubt> = [] }
 pub Ledger is Json { is_saved = true }
 
 pub fn Ledger.new() -> Ledger { Ledger { releases: 0, cohorts: [] } }

@@ -1040,8 +1040,21 @@ test "forms that are re-saved as others withdraw aren't taken for those" with sc
     file_in_order("Q/C/c", 1, 5)
     expect make_release(2).groups == "Q/C/c=5 Q/pool-1=7"
     remove_files(paths_in("Q/C/c", 1, 5))
-    resave_as(paths_in("Q/C/c", 6, 10), new_names(6, 10, each(false, true)))
-    for number in 3..=4 { expect make_release(number).groups == "" }
+    names = new_names(6, 10, each(false, true))
+    resave_as(paths_in("Q/C/c", 6, 10), names)
+    for number in 3..=4 {
+      later = make_release(number)
+      expect later.groups == ""
+      expect later.section("Withheld")[..5]
+        == withheld_for(:in_doubt, paths_in("Q/C/c", 6, 10, ".csv"))
+      expect later.section("Warnings")
+        == [`Withheld 5 files in doubt. See "Files in doubt" in README.md.`]
+    }
+
+    // Their old names settle it.
+    move_files(names, paths_in("Q/C/c", 6, 10))
+    resave_forms("Q/T/t", 2)
+    expect make_release(5).groups == "Q/pool-1=7"
   })
 }
 

@@ -24,7 +24,9 @@ fn past_number(bytes: [u8], before: Str, after: Str) -> [u8]? {
 
 fn is_ledger(head: [u8]) -> Bool {
   cohorts = past_number(head, `{"releases":`, `,"cohorts":[`) else return false
-  cohorts == "]}" or past_number(cohorts, `{"minimum":`, `,"households":[{"path":"`) is not none
+  cohorts == "]}"
+    or cohorts.starts_with(`],"doubts":[`)
+    or past_number(cohorts, `{"minimum":`, `,"households":[{"path":"`) is not none
 }
 
 fn is_report(head: [u8]) -> Bool {

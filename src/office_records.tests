@@ -1,3 +1,6 @@
+import json
+import ./ledgers { Ledger }
+
 const notice = "PRIVATE: this report undoes the pooling. Never share it with researchers."
 
 test "the first build's ledgers and reports are recognized" {
@@ -12,6 +15,8 @@ test "the first build's ledgers and reports are recognized" {
   summary = "1,200 households in 1 group, 0 files withheld"
   expect recognize("{title}: {summary}\nMinimum: 1 household\n{notice}\n\nWarnings\n") == :report
 }
+
+test "an empty ledger is recognized" { expect recognize(json.encode(Ledger())) == :ledger }
 
 test "a form may look a little like them" {
   expect recognize(

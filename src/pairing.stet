@@ -13,13 +13,24 @@ data Lineup { paths: Set<Text> = Set(), slots: Set<Slot> = Set() }
 data Pick { path: Text, is_listed: Bool, slot: Slot }
 
 // The listed files have a lineup of their own, so that they take no place from the others.
-fn Ledger.line_up(self, listed: Set<Text>, forms: [Form], standings: [Standing]) -> [Lineup; 2] {
+fn Ledger.line_up(
+  self,
+  listed: Set<Text>,
+  doubted: Map<Text, Size>,
+  forms: [Form],
+  standings: [Standing],
+) -> [Lineup; 2] {
   var lineups = [Lineup {}, Lineup {}]
   asked = digests_at(listed, forms)
   unrecognized = newcomers_in(standings).group_by(at => district_of(forms[at].original.path))
   for district, slots in @missing(standings).group_by(slot => district_of(@household(slot).path)) {
     local = unrecognized.get(district) else continue
-    picks = @pick(local.map(at => forms[at].original), slots, asked)
+
+    // Files that were in doubt come first, since they can't be newcomers.
+    files = local
+      .map(at => forms[at].original)
+      .sorted_by(file => (not doubted.has(file.path), byte_order(file.path)))
+    picks = @pick(files, slots, asked)
 
     // If the list has changed within one cohort, the names' order is the only clue to who is on it.
     has_list_changed = picks.any(pick => pick.is_listed != @household(pick.slot).was_listed)
@@ -35,12 +46,12 @@ fn Ledger.line_up(self, listed: Set<Text>, forms: [Form], standings: [Standing])
 }
 
 // The households that were found most recently come first. Among those, a listed file prefers one
-// that was listed then, and an unlisted file one that wasn't.
+// that was listed then, and an unlisted file one that wasn't. This stops where the files are too
+// few for households of several cohorts, since nothing says which of those are back.
 fn Ledger.pick(self, files: [Questionnaire], missing: [Slot], asked: Set<Text>) -> List<Pick> {
   var picks = List<Pick>()
-  in_order = files.sorted_by(file => byte_order(file.path))
   var paths = [Deque<Text>(), Deque<Text>()]
-  for file in in_order { paths[Int(asked.has(file.digest))].push_back(file.path) }
+  for file in files { paths[Int(asked.has(file.digest))].push_back(file.path) }
 
   by_release = missing
     .sorted_by(slot => (-@household(slot).last_found, byte_order(@household(slot).path)))
@@ -52,6 +63,10 @@ fn Ledger.pick(self, files: [Questionnaire], missing: [Slot], asked: Set<Text>) 
     for (is_listed, was_listed) in [(false, false), (true, true), (false, true), (true, false)] {
       edit waiting = paths[Int(is_listed)]
       edit equals = slots[Int(was_listed)]
+      if 0 < waiting.size < equals.size and not is_one_cohort(equals.map(slot => slot)) {
+        return picks
+      }
+
       while not equals.is_empty() and waiting.pop_front() is some(path) {
         picks.push(Pick { path, is_listed, slot: equals.pop_front() else panic("one is left") })
       }

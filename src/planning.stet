@@ -48,6 +48,7 @@ pub fn plan(
       }
       :second_version => :second_version
       :released_copy => :released_copy
+      :in_doubt => :in_doubt
       :rival => {
         taken = rivals[member] else panic("a rival's household was found")
         rival = forms[taken].original.path

@@ -345,6 +345,24 @@ test "a listed form that's re-saved is still paired, so the others aren't taken 
   expect ledger.release(resaved) == "N/A/a=12"
 }
 
+test "a latecomer is in doubt until there's one for each household that left together" {
+  var ledger = Ledger()
+  (first, second, late) = (filed("N/A/a", 0, 5), filed("N/A/a", 10, 5), filed("N/A/a", 20, 15))
+  for forms in [first, first + second] { _ = ledger.release(forms) }
+  expect ledger.release(late[14..]) == "(in_doubt)=1"
+  expect ledger.release(late[6..]) == "(in_doubt)=9"
+  expect ledger.release(late) == "N/A/a=15"
+}
+
+test "files that were in doubt aren't newcomers once the old ones are put back" {
+  var ledger = Ledger()
+  (first, second, resaved) = (filed("N/A/a", 0, 5), filed("N/A/a", 10, 5), filed("N/A/a", 20, 5))
+  for forms in [first, first + second, resaved] { _ = ledger.release(forms) }
+  for forms in [resaved, corrected(resaved), refiled(corrected(resaved), "S/B/b")] {
+    expect ledger.release(first + second + forms) == "(in_doubt)=5 N/A/a=10"
+  }
+}
+
 type PlaceName = north | pool_1 | pool_2
 
 fn PlaceName.spelled(self) -> Text { @name.replace("_", "-") }

@@ -33,6 +33,7 @@ pub table Reason | text: Str {
   second_version | "another version of the same questionnaire is in the tree"
   released_copy  | "it's a copy of a questionnaire that's already been released"
   rival          | "it may be a correction or a copy from a household that's already counted"
+  in_doubt       | "it's in doubt, since the files don't settle which missing household it's from"
   replaced       | "it has to wait, and its household's newest released version stands in for it"
   listed         | "it's on the --leave-out list"
   barred         | "it may have the answers of a household that asked to be left out"

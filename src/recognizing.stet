@@ -32,6 +32,8 @@ pub type Standing =
   | released_copy
   // It's left over, and may be a new version from a household that another form was taken for.
   | rival
+  // It may be from a missing household, but nothing settles which.
+  | in_doubt
 
 // What may have happened to a file since the last release. `renamed` changes one name in its path.
 type Evidence =
@@ -166,9 +168,9 @@ pub fn Ledger.recognize(self, forms: [Form], listed: Set<Text> = Set()) -> List<
   // others are taken for a copy or a second version.
   claim every at, form in forms {
     if @has_released(form.original.digest) {
-      not is_stranger(result[at]) and result[at] is not :rival
+      not is_stranger(result[at]) and result[at] is not :rival | :in_doubt
     } else {
-      result[at] is :newcomer | :returning(_) | :rival
+      result[at] is :newcomer | :returning(_) | :rival | :in_doubt
     }
   }
 
@@ -233,10 +235,12 @@ pub fn Ledger.recognize(self, forms: [Form], listed: Set<Text> = Set()) -> List<
   // Paired with whoever is missing, a rival would count as a second household too.
   @set_aside_rivals(forms, edit standings)
 
-  [unlisted_lineup, listed_lineup] = @line_up(listed, forms, standings)
+  doubted = @doubted(forms)
+  [unlisted_lineup, listed_lineup] = @line_up(listed, doubted, forms, standings)
   @match_by(:resaved, forms, edit standings, among: unlisted_lineup)
   @match_by(:resaved, forms, edit standings, among: listed_lineup)
   @set_aside_rivals(forms, edit standings)
+  set_aside(@unpaired_digests(doubted, forms, standings), :in_doubt, forms, edit standings)
   standings
 }
 

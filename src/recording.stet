@@ -24,8 +24,10 @@ pub fn Ledger.after(self, plan: Plan) -> Ledger {
     result.has_released(digest) == (@has_released(digest) or releases_bytes(plan, digest))
   }
 
-  everyone = @observe(plan)
-  later = Ledger { releases: @releases + 1, cohorts: divide(everyone) }
+  standings = @standings(plan)
+  everyone = @follow(plan, standings)
+  doubts = @doubts_after(plan.forms(), standings)
+  later = Ledger { releases: @releases + 1, cohorts: divide(everyone), doubts }
   prove every digest: Text {
     later.has_released(digest) == (@has_released(digest) or releases_bytes(plan, digest))
   } by {
@@ -36,7 +38,7 @@ pub fn Ledger.after(self, plan: Plan) -> Ledger {
 
     prove has_bytes(everyone, digest)
         == (@has_released(digest) or releases_bytes(plan, digest)) by {
-      observing_keeps_bytes(self, everyone, @slots(), plan, @standings(plan), digest)
+      observing_keeps_bytes(self, everyone, @slots(), plan, standings, digest)
     }
   }
 
@@ -123,9 +125,15 @@ pub fn Ledger.observe(self, plan: Plan) -> List<Seen> {
   claim @is_observed(result, @slots(), plan, @standings(plan))
   claim has_rivals(result, plan, @rivals(plan.forms(), @standings(plan)))
 
-  forms = plan.forms()
-  standings = @standings(plan)
-  @follow_known(plan, standings, @rivals(forms, standings))
+  @follow(plan, @standings(plan))
+}
+
+fn Ledger.follow(self, plan: Plan, standings: [Standing]) -> List<Seen> {
+  proved require @all_fit(plan.forms(), standings), is_one_to_one(standings)
+  claim @is_observed(result, @slots(), plan, standings)
+  claim has_rivals(result, plan, @rivals(plan.forms(), standings))
+
+  @follow_known(plan, standings, @rivals(plan.forms(), standings))
     + follow_added(plan, standings, @releases + 1)
 }
 
@@ -364,7 +372,7 @@ pub fn Ledger.are_unseen_hidden(self, plan: Plan) -> Bool {
 
 pub spec fn withholds_copies(plan: Plan, standings: [Standing]) -> Bool {
   every at, entry in plan.entries {
-    if standings.get(at) is some(:released_copy | :second_version | :rival) {
+    if standings.get(at) is some(:released_copy | :second_version | :rival | :in_doubt) {
       entry.fate is :withheld(_)
     }
   }

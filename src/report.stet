@@ -48,6 +48,11 @@ pub fn warnings(plan: Plan, neighbors: Neighbors) -> List<Text> {
     lines.push("Left out {lacking} whose newest released version is in no --previous folder.")
   }
 
+  in_doubt = plan.entries.count(entry => entry.fate is :withheld(:in_doubt))
+  if in_doubt > 0 {
+    lines.push("Withheld {files(in_doubt)} in doubt. See \"Files in doubt\" in README.md.")
+  }
+
   folders = by_folder(plan.entries)
   holders = holders_by_digest(folders)
   for at, folder in folders {

@@ -188,7 +188,7 @@ fn Household.remember_rivals(edit self, taken: Questionnaire, rivals: [Questionn
 
   // A rival at the form's own path comes before any copy, and stays there in later releases.
   found = Set.of(rivals.map(rival => rival.path))
-  var paths = Set.of(([@path] + @rival_paths).filter(path => found.has(path)))
+  var paths = Set.of(@paths().filter(path => found.has(path)))
   paths.extend(rivals.sorted_by(rival => rival.path[..]).map(rival => rival.path))
   prove every rival in rivals { paths.has(rival.path) }
   @rival_paths = paths.keys()

@@ -150,6 +150,11 @@ fn Office.release(edit self, choices: [u8] = []) {
   taken_for = standings.map(standing => @taken_for(standing))
   if @ledger.releases > 0 { @expect_each_counts_once(present, standings) }
 
+  lacking = @ledger.cohorts.map(cohort => {
+    missing = cohort.households.filter(household => not taken_for.has(household.digests[0]))
+    missing.map(household => "{household.path.cut_last('/').0}")
+  })
+
   previous = folder_with(if @uses_stand_ins { @released.keys() } else { [] })
   plan = planning.plan(forms, @ledger, @minimum, neighbor_table(""), previous, listed)
   expect_left_out(asking, present, plan)
@@ -170,8 +175,13 @@ fn Office.release(edit self, choices: [u8] = []) {
       if is_released { _ = @paired.swap_remove(household) }
     }
 
-    // A latecomer is only doubted if it was once taken for a missing household.
-    if file.household is none and not file.is_taken and not file.is_doubted { expect is_counted }
+    // A latecomer is only doubted if it was once taken for a missing household, or could be taken
+    // for those of several groups.
+    if file.household is none and not file.is_taken and not file.is_doubted {
+      district = "{file.address.place()}"
+      expect is_counted
+        or (standings[at] is :in_doubt and lacking.count(places => places.has(district)) > 1)
+    }
 
     file.is_taken = standings[at] is :returning(_) or is_released
     file.is_doubted = not is_counted and (file.is_doubted or not @released.has(file.answers))
