@@ -1058,6 +1058,71 @@ test "forms that are re-saved as others withdraw aren't taken for those" with sc
   })
 }
 
+// Gives the release all the earlier ones.
+fn release_with_all(number: Int, list: Str? = none) -> Outcome {
+  make_release(number, previous: List.filled_by(number - 1, index => index + 1), list: list)
+}
+
+// Q/C/c has released 01 to 08, and then 09 to 13 as well.
+fn with_two_batches(scene: fn()) {
+  with_districts([], () => {
+    file_in_order("Q/C/c", 1, 8)
+    _ = make_release(1)
+    file_in_order("Q/C/c", 9, 13)
+    expect make_release(2).groups == "Q/C/c=13"
+    scene()
+  })
+}
+
+// Corrects household 08 at 13.txt, and then lists it beside its old version.
+fn expect_eighth_at_thirteen(next: Int, is_recognized: Bool) {
+  write_file("census/Q/C/c/13.txt", "corrected at 13.txt")
+  corrected = release_with_all(next)
+  if is_recognized {
+    expect contents_of("out{next}") == answers_in("Q/C/c", 1, 8)
+    expect corrected.section("Stand-ins").size == 1
+  } else {
+    expect corrected.groups == ""
+  }
+
+  write_file("census/Q/C/c/13 old.txt", "Q/C/c 8")
+  expect release_with_all(next + 1, "Q/C/c/13.txt").groups == ""
+}
+
+test "a form that took a withdrawn form's name is still its own household's" with scenarios {
+  with_two_batches(() => {
+    move_files(["Q/C/c/08.txt"], ["Q/C/c/13.txt"])
+    _ = release_with_all(3)
+    expect contents_of("out3") == answers_in("Q/C/c", 1, 8)
+
+    // An older ledger has both households at that path, and can't say which came last.
+    is_older = each(false, true)
+    if is_older {
+      age_ledger()
+      write_file(
+        "private/ledger.json",
+        private_file("ledger.json").replace(`"path":"Q/C/c/"`, `"path":"Q/C/c/13.txt"`),
+      )
+    }
+
+    expect_eighth_at_thirteen(4, is_recognized: not is_older)
+  })
+}
+
+test "a waiting correction that takes a withdrawn form's name isn't taken for it" with scenarios {
+  // If both happen at once, it could as well be household 08 that withdrew.
+  is_gone_before = each(true, false)
+  with_two_batches(() => {
+    write_file("census/Q/C/c/08.txt", "corrected")
+    if is_gone_before { remove_files(["Q/C/c/13.txt"]) }
+    _ = release_with_all(3)
+    move_files(["Q/C/c/08.txt"], ["Q/C/c/13.txt"])
+    _ = release_with_all(4)
+    expect contents_of("out4") == if is_gone_before { answers_in("Q/C/c", 1, 8) } else { [] }
+    expect_eighth_at_thirteen(5, is_recognized: is_gone_before)
+  })
+}
+
 // The bytes of each file below a folder, by its path from there.
 fn files_below(top: Str) -> Map<Text, Text> {
   Map.of_pairs(main_host().edit_disk(disk => disk.files.filter_map((path, bytes) => {
