@@ -1,0 +1,151 @@
+// Plays an office that renames, corrects and withdraws released forms, with a release after each
+// step. A referee knows whose each file really is.
+import ./audit
+import ./census { Questionnaire }
+import ./ledgers { Ledger, Standing }
+import ./planning
+import ./renaming { Form }
+import ./samples { Address, Few, folder_with, neighbor_table, place }
+
+// A file that isn't its household's form is a backup or a copy.
+data File { household: Size, path: Text, answers: Text, is_form: Bool = true }
+
+fn district_of(path: Str) -> Text { path.cut_last('/').0 }
+
+type Change =
+  | withdraw
+  | correct(keeps_backup: Bool)
+  | discard_backups
+  | rename
+  | take_vacated_name(u8)
+  // The other household withdraws.
+  | overwrite(u8)
+
+// A change affects a run of households that were filed one after another.
+data Step { first: u8, count: Few, change: Change }
+
+type Office {
+  minimum: Few,
+  files: List<File> = [],
+  // Each household's answers so far. The first are its own.
+  versions: List<List<Text>> = [],
+  vacated: List<Text> = [],
+  serial: Int = 0,
+  ledger: Ledger = Ledger(),
+  // The households whose files can't tell the program for certain whose they are.
+  unsettled: Set<Size> = Set(),
+}
+
+fn Office.fresh(edit self) -> Int {
+  @serial += 1
+  @serial
+}
+
+fn Office.withdraw(edit self, household: Size) {
+  @files.retain(file => file.household != household)
+}
+
+fn Office.apply(edit self, household: Size, change: Change) {
+  at = @files.find_where(file => file.household == household and file.is_form) else return
+  form = copy @files[at]
+  fresh_path = "{district_of(form.path)}/{@fresh()}"
+  match change {
+    :withdraw => @withdraw(household)
+    :correct(keeps_backup) => {
+      @files[at].answers = "correction {@serial}"
+      @versions[household].push(@files[at].answers)
+      if keeps_backup {
+        @files.push(File { ..form, path: fresh_path, is_form: false })
+      }
+    }
+    :discard_backups => @files.retain(file => file.household != household or file.is_form)
+    :rename => @files[at].path = fresh_path
+    :take_vacated_name(choice) => if not @vacated.is_empty() {
+      @files[at].path = @vacated.remove(choice % @vacated.size)
+    }
+    :overwrite(choice) => {
+      other = copy @files[choice % @files.size]
+      if other.household == household { return }
+      @files[at].path = other.path
+      @withdraw(other.household)
+      if form.answers != @versions[household][0] { @unsettled.add(household) }
+    }
+  }
+}
+
+fn Office.forms(self) -> List<Form> {
+  @files.map(file => Form {
+    original: Questionnaire {
+      path: file.path,
+      district: place(district_of(file.path)),
+      digest: file.answers,
+    },
+    fresh_name: file.path.replace("/", "-"),
+  })
+}
+
+// Nobody counts twice or as someone else, and only the unsettled may go unrecognized.
+fn Office.expect_recognized(self, standings: [Standing]) {
+  var found = Set<Size>()
+  for at, file in @files {
+    expect standings[at] is not :newcomer
+    :returning(sighting) = standings[at] else continue
+    household = @ledger.cohorts[sighting.cohort].households[sighting.position]
+    expect household.digests[0] == @versions[file.household][0] and not sighting.is_paired
+    found.add(file.household)
+  }
+
+  expect @files.all(file => found.has(file.household) or @unsettled.has(file.household))
+}
+
+// `choice` picks a form to list.
+fn Office.release(edit self, choice: u8?) {
+  forms = @forms()
+  asking = @files.filter(file => file.is_form).get(choice else -1)
+  var listed = Set<Text>()
+  if asking is some(file) { listed.add(file.path) }
+  if @ledger.releases > 0 { @expect_recognized(@ledger.recognize(forms, listed)) }
+
+  previous = folder_with(@ledger.released_digests().keys())
+  plan = planning.plan(forms, @ledger, @minimum, neighbor_table(""), previous, listed)
+  for at, entry in plan.entries {
+    if entry.fate is :withheld(_) { continue }
+
+    household = @files[at].household
+    expect @versions[household].has(entry.shown_digest()) and asking?.household != household
+  }
+
+  @ledger = audit.approve(plan, forms, @ledger).ledger
+}
+
+fn Office.take_step(edit self, step: Step) {
+  before = @files.map(file => file.path)
+  for offset in 0..min(step.count, @versions.size) {
+    @apply((Int(step.first) + offset) % @versions.size, step.change)
+  }
+
+  @vacated.extend(before.filter(path => @files.all(file => file.path != path)))
+}
+
+test "a renamed form stays its own household's, whichever name it takes" (
+  arrivals: [(Address, Few); 3],
+  rounds: [(Step, u8?); 10],
+  minimum: Few,
+) {
+  set_time_limit(120s)
+  var office = Office { minimum: min(minimum, arrivals.sum(arrival => arrival.1)) }
+  for (address, count) in arrivals {
+    for _ in 0..count {
+      household = office.versions.size
+      path = "{address.place()}/{office.files.count(file => file.path.starts_with("{address.place()}"))}.txt"
+      office.files.push(File { household, path, answers: "household {household}" })
+      office.versions.push(["household {household}"])
+    }
+  }
+
+  office.release(none)
+  for (step, choice) in rounds {
+    office.take_step(step)
+    office.release(choice.map(number => number % 24))
+  }
+}
