@@ -16,6 +16,14 @@ spec fn is_listed(digest: Str, listed: Set<Text>, forms: [Form]) -> Bool {
   }
 }
 
+// A listed file has these bytes, or had them while it was in doubt.
+spec fn Ledger.is_asked(self, digest: Str, listed: Set<Text>, forms: [Form]) -> Bool {
+  is_listed(digest, listed, forms) or any doubt in @doubts {
+    doubt.digests.has(digest)
+      and (listed.has(doubt.path) or any other in doubt.digests { is_listed(other, listed, forms) })
+  }
+}
+
 // The ledger has these bytes for the household. Or they're in a file that was taken for it, or
 // that's left over where its form or a rival was.
 spec fn Ledger.may_be_from(
@@ -47,9 +55,9 @@ spec fn Ledger.is_barred(
   forms: [Form],
   standings: [Standing],
 ) -> Bool {
-  is_listed(digest, listed, forms) or any slot: Slot {
+  @is_asked(digest, listed, forms) or any slot: Slot {
     @may_be_from(slot, digest, forms, standings) and any asked: Text {
-      is_listed(asked, listed, forms) and @may_be_from(slot, asked, forms, standings)
+      @is_asked(asked, listed, forms) and @may_be_from(slot, asked, forms, standings)
     }
   }
 }
@@ -68,7 +76,7 @@ pub fn Ledger.barred_digests(
 
   if listed.is_empty() { return Set() }
 
-  asked = digests_at(listed, forms)
+  asked = @asked_digests(listed, forms)
   by_tie = digests_by_tie(forms, standings)
   var barred = copy asked
   slots = @slots()
@@ -118,6 +126,20 @@ pub fn Ledger.are_listed_left_out(self, plan: Plan) -> Bool {
     entry.fate is :withheld(_)
       or not (barred.has(entry.form.original.digest) or barred.has(entry.shown_digest()))
   })
+}
+
+fn Ledger.asked_digests(self, listed: Set<Text>, forms: [Form]) -> Set<Text> {
+  claim every digest: Text { result.has(digest) == @is_asked(digest, listed, forms) }
+
+  present = digests_at(listed, forms)
+  var asked = copy present
+  for doubt in @doubts {
+    if listed.has(doubt.path) or doubt.digests.any(digest => present.has(digest)) {
+      asked.extend(doubt.digests)
+    }
+  }
+
+  asked
 }
 
 fn digests_at(paths: Set<Text>, forms: [Form]) -> Set<Text> {

@@ -10,29 +10,87 @@ pub data Doubt {
   digests: List<Text>,
 }
 
-// For each path whose file was in doubt, that doubt's position. A file stays in doubt while it
-// keeps its path or its bytes, unless it's put at a household's path.
-fn Ledger.doubted(self, forms: [Form]) -> Map<Text, Size> {
-  var doubted = Map<Text, Size>()
-  if @doubts.is_empty() { return doubted }
+// For each file that has the path or the bytes of one that was in doubt, that doubt's position.
+fn Ledger.earlier_doubts(self, forms: [Form]) -> Map<Text, Size> {
+  if @doubts.is_empty() { return Map() }
 
-  var by_path = Map<Text, Size>(), by_digest = Map<Text, Size>()
+  filed = Set.of(forms.map(form => form.original.path))
+  var by_path = Map<Text, Size>(), by_digest = Map<Text, Size>(), moved = Map<Text, Size>()
   for at, doubt in @doubts {
     by_path[doubt.path] = at
     put_each(edit by_digest, doubt.digests, at)
+    if not filed.has(doubt.path) { put_each(edit moved, doubt.digests, at) }
   }
 
-  held = Set.of(@slots().flat_map(slot => @household(slot).paths()))
-  for form in forms {
+  Map.of_pairs(forms.filter_map(form => {
     (path, digest) = (form.original.path, form.original.digest)
-    if by_path.get(path) is some(at) {
-      doubted[path] = at
-    } else if by_digest.get(digest) is some(at) and not held.has(path) {
-      doubted[path] = at
-    }
-  }
+    if by_path.get(path) is some(at) and @doubts[at].digests.has(digest) { return (path, at) }
+    (path, try (moved.get(digest) else by_path.get(path) else by_digest.get(digest)))
+  }))
+}
+
+// The same, less the files whose doubt is settled by their being put at a household's path.
+fn Ledger.open_doubts(self, leads: Leads, forms: [Form]) -> Map<Text, Size> {
+  var doubted = @earlier_doubts(forms)
+  if doubted.is_empty() { return doubted }
+
+  filed = Set.of(forms.map(form => form.original.path))
+  doubted_paths = Set.of(@doubts.map(doubt => doubt.path))
+  doubted.retain((path, at) => {
+    (doubt, holders) = (@doubts[at], leads.at(path))
+    if doubted_paths.has(path) or holders.is_empty() { return true }
+
+    // It may have been renamed over the form of a household that its bytes rule out.
+    known = holders.flat_map(slot => @household(slot).withheld())
+    not filed.has(doubt.path)
+      and leads.knows_any(doubt.digests)
+      and not doubt.digests.any(digest => known.has(digest))
+  })
 
   doubted
+}
+
+// Sets aside the unmatched files that a missing household knows, unless they're rivals of one
+// that was found. So too those that were in doubt, if more than a district ever linked them.
+fn Ledger.set_aside_doubts(
+  self,
+  leads: Leads,
+  doubted: Map<Text, Size>,
+  forms: [Form],
+  edit standings: List<Standing>,
+) {
+  if not standings.has(:newcomer) { return }
+
+  (found, unsure) = (found_in(standings), @weigh(leads, doubted, forms, standings))
+  for at in newcomers_in(standings) {
+    file = forms[at].original
+    (holders, owners) = (leads.at(file.path), leads.having(file.digest))
+    is_in_doubt = if doubted.get(file.path) is some(earlier) {
+      not holders.is_empty() or leads.knows_any(@doubts[earlier].digests + [file.digest])
+    } else if holders.any(slot => found.has(slot)) {
+      false
+    } else if owners.is_empty() {
+      not holders.is_empty()
+    } else {
+      unsure.bytes.has(file.path) or owners.any(slot => not found.has(slot))
+    }
+
+    if is_in_doubt { standings[at] = :in_doubt }
+  }
+}
+
+fn digests_in_doubt(forms: [Form], standings: [Standing]) -> Set<Text> {
+  proved require standings.size == forms.size
+  claim every at, form in forms {
+    if standings[at] is :in_doubt { result.has(form.original.digest) }
+  }
+
+  var digests = Set<Text>()
+  for at, form in forms {
+    if standings[at] is :in_doubt { digests.add(form.original.digest) }
+  }
+
+  digests
 }
 
 // The checksums of the unpaired files that can't be newcomers. They were in doubt before, or their
@@ -71,7 +129,7 @@ fn Ledger.unpaired_digests(
 fn Ledger.doubts_after(self, forms: [Form], standings: [Standing]) -> List<Doubt> {
   proved require standings.size == forms.size
 
-  doubted = @doubted(forms)
+  doubted = @earlier_doubts(forms)
   var doubts = List<Doubt>()
   for at, form in forms {
     if standings[at] is not :in_doubt { continue }

@@ -5,7 +5,7 @@
 // change in only one. Households that they can't tell apart in those ways form a *cohort*. Whatever
 // they get by adding, subtracting or intersecting released groups is made of whole cohorts, so it's
 // enough that no cohort is small.
-part recognizing, pairing, rivals, doubts, stand_ins, barring, recording, proofs/ledgers
+part recognizing, correcting, pairing, rivals, doubts, stand_ins, barring, recording, proofs/ledgers
 
 import json { Json }
 import system
@@ -16,7 +16,8 @@ import ./plans { Destination, Entry, Fate, Plan }
 import ./renaming { Form }
 
 pub data Household {
-  // Where its questionnaire was last found.
+  // Where its questionnaire was last found. Once another household's is found there, it's just the
+  // district and a slash.
   path: Text,
   // One for each version of the questionnaire that has been released.
   digests: List<Text>,
@@ -37,6 +38,11 @@ pub data Household {
 
 // Where its form and its rivals were last found.
 fn Household.paths(self) -> List<Text> { [@path] + @rival_paths }
+
+// The checksums of all the files that have been withheld for it.
+fn Household.withheld(self) -> List<Text> {
+  if @withheld_digest is some(digest) { @rival_digests + [digest] } else { @rival_digests }
+}
 
 // A file that's paired and not released leaves its checksum among the withheld ones.
 fn Household.may_be_paired(self) -> Bool {

@@ -164,6 +164,39 @@ test "a rival isn't taken for a missing household that once had its path" {
   expect ledger.withholding(later).taken_for(later[..1]) == [later[1].original.path]
 }
 
+test "waiting corrections that swap names stay their own households'" {
+  forms = named("N/A/a", ["1", "2"])
+  ledger = Ledger().after(plan_of(sent_to("N", forms))).withholding(corrected(forms))
+  var swapped = corrected(forms)
+  (swapped[0].original.path, swapped[1].original.path) = ("N/A/a/2", "N/A/a/1")
+  expect ledger.taken_for(swapped) == ["N/A/a/1", "N/A/a/2"]
+}
+
+test "a form that's corrected to the bytes that another had is its own household's" {
+  forms = named("N/A/a", ["1", "2"])
+  waiting = corrected(forms[..1])
+  ledger = Ledger().after(plan_of(sent_to("N", forms))).withholding(waiting + forms[1..])
+  var second = copy forms[1..]
+  second[0].original.digest = waiting[0].original.digest
+  expect ledger.taken_for(each(waiting, corrected(waiting)) + second) == ["N/A/a/1", "N/A/a/2"]
+  expect ledger.withholding(forms[1..]).taken_for(second) == ["N/A/a/2"]
+
+  // If the other goes at the same time, its form may have been renamed over this one.
+  expect ledger.taken_for(second) == ["in_doubt"]
+}
+
+test "a file in doubt is settled by its household's path, and by no other's" {
+  forms = named("N/A/a", ["1", "2", "3"])
+  var waiting = corrected(forms[..1])
+  var ledger = Ledger().after(plan_of(sent_to("N", forms))).withholding(waiting + forms[1..])
+  waiting[0].original.path = "N/A/a/2"
+  ledger = ledger.withholding(waiting + forms[2..])
+
+  (path, expected) = each(("N/A/a/1", "N/A/a/1"), ("N/A/a/3", "in_doubt"), ("N/A/a/4", "in_doubt"))
+  waiting[0].original.path = path
+  expect ledger.taken_for(waiting) == [expected]
+}
+
 test "once the old version is removed, the file that replaced it comes before any copy" {
   forms = named("N/A/a", ["1"])
   (changed, copies) = (corrected(forms), refiled(corrected(forms), each("A/A/a", "S/B/b")))

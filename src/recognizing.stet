@@ -226,16 +226,16 @@ pub fn Ledger.recognize(self, forms: [Form], listed: Set<Text> = Set()) -> List<
   released = @released_digests()
   set_aside(unmatched_digests(released, forms, standings), :second_version, forms, edit standings)
   set_aside(released, :released_copy, forms, edit standings)
-  @match_by(:corrected, forms, edit standings, except: @contested_paths(standings))
-  @match_by(:moved_while_withheld, forms, edit standings)
-  @match_by(:stayed_as_first_rival, forms, edit standings)
-  @match_by(:stayed_as_rival, forms, edit standings)
-  @match_by(:moved_as_rival, forms, edit standings)
 
-  // Paired with whoever is missing, a rival would count as a second household too.
+  leads = @leads(forms, standings)
+  doubted = @open_doubts(leads, forms)
+  @match_corrections(leads, doubted, forms, edit standings)
+
+  // Paired with whoever is missing, these could count as a second household, or the wrong one.
+  @set_aside_doubts(leads, doubted, forms, edit standings)
   @set_aside_rivals(forms, edit standings)
+  set_aside(digests_in_doubt(forms, standings), :in_doubt, forms, edit standings)
 
-  doubted = @doubted(forms)
   [unlisted_lineup, listed_lineup] = @line_up(listed, doubted, forms, standings)
   @match_by(:resaved, forms, edit standings, among: unlisted_lineup)
   @match_by(:resaved, forms, edit standings, among: listed_lineup)
@@ -329,12 +329,15 @@ fn Ledger.match_by(
   if among is some(lineup) { missing.retain(slot => lineup.slots.has(slot)) }
   if missing.is_empty() { return }
 
-  // Pairs are made in byte order of path, and candidates are taken from the end.
+  // Candidates are taken from the end. Pairs are made in byte order of path, and otherwise the
+  // household that was found last comes first.
   is_pairing = evidence is :resaved
   if is_pairing {
     unmatched.sort_by(at => byte_order(forms[at].original.path))
     missing.sort_by(slot => byte_order(@household(slot).path))
     missing.reverse()
+  } else {
+    missing.sort_by_int(slot => @household(slot).last_found)
   }
 
   var candidates = @index(missing, evidence)

@@ -229,6 +229,7 @@ fn Ledger.follow_known(self, plan: Plan, standings: [Standing], rivals: [Size?])
   claim has_rivals(result, plan, rivals)
 
   (matches, by_form) = (matches_in(standings), rivals_by_form(plan.forms(), rivals))
+  occupied = occupied_paths(plan, standings, rivals)
   var known = List<Seen>()
   slots = @slots()
   for done, slot in slots {
@@ -247,12 +248,39 @@ fn Ledger.follow_known(self, plan: Plan, standings: [Standing], rivals: [Size?])
       seen.household.is_paired = sighting.is_paired or seen.household.may_be_paired()
       seen.household.remember_rivals(plan.entries[at].form.original, by_form.get(at) else [])
       seen.update(plan.entries[at], @releases + 1)
+    } else {
+      seen.household.give_up(occupied)
     }
 
     known.push(seen)
   }
 
   known
+}
+
+// The paths that the ledger will keep for the households that this release finds again.
+fn occupied_paths(plan: Plan, standings: [Standing], rivals: [Size?]) -> Set<Text> {
+  proved require standings.size == plan.entries.size, rivals.size == standings.size
+  claim every at, entry in plan.entries {
+    if standings[at] is :returning(_) { result.has(entry.form.original.path) }
+  }
+
+  var paths = Set<Text>()
+  for at, entry in plan.entries {
+    if standings[at] is :returning(_) or rivals[at] is not none {
+      paths.add(entry.form.original.path)
+    }
+  }
+
+  paths
+}
+
+// A missing household loses a path once another has it, or it would take that one's correction.
+fn Household.give_up(edit self, occupied: Set<Text>) {
+  claim self == Household { ..old self, path: @path, rival_paths: @rival_paths }
+
+  if occupied.has(@path) { @path = "{district_of(@path)}/" }
+  @rival_paths.retain(path => not occupied.has(path))
 }
 
 // For each household that was found, the position of its form and how it was found.

@@ -133,28 +133,6 @@ fn Ledger.set_aside_rivals(self, forms: [Form], edit standings: List<Standing>) 
   }
 }
 
-// The paths where a new version may be a rival, or was one. A missing household may have been at
-// the same path long ago, and mustn't take that file for its own correction.
-fn Ledger.contested_paths(self, standings: [Standing]) -> Set<Text> {
-  claim every path: Text {
-    if result.has(path) {
-      any slot: Slot {
-        @has_slot(slot)
-          and (@household(slot).rival_paths.has(path)
-            or (is_found(standings, slot) and @household(slot).path == path))
-      }
-    }
-  }
-
-  var paths = Set<Text>()
-  for standing in standings {
-    if standing is :returning(sighting) { paths.add(@household(sighting.slot()).path) }
-  }
-
-  for slot in @slots() { paths.extend(@household(slot).rival_paths) }
-  paths
-}
-
 // The files that are rivals of each form, by that form's position.
 fn rivals_by_form(forms: [Form], rivals: [Size?]) -> Map<Size, List<Questionnaire>> {
   proved require rivals.size == forms.size

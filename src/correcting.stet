@@ -1,0 +1,142 @@
+// Matches the files whose bytes have never been released, by the paths and the withheld bytes that
+// the ledger keeps. Those can point to different households, since a form may be renamed to
+// another's name, and two may be corrected to the same answers.
+part of ledgers
+
+// Which households know the unmatched files' paths, and which their bytes or those of a file that
+// was in doubt.
+data Leads { by_path: Map<Text, List<Slot>>, by_digest: Map<Text, List<Slot>> }
+
+fn Leads.at(self, path: Str) -> [Slot] { @by_path.get(path) else [] }
+
+fn Leads.having(self, digest: Str) -> [Slot] { @by_digest.get(digest) else [] }
+
+fn Leads.knows_any(self, digests: [Text]) -> Bool { digests.any(digest => @by_digest.has(digest)) }
+
+fn Ledger.leads(self, forms: [Form], standings: [Standing]) -> Leads {
+  var paths = Set<Text>(), digests = Set.of(@doubts.flat_map(doubt => doubt.digests))
+  for at in newcomers_in(standings) {
+    paths.add(forms[at].original.path)
+    digests.add(forms[at].original.digest)
+  }
+
+  Leads {
+    by_path: @slots_by(paths, household => household.paths()),
+    by_digest: @slots_by(digests, household => household.withheld()),
+  }
+}
+
+fn Ledger.slots_by(
+  self,
+  wanted: Set<Text>,
+  keys_of: fn(Household) -> List<Text>,
+) -> Map<Text, List<Slot>> {
+  var by_key = Map<Text, List<Slot>>()
+  if wanted.is_empty() { return by_key }
+
+  for slot in @slots() {
+    for key in keys_of(@household(slot)) {
+      if wanted.has(key) and by_key.get(key)?.last() != slot {
+        by_key.get_or_insert(key, []).push(slot)
+      }
+    }
+  }
+
+  by_key
+}
+
+fn Ledger.match_corrections(
+  self,
+  leads: Leads,
+  doubted: Map<Text, Size>,
+  forms: [Form],
+  edit standings: List<Standing>,
+) {
+  @match_by(
+    :corrected,
+    forms,
+    edit standings,
+    except: @weigh(leads, doubted, forms, standings).path,
+  )
+  @match_by(
+    :moved_while_withheld,
+    forms,
+    edit standings,
+    except: @weigh(leads, doubted, forms, standings).bytes,
+  )
+
+  // A household that's been found by now has no more claim on a file at another's path.
+  unsure = @weigh(leads, doubted, forms, standings)
+  @match_by(:corrected, forms, edit standings, except: unsure.path)
+  @match_by(:stayed_as_first_rival, forms, edit standings, except: unsure.path)
+  @match_by(:stayed_as_rival, forms, edit standings, except: unsure.path)
+  @match_by(:moved_as_rival, forms, edit standings, except: unsure.bytes)
+}
+
+// The paths of the files that can't be matched by their path, and of those that can't by their
+// bytes. A file that's in both ends up in doubt, unless it's a rival.
+data Unsure { path: Set<Text>, bytes: Set<Text> }
+
+// Where a file's path and its bytes point to different households, the one that was found more
+// recently wins.
+fn Ledger.weigh(
+  self,
+  leads: Leads,
+  doubted: Map<Text, Size>,
+  forms: [Form],
+  standings: [Standing],
+) -> Unsure {
+  var unsure = Unsure { path: Set.of(doubted.keys()), bytes: Set.of(doubted.keys()) }
+  files = newcomers_in(standings)
+    .map(at => forms[at].original)
+    .filter(file => leads.by_path.has(file.path))
+  if files.is_empty() { return unsure }
+
+  found = found_in(standings)
+  moved = @moved_digests(leads, found, forms)
+  for file in files {
+    holders = leads.at(file.path)
+    moved_from = moved.get(file.digest) else -1
+    latest = holders.map(slot => @household(slot).last_found).max() else panic("it has a holder")
+
+    // Only an older ledger has several households at one path.
+    if holders.size > 1 { unsure.path.add(file.path) }
+
+    if holders.any(slot => @household(slot).withheld().has(file.digest)) {
+      unsure.bytes.add(file.path)
+      if moved_from > latest { unsure.path.add(file.path) }
+    } else if moved_from < latest {
+      if holders.any(slot => not found.has(slot)) { unsure.bytes.add(file.path) }
+    } else {
+      // The holder doesn't need this file if it's been found, or its own correction is elsewhere.
+      is_needed = holders.any(slot => {
+        is_elsewhere = @household(slot).withheld_digest is some(own) and leads.by_digest.has(own)
+        not found.has(slot) and not is_elsewhere
+      })
+
+      unsure.path.add(file.path)
+      if is_needed and moved_from == latest { unsure.bytes.add(file.path) }
+    }
+  }
+
+  unsure
+}
+
+// The withheld bytes of the households that are missing or have a file fewer, which may have been
+// renamed. Each has the last release that found such a household.
+fn Ledger.moved_digests(self, leads: Leads, found: Set<Slot>, forms: [Form]) -> Map<Text, Size> {
+  var moved = Map<Text, Size>()
+  if leads.by_digest.is_empty() { return moved }
+
+  filed = Set.of(forms.map(form => form.original.path))
+  for digest, slots in leads.by_digest {
+    for slot in slots {
+      household = @household(slot)
+      if not found.has(slot) or household.paths().any(path => not filed.has(path)) {
+        moved[digest] = max(moved.get(digest) else 0, household.last_found)
+      }
+    }
+  }
+
+  moved
+}
