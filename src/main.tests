@@ -1123,6 +1123,42 @@ test "a waiting correction that takes a withdrawn form's name isn't taken for it
   })
 }
 
+test "a renaming doesn't swap two equal corrections" with scenarios {
+  // The districts' new paths, and the corrections' new names.
+  (first, second, names) = each(
+    ("N/C/c", "N/D/d", ["01.txt", "02.txt"]),
+    ("Q/Y/c", "Q/X/d", ["01.txt", "02.txt"]),
+    ("Q/C/c", "Q/D/d", ["b.txt", "a.txt"]),
+    ("N/Y/y", "N/X/x", ["b.txt", "a.txt"]),
+  )
+  with_districts([], () => {
+    for district in ["Q/C/c", "Q/D/d"] { file_in_order(district, 1, 8) }
+    _ = make_release(1)
+    for path in ["Q/C/c/01.txt", "Q/D/d/02.txt"] { write_file("census/{path}", "vacant") }
+    expect release_with_all(2).groups == "Q/C/c=8 Q/D/d=8"
+
+    if first != "Q/C/c" {
+      move_files(paths_in("Q/C/c", 1, 8), paths_in(first, 1, 8))
+      move_files(paths_in("Q/D/d", 1, 8), paths_in(second, 1, 8))
+    }
+
+    if names[0] != "01.txt" {
+      move_files(
+        ["{first}/01.txt", "{second}/02.txt"],
+        ["{first}/{names[0]}", "{second}/{names[1]}"],
+      )
+    }
+
+    third = release_with_all(3)
+    expect third.groups == ["{first}=8", "{second}=8"].sorted().join(" ")
+    expect third.section("Stand-ins").size == 2
+
+    remove_files(["{first}/{names[0]}"])
+    expect release_with_all(4).section("Stand-ins").size == 1
+    expect contents_of("out4") == answers_in("Q/D/d", 1, 8).map(line => second + line[5..])
+  })
+}
+
 // The bytes of each file below a folder, by its path from there.
 fn files_below(top: Str) -> Map<Text, Text> {
   Map.of_pairs(main_host().edit_disk(disk => disk.files.filter_map((path, bytes) => {
