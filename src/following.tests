@@ -5,7 +5,7 @@ import ./census { Questionnaire }
 import ./ledgers { Ledger, Standing }
 import ./planning
 import ./renaming { Form }
-import ./samples { Address, Few, folder_with, neighbor_table, place }
+import ./samples { Address, Depth, Few, folder_with, neighbor_table, place }
 
 // A file that isn't its household's form is a backup or a copy.
 data File { household: Size, path: Text, answers: Text, is_form: Bool = true }
@@ -14,7 +14,7 @@ fn district_of(path: Str) -> Text { path.cut_last('/').0 }
 
 type Change =
   | withdraw
-  | correct(keeps_backup: Bool)
+  | correct(keeps_backup: Bool, is_vacant: Bool)
   | discard_backups
   | rename
   | take_vacated_name(u8)
@@ -22,7 +22,10 @@ type Change =
   | overwrite(u8)
 
 // A change affects a run of households that were filed one after another.
-data Step { first: u8, count: Few, change: Change }
+type Step = change(first: u8, count: Few, Change) | rename_place(u8, Depth)
+
+// Several households may be corrected to these answers.
+const vacant = "vacant"
 
 type Office {
   minimum: Few,
@@ -51,8 +54,8 @@ fn Office.apply(edit self, household: Size, change: Change) {
   fresh_path = "{district_of(form.path)}/{@fresh()}"
   match change {
     :withdraw => @withdraw(household)
-    :correct(keeps_backup) => {
-      @files[at].answers = "correction {@serial}"
+    :correct(keeps_backup, is_vacant) => {
+      @files[at].answers = if is_vacant { vacant } else { "correction {@serial}" }
       @versions[household].push(@files[at].answers)
       if keeps_backup {
         @files.push(File { ..form, path: fresh_path, is_form: false })
@@ -65,7 +68,9 @@ fn Office.apply(edit self, household: Size, change: Change) {
     }
     :overwrite(choice) => {
       other = copy @files[choice % @files.size]
-      if other.household == household { return }
+
+      // Over equal answers, it would look just as if this household had withdrawn instead.
+      if @versions[other.household].has(form.answers) { return }
       @files[at].path = other.path
       @withdraw(other.household)
       if form.answers != @versions[household][0] { @unsettled.add(household) }
@@ -118,13 +123,53 @@ fn Office.release(edit self, choice: u8?) {
   @ledger = audit.approve(plan, forms, @ledger).ledger
 }
 
+// Gives a fresh name to a place that this file is in.
+fn Office.rename_place(edit self, path: Str, depth: Depth) {
+  (home, name) = (place(district_of(path)), @fresh())
+  (before, after) = ("{home.ancestor(depth)}/", home.ancestor(depth - 1).path_of("{name}/"))
+  for edit file in @files {
+    if file.path.strip_prefix(before) is some(rest) { file.path = after + rest }
+  }
+}
+
+// A vacant form that moves can be told from the others just if it stays in its district, and keeps
+// its name or is the only one there.
+fn Office.unsettle_vacant(edit self, before: [File], step: Step) {
+  vacant_before = before.filter(file => @versions[file.household].has(vacant))
+  for file in @files {
+    if file.answers != vacant
+        or before.has(file)
+        or not vacant_before.any(other => other.household == file.household) {
+      continue
+    }
+
+    is_alone = vacant_before.all(
+      other => other.household == file.household
+        or district_of(other.path) != district_of(file.path)
+    )
+    is_clear = step is :rename_place(_, _) or (step is :change(_, _, :rename) and is_alone)
+    if not is_clear
+        or @files.any(other => other.household == file.household and not other.is_form) {
+      @unsettled.add(file.household)
+    }
+  }
+}
+
 fn Office.take_step(edit self, step: Step) {
-  before = @files.map(file => file.path)
-  for offset in 0..min(step.count, @versions.size) {
-    @apply((Int(step.first) + offset) % @versions.size, step.change)
+  before = copy @files
+  match step {
+    :change(first, count, change) => for offset in 0..min(count, @versions.size) {
+      @apply((Int(first) + offset) % @versions.size, change)
+    }
+    :rename_place(choice, depth) => if not before.is_empty() {
+      @rename_place(before[choice % before.size].path, depth)
+    }
   }
 
-  @vacated.extend(before.filter(path => @files.all(file => file.path != path)))
+  @unsettle_vacant(before, step)
+  @vacated.extend(
+    before.map(file => file.path).filter(path => @files.all(file => file.path != path))
+  )
 }
 
 test "a renamed form stays its own household's, whichever name it takes" (
@@ -145,6 +190,9 @@ test "a renamed form stays its own household's, whichever name it takes" (
 
   office.release(none)
   for (step, choice) in rounds {
+    // README.md says that households with the very same released answers can't be told apart.
+    if office.ledger.released_digests().has(vacant) { return }
+
     office.take_step(step)
     office.release(choice.map(number => number % 24))
   }
