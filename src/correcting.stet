@@ -58,19 +58,85 @@ fn Ledger.match_corrections(
     edit standings,
     except: @weigh(leads, doubted, forms, standings).path,
   )
-  @match_by(
-    :moved_while_withheld,
-    forms,
-    edit standings,
-    except: @weigh(leads, doubted, forms, standings).bytes,
-  )
+
+  if not leads.by_digest.is_empty() {
+    except = @weigh(leads, doubted, forms, standings).bytes
+    origins = @district_origins(forms, standings)
+    @match_untied(:kept_district_while_withheld(origins), leads, forms, edit standings, except)
+    for level in reverse 0..district_depth {
+      @match_untied(:renamed_while_withheld(level), leads, forms, edit standings, except)
+    }
+
+    @match_untied(:moved_while_withheld, leads, forms, edit standings, except)
+  }
 
   // A household that's been found by now has no more claim on a file at another's path.
   unsure = @weigh(leads, doubted, forms, standings)
   @match_by(:corrected, forms, edit standings, except: unsure.path)
   @match_by(:stayed_as_first_rival, forms, edit standings, except: unsure.path)
   @match_by(:stayed_as_rival, forms, edit standings, except: unsure.path)
-  @match_by(:moved_as_rival, forms, edit standings, except: unsure.bytes)
+  @match_untied(:moved_as_rival, leads, forms, edit standings, unsure.bytes)
+}
+
+// Where each district's households were last found, if those that are matched so far agree.
+fn Ledger.district_origins(self, forms: [Form], standings: [Standing]) -> Map<Text, Text> {
+  var origins = Map<Text, Set<Text>>()
+  for at, standing in standings {
+    :returning(sighting) = standing else continue
+    origins.get_or_insert(district_of(forms[at].original.path), Set())
+      .add(district_of(@last_path(sighting)))
+  }
+
+  Map.of_pairs(origins.filter_map((district, earlier) => {
+    [origin] = earlier.keys() else return none
+    (district, origin)
+  }))
+}
+
+// Matches by withheld bytes. If several households have them, a file has to be the only one with
+// its key, and so does a missing household among the last that were found with that key.
+fn Ledger.match_untied(
+  self,
+  evidence: Evidence,
+  leads: Leads,
+  forms: [Form],
+  edit standings: List<Standing>,
+  except: Set<Text>,
+) {
+  owners = @sharers(evidence, leads)
+  var tied = copy except
+  found = found_in(standings)
+  unmatched = newcomers_in(standings).filter(at => not except.has(forms[at].original.path))
+  for key, alike in unmatched.group_by(at => evidence.key_of(forms[at])) {
+    slots = owners.get(key) else continue
+    latest = @latest(slots)
+    likeliest = slots.filter(slot => @household(slot).last_found == latest and not found.has(slot))
+    is_clear =
+      alike.size == 1 and likeliest is [only] and evidence.keys_of(@household(only)).has(key)
+    if not is_clear { tied.extend(alike.map(at => forms[at].original.path)) }
+  }
+
+  @match_by(evidence, forms, edit standings, except: tied)
+}
+
+// The households whose withheld bytes another has too, by the key that a file would have.
+fn Ledger.sharers(self, evidence: Evidence, leads: Leads) -> Map<Clue, List<Slot>> {
+  var sharers = Map<Clue, List<Slot>>()
+  for digest, slots in leads.by_digest {
+    if slots.size == 1 { continue }
+    for slot in slots {
+      for key in Set.of(@household(slot).paths().map(path => evidence.key(path, digest))) {
+        sharers.get_or_insert(key, []).push(slot)
+      }
+    }
+  }
+
+  sharers
+}
+
+// The last release that found any of these households.
+fn Ledger.latest(self, slots: [Slot]) -> Size {
+  slots.map(slot => @household(slot).last_found).max() else panic("there's a household")
 }
 
 // The paths of the files that can't be matched by their path, and of those that can't by their
@@ -97,7 +163,7 @@ fn Ledger.weigh(
   for file in files {
     holders = leads.at(file.path)
     moved_from = moved.get(file.digest) else -1
-    latest = holders.map(slot => @household(slot).last_found).max() else panic("it has a holder")
+    latest = @latest(holders)
 
     // Only an older ledger has several households at one path.
     if holders.size > 1 { unsure.path.add(file.path) }
@@ -106,7 +172,7 @@ fn Ledger.weigh(
       unsure.bytes.add(file.path)
       if moved_from > latest { unsure.path.add(file.path) }
     } else if moved_from < latest {
-      if holders.any(slot => not found.has(slot)) { unsure.bytes.add(file.path) }
+      unsure.bytes.add(file.path)
     } else {
       // The holder doesn't need this file if it's been found, or its own correction is elsewhere.
       is_needed = holders.any(slot => {

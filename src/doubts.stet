@@ -36,22 +36,24 @@ fn Ledger.open_doubts(self, leads: Leads, forms: [Form]) -> Map<Text, Size> {
 
   filed = Set.of(forms.map(form => form.original.path))
   doubted_paths = Set.of(@doubts.map(doubt => doubt.path))
-  doubted.retain((path, at) => {
-    (doubt, holders) = (@doubts[at], leads.at(path))
-    if doubted_paths.has(path) or holders.is_empty() { return true }
+  for form in forms {
+    (path, digest) = (form.original.path, form.original.digest)
+    doubt = @doubts[doubted.get(path) else continue]
+    if doubted_paths.has(path) or leads.at(path).is_empty() { continue }
 
     // It may have been renamed over the form of a household that its bytes rule out.
-    known = holders.flat_map(slot => @household(slot).withheld())
-    not filed.has(doubt.path)
-      and leads.knows_any(doubt.digests)
-      and not doubt.digests.any(digest => known.has(digest))
-  })
+    clues = if leads.by_digest.has(digest) { [digest] } else { doubt.digests }
+    known = leads.at(path).flat_map(slot => @household(slot).withheld())
+    is_ruled_out = leads.knows_any(clues) and not clues.any(clue => known.has(clue))
+    if filed.has(doubt.path) or not is_ruled_out { _ = doubted.swap_remove(path) }
+  }
 
   doubted
 }
 
-// Sets aside the unmatched files that a missing household knows, unless they're rivals of one
-// that was found. So too those that were in doubt, if more than a district ever linked them.
+// Sets aside the unmatched files that several households know, or a missing one, unless they're
+// rivals of one that was found. So too those that were in doubt, if more than a district ever
+// linked them.
 fn Ledger.set_aside_doubts(
   self,
   leads: Leads,
@@ -62,6 +64,8 @@ fn Ledger.set_aside_doubts(
   if not standings.has(:newcomer) { return }
 
   (found, unsure) = (found_in(standings), @weigh(leads, doubted, forms, standings))
+  by_district = Evidence.kept_district_while_withheld(@district_origins(forms, standings))
+  sharers = @sharers(by_district, leads)
   for at in newcomers_in(standings) {
     file = forms[at].original
     (holders, owners) = (leads.at(file.path), leads.having(file.digest))
@@ -72,7 +76,8 @@ fn Ledger.set_aside_doubts(
     } else if owners.is_empty() {
       not holders.is_empty()
     } else {
-      unsure.bytes.has(file.path) or owners.any(slot => not found.has(slot))
+      local = sharers.get(by_district.key_of(forms[at])) else owners
+      local.size > 1 or not found.has(local[0]) or unsure.bytes.has(file.path)
     }
 
     if is_in_doubt { standings[at] = :in_doubt }

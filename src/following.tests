@@ -32,6 +32,10 @@ type Office {
   files: List<File> = [],
   // Each household's answers so far. The first are its own.
   versions: List<List<Text>> = [],
+  // The districts that each household's files have been in.
+  homes: Map<Size, Set<Text>> = Map(),
+  // Where the releases have found the files of households that have been vacant.
+  vacant_paths: Set<Text> = Set(),
   vacated: List<Text> = [],
   serial: Int = 0,
   ledger: Ledger = Ledger(),
@@ -64,18 +68,27 @@ fn Office.apply(edit self, household: Size, change: Change) {
     :discard_backups => @files.retain(file => file.household != household or file.is_form)
     :rename => @files[at].path = fresh_path
     :take_vacated_name(choice) => if not @vacated.is_empty() {
-      @files[at].path = @vacated.remove(choice % @vacated.size)
+      path = @vacated.remove(choice % @vacated.size)
+      if not @is_misleading(form, path) { @files[at].path = path }
     }
     :overwrite(choice) => {
       other = copy @files[choice % @files.size]
+      if other.household == household or @is_misleading(form, other.path) { return }
 
-      // Over equal answers, it would look just as if this household had withdrawn instead.
-      if @versions[other.household].has(form.answers) { return }
       @files[at].path = other.path
       @withdraw(other.household)
       if form.answers != @versions[household][0] { @unsettled.add(household) }
     }
   }
+}
+
+fn Office.has_been_vacant(self, household: Size) -> Bool { @versions[household].has(vacant) }
+
+// README.md gives this limit. A vacant form that changes its district, or takes the name of another
+// that's been vacant, may look just like that other one.
+fn Office.is_misleading(self, form: File, path: Str) -> Bool {
+  @has_been_vacant(form.household)
+    and (district_of(path) != district_of(form.path) or @vacant_paths.has(path))
 }
 
 fn Office.forms(self) -> List<Form> {
@@ -121,6 +134,12 @@ fn Office.release(edit self, choice: u8?) {
   }
 
   @ledger = audit.approve(plan, forms, @ledger).ledger
+  @vacant_paths.extend(
+    @files.filter(file => @has_been_vacant(file.household)).map(file => file.path)
+  )
+  for file in @files {
+    @homes.get_or_insert(file.household, Set()).add(district_of(file.path))
+  }
 }
 
 // Gives a fresh name to a place that this file is in.
@@ -132,26 +151,31 @@ fn Office.rename_place(edit self, path: Str, depth: Depth) {
   }
 }
 
-// A vacant form that moves can be told from the others just if it stays in its district, and keeps
-// its name or is the only one there.
+// A vacant form that's renamed can be told from the others if it's the only one in its district.
+// So can one that keeps its own name, unless it has a backup. Neither can while another is in
+// doubt.
 fn Office.unsettle_vacant(edit self, before: [File], step: Step) {
-  vacant_before = before.filter(file => @versions[file.household].has(vacant))
+  is_one_in_doubt = @ledger.doubts.any(doubt => doubt.digests.has(vacant))
   for file in @files {
-    if file.answers != vacant
-        or before.has(file)
-        or not vacant_before.any(other => other.household == file.household) {
+    if not file.is_form
+        or file.answers != vacant
+        or before.any(
+          earlier => earlier.household == file.household and earlier.path == file.path
+        ) {
       continue
     }
 
-    is_alone = vacant_before.all(
-      other => other.household == file.household
-        or district_of(other.path) != district_of(file.path)
-    )
-    is_clear = step is :rename_place(_, _) or (step is :change(_, _, :rename) and is_alone)
-    if not is_clear
-        or @files.any(other => other.household == file.household and not other.is_form) {
-      @unsettled.add(file.household)
+    is_alone = @homes.count(
+      (household, districts) => districts.has_any(@homes[file.household])
+        and @has_been_vacant(household)
+    ) == 1
+    has_backup = @files.any(other => other.household == file.household and not other.is_form)
+    is_clear = match step {
+      :rename_place(_, _) => is_alone or not has_backup
+      :change(_, _, change) => is_alone and change is :rename
     }
+
+    if is_one_in_doubt or not is_clear { @unsettled.add(file.household) }
   }
 }
 

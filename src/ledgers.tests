@@ -185,6 +185,35 @@ test "a form that's corrected to the bytes that another had is its own household
   expect ledger.taken_for(second) == ["in_doubt"]
 }
 
+test "equal corrections are in doubt if nothing tells them apart" {
+  forms = named("N/A/a", ["1", "2"])
+  var vacant = copy forms
+  for edit form in vacant { form.original.digest = "vacant" }
+  ledger = Ledger().after(plan_of(sent_to("N", forms))).withholding(vacant)
+
+  var renamed = copy vacant
+  for edit form in renamed { form.original.path += ".csv" }
+  expect ledger.taken_for(renamed) == ["in_doubt", "in_doubt"]
+  expect ledger.taken_for(renamed[..1] + vacant[1..]) == ["N/A/a/1", "N/A/a/2"]
+
+  // Once the second has withdrawn, neither a copy nor a renaming brings it back.
+  later = ledger.withholding(vacant[..1])
+  expect later.taken_for(renamed[..1]) == ["N/A/a/1"]
+  expect later.taken_for(vacant[..1] + renamed[..1]) == ["N/A/a/1", "in_doubt"]
+  expect later.taken_for(vacant[1..]) == ["in_doubt"]
+}
+
+test "a correction beside its backup isn't taken for a withdrawn household that had its bytes" {
+  forms = named("N/A/a", ["1", "2"])
+  var vacant = copy forms
+  for edit form in vacant { form.original.digest = "vacant" }
+  ledger = Ledger()
+    .after(plan_of(sent_to("N", forms)))
+    .withholding(vacant[..1] + forms[1..])
+    .withholding(forms[1..])
+  expect ledger.taken_for(vacant[1..] + refiled(forms[1..], "N/A/a")) == ["rival", "N/A/a/2"]
+}
+
 test "a file in doubt is settled by its household's path, and by no other's" {
   forms = named("N/A/a", ["1", "2", "3"])
   var waiting = corrected(forms[..1])

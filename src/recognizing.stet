@@ -36,11 +36,14 @@ pub type Standing =
   | in_doubt
 
 // What may have happened to a file since the last release. `renamed` changes one name in its path.
+// `origins` has the old paths of the districts that have been renamed, by their new ones.
 type Evidence =
   | untouched
   | renamed(level: Size)
   | moved
   | corrected
+  | kept_district_while_withheld(origins: Map<Text, Text>)
+  | renamed_while_withheld(level: Size)
   | moved_while_withheld
   | stayed_as_first_rival
   | stayed_as_rival
@@ -53,7 +56,11 @@ data Clue { path: Text = "", digest: Text = "" }
 fn Evidence.key(self, path: Str, digest: Str) -> Clue {
   match self {
     :untouched => Clue { path, digest }
-    :renamed(level) => Clue { path: without_name(path, level), digest }
+    :renamed(level) | :renamed_while_withheld(level) => Clue {
+      path: without_name(path, level),
+      digest,
+    }
+    :kept_district_while_withheld(_) => Clue { path: district_of(path), digest }
     :moved | :moved_while_withheld | :moved_as_rival => Clue { digest }
     :corrected | :stayed_as_first_rival | :stayed_as_rival => Clue { path }
     :resaved => Clue { path: district_of(path) }
@@ -68,7 +75,7 @@ fn Evidence.keys_of(self, household: Household) -> List<Clue> {
     :untouched | :renamed(_) | :moved =>
       household.digests.map(digest => @key(household.path, digest))
     :corrected | :resaved => [@key(household.path, "")]
-    :moved_while_withheld => {
+    :kept_district_while_withheld(_) | :renamed_while_withheld(_) | :moved_while_withheld => {
       digest = household.withheld_digest else return []
       [@key(household.path, digest)]
     }
@@ -81,7 +88,14 @@ fn Evidence.keys_of(self, household: Household) -> List<Clue> {
   }
 }
 
-fn Evidence.key_of(self, form: Form) -> Clue { @key(form.original.path, form.original.digest) }
+fn Evidence.key_of(self, form: Form) -> Clue {
+  key = @key(form.original.path, form.original.digest)
+  if self is :kept_district_while_withheld(origins) and origins.get(key.path) is some(origin) {
+    return Clue { path: origin, digest: key.digest }
+  }
+
+  key
+}
 
 // Whether a form with this key may be the household's.
 spec fn Evidence.links(self, household: Household, key: Clue) -> Bool {
@@ -91,6 +105,10 @@ spec fn Evidence.links(self, household: Household, key: Clue) -> Bool {
       without_name(household.path, level) == key.path and household.digests.has(key.digest)
     :moved => key.path == "" and household.digests.has(key.digest)
     :corrected => household.path == key.path and key.digest == ""
+    :kept_district_while_withheld(_) =>
+      district_of(household.path) == key.path and household.withheld_digest == key.digest
+    :renamed_while_withheld(level) =>
+      without_name(household.path, level) == key.path and household.withheld_digest == key.digest
     :moved_while_withheld => key.path == "" and household.withheld_digest == key.digest
     :stayed_as_first_rival => household.rival_paths.first() == key.path and key.digest == ""
     :stayed_as_rival => household.rival_paths.has(key.path) and key.digest == ""

@@ -27,7 +27,8 @@ spec fn Ledger.is_claimed(
 }
 
 // For each rival, the position of the form that was taken for its household. A file with released
-// bytes is withheld as a copy, but is listed too, so that it's still known if they change.
+// bytes is withheld as a copy, but is listed too, so that it's still known if they change. A file
+// in doubt is nobody's rival.
 pub fn Ledger.rivals(self, forms: [Form], standings: [Standing]) -> List<Size?> {
   proved require @all_fit(forms, standings)
   claim result.size == forms.size
@@ -36,7 +37,8 @@ pub fn Ledger.rivals(self, forms: [Form], standings: [Standing]) -> List<Size?> 
   }
 
   claim every at, form in forms {
-    if standings[at] is not :returning(_) and @is_claimed(form.original, forms, standings) {
+    if standings[at] is not :returning(_) | :in_doubt
+        and @is_claimed(form.original, forms, standings) {
       result[at] is not none
     }
   }
@@ -45,7 +47,7 @@ pub fn Ledger.rivals(self, forms: [Form], standings: [Standing]) -> List<Size?> 
   claim every at, form in forms {
     every other_at, other in forms {
       if form.original.digest == other.original.digest and result[other_at] is not none {
-        standings[at] is :returning(_) or result[at] is not none
+        standings[at] is :returning(_) | :in_doubt or result[at] is not none
       }
     }
   }
@@ -68,6 +70,9 @@ pub fn Ledger.rivals(self, forms: [Form], standings: [Standing]) -> List<Size?> 
     if sighting.version is none { by_digest[forms[at].original.digest] = at }
   }
 
+  // Households in different districts may have been corrected to the same answers.
+  nearby = @withheld_by_district(forms, standings)
+
   // A copy of a rival is one too.
   spec claimed = by_digest
   for at, form in forms {
@@ -77,20 +82,47 @@ pub fn Ledger.rivals(self, forms: [Form], standings: [Standing]) -> List<Size?> 
     }
 
     invariant every earlier in 0..at {
-      if standings[earlier] is not :returning(_) and by_path.has(forms[earlier].original.path) {
+      if standings[earlier] is not :returning(_) | :in_doubt
+          and by_path.has(forms[earlier].original.path) {
         by_digest.has(forms[earlier].original.digest)
       }
     }
 
-    if standings[at] is not :returning(_) and by_path.get(form.original.path) is some(taken) {
+    if standings[at] is not :returning(_) | :in_doubt
+        and by_path.get(form.original.path) is some(taken) {
       by_digest[form.original.digest] = taken
     }
   }
 
   List.filled_by(forms.size, at => {
-    if standings[at] is :returning(_) { return none }
-    by_path.get(forms[at].original.path) else by_digest.get(forms[at].original.digest)
+    if standings[at] is :returning(_) | :in_doubt { return none }
+    (path, digest) = (forms[at].original.path, forms[at].original.digest)
+    taken = try (by_path.get(path) else by_digest.get(digest))
+    if by_path.has(path) {
+      taken
+    } else {
+      nearby.get(Clue { path: district_of(path), digest }) else taken
+    }
   })
+}
+
+// The positions of the forms that were taken, by their districts and their households' withheld
+// bytes.
+fn Ledger.withheld_by_district(self, forms: [Form], standings: [Standing]) -> Map<Clue, Size> {
+  proved require @all_fit(forms, standings)
+  claim every key: Clue {
+    if result.get(key) is some(at) { standings.get(at) is some(:returning(_)) }
+  }
+
+  var positions = Map<Clue, Size>()
+  for at, standing in standings {
+    :returning(sighting) = standing else continue
+    for digest in @household(sighting.slot()).withheld() {
+      positions[Clue { path: district_of(forms[at].original.path), digest }] = at
+    }
+  }
+
+  positions
 }
 
 spec fn leads_to_found(positions: Map<Text, Size>, standings: [Standing]) -> Bool {
