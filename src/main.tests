@@ -1159,6 +1159,35 @@ test "a renaming doesn't swap two equal corrections" with scenarios {
   })
 }
 
+// Copies, renames and corrects the first of Q/C/c's 12 forms, with releases 1 to 3 in between.
+fn with_forms_renamed_beside_copies(count: Int, scene: fn()) {
+  with_districts([], () => {
+    file_in_order("Q/C/c", 1, 12)
+    _ = make_release(1)
+    copy_files(paths_in("Q/C/c", 1, count), paths_in("Q/C/c", 1, count, each(".copy.txt", "copy")))
+    _ = make_release(2)
+    move_files(paths_in("Q/C/c", 1, count), paths_in("Q/C/c", 1, count, ".csv"))
+    expect make_release(3).groups == "Q/C/c=12"
+    for path in paths_in("Q/C/c", 1, count, ".csv") { write_file("census/{path}", "{path}, new") }
+    scene()
+  })
+}
+
+test "forms that are renamed beside their copies, and then corrected, count once" with scenarios {
+  with_forms_renamed_beside_copies(12, () => {
+    expect make_release(4).section("Withheld")
+      == withheld_for(:rival, paths_in("Q/C/c", 1, 12, ".csv"))
+    expect contents_of("out4") == answers_in("Q/C/c", 1, 12)
+  })
+}
+
+test "listing a form that was renamed beside its copy keeps both versions out" with scenarios {
+  with_forms_renamed_beside_copies(1, () => {
+    expect make_release(4, list: "Q/C/c/01.csv").groups == "Q/C/c=7"
+    expect contents_of("out4").all(line => answers_in("Q/C/c", 2, 12).has(line))
+  })
+}
+
 // The bytes of each file below a folder, by its path from there.
 fn files_below(top: Str) -> Map<Text, Text> {
   Map.of_pairs(main_host().edit_disk(disk => disk.files.filter_map((path, bytes) => {
