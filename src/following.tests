@@ -1,5 +1,5 @@
-// Plays an office that renames, corrects and withdraws released forms, with a release after each
-// step. A referee knows whose each file really is.
+// Plays an office that renames, copies, corrects and withdraws released forms, with a release after
+// each step. A referee knows whose each file really is.
 import ./audit
 import ./census { Questionnaire }
 import ./ledgers { Ledger, Standing }
@@ -15,6 +15,7 @@ fn district_of(path: Str) -> Text { path.cut_last('/').0 }
 type Change =
   | withdraw
   | correct(keeps_backup: Bool, is_vacant: Bool)
+  | duplicate
   | discard_backups
   | rename
   | take_vacated_name(u8)
@@ -65,6 +66,8 @@ fn Office.apply(edit self, household: Size, change: Change) {
         @files.push(File { ..form, path: fresh_path, is_form: false })
       }
     }
+    // A run's forms are in a random order, so a copy may come first.
+    :duplicate => @files.insert(0, File { ..form, path: fresh_path, is_form: false })
     :discard_backups => @files.retain(file => file.household != household or file.is_form)
     :rename => @files[at].path = fresh_path
     :take_vacated_name(choice) => if not @vacated.is_empty() {
