@@ -5,13 +5,20 @@ part of ledgers
 
 // Which households know the unmatched files' paths, and which their bytes or those of a file that
 // was in doubt.
-data Leads { by_path: Map<Text, List<Slot>>, by_digest: Map<Text, List<Slot>> }
+data Leads {
+  by_path: Map<Text, List<Slot>>,
+  by_digest: Map<Text, List<Slot>>,
+  // The paths of all the questionnaires. It's left empty if no household knows any of those bytes.
+  filed: Set<Text>,
+}
 
 fn Leads.at(self, path: Str) -> [Slot] { @by_path.get(path) else [] }
 
 fn Leads.having(self, digest: Str) -> [Slot] { @by_digest.get(digest) else [] }
 
 fn Leads.knows_any(self, digests: [Text]) -> Bool { digests.any(digest => @by_digest.has(digest)) }
+
+fn Leads.has_files_at(self, paths: [Text]) -> Bool { paths.all(path => @filed.has(path)) }
 
 fn Ledger.leads(self, forms: [Form], standings: [Standing]) -> Leads {
   var paths = Set<Text>(), digests = Set.of(@doubts.flat_map(doubt => doubt.digests))
@@ -20,10 +27,9 @@ fn Ledger.leads(self, forms: [Form], standings: [Standing]) -> Leads {
     digests.add(forms[at].original.digest)
   }
 
-  Leads {
-    by_path: @slots_by(paths, household => household.paths()),
-    by_digest: @slots_by(digests, household => household.withheld()),
-  }
+  by_digest = @slots_by(digests, household => household.withheld())
+  filed = if by_digest.is_empty() { Set() } else { Set.of(forms.map(form => form.original.path)) }
+  Leads { by_path: @slots_by(paths, household => household.paths()), by_digest, filed }
 }
 
 fn Ledger.slots_by(
@@ -94,7 +100,7 @@ fn Ledger.district_origins(self, forms: [Form], standings: [Standing]) -> Map<Te
 }
 
 // Matches by withheld bytes. If several households have them, a file has to be the only one with
-// its key, and so does a missing household among the last that were found with that key.
+// its key. And of the last that were found with that key, only one may lack such a file.
 fn Ledger.match_untied(
   self,
   evidence: Evidence,
@@ -103,20 +109,40 @@ fn Ledger.match_untied(
   edit standings: List<Standing>,
   except: Set<Text>,
 ) {
-  owners = @sharers(evidence, leads)
-  var tied = copy except
-  found = found_in(standings)
+  tied = @tied_paths(evidence, leads, forms, standings, except)
+  @match_by(evidence, forms, edit standings, except: except.union(tied))
+}
+
+fn Ledger.tied_paths(
+  self,
+  evidence: Evidence,
+  leads: Leads,
+  forms: [Form],
+  standings: [Standing],
+  except: Set<Text>,
+) -> Set<Text> {
+  var tied = Set<Text>()
+  sharers = @sharers(evidence, leads)
+  if sharers.is_empty() { return tied }
+
+  (matches, moved) = (matches_in(standings), @moved_digests(leads, found_in(standings)))
   unmatched = newcomers_in(standings).filter(at => not except.has(forms[at].original.path))
   for key, alike in unmatched.group_by(at => evidence.key_of(forms[at])) {
-    slots = owners.get(key) else continue
-    latest = @latest(slots)
-    likeliest = slots.filter(slot => @household(slot).last_found == latest and not found.has(slot))
-    is_clear =
-      alike.size == 1 and likeliest is [only] and evidence.keys_of(@household(only)).has(key)
+    slots = sharers.get(key) else continue
+    latest = max(@latest(slots), moved.get(key.digest) else 0)
+    lacking = slots.filter(slot => @household(slot).last_found == latest).filter(slot => {
+      (at, _) = matches.get(slot) else return true
+      forms[at].original.digest != key.digest and not leads.has_files_at(@household(slot).paths())
+    })
+
+    is_clear = alike.size == 1
+      and lacking is [only]
+      and not matches.has(only)
+      and evidence.keys_of(@household(only)).has(key)
     if not is_clear { tied.extend(alike.map(at => forms[at].original.path)) }
   }
 
-  @match_by(evidence, forms, edit standings, except: tied)
+  tied
 }
 
 // The households whose withheld bytes another has too, by the key that a file would have.
@@ -159,7 +185,7 @@ fn Ledger.weigh(
   if files.is_empty() { return unsure }
 
   found = found_in(standings)
-  moved = @moved_digests(leads, found, forms)
+  moved = @moved_digests(leads, found)
   for file in files {
     holders = leads.at(file.path)
     moved_from = moved.get(file.digest) else -1
@@ -190,15 +216,12 @@ fn Ledger.weigh(
 
 // The withheld bytes of the households that are missing or have a file fewer, which may have been
 // renamed. Each has the last release that found such a household.
-fn Ledger.moved_digests(self, leads: Leads, found: Set<Slot>, forms: [Form]) -> Map<Text, Size> {
+fn Ledger.moved_digests(self, leads: Leads, found: Set<Slot>) -> Map<Text, Size> {
   var moved = Map<Text, Size>()
-  if leads.by_digest.is_empty() { return moved }
-
-  filed = Set.of(forms.map(form => form.original.path))
   for digest, slots in leads.by_digest {
     for slot in slots {
       household = @household(slot)
-      if not found.has(slot) or household.paths().any(path => not filed.has(path)) {
+      if not found.has(slot) or not leads.has_files_at(household.paths()) {
         moved[digest] = max(moved.get(digest) else 0, household.last_found)
       }
     }

@@ -34,7 +34,6 @@ fn Ledger.open_doubts(self, leads: Leads, forms: [Form]) -> Map<Text, Size> {
   var doubted = @earlier_doubts(forms)
   if doubted.is_empty() { return doubted }
 
-  filed = Set.of(forms.map(form => form.original.path))
   doubted_paths = Set.of(@doubts.map(doubt => doubt.path))
   for form in forms {
     (path, digest) = (form.original.path, form.original.digest)
@@ -45,7 +44,7 @@ fn Ledger.open_doubts(self, leads: Leads, forms: [Form]) -> Map<Text, Size> {
     clues = if leads.by_digest.has(digest) { [digest] } else { doubt.digests }
     known = leads.at(path).flat_map(slot => @household(slot).withheld())
     is_ruled_out = leads.knows_any(clues) and not clues.any(clue => known.has(clue))
-    if filed.has(doubt.path) or not is_ruled_out { _ = doubted.swap_remove(path) }
+    if not is_ruled_out or leads.filed.has(doubt.path) { _ = doubted.swap_remove(path) }
   }
 
   doubted

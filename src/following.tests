@@ -124,7 +124,17 @@ fn Office.release(edit self, choice: u8?) {
   forms = @forms()
   asking = @files.filter(file => file.is_form).get(choice else -1)
   var listed = Set<Text>()
-  if asking is some(file) { listed.add(file.path) }
+  if asking is some(file) {
+    listed.add(file.path)
+
+    // README.md says to list the backups of a form in doubt too, if its answers are like another's.
+    if @unsettled.has(file.household) and @has_been_vacant(file.household) {
+      listed.extend(
+        @files.filter(other => other.household == file.household).map(other => other.path)
+      )
+    }
+  }
+
   if @ledger.releases > 0 { @expect_recognized(@ledger.recognize(forms, listed)) }
 
   previous = folder_with(@ledger.released_digests().keys())

@@ -214,6 +214,23 @@ test "a correction beside its backup isn't taken for a withdrawn household that 
   expect ledger.taken_for(vacant[1..] + refiled(forms[1..], "N/A/a")) == ["rival", "N/A/a/2"]
 }
 
+test "a copy is only remembered if its form has moved, or an older ledger can't say" {
+  forms = named("N/A/a", ["1"])
+  var ledger = Ledger().after(plan_of(sent_to("N", forms)))
+  spare = refiled(forms, "N/A/a")
+  expect ledger.withholding(forms + spare).taken_for(forms + corrected(spare))[1] == "newcomer"
+
+  ledger.cohorts[0].households[0].last_found = 0
+  expect ledger.withholding(forms + spare).taken_for(forms + corrected(spare))[1] == "rival"
+}
+
+test "the forms' order doesn't choose between a renamed form and its copy" {
+  forms = named("N/A/a", ["1"])
+  ledger = Ledger().after(plan_of(sent_to("N", forms)))
+  files = refiled(forms, "N/B/b") + refiled(forms, "N/C/c")
+  expect ledger.taken_for(files.reversed()) == ledger.taken_for(files).reversed()
+}
+
 test "a file in doubt is settled by its household's path, and by no other's" {
   forms = named("N/A/a", ["1", "2", "3"])
   var waiting = corrected(forms[..1])

@@ -361,6 +361,12 @@ fn Ledger.match_by(
   var candidates = @index(missing, evidence)
   if candidates.is_empty() { return }
 
+  // The forms' random order mustn't choose between a renamed form and its copy.
+  if evidence is not :untouched | :corrected | :resaved {
+    unmatched.retain(at => candidates.has(evidence.key_of(forms[at])))
+    unmatched.sort_by(at => forms[at].original.path[..])
+  }
+
   for done, at in unmatched {
     invariant @all_fit(forms, standings)
     invariant every later in done..unmatched.size { standings[unmatched[later]] is :newcomer }

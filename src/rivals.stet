@@ -68,10 +68,13 @@ pub fn Ledger.rivals(self, forms: [Form], standings: [Standing]) -> List<Size?> 
     put_each(edit by_digest, household.rival_digests, at)
     if household.withheld_digest is some(digest) { by_digest[digest] = at }
     if sighting.version is none { by_digest[forms[at].original.digest] = at }
-  }
 
-  // Households in different districts may have been corrected to the same answers.
-  nearby = @withheld_by_district(forms, standings)
+    // Once the form has left its path, any file with its bytes may be the form, and the one that
+    // was taken just a copy. An older ledger can't say whether that has happened.
+    if household.path != forms[at].original.path or household.last_found == 0 {
+      put_each(edit by_digest, household.digests, at)
+    }
+  }
 
   // A copy of a rival is one too.
   spec claimed = by_digest
@@ -94,20 +97,19 @@ pub fn Ledger.rivals(self, forms: [Form], standings: [Standing]) -> List<Size?> 
     }
   }
 
+  // Households in different districts may have been corrected to the same answers.
+  nearby = @withheld_by_district(forms, standings)
+  origins = if nearby.is_empty() { Map() } else { @district_origins(forms, standings) }
+  by_district = Evidence.kept_district_while_withheld(origins)
   List.filled_by(forms.size, at => {
     if standings[at] is :returning(_) | :in_doubt { return none }
-    (path, digest) = (forms[at].original.path, forms[at].original.digest)
-    taken = try (by_path.get(path) else by_digest.get(digest))
-    if by_path.has(path) {
-      taken
-    } else {
-      nearby.get(Clue { path: district_of(path), digest }) else taken
-    }
+    if by_path.get(forms[at].original.path) is some(taken) { return taken }
+    taken = try by_digest.get(forms[at].original.digest)
+    nearby.get(by_district.key_of(forms[at])) else taken
   })
 }
 
-// The positions of the forms that were taken, by their districts and their households' withheld
-// bytes.
+// The positions of the forms that were taken, by their households' districts and withheld bytes.
 fn Ledger.withheld_by_district(self, forms: [Form], standings: [Standing]) -> Map<Clue, Size> {
   proved require @all_fit(forms, standings)
   claim every key: Clue {
@@ -115,10 +117,13 @@ fn Ledger.withheld_by_district(self, forms: [Form], standings: [Standing]) -> Ma
   }
 
   var positions = Map<Clue, Size>()
+  if standings.all(standing => standing is :returning(_)) { return positions }
+
   for at, standing in standings {
     :returning(sighting) = standing else continue
-    for digest in @household(sighting.slot()).withheld() {
-      positions[Clue { path: district_of(forms[at].original.path), digest }] = at
+    household = @household(sighting.slot())
+    for digest in household.withheld() {
+      for path in household.paths() { positions[Clue { path: district_of(path), digest }] = at }
     }
   }
 
