@@ -165,9 +165,10 @@ fn Office.rename_place(edit self, path: Str, depth: Depth) {
 }
 
 // A vacant form that's renamed can be told from the others if it's the only one in its district.
-// So can one that keeps its own name, unless it has a backup. Neither can while another is in
-// doubt.
+// So can one that keeps its own name, unless one of them has a backup. Neither can while another is
+// in doubt.
 fn Office.unsettle_vacant(edit self, before: [File], step: Step) {
+  has_backup = @files.any(file => @has_been_vacant(file.household) and not file.is_form)
   is_one_in_doubt = @ledger.doubts.any(doubt => doubt.digests.has(vacant))
   for file in @files {
     if not file.is_form
@@ -182,7 +183,6 @@ fn Office.unsettle_vacant(edit self, before: [File], step: Step) {
       (household, districts) => districts.has_any(@homes[file.household])
         and @has_been_vacant(household)
     ) == 1
-    has_backup = @files.any(other => other.household == file.household and not other.is_form)
     is_clear = match step {
       :rename_place(_, _) => is_alone or not has_backup
       :change(_, _, change) => is_alone and change is :rename
