@@ -67,8 +67,10 @@ fn Ledger.match_corrections(
 
   if not leads.by_digest.is_empty() {
     except = @weigh(leads, doubted, forms, standings).bytes
-    origins = @district_origins(forms, standings)
-    @match_untied(:kept_district_while_withheld(origins), leads, forms, edit standings, except)
+    for evidence in @local_evidence(forms, standings) {
+      @match_untied(evidence, leads, forms, edit standings, except)
+    }
+
     for level in reverse 0..district_depth {
       @match_untied(:renamed_while_withheld(level), leads, forms, edit standings, except)
     }
@@ -84,19 +86,22 @@ fn Ledger.match_corrections(
   @match_untied(:moved_as_rival, leads, forms, edit standings, unsure.bytes)
 }
 
-// Where each district's households were last found, if those that are matched so far agree.
-fn Ledger.district_origins(self, forms: [Form], standings: [Standing]) -> Map<Text, Text> {
-  var origins = Map<Text, Set<Text>>()
+// That a file has stayed in its district, with its name or without. A district's old path is known
+// if the households that are matched there so far agree on it.
+fn Ledger.local_evidence(self, forms: [Form], standings: [Standing]) -> [Evidence; 2] {
+  var sources = Map<Text, Set<Text>>()
   for at, standing in standings {
     :returning(sighting) = standing else continue
-    origins.get_or_insert(district_of(forms[at].original.path), Set())
+    sources.get_or_insert(district_of(forms[at].original.path), Set())
       .add(district_of(@last_path(sighting)))
   }
 
-  Map.of_pairs(origins.filter_map((district, earlier) => {
+  origins = Map.of_pairs(sources.filter_map((district, earlier) => {
     [origin] = earlier.keys() else return none
     (district, origin)
   }))
+
+  [:kept_name_while_withheld(origins), :kept_district_while_withheld(origins)]
 }
 
 // Matches by withheld bytes. If several households have them, a file has to be the only one with
@@ -179,21 +184,22 @@ fn Ledger.weigh(
   standings: [Standing],
 ) -> Unsure {
   var unsure = Unsure { path: Set.of(doubted.keys()), bytes: Set.of(doubted.keys()) }
-  files = newcomers_in(standings)
-    .map(at => forms[at].original)
-    .filter(file => leads.by_path.has(file.path))
-  if files.is_empty() { return unsure }
+
+  // Only an older ledger has several households at one path.
+  for path, holders in leads.by_path {
+    if holders.size > 1 { unsure.path.add(path) }
+  }
+
+  if leads.by_digest.is_empty() { return unsure }
 
   found = found_in(standings)
   moved = @moved_digests(leads, found)
-  for file in files {
+  for at in newcomers_in(standings) {
+    file = forms[at].original
     holders = leads.at(file.path)
-    moved_from = moved.get(file.digest) else -1
-    latest = @latest(holders)
+    if holders.is_empty() or not leads.by_digest.has(file.digest) { continue }
 
-    // Only an older ledger has several households at one path.
-    if holders.size > 1 { unsure.path.add(file.path) }
-
+    (moved_from, latest) = (moved.get(file.digest) else -1, @latest(holders))
     if holders.any(slot => @household(slot).withheld().has(file.digest)) {
       unsure.bytes.add(file.path)
       if moved_from > latest { unsure.path.add(file.path) }

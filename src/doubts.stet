@@ -63,8 +63,9 @@ fn Ledger.set_aside_doubts(
   if not standings.has(:newcomer) { return }
 
   (found, unsure) = (found_in(standings), @weigh(leads, doubted, forms, standings))
-  by_district = Evidence.kept_district_while_withheld(@district_origins(forms, standings))
-  sharers = @sharers(by_district, leads)
+  is_shared = leads.by_digest.any((_, owners) => owners.size > 1)
+  evidence: List<Evidence> = if is_shared { @local_evidence(forms, standings) } else { [] }
+  sharers = evidence.map(kind => @sharers(kind, leads))
   for at in newcomers_in(standings) {
     file = forms[at].original
     (holders, owners) = (leads.at(file.path), leads.having(file.digest))
@@ -75,8 +76,13 @@ fn Ledger.set_aside_doubts(
     } else if owners.is_empty() {
       not holders.is_empty()
     } else {
-      local = sharers.get(by_district.key_of(forms[at])) else owners
-      local.size > 1 or not found.has(local[0]) or unsure.bytes.has(file.path)
+      // The closest of several owners are those that had its name, or else its district.
+      var closest = owners
+      for rank, kind in reverse evidence {
+        closest = sharers[rank].get(kind.key_of(forms[at])) else closest
+      }
+
+      closest.size > 1 or not found.has(closest[0]) or unsure.bytes.has(file.path)
     }
 
     if is_in_doubt { standings[at] = :in_doubt }

@@ -1159,6 +1159,32 @@ test "a renaming doesn't swap two equal corrections" with scenarios {
   })
 }
 
+test "equal corrections with the same names keep their households as their places are renamed"
+    with scenarios {
+  has_backups = each(false, true)
+  with_districts([], () => {
+    for district in ["Q/C/a", "Q/D/a"] { file_in_order(district, 1, 8) }
+    _ = make_release(1)
+    for district in ["Q/C/a", "Q/D/a"] {
+      if has_backups {
+        copy_files(paths_in(district, 1, 2), paths_in(district, 1, 2, " old"))
+      }
+
+      for path in paths_in(district, 1, 2) { write_file("census/{path}", "vacant") }
+    }
+
+    _ = release_with_all(2)
+    paths = files_below("census").keys()
+    move_files(paths, paths.map(path => path.replace("/C/", "/Y/").replace("/D/", "/X/")))
+    expect release_with_all(3).groups == "Q/X/a=8 Q/Y/a=8"
+
+    remove_files(files_below("census").keys().filter(path => path.ends_with(" old")))
+    expect release_with_all(4).section("Stand-ins").size == 4
+    remove_files(["Q/Y/a/01.txt"])
+    expect release_with_all(5).groups == "Q/X/a=8"
+  })
+}
+
 // Copies, renames and corrects the first of Q/C/c's 12 forms, with releases 1 to 3 in between.
 fn with_forms_renamed_beside_copies(count: Int, scene: fn()) {
   with_districts([], () => {

@@ -42,6 +42,7 @@ type Evidence =
   | renamed(level: Size)
   | moved
   | corrected
+  | kept_name_while_withheld(origins: Map<Text, Text>)
   | kept_district_while_withheld(origins: Map<Text, Text>)
   | renamed_while_withheld(level: Size)
   | moved_while_withheld
@@ -55,7 +56,7 @@ data Clue { path: Text = "", digest: Text = "" }
 // What would have stayed the same.
 fn Evidence.key(self, path: Str, digest: Str) -> Clue {
   match self {
-    :untouched => Clue { path, digest }
+    :untouched | :kept_name_while_withheld(_) => Clue { path, digest }
     :renamed(level) | :renamed_while_withheld(level) => Clue {
       path: without_name(path, level),
       digest,
@@ -75,7 +76,10 @@ fn Evidence.keys_of(self, household: Household) -> List<Clue> {
     :untouched | :renamed(_) | :moved =>
       household.digests.map(digest => @key(household.path, digest))
     :corrected | :resaved => [@key(household.path, "")]
-    :kept_district_while_withheld(_) | :renamed_while_withheld(_) | :moved_while_withheld => {
+    :kept_name_while_withheld(_)
+        | :kept_district_while_withheld(_)
+        | :renamed_while_withheld(_)
+        | :moved_while_withheld => {
       digest = household.withheld_digest else return []
       [@key(household.path, digest)]
     }
@@ -89,12 +93,14 @@ fn Evidence.keys_of(self, household: Household) -> List<Clue> {
 }
 
 fn Evidence.key_of(self, form: Form) -> Clue {
-  key = @key(form.original.path, form.original.digest)
-  if self is :kept_district_while_withheld(origins) and origins.get(key.path) is some(origin) {
-    return Clue { path: origin, digest: key.digest }
+  (path, digest) = (form.original.path, form.original.digest)
+  if self is :kept_name_while_withheld(origins) | :kept_district_while_withheld(origins)
+      and path.cut_last('/') is (district, some(name))
+      and origins.get(district) is some(origin) {
+    return @key("{origin}/{name}", digest)
   }
 
-  key
+  @key(path, digest)
 }
 
 // Whether a form with this key may be the household's.
@@ -105,6 +111,8 @@ spec fn Evidence.links(self, household: Household, key: Clue) -> Bool {
       without_name(household.path, level) == key.path and household.digests.has(key.digest)
     :moved => key.path == "" and household.digests.has(key.digest)
     :corrected => household.path == key.path and key.digest == ""
+    :kept_name_while_withheld(_) =>
+      household.path == key.path and household.withheld_digest == key.digest
     :kept_district_while_withheld(_) =>
       district_of(household.path) == key.path and household.withheld_digest == key.digest
     :renamed_while_withheld(level) =>

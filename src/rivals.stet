@@ -97,21 +97,24 @@ pub fn Ledger.rivals(self, forms: [Form], standings: [Standing]) -> List<Size?> 
     }
   }
 
-  // Households in different districts may have been corrected to the same answers.
-  nearby = @withheld_by_district(forms, standings)
-  origins = if nearby.is_empty() { Map() } else { @district_origins(forms, standings) }
-  by_district = Evidence.kept_district_while_withheld(origins)
+  // Several households may have been corrected to the same answers.
+  nearby = @withheld_by_place(standings)
+  evidence: List<Evidence> = if nearby.is_empty() { [] } else { @local_evidence(forms, standings) }
   List.filled_by(forms.size, at => {
     if standings[at] is :returning(_) | :in_doubt { return none }
     if by_path.get(forms[at].original.path) is some(taken) { return taken }
     taken = try by_digest.get(forms[at].original.digest)
-    nearby.get(by_district.key_of(forms[at])) else taken
+    for kind in evidence {
+      if nearby.get(kind.key_of(forms[at])) is some(closest) { return closest }
+    }
+
+    taken
   })
 }
 
-// The positions of the forms that were taken, by their households' districts and withheld bytes.
-fn Ledger.withheld_by_district(self, forms: [Form], standings: [Standing]) -> Map<Clue, Size> {
-  proved require @all_fit(forms, standings)
+// The positions of the forms that were taken, by their households' withheld bytes, with each of
+// their paths and districts.
+fn Ledger.withheld_by_place(self, standings: [Standing]) -> Map<Clue, Size> {
   claim every key: Clue {
     if result.get(key) is some(at) { standings.get(at) is some(:returning(_)) }
   }
@@ -123,7 +126,10 @@ fn Ledger.withheld_by_district(self, forms: [Form], standings: [Standing]) -> Ma
     :returning(sighting) = standing else continue
     household = @household(sighting.slot())
     for digest in household.withheld() {
-      for path in household.paths() { positions[Clue { path: district_of(path), digest }] = at }
+      for path in household.paths() {
+        positions[Clue { path, digest }] = at
+        positions[Clue { path: district_of(path), digest }] = at
+      }
     }
   }
 
