@@ -65,8 +65,12 @@ fn Ledger.match_corrections(
     except: @weigh(leads, doubted, forms, standings).path,
   )
 
-  if not leads.by_digest.is_empty() {
-    except = @weigh(leads, doubted, forms, standings).bytes
+  except = @weigh(leads, doubted, forms, standings).bytes
+  may_have_moved = newcomers_in(standings).any(at => {
+    leads.by_digest.has(forms[at].original.digest) and not except.has(forms[at].original.path)
+  })
+
+  if may_have_moved {
     for evidence in @local_evidence(forms, standings) {
       @match_untied(evidence, leads, forms, edit standings, except)
     }
