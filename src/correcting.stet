@@ -6,49 +6,72 @@ part of ledgers
 // Which households know the unmatched files' paths, and which their bytes or those of a file that
 // was in doubt.
 data Leads {
-  by_path: Map<Text, List<Slot>>,
-  by_digest: Map<Text, List<Slot>>,
+  by_path: Map<Text, List<Slot>> = Map(),
+  by_digest: Map<Text, List<Slot>> = Map(),
   // The paths of all the questionnaires. It's left empty if no household knows any of those bytes.
-  filed: Set<Text>,
+  filed: Set<Text> = Set(),
 }
 
 fn Leads.at(self, path: Str) -> [Slot] { @by_path.get(path) else [] }
 
 fn Leads.having(self, digest: Str) -> [Slot] { @by_digest.get(digest) else [] }
 
+fn Leads.has(self, file: Questionnaire) -> Bool {
+  @by_path.has(file.path) or @by_digest.has(file.digest)
+}
+
 fn Leads.knows_any(self, digests: [Text]) -> Bool { digests.any(digest => @by_digest.has(digest)) }
 
 fn Leads.has_files_at(self, paths: [Text]) -> Bool { paths.all(path => @filed.has(path)) }
 
 fn Ledger.leads(self, forms: [Form], standings: [Standing]) -> Leads {
+  proved require standings.size == forms.size
+  claim every at, form in forms {
+    every slot: Slot {
+      if standings[at] is :newcomer and @has_slot(slot) and @household(slot).knows(form.original) {
+        result.has(form.original)
+      }
+    }
+  }
+
   var paths = Set<Text>(), digests = Set.of(@doubts.flat_map(doubt => doubt.digests))
   for at in newcomers_in(standings) {
     paths.add(forms[at].original.path)
     digests.add(forms[at].original.digest)
   }
 
-  by_digest = @slots_by(digests, household => household.withheld())
-  filed = if by_digest.is_empty() { Set() } else { Set.of(forms.map(form => form.original.path)) }
-  Leads { by_path: @slots_by(paths, household => household.paths()), by_digest, filed }
-}
+  var leads = Leads {}
+  if paths.is_empty() { return leads }
 
-fn Ledger.slots_by(
-  self,
-  wanted: Set<Text>,
-  keys_of: fn(Household) -> List<Text>,
-) -> Map<Text, List<Slot>> {
-  var by_key = Map<Text, List<Slot>>()
-  if wanted.is_empty() { return by_key }
-
-  for slot in @slots() {
-    for key in keys_of(@household(slot)) {
-      if wanted.has(key) and by_key.get(key)?.last() != slot {
-        by_key.get_or_insert(key, []).push(slot)
+  slots = @slots()
+  for done, slot in slots {
+    invariant every earlier in slots[..done] {
+      every file: Questionnaire {
+        if paths.has(file.path) and digests.has(file.digest) and @household(earlier).knows(file) {
+          leads.has(file)
+        }
       }
     }
+
+    add_lead(edit leads.by_path, @household(slot).paths(), paths, slot)
+    add_lead(edit leads.by_digest, @household(slot).withheld(), digests, slot)
   }
 
-  by_key
+  if not leads.by_digest.is_empty() { leads.filed = Set.of(forms.map(form => form.original.path)) }
+  leads
+}
+
+// Files the household under each of its keys that's wanted, once.
+fn add_lead(edit by_key: Map<Text, List<Slot>>, keys: [Text], wanted: Set<Text>, slot: Slot) {
+  claim every key: Text {
+    if (old by_key).has(key) or (keys.has(key) and wanted.has(key)) { by_key.has(key) }
+  }
+
+  for key in keys {
+    if not wanted.has(key) { continue }
+    edit slots = by_key.get_or_insert(key, [])
+    if slots.last() != slot { slots.push(slot) }
+  }
 }
 
 fn Ledger.match_corrections(
@@ -58,6 +81,10 @@ fn Ledger.match_corrections(
   forms: [Form],
   edit standings: List<Standing>,
 ) {
+  proved require @all_fit(forms, standings), is_one_to_one(standings)
+  claim @all_fit(forms, standings) and is_one_to_one(standings)
+  claim only_matches_added(old standings, standings, :corrected)
+
   @match_by(
     :corrected,
     forms,
@@ -93,6 +120,8 @@ fn Ledger.match_corrections(
 // That a file has stayed in its district, with its name or without. A district's old path is known
 // if the households that are matched there so far agree on it.
 fn Ledger.local_evidence(self, forms: [Form], standings: [Standing]) -> [Evidence; 2] {
+  claim every evidence in result { evidence is not :resaved }
+
   var sources = Map<Text, Set<Text>>()
   for at, standing in standings {
     :returning(sighting) = standing else continue
@@ -118,6 +147,10 @@ fn Ledger.match_untied(
   edit standings: List<Standing>,
   except: Set<Text>,
 ) {
+  proved require @all_fit(forms, standings), is_one_to_one(standings)
+  claim @all_fit(forms, standings) and is_one_to_one(standings)
+  claim only_matches_added(old standings, standings, evidence)
+
   tied = @tied_paths(evidence, leads, forms, standings, except)
   @match_by(evidence, forms, edit standings, except: except.union(tied))
 }

@@ -60,6 +60,11 @@ fn Ledger.set_aside_doubts(
   forms: [Form],
   edit standings: List<Standing>,
 ) {
+  claim standings.size == (old standings).size
+  claim every at, before in old standings {
+    standings[at] == before or (before is :newcomer and standings[at] is :in_doubt)
+  }
+
   if not standings.has(:newcomer) { return }
 
   (found, unsure) = (found_in(standings), @weigh(leads, doubted, forms, standings))
@@ -89,15 +94,20 @@ fn Ledger.set_aside_doubts(
   }
 }
 
-fn digests_in_doubt(forms: [Form], standings: [Standing]) -> Set<Text> {
+// The checksums of the files in doubt, and of any other unmatched file that a household knows.
+fn unsettled_digests(leads: Leads, forms: [Form], standings: [Standing]) -> Set<Text> {
   proved require standings.size == forms.size
   claim every at, form in forms {
-    if standings[at] is :in_doubt { result.has(form.original.digest) }
+    if standings[at] is :in_doubt or (standings[at] is :newcomer and leads.has(form.original)) {
+      result.has(form.original.digest)
+    }
   }
 
   var digests = Set<Text>()
   for at, form in forms {
-    if standings[at] is :in_doubt { digests.add(form.original.digest) }
+    if standings[at] is :in_doubt or (standings[at] is :newcomer and leads.has(form.original)) {
+      digests.add(form.original.digest)
+    }
   }
 
   digests

@@ -260,7 +260,7 @@ pub fn Ledger.recognize(self, forms: [Form], listed: Set<Text> = Set()) -> List<
   // Paired with whoever is missing, these could count as a second household, or the wrong one.
   @set_aside_doubts(leads, doubted, forms, edit standings)
   @set_aside_rivals(forms, edit standings)
-  set_aside(digests_in_doubt(forms, standings), :in_doubt, forms, edit standings)
+  set_aside(unsettled_digests(leads, forms, standings), :in_doubt, forms, edit standings)
 
   [unlisted_lineup, listed_lineup] = @line_up(listed, doubted, forms, standings)
   @match_by(:resaved, forms, edit standings, among: unlisted_lineup)
@@ -343,38 +343,18 @@ fn Ledger.match_by(
     }
   }
 
-  var unmatched = newcomers_in(standings).filter(at => not except.has(forms[at].original.path))
+  var waiting = newcomers_in(standings).filter(at => not except.has(forms[at].original.path))
   if among is some(lineup) {
-    unmatched.retain(at => lineup.paths.has(forms[at].original.path))
+    waiting.retain(at => lineup.paths.has(forms[at].original.path))
   }
 
-  if unmatched.is_empty() { return }
+  if waiting.is_empty() { return }
 
   var found = found_in(standings)
-  var missing = @slots().filter(slot => not found.has(slot))
-  if among is some(lineup) { missing.retain(slot => lineup.slots.has(slot)) }
-  if missing.is_empty() { return }
-
-  // Candidates are taken from the end. Pairs are made in byte order of path, and otherwise the
-  // household that was found last comes first.
-  is_pairing = evidence is :resaved
-  if is_pairing {
-    unmatched.sort_by(at => byte_order(forms[at].original.path))
-    missing.sort_by(slot => byte_order(@household(slot).path))
-    missing.reverse()
-  } else {
-    missing.sort_by_int(slot => @household(slot).last_found)
-  }
-
-  var candidates = @index(missing, evidence)
+  var candidates = @candidates(evidence, found, among)
   if candidates.is_empty() { return }
 
-  // The forms' random order mustn't choose between a renamed form and its copy.
-  if evidence is not :untouched | :corrected | :resaved {
-    unmatched.retain(at => candidates.has(evidence.key_of(forms[at])))
-    unmatched.sort_by(at => forms[at].original.path[..])
-  }
-
+  unmatched = in_turn(waiting, evidence, forms, candidates)
   for done, at in unmatched {
     invariant @all_fit(forms, standings)
     invariant every later in done..unmatched.size { standings[unmatched[later]] is :newcomer }
@@ -382,7 +362,10 @@ fn Ledger.match_by(
     invariant @holds_only_linked(candidates, evidence)
     invariant every slot: Slot {
       every key: Clue {
-        if @has_slot(slot) and not found.has(slot) and evidence.links(@household(slot), key) {
+        if among is none
+            and @has_slot(slot)
+            and not found.has(slot)
+            and evidence.links(@household(slot), key) {
           is_candidate(candidates, key, slot)
         }
       }
@@ -391,6 +374,7 @@ fn Ledger.match_by(
     invariant every earlier in 0..done {
       every slot: Slot {
         if standings[unmatched[earlier]] is :newcomer
+            and among is none
             and @has_slot(slot)
             and evidence.links(@household(slot), evidence.key_of(forms[unmatched[earlier]])) {
           found.has(slot)
@@ -406,9 +390,64 @@ fn Ledger.match_by(
       cohort: slot.cohort,
       position: slot.position,
       version,
-      is_paired: is_pairing,
+      is_paired: evidence is :resaved,
     })
   }
+}
+
+// The missing households by their keys. They're taken from the end, so pairs are made in byte order
+// of path, and otherwise the household that was found last comes first.
+fn Ledger.candidates(
+  self,
+  evidence: Evidence,
+  found: Set<Slot>,
+  among: Lineup?,
+) -> Map<Clue, List<Slot>> {
+  claim @holds_only_linked(result, evidence)
+  claim every slot: Slot {
+    every key: Clue {
+      if among is none
+          and @has_slot(slot)
+          and not found.has(slot)
+          and evidence.links(@household(slot), key) {
+        is_candidate(result, key, slot)
+      }
+    }
+  }
+
+  var missing = @slots().filter(slot => not found.has(slot))
+  if among is some(lineup) { missing.retain(slot => lineup.slots.has(slot)) }
+  if evidence is :resaved {
+    missing.sort_by(slot => byte_order(@household(slot).path))
+    missing.reverse()
+  } else {
+    missing.sort_by_int(slot => @household(slot).last_found)
+  }
+
+  @index(missing, evidence)
+}
+
+// The positions of the forms that have a candidate, in byte order of path. Their random order
+// mustn't choose between a renamed form and its copy.
+fn in_turn(
+  waiting: [Size],
+  evidence: Evidence,
+  forms: [Form],
+  candidates: Map<Clue, List<Slot>>,
+) -> List<Size> {
+  proved require waiting.all_distinct(at => at), every at in waiting { at < forms.size }
+  claim result.all_distinct(at => at)
+  claim every at in result { waiting.has(at) }
+  claim every at in waiting {
+    result.has(at) or not candidates.has(evidence.key_of(forms[at]))
+  }
+
+  // Only one form has each path.
+  if evidence is :untouched | :corrected { return waiting }
+
+  waiting
+    .filter(at => candidates.has(evidence.key_of(forms[at])))
+    .sorted_by(at => byte_order(forms[at].original.path))
 }
 
 // The households that a form has been taken for.

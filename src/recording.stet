@@ -173,7 +173,29 @@ spec fn is_updated(seen: Seen, before: Household, entry: Entry) -> Bool {
     }
 }
 
-// `seen` is the household in this slot. It's unchanged and absent unless a form was taken for it.
+spec fn has_file_at(path: Str, plan: Plan) -> Bool {
+  any entry in plan.entries { entry.form.original.path == path }
+}
+
+spec fn has_household_at(path: Str, plan: Plan, standings: [Standing]) -> Bool {
+  any at, entry in plan.entries {
+    standings.get(at) is some(:returning(_)) and entry.form.original.path == path
+  }
+}
+
+// A missing household is unchanged but for its paths. It loses those where another household was
+// found, and keeps those where there's no file.
+spec fn is_kept(after: Household, before: Household, plan: Plan, standings: [Standing]) -> Bool {
+  after == Household { ..before, path: after.path, rival_paths: after.rival_paths }
+    and ((after.path == before.path and not has_household_at(before.path, plan, standings))
+      or (after.path == district_of(before.path) + "/" and has_file_at(before.path, plan)))
+    and (every path in after.rival_paths {
+      before.rival_paths.has(path) and not has_household_at(path, plan, standings)
+    })
+    and every path in before.rival_paths { after.rival_paths.has(path) or has_file_at(path, plan) }
+}
+
+// `seen` is the household in this slot. It's absent unless a form was taken for it.
 spec fn Ledger.is_followed(
   self,
   slot: Slot,
@@ -185,7 +207,8 @@ spec fn Ledger.is_followed(
     and seen.trail.past == :in_cohort(slot.cohort)
     and seen.trail.promise == @cohorts[slot.cohort].smallest_part(plan.minimum)
     and (is_found(standings, slot)
-      or (seen.household == @household(slot) and seen.trail.view is :absent))
+      or (is_kept(seen.household, @household(slot), plan, standings)
+        and seen.trail.view is :absent))
     and every at, entry in plan.entries {
       if standings.get(at) is some(:returning(sighting)) and sighting.slot() == slot {
         is_updated(seen, @household(slot), entry)
@@ -261,8 +284,12 @@ fn Ledger.follow_known(self, plan: Plan, standings: [Standing], rivals: [Size?])
 // The paths that the ledger will keep for the households that this release finds again.
 fn occupied_paths(plan: Plan, standings: [Standing], rivals: [Size?]) -> Set<Text> {
   proved require standings.size == plan.entries.size, rivals.size == standings.size
-  claim every at, entry in plan.entries {
-    if standings[at] is :returning(_) { result.has(entry.form.original.path) }
+  claim every path: Text {
+    if result.has(path) {
+      has_file_at(path, plan)
+    } else {
+      not has_household_at(path, plan, standings)
+    }
   }
 
   var paths = Set<Text>()
@@ -277,9 +304,7 @@ fn occupied_paths(plan: Plan, standings: [Standing], rivals: [Size?]) -> Set<Tex
 
 // A missing household loses a path once another has it, or it would take that one's correction.
 fn Household.give_up(edit self, occupied: Set<Text>) {
-  claim self == Household { ..old self, path: @path, rival_paths: @rival_paths }
-
-  if occupied.has(@path) { @path = "{district_of(@path)}/" }
+  if occupied.has(@path) { @path = district_of(@path) + "/" }
   @rival_paths.retain(path => not occupied.has(path))
 }
 

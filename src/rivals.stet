@@ -97,19 +97,39 @@ pub fn Ledger.rivals(self, forms: [Form], standings: [Standing]) -> List<Size?> 
     }
   }
 
-  // Several households may have been corrected to the same answers.
-  nearby = @withheld_by_place(standings)
-  evidence: List<Evidence> = if nearby.is_empty() { [] } else { @local_evidence(forms, standings) }
+  closest = @closest_owners(forms, standings)
   List.filled_by(forms.size, at => {
     if standings[at] is :returning(_) | :in_doubt { return none }
     if by_path.get(forms[at].original.path) is some(taken) { return taken }
     taken = try by_digest.get(forms[at].original.digest)
-    for kind in evidence {
-      if nearby.get(kind.key_of(forms[at])) is some(closest) { return closest }
-    }
-
-    taken
+    closest.get(forms[at].original.path) else taken
   })
+}
+
+// Several households may have been corrected to the same answers. For each left-over file's path,
+// this has the position of the form whose household had those bytes under that name, or else in
+// that district.
+fn Ledger.closest_owners(self, forms: [Form], standings: [Standing]) -> Map<Text, Size> {
+  proved require @all_fit(forms, standings)
+  claim leads_to_found(result, standings)
+
+  var closest = Map<Text, Size>()
+  if standings.all(standing => standing is :returning(_)) { return closest }
+
+  by_place = @withheld_by_place(standings)
+  if by_place.is_empty() { return closest }
+
+  [by_name, by_district] = @local_evidence(forms, standings)
+  for at, form in forms {
+    invariant leads_to_found(closest, standings)
+
+    if standings[at] is :returning(_) { continue }
+    taken =
+      by_place.get(by_name.key_of(form)) else by_place.get(by_district.key_of(form)) else continue
+    closest[form.original.path] = taken
+  }
+
+  closest
 }
 
 // The positions of the forms that were taken, by their households' withheld bytes, with each of
@@ -119,21 +139,19 @@ fn Ledger.withheld_by_place(self, standings: [Standing]) -> Map<Clue, Size> {
     if result.get(key) is some(at) { standings.get(at) is some(:returning(_)) }
   }
 
-  var positions = Map<Clue, Size>()
-  if standings.all(standing => standing is :returning(_)) { return positions }
-
+  var by_place = Map<Clue, Size>()
   for at, standing in standings {
     :returning(sighting) = standing else continue
     household = @household(sighting.slot())
     for digest in household.withheld() {
       for path in household.paths() {
-        positions[Clue { path, digest }] = at
-        positions[Clue { path: district_of(path), digest }] = at
+        by_place[Clue { path, digest }] = at
+        by_place[Clue { path: district_of(path), digest }] = at
       }
     }
   }
 
-  positions
+  by_place
 }
 
 spec fn leads_to_found(positions: Map<Text, Size>, standings: [Standing]) -> Bool {
