@@ -121,8 +121,6 @@ fn Ledger.closest_owners(self, forms: [Form], standings: [Standing]) -> Map<Text
 
   [by_name, by_district] = @local_evidence(forms, standings)
   for at, form in forms {
-    invariant leads_to_found(closest, standings)
-
     if standings[at] is :returning(_) { continue }
     taken =
       by_place.get(by_name.key_of(form)) else by_place.get(by_district.key_of(form)) else continue

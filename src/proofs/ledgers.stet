@@ -45,7 +45,6 @@ proof fn observing_keeps_bytes(
   claim has_bytes(everyone, digest)
     == (earlier.has_released(digest) or releases_bytes(plan, digest))
 
-  added = positions_added(plan, standings, plan.entries.size)
   prove every number, cohort in earlier.cohorts {
     every position, household in cohort.households {
       if household.digests.has(digest) { has_bytes(everyone, digest) }
@@ -57,23 +56,7 @@ proof fn observing_keeps_bytes(
   prove every at, entry in plan.entries {
     if entry.fate is :released(_) and entry.shown_digest() == digest { has_bytes(everyone, digest) }
   } by {
-    if standings[at] is :returning(sighting) {
-      prove slots.has(sighting.slot())
-    } else {
-      prove added.has(at)
-    }
-  }
-
-  prove every rank, seen in everyone {
-    if seen.household.digests.has(digest) {
-      earlier.has_released(digest) or releases_bytes(plan, digest)
-    }
-  } by {
-    if rank < slots.size {
-      prove earlier.is_followed(slots[rank], seen, plan, standings)
-    } else {
-      prove is_added(added[rank - slots.size], seen, plan, standings)
-    }
+    if standings[at] is :returning(sighting) { prove slots.has(sighting.slot()) }
   }
 }
 
