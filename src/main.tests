@@ -975,6 +975,31 @@ test "re-saved forms aren't taken for households that were already gone" with sc
   })
 }
 
+test "forms that are re-saved under the names of withdrawn ones aren't taken for those"
+    with scenarios {
+  with_districts([("Q/T/t", 2)], () => {
+    file_in_order("Q/C/c", 1, 10)
+    _ = make_release(1)
+    remove_files(paths_in("Q/C/c", 1, 5))
+    expect make_release(2).groups == "Q/pool-1=7"
+    resave_as(paths_in("Q/C/c", 6, 10), paths_in("Q/C/c", 1, 5))
+    for number in 3..=4 { expect make_release(number).groups == "" }
+
+    // Their released versions settle whose they are, and then they can be corrected in place.
+    for number in 1..=5 {
+      write_file("census/Q/C/c/0{number}.txt", "Q/C/c {number + 5}")
+    }
+
+    expect make_release(5).groups == "Q/pool-1=7"
+    for number in 1..=5 {
+      write_file("census/Q/C/c/0{number}.txt", "Q/C/c {number + 5}\r\n")
+    }
+
+    expect make_release(6, previous: [5]).section("Stand-ins").size == 5
+    expect contents_of("out6") == contents_of("out2")
+  })
+}
+
 test "re-saving a district that has listed forms doesn't give its pool away" with scenarios {
   (earlier, names) = (each(0, 1), new_names(1, 10, each(false, true)))
   with_districts([("Q/T/t", 2)], () => {
