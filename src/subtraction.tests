@@ -371,6 +371,7 @@ test "forms that are re-saved just as others leave count in their own groups, or
   leaving: (u8, Few, Bool),
   shuffle: u8,
   is_older_ledger: Bool,
+  closes_gaps: Bool,
 ) {
   var history = History { minimum: 1 }
   for batch in batches { history.play([batch], []) }
@@ -382,9 +383,18 @@ test "forms that are re-saved just as others leave count in their own groups, or
     }
   }
 
+  // README.md says that an older ledger can't tell which names belong to forms that are gone.
+  var gone =
+    history.census.filter(filed => not filed.is_present and closes_gaps and not is_older_ledger)
   history.lose(leaving.0, leaving.1, if leaving.2 { :withdraw } else { :opt_out })
   truth = history.turnout() else panic("unchanged forms are recognized")
   for at in 0..history.census.size { apply(edit history.census, at, :resave(shuffle)) }
+  for edit filed in history.census {
+    if filed.is_present and gone.find_where(other => other.address == filed.address) is some(at) {
+      (filed.name_prefix, filed.file_number) = ("", gone.remove(at).file_number)
+    }
+  }
+
   if history.turnout() is some(counts) { expect counts == truth }
 }
 
