@@ -50,6 +50,50 @@ fn Ledger.open_doubts(self, leads: Leads, forms: [Form]) -> Map<Text, Size> {
   doubted
 }
 
+// A household that was already gone may seem to be back with a correction, just as others in its
+// district go missing. Those may have been re-saved under its name, so the file is in doubt.
+fn Ledger.doubt_returns(self, leads: Leads, forms: [Form], edit standings: List<Standing>) {
+  proved require @all_fit(forms, standings)
+  claim standings.size == forms.size
+  claim every at, before in old standings {
+    standings[at] == before
+      or (before is :returning(sighting)
+        and sighting.version is none
+        and standings[at] is :in_doubt)
+  }
+
+  short = @short_districts(leads, forms, standings)
+  if short.is_empty() { return }
+
+  for at, form in forms {
+    :returning(sighting) = standings[at] else continue
+    household = @household(sighting.slot())
+    if sighting.version is none
+        and household.last_found < @releases
+        and not household.withheld().has(form.original.digest)
+        and short.has(district_of(form.original.path)) {
+      standings[at] = :in_doubt
+    }
+  }
+}
+
+// The districts that have lost more households since the last release than they have files to pair.
+fn Ledger.short_districts(self, leads: Leads, forms: [Form], standings: [Standing]) -> Set<Text> {
+  var lost = Map<Text, Int>()
+  for slot in @missing(standings) {
+    household = @household(slot)
+    if household.last_found == @releases { lost.increment(district_of(household.path)) }
+  }
+
+  for at in newcomers_in(standings) {
+    file = forms[at].original
+    if not leads.has(file) and edit lost.get(district_of(file.path)) is some(count) { count -= 1 }
+  }
+
+  lost.retain((_, count) => count > 0)
+  Set.of(lost.keys())
+}
+
 // Sets aside the unmatched files that several households know, or a missing one, unless they're
 // rivals of one that was found. So too those that were in doubt, if more than a district ever
 // linked them.

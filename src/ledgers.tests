@@ -231,6 +231,15 @@ test "the forms' order doesn't choose between a renamed form and its copy" {
   expect ledger.taken_for(files.reversed()) == ledger.taken_for(files).reversed()
 }
 
+test "a household may come back corrected, unless its file is needed for one that's just gone" {
+  forms = named("N/A/a", ["1", "2"])
+  ledger = Ledger().after(plan_of(sent_to("N", forms))).withholding(forms[1..])
+  back = corrected(forms[..1])
+  expect ledger.taken_for(back + forms[1..]) == ["N/A/a/1", "N/A/a/2"]
+  expect ledger.taken_for(back + named("N/A/a", ["3"])) == ["N/A/a/1", "N/A/a/2"]
+  expect ledger.taken_for(back) == ["in_doubt"]
+}
+
 test "a file in doubt is settled by its household's path, and by no other's" {
   forms = named("N/A/a", ["1", "2", "3"])
   var waiting = corrected(forms[..1])

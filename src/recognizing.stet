@@ -256,6 +256,7 @@ pub fn Ledger.recognize(self, forms: [Form], listed: Set<Text> = Set()) -> List<
   leads = @leads(forms, standings)
   doubted = @open_doubts(leads, forms)
   @match_corrections(leads, doubted, forms, edit standings)
+  @doubt_returns(leads, forms, edit standings)
 
   // Paired with whoever is missing, these could count as a second household, or the wrong one.
   @set_aside_doubts(leads, doubted, forms, edit standings)
