@@ -1,7 +1,10 @@
 # Notes
 
 ## Open questions
-None.
+- **Should a correction in place ever be doubted?** Forms that are re-saved under one another's names look
+  just like forms that were corrected in place, so they're taken as that, and rule 8 can fail if some are
+  withdrawn or listed at the same time. Doubting them would withhold ordinary corrections too, so it's a
+  limit in README.md today.
 
 ## Rules that must always hold
 1. Every released group holds at least the minimum number of households.
@@ -14,7 +17,8 @@ None.
 6. A release appears whole or not at all, and never before its private records are saved.
 7. The crews' tree is never changed, and the private records never land in a release.
 8. Saving a district's forms again under new names never lets the counts of two releases reveal a
-   group below the minimum, so long as the old files are removed before the next release.
+   group below the minimum, so long as the old files are removed before the next release. That holds
+   even if earlier releases found some of its forms gone or listed.
 9. A copy of an already released form never counts as a newcomer, or as another household's correction.
 10. A released form that's corrected in place never counts as a second household, wherever its backups
     and copies are kept, except that a copy of the correction at another household's own path counts as
@@ -29,6 +33,9 @@ None.
     recorded. The list applies to its own run only.
 16. A questionnaire that's an unedited ledger or report, or has the bytes of one of the run's lists,
     refuses the run, and nothing is recorded.
+17. A form that's renamed, found by a release, and then corrected in place counts once. It never brings a
+    withdrawn household's answers back, and listing it keeps its own out.
+18. A private folder from an earlier build keeps working.
 
 ## Other rules
 - These are listed as withheld, and never counted: symbolic links, special files, a second hard link
@@ -38,6 +45,8 @@ None.
 - An unreadable folder or questionnaire stops the release, and so does a questionnaire that changes
   before it's copied. The tree is listed once, before any wait for another run, and files that arrive
   after that are left for the next release.
+- A ledger or a report is known by its beginning, so one that's only changed further on is refused too. One
+  that's set aside, such as a backup, refuses nothing. If there are several, the message names one.
 - A source with no questionnaires is refused. One with too few makes an empty release.
 - The release folder must be new, and its parent must exist. The source, the release and the private
   folder can't be inside one another.
@@ -76,8 +85,14 @@ None.
   replaced it is its correction. If that one has moved too, any of them may be.
 - A withheld version's path is forgotten once a release finds its household, and nothing left over at
   that path. Its bytes are never forgotten.
-- A listed file is recognized and paired like any other, and recorded like any other that's withheld. A
-  household that the list keeps out counts as missing from its group, in the report's Decisions too. The
+- A missing household loses a path once a release finds another's file there, but keeps its district. If it's
+  then paired, the report gives its path as that district and a slash.
+- Of a renamed form and its copies, one whose path has changed by a single name is taken first, and of
+  equals, the first in byte order.
+- A file with a listed one's bytes is paired as a listed one. If the list has changed and the district's
+  paired households are all of one group, listed and unlisted files are paired together, in byte order.
+- A listed file that's in doubt bars the households that know its path, or any bytes that it has had in doubt.
+- A household that the list keeps out counts as missing from its group, in the report's Decisions too. The
   warning about versions that are in no `--previous` folder doesn't count a stand-in that the list bars.
 - A listed file always gets the list's reason, even if it's a copy. An unlisted copy or second version keeps
   its own reason. Any other file that the list keeps out "may have the answers of a household that asked

@@ -143,7 +143,8 @@ hide it. That may be the whole group.
 The list's limits:
 
 - **A version that can't be linked to the listed file has to be listed too.** That's one with other bytes,
-  if the household was never released, or if the limits below keep either file from being recognized.
+  if the household was never released, if the listed file is in doubt, or if the limits below keep either
+  file from being recognized.
   Where a listed form isn't recognized, take its old versions out of the `--previous` folders too.
 - It goes by today's paths, so bring it up to date when forms are renamed. A path with a line break in
   it can't be listed.
@@ -154,19 +155,24 @@ The list's limits:
 ## Re-saved and copied forms
 
 The forms carry no serial number, so a released household is recognized by its file's bytes or its
-path. Three rules cover the files that this leaves over:
+path. A path belongs to the household that a release last found there. Equal corrections that have moved
+are told apart by their districts and their names. Three rules cover the files that this leaves over, and
+"Files in doubt" covers those that they can't settle:
 
 1. **A file with the bytes of any released version of a form is withheld as a copy.** It counts toward
    no group, and is never paired. If it overwrote another household's file, that household is missing.
 2. **A file that may be a second version from a counted household is withheld.** That's one at the last
    path of a household that another file was taken for, or with the bytes of a household's correction,
-   whether that's in the tree or was withheld earlier. It counts toward no group, and is never paired.
+   whether that's in the tree or was withheld earlier. If a form is renamed beside its copies, either may be
+   taken for it, and the others' paths count too. Such a file counts toward no group, and is never paired.
    The report's warning names the other file, and you should remove the outdated one. While the file
    keeps its path or its bytes, it's withheld from later releases too. Once the old version is
    removed, it's that household's correction.
 3. **A district's other unrecognized files count as corrections of its missing households,** which are
-   the released ones that were last found there, however long ago. They pair one for one, both in byte
-   order of path, and the report lists the run's pairs under Decisions. Only the rest are newcomers.
+   the released ones that were last found there. Those that were found most recently come first. Among
+   them, listed files go to the ones that were listed then, and unlisted files to the others, as far as
+   their numbers allow. They pair one for one, in byte order of path, and the report lists the run's pairs
+   under Decisions. Only the rest are newcomers.
 
 Their limits:
 
@@ -175,9 +181,9 @@ Their limits:
   their place. It counts even if it withholds them.
 - A true latecomer may be taken for a correction, and be withheld as one. If it's released as one and
   the missing form then returns, one of the two is withheld.
-- Pairing ignores how long a household has been missing, and may join the wrong two, even from
-  different groups. That's safe against matching bytes, but not against a researcher who recognizes the
-  same answers in other bytes.
+- Pairing goes by numbers, and may join the wrong two, even from different groups. The counts are then those
+  that the old names would give, unless some left just as others came, or the list changed. That's safe
+  against matching bytes, but not against a researcher who recognizes the same answers in other bytes.
 - A new version that arrives under a new name beside its old one can't be told from a latecomer. It
   counts as another household, with no warning, **which can give a pool away, so remove the old files**
   before a release when you re-save. The same goes for a backup of a version that no release has found.
@@ -192,7 +198,9 @@ Their limits:
   names since the last release: they're paired like any other files, and can crowd out true ones.
 - A true latecomer or correction with the very same bytes as another's released form is withheld as a
   copy.
-- A copy of a released form isn't recognized once its bytes change, unless rule 2 has withheld it.
+- A copy of a released form isn't recognized once its bytes change, unless rule 2 has withheld it, or a
+  release has found it since the form was renamed. A form that's renamed while a copy takes its old name
+  looks like that copy.
 - Identical files that are first released together count as separate households, and so do copies
   that the ledger already holds. The report warns if a folder, or its newcomers, would be too few
   without the identical files.
@@ -202,12 +210,49 @@ Their limits:
   then the release counts, unless it's a dry run. The warning compares only this release's folders, and
   counts a folder's old and new files together.
 
+## Files in doubt
+
+**If a file fits several households, the one that was found most recently wins. If that doesn't settle
+it, the file is withheld as in doubt.** It's taken for nobody, so those households count as missing and get
+no stand-in. The report gives the reason under Withheld, with a warning. That happens if:
+
+- a district's unrecognized files are too few for households of several groups that went missing
+  together, as when some forms are withdrawn or listed just as the rest are re-saved
+- a waiting correction is renamed over the form of a household that goes at the same time
+- equal corrections are renamed, and neither their districts nor their names tell them apart
+- a file appears at the path of a household that was gone, just as others in its district go missing.
+
+A file stays in doubt while it keeps its path or its bytes. It's never a newcomer, but one of the first
+kind is paired once its district has enough files.
+
+**What the office should do:** make a release between one kind of change and the next, and try `--dry-run`
+first. To settle a doubt, put the file back at the path where its household was last found. If that's where
+it is, replace it with the household's released version, make a release, and then correct it in place. The
+earlier reports give both. To free a true latecomer, change its name and its bytes between two releases.
+
+**The rule's limit** is a change that looks just like a simpler one, which raises no doubt:
+
+- New bytes at a path that the last release found are that household's correction, so forms that are re-saved
+  under one another's names are mixed up.
+- Households with the very same answers are mixed up if one takes the other's name or district, or if those
+  answers have been released and both are renamed.
+- A file in doubt that's put at the wrong household's path may be taken for that one. And one that's taken out
+  of the tree for a release is forgotten.
+
+**A private folder from an earlier build** keeps working, under the same rule. It doesn't say when each
+household was last found, who was listed, or where the copies were, so all count as found equally long ago.
+So re-saved forms are in doubt if their district has lost or listed some, and had several groups. So is a
+correction at a path that two households have had. Two things go unnoticed: forms that are re-saved under
+the names of ones that had gone, and a correction of a form that was renamed beside its copy. **Make one
+release with this build before you rename, re-save or correct anything,** which records what's needed.
+Earlier mistakes aren't undone.
+
 ## What's checked
 
 **Nothing proves that a file is taken for the right household.** Below, a household's file means the one
 that the program took for it. Where that's wrong, every check can pass while a pool is given away, or a
-listed or withdrawn household's answers go out. The limits above and the two bugs in REVIEWS.md are such
-cases. Files count as having the same bytes if their SHA-256 checksums are equal.
+listed or withdrawn household's answers go out. The limits above are such cases. Files count as having the
+same bytes if their SHA-256 checksums are equal.
 
 **Checked on every run.** An audit stops the run unless its plan keeps these rules. It's proved that
 a plan which passes does keep them, and only tested that plans pass.
@@ -220,7 +265,7 @@ a plan which passes does keep them, and only tested that plans pass.
 - Comparing releases sets apart no fewer households than the minimum that they were first released under.
   Two are set apart if a release has only one of them, or has them in different folders or versions. A raised
   minimum applies from then on, except that a group which was already smaller only has to stay whole.
-- No file that's taken for a copy or a second version is released, unless the minimum is 1.
+- No file that's taken for a copy or a second version, or is in doubt, is released, unless the minimum is 1.
 - A stand-in is its household's newest version, and is released in place of that household's file. A
   household that was paired gets none until a version of it has been released.
 - No listed file is released or has a stand-in, and nothing is released with its bytes.
@@ -234,7 +279,7 @@ only to the release and the private folder.
 **Proved,** with where each proof stops:
 
 - *The scan.* Each file that's found is either a questionnaire of the district that it's in, or set aside.
-  That every file is found, and which are set aside, is only tested.
+  That every file is found, which are set aside, and that the office's records are refused, is only tested.
 - *The list.* It's refused just if a line is neither empty nor a questionnaire's path, and the first such
   line is named. Otherwise its paths are just its lines. Handling line endings and the byte order mark, and
   handing every list's paths on to the run, is only tested.
@@ -247,13 +292,16 @@ only to the release and the private folder.
   2. A file is neither a newcomer nor paired if it's at a household's last path, or has a path or bytes that
      the ledger keeps as withheld for one. No newcomer has the bytes of a correction in the tree, or of a
      file that this rule withholds. That it withholds no others is only tested.
-  3. A file is a newcomer only if its district has no missing household left.
+  3. A file is a newcomer only if its district has no missing household left. Who is paired with whom, and
+     which files are in doubt, is only tested.
 - *The ledger.* A release adds its households and their released bytes, and loses no earlier ones. Two
   households stay together just if they were together or are both newcomers, and the release shows them
   alike. No household's minimum is lowered. A stand-in is recorded as the version that it is, and its
   correction as withheld. A paired household stays marked until it's released, but what's assumed of an
   older ledger is only tested. The path and the bytes of each file that rule 2 withholds are recorded, but
-  that they last beyond the next release is only tested.
+  that they last beyond the next release is only tested. A household that's found again gets the release's
+  number. A missing one loses each path where another is found again, and keeps those that have no file.
+  Recording who was listed, and the files in doubt, is only tested.
 - *Withholding.* In the numbers that are chosen for an earlier group, each version's share, and the share
   that's left out, is empty or reaches its minimum. That they release the most households, with the fewest
   stand-ins, is only tested, against a search of every way. So is counting and picking the households.
@@ -272,11 +320,14 @@ and simultaneous runs. Generated releases are checked from their trees and repor
 
 That the ledger sees all that a researcher could is tested against two simulated ones, on generated
 histories in which the minimum changes too. One follows bytes, and meets copies and identical files. The
-other subtracts bare counts, in histories where no file can be taken for the wrong household. A third
-test expects re-saved places to give the same counts under new names as under their old ones, but it has
-no lists. A fourth corrects forms in place, scatters their backups and copies, and expects each to count
-once. Both researchers and the fourth test also meet stand-ins and lists, and that test expects none of
-a listed household's answers to go out, whichever of its files is listed.
+other subtracts bare counts, in histories where no file can be taken for the wrong household. A third test
+expects re-saved places to give the same counts under new names as under their old ones, also after
+withdrawals and lists, and to count rightly or not at all if those come at the same time. A fourth corrects
+forms in place, scatters their backups and copies, and expects each to count once. Both researchers and the
+fourth test also meet stand-ins and lists, and that test expects none of a listed household's answers to go
+out, whichever of its files is listed. A fifth renames, copies, corrects and withdraws forms, onto others'
+names and to equal answers too, and expects none to be taken for another household's, within the limits
+above.
 
 A release of 340,000 households took 21 seconds and 1.1 GB of memory. The next, with every form
 re-saved, took 31 seconds and 1.2 GB, and one with every form corrected beside its backup took 39

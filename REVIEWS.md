@@ -1,5 +1,8 @@
 # Reviews
 
+The bugs below have since been fixed, except for the dangling link. Of the known gaps, the office's own
+records are now refused.
+
 ## 2027-01-08, at 4e7d8a8: two bugs
 
 I read the code, and tried the built program on: lists from pipes and links, and in other encodings; odd
