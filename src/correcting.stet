@@ -8,8 +8,8 @@ part of ledgers
 data Leads {
   by_path: Map<Text, List<Slot>> = Map(),
   by_digest: Map<Text, List<Slot>> = Map(),
-  // The paths of all the questionnaires. It's left empty if no household knows any of those bytes.
-  filed: Set<Text> = Set(),
+  // Those of the latter that have no file at one of their paths.
+  bereft: Set<Slot> = Set(),
 }
 
 fn Leads.at(self, path: Str) -> [Slot] { @by_path.get(path) else [] }
@@ -21,8 +21,6 @@ fn Leads.has(self, file: Questionnaire) -> Bool {
 }
 
 fn Leads.knows_any(self, digests: [Text]) -> Bool { digests.any(digest => @by_digest.has(digest)) }
-
-fn Leads.has_files_at(self, paths: [Text]) -> Bool { paths.all(path => @filed.has(path)) }
 
 fn Ledger.leads(self, forms: [Form], standings: [Standing]) -> Leads {
   proved require standings.size == forms.size
@@ -57,7 +55,11 @@ fn Ledger.leads(self, forms: [Form], standings: [Standing]) -> Leads {
     add_lead(edit leads.by_digest, @household(slot).withheld(), digests, slot)
   }
 
-  if not leads.by_digest.is_empty() { leads.filed = Set.of(forms.map(form => form.original.path)) }
+  if leads.by_digest.is_empty() { return leads }
+
+  filed = Set.of(forms.map(form => form.original.path))
+  leads.bereft = Set.of(leads.by_digest.values().flat_map(owners => owners))
+  leads.bereft.retain(slot => not @household(slot).paths().all(path => filed.has(path)))
   leads
 }
 
@@ -174,7 +176,7 @@ fn Ledger.tied_paths(
     latest = max(@latest(slots), moved.get(key.digest) else 0)
     lacking = slots.filter(slot => @household(slot).last_found == latest).filter(slot => {
       (at, _) = matches.get(slot) else return true
-      forms[at].original.digest != key.digest and not leads.has_files_at(@household(slot).paths())
+      forms[at].original.digest != key.digest and leads.bereft.has(slot)
     })
 
     is_clear = alike.size == 1
@@ -237,7 +239,7 @@ fn Ledger.weigh(
     if holders.is_empty() or not leads.by_digest.has(file.digest) { continue }
 
     (moved_from, latest) = (moved.get(file.digest) else -1, @latest(holders))
-    if holders.any(slot => @household(slot).withheld().has(file.digest)) {
+    if holders.any(slot => @household(slot).has_withheld(file.digest)) {
       unsure.bytes.add(file.path)
       if moved_from > latest { unsure.path.add(file.path) }
     } else if moved_from < latest {
@@ -263,9 +265,8 @@ fn Ledger.moved_digests(self, leads: Leads, found: Set<Slot>) -> Map<Text, Size>
   var moved = Map<Text, Size>()
   for digest, slots in leads.by_digest {
     for slot in slots {
-      household = @household(slot)
-      if not found.has(slot) or not leads.has_files_at(household.paths()) {
-        moved[digest] = max(moved.get(digest) else 0, household.last_found)
+      if not found.has(slot) or leads.bereft.has(slot) {
+        moved[digest] = max(moved.get(digest) else 0, @household(slot).last_found)
       }
     }
   }

@@ -34,6 +34,7 @@ fn Ledger.open_doubts(self, leads: Leads, forms: [Form]) -> Map<Text, Size> {
   var doubted = @earlier_doubts(forms)
   if doubted.is_empty() { return doubted }
 
+  filed = Set.of(forms.map(form => form.original.path))
   doubted_paths = Set.of(@doubts.map(doubt => doubt.path))
   for form in forms {
     (path, digest) = (form.original.path, form.original.digest)
@@ -42,9 +43,9 @@ fn Ledger.open_doubts(self, leads: Leads, forms: [Form]) -> Map<Text, Size> {
 
     // It may have been renamed over the form of a household that its bytes rule out.
     clues = if leads.by_digest.has(digest) { [digest] } else { doubt.digests }
-    known = leads.at(path).flat_map(slot => @household(slot).withheld())
-    is_ruled_out = leads.knows_any(clues) and not clues.any(clue => known.has(clue))
-    if not is_ruled_out or leads.filed.has(doubt.path) { _ = doubted.swap_remove(path) }
+    is_ruled_out = leads.knows_any(clues)
+      and not leads.at(path).any(slot => clues.any(clue => @household(slot).has_withheld(clue)))
+    if not is_ruled_out or filed.has(doubt.path) { _ = doubted.swap_remove(path) }
   }
 
   doubted
@@ -70,7 +71,7 @@ fn Ledger.doubt_returns(self, leads: Leads, forms: [Form], edit standings: List<
     household = @household(sighting.slot())
     if sighting.version is none
         and household.last_found < @releases
-        and not household.withheld().has(form.original.digest)
+        and not household.has_withheld(form.original.digest)
         and short.has(district_of(form.original.path)) {
       standings[at] = :in_doubt
     }

@@ -44,6 +44,12 @@ fn Household.withheld(self) -> List<Text> {
   if @withheld_digest is some(digest) { @rival_digests + [digest] } else { @rival_digests }
 }
 
+// The rivals' checksums are sorted, and there may be many.
+fn Household.has_withheld(self, digest: Str) -> Bool {
+  @withheld_digest == digest
+    or @rival_digests.get(@rival_digests.partition_point(other => other < digest)) == digest
+}
+
 // A file that's paired and not released leaves its checksum among the withheld ones.
 fn Household.may_be_paired(self) -> Bool {
   @is_paired

@@ -130,18 +130,22 @@ fn Ledger.closest_owners(self, forms: [Form], standings: [Standing]) -> Map<Text
   closest
 }
 
-// The positions of the forms that were taken, by their households' withheld bytes, with each of
-// their paths and districts.
+// The positions of the forms that were taken, by the withheld bytes that their households share
+// with another, along with each of their paths and districts.
 fn Ledger.withheld_by_place(self, standings: [Standing]) -> Map<Clue, Size> {
   claim every key: Clue {
     if result.get(key) is some(at) { standings.get(at) is some(:returning(_)) }
   }
 
-  var by_place = Map<Clue, Size>()
+  var owners = Map<Text, Int>(), by_place = Map<Clue, Size>()
+  for slot in @slots() {
+    for digest in @household(slot).withheld() { owners.increment(digest) }
+  }
+
   for at, standing in standings {
     :returning(sighting) = standing else continue
     household = @household(sighting.slot())
-    for digest in household.withheld() {
+    for digest in household.withheld().filter(own => owners[own] > 1) {
       for path in household.paths() {
         by_place[Clue { path, digest }] = at
         by_place[Clue { path: district_of(path), digest }] = at
