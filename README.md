@@ -329,7 +329,7 @@ out, whichever of its files is listed. A fifth renames, copies, corrects and wit
 names and to equal answers too, and expects none to be taken for another household's, within the limits
 above.
 
-A release of 340,000 households took 21 seconds and 1.1 GB of memory. The next, with every form
-re-saved, took 31 seconds and 1.2 GB, and one with every form corrected beside its backup took 39
-seconds and 1.7 GB. One with 40,000 stand-ins, given three earlier releases, took 31 seconds and 1.5 GB.
-One with 40,000 listed forms took 21 seconds and 1.0 GB.
+A release of 340,000 households took 30 seconds and 1.2 GB of memory. The next, with every form re-saved,
+took 33 seconds and 1.2 GB. One with 40,000 stand-ins took 38 seconds and 1.3 GB, and 44 seconds once every
+region was renamed. One with 20,000 listed forms took 27 seconds and 1.1 GB, and one with every form corrected
+beside its backup took 51 seconds and 1.8 GB.
