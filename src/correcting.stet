@@ -38,6 +38,13 @@ fn Ledger.leads(self, forms: [Form], standings: [Standing]) -> Leads {
     digests.add(forms[at].original.digest)
   }
 
+  // This step keeps the search for the claim's proof short.
+  prove every at, form in forms {
+    if standings[at] is :newcomer {
+      paths.has(form.original.path) and digests.has(form.original.digest)
+    }
+  }
+
   var leads = Leads {}
   if paths.is_empty() { return leads }
 
@@ -55,12 +62,18 @@ fn Ledger.leads(self, forms: [Form], standings: [Standing]) -> Leads {
     add_lead(edit leads.by_digest, @household(slot).withheld(), digests, slot)
   }
 
-  if leads.by_digest.is_empty() { return leads }
+  leads.bereft = @bereft(leads.by_digest.values().flat_map(owners => owners), forms)
+  leads
+}
+
+// Those of these households that have no file at one of their paths.
+fn Ledger.bereft(self, slots: [Slot], forms: [Form]) -> Set<Slot> {
+  var bereft = Set.of(slots)
+  if bereft.is_empty() { return bereft }
 
   filed = Set.of(forms.map(form => form.original.path))
-  leads.bereft = Set.of(leads.by_digest.values().flat_map(owners => owners))
-  leads.bereft.retain(slot => not @household(slot).paths().all(path => filed.has(path)))
-  leads
+  bereft.retain(slot => not @household(slot).paths().all(path => filed.has(path)))
+  bereft
 }
 
 // Files the household under each of its keys that's wanted, once.
