@@ -5,37 +5,24 @@ import server/scenarios {
 }
 import ./plans { Reason }
 import ./samples { Address, Few }
-
-const settings = "--minimum 3 --neighbors neighbors.csv --private private"
-
-// Every form has other answers, which say where it was filed.
-fn file_forms(district: Str, first: Int, count: Int) {
-  for number in first..first + count {
-    write_file("census/{district}/{number}.txt", "{district} {number}")
-  }
-}
-
-fn with_census(scene: fn()) {
-  scenarios.run(main, autostart: false, () => {
-    write_file("neighbors.csv", "place,neighbor\nN/Bay,N/Cape\n")
-    file_forms("N/Bay/Shore", 1, 1)
-    file_forms("N/Cape/Point", 1, 2)
-    file_forms("N/Town/East", 1, 3)
-    scene()
-  })
+import ./scenes/helpers {
+  answers_in, contents_of, copy_files, correct_forms, file_forms, files_below, folder_of, is_folder,
+  make_release, move_files, paired, paths_in, refusal, release_with_all, remove_files, resave_files,
+  run_without_trace, second_release, settings, small_census_contents, text_of, with_districts,
+  with_pool_of_nine, with_small_census, with_two_cohorts, withheld_for,
 }
 
 test "the report records each decision, group and withheld file" with scenarios {
-  with_census(() => {
+  with_small_census(() => {
     write_file("neighbors.csv", "place,neighbor\nN/Bay,N/Cape\nN/Bay,N/Twon\n")
     write_file("census/N/crew\nnotes", "not a form")
     file_forms("N/Town/West", 1, 1)
     for path in ["S/A/a/1", "S/A/a/2", "S/B/a/1"] { write_file("census/{path}", "the same") }
 
-    printed = run_command("census out {settings} --first --dry-run").stdout
+    printed = run_command("census out {settings(3)} --first --dry-run").stdout
     (head, some(released)) = printed.cut_text("\n\nReleased\n") else panic("a section is missing")
     expect released.lines().size == 10
-    expect released.starts_with(`  "N/Bay/Shore/1.txt" -> "N/pool-1/`)
+    expect released.starts_with(`  "N/Bay/Shore/01.txt" -> "N/pool-1/`)
     expect head == """
       Dry run: 10 households in 3 groups, 1 file withheld
       Minimum: 3 households
@@ -68,75 +55,48 @@ test "the report records each decision, group and withheld file" with scenarios 
 }
 
 test "bad input is refused" with scenarios {
-  with_census(() => {
+  with_small_census(() => {
     expect run_command(
       "census out --minimum 0 --neighbors neighbors.csv --private private --first"
     ).exit_code == 2
-    expect run_command("nowhere out {settings}")
+    expect run_command("nowhere out {settings(3)}")
       == CommandResult { exit_code: 1, stderr: "settlepool: \"nowhere\": no such file or folder\n" }
-    expect run_command("census/N out {settings}")
+    expect run_command("census/N out {settings(3)}")
       == refusal(`"census/N" has no questionnaires in REGION/SETTLEMENT/DISTRICT`)
 
     write_file("neighbors.csv", "place,neighbor\nN,N\n")
-    expect run_command("census out {settings}")
+    expect run_command("census out {settings(3)}")
       == refusal(`"neighbors.csv": overlapping places can't be neighbors: N and N`)
   })
 }
 
-fn refusal(message: Str) -> CommandResult {
-  CommandResult { exit_code: 2, stderr: "settlepool: {message}\n" }
-}
-
-// Lists each released file's folder and answers.
-fn contents_of(release: Str) -> List<Text> {
-  main_host()
-    .edit_disk(disk => disk.files.filter_map((path, bytes) => {
-      below = try path.strip_prefix("{release}/")
-      "{below.cut_last('/').0}: {bytes.utf8_lossy()}"
-    }))
-    .sorted()
-}
-
-const first_contents: List<Text> = [
-  "N/Town/East: N/Town/East 1",
-  "N/Town/East: N/Town/East 2",
-  "N/Town/East: N/Town/East 3",
-  "N/pool-1: N/Bay/Shore 1",
-  "N/pool-1: N/Cape/Point 1",
-  "N/pool-1: N/Cape/Point 2",
-]
-
 test "a second release remembers the first" with scenarios {
-  with_census(() => {
-    expect run_command("census one {settings} --first") == CommandResult {
+  with_small_census(() => {
+    expect run_command("census one {settings(3)} --first") == CommandResult {
       stdout: "Release 1: 6 households in 2 groups, 0 files withheld\nPrivate report: private/report-1.txt\n",
     }
 
-    expect contents_of("one") == first_contents
+    expect contents_of("one") == small_census_contents
 
     // Point could now stand alone, but that would expose Shore's one household.
-    file_forms("N/Cape/Point", 3, 1)
-    expect run_command("census two {settings}").exit_code == 0
-    expect contents_of("two") == first_contents
-    second = read_file("private/report-2.txt") else panic("the report is missing")
+    file_forms("N/Cape/Point", 3, 3)
+    expect run_command("census two {settings(3)}").exit_code == 0
+    expect contents_of("two") == small_census_contents
+    second = text_of("private/report-2.txt")
     expect second.contains(`Kept the pool of "N/Bay/Shore" and 1 more (3) together`)
-    expect second.contains("\nWithheld\n  \"N/Cape/Point/3.txt\": there are too few")
+    expect second.contains("\nWithheld\n  \"N/Cape/Point/03.txt\": there are too few")
   })
 }
 
 test "the report explains what a later release splits or withholds" with scenarios {
-  with_census(() => {
+  with_small_census(() => {
     file_forms("S/Inlet/All", 1, 6)
-    _ = run_command("census one {settings} --first")
-    for number in 1..=3 {
-      remove_file("census/S/Inlet/All/{number}.txt")
-      write_file("census/S/Inlet/New/{number}.txt", "S/Inlet/All {number}")
-    }
-
-    remove_file("census/N/Town/East/1.txt")
+    _ = run_command("census one {settings(3)} --first")
+    move_files(paths_in("S/Inlet/All", 1, 3), paths_in("S/Inlet/New", 1, 3))
+    remove_files(["N/Town/East/01.txt"])
     file_forms("N/Town/West", 1, 2)
 
-    printed = run_command("census two {settings} --dry-run").stdout
+    printed = run_command("census two {settings(3)} --dry-run").stdout
     expect printed.contains("""
       Decisions
         Kept the pool of "N/Bay/Shore" and 1 more (3) together: a split would let subtraction reveal a small group.
@@ -150,13 +110,13 @@ test "the report explains what a later release splits or withholds" with scenari
 }
 
 test "there's no release without the right ledger" with scenarios {
-  with_census(() => {
+  with_small_census(() => {
     expect_problem("", :missing)
-    _ = run_command("census one {settings} --first")
+    _ = run_command("census one {settings(3)} --first")
     expect_problem("--first", :started)
 
-    backup = read_file("private/ledger.json") else panic("the ledger is missing")
-    _ = run_command("census two {settings}")
+    backup = text_of("private/ledger.json")
+    _ = run_command("census two {settings(3)}")
     write_file("private/ledger.json", backup)
     expect_problem("", :stale)
     write_file("private/ledger.json", backup.first_bytes(100))
@@ -169,12 +129,12 @@ test "there's no release without the right ledger" with scenarios {
 }
 
 fn expect_problem(flags: Str, problem: LedgerProblem) {
-  expect run_command("census out {settings} {flags}") == refusal("private {problem.message}")
+  expect run_command("census out {settings(3)} {flags}") == refusal("private {problem.message}")
   expect contents_of("out").is_empty()
 }
 
 test "the three folders have to be apart, and a release replaces nothing" with scenarios {
-  with_census(() => {
+  with_small_census(() => {
     (release, private) = each(
       ("census/out", "p"),
       ("out", "census/p"),
@@ -188,17 +148,15 @@ test "the three folders have to be apart, and a release replaces nothing" with s
     expect ended.exit_code == 2 and ended.stderr.contains("may be inside the other")
 
     write_file("out/precious", "kept")
-    expect run_command("census out {settings} --first") == refusal(`"out" already exists`)
+    expect run_command("census out {settings(3)} --first") == refusal(`"out" already exists`)
     expect read_file("out/precious") == "kept"
   })
 }
 
-fn start_release(name: Str) -> HostProcess { start_command("census {name} {settings}") }
-
 test "releases that start together take turns at the ledger" with scenarios {
-  with_census(() => {
-    _ = run_command("census one {settings} --first")
-    runs = ["a", "b", "c"].map(name => start_release(name))
+  with_small_census(() => {
+    _ = run_command("census one {settings(3)} --first")
+    runs = ["a", "b", "c"].map(name => start_command("census {name} {settings(3)}"))
     for process in runs { expect process.wait_for_exit(1m) == 0 }
     expect runs.map(process => "{process.stdout().first_bytes(9)}").sorted()
       == ["Release 2", "Release 3", "Release 4"]
@@ -207,136 +165,64 @@ test "releases that start together take turns at the ledger" with scenarios {
 
 test "whatever fails, a release is whole and recorded, or isn't there" with scenarios {
   set_time_limit(120s)
-  with_census(() => {
-    _ = run_command("census one {settings} --first")
+  with_small_census(() => {
+    _ = run_command("census one {settings(3)} --first")
     file_forms("S/Inlet/West", 1, 3)
-    whole = first_contents + [1, 2, 3].map(number => "S/Inlet/West: S/Inlet/West {number}")
+    whole = small_census_contents + answers_in("S/Inlet/West", 1, 3)
 
-    ended = simulate(() => run_command("census two {settings}"))
+    ended = simulate(() => run_command("census two {settings(3)}"))
     power_loss()
 
-    is_published = main_host().edit_disk(disk => disk.is_folder("two"))
+    is_published = is_folder("two")
     if ended.exit_code == 0 { expect is_published }
     if is_published {
       expect contents_of("two") == whole
       expect read_file("private/report-2.txt")?.count(" -> ") == whole.size
     }
 
-    again = run_command("census three {settings}")
+    again = run_command("census three {settings(3)}")
     expect contents_of("three") == whole
     if is_published { expect again.stdout.starts_with("Release 3:") }
   })
 }
 
-const minimum_five = "--minimum 5 --neighbors neighbors.csv --private private"
-
-// `groups` has each released folder, with its number of files.
-data Outcome { groups: Text, report: Text }
-
-fn with_districts(districts: [(Str, Int)], scene: fn()) {
-  scenarios.run(main, autostart: false, () => {
-    write_file("neighbors.csv", "place,neighbor\n")
-    for (district, count) in districts { file_forms(district, 1, count) }
-    scene()
-  })
-}
-
-fn make_release(number: Int, minimum: Int = 5, previous: [Int] = [], list: Str? = none) -> Outcome {
-  var options = "--minimum {minimum} --neighbors neighbors.csv --private private"
-  for earlier in previous { options += " --previous out{earlier}" }
-  if list is some(text) {
-    write_file("list.txt", text)
-    options += " --leave-out list.txt"
-  }
-
-  first = if number == 1 { " --first" } else { "" }
-  expect run_command("census out{number} {options}{first}").exit_code == 0
-  report = read_file("private/report-{number}.txt") else panic("the report is missing")
-  groups = contents_of("out{number}")
-    .group_by(line => "{line.cut(':').0}")
-    .map((folder, files) => "{folder}={files.size}")
-    .join(" ")
-  Outcome { groups, report }
-}
-
-// Releases districts of these sizes, lets `change` edit the tree, and releases it again.
-fn second_release(districts: [(Str, Int)], change: fn()) -> Outcome {
-  var outcome = Outcome { groups: "", report: "" }
-  with_districts(districts, () => {
-    _ = make_release(1)
-    change()
-    outcome = make_release(2)
-  })
-
-  outcome
-}
-
-fn Outcome.section(self, heading: Str) -> List<Text> {
-  (_, some(rest)) = @report.cut_text("\n{heading}\n") else panic("a section is missing")
-  rest.cut_text("\n\n").0.lines().map(line => "{line.trim()}").filter(line => line != "None.")
-}
-
-fn Outcome.pairs(self) -> List<Text> {
-  @section("Decisions").filter(line => line.starts_with("Paired"))
-}
-
-fn withheld_for(reason: Reason, paths: [Text]) -> List<Text> {
-  paths.map(path => "\"{path}\": {reason.text}")
-}
-
-fn numbered(district: Str, count: Size, ending: Str) -> List<Text> {
-  List.filled_by(count, index => "{district}/{index + 1}{ending}")
-}
-
-fn resave_forms(district: Str, count: Int) {
-  for number in 1..=count {
-    remove_file("census/{district}/{number}.txt")
-    write_file("census/{district}/{number}.csv", "{district} {number}\r\n")
-  }
-}
-
 test "files that Windows and Office leave behind aren't taken for households" with scenarios {
   leftover = each("Desktop.ini", "THUMBS.DB", "~$1.docx")
-  with_census(() => {
+  with_small_census(() => {
     write_file("census/N/Cape/Point/{leftover}", "not a form")
-    expect run_command("census one {settings} --first").exit_code == 0
-    expect contents_of("one") == first_contents
+    expect run_command("census one {settings(3)} --first").exit_code == 0
+    expect contents_of("one") == small_census_contents
   })
 }
 
 test "a pool is withheld if re-saving one district would expose the other" with scenarios {
-  second = second_release([("Q/A/a", 3), ("Q/B/b", 6)], () => resave_forms("Q/B/b", 6))
+  second = second_release(
+    [("Q/A/a", 3), ("Q/B/b", 6)],
+    () => resave_files(paths_in("Q/B/b", 1, 6), paths_in("Q/B/b", 1, 6, ".csv")),
+  )
   expect second.groups == ""
   expect second.section("Withheld")
-    == withheld_for(:subtraction, numbered("Q/A/a", 3, ".txt") + numbered("Q/B/b", 6, ".csv"))
-  why = "the first is missing, so the second counts as its correction"
+    == withheld_for(:subtraction, paths_in("Q/A/a", 1, 3) + paths_in("Q/B/b", 1, 6, ".csv"))
   expect second.pairs()
-    == numbered("Q/B/b", 6, "").map(stem => "Paired \"{stem}.txt\" with \"{stem}.csv\": {why}.")
+    == paths_in("Q/B/b", 1, 6, "").map(stem => paired("{stem}.txt", "{stem}.csv"))
 }
 
 test "re-saved forms that were withheld are still known once their place is renamed"
     with scenarios {
-  scenarios.run(main, autostart: false, () => {
-    write_file("neighbors.csv", "place,neighbor\n")
-    file_forms("Q/A/a", 1, 3)
-    file_forms("Q/B/b", 1, 6)
-    expect run_command("census one {minimum_five} --first").exit_code == 0
-    resave_forms("Q/B/b", 6)
-    expect run_command("census two {minimum_five}").exit_code == 0
-    for number in 1..=6 {
-      remove_file("census/Q/B/b/{number}.csv")
-      write_file("census/Q/Renamed/b/{number}.csv", "Q/B/b {number}\r\n")
-    }
-
-    expect run_command("census three {minimum_five}").stdout
+  resaved = paths_in("Q/B/b", 1, 6, ".csv")
+  with_pool_of_nine(() => {
+    resave_files(paths_in("Q/B/b", 1, 6), resaved)
+    _ = make_release(2)
+    move_files(resaved, paths_in("Q/Renamed/b", 1, 6, ".csv"))
+    expect run_command("census out3 {settings()}").stdout
       .starts_with("Release 3: 0 households in 0 groups, 9 files withheld")
   })
 }
 
 test "a pool that's re-saved whole stays as it was" with scenarios {
   second = second_release([("Q/A/a", 3), ("Q/B/b", 6)], () => {
-    resave_forms("Q/A/a", 3)
-    resave_forms("Q/B/b", 6)
+    resave_files(paths_in("Q/A/a", 1, 3), paths_in("Q/A/a", 1, 3, ".csv"))
+    resave_files(paths_in("Q/B/b", 1, 6), paths_in("Q/B/b", 1, 6, ".csv"))
   })
 
   expect second.groups == "Q/pool-1=9"
@@ -345,17 +231,17 @@ test "a pool that's re-saved whole stays as it was" with scenarios {
 
 test "a latecomer can't hide among re-saved forms" with scenarios {
   second = second_release([("Q/C/c", 8)], () => {
-    resave_forms("Q/C/c", 8)
-    write_file("census/Q/C/c/9.csv", "late")
+    resave_files(paths_in("Q/C/c", 1, 8), paths_in("Q/C/c", 1, 8, ".csv"))
+    write_file("census/Q/C/c/09.csv", "late")
   })
 
   expect second.groups == "Q/C/c=8"
-  expect second.section("Withheld") == withheld_for(:too_few, ["Q/C/c/9.csv"])
+  expect second.section("Withheld") == withheld_for(:too_few, ["Q/C/c/09.csv"])
 }
 
 test "newcomers aren't taken for a household that's missing elsewhere" with scenarios {
   second = second_release([("Q/C/c", 12)], () => {
-    remove_file("census/Q/C/c/1.txt")
+    remove_files(["Q/C/c/01.txt"])
     file_forms("Q/D/d", 1, 5)
   })
 
@@ -365,143 +251,100 @@ test "newcomers aren't taken for a household that's missing elsewhere" with scen
 }
 
 test "a group that's withheld whole isn't reported as split" with scenarios {
-  second = second_release([("Q/C/c", 8)], () => remove_file("census/Q/C/c/1.txt"))
+  second = second_release([("Q/C/c", 8)], () => remove_files(["Q/C/c/01.txt"]))
   why = "with 1 missing and 0 changed, subtraction would reveal a small group"
   expect second.section("Decisions") == ["Withheld 7 from \"Q/C/c\" (7): {why}."]
 }
 
 test "the released names don't show that others were withheld to hide a withdrawal" with scenarios {
-  scenarios.run(main, autostart: false, () => {
-    options = "--minimum 60 --neighbors neighbors.csv --private private"
-    write_file("neighbors.csv", "place,neighbor\n")
-    file_forms("Q/C/c", 1, 121)
-    expect run_command("census one {options} --first").exit_code == 0
-    remove_file("census/Q/C/c/1.txt")
-    expect run_command("census two {options}").exit_code == 0
+  with_districts([("Q/C/c", 121)], () => {
+    _ = make_release(1, minimum: 60)
+    remove_files(["Q/C/c/01.txt"])
+    _ = make_release(2, minimum: 60)
 
     // A quarter of all names begin with c to f, so 61 fair ones lack them once in 40 million times.
-    names = files_below("two/Q/C/c").keys()
+    names = files_below("out2/Q/C/c").keys()
     expect names.size == 61
     expect names.any(name => name[0] >= 'c')
   })
 }
 
-fn copy_forms(district: Str, count: Int) {
-  for number in 1..=count {
-    write_file("census/{district}/{number} - Copy.txt", "{district} {number}")
-  }
-}
-
 test "copies of a pool's forms don't make a group with a latecomer" with scenarios {
   second = second_release([("Q/A/a", 3), ("Q/B/b", 4)], () => {
-    copy_forms("Q/B/b", 4)
-    file_forms("Q/B/b", 5, 1)
+    copy_files(paths_in("Q/B/b", 1, 4), paths_in("Q/B/b", 1, 4, " - Copy.txt"))
+    file_forms("Q/B/b", 5, 5)
   })
 
   expect second.groups == "Q/pool-1=7"
   expect second.section("Withheld")
-    == withheld_for(:released_copy, numbered("Q/B/b", 4, " - Copy.txt"))
-      + withheld_for(:too_few, ["Q/B/b/5.txt"])
+    == withheld_for(:released_copy, paths_in("Q/B/b", 1, 4, " - Copy.txt"))
+      + withheld_for(:too_few, ["Q/B/b/05.txt"])
 }
 
 test "copies don't join latecomers who are enough by themselves" with scenarios {
   second = second_release([("Q/C/c", 8)], () => {
-    copy_forms("Q/C/c", 4)
-    file_forms("Q/C/c", 9, 5)
+    copy_files(paths_in("Q/C/c", 1, 4), paths_in("Q/C/c", 1, 4, " - Copy.txt"))
+    file_forms("Q/C/c", 9, 13)
   })
 
   expect second.groups == "Q/C/c=13"
   expect second.section("Withheld")
-    == withheld_for(:released_copy, numbered("Q/C/c", 4, " - Copy.txt"))
+    == withheld_for(:released_copy, paths_in("Q/C/c", 1, 4, " - Copy.txt"))
 }
 
 test "copies that overwrite another district's forms don't give a pool away" with scenarios {
   second = second_release([("Q/A/a", 3), ("Q/B/b", 6), ("R/C/c", 6)], () => {
-    for number in 1..=6 { write_file("census/R/C/c/{number}.txt", "Q/B/b {number}") }
+    copy_files(paths_in("Q/B/b", 1, 6), paths_in("R/C/c", 1, 6))
   })
 
   expect second.groups == "Q/pool-1=9"
-  expect second.section("Withheld") == withheld_for(:released_copy, numbered("R/C/c", 6, ".txt"))
-}
-
-fn identical_files_in(folder: Str) -> Text {
-  "\"{folder}\" is too small if its identical files are copies of one form."
+  expect second.section("Withheld") == withheld_for(:released_copy, paths_in("R/C/c", 1, 6))
 }
 
 test "there's a warning if newcomers are too few without their identical files" with scenarios {
   (identical, different) = each((5, 0), (2, 3), (2, 4), (0, 5), (0, 0))
   second = second_release([("Q/C/c", 8)], () => {
-    for path in numbered("Q/C/c", identical, ".late") { write_file("census/{path}", "the same") }
-    file_forms("Q/C/c", 9, different)
+    for path in paths_in("Q/C/c", 1, identical, ".late") { write_file("census/{path}", "the same") }
+    file_forms("Q/C/c", 9, 8 + different)
   })
 
   expect second.groups == "Q/C/c={8 + identical + different}"
   if identical > 0 and different < 4 {
-    expect second.section("Warnings") == [identical_files_in("Q/C/c")]
+    expect second.section("Warnings")
+      == [`"Q/C/c" is too small if its identical files are copies of one form.`]
   } else {
     expect second.section("Warnings").is_empty()
   }
 }
 
 test "copies of re-saved forms are withheld while those are released" with scenarios {
+  copies = List.filled_by(6, index => "Q/B/b/Copy of {index + 1}.csv")
   second = second_release([("Q/A/a", 3), ("Q/B/b", 6)], () => {
-    resave_forms("Q/A/a", 3)
-    resave_forms("Q/B/b", 6)
-    for number in 1..=6 {
-      write_file("census/Q/B/b/Copy of {number}.csv", "Q/B/b {number}\r\n")
-    }
+    resave_files(paths_in("Q/A/a", 1, 3), paths_in("Q/A/a", 1, 3, ".csv"))
+    resave_files(paths_in("Q/B/b", 1, 6), paths_in("Q/B/b", 1, 6, ".csv"))
+    copy_files(paths_in("Q/B/b", 1, 6, ".csv"), copies)
   })
 
   expect second.groups == "Q/pool-1=9"
-  expect second.section("Withheld")
-    == withheld_for(:rival, List.filled_by(6, index => "Q/B/b/Copy of {index + 1}.csv"))
+  expect second.section("Withheld") == withheld_for(:rival, copies)
 }
 
 test "there's a warning if forms are corrected and their backups are left" with scenarios {
   second = second_release([("Q/A/a", 3), ("Q/B/b", 6)], () => {
-    for number in 1..=6 {
-      write_file("census/Q/B/b/{number} old.txt", "Q/B/b {number}")
-      write_file("census/Q/B/b/{number}.txt", "Q/B/b {number}, corrected")
-    }
+    copy_files(paths_in("Q/B/b", 1, 6), paths_in("Q/B/b", 1, 6, " old.txt"))
+    correct_forms("Q/B/b", 6)
   })
 
   expect second.groups == "Q/pool-1=9"
   advice = "If so, remove the outdated one."
-  expect second.section("Warnings") == numbered("Q/B/b", 6, "").map(stem => {
+  expect second.section("Warnings") == paths_in("Q/B/b", 1, 6, "").map(stem => {
     "\"{stem}.txt\" may be from the same household as \"{stem} old.txt\". {advice}"
   })
 }
 
-fn with_pool_of_nine(scene: fn()) {
-  with_districts([("Q/A/a", 3), ("Q/B/b", 6)], () => {
-    expect make_release(1).groups == "Q/pool-1=9"
-    scene()
-  })
-}
-
-fn correct_forms(district: Str, count: Int) {
-  for number in 1..=count {
-    write_file("census/{district}/{number}.txt", "{district} {number}, corrected")
-  }
-}
-
-fn copy_files(sources: [Text], targets: [Text]) {
-  for at, source in sources {
-    write_file("census/{targets[at]}", read_file("census/{source}") else panic("it was filed"))
-  }
-}
-
-fn remove_files(paths: [Text]) {
-  for path in paths { remove_file("census/{path}") }
-}
-
-fn Outcome.withheld_paths(self) -> List<Text> {
-  @section("Withheld").map(line => "{line.split('"').list()[1]}")
-}
-
 test "corrections are withheld while their old versions are in the tree" with scenarios {
-  forms = numbered("Q/B/b", 6, ".txt")
-  backups = each(numbered("Q/B/b", 6, " old.txt"), numbered("Q/B/old", 6, ".txt"))
+  forms = paths_in("Q/B/b", 1, 6)
+  backups = each(paths_in("Q/B/b", 1, 6, " old.txt"), paths_in("Q/B/old", 1, 6))
   last = each(3, 4)
   with_pool_of_nine(() => {
     copy_files(forms, backups)
@@ -515,21 +358,20 @@ test "corrections are withheld while their old versions are in the tree" with sc
     remove_files(backups)
     tidied = make_release(last)
     expect tidied.groups == ""
-    expect tidied.section("Withheld")
-      == withheld_for(:subtraction, numbered("Q/A/a", 3, ".txt") + forms)
+    expect tidied.section("Withheld") == withheld_for(:subtraction, paths_in("Q/A/a", 1, 3) + forms)
     expect tidied.pairs().is_empty()
   })
 }
 
 test "re-saved forms are withheld once their old files are put back" with scenarios {
   with_pool_of_nine(() => {
-    resave_forms("Q/B/b", 6)
+    resave_files(paths_in("Q/B/b", 1, 6), paths_in("Q/B/b", 1, 6, ".csv"))
     expect make_release(2).groups == ""
     file_forms("Q/B/b", 1, 6)
     for number in 3..=4 {
       later = make_release(number)
       expect later.groups == "Q/pool-1=9"
-      expect later.section("Withheld") == withheld_for(:rival, numbered("Q/B/b", 6, ".csv"))
+      expect later.section("Withheld") == withheld_for(:rival, paths_in("Q/B/b", 1, 6, ".csv"))
     }
   })
 }
@@ -537,7 +379,7 @@ test "re-saved forms are withheld once their old files are put back" with scenar
 test "copies of corrections don't make a group" with scenarios {
   with_pool_of_nine(() => {
     correct_forms("Q/B/b", 6)
-    copy_files(numbered("Q/B/b", 6, ".txt"), numbered("Q/B/b", 6, " - Copy.txt"))
+    copy_files(paths_in("Q/B/b", 1, 6), paths_in("Q/B/b", 1, 6, " - Copy.txt"))
     second = make_release(2)
     expect second.groups == ""
     expect second.withheld_paths().size == 15
@@ -546,13 +388,13 @@ test "copies of corrections don't make a group" with scenarios {
 
 test "a latecomer that takes a renamed form's name is withheld alone" with scenarios {
   second = second_release([("Q/C/c", 8)], () => {
-    copy_files(["Q/C/c/8.txt"], ["Q/C/c/9.txt"])
-    write_file("census/Q/C/c/8.txt", "late")
-    file_forms("Q/C/c", 10, 5)
+    copy_files(["Q/C/c/08.txt"], ["Q/C/c/09.txt"])
+    write_file("census/Q/C/c/08.txt", "late")
+    file_forms("Q/C/c", 10, 14)
   })
 
   expect second.groups == "Q/C/c=13"
-  expect second.section("Withheld") == withheld_for(:rival, ["Q/C/c/8.txt"])
+  expect second.section("Withheld") == withheld_for(:rival, ["Q/C/c/08.txt"])
 }
 
 test "backups don't make a tiny place look large enough" with scenarios {
@@ -571,8 +413,8 @@ test "a group below a raised minimum is withheld once it changes, until that's l
   (change, ending) = each(("corrected", ".txt"), ("replaced", ".csv"))
   with_districts([("Q/A/a", 3), ("Q/B/b", 9)], () => {
     expect make_release(1, minimum: 3).groups == "Q/A/a=3 Q/B/b=9"
-    remove_files(numbered("Q/A/a", 3, ".txt"))
-    changed = numbered("Q/A/a", 3, ending)
+    remove_files(paths_in("Q/A/a", 1, 3))
+    changed = paths_in("Q/A/a", 1, 3, ending)
     for path in changed { write_file("census/{path}", "{change} {path}") }
 
     raised = make_release(2, minimum: 8)
@@ -586,7 +428,7 @@ test "a group below a raised minimum is withheld once it changes, until that's l
 
 test "there's a warning if a folder that was filed twice gives a pool away" with scenarios {
   with_districts([("Q/A/a", 3), ("Q/B/b", 6), ("R/C/c", 8)], () => {
-    copy_files(numbered("Q/B/b", 6, ".txt"), numbered("R/C/c", 6, " of B.txt"))
+    copy_files(paths_in("Q/B/b", 1, 6), paths_in("R/C/c", 1, 6, " of B.txt"))
     first = make_release(1)
     expect first.groups == "Q/pool-1=9 R/C/c=14"
     expect first.section("Warnings") == [
@@ -594,8 +436,6 @@ test "there's a warning if a folder that was filed twice gives a pool away" with
     ]
   })
 }
-
-fn Outcome.summary(self) -> Str { @report.cut('\n').0 }
 
 // How many of a district's forms a release has in their first version, and how many corrected.
 fn versions_in(release: Str, district: Str) -> (Int, Int) {
@@ -610,13 +450,13 @@ test "old versions stand in until enough corrections have gathered" with scenari
     first = files_below("out1")
     correct_forms("Q/C/c", 2)
     summary = "12 households (2 stand-ins) in 1 group, 2 files withheld"
-    expect run_command("census out2 {minimum_five} --previous out1 --dry-run").stdout
+    expect run_command("census out2 {settings()} --previous out1 --dry-run").stdout
       .starts_with("Dry run: {summary}\n")
 
     second = make_release(2, previous: [1])
     expect second.summary() == "Release 2: {summary}"
     expect contents_of("out2") == contents_of("out1")
-    expect second.section("Withheld") == withheld_for(:replaced, numbered("Q/C/c", 2, ".txt"))
+    expect second.section("Withheld") == withheld_for(:replaced, paths_in("Q/C/c", 1, 2))
     expect second.section("Warnings").is_empty()
     expect files_below("out1") == first
 
@@ -641,7 +481,7 @@ test "a group shows the most households that it can, with the fewest stand-ins" 
   stand_ins = each(2, 0)
   with_districts([("Q/C/c", 20), ("Q/D/d", 15)], () => {
     _ = make_release(1)
-    remove_files(numbered("Q/C/c", 20, ".txt")[17..] + numbered("Q/D/d", 15, ".txt")[12..])
+    remove_files(paths_in("Q/C/c", 18, 20) + paths_in("Q/D/d", 13, 15))
     correct_forms("Q/C/c", 4)
     correct_forms("Q/D/d", 6)
     second = if stand_ins > 0 { make_release(2, previous: [1]) } else { make_release(2) }
@@ -656,8 +496,8 @@ test "a group shows the most households that it can, with the fewest stand-ins" 
 test "a latecomer that's paired doesn't bring a withdrawn form back" with scenarios {
   with_districts([("Q/C/c", 12)], () => {
     _ = make_release(1)
-    remove_file("census/Q/C/c/1.txt")
-    file_forms("Q/C/c", 13, 1)
+    remove_files(["Q/C/c/01.txt"])
+    file_forms("Q/C/c", 13, 13)
     for later in [make_release(2, previous: [1]), make_release(3, previous: [1, 2])] {
       expect later.groups == "Q/C/c=7"
       expect later.section("Withheld").size == 5 and later.section("Warnings").is_empty()
@@ -699,7 +539,7 @@ test "only the newest version stands in, where its household is filed today" wit
     _ = make_release(2, previous: [1])
     expect versions_in("out2", "Q/C/c") == (0, 8)
     corrections = files_below("out2").values().sorted()
-    write_file("census/Q/C/c/1.txt", "corrected again")
+    write_file("census/Q/C/c/01.txt", "corrected again")
     expect make_release(3, previous: [1]).groups == ""
 
     write_file("out2/notes.txt", "other bytes")
@@ -709,8 +549,7 @@ test "only the newest version stands in, where its household is filed today" wit
       == ["Ignored 1 file in the --previous folders, as never released."]
     expect files_below("out4").values().sorted() == corrections
 
-    copy_files(["Q/C/c/1.txt"], ["Q/D/d/1.txt"])
-    remove_files(["Q/C/c/1.txt"])
+    move_files(["Q/C/c/01.txt"], ["Q/D/d/01.txt"])
     expect make_release(5, previous: [4]).groups == "Q/pool-1=8"
     expect files_below("out5").values().sorted() == corrections
   })
@@ -730,63 +569,57 @@ test "an earlier release has to be readable, and apart from the other folders" w
     ("out2 --previous neighbors.csv", 1),
   )
   with_pool_of_nine(() => {
-    before = main_host().edit_disk(disk => copy disk.files)
-    expect run_command("census {arguments} {minimum_five}{each("", " --dry-run")}").exit_code
+    expect run_without_trace("census {arguments} {settings()}{each("", " --dry-run")}").exit_code
       == exit_code
-    expect main_host().edit_disk(disk => disk.files == before and not disk.is_folder("out2"))
   })
 }
 
 test "whatever fails, a release has its stand-in and is recorded, or isn't there" with scenarios {
   set_time_limit(120s)
-  with_census(() => {
-    _ = run_command("census one {settings} --first")
+  with_small_census(() => {
+    _ = run_command("census one {settings(3)} --first")
     correct_forms("N/Bay/Shore", 1)
-    ended = simulate(() => run_command("census two {settings} --previous one"))
+    ended = simulate(() => run_command("census two {settings(3)} --previous one"))
     power_loss()
 
-    is_published = main_host().edit_disk(disk => disk.is_folder("two"))
+    is_published = is_folder("two")
     if ended.exit_code == 0 { expect is_published }
     if is_published {
-      expect contents_of("two") == first_contents
+      expect contents_of("two") == small_census_contents
       expect read_file("private/report-2.txt")?.contains("(1 stand-in)") == true
     }
 
-    _ = run_command("census three {settings} --previous one")
-    expect contents_of("one") == first_contents and contents_of("three") == first_contents
+    _ = run_command("census three {settings(3)} --previous one")
+    expect contents_of("one") == small_census_contents
+      and contents_of("three") == small_census_contents
   })
 }
 
 test "a first release has no earlier one" with scenarios {
   with_pool_of_nine(() => {
-    expect run_command(
+    expect run_without_trace(
       "census out2 --minimum 5 --neighbors neighbors.csv --private new --first --previous out1"
     ) == refusal("a first release has no --previous")
-    expect main_host().edit_disk(disk => not disk.is_folder("out2") and not disk.is_folder("new"))
   })
-}
-
-fn answers_in(district: Str, first: Int, last: Int) -> List<Text> {
-  List.filled_by(last - first + 1, index => "{district}: {district} {first + index}").sorted()
 }
 
 const listed_reason = "it's on the --leave-out list"
 
 test "listed forms are withheld, and the report says why" with scenarios {
-  list = each("Q/C/c/1.txt\nQ/C/c/2.txt\n", "\u{FEFF}Q/C/c/1.txt\r\n\r\nQ/C/c/1.txt\r\nQ/C/c/2.txt")
+  list =
+    each("Q/C/c/01.txt\nQ/C/c/02.txt\n", "\u{FEFF}Q/C/c/01.txt\r\n\r\nQ/C/c/01.txt\r\nQ/C/c/02.txt")
   with_districts([("Q/C/c", 8)], () => {
     write_file("list.txt", list)
-    before = main_host().edit_disk(disk => copy disk.files)
     summary = "6 households in 1 group, 2 files withheld"
-    expect run_command("census out1 {minimum_five} --first --leave-out list.txt --dry-run").stdout
-      .starts_with("Dry run: {summary}\n")
-    expect main_host().edit_disk(disk => disk.files == before and not disk.is_folder("private"))
+    expect run_without_trace(
+      "census out1 {settings()} --first --leave-out list.txt --dry-run"
+    ).stdout.starts_with("Dry run: {summary}\n")
 
     first = make_release(1, list: list)
     expect first.summary() == "Release 1: {summary}"
     expect contents_of("out1") == answers_in("Q/C/c", 3, 8)
     expect first.section("Withheld")
-      == ["\"Q/C/c/1.txt\": {listed_reason}", "\"Q/C/c/2.txt\": {listed_reason}"]
+      == ["\"Q/C/c/01.txt\": {listed_reason}", "\"Q/C/c/02.txt\": {listed_reason}"]
   })
 }
 
@@ -799,7 +632,7 @@ test "an empty list changes nothing" with scenarios {
 
 test "a list applies to its own run only" with scenarios {
   with_districts([("Q/C/c", 8), ("Q/D/d", 5)], () => {
-    listed = numbered("Q/D/d", 5, ".txt")
+    listed = paths_in("Q/D/d", 1, 5)
     first = make_release(1, list: listed.join("\n"))
     expect first.groups == "Q/C/c=8" and first.section("Withheld") == withheld_for(:listed, listed)
 
@@ -811,9 +644,9 @@ test "a list applies to its own run only" with scenarios {
 test "a listed latecomer is withheld alone" with scenarios {
   with_districts([("Q/C/c", 8)], () => {
     _ = make_release(1)
-    file_forms("Q/C/c", 9, 6)
-    expect make_release(2, list: "Q/C/c/9.txt\n").section("Withheld")
-      == withheld_for(:listed, ["Q/C/c/9.txt"])
+    file_forms("Q/C/c", 9, 14)
+    expect make_release(2, list: "Q/C/c/09.txt\n").section("Withheld")
+      == withheld_for(:listed, ["Q/C/c/09.txt"])
     expect contents_of("out2") == (answers_in("Q/C/c", 1, 8) + answers_in("Q/C/c", 10, 14)).sorted()
   })
 }
@@ -823,7 +656,7 @@ test "a list leaves other households their stand-ins" with scenarios {
     _ = make_release(1)
     correct_forms("Q/C/c", 1)
     file_forms("Q/D/d", 1, 6)
-    expect make_release(2, previous: [1], list: "Q/D/d/6.txt\n").summary()
+    expect make_release(2, previous: [1], list: "Q/D/d/06.txt\n").summary()
       == "Release 2: 17 households (1 stand-in) in 2 groups, 2 files withheld"
     expect contents_of("out2") == answers_in("Q/C/c", 1, 12) + answers_in("Q/D/d", 1, 5)
   })
@@ -831,47 +664,37 @@ test "a list leaves other households their stand-ins" with scenarios {
 
 test "a release is empty if everyone is listed" with scenarios {
   with_districts([("Q/C/c", 8)], () => {
-    expect make_release(1, list: numbered("Q/C/c", 8, ".txt").join("\n")).summary()
+    expect make_release(1, list: paths_in("Q/C/c", 1, 8).join("\n")).summary()
       == "Release 1: 0 households in 0 groups, 8 files withheld"
-    expect contents_of("out1").is_empty() and main_host().edit_disk(disk => disk.is_folder("out1"))
+    expect contents_of("out1").is_empty() and is_folder("out1")
   })
 }
 
-// Expects that the run ends like this, with or without --dry-run, and leaves no trace.
-fn expect_stopped(options: Str, ending: CommandResult) {
-  before = main_host().edit_disk(disk => copy disk.files)
-  expect run_command("census out2 {minimum_five} {options}{each("", " --dry-run")}") == ending
-  expect main_host().edit_disk(disk => disk.files == before and not disk.is_folder("out2"))
-}
-
 test "a slip in the list refuses the run, and names its line" with scenarios {
-  slip = each("Q/C/c/99.txt", "q/c/c/1.txt", "./Q/C/c/1.txt", "Q/C/c", "Q/C/c/2.txt.bak")
+  slip = each("Q/C/c/99.txt", "q/c/c/01.txt", "./Q/C/c/01.txt", "Q/C/c", "Q/C/c/02.txt.bak")
   with_districts([("Q/C/c", 8)], () => {
-    write_file("census/Q/C/c/2.txt.bak", "a backup")
+    write_file("census/Q/C/c/02.txt.bak", "a backup")
     _ = make_release(1)
     write_file("list.txt", "\n{slip}\n")
-    expect_stopped(
-      "--leave-out list.txt",
-      refusal(`"list.txt": line 2 isn't the path of a questionnaire in the source`),
-    )
+    expect run_without_trace(
+      "census out2 {settings()} --leave-out list.txt{each("", " --dry-run")}"
+    ) == refusal(`"list.txt": line 2 isn't the path of a questionnaire in the source`)
   })
 }
 
 test "a list that can't be read stops the run" with scenarios {
   with_pool_of_nine(() => {
-    expect_stopped("--leave-out nowhere", CommandResult {
-      exit_code: 1,
-      stderr: "settlepool: \"nowhere\": no such file or folder\n",
-    })
+    expect run_without_trace("census out2 {settings()} --leave-out nowhere{each("", " --dry-run")}")
+      == CommandResult { exit_code: 1, stderr: "settlepool: \"nowhere\": no such file or folder\n" }
   })
 }
 
 test "a second list adds to the first" with scenarios {
   with_districts([("Q/C/c", 8)], () => {
-    write_file("one.txt", "Q/C/c/1.txt\n")
-    write_file("two.txt", "Q/C/c/2.txt\n")
+    write_file("one.txt", "Q/C/c/01.txt\n")
+    write_file("two.txt", "Q/C/c/02.txt\n")
     lists = "--leave-out one.txt --leave-out two.txt"
-    expect run_command("census out1 {minimum_five} --first {lists}").exit_code == 0
+    expect run_command("census out1 {settings()} --first {lists}").exit_code == 0
     expect contents_of("out1") == answers_in("Q/C/c", 3, 8)
   })
 }
@@ -881,12 +704,12 @@ test "a listed correction's old answers go out neither as a stand-in nor as a ba
   has_backup = each(false, true)
   with_districts([("Q/C/c", 12)], () => {
     _ = make_release(1)
-    if has_backup { copy_files(["Q/C/c/1.txt"], ["Q/C/c/1 old.txt"]) }
+    if has_backup { copy_files(["Q/C/c/01.txt"], ["Q/C/c/01 old.txt"]) }
     correct_forms("Q/C/c", 1)
     for number in 2..=3 {
-      later = make_release(number, previous: [1], list: "Q/C/c/1.txt\n")
+      later = make_release(number, previous: [1], list: "Q/C/c/01.txt\n")
       expect later.groups == "Q/C/c=7" and later.report.count(listed_reason) == 1
-      expect later.report.contains("\"Q/C/c/1 old.txt\": {Reason.barred.text}") == has_backup
+      expect later.report.contains("\"Q/C/c/01 old.txt\": {Reason.barred.text}") == has_backup
       expect not contents_of("out{number}").has("Q/C/c: Q/C/c 1")
     }
 
@@ -896,29 +719,25 @@ test "a listed correction's old answers go out neither as a stand-in nor as a ba
   })
 }
 
-fn private_file(name: Str) -> Text { read_file("private/{name}") else panic("it was saved") }
-
 test "the office's own records refuse the run if they're among the forms" with scenarios {
   with_districts([("Q/C/c", 12)], () => {
     _ = make_release(1)
-    (ledger, first_report) = (private_file("ledger.json"), private_file("report-1.txt"))
+    (ledger, first_report) = (text_of("private/ledger.json"), text_of("private/report-1.txt"))
     _ = make_release(2)
-    dry_run = run_command("census out3 {minimum_five} --dry-run").stdout
-    write_file("list.txt", "Q/C/c/2.txt\n")
+    dry_run = run_command("census out3 {settings()} --dry-run").stdout
+    write_file("list.txt", "Q/C/c/02.txt\n")
 
     (path, bytes, what, options) = each(
       ("Q/C/office/ledger.json", ledger, "is a private ledger", ""),
       ("Q/C/office/report-1.txt", first_report, "is a private report", ""),
       ("Q/C/c/13.txt", ledger, "is a private ledger", ""),
       ("Q/C/c/preview.txt", dry_run, "is a private report", ""),
-      ("Q/C/c/optout.txt", "Q/C/c/1.txt\n", is_a_list, "--leave-out census/Q/C/c/optout.txt"),
-      ("Q/C/c/13.txt", "Q/C/c/2.txt\n", is_a_list, "--leave-out list.txt"),
+      ("Q/C/c/optout.txt", "Q/C/c/01.txt\n", is_a_list, "--leave-out census/Q/C/c/optout.txt"),
+      ("Q/C/c/13.txt", "Q/C/c/02.txt\n", is_a_list, "--leave-out list.txt"),
     )
     write_file("census/{path}", bytes)
-    before = main_host().edit_disk(disk => copy disk.files)
-    expect run_command("census out3 {minimum_five} {options}{each("", " --dry-run")}")
+    expect run_without_trace("census out3 {settings()} {options}{each("", " --dry-run")}")
       == refusal("the source's {path} {what}, so move it out of the districts")
-    expect main_host().edit_disk(disk => disk.files == before and not disk.is_folder("out3"))
   })
 }
 
@@ -927,31 +746,12 @@ const is_a_list = "has the bytes of a --leave-out list"
 test "the office's records may be where they're no questionnaires" with scenarios {
   with_districts([("Q/C/c", 12)], () => {
     _ = make_release(1)
-    write_file("census/optout.txt", "Q/C/c/1.txt\n")
-    write_file("census/Q/C/c/ledger.bak", private_file("ledger.json"))
-    write_file("census/Q/report-1.txt", private_file("report-1.txt"))
-    expect run_command("census out2 {minimum_five} --leave-out census/optout.txt").stdout
+    write_file("census/optout.txt", "Q/C/c/01.txt\n")
+    write_file("census/Q/C/c/ledger.bak", text_of("private/ledger.json"))
+    write_file("census/Q/report-1.txt", text_of("private/report-1.txt"))
+    expect run_command("census out2 {settings()} --leave-out census/optout.txt").stdout
       .starts_with("Release 2: 7 households in 1 group, 8 files withheld")
   })
-}
-
-fn paths_in(district: Str, first: Int, last: Int, ending: Str = ".txt") -> List<Text> {
-  List.filled_by(last - first + 1, index => "{district}/{(first + index).zero_pad(2)}{ending}")
-}
-
-// Like `file_forms`, but the names have two digits, so that they sort by number.
-fn file_in_order(district: Str, first: Int, last: Int) {
-  for at, path in paths_in(district, first, last) {
-    write_file("census/{path}", "{district} {first + at}")
-  }
-}
-
-fn resave_as(sources: [Text], targets: [Text]) {
-  for at, source in sources {
-    answers = read_file("census/{source}") else panic("it was filed")
-    remove_file("census/{source}")
-    write_file("census/{targets[at]}", "{answers}\r\n")
-  }
 }
 
 // New names for these of Q/C/c's forms, which sort as the old ones do, or the other way.
@@ -965,35 +765,29 @@ test "re-saved forms aren't taken for households that were already gone" with sc
     (10, 2, ["Q/pool-1=12", "Q/pool-1=7", "", ""]),
     (20, 0, ["Q/C/c=20", "Q/C/c=15", "Q/C/c=15", "Q/C/c=15"]),
   )
-  with_districts([("Q/T/t", tiny)], () => {
-    file_in_order("Q/C/c", 1, households)
+  with_districts([("Q/C/c", households), ("Q/T/t", tiny)], () => {
     expect make_release(1).groups == expected[0]
     remove_files(paths_in("Q/C/c", 1, 5))
     expect make_release(2).groups == expected[1]
-    resave_as(paths_in("Q/C/c", 6, households), new_names(6, households, each(false, true)))
+    resave_files(paths_in("Q/C/c", 6, households), new_names(6, households, each(false, true)))
     for number in 3..=4 { expect make_release(number).groups == expected[number - 1] }
   })
 }
 
 test "forms that are re-saved under the names of withdrawn ones aren't taken for those"
     with scenarios {
-  with_districts([("Q/T/t", 2)], () => {
-    file_in_order("Q/C/c", 1, 10)
+  with_districts([("Q/C/c", 10), ("Q/T/t", 2)], () => {
     _ = make_release(1)
     remove_files(paths_in("Q/C/c", 1, 5))
     expect make_release(2).groups == "Q/pool-1=7"
-    resave_as(paths_in("Q/C/c", 6, 10), paths_in("Q/C/c", 1, 5))
+    resave_files(paths_in("Q/C/c", 6, 10), paths_in("Q/C/c", 1, 5))
     for number in 3..=4 { expect make_release(number).groups == "" }
 
     // Their released versions settle whose they are, and then they can be corrected in place.
-    for number in 1..=5 {
-      write_file("census/Q/C/c/0{number}.txt", "Q/C/c {number + 5}")
-    }
+    for at, path in paths_in("Q/C/c", 1, 5) { write_file("census/{path}", "Q/C/c {at + 6}") }
 
     expect make_release(5).groups == "Q/pool-1=7"
-    for number in 1..=5 {
-      write_file("census/Q/C/c/0{number}.txt", "Q/C/c {number + 5}\r\n")
-    }
+    for at, path in paths_in("Q/C/c", 1, 5) { write_file("census/{path}", "Q/C/c {at + 6}\r\n") }
 
     expect make_release(6, previous: [5]).section("Stand-ins").size == 5
     expect contents_of("out6") == contents_of("out2")
@@ -1002,22 +796,20 @@ test "forms that are re-saved under the names of withdrawn ones aren't taken for
 
 test "re-saving a district that has listed forms doesn't give its pool away" with scenarios {
   (earlier, names) = (each(0, 1), new_names(1, 10, each(false, true)))
-  with_districts([("Q/T/t", 2)], () => {
-    file_in_order("Q/C/c", 1, 10)
+  with_districts([("Q/C/c", 10), ("Q/T/t", 2)], () => {
     if earlier == 1 { expect make_release(1).groups == "Q/pool-1=12" }
     expect make_release(earlier + 1, list: paths_in("Q/C/c", 1, 5).join("\n")).groups
       == "Q/pool-1=7"
-    resave_as(paths_in("Q/C/c", 1, 10), names)
+    resave_files(paths_in("Q/C/c", 1, 10), names)
     expect make_release(earlier + 2, list: names[..5].join("\n")).groups == ""
   })
 }
 
 test "one listed form doesn't keep its re-saved district out" with scenarios {
   names = new_names(1, 9, each(false, true))
-  with_districts([], () => {
-    file_in_order("Q/C/c", 1, 9)
+  with_districts([("Q/C/c", 9)], () => {
     expect make_release(1, list: "Q/C/c/01.txt").groups == "Q/C/c=8"
-    resave_as(paths_in("Q/C/c", 1, 9), names)
+    resave_files(paths_in("Q/C/c", 1, 9), names)
     for number in 2..=3 {
       expect make_release(number, list: names[0]).groups == "Q/C/c=8"
       expect contents_of("out{number}") == answers_in("Q/C/c", 2, 9).map(line => "{line}\r\n")
@@ -1027,7 +819,7 @@ test "one listed form doesn't keep its re-saved district out" with scenarios {
 
 // Takes out of the ledger what builds before `last_found` didn't record.
 fn age_ledger() {
-  var saved = private_file("ledger.json")
+  var saved = text_of("private/ledger.json")
   for number in 0..10 { saved = saved.replace(`,"last_found":` + "{number}", "") }
   for field in [`"was_listed":true`, `"was_listed":false`, `"doubts":[]`] {
     saved = saved.replace(",{field}", "")
@@ -1038,13 +830,12 @@ fn age_ledger() {
 
 test "an older ledger, which can't say who was gone, doesn't give a re-saved pool away"
     with scenarios {
-  with_districts([("Q/T/t", 2)], () => {
-    file_in_order("Q/C/c", 1, 10)
+  with_districts([("Q/C/c", 10), ("Q/T/t", 2)], () => {
     _ = make_release(1)
     remove_files(paths_in("Q/C/c", 1, 5))
     expect make_release(2).groups == "Q/pool-1=7"
     age_ledger()
-    resave_as(paths_in("Q/C/c", 6, 10), new_names(6, 10, each(false, true)))
+    resave_files(paths_in("Q/C/c", 6, 10), new_names(6, 10, each(false, true)))
     for number in 3..=4 { expect make_release(number).groups == "" }
 
     // Nor do they pass for newcomers once their settlement is renamed.
@@ -1053,20 +844,15 @@ test "an older ledger, which can't say who was gone, doesn't give a re-saved poo
   })
 }
 
-fn move_files(sources: [Text], targets: [Text]) {
-  copy_files(sources, targets)
-  remove_files(sources)
-}
-
 test "forms that are re-saved as others withdraw aren't taken for those" with scenarios {
   with_districts([("Q/T/t", 2)], () => {
-    file_in_order("Q/C/c", 6, 10)
+    file_forms("Q/C/c", 6, 10)
     expect make_release(1).groups == "Q/pool-1=7"
-    file_in_order("Q/C/c", 1, 5)
+    file_forms("Q/C/c", 1, 5)
     expect make_release(2).groups == "Q/C/c=5 Q/pool-1=7"
     remove_files(paths_in("Q/C/c", 1, 5))
     names = new_names(6, 10, each(false, true))
-    resave_as(paths_in("Q/C/c", 6, 10), names)
+    resave_files(paths_in("Q/C/c", 6, 10), names)
     for number in 3..=4 {
       later = make_release(number)
       expect later.groups == ""
@@ -1078,24 +864,8 @@ test "forms that are re-saved as others withdraw aren't taken for those" with sc
 
     // Their old names settle it.
     move_files(names, paths_in("Q/C/c", 6, 10))
-    resave_forms("Q/T/t", 2)
+    resave_files(paths_in("Q/T/t", 1, 2), paths_in("Q/T/t", 1, 2, ".csv"))
     expect make_release(5).groups == "Q/pool-1=7"
-  })
-}
-
-// Gives the release all the earlier ones.
-fn release_with_all(number: Int, list: Str? = none) -> Outcome {
-  make_release(number, previous: List.filled_by(number - 1, index => index + 1), list: list)
-}
-
-// Q/C/c has released 01 to 08, and then 09 to 13 as well.
-fn with_two_batches(scene: fn()) {
-  with_districts([], () => {
-    file_in_order("Q/C/c", 1, 8)
-    _ = make_release(1)
-    file_in_order("Q/C/c", 9, 13)
-    expect make_release(2).groups == "Q/C/c=13"
-    scene()
   })
 }
 
@@ -1115,7 +885,7 @@ fn expect_eighth_at_thirteen(next: Int, is_recognized: Bool) {
 }
 
 test "a form that took a withdrawn form's name is still its own household's" with scenarios {
-  with_two_batches(() => {
+  with_two_cohorts(8, 13, () => {
     move_files(["Q/C/c/08.txt"], ["Q/C/c/13.txt"])
     _ = release_with_all(3)
     expect contents_of("out3") == answers_in("Q/C/c", 1, 8)
@@ -1126,7 +896,7 @@ test "a form that took a withdrawn form's name is still its own household's" wit
       age_ledger()
       write_file(
         "private/ledger.json",
-        private_file("ledger.json").replace(`"path":"Q/C/c/"`, `"path":"Q/C/c/13.txt"`),
+        text_of("private/ledger.json").replace(`"path":"Q/C/c/"`, `"path":"Q/C/c/13.txt"`),
       )
     }
 
@@ -1137,7 +907,7 @@ test "a form that took a withdrawn form's name is still its own household's" wit
 test "a waiting correction that takes a withdrawn form's name isn't taken for it" with scenarios {
   // If both happen at once, it could as well be household 08 that withdrew.
   is_gone_before = each(true, false)
-  with_two_batches(() => {
+  with_two_cohorts(8, 13, () => {
     write_file("census/Q/C/c/08.txt", "corrected")
     if is_gone_before { remove_files(["Q/C/c/13.txt"]) }
     _ = release_with_all(3)
@@ -1156,8 +926,7 @@ test "a renaming doesn't swap two equal corrections" with scenarios {
     ("Q/C/c", "Q/D/d", ["b.txt", "a.txt"]),
     ("N/Y/y", "N/X/x", ["b.txt", "a.txt"]),
   )
-  with_districts([], () => {
-    for district in ["Q/C/c", "Q/D/d"] { file_in_order(district, 1, 8) }
+  with_districts([("Q/C/c", 8), ("Q/D/d", 8)], () => {
     _ = make_release(1)
     for path in ["Q/C/c/01.txt", "Q/D/d/02.txt"] { write_file("census/{path}", "vacant") }
     expect release_with_all(2).groups == "Q/C/c=8 Q/D/d=8"
@@ -1187,8 +956,7 @@ test "a renaming doesn't swap two equal corrections" with scenarios {
 test "equal corrections with the same names keep their households as their places are renamed"
     with scenarios {
   has_backups = each(false, true)
-  with_districts([], () => {
-    for district in ["Q/C/a", "Q/D/a"] { file_in_order(district, 1, 8) }
+  with_districts([("Q/C/a", 8), ("Q/D/a", 8)], () => {
     _ = make_release(1)
     for district in ["Q/C/a", "Q/D/a"] {
       if has_backups {
@@ -1212,8 +980,7 @@ test "equal corrections with the same names keep their households as their place
 
 // Copies, renames and corrects the first of Q/C/c's 12 forms, with releases 1 to 3 in between.
 fn with_forms_renamed_beside_copies(count: Int, scene: fn()) {
-  with_districts([], () => {
-    file_in_order("Q/C/c", 1, 12)
+  with_districts([("Q/C/c", 12)], () => {
     _ = make_release(1)
     copy_files(paths_in("Q/C/c", 1, count), paths_in("Q/C/c", 1, count, each(".copy.txt", "copy")))
     _ = make_release(2)
@@ -1238,15 +1005,6 @@ test "listing a form that was renamed beside its copy keeps both versions out" w
     expect contents_of("out4").all(line => answers_in("Q/C/c", 2, 12).has(line))
   })
 }
-
-// The bytes of each file below a folder, by its path from there.
-fn files_below(top: Str) -> Map<Text, Text> {
-  Map.of_pairs(main_host().edit_disk(disk => disk.files.filter_map((path, bytes) => {
-    ("{try path.strip_prefix("{top}/")}", "{bytes.utf8_lossy()}")
-  })))
-}
-
-fn folder_of(path: Str) -> Text { path.cut_last('/').0 }
 
 fn name_of(path: Str) -> Text { path.cut_last('/').1 else path }
 
@@ -1274,7 +1032,7 @@ fn expect_faithful_release(number: Int, minimum: Few, previous: [Int] = []) {
     [_, source, _, earlier, _, target, _] =
       line.split('"').list() else panic("a line has three paths")
     expect outcome.withheld_paths().has(source) and not expected.has(target)
-    expected[target] = read_file("./{earlier}") else panic("it's in an earlier release")
+    expected[target] = text_of(earlier)
     expect source.starts_with(folder_of(target).cut_text("pool-").0)
   }
 
@@ -1306,17 +1064,20 @@ test "every release on the disk agrees with its report, and keeps the rules" (
   has_previous: Bool,
 ) with scenarios {
   set_time_limit(120s)
-  scenarios.run(main, autostart: false, () => {
+  with_districts([], () => {
     write_file("neighbors.csv", "place,neighbor\nnorth/bay,north/cape\n")
     write_file("census/north/notes", "not a form")
-    for at, (address, count) in districts { file_forms("{address.place()}", 10 * at, count) }
+    for at, (address, count) in districts {
+      file_forms("{address.place()}", 10 * at, 10 * at + count - 1)
+    }
+
     expect_faithful_release(1, minimums[0])
 
     filed = files_below("census").entry_list()
     write_file("census/south/bay/east/copy", filed[copied % filed.size].value)
     write_file("census/{filed[corrected % filed.size].key}", "corrected")
     remove_file("census/{filed[withdrawn % filed.size].key}")
-    file_forms("{latecomers.0.place()}", 100, latecomers.1)
+    file_forms("{latecomers.0.place()}", 100, 99 + latecomers.1)
     previous: List<Int> = if has_previous { [1] } else { [] }
     expect_faithful_release(2, minimums[1], previous)
   })
@@ -1331,23 +1092,26 @@ test "whatever the program writes for the office refuses the run as a form, and 
 ) with scenarios {
   set_time_limit(120s)
   with_districts([], () => {
-    for at, (home, count) in districts { file_forms("{home.place()}", 10 * at, count) }
+    for at, (home, count) in districts {
+      file_forms("{home.place()}", 10 * at, 10 * at + count - 1)
+    }
+
     _ = make_release(1, minimums[0])
     var records = files_below("private").values()
     if is_corrected {
-      write_file("census/{districts[0].0.place()}/0.txt", "corrected")
+      write_file("census/{districts[0].0.place()}/00.txt", "corrected")
     }
 
     _ = make_release(2, 1000 * Int(choice > 200) + minimums[1], previous: [1])
     records += files_below("private").values()
-    records.push(run_command("census out3 {minimum_five} --dry-run").stdout)
+    records.push(run_command("census out3 {settings()} --dry-run").stdout)
 
     (path, record) = ("{address.place()}/stray", records[choice % records.size])
     write_file("census/{path}", record)
-    ended = run_command("census out3 {minimum_five}")
+    ended = run_command("census out3 {settings()}")
     expect ended.exit_code == 2 and ended.stderr.contains(path) and files_below("out3").is_empty()
 
     write_file("census/{path}", "We were shown this: {record}")
-    expect run_command("census out3 {minimum_five}").exit_code == 0
+    expect run_command("census out3 {settings()}").exit_code == 0
   })
 }
