@@ -40,6 +40,7 @@ pub fn table_of(borders: [Border]) -> Neighbors {
 }
 
 pub type Few = Int where 1 <= it <= 8
+pub type Handful = Int where 1 <= it <= 4
 
 // One household's form. Its number stands for its file's name and for its answers.
 pub fn form(district: Place, number: Int) -> Form {

@@ -88,6 +88,17 @@ pub fn resave_files(sources: [Text], targets: [Text]) {
   }
 }
 
+// Takes out of the ledger what builds before `last_found` didn't record.
+pub fn age_ledger() {
+  var saved = text_of("private/ledger.json")
+  for number in 0..10 { saved = saved.replace(`,"last_found":` + "{number}", "") }
+  for field in [`"was_listed":true`, `"was_listed":false`, `"doubts":[]`] {
+    saved = saved.replace(",{field}", "")
+  }
+
+  write_file("private/ledger.json", saved)
+}
+
 // The options that every run needs.
 pub fn settings(minimum: Int = 5) -> Text {
   "--minimum {minimum} --neighbors neighbors.csv --private private"
