@@ -122,5 +122,11 @@ code=0
   > /dev/full 2> err || code=$?
 expect 'lost summary' "$code $(grep -c 'release 1 was made and recorded' err)" '1 1'
 expect 'unheard release' "$(find unheard -type f | wc -l)" 17
+
+# A dry run that can't print fails too, but it has recorded nothing.
+code=0
+"$PROGRAM" census heard --minimum 3 --neighbors neighbors.csv --private other --dry-run \
+  > /dev/full 2> err || code=$?
+expect 'lost dry run' "$code $(grep -c recorded err)" '1 0'
 "$PROGRAM" census heard --minimum 3 --neighbors neighbors.csv --private other > out
 expect 'next release' "$(head -1 out | cut -d : -f 1)" 'Release 2'

@@ -2,7 +2,8 @@
 import server/scenarios { CommandResult, read_file, remove_file, run_command, write_file }
 import ../private_folder { LedgerProblem }
 import ./helpers {
-  contents_of, refusal, run_without_trace, settings, text_of, with_pool_of_nine, with_small_census,
+  contents_of, make_release, refusal, run_without_trace, settings, text_of, with_districts,
+  with_pool_of_nine, with_small_census,
 }
 
 with scenarios
@@ -91,5 +92,35 @@ test "a first release has no earlier one" {
     expect run_without_trace(
       "census out2 --minimum 5 --neighbors neighbors.csv --private new --first --previous out1"
     ) == refusal("a first release has no --previous")
+  })
+}
+
+test "a run that's refused, can't start its release or is dry uses up no number" {
+  with_districts([("Q/C/c", 8)], () => {
+    _ = make_release(1)
+    for extension in ["t.x", "''"] {
+      ended = run_command("census out2 {settings()} --extension {extension}")
+      expect ended.exit_code == 2 and ended.stderr.contains("must be letters and digits")
+    }
+
+    expect run_command("census nowhere/out2 {settings()}").exit_code == 1
+    expect run_command("census out1 {settings()} --dry-run").exit_code == 0
+    expect make_release(2).summary().starts_with("Release 2:")
+  })
+}
+
+test "the ledger is saved just so, and one with a field from a newer version is refused" {
+  with_districts([], () => {
+    write_file("census/Q/C/c/01.txt", "abc")
+    _ = make_release(1, minimum: 1)
+    fields = `{"releases":1,"cohorts":[{"minimum":1,"households":[{"path":"Q/C/c/01.txt",`
+      + `"digests":["ba7816bf8f01cfea414140de5dae2223b00361a396177a9cb410ff61f20015ad"],`
+      + `"rival_paths":[],"rival_digests":[],"is_paired":false,"last_found":1,`
+      + `"was_listed":false}]}],"doubts":[]`
+    expect text_of("private/ledger.json") == fields + `}`
+
+    write_file("private/ledger.json", fields + `,"later":1}`)
+    ended = run_command("census out2 {settings(1)}")
+    expect ended.exit_code == 2 and ended.stderr.contains("damaged or from a newer version")
   })
 }

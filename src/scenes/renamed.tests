@@ -1,8 +1,9 @@
 // Forms and corrections that are renamed, even onto the names that others have had.
 import server/scenarios { write_file }
 import ./helpers {
-  age_ledger, answers_in, contents_of, copy_files, files_below, make_release, move_files, paths_in,
-  release_with_all, remove_files, text_of, with_districts, with_two_cohorts,
+  age_ledger, answers_in, contents_of, copy_files, file_forms, files_below, make_release,
+  move_files, paired, paths_in, release_with_all, remove_files, text_of, with_districts,
+  with_two_cohorts, withheld_for,
 }
 
 with scenarios
@@ -112,5 +113,41 @@ test "equal corrections with the same names keep their households as their place
     expect release_with_all(4).section("Stand-ins").size == 4
     remove_files(["Q/Y/a/01.txt"])
     expect release_with_all(5).groups == "Q/X/a=8"
+  })
+}
+
+test "a household that has lost its path is still paired in its district" {
+  with_two_cohorts(8, 13, () => {
+    move_files(["Q/C/c/08.txt"], ["Q/C/c/13.txt"])
+    _ = make_release(3)
+    file_forms("Q/C/c", 14, 14)
+    fourth = make_release(4, previous: [2])
+    expect fourth.summary() == "Release 4: 8 households in 1 group, 5 files withheld"
+    expect fourth.pairs() == [paired("Q/C/c/", "Q/C/c/14.txt")]
+  })
+}
+
+test "listing a file in doubt keeps out both households that it may be from" {
+  is_listed = each(true, false)
+  with_two_cohorts(10, 20, () => {
+    write_file("census/Q/C/c/01.txt", "corrected")
+    expect make_release(3, previous: [2]).summary()
+      == "Release 3: 20 households (1 stand-in) in 1 group, 1 file withheld"
+
+    move_files(["Q/C/c/01.txt"], ["Q/C/c/11.txt"])
+    fourth = make_release(4, previous: [2])
+    expect fourth.groups == "Q/C/c=10"
+    expect fourth.section("Withheld").has(withheld_for(:in_doubt, ["Q/C/c/11.txt"])[0])
+
+    write_file("census/Q/C/c/01 old.txt", "Q/C/c 1")
+    write_file("census/Q/C/c/11 old.txt", "Q/C/c 11")
+    if is_listed {
+      expect make_release(5, previous: [2], list: "Q/C/c/11.txt").summary()
+        == "Release 5: 10 households in 1 group, 11 files withheld"
+      expect not contents_of("out5").any(line => line is "Q/C/c: Q/C/c 1" | "Q/C/c: Q/C/c 11")
+    } else {
+      expect make_release(5, previous: [2]).summary()
+        == "Release 5: 20 households in 1 group, 1 file withheld"
+    }
   })
 }

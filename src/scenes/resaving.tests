@@ -1,9 +1,9 @@
 // Forms that are saved again under new names, and are paired with their households.
-import server/scenarios { run_command, write_file }
+import server/scenarios { CommandResult, run_command, write_file }
 import ./helpers {
   age_ledger, answers_in, contents_of, file_forms, make_release, move_files, paired, paths_in,
-  remove_files, resave_files, second_release, settings, with_districts, with_pool_of_nine,
-  withheld_for,
+  remove_files, resave_files, second_release, settings, text_of, with_districts, with_pool_of_nine,
+  with_two_cohorts, withheld_for,
 }
 
 with scenarios
@@ -123,6 +123,27 @@ test "forms that are re-saved as others withdraw aren't taken for those" {
     move_files(names, paths_in("Q/C/c", 6, 10))
     resave_files(paths_in("Q/T/t", 1, 2), paths_in("Q/T/t", 1, 2, ".csv"))
     expect make_release(5).groups == "Q/pool-1=7"
+  })
+}
+
+test "a latecomer is in doubt, with a warning, until each missing household has a file" {
+  with_two_cohorts(10, 20, () => {
+    remove_files(["Q/C/c/01.txt", "Q/C/c/11.txt"])
+    file_forms("Q/C/c", 21, 21)
+    expect run_command("census out3 {settings()} --dry-run").stderr == ""
+    expect run_command("census out3 {settings()}") == CommandResult {
+      stdout: "Release 3: 10 households in 1 group, 9 files withheld\nPrivate report: private/report-3.txt\n",
+      stderr: "settlepool: read the report's 1 warning first\n",
+    }
+
+    expect text_of("private/report-3.txt").contains(withheld_for(:in_doubt, ["Q/C/c/21.txt"])[0])
+
+    file_forms("Q/C/c", 22, 22)
+    fourth = make_release(4)
+    expect fourth.summary() == "Release 4: 10 households in 1 group, 10 files withheld"
+    expect fourth.section("Warnings").is_empty()
+    expect fourth.pairs()
+      == [paired("Q/C/c/01.txt", "Q/C/c/21.txt"), paired("Q/C/c/11.txt", "Q/C/c/22.txt")]
   })
 }
 

@@ -3,7 +3,7 @@ import server/scenarios { run_command, write_file }
 import ../samples { Address, Few, Handful }
 import ./helpers {
   contents_of, file_forms, files_below, make_release, refusal, run_without_trace, settings,
-  small_census_contents, text_of, with_districts, with_small_census,
+  small_census_contents, text_of, with_districts, with_small_census, withheld_for,
 }
 
 with scenarios
@@ -60,6 +60,20 @@ test "the office's records may be where they're no questionnaires" {
     write_file("census/Q/report-1.txt", text_of("private/report-1.txt"))
     expect run_command("census out2 {settings()} --leave-out census/optout.txt").stdout
       .starts_with("Release 2: 7 households in 1 group, 8 files withheld")
+  })
+}
+
+test "a report is known by its first lines alone" {
+  with_districts([("Q/C/c", 8)], () => {
+    report = make_release(1).report
+    write_file("census/Q/C/c/09.txt", report + "Checked by the office.\n")
+    expect run_command("census out2 {settings()}")
+      == refusal("the source's Q/C/c/09.txt is a private report, so move it out of the districts")
+
+    write_file("census/Q/C/c/09.txt", report.replace("\n", "\r\n"))
+    second = make_release(2)
+    expect second.groups == "Q/C/c=8"
+    expect second.section("Withheld") == withheld_for(:too_few, ["Q/C/c/09.txt"])
   })
 }
 
