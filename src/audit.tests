@@ -1,5 +1,5 @@
 import ./plans { Destination }
-import ./samples { corrected, earlier_file, filed, place, plan_of, refiled, sent_to }
+import ./samples { corrected, earlier_file, filed, ledger_of, place, plan_of, refiled, sent_to }
 
 test "a plan that breaks a rule is refused" {
   (large, small) = (filed("N/A/a", 0, 3), filed("N/A/b", 10, 2))
@@ -22,7 +22,7 @@ test "a plan that breaks a rule is refused" {
 
 test "a plan whose groups are large enough is refused if subtraction leaves a small one" {
   forms = filed("N/A/a", 0, 6)
-  earlier = Ledger().after(plan_of(sent_to("N", forms[..5])))
+  earlier = ledger_of(forms[..5])
   later = forms[..each(4, 6)]
   expect approve(plan_of(sent_to("N", later)), later, earlier) fails :small_cohort
 }
@@ -38,7 +38,7 @@ test "a plan is refused if a folder's changed forms are below a raised minimum" 
 
 test "a plan that releases a copy among enough newcomers is refused" {
   forms = filed("N/A/a", 0, 3)
-  earlier = Ledger().after(plan_of(sent_to("N", forms)))
+  earlier = ledger_of(forms)
   var copies = refiled(forms[..1], "N/A/a")
   copies[0].fresh_name = "fresh-copy"
   later = forms + copies + filed("N/A/a", 10, 3)
@@ -47,7 +47,7 @@ test "a plan that releases a copy among enough newcomers is refused" {
 
 test "a plan that releases corrections beside their old versions is refused" {
   forms = filed("N/A/a", 0, 3)
-  earlier = Ledger().after(plan_of(sent_to("N", forms)))
+  earlier = ledger_of(forms)
   var later = corrected(forms) + refiled(forms, "N/A/a")
   for at in 0..3 { later[at].fresh_name += "-corrected" }
   expect approve(plan_of(sent_to("N", later)), later, earlier) fails :small_cohort
@@ -82,7 +82,7 @@ fn approve_stand_in(digest: Str, forms: [Form], earlier: Ledger, listed: [Text] 
 
 test "a stand-in counts as unchanged, and its correction is remembered as withheld" {
   forms = filed("N/A/a", 0, 3)
-  earlier = Ledger().after(plan_of(sent_to("N", forms)))
+  earlier = ledger_of(forms)
   var expected = Ledger { ..earlier, releases: 2 }
   for edit household in expected.cohorts[0].households { household.last_found = 2 }
   expected.cohorts[0].households[0].withheld_digest = "answers 0, corrected"
@@ -92,7 +92,7 @@ test "a stand-in counts as unchanged, and its correction is remembered as withhe
 
 test "a stand-in is refused unless it's its own household's newest version" {
   (first, second) = (filed("N/A/a", 0, 3), corrected(filed("N/A/a", 0, 3)))
-  earlier = Ledger().after(plan_of(sent_to("N", first))).after(plan_of(sent_to("N", second)))
+  earlier = ledger_of(first).after(plan_of(sent_to("N", second)))
   later = each(corrected(second[..1]), first[..1]) + second[1..]
   expect approve_stand_in("answers 0, corrected", later, earlier) succeeds
   wrong = each("answers 0", "answers 1, corrected", "never released")
@@ -101,7 +101,7 @@ test "a stand-in is refused unless it's its own household's newest version" {
 
 test "a stand-in is refused for a file that's paired, unchanged, new or beside its old version" {
   forms = filed("N/A/a", 0, 3)
-  earlier = Ledger().after(plan_of(sent_to("N", forms)))
+  earlier = ledger_of(forms)
   first = each(
     filed("N/A/a", 9, 1),
     forms[..1],
@@ -113,7 +113,7 @@ test "a stand-in is refused for a file that's paired, unchanged, new or beside i
 
 test "a plan is refused if it releases a listed form, or its backup" {
   forms = filed("N/A/a", 0, 3)
-  earlier = Ledger().after(plan_of(sent_to("N", forms)))
+  earlier = ledger_of(forms)
   listed: Set<Text> = Set.of(["N/A/a/0"])
   expect approve(
     Plan { ..plan_of(sent_to("N", forms)), listed },
@@ -129,7 +129,7 @@ test "a plan is refused if it releases a listed form, or its backup" {
 
 test "a stand-in is refused for a listed form" {
   forms = filed("N/A/a", 0, 3)
-  earlier = Ledger().after(plan_of(sent_to("N", forms)))
+  earlier = ledger_of(forms)
   later = corrected(forms[..1]) + forms[1..]
   expect approve_stand_in("answers 0", later, earlier, ["N/A/a/0"]) fails :listed_answers
 }

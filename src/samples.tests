@@ -1,6 +1,7 @@
 // Sample data that several modules' tests share.
 import ./census { Questionnaire }
 import ./groups { Minimum }
+import ./ledgers { Ledger }
 import ./neighbors { Neighbors }
 import ./places { Place }
 import ./plans { Destination, Entry, Plan }
@@ -75,6 +76,9 @@ pub fn sent_to(home: Str, forms: [Form]) -> List<Entry> {
 pub fn plan_of(take entries: List<Entry>, minimum: Minimum = 3) -> Plan {
   Plan { minimum, entries, decisions: [] }
 }
+
+// The ledger after a first release that has all these forms in one folder.
+pub fn ledger_of(forms: [Form]) -> Ledger { Ledger().after(plan_of(sent_to("N", forms))) }
 
 pub fn earlier_file(digest: Str) -> EarlierFile {
   EarlierFile { folder: 0, path: digest, name: "earlier/{digest}", digest }
