@@ -1,11 +1,11 @@
 // Plays an office that renames, copies, corrects and withdraws released forms, with a release after
 // each step. A referee knows whose each file really is.
-import ./audit
-import ./census { Questionnaire }
-import ./ledgers { Ledger, Standing }
-import ./planning
-import ./renaming { Form }
-import ./samples { Address, Depth, Few, folder_with, neighbor_table, place }
+import ../audit
+import ../census { Questionnaire }
+import ../ledgers { Ledger, Standing }
+import ../planning
+import ../renaming { Form }
+import ../samples { Address, Depth, Few, folder_with, neighbor_table, place }
 
 // A file that isn't its household's form is a backup or a copy.
 data File { household: Size, path: Text, answers: Text, is_form: Bool = true }

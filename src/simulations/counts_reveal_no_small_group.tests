@@ -1,12 +1,12 @@
 // Plays a researcher who subtracts one release's counts from another's, whatever has happened to
 // the files' bytes. A referee who knows the households says when that counts a real group.
-import ./audit
-import ./groups { Minimum }
-import ./ledgers { Ledger }
-import ./planning
-import ./plans { Destination, Entry, Plan }
-import ./renaming { Form }
-import ./samples { Address, Border, Depth, Few, folder_with, form, table_of }
+import ../audit
+import ../groups { Minimum }
+import ../ledgers { Ledger }
+import ../planning
+import ../plans { Destination, Entry, Plan }
+import ../renaming { Form }
+import ../samples { Address, Border, Depth, Few, folder_with, form, table_of }
 
 // How a release showed a household. `version` counts its different files that were released before.
 data Shown { folder: Destination, version: Int? }
@@ -180,7 +180,7 @@ fn Office.take_step(edit self, step: Step) {
           and address.place().ancestor(depth).contains(filed.address.place())
           and not @lacks_a_household(filed.address) {
         // These names pair each file with its own household, so that the referee can follow it.
-        // src/subtraction.tests shows that other names give the same counts.
+        // resaving_keeps_the_counts.tests shows that other names give the same counts.
         rank = if filed.is_released() { "early" } else { "late" }
         @census[number].file_name = "{@ledger.releases}-{rank}-{filed.file_name}"
         @census[number].edits += 1

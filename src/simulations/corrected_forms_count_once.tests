@@ -1,12 +1,12 @@
 // Plays an office that corrects released forms in place, and scatters their backups and copies. A
 // referee knows whose each file really is.
-import ./audit
-import ./groups { Minimum }
-import ./ledgers { Ledger, Standing }
-import ./planning
-import ./plans { Plan }
-import ./renaming { Form }
-import ./samples { Address, Few, folder_with, form, neighbor_table }
+import ../audit
+import ../groups { Minimum }
+import ../ledgers { Ledger, Standing }
+import ../planning
+import ../plans { Plan }
+import ../renaming { Form }
+import ../samples { Address, Few, folder_with, form, neighbor_table }
 
 data File {
   address: Address,
