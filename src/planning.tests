@@ -1,7 +1,8 @@
 import ./audit
 import ./report
 import ./samples {
-  Address, Border, Few, corrected, filed, folder_with, form, neighbor_table, refiled, table_of,
+  Address, Border, Few, corrected, filed, folder_with, form, neighbor_table, paths_of, refiled,
+  table_of,
 }
 
 // Lists each folder and each reason for withholding, with its number of households.
@@ -57,8 +58,6 @@ test "a first release passes the audit, and withholds nobody unless the census i
   approved = audit.approve(plan(forms, Ledger(), minimum, table_of(borders)), forms, Ledger())
   expect approved.plan.entries.all(entry => (entry.fate is :released(_)) == (forms.size >= minimum))
 }
-
-fn paths_of(forms: [Form]) -> Set<Text> { Set.of(forms.map(form => form.original.path)) }
 
 // Makes the next release, and returns its outline.
 fn Ledger.release(

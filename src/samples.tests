@@ -69,6 +69,8 @@ pub fn refiled(forms: [Form], district: Str) -> List<Form> {
   moved
 }
 
+pub fn paths_of(forms: [Form]) -> Set<Text> { Set.of(forms.map(form => form.original.path)) }
+
 pub fn sent_to(home: Str, forms: [Form]) -> List<Entry> {
   forms.map(form => Entry { form, fate: :released(Destination { home: place(home), pool: none }) })
 }

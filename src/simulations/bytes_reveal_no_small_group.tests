@@ -3,6 +3,7 @@
 import ../renaming { Form }
 import ../samples { Address, Border, Few, form }
 import ./history { Event, History, forms_of }
+import ./office { Kept, all_kept }
 
 test "no history of releases lets a researcher isolate a small group" (
   first_arrivals: [(Address, Few); 5],
@@ -11,7 +12,7 @@ test "no history of releases lets a researcher isolate a small group" (
   minimum: Few,
 ) {
   set_time_limit(120s)
-  var history = History { minimum, borders }
+  var history = History(minimum, borders)
   history.play(first_arrivals, later_events)
 }
 
@@ -21,7 +22,7 @@ test "no series of minimums lets a researcher isolate a small group" (
   minimum: Few,
 ) {
   set_time_limit(120s)
-  var history = History { minimum }
+  var history = History(minimum)
   history.play(first_arrivals, rounds.flat_map(((next, events)) => {
     [Event.set_minimum(next), events[0], events[1], :release]
   }))
@@ -34,7 +35,7 @@ test "identical files that are first released together don't let a researcher is
   minimum: Few,
 ) {
   set_time_limit(120s)
-  var history = History { minimum }
+  var history = History(minimum)
   for (address, count) in first_arrivals { history.arrive(address, count) }
   history.make_twins(twins.map(twin => some(twin)))
   history.play([], rounds.flat_map(events => [events[0], events[1], events[2], :release]))
@@ -43,15 +44,15 @@ test "identical files that are first released together don't let a researcher is
 test "stand-ins never let a researcher isolate a small group, nor make a release smaller" (
   first_arrivals: [(Address, Few); 5],
   twins: [(u8, u8)?; 4],
-  rounds: [(u8, Few, [Event; 2], [Bool; 5]?); 5],
+  rounds: [(u8, Few, [Event; 2], Kept?); 5],
   minimum: Few,
 ) {
   set_time_limit(120s)
-  var history = History { minimum }
+  var history = History(minimum)
   for (address, count) in first_arrivals { history.arrive(address, count) }
   history.make_twins(twins)
   for (first, corrections, events, kept) in rounds {
-    history.kept = kept else [true; 5]
+    history.office.kept = kept else all_kept
     history.play([], [Event.change(first, corrections, :correct), events[0], events[1]])
   }
 }
@@ -59,15 +60,15 @@ test "stand-ins never let a researcher isolate a small group, nor make a release
 test "lists that come and go never let a researcher isolate a small group" (
   first_arrivals: [(Address, Few); 5],
   twins: [(u8, u8)?; 4],
-  rounds: [([u8?; 3], [Event; 2], [Bool; 5]); 5],
+  rounds: [([u8?; 3], [Event; 2], Kept); 5],
   minimum: Few,
 ) {
   set_time_limit(120s)
-  var history = History { minimum }
+  var history = History(minimum)
   for (address, count) in first_arrivals { history.arrive(address, count) }
   history.make_twins(twins)
   for (listed, events, kept) in rounds {
-    (history.listed, history.kept) = (listed.filter_map(choice => choice), kept)
+    (history.listed, history.office.kept) = (listed, kept)
     history.play([], events)
   }
 }
@@ -81,7 +82,7 @@ test "no copies of released forms let a researcher isolate a small group" (
   spills: [Spill; 3],
   minimum: Few,
 ) {
-  var history = History { minimum }, copies = List<Form>()
+  var history = History(minimum), copies = List<Form>()
   history.play(first_arrivals, later_events)
   for spill in spills {
     released = history.researcher.trails.keys()
@@ -102,7 +103,7 @@ test "no copies over other households' files let a researcher isolate a small gr
   overwrites: [(u8, u8, Few); 3],
   minimum: Few,
 ) {
-  var history = History { minimum }
+  var history = History(minimum)
   history.play(first_arrivals, later_events)
   var forms = forms_of(history.census)
   for (source, target, count) in overwrites {

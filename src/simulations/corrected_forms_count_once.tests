@@ -1,12 +1,10 @@
 // Plays an office that corrects released forms in place, and scatters their backups and copies. A
 // referee knows whose each file really is.
-import ../audit
-import ../groups { Minimum }
-import ../ledgers { Ledger, Standing }
-import ../planning
+import ../ledgers { Standing }
 import ../plans { Plan }
 import ../renaming { Form }
-import ../samples { Address, Few, folder_with, form, neighbor_table }
+import ../samples { Address, Few, paths_of }
+import ./office { Kept, Office, all_kept, chosen, district_of, form_at, none_kept, run_of }
 
 data File {
   address: Address,
@@ -22,11 +20,7 @@ data File {
   is_doubted: Bool = false,
 }
 
-fn File.form(self) -> Form {
-  var found = form(@address.place(), @name)
-  found.original.digest = @answers
-  found
-}
+fn File.form(self) -> Form { form_at("{@address.place()}/{@name}", @answers) }
 
 type Change =
   | correct(backup: Address?, duplicate: Address?)
@@ -38,13 +32,12 @@ type Change =
 // A change affects a run of files that were made one after another.
 type Step = change(first: u8, count: Few, Change) | arrive(Address, Few) | set_minimum(Few)
 
-type Office {
-  minimum: Minimum = 1,
+type Referee {
+  office: Office,
   files: List<File> = [],
   names_used: Int = 0,
-  ledger: Ledger = Ledger(),
+  // The answers of the released files that the referee has gone through so far.
   released: Set<Text> = Set(),
-  uses_stand_ins: Bool = false,
   // The answers that each of the first households last had released for the first time.
   newest: Map<Int, Text> = Map(),
   // The first answers of the households that were paired, and haven't been released since.
@@ -53,17 +46,17 @@ type Office {
 
 fn first_answers(household: Int) -> Text { "household {household}" }
 
-fn Office.new_name(edit self) -> Int {
+fn Referee.new_name(edit self) -> Int {
   @names_used += 1
   @names_used
 }
 
-fn Office.add(edit self, address: Address, household: Int?, answers: Str) {
+fn Referee.add(edit self, address: Address, household: Int?, answers: Str) {
   name = @new_name()
   @files.push(File { address, name, household, answers })
 }
 
-fn Office.apply(edit self, at: Size, change: Change) {
+fn Referee.apply(edit self, at: Size, change: Change) {
   file = copy @files[at]
   if file.household is none or file.is_present == (change is :restore) { return }
   match change {
@@ -81,25 +74,25 @@ fn Office.apply(edit self, at: Size, change: Change) {
   }
 }
 
-fn Office.take_step(edit self, step: Step) {
+fn Referee.take_step(edit self, step: Step) {
   match step {
     :change(first, count, change) => {
       filed = @files.size
-      for offset in 0..min(count, filed) { @apply((Int(first) + offset) % filed, change) }
+      for at in run_of(first, min(count, filed), filed) { @apply(at, change) }
     }
     :arrive(address, count) => for _ in 0..count { @add(address, none, "late {@files.size}") }
-    :set_minimum(minimum) => @minimum = minimum
+    :set_minimum(minimum) => @office.minimum = minimum
   }
 }
 
 // The first released answers of the household that a file was taken for.
-fn Office.taken_for(self, standing: Standing) -> Text? {
+fn Referee.taken_for(self, standing: Standing) -> Text? {
   :returning(sighting) = standing else return none
-  @ledger.cohorts[sighting.cohort].households[sighting.position].digests[0]
+  @office.ledger.cohorts[sighting.cohort].households[sighting.position].digests[0]
 }
 
 // Each household that has any files counts once, as itself.
-fn Office.expect_each_counts_once(self, files: [File], standings: [Standing]) {
+fn Referee.expect_each_counts_once(self, files: [File], standings: [Standing]) {
   found = standings.filter_map(standing => @taken_for(standing))
   for at, file in files {
     household = file.household else continue
@@ -110,7 +103,7 @@ fn Office.expect_each_counts_once(self, files: [File], standings: [Standing]) {
 }
 
 // A stand-in is its own household's newest version, and no household is in a release twice.
-fn Office.expect_true_stand_ins(edit self, files: [File], plan: Plan) {
+fn Referee.expect_true_stand_ins(edit self, files: [File], plan: Plan) {
   var shown = Set<Int>()
   for at, entry in plan.entries {
     household = files[at].household else continue
@@ -141,25 +134,23 @@ fn expect_left_out(asking: [File], files: [File], plan: Plan) {
 }
 
 // `choices` picks the files to list.
-fn Office.release(edit self, choices: [u8] = []) {
+fn Referee.release(edit self, choices: [u8?] = []) {
   present = @files.filter(file => file.is_present)
   forms = present.map(file => file.form())
-  asking = choices.filter_map(choice => present.get(choice % max(present.size, 1)))
-  listed = Set.of(asking.map(file => file.form().original.path))
-  standings = @ledger.recognize(forms, listed)
+  asking = chosen(choices, present)
+  listed = paths_of(asking.map(file => file.form()))
+  standings = @office.ledger.recognize(forms, listed)
   taken_for = standings.map(standing => @taken_for(standing))
-  if @ledger.releases > 0 { @expect_each_counts_once(present, standings) }
+  if @office.ledger.releases > 0 { @expect_each_counts_once(present, standings) }
 
-  lacking = @ledger.cohorts.map(cohort => {
+  lacking = @office.ledger.cohorts.map(cohort => {
     missing = cohort.households.filter(household => not taken_for.has(household.digests[0]))
-    missing.map(household => "{household.path.cut_last('/').0}")
+    missing.map(household => district_of(household.path))
   })
 
-  previous = folder_with(if @uses_stand_ins { @released.keys() } else { [] })
-  plan = planning.plan(forms, @ledger, @minimum, neighbor_table(""), previous, listed)
+  plan = @office.release(forms, listed)
   expect_left_out(asking, present, plan)
   @expect_true_stand_ins(present, plan)
-  @ledger = audit.approve(plan, forms, @ledger).ledger
   var at = 0
   for edit file in @files {
     if not file.is_present { continue }
@@ -190,21 +181,17 @@ fn Office.release(edit self, choices: [u8] = []) {
   }
 }
 
-fn Office.after_first_release(
-  arrivals: [(Address, Few)],
-  minimum: Few,
-  uses_stand_ins: Bool,
-) -> Office {
-  var office = Office { uses_stand_ins }
+fn Referee.after_first_release(arrivals: [(Address, Few)], minimum: Few, kept: Kept) -> Referee {
+  households = arrivals.sum(arrival => arrival.1)
+  var referee = Referee { office: Office { minimum: min(minimum, households), kept } }
   for (address, count) in arrivals {
     for _ in 0..count {
-      office.add(address, office.files.size, first_answers(office.files.size))
+      referee.add(address, referee.files.size, first_answers(referee.files.size))
     }
   }
 
-  office.minimum = min(minimum, office.files.size)
-  office.release()
-  office
+  referee.release()
+  referee
 }
 
 test "a form that's corrected in place counts once, wherever its backups and copies are kept" (
@@ -213,10 +200,10 @@ test "a form that's corrected in place counts once, wherever its backups and cop
   minimum: Few,
 ) {
   set_time_limit(120s)
-  var office = Office.after_first_release(first_arrivals, minimum, each(false, true))
+  var referee = Referee.after_first_release(first_arrivals, minimum, each(none_kept, all_kept))
   for step in steps {
-    office.take_step(step)
-    office.release()
+    referee.take_step(step)
+    referee.release()
   }
 }
 
@@ -226,9 +213,9 @@ test "listing any of a household's files keeps all its answers out" (
   minimum: Few,
 ) {
   set_time_limit(120s)
-  var office = Office.after_first_release(first_arrivals, minimum, uses_stand_ins: true)
+  var referee = Referee.after_first_release(first_arrivals, minimum, all_kept)
   for (step, choices) in rounds {
-    office.take_step(step)
-    office.release(choices.filter_map(choice => choice))
+    referee.take_step(step)
+    referee.release(choices)
   }
 }

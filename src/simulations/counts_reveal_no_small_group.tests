@@ -1,12 +1,9 @@
 // Plays a researcher who subtracts one release's counts from another's, whatever has happened to
 // the files' bytes. A referee who knows the households says when that counts a real group.
-import ../audit
-import ../groups { Minimum }
-import ../ledgers { Ledger }
-import ../planning
 import ../plans { Destination, Entry, Plan }
 import ../renaming { Form }
-import ../samples { Address, Border, Depth, Few, folder_with, form, table_of }
+import ../samples { Address, Border, Depth, Few, paths_of }
+import ./office { Office, all_kept, chosen, form_at, run_of }
 
 // How a release showed a household. `version` counts its different files that were released before.
 data Shown { folder: Destination, version: Int? }
@@ -25,53 +22,40 @@ data Household {
 fn Household.is_released(self) -> Bool { not @trail.is_empty() }
 
 fn Household.form(self, number: Int) -> Form {
-  var found = form(@address.place(), number)
-  found.original.path = found.original.district.path_of(@file_name)
-  found.original.digest += ", edit {@edits}"
-  found
+  form_at(@address.place().path_of(@file_name), "answers {number}, edit {@edits}")
+}
+
+// Only the referee knows where each released file was filed.
+fn Household.entry_in(self, plan: Plan) -> Entry? {
+  path = @address.place().path_of(@file_name)
+  plan.entries.first_where(entry => entry.form.original.path == path)
+}
+
+fn Household.folder_in(self, plan: Plan) -> Destination? {
+  entry = try @entry_in(plan)
+  if entry.fate is :released(folder) { folder } else { none }
 }
 
 // The files in a folder, or all those under a place, in one release.
 data Count { of: Text, households: Set<Int> }
 
-type Office {
-  minimum: Minimum,
-  borders: List<Border>,
+type Referee {
+  office: Office,
   census: List<Household> = [],
-  ledger: Ledger = Ledger(),
   counts: List<Count> = [],
-  uses_stand_ins: Bool = false,
-  released: List<Text> = [],
-  // The households that are on the next release's list. The numbers wrap around.
-  listed: List<u8> = [],
+  // The households that are on the next release's list.
+  listed: List<u8?> = [],
 }
 
-// Each household's fresh name gives its number away, but only to the referee.
-fn entry_of(plan: Plan, number: Int) -> Entry? {
-  plan.entries.first_where(entry => entry.form.fresh_name == "fresh-{number}")
-}
-
-fn folder_of(plan: Plan, number: Int) -> Destination? {
-  entry = try entry_of(plan, number)
-  if entry.fate is :released(folder) { folder } else { none }
-}
-
-fn Office.release(edit self) {
-  var forms = List<Form>(), listed = Set<Text>()
+fn Referee.release(edit self) {
+  var forms = List<Form>()
   for number, household in @census {
-    if not household.is_present { continue }
-
-    found = household.form(number)
-    if @listed.any(choice => choice % @census.size == number) { listed.add(found.original.path) }
-    forms.push(found)
+    if household.is_present { forms.push(household.form(number)) }
   }
 
-  plan = planning.plan(forms, @ledger, @minimum, table_of(@borders), folder_with(@released), listed)
-  @ledger = audit.approve(plan, forms, @ledger).ledger
-  for entry in plan.entries {
-    if @uses_stand_ins and entry.fate is :released(_) { @released.push(entry.shown_digest()) }
-  }
-
+  asking = chosen(@listed, List.filled_by(@census.size, number => number))
+    .filter(number => @census[number].is_present)
+  plan = @office.release(forms, paths_of(asking.map(number => @census[number].form(number))))
   @make_promises()
   @record_trails(plan)
   @subtract_counts(plan)
@@ -82,29 +66,29 @@ fn Office.release(edit self) {
   }
 }
 
-fn Office.alike(self, household: Household) -> Int {
+fn Referee.alike(self, household: Household) -> Int {
   @census.count(other => other.trail == household.trail)
 }
 
 // A higher minimum can't make researchers forget a smaller group, and a lower one undoes no
 // promise.
-fn Office.make_promises(edit self) {
+fn Referee.make_promises(edit self) {
   promises = @census.map(household => {
     if not household.is_released() {
-      Int(@minimum)
+      Int(@office.minimum)
     } else {
-      max(household.promise, min(@minimum, @alike(household)))
+      max(household.promise, min(@office.minimum, @alike(household)))
     }
   })
 
   for number, promise in promises { @census[number].promise = promise }
 }
 
-fn Office.record_trails(edit self, plan: Plan) {
+fn Referee.record_trails(edit self, plan: Plan) {
   for number, edit household in @census {
-    if folder_of(plan, number) is some(folder) {
+    if household.folder_in(plan) is some(folder) {
       var edits = household.edits
-      if entry_of(plan, number)?.stand_in is some(file) {
+      if household.entry_in(plan)?.stand_in is some(file) {
         edits = household.released_edits.last() else panic("it has released a version")
         expect file.digest == Household { ..household, edits }.form(number).original.digest
       }
@@ -117,16 +101,17 @@ fn Office.record_trails(edit self, plan: Plan) {
   }
 }
 
-fn Office.subtract_counts(edit self, plan: Plan) {
+fn Referee.subtract_counts(edit self, plan: Plan) {
   var by_path = Map<Text, Set<Int>>()
-  for number in 0..@census.size {
-    folder = folder_of(plan, number) else continue
+  for number, household in @census {
+    folder = household.folder_in(plan) else continue
     for path in ["", "{folder}"] + folder.home.lineage().map(place => "{place}") {
       by_path.get_or_insert(path, Set()).add(number)
     }
   }
 
-  latest = by_path.map((path, households) => Count { of: "{@ledger.releases}:{path}", households })
+  latest =
+    by_path.map((path, households) => Count { of: "{@office.ledger.releases}:{path}", households })
   @counts.extend(latest)
   for one in latest {
     for other in @counts {
@@ -135,7 +120,7 @@ fn Office.subtract_counts(edit self, plan: Plan) {
   }
 }
 
-fn Office.leak(self, whole: Count, part: Count) -> Text? {
+fn Referee.leak(self, whole: Count, part: Count) -> Text? {
   if not whole.households.has_all(part.households) { return none }
   rest = whole.households.difference(part.households)
   if rest.all(number => rest.size >= @census[number].promise) { return none }
@@ -162,17 +147,17 @@ fn Household.apply(edit self, change: Change) {
   }
 }
 
-fn Office.lacks_a_household(self, address: Address) -> Bool {
+fn Referee.lacks_a_household(self, address: Address) -> Bool {
   @census.any(other => other.address == address and other.is_released() and not other.is_present)
 }
 
-fn Office.take_step(edit self, step: Step) {
+fn Referee.take_step(edit self, step: Step) {
   match step {
     :arrive(address, count) => for _ in 0..count {
       @census.push(Household { address, file_name: "{@census.size}" })
     }
-    :change(first, count, change) => for offset in 0..count {
-      @census[(Int(first) + offset) % @census.size].apply(change)
+    :change(first, count, change) => for number in run_of(first, count, @census.size) {
+      @census[number].apply(change)
     }
     :resave(address, depth) => for number in 0..@census.size {
       filed = copy @census[number]
@@ -182,21 +167,21 @@ fn Office.take_step(edit self, step: Step) {
         // These names pair each file with its own household, so that the referee can follow it.
         // resaving_keeps_the_counts.tests shows that other names give the same counts.
         rank = if filed.is_released() { "early" } else { "late" }
-        @census[number].file_name = "{@ledger.releases}-{rank}-{filed.file_name}"
+        @census[number].file_name = "{@office.ledger.releases}-{rank}-{filed.file_name}"
         @census[number].edits += 1
       }
     }
     :rename_district(from, to) => for edit household in @census {
       if household.address == from { household.apply(:refile(to)) }
     }
-    :set_minimum(minimum) => @minimum = minimum
+    :set_minimum(minimum) => @office.minimum = minimum
   }
 }
 
 // The histories stay within the limits that README.md gives. There's a release after each step, so
 // no form changes both its bytes and its district in between. And nothing is re-saved in a district
 // that lacks a household, nor does a latecomer wait there, since the wrong two could be paired.
-fn Office.play(edit self, first_arrivals: [(Address, Few)], steps: [Step]) {
+fn Referee.play(edit self, first_arrivals: [(Address, Few)], steps: [Step]) {
   for (address, count) in first_arrivals { @take_step(:arrive(address, count)) }
   @release()
   for step in steps {
@@ -217,8 +202,8 @@ test "no history of releases lets a researcher count a small group" (
   minimum: Few,
 ) {
   set_time_limit(120s)
-  var office = Office { minimum, borders }
-  office.play(first_arrivals, steps)
+  var referee = Referee { office: Office { minimum, borders } }
+  referee.play(first_arrivals, steps)
 }
 
 test "no history of releases with stand-ins lets a researcher count a small group" (
@@ -228,8 +213,8 @@ test "no history of releases with stand-ins lets a researcher count a small grou
   minimum: Few,
 ) {
   set_time_limit(120s)
-  var office = Office { minimum, borders, uses_stand_ins: true }
-  office.play(first_arrivals, rounds.flat_map(((first, corrections, step)) => {
+  var referee = Referee { office: Office { minimum, borders, kept: all_kept } }
+  referee.play(first_arrivals, rounds.flat_map(((first, corrections, step)) => {
     [Step.change(first, corrections, :correct), step]
   }))
 }
@@ -241,10 +226,10 @@ test "no history of releases with lists lets a researcher count a small group" (
   minimum: Few,
 ) {
   set_time_limit(120s)
-  var office = Office { minimum, borders, uses_stand_ins: true }
-  office.play(first_arrivals, [])
+  var referee = Referee { office: Office { minimum, borders, kept: all_kept } }
+  referee.play(first_arrivals, [])
   for (listed, step) in rounds {
-    office.listed = listed.filter_map(choice => choice)
-    office.play([], [step])
+    referee.listed = listed
+    referee.play([], [step])
   }
 }

@@ -1,10 +1,9 @@
 // A census that changes between releases, all of which go to a researcher who matches their bytes.
-import ../audit
-import ../ledgers { Ledger }
-import ../planning
 import ../plans { Plan }
+import ../previous { Previous }
 import ../renaming { Form }
-import ../samples { Address, Border, Few, folder_with, form, table_of }
+import ../samples { Address, Border, Few, paths_of }
+import ./office { Office, chosen, form_at, run_of }
 import ./researcher { Researcher }
 
 pub type Change =
@@ -55,28 +54,28 @@ pub fn apply(edit census: List<Filed>, at: Size, change: Change) {
 }
 
 pub fn forms_of(census: [Filed]) -> List<Form> {
-  var forms = List<Form>()
-  for filed in census {
-    var found = form(filed.address.place(), filed.file_number)
-    found.original.path = found.original.district.path_of("{filed.name_prefix}{filed.file_number}")
-    found.original.digest = "{filed.answers}, edit {filed.edits}"
-    if filed.is_present { forms.push(found) }
-  }
-
-  forms
+  census
+    .filter(filed => filed.is_present)
+    .map(
+      filed => form_at(
+        "{filed.address.place()}/{filed.name_prefix}{filed.file_number}",
+        "{filed.answers}, edit {filed.edits}",
+      )
+    )
 }
 
-// A census, its ledger, and the researcher who gets its releases.
+// A census, its office, and the researcher who gets its releases.
 pub data History {
-  minimum: Few,
+  office: Office,
   borders: List<Border> = [],
   census: List<Filed> = [],
-  ledger: Ledger = Ledger(),
   researcher: Researcher = Researcher {},
-  // Which of the released files, taken in turn, the next release is given by --previous.
-  kept: [Bool; 5] = [false; 5],
-  // Which forms are on the next release's list. The numbers wrap around.
-  listed: List<u8> = [],
+  // Which forms are on the next release's list.
+  listed: List<u8?> = [],
+}
+
+pub fn History.new(minimum: Few, borders: [Border] = []) -> History {
+  History { office: Office { minimum }, borders }
 }
 
 pub fn History.arrive(edit self, address: Address, count: Few) {
@@ -99,40 +98,31 @@ fn households_in(plan: Plan) -> Int { plan.entries.count(entry => entry.fate is 
 // Releases these forms, and expects that the researcher still can't isolate a small group.
 pub fn History.release(edit self, forms: [Form]) -> Plan {
   // The table changes from one release to the next.
-  neighbors = table_of(@borders.last_items(@borders.size / (@ledger.releases + 1)))
-  var kept = List<Text>()
-  for at, bytes in @researcher.trails.keys() {
-    if @kept[at % 5] { kept.push(bytes) }
+  @office.borders = @borders.last_items(@borders.size / (@office.ledger.releases + 1))
+
+  asking = chosen(@listed, forms) + forms_of(@census.filter(filed => filed.has_opted_out))
+  listed = paths_of(asking)
+  var without_stand_ins = 0
+  if @office.kept.has(true) {
+    without_stand_ins = households_in(@office.plan(forms, listed, Previous {}))
   }
 
-  var asking = @listed.filter_map(choice => forms.get(choice % max(forms.size, 1))?.original)
-  asking += forms_of(@census.filter(filed => filed.has_opted_out)).map(found => found.original)
-  listed = Set.of(asking.map(original => original.path))
-  plan = planning.plan(forms, @ledger, @minimum, neighbors, folder_with(kept), listed)
-  if not kept.is_empty() {
-    without = planning.plan(forms, @ledger, @minimum, neighbors, listed: listed)
-    expect households_in(plan) >= households_in(without)
-  }
-
+  plan = @office.release(forms, listed)
+  expect households_in(plan) >= without_stand_ins
   for entry in plan.entries {
     expect (entry.fate == :withheld(:listed)) == listed.has(entry.form.original.path)
     if entry.fate is :released(_) {
-      expect asking.all(original => original.digest != entry.shown_digest())
+      expect asking.all(form => form.original.digest != entry.shown_digest())
     }
   }
 
-  approved = audit.approve(plan, forms, @ledger)
-  @ledger = approved.ledger
-  @researcher.study(
-    approved.plan,
-    bytes => @census.count(filed => filed.answers == bytes.cut(',').0),
-  )
+  @researcher.study(plan, bytes => @census.count(filed => filed.answers == bytes.cut(',').0))
   @researcher.expect_no_small_group()
-  for decision in approved.plan.decisions {
+  for decision in plan.decisions {
     if decision is :split(parts) { expect parts.size >= 2 }
   }
 
-  approved.plan
+  plan
 }
 
 // There's a release after the first arrivals, and another after the last event.
@@ -142,10 +132,10 @@ pub fn History.play(edit self, first_arrivals: [(Address, Few)], later_events: [
   for event in later_events {
     match event {
       :arrive(address, count) => @arrive(address, count)
-      :change(first, count, change) => for offset in 0..count {
-        apply(edit @census, (Int(first) + offset) % @census.size, change)
+      :change(first, count, change) => for at in run_of(first, count, @census.size) {
+        apply(edit @census, at, change)
       }
-      :set_minimum(minimum) => @minimum = minimum
+      :set_minimum(minimum) => @office.minimum = minimum
       :release => _ = @release(forms_of(@census))
     }
   }

@@ -1,16 +1,11 @@
 // Plays an office that renames, copies, corrects and withdraws released forms, with a release after
 // each step. A referee knows whose each file really is.
-import ../audit
-import ../census { Questionnaire }
-import ../ledgers { Ledger, Standing }
-import ../planning
-import ../renaming { Form }
-import ../samples { Address, Depth, Few, folder_with, neighbor_table, place }
+import ../ledgers { Standing }
+import ../samples { Address, Depth, Few, place }
+import ./office { Office, all_kept, district_of, form_at, run_of }
 
 // A file that isn't its household's form is a backup or a copy.
 data File { household: Size, path: Text, answers: Text, is_form: Bool = true }
-
-fn district_of(path: Str) -> Text { path.cut_last('/').0 }
 
 type Change =
   | withdraw
@@ -28,8 +23,8 @@ type Step = change(first: u8, count: Few, Change) | rename_place(u8, Depth)
 // Several households may be corrected to these answers.
 const vacant = "vacant"
 
-type Office {
-  minimum: Few,
+type Referee {
+  office: Office,
   files: List<File> = [],
   // Each household's answers so far. The first are its own.
   versions: List<List<Text>> = [],
@@ -39,21 +34,20 @@ type Office {
   vacant_paths: Set<Text> = Set(),
   vacated: List<Text> = [],
   serial: Int = 0,
-  ledger: Ledger = Ledger(),
   // The households whose files can't tell the program for certain whose they are.
   unsettled: Set<Size> = Set(),
 }
 
-fn Office.fresh(edit self) -> Int {
+fn Referee.fresh(edit self) -> Int {
   @serial += 1
   @serial
 }
 
-fn Office.withdraw(edit self, household: Size) {
+fn Referee.withdraw(edit self, household: Size) {
   @files.retain(file => file.household != household)
 }
 
-fn Office.apply(edit self, household: Size, change: Change) {
+fn Referee.apply(edit self, household: Size, change: Change) {
   at = @files.find_where(file => file.household == household and file.is_form) else return
   form = copy @files[at]
   fresh_path = "{district_of(form.path)}/{@fresh()}"
@@ -85,33 +79,22 @@ fn Office.apply(edit self, household: Size, change: Change) {
   }
 }
 
-fn Office.has_been_vacant(self, household: Size) -> Bool { @versions[household].has(vacant) }
+fn Referee.has_been_vacant(self, household: Size) -> Bool { @versions[household].has(vacant) }
 
 // README.md gives this limit. A vacant form that changes its district, or takes the name of another
 // that's been vacant, may look just like that other one.
-fn Office.is_misleading(self, form: File, path: Str) -> Bool {
+fn Referee.is_misleading(self, form: File, path: Str) -> Bool {
   @has_been_vacant(form.household)
     and (district_of(path) != district_of(form.path) or @vacant_paths.has(path))
 }
 
-fn Office.forms(self) -> List<Form> {
-  @files.map(file => Form {
-    original: Questionnaire {
-      path: file.path,
-      district: place(district_of(file.path)),
-      digest: file.answers,
-    },
-    fresh_name: file.path.replace("/", "-"),
-  })
-}
-
 // Nobody counts twice or as someone else, and only the unsettled may go unrecognized.
-fn Office.expect_recognized(self, standings: [Standing]) {
+fn Referee.expect_recognized(self, standings: [Standing]) {
   var found = Set<Size>()
   for at, file in @files {
     expect standings[at] is not :newcomer
     :returning(sighting) = standings[at] else continue
-    household = @ledger.cohorts[sighting.cohort].households[sighting.position]
+    household = @office.ledger.cohorts[sighting.cohort].households[sighting.position]
     expect household.digests[0] == @versions[file.household][0] and not sighting.is_paired
     found.add(file.household)
   }
@@ -120,8 +103,8 @@ fn Office.expect_recognized(self, standings: [Standing]) {
 }
 
 // `choice` picks a form to list.
-fn Office.release(edit self, choice: u8?) {
-  forms = @forms()
+fn Referee.release(edit self, choice: u8?) {
+  forms = @files.map(file => form_at(file.path, file.answers))
   asking = @files.filter(file => file.is_form).get(choice else -1)
   var listed = Set<Text>()
   if asking is some(file) {
@@ -135,10 +118,9 @@ fn Office.release(edit self, choice: u8?) {
     }
   }
 
-  if @ledger.releases > 0 { @expect_recognized(@ledger.recognize(forms, listed)) }
+  if @office.ledger.releases > 0 { @expect_recognized(@office.ledger.recognize(forms, listed)) }
 
-  previous = folder_with(@ledger.released_digests().keys())
-  plan = planning.plan(forms, @ledger, @minimum, neighbor_table(""), previous, listed)
+  plan = @office.release(forms, listed)
   for at, entry in plan.entries {
     if entry.fate is :withheld(_) { continue }
 
@@ -146,7 +128,6 @@ fn Office.release(edit self, choice: u8?) {
     expect @versions[household].has(entry.shown_digest()) and asking?.household != household
   }
 
-  @ledger = audit.approve(plan, forms, @ledger).ledger
   @vacant_paths.extend(
     @files.filter(file => @has_been_vacant(file.household)).map(file => file.path)
   )
@@ -156,7 +137,7 @@ fn Office.release(edit self, choice: u8?) {
 }
 
 // Gives a fresh name to a place that this file is in.
-fn Office.rename_place(edit self, path: Str, depth: Depth) {
+fn Referee.rename_place(edit self, path: Str, depth: Depth) {
   (home, name) = (place(district_of(path)), @fresh())
   (before, after) = ("{home.ancestor(depth)}/", home.ancestor(depth - 1).path_of("{name}/"))
   for edit file in @files {
@@ -167,9 +148,9 @@ fn Office.rename_place(edit self, path: Str, depth: Depth) {
 // A vacant form that's renamed can be told from the others if it's the only one in its district.
 // So can one that keeps its own name, unless one of them has a backup. Neither can while another is
 // in doubt.
-fn Office.unsettle_vacant(edit self, before: [File], step: Step) {
+fn Referee.unsettle_vacant(edit self, before: [File], step: Step) {
   has_backup = @files.any(file => @has_been_vacant(file.household) and not file.is_form)
-  is_one_in_doubt = @ledger.doubts.any(doubt => doubt.digests.has(vacant))
+  is_one_in_doubt = @office.ledger.doubts.any(doubt => doubt.digests.has(vacant))
   for file in @files {
     if not file.is_form
         or file.answers != vacant
@@ -192,11 +173,14 @@ fn Office.unsettle_vacant(edit self, before: [File], step: Step) {
   }
 }
 
-fn Office.take_step(edit self, step: Step) {
+fn Referee.take_step(edit self, step: Step) {
   before = copy @files
   match step {
-    :change(first, count, change) => for offset in 0..min(count, @versions.size) {
-      @apply((Int(first) + offset) % @versions.size, change)
+    :change(first, count, change) => {
+      households = @versions.size
+      for household in run_of(first, min(count, households), households) {
+        @apply(household, change)
+      }
     }
     :rename_place(choice, depth) => if not before.is_empty() {
       @rename_place(before[choice % before.size].path, depth)
@@ -215,22 +199,23 @@ test "a renamed form stays its own household's, whichever name it takes" (
   minimum: Few,
 ) {
   set_time_limit(120s)
-  var office = Office { minimum: min(minimum, arrivals.sum(arrival => arrival.1)) }
+  households = arrivals.sum(arrival => arrival.1)
+  var referee = Referee { office: Office { minimum: min(minimum, households), kept: all_kept } }
   for (address, count) in arrivals {
     for _ in 0..count {
-      household = office.versions.size
-      path = "{address.place()}/{office.files.count(file => file.path.starts_with("{address.place()}"))}.txt"
-      office.files.push(File { household, path, answers: "household {household}" })
-      office.versions.push(["household {household}"])
+      household = referee.versions.size
+      path = "{address.place()}/{referee.files.count(file => file.path.starts_with("{address.place()}"))}.txt"
+      referee.files.push(File { household, path, answers: "household {household}" })
+      referee.versions.push(["household {household}"])
     }
   }
 
-  office.release(none)
+  referee.release(none)
   for (step, choice) in rounds {
     // README.md says that households with the very same released answers can't be told apart.
-    if office.ledger.released_digests().has(vacant) { return }
+    if referee.office.released.has(vacant) { return }
 
-    office.take_step(step)
-    office.release(choice.map(number => number % 24))
+    referee.take_step(step)
+    referee.release(choice.map(number => number % 24))
   }
 }

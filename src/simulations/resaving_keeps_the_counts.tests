@@ -1,6 +1,7 @@
 // Compares forms that are re-saved under new names with the same forms under their old ones.
-import ../samples { Address, Depth, Few }
+import ../samples { Address, Depth, Few, paths_of }
 import ./history { Change, History, apply, forms_of }
+import ./office { run_of }
 
 // Latecomers may arrive, all the forms in one place are saved again, and there's a release.
 data Round { latecomers: (Address, Few)?, resaved: Address, depth: Depth, shuffle: u8 }
@@ -28,7 +29,7 @@ test "forms that are saved under new names give the counts that they would under
   rounds: [Round; 4],
   minimum: Few,
 ) {
-  var renamed = History { minimum }
+  var renamed = History(minimum)
   renamed.play(first_arrivals, [])
   var in_place = copy renamed
   for round in rounds {
@@ -39,8 +40,8 @@ test "forms that are saved under new names give the counts that they would under
 type Loss = withdraw | opt_out | opt_in
 
 fn History.lose(edit self, first: u8, count: Few, loss: Loss) {
-  for offset in 0..count {
-    edit filed = @census[(Int(first) + offset) % @census.size]
+  for at in run_of(first, count, @census.size) {
+    edit filed = @census[at]
     if loss is :withdraw {
       filed.is_present = false
     } else {
@@ -56,7 +57,7 @@ test "new names give the old names' counts, whoever earlier releases found gone 
   minimum: Few,
 ) {
   set_time_limit(120s)
-  var renamed = History { minimum }
+  var renamed = History(minimum)
   for (address, count) in first_arrivals { renamed.arrive(address, count) }
   for (first, count, loss, latecomers) in losses {
     renamed.lose(first, count, loss)
@@ -72,11 +73,10 @@ test "new names give the old names' counts, whoever earlier releases found gone 
 
 // How many of each cohort are found and unlisted in the census as it is, if that's sure.
 fn History.turnout(self) -> List<Int>? {
-  listed =
-    Set.of(forms_of(@census.filter(filed => filed.has_opted_out)).map(found => found.original.path))
+  listed = paths_of(forms_of(@census.filter(filed => filed.has_opted_out)))
   forms = forms_of(@census)
-  var counts = List.filled(@ledger.cohorts.size, 0)
-  for at, standing in @ledger.recognize(forms, listed) {
+  var counts = List.filled(@office.ledger.cohorts.size, 0)
+  for at, standing in @office.ledger.recognize(forms, listed) {
     :returning(sighting) = standing else return none
     counts[sighting.cohort] += Int(not listed.has(forms[at].original.path))
   }
@@ -92,11 +92,11 @@ test "forms that are re-saved just as others leave count in their own groups, or
   is_older_ledger: Bool,
   closes_gaps: Bool,
 ) {
-  var history = History { minimum: 1 }
+  var history = History(1)
   for batch in batches { history.play([batch], []) }
   if earlier is some((first, count)) { history.lose(first, count, :withdraw) }
   history.play([], [])
-  for edit cohort in history.ledger.cohorts {
+  for edit cohort in history.office.ledger.cohorts {
     for edit household in cohort.households {
       if is_older_ledger { household.last_found = 0 }
     }
