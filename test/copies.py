@@ -1,35 +1,30 @@
 #!/usr/bin/env python3
 """Renames a form beside 20,000 copies, and then changes them all. The household still counts once, and
 the work mustn't grow with the square of its files."""
-import os
 import pathlib
-import subprocess
+
+from releases import release, write_form, write_neighbors
+
+originals = [f"household {n}" for n in range(8)]
+
+
+def expect_originals(number, *flags):
+    assert sorted(release(number, 5, *flags, timeout=60)) == [("Q/C/c", answers) for answers in originals]
+
+
+write_neighbors()
+for answers in originals:
+    write_form(f"Q/C/c/{answers}", answers)
+expect_originals(1, "--first")
 
 district = pathlib.Path("census/Q/C/c")
-district.mkdir(parents=True)
-pathlib.Path("neighbors.csv").write_text("place,neighbor\n")
-originals = [f"household {n}" for n in range(8)]
-for answers in originals:
-    (district / answers).write_text(answers)
-
-
-def release(number, *flags):
-    subprocess.run(
-        [os.environ["PROGRAM"], "census", f"release-{number}", "--minimum", "5",
-         "--neighbors", "neighbors.csv", "--private", "private", *flags],
-        check=True, timeout=60,
-    )
-    assert sorted(path.read_text() for path in pathlib.Path(f"release-{number}/Q/C/c").iterdir()) == originals
-
-
-release(1, "--first")
 copies = [district / f"spare {n}" for n in range(20000)]
 for path in copies:
     path.write_text(originals[0])
 (district / originals[0]).rename(district / "renamed")
-release(2)
+expect_originals(2)
 
 for path in copies:
     path.write_text(path.name)
-release(3)
-release(4)
+expect_originals(3)
+expect_originals(4)
