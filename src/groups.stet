@@ -72,9 +72,9 @@ pub type Decision =
   | stranded(Label)
   // An unrecognized file was taken for a correction of one that's missing from its district.
   | paired(missing: Text, found: Text)
-  // An earlier group stays one pool, since a district's share of it is small.
+  // A cohort stays one pool, since a district's share of it is small.
   | kept(Label)
-  // An earlier group was divided into districts that are each large enough.
+  // A cohort was divided into districts that are each large enough.
   | split(List<Label>)
-  // Some of an earlier group were withheld, to hide a few that are missing or have changed.
+  // Some of a cohort were withheld, to hide a few that are missing or have changed.
   | shielded(present: Label, withheld: Int, missing: Int, changed: Int)

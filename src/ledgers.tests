@@ -53,7 +53,7 @@ test "an old version is recognized too, but each household only once" {
   forms = filed("N/A/a", 0, 3)
   ledger = ledger_of(forms).releasing(corrected(forms))
   expect ledger.recognize(refiled(forms[..1], "N/B/a") + refiled(corrected(forms[..1]), "N/C/a"))
-    == [:returning(Sighting { cohort: 0, position: 0, version: 0 }), :second_version]
+    == [:returning(Sighting { cohort: 0, position: 0, version: 0 }), :copy_of_other_version]
 }
 
 test "a cohort is divided by whatever researchers can see" {

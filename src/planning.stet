@@ -28,7 +28,7 @@ pub fn plan(
   // Everyone starts out withheld, and stays so unless they end up in a group.
   for member, standing in standings {
     original = forms[member].original
-    var rival: Text? = none
+    var rival_of: Text? = none
     var reason: Reason = match standing {
       // To researchers, a released household that's left out is missing, and it's hidden like one.
       :newcomer | :returning(_) if barred.has(original.digest) => :barred
@@ -46,12 +46,12 @@ pub fn plan(
 
         :subtraction
       }
-      :second_version => :second_version
+      :copy_of_other_version => :copy_of_other_version
       :released_copy => :released_copy
       :in_doubt => :in_doubt
       :rival => {
         taken = rivals[member] else panic("a rival's household was found")
-        rival = forms[taken].original.path
+        rival_of = forms[taken].original.path
         :rival
       }
     }
@@ -59,7 +59,7 @@ pub fn plan(
     if listed.has(original.path) { reason = :listed }
 
     is_newcomer = standing is :newcomer
-    entries.push(Entry { form: forms[member], fate: :withheld(reason), is_newcomer, rival })
+    entries.push(Entry { form: forms[member], fate: :withheld(reason), is_newcomer, rival_of })
   }
 
   var carried = List<Group>(), replaced = List<Size>()
@@ -78,7 +78,7 @@ pub fn plan(
   // by themselves.
   arrived = pooling.pool(groups.by_district(newcomers, forms), minimum, neighbors, edit decisions)
 
-  // This gives each district's old and new households one folder, and pools the old groups that are
+  // This gives each district's old and new households one folder, and pools the cohorts that are
   // below a raised minimum.
   released = pooling.pool(carried + arrived, minimum, neighbors, edit decisions)
   assign_folders(edit entries, released, forms)

@@ -143,7 +143,7 @@ test "a redrawn district is split only if both parts are large enough" {
   expect ledger.release(forms[..5] + refiled(forms[5..], "N/A/b")) == "N/A/a=5 N/A/b=5"
 }
 
-test "a higher minimum pools old groups, and a lower one splits no pool" {
+test "a higher minimum pools small cohorts, and a lower one splits no pool" {
   var ledger = Ledger()
   forms = filed("N/A/a", 0, 3) + filed("N/B/a", 10, 3) + filed("N/C/a", 20, 5)
   expect ledger.release(forms) == "N/C/a=5 N/pool-1=6"
@@ -152,7 +152,7 @@ test "a higher minimum pools old groups, and a lower one splits no pool" {
   expect ledger.release(forms, Int.max_value()) == "(too_few)=11"
 }
 
-test "latecomers who are taken for a whole missing group get today's minimum" {
+test "latecomers who are taken for a whole missing cohort get today's minimum" {
   var ledger = Ledger()
   others = filed("N/B/b", 10, 8)
   expect ledger.release(filed("N/A/a", 0, 3) + others, 3) == "N/A/a=3 N/B/b=8"
@@ -166,7 +166,7 @@ test "an old version that turns up beside its correction doesn't pass for a newc
   _ = ledger.release(forms)
   _ = ledger.release(corrected(forms))
   later = corrected(forms) + refiled(forms[..1], "N/B/a") + filed("N/B/a", 10, 4)
-  expect ledger.release(later) == "(second_version)=1 (too_few)=4 N/A/a=5"
+  expect ledger.release(later) == "(copy_of_other_version)=1 (too_few)=4 N/A/a=5"
 }
 
 test "renaming a settlement doesn't mix up households with the same answers" {
@@ -264,7 +264,7 @@ test "a latecomer that was once paired gets a stand-in if the form is released a
   expect ledger.release(late + forms[1..], 5, kept(forms)) == "N/A/a(stand-ins)=1 N/A/a=7"
 }
 
-test "a group that's too small to be released has no stand-ins" {
+test "a cohort that's too small to be released has no stand-ins" {
   var ledger = Ledger()
   forms = filed("N/A/a", 0, 5)
   _ = ledger.release(forms)

@@ -27,16 +27,16 @@ pub spec fn Destination.spelling(self) -> [u8] {
   names.join("/") + "/"
 }
 
-pub table Reason | text: Str {
-  too_few        | "there are too few households that it may be pooled with"
-  subtraction    | "comparing releases would reveal a small group"
-  second_version | "another version of the same questionnaire is in the tree"
-  released_copy  | "it's a copy of a questionnaire that's already been released"
-  rival          | "it may be a correction or a copy from a household that's already counted"
-  in_doubt       | "it's in doubt, since the files don't settle which missing household it's from"
-  replaced       | "it has to wait, and its household's newest released version stands in for it"
-  listed         | "it's on the --leave-out list"
-  barred         | "it may have the answers of a household that asked to be left out"
+pub table Reason        | text: Str {
+  too_few               | "there are too few households that it may be pooled with"
+  subtraction           | "comparing releases would reveal a small group"
+  copy_of_other_version | "another version of the same questionnaire is in the tree"
+  released_copy         | "it's a copy of a questionnaire that's already been released"
+  rival                 | "it may be a correction or a copy from a household that's already counted"
+  in_doubt              | "it's in doubt, since the files don't settle which missing household it's from"
+  replaced              | "it has to wait, and its household's newest released version stands in for it"
+  listed                | "it's on the --leave-out list"
+  barred                | "it may have the answers of a household that asked to be left out"
 }
 
 pub type Fate = released(Destination) | withheld(Reason)
@@ -46,7 +46,7 @@ pub data Entry {
   fate: Fate,
   is_newcomer: Bool = false,
   // If it's withheld as a rival, the path of the form that was taken for its household.
-  rival: Text? = none,
+  rival_of: Text? = none,
   // What's released in its place. The fate is then its household's, and the form itself is
   // withheld.
   stand_in: Frozen<EarlierFile>? = none,

@@ -25,11 +25,11 @@ pub fn Ledger.last_path(self, sighting: Sighting) -> Str { @household(sighting.s
 pub type Standing =
   | newcomer
   | returning(Sighting)
-  // A released version of a household that's also here in another version. Researchers would know
-  // its bytes, so it can't hide among newcomers.
-  | second_version
-  // It's left over, and has the bytes of a released form. Researchers would know those too.
+  // It's left over, and has the bytes of a released form. Researchers would know those, so it can't
+  // hide among newcomers.
   | released_copy
+  // It's a copy too, but its household was found in another version.
+  | copy_of_other_version
   // It's left over, and may be a new version from a household that another form was taken for.
   | rival
   // It may be from a missing household, but nothing settles which.
@@ -191,7 +191,7 @@ pub fn Ledger.recognize(self, forms: [Form], listed: Set<Text> = Set()) -> List<
   claim is_one_to_one(result)
 
   // Bytes that researchers already have never count as a new household, nor are they paired. No
-  // others are taken for a copy or a second version.
+  // others are taken for a copy.
   claim every at, form in forms {
     if @has_released(form.original.digest) {
       not is_stranger(result[at]) and result[at] is not :rival | :in_doubt
@@ -250,7 +250,12 @@ pub fn Ledger.recognize(self, forms: [Form], listed: Set<Text> = Set()) -> List<
 
   var standings = @match_released_bytes(forms)
   released = @released_digests()
-  set_aside(unmatched_digests(released, forms, standings), :second_version, forms, edit standings)
+  set_aside(
+    unmatched_digests(released, forms, standings),
+    :copy_of_other_version,
+    forms,
+    edit standings,
+  )
   set_aside(released, :released_copy, forms, edit standings)
 
   leads = @leads(forms, standings)

@@ -425,7 +425,7 @@ pub fn Ledger.are_unseen_hidden(self, plan: Plan) -> Bool {
 
 pub spec fn withholds_copies(plan: Plan, standings: [Standing]) -> Bool {
   every at, entry in plan.entries {
-    if standings.get(at) is some(:released_copy | :second_version | :rival | :in_doubt) {
+    if standings.get(at) is some(:released_copy | :copy_of_other_version | :rival | :in_doubt) {
       entry.fate is :withheld(_)
     }
   }

@@ -75,8 +75,8 @@ pub fn warnings(plan: Plan, neighbors: Neighbors) -> List<Text> {
 }
 
 fn describe_rival(entry: Entry) -> Text? {
-  (path, rival) = (json.quote(entry.form.original.path), json.quote(try entry.rival))
-  "{path} may be from the same household as {rival}. If so, remove the outdated one."
+  (rival, taken) = (json.quote(entry.form.original.path), json.quote(try entry.rival_of))
+  "{rival} may be from the same household as {taken}. If so, remove the outdated one."
 }
 
 data Folder { path: Text, entries: List<Entry> }

@@ -1,6 +1,6 @@
 // A household's *rivals* are the left-over files that may be its form, in a new version, although
 // another file was taken for it. That happens when a form is corrected and a backup or a copy stays
-// in the tree. Counted as other households, they could be subtracted from their own group.
+// in the tree. Counted as other households, they could be subtracted from their own cohort.
 part of ledgers
 
 // The file is where the household's form or a rival was, or has bytes that were withheld for it.

@@ -38,7 +38,7 @@ test "the released names don't show that others were withheld to hide a withdraw
   })
 }
 
-test "a group below a raised minimum is withheld once it changes, until that's lowered" {
+test "a cohort below a raised minimum is withheld once it changes, until that's lowered" {
   (change, ending) = each(("corrected", ".txt"), ("replaced", ".csv"))
   with_districts([("Q/A/a", 3), ("Q/B/b", 9)], () => {
     expect make_release(1, minimum: 3).groups == "Q/A/a=3 Q/B/b=9"

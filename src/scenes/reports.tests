@@ -117,7 +117,7 @@ test "the report explains what a later release splits or withholds" {
   })
 }
 
-test "a group that's withheld whole isn't reported as split" {
+test "a cohort that's withheld whole isn't reported as split" {
   second = second_release([("Q/C/c", 8)], () => remove_files(["Q/C/c/01.txt"]))
   why = "with 1 missing and 0 changed, subtraction would reveal a small group"
   expect second.section("Decisions") == ["Withheld 7 from \"Q/C/c\" (7): {why}."]

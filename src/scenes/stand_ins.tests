@@ -48,7 +48,7 @@ test "stand-ins hide the few forms that weren't corrected" {
   })
 }
 
-test "a group shows the most households that it can, with the fewest stand-ins" {
+test "a cohort shows the most households that it can, with the fewest stand-ins" {
   stand_ins = each(2, 0)
   with_districts([("Q/C/c", 20), ("Q/D/d", 15)], () => {
     _ = make_release(1)
@@ -92,7 +92,7 @@ test "a pool that was withheld returns once it's given the release with its vers
   })
 }
 
-test "stand-ins let a changed group below a raised minimum be pooled" {
+test "stand-ins let a changed cohort below a raised minimum be pooled" {
   with_districts([("Q/A/a", 3), ("Q/B/b", 9)], () => {
     _ = make_release(1, minimum: 3)
     correct_forms("Q/A/a", 3)

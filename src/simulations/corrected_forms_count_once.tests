@@ -17,7 +17,7 @@ data File {
   is_taken: Bool = false,
   // It was left over with bytes that weren't released, and has been left over in each release
   // since.
-  is_doubted: Bool = false,
+  is_uncounted: Bool = false,
 }
 
 fn File.form(self) -> Form { form_at("{@address.place()}/{@name}", @answers) }
@@ -61,7 +61,7 @@ fn Referee.apply(edit self, at: Size, change: Change) {
   if file.household is none or file.is_present == (change is :restore) { return }
   match change {
     // README.md says that a copy of a released form isn't recognized once its bytes change.
-    :correct(backup, duplicate) => if file.is_taken or file.is_doubted {
+    :correct(backup, duplicate) => if file.is_taken or file.is_uncounted {
       answers = "correction {@new_name()}"
       @files[at].answers = answers
       if backup is some(address) { @add(address, file.household, file.answers) }
@@ -69,7 +69,7 @@ fn Referee.apply(edit self, at: Size, change: Change) {
     }
     :duplicate(address) => @add(address, file.household, file.answers)
     :move(address) => @files[at] = File { ..file, address, name: @new_name() }
-    :remove => @files[at] = File { ..file, is_present: false, is_taken: false, is_doubted: false }
+    :remove => @files[at] = File { ..file, is_present: false, is_taken: false, is_uncounted: false }
     :restore => @files[at].is_present = true
   }
 }
@@ -122,12 +122,12 @@ fn Referee.expect_true_stand_ins(edit self, files: [File], plan: Plan) {
 // Nothing of a listed household's goes out, whichever of its files is listed. Only a latecomer that
 // was once taken for another household can have that one barred in vain.
 fn expect_left_out(asking: [File], files: [File], plan: Plan) {
-  is_doubtful = asking.any(file => file.household is none)
+  lists_a_latecomer = asking.any(file => file.household is none)
   for at, entry in plan.entries {
     household = files[at].household
     if household is not none and asking.any(file => file.household == household) {
       expect entry.fate is :withheld(_)
-    } else if household is not none and not is_doubtful {
+    } else if household is not none and not lists_a_latecomer {
       expect entry.fate != :withheld(:barred)
     }
   }
@@ -166,16 +166,16 @@ fn Referee.release(edit self, choices: [u8?] = []) {
       if is_released { _ = @paired.swap_remove(household) }
     }
 
-    // A latecomer is only doubted if it was once taken for a missing household, or could be taken
-    // for those of several groups.
-    if file.household is none and not file.is_taken and not file.is_doubted {
+    // A latecomer only goes uncounted if it was once taken for a missing household, or could be
+    // taken for those of several cohorts.
+    if file.household is none and not file.is_taken and not file.is_uncounted {
       district = "{file.address.place()}"
       expect is_counted
         or (standings[at] is :in_doubt and lacking.count(places => places.has(district)) > 1)
     }
 
     file.is_taken = standings[at] is :returning(_) or is_released
-    file.is_doubted = not is_counted and (file.is_doubted or not @released.has(file.answers))
+    file.is_uncounted = not is_counted and (file.is_uncounted or not @released.has(file.answers))
     if is_released { @released.add(plan.entries[at].shown_digest()) }
     at += 1
   }

@@ -70,7 +70,7 @@ fn Referee.alike(self, household: Household) -> Int {
   @census.count(other => other.trail == household.trail)
 }
 
-// A higher minimum can't make researchers forget a smaller group, and a lower one undoes no
+// A higher minimum can't make researchers forget a smaller cohort, and a lower one undoes no
 // promise.
 fn Referee.make_promises(edit self) {
   promises = @census.map(household => {

@@ -84,7 +84,7 @@ fn History.turnout(self) -> List<Int>? {
   counts
 }
 
-test "forms that are re-saved just as others leave count in their own groups, or aren't counted" (
+test "forms that are re-saved just as others leave count in their own cohorts, or aren't counted" (
   batches: [(Address, Few); 4],
   earlier: (u8, Few)?,
   leaving: (u8, Few, Bool),
