@@ -101,33 +101,6 @@ pub fn Ledger.barred_digests(
   barred
 }
 
-pub spec fn Ledger.leaves_out(
-  self,
-  listed: Set<Text>,
-  plan: Plan,
-  forms: [Form],
-  standings: [Standing],
-) -> Bool {
-  every entry in plan.entries {
-    if entry.fate is :released(_) {
-      not @is_barred(entry.form.original.digest, listed, forms, standings)
-        and not @is_barred(entry.shown_digest(), listed, forms, standings)
-    }
-  }
-}
-
-pub fn Ledger.are_listed_left_out(self, plan: Plan) -> Bool {
-  claim result == @leaves_out(plan.listed, plan, plan.forms(), @standings(plan))
-
-  if plan.listed.is_empty() { return true }
-
-  barred = @barred_digests(plan.listed, plan.forms(), @standings(plan))
-  plan.entries.all(entry => {
-    entry.fate is :withheld(_)
-      or not (barred.has(entry.form.original.digest) or barred.has(entry.shown_digest()))
-  })
-}
-
 fn Ledger.asked_digests(self, listed: Set<Text>, forms: [Form]) -> Set<Text> {
   claim every digest: Text { result.has(digest) == @is_asked(digest, listed, forms) }
 

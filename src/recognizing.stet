@@ -1,13 +1,6 @@
 // Works out which of the ledger's households each form is from.
 part of ledgers
 
-// Where the ledger has a household.
-data Slot { cohort: Size, position: Size }
-
-fn Ledger.household(self, slot: Slot) -> read Household {
-  @cohorts[slot.cohort].households[slot.position]
-}
-
 // Where the ledger has a form's household.
 pub data Sighting {
   cohort: Size,
@@ -138,16 +131,6 @@ fn district_of(path: Str) -> Text { path.cut_last('/').0 }
 
 // A path that isn't UTF-8 is escaped in its text, which would sort in another order.
 fn byte_order(path: Str) -> List<u8> { system.raw_name_bytes(path) }
-
-spec fn Ledger.has_released(self, digest: Str) -> Bool {
-  any cohort in @cohorts {
-    any household in cohort.households { household.digests.has(digest) }
-  }
-}
-
-spec fn Ledger.has_slot(self, slot: Slot) -> Bool {
-  slot.cohort < @cohorts.size and slot.position < @cohorts[slot.cohort].households.size
-}
 
 spec fn is_found(standings: [Standing], slot: Slot) -> Bool {
   any standing in standings { standing is :returning(sighting) and sighting.slot() == slot }
@@ -468,6 +451,23 @@ fn found_in(standings: [Standing]) -> Set<Slot> {
   found
 }
 
+// For each household that was found, the position of its form and how it was found.
+fn matches_in(standings: [Standing]) -> Map<Slot, (Size, Sighting)> {
+  claim every slot: Slot { result.has(slot) == is_found(standings, slot) }
+  claim every slot: Slot {
+    if result.get(slot) is some((at, sighting)) {
+      standings.get(at) == Standing.returning(sighting) and sighting.slot() == slot
+    }
+  }
+
+  var matches = Map<Slot, (Size, Sighting)>()
+  for at, standing in standings {
+    if standing is :returning(sighting) { matches[sighting.slot()] = (at, sighting) }
+  }
+
+  matches
+}
+
 fn Ledger.missing(self, standings: [Standing]) -> List<Slot> {
   claim every slot: Slot {
     result.has(slot) == (@has_slot(slot) and not is_found(standings, slot))
@@ -475,27 +475,6 @@ fn Ledger.missing(self, standings: [Standing]) -> List<Slot> {
 
   found = found_in(standings)
   @slots().filter(slot => not found.has(slot))
-}
-
-// Each household's slot, once.
-fn Ledger.slots(self) -> List<Slot> {
-  claim every slot: Slot { result.has(slot) == @has_slot(slot) }
-  claim result.all_distinct(slot => slot)
-
-  var slots = List<Slot>()
-  for number, cohort in @cohorts {
-    for position in 0..cohort.households.size {
-      invariant every slot: Slot {
-        slots.has(slot)
-          == (@has_slot(slot)
-            and (slot.cohort < number or (slot.cohort == number and slot.position < position)))
-      }
-
-      slots.push(Slot { cohort: number, position })
-    }
-  }
-
-  slots
 }
 
 fn newcomers_in(standings: [Standing]) -> List<Size> {
@@ -576,17 +555,6 @@ fn pop_unfound(edit candidates: List<Slot>, found: Set<Slot>) -> Slot? {
   }
 
   none
-}
-
-pub fn Ledger.released_digests(self) -> Set<Text> {
-  claim every digest: Text { result.has(digest) == @has_released(digest) }
-
-  var digests = Set<Text>()
-  for cohort in @cohorts {
-    for household in cohort.households { digests.extend(household.digests) }
-  }
-
-  digests
 }
 
 // The released checksums that no matched form has.

@@ -308,23 +308,6 @@ fn Household.give_up(edit self, occupied: Set<Text>) {
   @rival_paths.retain(path => not occupied.has(path))
 }
 
-// For each household that was found, the position of its form and how it was found.
-fn matches_in(standings: [Standing]) -> Map<Slot, (Size, Sighting)> {
-  claim every slot: Slot { result.has(slot) == is_found(standings, slot) }
-  claim every slot: Slot {
-    if result.get(slot) is some((at, sighting)) {
-      standings.get(at) == Standing.returning(sighting) and sighting.slot() == slot
-    }
-  }
-
-  var matches = Map<Slot, (Size, Sighting)>()
-  for at, standing in standings {
-    if standing is :returning(sighting) { matches[sighting.slot()] = (at, sighting) }
-  }
-
-  matches
-}
-
 fn follow_added(plan: Plan, standings: [Standing], release: Size) -> List<Seen> {
   proved require standings.size == plan.entries.size
   claim result.size == positions_added(plan, standings, plan.entries.size).size
@@ -375,58 +358,5 @@ fn Seen.update(edit self, entry: Entry, release: Size) {
     @trail.view = :shown(folder, version)
     @household.is_paired = false
     if version is none { @household.digests.push(entry.shown_digest()) }
-  }
-}
-
-pub spec fn hides_everyone(everyone: [Seen]) -> Bool {
-  every seen in everyone {
-    everyone.count(other => other.trail == seen.trail) >= seen.trail.promise
-  }
-}
-
-spec fn is_newcomer_in(plan: Plan, standings: [Standing], at: Int, folder: Destination) -> Bool {
-  standings.get(at) is some(:newcomer) and plan.entries.get(at)?.fate == Fate.released(folder)
-}
-
-pub spec fn hides_newcomers(plan: Plan, standings: [Standing]) -> Bool {
-  every folder: Destination {
-    newcomers =
-      range_list(0, plan.entries.size).count(at => is_newcomer_in(plan, standings, at, folder))
-    newcomers == 0 or newcomers >= plan.minimum
-  }
-}
-
-spec fn Ledger.unseen_in(self, entries: [Entry], fate: Fate) -> Int {
-  entries.count(entry => entry.fate == fate and not @has_released(entry.shown_digest()))
-}
-
-pub spec fn Ledger.hides_unseen(self, plan: Plan) -> Bool {
-  every folder: Destination {
-    unseen = @unseen_in(plan.entries, :released(folder))
-    unseen == 0 or unseen >= plan.minimum
-  }
-}
-
-pub fn Ledger.are_unseen_hidden(self, plan: Plan) -> Bool {
-  claim if result { @hides_unseen(plan) }
-
-  released = @released_digests()
-  var unseen = Map<Fate, Int>()
-  for at, entry in plan.entries {
-    invariant every fate: Fate {
-      (unseen.get(fate) else 0) == @unseen_in(plan.entries[..at], fate)
-    }
-
-    if not released.has(entry.shown_digest()) { unseen.increment(entry.fate) }
-  }
-
-  unseen.all((fate, files) => fate is :withheld(_) or files >= plan.minimum)
-}
-
-pub spec fn withholds_copies(plan: Plan, standings: [Standing]) -> Bool {
-  every at, entry in plan.entries {
-    if standings.get(at) is some(:released_copy | :copy_of_other_version | :rival | :in_doubt) {
-      entry.fate is :withheld(_)
-    }
   }
 }
