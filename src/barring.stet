@@ -172,10 +172,8 @@ fn Ledger.answers_of(self, slot: Slot, by_tie: Map<Tie, List<Text>>) -> List<Tex
   }
 
   household = @household(slot)
-  var answers = household.digests + household.rival_digests
-  if household.withheld_digest is some(digest) { answers.push(digest) }
+  var answers = household.digests + household.withheld()
   answers.extend(by_tie.get(:taken_for(slot)) else [])
-  answers.extend(by_tie.get(:left_at(household.path)) else [])
-  for path in household.rival_paths { answers.extend(by_tie.get(:left_at(path)) else []) }
+  for path in household.paths() { answers.extend(by_tie.get(:left_at(path)) else []) }
   answers
 }

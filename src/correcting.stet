@@ -72,7 +72,7 @@ fn Ledger.bereft(self, slots: [Slot], forms: [Form]) -> Set<Slot> {
   if bereft.is_empty() { return bereft }
 
   filed = Set.of(forms.map(form => form.original.path))
-  bereft.retain(slot => not @household(slot).paths().all(path => filed.has(path)))
+  bereft.retain(slot => @household(slot).has_a_file_fewer(filed))
   bereft
 }
 
@@ -237,9 +237,8 @@ fn Ledger.weigh(
 ) -> Unsure {
   var unsure = Unsure { path: Set.of(doubted.keys()), bytes: Set.of(doubted.keys()) }
 
-  // Only an older ledger has several households at one path.
   for path, holders in leads.by_path {
-    if holders.size > 1 { unsure.path.add(path) }
+    if is_shared_path(holders) { unsure.path.add(path) }
   }
 
   if leads.by_digest.is_empty() { return unsure }

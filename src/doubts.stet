@@ -70,7 +70,7 @@ fn Ledger.doubt_returns(self, leads: Leads, forms: [Form], edit standings: List<
     :returning(sighting) = standings[at] else continue
     household = @household(sighting.slot())
     if sighting.version is none
-        and household.last_found < @releases
+        and household.was_missing_from(@releases)
         and not household.has_withheld(form.original.digest)
         and short.has(district_of(form.original.path)) {
       standings[at] = :in_doubt
@@ -83,7 +83,7 @@ fn Ledger.short_districts(self, leads: Leads, forms: [Form], standings: [Standin
   var lost = Map<Text, Int>()
   for slot in @missing(standings) {
     household = @household(slot)
-    if household.last_found == @releases { lost.increment(district_of(household.path)) }
+    if household.was_last_found_by(@releases) { lost.increment(household.district()) }
   }
 
   for at in newcomers_in(standings) {
@@ -178,7 +178,7 @@ fn Ledger.unpaired_digests(
     }
   }
 
-  lacking = Set.of(@missing(standings).map(slot => district_of(@household(slot).path)))
+  lacking = Set.of(@missing(standings).map(slot => @household(slot).district()))
   var digests = Set<Text>()
   for at, form in forms {
     path = form.original.path

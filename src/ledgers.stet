@@ -5,8 +5,9 @@
 // change in only one. Households that they can't tell apart in those ways form a *cohort*. Whatever
 // they get by adding, subtracting or intersecting released groups is made of whole cohorts, so it's
 // enough that no cohort is small.
-part recognizing, correcting, pairing, rivals, doubts, stand_ins, barring, recording
-part auditing, proofs/ledgers
+part households, older_ledgers
+part recognizing, correcting, pairing, rivals, doubts
+part stand_ins, barring, recording, auditing, proofs/ledgers
 
 import json { Json }
 import system
@@ -15,47 +16,6 @@ import ./groups { Minimum }
 import ./places { district_depth }
 import ./plans { Destination, Entry, Fate, Plan }
 import ./renaming { Form }
-
-pub data Household {
-  // Where its questionnaire was last found. Once another household's is found there, it's just the
-  // district and a slash.
-  path: Text,
-  // One for each version of the questionnaire that has been released.
-  digests: List<Text>,
-  // That of the version that was last found, if it has never been released.
-  withheld_digest: Text? = none,
-  // Where its rivals were when it was last found. The first is the likeliest to be its correction.
-  rival_paths: List<Text> = [],
-  // Those of all the rivals that it has had, and of the versions that were withheld before the
-  // last.
-  rival_digests: List<Text> = [],
-  // Whether it's been found by pairing, with no version released since. Older ledgers don't say.
-  is_paired: Bool? = none,
-  // The number of the last release that found it. It's 0 if an older ledger doesn't say.
-  last_found: Size = 0,
-  // Whether that release's list kept it out.
-  was_listed: Bool = false,
-}
-
-// Where its form and its rivals were last found.
-fn Household.paths(self) -> List<Text> { [@path] + @rival_paths }
-
-// The checksums of all the files that have been withheld for it.
-fn Household.withheld(self) -> List<Text> {
-  if @withheld_digest is some(digest) { @rival_digests + [digest] } else { @rival_digests }
-}
-
-// The rivals' checksums are sorted, and there may be many.
-fn Household.has_withheld(self, digest: Str) -> Bool {
-  @withheld_digest == digest
-    or @rival_digests.get(@rival_digests.partition_point(other => other < digest)) == digest
-}
-
-// A file that's paired and not released leaves its checksum among the withheld ones.
-fn Household.may_be_paired(self) -> Bool {
-  @is_paired
-    else (@withheld_digest is not none or @rival_digests.any(digest => not @digests.has(digest)))
-}
 
 pub data Cohort {
   // What its households were promised. A later release with a lower minimum doesn't undo it.
@@ -67,12 +27,6 @@ pub data Ledger { releases: Size, cohorts: List<Cohort>, doubts: List<Doubt> = [
 pub Ledger is Json { is_saved = true }
 
 pub fn Ledger.new() -> Ledger { Ledger { releases: 0, cohorts: [] } }
-
-pub fn Ledger.assume_all_paired(edit self) {
-  for edit cohort in @cohorts {
-    for edit household in cohort.households { household.is_paired = true }
-  }
-}
 
 // The fewest households that a release with this minimum may set apart from the rest. A cohort
 // that's below a raised minimum is known to researchers already, so it only has to stay whole.

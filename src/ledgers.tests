@@ -215,7 +215,7 @@ test "a copy is only remembered if its form has moved, or an older ledger can't 
   spare = refiled(forms, "N/A/a")
   expect ledger.withholding(forms + spare).taken_for(forms + corrected(spare))[1] == "newcomer"
 
-  ledger.cohorts[0].households[0].last_found = 0
+  ledger.cohorts[0].households[0].last_found = undated
   expect ledger.withholding(forms + spare).taken_for(forms + corrected(spare))[1] == "rival"
 }
 
@@ -271,7 +271,7 @@ test "a ledger from before withheld corrections and rivals were kept is still re
   var expected = ledger_of(named("N/A/a", ["1"]))
   expected.cohorts[0].minimum = 1
   expected.cohorts[0].households[0].is_paired = none
-  expected.cohorts[0].households[0].last_found = 0
+  expected.cohorts[0].households[0].last_found = undated
   expect json.decode_saved<Ledger>(saved) == expected
 }
 

@@ -23,7 +23,7 @@ fn Ledger.line_up(
   var lineups = [Lineup {}, Lineup {}]
   asked = digests_at(listed, forms)
   unrecognized = newcomers_in(standings).group_by(at => district_of(forms[at].original.path))
-  for district, slots in @missing(standings).group_by(slot => district_of(@household(slot).path)) {
+  for district, slots in @missing(standings).group_by(slot => @household(slot).district()) {
     local = unrecognized.get(district) else continue
 
     // Files that were in doubt come first, since they can't be newcomers.

@@ -48,14 +48,8 @@ fn read_ledger(folder: Path) -> Ledger? {
   saved = io.read(ledger_path(folder)) catch io.Error { reason: :missing, .. } { return none }
   var ledger = json.decode_saved<Ledger>(saved) catch _ { fail LedgerProblem.damaged }
   if not ledger.keeps_promises() { fail LedgerProblem.damaged }
-  if ledger.releases > 1 and not records_withheld_files(saved) { ledger.assume_all_paired() }
+  ledger.assume_untraced_pairings(saved)
   ledger
-}
-
-// The first build that paired files kept no trace of those that it withheld. Decoding hides that,
-// since it fills in the fields that came later.
-fn records_withheld_files(saved: [u8]) -> Bool {
-  saved.contains(`"rival_paths":`) or saved.contains(`"withheld_digest":`)
 }
 
 // Both files are durable when this returns.

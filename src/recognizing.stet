@@ -127,8 +127,6 @@ fn without_name(path: Str, level: Size) -> Text {
   rest
 }
 
-fn district_of(path: Str) -> Text { path.cut_last('/').0 }
-
 // A path that isn't UTF-8 is escaped in its text, which would sort in another order.
 fn byte_order(path: Str) -> List<u8> { system.raw_name_bytes(path) }
 

@@ -302,12 +302,6 @@ fn occupied_paths(plan: Plan, standings: [Standing], rivals: [Size?]) -> Set<Tex
   paths
 }
 
-// A missing household loses a path once another has it, or it would take that one's correction.
-fn Household.give_up(edit self, occupied: Set<Text>) {
-  if occupied.has(@path) { @path = district_of(@path) + "/" }
-  @rival_paths.retain(path => not occupied.has(path))
-}
-
 fn follow_added(plan: Plan, standings: [Standing], release: Size) -> List<Seen> {
   proved require standings.size == plan.entries.size
   claim result.size == positions_added(plan, standings, plan.entries.size).size

@@ -3,14 +3,6 @@
 // in the tree. Counted as other households, they could be subtracted from their own cohort.
 part of ledgers
 
-// The file is where the household's form or a rival was, or has bytes that were withheld for it.
-spec fn Household.knows(self, original: Questionnaire) -> Bool {
-  @path == original.path
-    or @rival_paths.has(original.path)
-    or @withheld_digest == original.digest
-    or @rival_digests.has(original.digest)
-}
-
 // A household that was found knows the file, or was found in a correction with the same bytes.
 spec fn Ledger.is_claimed(
   self,
@@ -70,8 +62,8 @@ pub fn Ledger.rivals(self, forms: [Form], standings: [Standing]) -> List<Size?> 
     if sighting.version is none { by_digest[forms[at].original.digest] = at }
 
     // Once the form has left its path, any file with its bytes may be the form, and the one that
-    // was taken just a copy. An older ledger can't say whether that has happened.
-    if household.path != forms[at].original.path or household.last_found == 0 {
+    // was taken just a copy.
+    if household.path != forms[at].original.path or household.is_assumed_renamed() {
       put_each(edit by_digest, household.digests, at)
     }
   }
