@@ -28,108 +28,6 @@ pub type Standing =
   // It may be from a missing household, but nothing settles which.
   | in_doubt
 
-// What may have happened to a file since the last release. `renamed` changes one name in its path.
-// `origins` has the old paths of the districts that have been renamed, by their new ones.
-type Evidence =
-  | untouched
-  | renamed(level: Size)
-  | moved
-  | corrected
-  | kept_name_while_withheld(origins: Map<Text, Text>)
-  | kept_district_while_withheld(origins: Map<Text, Text>)
-  | renamed_while_withheld(level: Size)
-  | moved_while_withheld
-  | stayed_as_first_rival
-  | stayed_as_rival
-  | moved_as_rival
-  | resaved
-
-data Clue { path: Text = "", digest: Text = "" }
-
-// What would have stayed the same.
-fn Evidence.key(self, path: Str, digest: Str) -> Clue {
-  match self {
-    :untouched | :kept_name_while_withheld(_) => Clue { path, digest }
-    :renamed(level) | :renamed_while_withheld(level) => Clue {
-      path: without_name(path, level),
-      digest,
-    }
-    :kept_district_while_withheld(_) => Clue { path: district_of(path), digest }
-    :moved | :moved_while_withheld | :moved_as_rival => Clue { digest }
-    :corrected | :stayed_as_first_rival | :stayed_as_rival => Clue { path }
-    :resaved => Clue { path: district_of(path) }
-  }
-}
-
-// The keys that this household's form may have.
-fn Evidence.keys_of(self, household: Household) -> List<Clue> {
-  claim every key: Clue { result.has(key) == @links(household, key) }
-
-  match self {
-    :untouched | :renamed(_) | :moved =>
-      household.digests.map(digest => @key(household.path, digest))
-    :corrected | :resaved => [@key(household.path, "")]
-    :kept_name_while_withheld(_)
-        | :kept_district_while_withheld(_)
-        | :renamed_while_withheld(_)
-        | :moved_while_withheld => {
-      digest = household.withheld_digest else return []
-      [@key(household.path, digest)]
-    }
-    :stayed_as_first_rival => {
-      path = household.rival_paths.first() else return []
-      [@key(path, "")]
-    }
-    :stayed_as_rival => household.rival_paths.map(path => @key(path, ""))
-    :moved_as_rival => household.rival_digests.map(digest => @key(household.path, digest))
-  }
-}
-
-fn Evidence.key_of(self, form: Form) -> Clue {
-  (path, digest) = (form.original.path, form.original.digest)
-  if self is :kept_name_while_withheld(origins) | :kept_district_while_withheld(origins)
-      and path.cut_last('/') is (district, some(name))
-      and origins.get(district) is some(origin) {
-    return @key("{origin}/{name}", digest)
-  }
-
-  @key(path, digest)
-}
-
-// Whether a form with this key may be the household's.
-spec fn Evidence.links(self, household: Household, key: Clue) -> Bool {
-  match self {
-    :untouched => household.path == key.path and household.digests.has(key.digest)
-    :renamed(level) =>
-      without_name(household.path, level) == key.path and household.digests.has(key.digest)
-    :moved => key.path == "" and household.digests.has(key.digest)
-    :corrected => household.path == key.path and key.digest == ""
-    :kept_name_while_withheld(_) =>
-      household.path == key.path and household.withheld_digest == key.digest
-    :kept_district_while_withheld(_) =>
-      district_of(household.path) == key.path and household.withheld_digest == key.digest
-    :renamed_while_withheld(level) =>
-      without_name(household.path, level) == key.path and household.withheld_digest == key.digest
-    :moved_while_withheld => key.path == "" and household.withheld_digest == key.digest
-    :stayed_as_first_rival => household.rival_paths.first() == key.path and key.digest == ""
-    :stayed_as_rival => household.rival_paths.has(key.path) and key.digest == ""
-    :moved_as_rival => key.path == "" and household.rival_digests.has(key.digest)
-    :resaved => district_of(household.path) == key.path and key.digest == ""
-  }
-}
-
-fn without_name(path: Str, level: Size) -> Text {
-  var rest = ""
-  for at, name in path.split('/').list() {
-    if at != level { rest += "/{name}" }
-  }
-
-  rest
-}
-
-// A path that isn't UTF-8 is escaped in its text, which would sort in another order.
-fn byte_order(path: Str) -> List<u8> { system.raw_name_bytes(path) }
-
 spec fn is_found(standings: [Standing], slot: Slot) -> Bool {
   any standing in standings { standing is :returning(sighting) and sighting.slot() == slot }
 }
@@ -292,151 +190,6 @@ spec fn is_paired(standing: Standing) -> Bool {
   standing is :returning(sighting) and sighting.is_paired
 }
 
-spec fn only_matches_added(before: [Standing], after: [Standing], evidence: Evidence) -> Bool {
-  after.size == before.size and every at, standing in after {
-    standing == before[at]
-      or (before[at] is :newcomer
-        and standing is :returning(sighting)
-        and sighting.is_paired == (evidence is :resaved)
-        and if evidence is :untouched | :renamed(_) | :moved { sighting.version is not none })
-  }
-}
-
-// Matches the forms and the households that are both still unmatched, except for the forms at some
-// paths. If there's a lineup, only its members take part.
-fn Ledger.match_by(
-  self,
-  evidence: Evidence,
-  forms: [Form],
-  edit standings: List<Standing>,
-  except: Set<Text> = Set(),
-  among: Lineup? = none,
-) {
-  proved require @all_fit(forms, standings), is_one_to_one(standings)
-  claim @all_fit(forms, standings)
-  claim is_one_to_one(standings)
-  claim only_matches_added(old standings, standings, evidence)
-
-  // No match is left to make.
-  claim every at, form in forms {
-    every slot: Slot {
-      if standings[at] is :newcomer
-          and among is none
-          and not except.has(form.original.path)
-          and @has_slot(slot)
-          and evidence.links(@household(slot), evidence.key_of(form)) {
-        is_found(standings, slot)
-      }
-    }
-  }
-
-  var waiting = newcomers_in(standings).filter(at => not except.has(forms[at].original.path))
-  if among is some(lineup) {
-    waiting.retain(at => lineup.paths.has(forms[at].original.path))
-  }
-
-  if waiting.is_empty() { return }
-
-  var found = found_in(standings)
-  var candidates = @candidates(evidence, found, among)
-  if candidates.is_empty() { return }
-
-  unmatched = in_turn(waiting, evidence, forms, candidates)
-  for done, at in unmatched {
-    invariant @all_fit(forms, standings)
-    invariant every later in done..unmatched.size { standings[unmatched[later]] is :newcomer }
-    invariant every slot: Slot { found.has(slot) == is_found(standings, slot) }
-    invariant @holds_only_linked(candidates, evidence)
-    invariant every slot: Slot {
-      every key: Clue {
-        if among is none
-            and @has_slot(slot)
-            and not found.has(slot)
-            and evidence.links(@household(slot), key) {
-          is_candidate(candidates, key, slot)
-        }
-      }
-    }
-
-    invariant every earlier in 0..done {
-      every slot: Slot {
-        if standings[unmatched[earlier]] is :newcomer
-            and among is none
-            and @has_slot(slot)
-            and evidence.links(@household(slot), evidence.key_of(forms[unmatched[earlier]])) {
-          found.has(slot)
-        }
-      }
-    }
-
-    edit matching = candidates.get(evidence.key_of(forms[at])) else continue
-    slot = pop_unfound(edit matching, found) else continue
-    found.add(slot)
-    version = @household(slot).digests.find(forms[at].original.digest)
-    standings[at] = :returning(Sighting {
-      cohort: slot.cohort,
-      position: slot.position,
-      version,
-      is_paired: evidence is :resaved,
-    })
-  }
-}
-
-// The missing households by their keys. They're taken from the end, so pairs are made in byte order
-// of path, and otherwise the household that was found last comes first.
-fn Ledger.candidates(
-  self,
-  evidence: Evidence,
-  found: Set<Slot>,
-  among: Lineup?,
-) -> Map<Clue, List<Slot>> {
-  claim @holds_only_linked(result, evidence)
-  claim every slot: Slot {
-    every key: Clue {
-      if among is none
-          and @has_slot(slot)
-          and not found.has(slot)
-          and evidence.links(@household(slot), key) {
-        is_candidate(result, key, slot)
-      }
-    }
-  }
-
-  var missing = @slots().filter(slot => not found.has(slot))
-  if among is some(lineup) { missing.retain(slot => lineup.slots.has(slot)) }
-  if evidence is :resaved {
-    missing.sort_by(slot => byte_order(@household(slot).path))
-    missing.reverse()
-  } else {
-    missing.sort_by_int(slot => @household(slot).last_found)
-  }
-
-  @index(missing, evidence)
-}
-
-// The positions of the forms that have a candidate, in byte order of path. Their random order
-// mustn't choose between a renamed form and its copy.
-fn in_turn(
-  waiting: [Size],
-  evidence: Evidence,
-  forms: [Form],
-  candidates: Map<Clue, List<Slot>>,
-) -> List<Size> {
-  proved require waiting.all_distinct(at => at), every at in waiting { at < forms.size }
-  claim result.all_distinct(at => at)
-  claim every at in result { waiting.has(at) }
-  claim every at in waiting {
-    result.has(at) or not candidates.has(evidence.key_of(forms[at]))
-  }
-
-  // Only one form has each path.
-  if evidence is :untouched | :corrected { return waiting }
-
-  waiting
-    .filter(at => candidates.has(evidence.key_of(forms[at])))
-    .sorted_by(at => byte_order(forms[at].original.path))
-}
-
 // The households that a form has been taken for.
 fn found_in(standings: [Standing]) -> Set<Slot> {
   claim every slot: Slot { result.has(slot) == is_found(standings, slot) }
@@ -489,70 +242,6 @@ fn newcomers_in(standings: [Standing]) -> List<Size> {
   }
 
   newcomers
-}
-
-spec fn is_candidate(index: Map<Clue, List<Slot>>, key: Clue, slot: Slot) -> Bool {
-  index.get(key) is some(slots) and slots.has(slot)
-}
-
-spec fn Ledger.holds_only_linked(self, index: Map<Clue, List<Slot>>, evidence: Evidence) -> Bool {
-  every key: Clue {
-    every slot: Slot {
-      if is_candidate(index, key, slot) {
-        @has_slot(slot) and evidence.links(@household(slot), key)
-      }
-    }
-  }
-}
-
-spec fn Ledger.holds_all_linked(
-  self,
-  index: Map<Clue, List<Slot>>,
-  evidence: Evidence,
-  slots: [Slot],
-) -> Bool {
-  every slot in slots {
-    every key: Clue {
-      if @has_slot(slot) and evidence.links(@household(slot), key) {
-        is_candidate(index, key, slot)
-      }
-    }
-  }
-}
-
-fn Ledger.index(self, slots: [Slot], evidence: Evidence) -> Map<Clue, List<Slot>> {
-  proved require every slot in slots { @has_slot(slot) }
-  claim @holds_only_linked(result, evidence)
-  claim @holds_all_linked(result, evidence, slots)
-
-  var index = Map<Clue, List<Slot>>()
-  for at, slot in slots {
-    invariant @holds_all_linked(index, evidence, slots[..at])
-
-    keys = evidence.keys_of(@household(slot))
-    for done, key in keys {
-      invariant @holds_all_linked(index, evidence, slots[..at])
-      invariant every earlier in keys[..done] { is_candidate(index, earlier, slot) }
-
-      index.get_or_insert(key, []).push(slot)
-    }
-  }
-
-  index
-}
-
-// A household is a candidate for each of its versions, and another may have been found first.
-fn pop_unfound(edit candidates: List<Slot>, found: Set<Slot>) -> Slot? {
-  claim if result is some(slot) { (old candidates).has(slot) and not found.has(slot) }
-  claim if result is none { candidates.is_empty() }
-  claim every slot in candidates { (old candidates).has(slot) }
-  claim every slot in old candidates { candidates.has(slot) or found.has(slot) or result == slot }
-
-  while candidates.pop() is some(slot) {
-    if not found.has(slot) { return slot }
-  }
-
-  none
 }
 
 // The released checksums that no matched form has.
