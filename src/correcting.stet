@@ -3,47 +3,28 @@
 // another's name, and two may be corrected to the same answers.
 part of ledgers
 
-fn Ledger.match_corrections(
-  self,
-  leads: Leads,
-  doubted: Map<Text, Size>,
-  forms: [Form],
-  edit standings: List<Standing>,
-) {
-  proved require @all_fit(forms, standings), is_one_to_one(standings)
-  claim @all_fit(forms, standings) and is_one_to_one(standings)
-  claim only_matches_added(old standings, standings, :corrected)
+fn Recognition.match_corrections(edit self, doubted: Map<Text, Size>) {
+  claim only_matches_added(old @standings, @standings, :corrected)
 
-  @match_by(
-    :corrected,
-    forms,
-    edit standings,
-    except: @weigh(leads, doubted, forms, standings).path,
-  )
+  @match_by(:corrected, @open_except(@ledger.weigh(@leads, doubted, @forms, @standings).path))
 
-  except = @weigh(leads, doubted, forms, standings).bytes
-  may_have_moved = newcomers_in(standings).any(at => {
-    leads.by_digest.has(forms[at].original.digest) and not except.has(forms[at].original.path)
-  })
-
-  if may_have_moved {
-    for evidence in @local_evidence(forms, standings) {
-      @match_untied(evidence, leads, forms, edit standings, except)
-    }
-
-    for level in reverse 0..district_depth {
-      @match_untied(:renamed_while_withheld(level), leads, forms, edit standings, except)
-    }
-
-    @match_untied(:moved_while_withheld, leads, forms, edit standings, except)
+  except = @ledger.weigh(@leads, doubted, @forms, @standings).bytes
+  if @open_except(except).any(at => @leads.by_digest.has(@file(at).digest)) {
+    for evidence in @ledger.local_evidence(@forms, @standings) { @match_untied(evidence, except) }
+    for level in reverse 0..district_depth { @match_untied(:renamed_while_withheld(level), except) }
+    @match_untied(:moved_while_withheld, except)
   }
 
   // A household that's been found by now has no more claim on a file at another's path.
-  unsure = @weigh(leads, doubted, forms, standings)
-  @match_by(:corrected, forms, edit standings, except: unsure.path)
-  @match_by(:stayed_as_first_rival, forms, edit standings, except: unsure.path)
-  @match_by(:stayed_as_rival, forms, edit standings, except: unsure.path)
-  @match_untied(:moved_as_rival, leads, forms, edit standings, unsure.bytes)
+  unsure = @ledger.weigh(@leads, doubted, @forms, @standings)
+  @match_by(:corrected, @open_except(unsure.path))
+  @match_by(:stayed_as_first_rival, @open_except(unsure.path))
+  @match_by(:stayed_as_rival, @open_except(unsure.path))
+  @match_untied(:moved_as_rival, unsure.bytes)
+}
+
+fn Recognition.open_except(self, paths: Set<Text>) -> List<Size> {
+  @open_files().filter(at => not paths.has(@file(at).path))
 }
 
 // That a file has stayed in its district, with its name or without. A district's old path is known
@@ -68,20 +49,11 @@ fn Ledger.local_evidence(self, forms: [Form], standings: [Standing]) -> [Evidenc
 
 // Matches by withheld bytes. If several households have them, a file has to be the only one with
 // its key. And of the last that were found with that key, only one may lack such a file.
-fn Ledger.match_untied(
-  self,
-  evidence: Evidence,
-  leads: Leads,
-  forms: [Form],
-  edit standings: List<Standing>,
-  except: Set<Text>,
-) {
-  proved require @all_fit(forms, standings), is_one_to_one(standings)
-  claim @all_fit(forms, standings) and is_one_to_one(standings)
-  claim only_matches_added(old standings, standings, evidence)
+fn Recognition.match_untied(edit self, evidence: Evidence, except: Set<Text>) {
+  claim only_matches_added(old @standings, @standings, evidence)
 
-  tied = @tied_paths(evidence, leads, forms, standings, except)
-  @match_by(evidence, forms, edit standings, except: except.union(tied))
+  tied = @ledger.tied_paths(evidence, @leads, @forms, @standings, except)
+  @match_by(evidence, @open_except(except.union(tied)))
 }
 
 fn Ledger.tied_paths(

@@ -53,42 +53,40 @@ fn Ledger.open_doubts(self, leads: Leads, forms: [Form]) -> Map<Text, Size> {
 
 // A household that was already gone may seem to be back with a correction, just as others in its
 // district go missing. Those may have been re-saved under its name, so the file is in doubt.
-fn Ledger.doubt_returns(self, leads: Leads, forms: [Form], edit standings: List<Standing>) {
-  proved require @all_fit(forms, standings)
-  claim standings.size == forms.size
-  claim every at, before in old standings {
-    standings[at] == before
+fn Recognition.doubt_returns(edit self) {
+  claim every at, before in old @standings {
+    @standings[at] == before
       or (before is :returning(sighting)
         and sighting.version is none
-        and standings[at] is :in_doubt)
+        and @standings[at] is :in_doubt)
   }
 
-  short = @short_districts(leads, forms, standings)
+  short = @short_districts()
   if short.is_empty() { return }
 
-  for at, form in forms {
-    :returning(sighting) = standings[at] else continue
+  for at in 0..@forms.size {
+    :returning(sighting) = @standings[at] else continue
     household = @household(sighting.slot())
     if sighting.version is none
-        and household.was_missing_from(@releases)
-        and not household.has_withheld(form.original.digest)
-        and short.has(district_of(form.original.path)) {
-      standings[at] = :in_doubt
+        and household.was_missing_from(@ledger.releases)
+        and not household.has_withheld(@file(at).digest)
+        and short.has(district_of(@file(at).path)) {
+      @doubt_match(at, sighting)
     }
   }
 }
 
 // The districts that have lost more households since the last release than they have files to pair.
-fn Ledger.short_districts(self, leads: Leads, forms: [Form], standings: [Standing]) -> Set<Text> {
+fn Recognition.short_districts(self) -> Set<Text> {
   var lost = Map<Text, Int>()
-  for slot in @missing(standings) {
+  for slot in @missing() {
     household = @household(slot)
-    if household.was_last_found_by(@releases) { lost.increment(household.district()) }
+    if household.was_last_found_by(@ledger.releases) { lost.increment(household.district()) }
   }
 
-  for at in newcomers_in(standings) {
-    file = forms[at].original
-    if not leads.has(file) and edit lost.get(district_of(file.path)) is some(count) { count -= 1 }
+  for at in @open_files() {
+    file = @file(at)
+    if not @leads.has(file) and edit lost.get(district_of(file.path)) is some(count) { count -= 1 }
   }
 
   lost.retain((_, count) => count > 0)

@@ -113,116 +113,56 @@ spec fn only_matches_added(before: [Standing], after: [Standing], evidence: Evid
   }
 }
 
-// Matches the forms and the households that are both still unmatched, except for the forms at some
-// paths. If there's a lineup, only its members take part.
-fn Ledger.match_by(
-  self,
-  evidence: Evidence,
-  forms: [Form],
-  edit standings: List<Standing>,
-  except: Set<Text> = Set(),
-  among: Lineup? = none,
-) {
-  proved require @all_fit(forms, standings), is_one_to_one(standings)
-  claim @all_fit(forms, standings)
-  claim is_one_to_one(standings)
-  claim only_matches_added(old standings, standings, evidence)
+// Matches those of these files that are still open with any of the missing households. Of several
+// that fit, the one that was found most recently wins.
+fn Recognition.match_by(edit self, evidence: Evidence, files: [Size]) {
+  claim only_matches_added(old @standings, @standings, evidence)
 
   // No match is left to make.
-  claim every at, form in forms {
+  claim every at, form in @forms {
     every slot: Slot {
-      if standings[at] is :newcomer
-          and among is none
-          and not except.has(form.original.path)
-          and @has_slot(slot)
+      if files.has(at)
+          and @is_open(at)
+          and @ledger.has_slot(slot)
           and evidence.links(@household(slot), evidence.key_of(form)) {
-        is_found(standings, slot)
+        @found.has(slot)
       }
     }
   }
 
-  var waiting = newcomers_in(standings).filter(at => not except.has(forms[at].original.path))
-  if among is some(lineup) {
-    waiting.retain(at => lineup.paths.has(forms[at].original.path))
-  }
+  open = files.filter(at => @is_open(at))
+  if open.is_empty() { return }
 
-  if waiting.is_empty() { return }
-
-  var found = found_in(standings)
-  var candidates = @candidates(evidence, found, among)
-  if candidates.is_empty() { return }
-
-  unmatched = in_turn(waiting, evidence, forms, candidates)
-  for done, at in unmatched {
-    invariant @all_fit(forms, standings)
-    invariant every later in done..unmatched.size { standings[unmatched[later]] is :newcomer }
-    invariant every slot: Slot { found.has(slot) == is_found(standings, slot) }
-    invariant @holds_only_linked(candidates, evidence)
-    invariant every slot: Slot {
-      every key: Clue {
-        if among is none
-            and @has_slot(slot)
-            and not found.has(slot)
-            and evidence.links(@household(slot), key) {
-          is_candidate(candidates, key, slot)
-        }
-      }
-    }
-
-    invariant every earlier in 0..done {
-      every slot: Slot {
-        if standings[unmatched[earlier]] is :newcomer
-            and among is none
-            and @has_slot(slot)
-            and evidence.links(@household(slot), evidence.key_of(forms[unmatched[earlier]])) {
-          found.has(slot)
-        }
-      }
-    }
-
-    edit matching = candidates.get(evidence.key_of(forms[at])) else continue
-    slot = pop_unfound(edit matching, found) else continue
-    found.add(slot)
-    version = @household(slot).digests.find(forms[at].original.digest)
-    standings[at] = :returning(Sighting {
-      cohort: slot.cohort,
-      position: slot.position,
-      version,
-      is_paired: evidence is :resaved,
-    })
-  }
+  var missing = @missing()
+  missing.sort_by_int(slot => @household(slot).last_found)
+  @match_up(evidence, open, missing)
 }
 
-// The missing households by their keys. They're taken from the end, so pairs are made in byte order
-// of path, and otherwise the household that was found last comes first.
-fn Ledger.candidates(
-  self,
-  evidence: Evidence,
-  found: Set<Slot>,
-  among: Lineup?,
-) -> Map<Clue, List<Slot>> {
-  claim @holds_only_linked(result, evidence)
-  claim every slot: Slot {
-    every key: Clue {
-      if among is none
-          and @has_slot(slot)
-          and not found.has(slot)
-          and evidence.links(@household(slot), key) {
-        is_candidate(result, key, slot)
+// Matches these files with these households, as far as the evidence links them. The files go in
+// byte order of path, and each takes the last household that fits.
+fn Recognition.match_up(edit self, evidence: Evidence, files: [Size], households: [Slot]) {
+  proved require every slot in households { @ledger.has_slot(slot) }
+  claim only_matches_added(old @standings, @standings, evidence)
+
+  // No match is left to make.
+  claim every at, form in @forms {
+    every slot in households {
+      if files.has(at)
+          and @is_open(at)
+          and evidence.links(@household(slot), evidence.key_of(form)) {
+        @found.has(slot)
       }
     }
   }
 
-  var missing = @slots().filter(slot => not found.has(slot))
-  if among is some(lineup) { missing.retain(slot => lineup.slots.has(slot)) }
-  if evidence is :resaved {
-    missing.sort_by(slot => byte_order(@household(slot).path))
-    missing.reverse()
-  } else {
-    missing.sort_by_int(slot => @household(slot).last_found)
-  }
+  var candidates = @ledger.index(households, evidence)
+  if candidates.is_empty() { return }
 
-  @index(missing, evidence)
+  for at in in_turn(files, evidence, @forms, candidates) {
+    edit matching = candidates.get(evidence.key_of(@forms[at])) else continue
+    slot = pop_unfound(edit matching, @found) else continue
+    @take_for(at, slot, is_paired: evidence is :resaved)
+  }
 }
 
 // The positions of the forms that have a candidate, in byte order of path. Their random order
@@ -299,7 +239,7 @@ fn Ledger.index(self, slots: [Slot], evidence: Evidence) -> Map<Clue, List<Slot>
 }
 
 // A household is a candidate for each of its versions, and another may have been found first.
-fn pop_unfound(edit candidates: List<Slot>, found: Set<Slot>) -> Slot? {
+fn pop_unfound(edit candidates: List<Slot>, found: Map<Slot, Size>) -> Slot? {
   claim if result is some(slot) { (old candidates).has(slot) and not found.has(slot) }
   claim if result is none { candidates.is_empty() }
   claim every slot in candidates { (old candidates).has(slot) }

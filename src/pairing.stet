@@ -12,6 +12,17 @@ data Lineup { paths: Set<Text> = Set(), slots: Set<Slot> = Set() }
 // A file that's to be paired, and a household that takes part on its account.
 data Pick { path: Text, is_listed: Bool, slot: Slot }
 
+// Pairs each district's files and households in byte order of path.
+fn Recognition.pair_up(edit self, lineup: Lineup) {
+  if lineup.paths.is_empty() { return }
+
+  households = @missing()
+    .filter(slot => lineup.slots.has(slot))
+    .sorted_by(slot => byte_order(@household(slot).path))
+  files = @open_files().filter(at => lineup.paths.has(@file(at).path))
+  @match_up(:resaved, files, households.reversed())
+}
+
 // The listed files have a lineup of their own, so that they take no place from the others.
 fn Ledger.line_up(
   self,

@@ -127,63 +127,61 @@ pub fn Ledger.recognize(self, forms: [Form], listed: Set<Text> = Set()) -> List<
     }
   }
 
-  var standings = @match_released_bytes(forms)
+  var work = Recognition(self, forms)
+  work.match_released_bytes()
   released = @released_digests()
-  set_aside(
-    unmatched_digests(released, forms, standings),
-    :copy_of_other_version,
-    forms,
-    edit standings,
-  )
-  set_aside(released, :released_copy, forms, edit standings)
+  others = unmatched_digests(released, forms, work.standings)
+  set_aside(others, :copy_of_other_version, forms, edit work.standings)
+  set_aside(released, :released_copy, forms, edit work.standings)
 
-  leads = @leads(forms, standings)
-  doubted = @open_doubts(leads, forms)
-  @match_corrections(leads, doubted, forms, edit standings)
-  @doubt_returns(leads, forms, edit standings)
+  work.leads = @leads(forms, work.standings)
+  doubted = @open_doubts(work.leads, forms)
+  work.match_corrections(doubted)
+  work.doubt_returns()
 
   // Paired with whoever is missing, these could count as a second household, or the wrong one.
-  @set_aside_doubts(leads, doubted, forms, edit standings)
-  @set_aside_rivals(forms, edit standings)
-  set_aside(unsettled_digests(leads, forms, standings), :in_doubt, forms, edit standings)
+  @set_aside_doubts(work.leads, doubted, forms, edit work.standings)
+  @set_aside_rivals(forms, edit work.standings)
+  set_aside(
+    unsettled_digests(work.leads, forms, work.standings),
+    :in_doubt,
+    forms,
+    edit work.standings,
+  )
 
-  [unlisted_lineup, listed_lineup] = @line_up(listed, doubted, forms, standings)
-  @match_by(:resaved, forms, edit standings, among: unlisted_lineup)
-  @match_by(:resaved, forms, edit standings, among: listed_lineup)
-  @set_aside_rivals(forms, edit standings)
-  set_aside(@unpaired_digests(doubted, forms, standings), :in_doubt, forms, edit standings)
-  standings
+  for lineup in @line_up(listed, doubted, forms, work.standings) { work.pair_up(lineup) }
+  @set_aside_rivals(forms, edit work.standings)
+  set_aside(
+    @unpaired_digests(doubted, forms, work.standings),
+    :in_doubt,
+    forms,
+    edit work.standings,
+  )
+  work.standings
 }
 
 // Nothing but its district links the file to a released household.
 spec fn is_stranger(standing: Standing) -> Bool { standing is :newcomer or is_paired(standing) }
 
-spec fn is_released_version(standing: Standing) -> Bool {
-  standing is :returning(sighting) and sighting.version is not none and not sighting.is_paired
-}
-
 // Matches each household with a form that has bytes which it released, if there's one left.
-fn Ledger.match_released_bytes(self, forms: [Form]) -> List<Standing> {
-  claim @all_fit(forms, result) and is_one_to_one(result)
-  claim every standing in result { standing is :newcomer or is_released_version(standing) }
-  claim every at, form in forms {
+fn Recognition.match_released_bytes(edit self) {
+  claim only_matches_added(old @standings, @standings, :moved)
+  claim every at, form in @forms {
     every slot: Slot {
-      if result[at] is :newcomer
-          and @has_slot(slot)
+      if @is_open(at)
+          and @ledger.has_slot(slot)
           and @household(slot).digests.has(form.original.digest) {
-        is_found(result, slot)
+        @found.has(slot)
       }
     }
   }
 
-  var standings = List.filled(forms.size, Standing.newcomer)
-  @match_by(:untouched, forms, edit standings)
+  @match_by(:untouched, @open_files())
 
   // Bytes alone could mix up households with the same answers, and then their districts would be
   // pooled.
-  for level in reverse 0..district_depth + 1 { @match_by(:renamed(level), forms, edit standings) }
-  @match_by(:moved, forms, edit standings)
-  standings
+  for level in reverse 0..district_depth + 1 { @match_by(:renamed(level), @open_files()) }
+  @match_by(:moved, @open_files())
 }
 
 spec fn is_paired(standing: Standing) -> Bool {
