@@ -1,30 +1,33 @@
 // Matches the files whose bytes have never been released, by the paths and the withheld bytes that
-// the ledger keeps. Those can point to different households, since a form may be renamed to
-// another's name, and two may be corrected to the same answers.
+// the ledger keeps.
 part of ledgers
 
-fn Recognition.match_corrections(edit self, doubted: Map<Text, Size>) {
+fn Recognition.match_corrections(edit self) {
   claim only_matches_added(old @standings, @standings, :corrected)
 
-  @match_by(:corrected, @open_except(@ledger.weigh(@leads, doubted, @forms, @standings).path))
-
-  except = @ledger.weigh(@leads, doubted, @forms, @standings).bytes
-  if @open_except(except).any(at => @leads.by_digest.has(@file(at).digest)) {
-    for evidence in @ledger.local_evidence(@forms, @standings) { @match_untied(evidence, except) }
-    for level in reverse 0..district_depth { @match_untied(:renamed_while_withheld(level), except) }
-    @match_untied(:moved_while_withheld, except)
-  }
+  @match_by(:corrected, @weigh().by_path)
+  @match_moved_corrections(@weigh().by_bytes)
 
   // A household that's been found by now has no more claim on a file at another's path.
-  unsure = @ledger.weigh(@leads, doubted, @forms, @standings)
-  @match_by(:corrected, @open_except(unsure.path))
-  @match_by(:stayed_as_first_rival, @open_except(unsure.path))
-  @match_by(:stayed_as_rival, @open_except(unsure.path))
-  @match_untied(:moved_as_rival, unsure.bytes)
+  matchable = @weigh()
+  @match_by(:corrected, matchable.by_path)
+
+  // A household whose old version has been removed is found in one of its rivals.
+  @match_by(:stayed_as_first_rival, matchable.by_path)
+  @match_by(:stayed_as_rival, matchable.by_path)
+  @match_untied(:moved_as_rival, matchable.by_bytes)
 }
 
-fn Recognition.open_except(self, paths: Set<Text>) -> List<Size> {
-  @open_files().filter(at => not paths.has(@file(at).path))
+// Matches the waiting corrections that have been renamed. The smallest moves come first, since
+// households may have been corrected to the same answers.
+fn Recognition.match_moved_corrections(edit self, files: [Size]) {
+  claim only_matches_added(old @standings, @standings, :moved_while_withheld)
+
+  if files.is_empty() { return }
+
+  for evidence in @ledger.local_evidence(@forms, @standings) { @match_untied(evidence, files) }
+  for level in reverse 0..district_depth { @match_untied(:renamed_while_withheld(level), files) }
+  @match_untied(:moved_while_withheld, files)
 }
 
 // That a file has stayed in its district, with its name or without. A district's old path is known
@@ -47,53 +50,60 @@ fn Ledger.local_evidence(self, forms: [Form], standings: [Standing]) -> [Evidenc
   [:kept_name_while_withheld(origins), :kept_district_while_withheld(origins)]
 }
 
-// Matches by withheld bytes. If several households have them, a file has to be the only one with
-// its key. And of the last that were found with that key, only one may lack such a file.
-fn Recognition.match_untied(edit self, evidence: Evidence, except: Set<Text>) {
+// Matches by withheld bytes, except where equal corrections can't be told apart.
+fn Recognition.match_untied(edit self, evidence: Evidence, files: [Size]) {
   claim only_matches_added(old @standings, @standings, evidence)
 
-  tied = @ledger.tied_paths(evidence, @leads, @forms, @standings, except)
-  @match_by(evidence, @open_except(except.union(tied)))
+  @match_by(evidence, @untied(evidence, files))
 }
 
-fn Ledger.tied_paths(
-  self,
-  evidence: Evidence,
-  leads: Leads,
-  forms: [Form],
-  standings: [Standing],
-  except: Set<Text>,
-) -> Set<Text> {
-  var tied = Set<Text>()
-  sharers = @sharers(evidence, leads)
-  if sharers.is_empty() { return tied }
+// Those of these files that this evidence can't take for the wrong one of their bytes' owners.
+fn Recognition.untied(self, evidence: Evidence, files: [Size]) -> List<Size> {
+  sharers = @sharers(evidence)
+  if sharers.is_empty() { return files }
 
-  (matches, moved) = (matches_in(standings), @moved_digests(leads, found_in(standings)))
-  unmatched = newcomers_in(standings).filter(at => not except.has(forms[at].original.path))
-  for key, alike in unmatched.group_by(at => evidence.key_of(forms[at])) {
-    slots = sharers.get(key) else continue
-    latest = max(@latest(slots), moved.get(key.digest) else 0)
-    lacking = slots.filter(slot => @household(slot).last_found == latest).filter(slot => {
-      (at, _) = matches.get(slot) else return true
-      forms[at].original.digest != key.digest and leads.bereft.has(slot)
-    })
+  var untied = List<Size>()
+  moved = @moved_digests()
+  open = files.filter(at => @is_open(at))
+  for key, alike in open.group_by(at => evidence.key_of(@forms[at])) {
+    is_clear = match sharers.get(key) {
+      // No owner of shared bytes fits these files.
+      none => true
+      // Some do, so there has to be just one file, and just one owner that it can be from.
+      some(owners) => alike.size == 1
+        and @sole_owner(owners, key.digest, moved) is some(slot)
+        and evidence.keys_of(@household(slot)).has(key)
+    }
 
-    is_clear = alike.size == 1
-      and lacking is [only]
-      and not matches.has(only)
-      and evidence.keys_of(@household(only)).has(key)
-    if not is_clear { tied.extend(alike.map(at => forms[at].original.path)) }
+    if is_clear { untied.extend(alike) }
   }
 
-  tied
+  untied
 }
 
-// The households whose withheld bytes another has too, by the key that a file would have.
-fn Ledger.sharers(self, evidence: Evidence, leads: Leads) -> Map<Clue, List<Slot>> {
+// The missing owner that a file with these bytes has to be from, if there is one. Only the owners
+// that were found last count, and none of these does if a later one's file may have moved here.
+fn Recognition.sole_owner(self, owners: [Slot], digest: Str, moved: Map<Text, Size>) -> Slot? {
+  latest = max(@latest(owners), moved.get(digest) else 0)
+  [only] = owners.filter(slot => {
+    @household(slot).was_last_found_by(latest) and @may_lack(slot, digest)
+  }) else return none
+
+  if @found.has(only) { none } else { only }
+}
+
+// It's missing, or it was found in other bytes and has a file fewer.
+fn Recognition.may_lack(self, slot: Slot, digest: Str) -> Bool {
+  at = @found.get(slot) else return true
+  @file(at).digest != digest and @leads.short_of_a_file.has(slot)
+}
+
+// The owners whose bytes another has too, by the key that a file with those bytes would have.
+fn Recognition.sharers(self, evidence: Evidence) -> Map<Clue, List<Slot>> {
   var sharers = Map<Clue, List<Slot>>()
-  for digest, slots in leads.by_digest {
-    if slots.size == 1 { continue }
-    for slot in slots {
+  for digest, owners in @leads.owners {
+    if owners.size == 1 { continue }
+    for slot in owners {
       for key in Set.of(@household(slot).paths().map(path => evidence.key(path, digest))) {
         sharers.get_or_insert(key, []).push(slot)
       }
@@ -101,53 +111,4 @@ fn Ledger.sharers(self, evidence: Evidence, leads: Leads) -> Map<Clue, List<Slot
   }
 
   sharers
-}
-
-// The paths of the files that can't be matched by their path, and of those that can't by their
-// bytes. A file that's in both ends up in doubt, unless it's a rival.
-data Unsure { path: Set<Text>, bytes: Set<Text> }
-
-// Where a file's path and its bytes point to different households, the one that was found more
-// recently wins.
-fn Ledger.weigh(
-  self,
-  leads: Leads,
-  doubted: Map<Text, Size>,
-  forms: [Form],
-  standings: [Standing],
-) -> Unsure {
-  var unsure = Unsure { path: Set.of(doubted.keys()), bytes: Set.of(doubted.keys()) }
-
-  for path, holders in leads.by_path {
-    if is_shared_path(holders) { unsure.path.add(path) }
-  }
-
-  if leads.by_digest.is_empty() { return unsure }
-
-  found = found_in(standings)
-  moved = @moved_digests(leads, found)
-  for at in newcomers_in(standings) {
-    file = forms[at].original
-    holders = leads.at(file.path)
-    if holders.is_empty() or not leads.by_digest.has(file.digest) { continue }
-
-    (moved_from, latest) = (moved.get(file.digest) else -1, @latest(holders))
-    if holders.any(slot => @household(slot).has_withheld(file.digest)) {
-      unsure.bytes.add(file.path)
-      if moved_from > latest { unsure.path.add(file.path) }
-    } else if moved_from < latest {
-      unsure.bytes.add(file.path)
-    } else {
-      // The holder doesn't need this file if it's been found, or its own correction is elsewhere.
-      is_needed = holders.any(slot => {
-        is_elsewhere = @household(slot).withheld_digest is some(own) and leads.by_digest.has(own)
-        not found.has(slot) and not is_elsewhere
-      })
-
-      unsure.path.add(file.path)
-      if is_needed and moved_from == latest { unsure.bytes.add(file.path) }
-    }
-  }
-
-  unsure
 }

@@ -14,7 +14,7 @@ pub data Doubt {
 fn Ledger.earlier_doubts(self, forms: [Form]) -> Map<Text, Size> {
   if @doubts.is_empty() { return Map() }
 
-  filed = Set.of(forms.map(form => form.original.path))
+  filed = paths_of(forms)
   var by_path = Map<Text, Size>(), by_digest = Map<Text, Size>(), moved = Map<Text, Size>()
   for at, doubt in @doubts {
     by_path[doubt.path] = at
@@ -30,25 +30,26 @@ fn Ledger.earlier_doubts(self, forms: [Form]) -> Map<Text, Size> {
 }
 
 // The same, less the files whose doubt is settled by their being put at a household's path.
-fn Ledger.open_doubts(self, leads: Leads, forms: [Form]) -> Map<Text, Size> {
-  var doubted = @earlier_doubts(forms)
-  if doubted.is_empty() { return doubted }
+fn Recognition.lasting_doubts(self, leads: Leads) -> Map<Text, Size> {
+  var doubts = @ledger.earlier_doubts(@forms)
+  if doubts.is_empty() { return doubts }
 
-  filed = Set.of(forms.map(form => form.original.path))
-  doubted_paths = Set.of(@doubts.map(doubt => doubt.path))
-  for form in forms {
+  filed = paths_of(@forms)
+  doubted_paths = Set.of(@ledger.doubts.map(doubt => doubt.path))
+  for form in @forms {
     (path, digest) = (form.original.path, form.original.digest)
-    doubt = @doubts[doubted.get(path) else continue]
-    if doubted_paths.has(path) or leads.at(path).is_empty() { continue }
+    doubt = @ledger.doubts[doubts.get(path) else continue]
+    holders = leads.holders_of(path)
+    if doubted_paths.has(path) or holders.is_empty() { continue }
 
     // It may have been renamed over the form of a household that its bytes rule out.
-    clues = if leads.by_digest.has(digest) { [digest] } else { doubt.digests }
+    clues = if leads.owners.has(digest) { [digest] } else { doubt.digests }
     is_ruled_out = leads.knows_any(clues)
-      and not leads.at(path).any(slot => clues.any(clue => @household(slot).has_withheld(clue)))
-    if not is_ruled_out or filed.has(doubt.path) { _ = doubted.swap_remove(path) }
+      and not holders.any(slot => clues.any(clue => @household(slot).has_withheld(clue)))
+    if not is_ruled_out or filed.has(doubt.path) { _ = doubts.swap_remove(path) }
   }
 
-  doubted
+  doubts
 }
 
 // A household that was already gone may seem to be back with a correction, just as others in its
@@ -93,48 +94,59 @@ fn Recognition.short_districts(self) -> Set<Text> {
   Set.of(lost.keys())
 }
 
-// Sets aside the unmatched files that several households know, or a missing one, unless they're
-// rivals of one that was found. So too those that were in doubt, if more than a district ever
-// linked them.
-fn Ledger.set_aside_doubts(
-  self,
-  leads: Leads,
-  doubted: Map<Text, Size>,
-  forms: [Form],
-  edit standings: List<Standing>,
-) {
-  claim standings.size == (old standings).size
-  claim every at, before in old standings {
-    standings[at] == before or (before is :newcomer and standings[at] is :in_doubt)
+// Doubts the open files that some household knows, unless they can only be rivals.
+fn Recognition.doubt_contested(edit self) {
+  claim every at, before in old @standings {
+    @standings[at] == before or (before is :newcomer and @standings[at] is :in_doubt)
   }
 
-  if not standings.has(:newcomer) { return }
+  files = @open_files()
+  if files.is_empty() { return }
 
-  (found, unsure) = (found_in(standings), @weigh(leads, doubted, forms, standings))
-  is_shared = leads.by_digest.any((_, owners) => owners.size > 1)
-  evidence: List<Evidence> = if is_shared { @local_evidence(forms, standings) } else { [] }
-  sharers = evidence.map(kind => @sharers(kind, leads))
-  for at in newcomers_in(standings) {
-    file = forms[at].original
-    (holders, owners) = (leads.at(file.path), leads.having(file.digest))
-    is_in_doubt = if doubted.get(file.path) is some(earlier) {
-      not holders.is_empty() or leads.knows_any(@doubts[earlier].digests + [file.digest])
-    } else if holders.any(slot => found.has(slot)) {
-      false
-    } else if owners.is_empty() {
-      not holders.is_empty()
-    } else {
-      // The closest of several owners are those that had its name, or else its district.
-      var closest = owners
-      for rank, kind in reverse evidence {
-        closest = sharers[rank].get(kind.key_of(forms[at])) else closest
-      }
-
-      closest.size > 1 or not found.has(closest[0]) or unsure.bytes.has(file.path)
-    }
-
-    if is_in_doubt { standings[at] = :in_doubt }
+  (moved, nearby) = (@moved_digests(), @nearby_owners())
+  for at in files.filter(at => @is_contested(@forms[at], moved, nearby)) {
+    @standings[at] = :in_doubt
   }
+}
+
+fn Recognition.is_contested(self, form: Form, moved: Map<Text, Size>, nearby: [Nearby]) -> Bool {
+  file = form.original
+  (holders, owners) = (@leads.holders_of(file.path), @leads.owners_of(file.digest))
+
+  // It was in doubt before. Pairing may settle that, but only if no household knows it.
+  if @leads.doubts.get(file.path) is some(earlier) {
+    digests = @ledger.doubts[earlier].digests + [file.digest]
+    return not holders.is_empty() or @leads.knows_any(digests)
+  }
+
+  // It's at the path of a household that's been found, so it's that one's rival.
+  if holders.any(slot => @found.has(slot)) { return false }
+
+  // Its bytes are new, so it's contested just if it's at a missing household's path.
+  if owners.is_empty() { return not holders.is_empty() }
+
+  // It's a rival only if its bytes are trusted, and point to one household, which has been found.
+  [owner] = nearest(owners, form, nearby) else return true
+  not (@found.has(owner) and @trust_in(file, moved).allows_bytes)
+}
+
+// The owners of shared bytes, by the key that a file would have if it had stayed near them.
+data Nearby { evidence: Evidence, sharers: Map<Clue, List<Slot>> }
+
+fn Recognition.nearby_owners(self) -> List<Nearby> {
+  if @leads.owners.all((_, owners) => owners.size == 1) { return [] }
+
+  @ledger.local_evidence(@forms, @standings)
+    .map(evidence => Nearby { evidence, sharers: @sharers(evidence) })
+}
+
+// Those of a file's owners that had its name, or else its district, or else all of them.
+fn nearest(owners: [Slot], form: Form, nearby: [Nearby]) -> [Slot] {
+  for near in nearby {
+    if near.sharers.get(near.evidence.key_of(form)) is some(closest) { return closest }
+  }
+
+  owners
 }
 
 // The checksums of the files in doubt, and of any other unmatched file that a household knows.

@@ -3,44 +3,46 @@
 // which a file with those bytes has been withheld.
 part of ledgers
 
-// Which households know the unmatched files' paths, and which their bytes or those of a file that
-// was in doubt.
 data Leads {
-  by_path: Map<Text, List<Slot>> = Map(),
-  by_digest: Map<Text, List<Slot>> = Map(),
-  // Those of the latter that have no file at one of their paths.
-  bereft: Set<Slot> = Set(),
+  // The holders of the open files' paths.
+  holders: Map<Text, List<Slot>> = Map(),
+  // The owners of their bytes, and of the bytes that were in doubt.
+  owners: Map<Text, List<Slot>> = Map(),
+  // Those of the owners that have a file fewer than they had.
+  short_of_a_file: Set<Slot> = Set(),
+  // For the path of each file that's still in doubt from the last release, its place in the
+  // ledger's doubts.
+  doubts: Map<Text, Size> = Map(),
 }
 
-fn Leads.at(self, path: Str) -> [Slot] { @by_path.get(path) else [] }
+fn Leads.holders_of(self, path: Str) -> [Slot] { @holders.get(path) else [] }
 
-fn Leads.having(self, digest: Str) -> [Slot] { @by_digest.get(digest) else [] }
+fn Leads.owners_of(self, digest: Str) -> [Slot] { @owners.get(digest) else [] }
 
 fn Leads.has(self, file: Questionnaire) -> Bool {
-  @by_path.has(file.path) or @by_digest.has(file.digest)
+  @holders.has(file.path) or @owners.has(file.digest)
 }
 
-fn Leads.knows_any(self, digests: [Text]) -> Bool { digests.any(digest => @by_digest.has(digest)) }
+fn Leads.knows_any(self, digests: [Text]) -> Bool { digests.any(digest => @owners.has(digest)) }
 
-fn Ledger.leads(self, forms: [Form], standings: [Standing]) -> Leads {
-  proved require standings.size == forms.size
-  claim every at, form in forms {
+fn Recognition.find_leads(self) -> Leads {
+  claim every at, form in @forms {
     every slot: Slot {
-      if standings[at] is :newcomer and @has_slot(slot) and @household(slot).knows(form.original) {
+      if @is_open(at) and @ledger.has_slot(slot) and @household(slot).knows(form.original) {
         result.has(form.original)
       }
     }
   }
 
-  var paths = Set<Text>(), digests = Set.of(@doubts.flat_map(doubt => doubt.digests))
-  for at in newcomers_in(standings) {
-    paths.add(forms[at].original.path)
-    digests.add(forms[at].original.digest)
+  var paths = Set<Text>(), digests = Set.of(@ledger.doubts.flat_map(doubt => doubt.digests))
+  for at in @open_files() {
+    paths.add(@file(at).path)
+    digests.add(@file(at).digest)
   }
 
   // This step keeps the search for the claim's proof short.
-  prove every at, form in forms {
-    if standings[at] is :newcomer {
+  prove every at, form in @forms {
+    if @is_open(at) {
       paths.has(form.original.path) and digests.has(form.original.digest)
     }
   }
@@ -48,7 +50,7 @@ fn Ledger.leads(self, forms: [Form], standings: [Standing]) -> Leads {
   var leads = Leads {}
   if paths.is_empty() { return leads }
 
-  slots = @slots()
+  slots = @ledger.slots()
   for done, slot in slots {
     invariant every earlier in slots[..done] {
       every file: Questionnaire {
@@ -58,23 +60,26 @@ fn Ledger.leads(self, forms: [Form], standings: [Standing]) -> Leads {
       }
     }
 
-    add_lead(edit leads.by_path, @household(slot).paths(), paths, slot)
-    add_lead(edit leads.by_digest, @household(slot).withheld(), digests, slot)
+    add_lead(edit leads.holders, @household(slot).paths(), paths, slot)
+    add_lead(edit leads.owners, @household(slot).withheld(), digests, slot)
   }
 
-  leads.bereft = @bereft(leads.by_digest.values().flat_map(owners => owners), forms)
+  leads.short_of_a_file = @short_of_a_file(leads.owners.values().flat_map(owners => owners))
+  leads.doubts = @lasting_doubts(leads)
   leads
 }
 
-// Those of these households that have no file at one of their paths.
-fn Ledger.bereft(self, slots: [Slot], forms: [Form]) -> Set<Slot> {
-  var bereft = Set.of(slots)
-  if bereft.is_empty() { return bereft }
+// Those of these households that have a file fewer than they had.
+fn Recognition.short_of_a_file(self, households: [Slot]) -> Set<Slot> {
+  if households.is_empty() { return Set() }
 
-  filed = Set.of(forms.map(form => form.original.path))
-  bereft.retain(slot => @household(slot).has_a_file_fewer(filed))
-  bereft
+  filed = paths_of(@forms)
+  var short = Set.of(households)
+  short.retain(slot => @household(slot).has_a_file_fewer(filed))
+  short
 }
+
+fn paths_of(forms: [Form]) -> Set<Text> { Set.of(forms.map(form => form.original.path)) }
 
 // Files the household under each of its keys that's wanted, once.
 fn add_lead(edit by_key: Map<Text, List<Slot>>, keys: [Text], wanted: Set<Text>, slot: Slot) {
@@ -90,17 +95,17 @@ fn add_lead(edit by_key: Map<Text, List<Slot>>, keys: [Text], wanted: Set<Text>,
 }
 
 // The last release that found any of these households.
-fn Ledger.latest(self, slots: [Slot]) -> Size {
-  slots.map(slot => @household(slot).last_found).max() else panic("there's a household")
+fn Recognition.latest(self, households: [Slot]) -> Size {
+  households.map(slot => @household(slot).last_found).max() else panic("there's a household")
 }
 
-// The withheld bytes of the households that are missing or have a file fewer, which may have been
-// renamed. Each has the last release that found such a household.
-fn Ledger.moved_digests(self, leads: Leads, found: Set<Slot>) -> Map<Text, Size> {
+// The withheld bytes that may have moved, since an owner is missing or has a file fewer. Each has
+// the last release that found such an owner.
+fn Recognition.moved_digests(self) -> Map<Text, Size> {
   var moved = Map<Text, Size>()
-  for digest, slots in leads.by_digest {
-    for slot in slots {
-      if not found.has(slot) or leads.bereft.has(slot) {
+  for digest, owners in @leads.owners {
+    for slot in owners {
+      if not @found.has(slot) or @leads.short_of_a_file.has(slot) {
         moved[digest] = max(moved.get(digest) else 0, @household(slot).last_found)
       }
     }

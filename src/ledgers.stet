@@ -6,7 +6,7 @@
 // they get by adding, subtracting or intersecting released groups is made of whole cohorts, so it's
 // enough that no cohort is small.
 part households, older_ledgers
-part recognizing, recognition, matching, leads, correcting, rivals, pairing, doubts
+part recognizing, recognition, matching, leads, weighing, correcting, rivals, pairing, doubts
 part stand_ins, barring, recording, auditing, proofs/ledgers
 
 import json { Json }

@@ -134,13 +134,12 @@ pub fn Ledger.recognize(self, forms: [Form], listed: Set<Text> = Set()) -> List<
   set_aside(others, :copy_of_other_version, forms, edit work.standings)
   set_aside(released, :released_copy, forms, edit work.standings)
 
-  work.leads = @leads(forms, work.standings)
-  doubted = @open_doubts(work.leads, forms)
-  work.match_corrections(doubted)
+  work.leads = work.find_leads()
+  work.match_corrections()
   work.doubt_returns()
 
   // Paired with whoever is missing, these could count as a second household, or the wrong one.
-  @set_aside_doubts(work.leads, doubted, forms, edit work.standings)
+  work.doubt_contested()
   @set_aside_rivals(forms, edit work.standings)
   set_aside(
     unsettled_digests(work.leads, forms, work.standings),
@@ -149,10 +148,10 @@ pub fn Ledger.recognize(self, forms: [Form], listed: Set<Text> = Set()) -> List<
     edit work.standings,
   )
 
-  for lineup in @line_up(listed, doubted, forms, work.standings) { work.pair_up(lineup) }
+  for lineup in @line_up(listed, work.leads.doubts, forms, work.standings) { work.pair_up(lineup) }
   @set_aside_rivals(forms, edit work.standings)
   set_aside(
-    @unpaired_digests(doubted, forms, work.standings),
+    @unpaired_digests(work.leads.doubts, forms, work.standings),
     :in_doubt,
     forms,
     edit work.standings,
