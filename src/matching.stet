@@ -159,6 +159,8 @@ fn Recognition.match_up(edit self, evidence: Evidence, files: [Size], households
   if candidates.is_empty() { return }
 
   for at in in_turn(files, evidence, @forms, candidates) {
+    if not @is_open(at) { continue }
+
     edit matching = candidates.get(evidence.key_of(@forms[at])) else continue
     slot = pop_unfound(edit matching, @found) else continue
     @take_for(at, slot, is_paired: evidence is :resaved)

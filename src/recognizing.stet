@@ -148,7 +148,7 @@ pub fn Ledger.recognize(self, forms: [Form], listed: Set<Text> = Set()) -> List<
     edit work.standings,
   )
 
-  for lineup in @line_up(listed, work.leads.doubts, forms, work.standings) { work.pair_up(lineup) }
+  work.pair(listed)
   @set_aside_rivals(forms, edit work.standings)
   set_aside(
     @unpaired_digests(work.leads.doubts, forms, work.standings),
