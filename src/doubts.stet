@@ -1,6 +1,10 @@
 // A file is *in doubt* if it fits several households equally well, and it matters which. A wrong
 // guess could give a pool away, or bring back a household that has withdrawn. So it's taken for
 // none of them, and the ledger remembers it, so that it can't pass for a newcomer later.
+//
+// Of the situations under "Files in doubt" in README.md, `doubt_returns` finds the file at a gone
+// household's path, `doubt_contested` the corrections that were renamed, and `doubt_unpaired` the
+// files that are too few to pair.
 part of ledgers
 
 // A file that the last release found in doubt.
@@ -104,9 +108,7 @@ fn Recognition.doubt_contested(edit self) {
   if files.is_empty() { return }
 
   (moved, nearby) = (@moved_digests(), @nearby_owners())
-  for at in files.filter(at => @is_contested(@forms[at], moved, nearby)) {
-    @standings[at] = :in_doubt
-  }
+  for at in files.filter(at => @is_contested(@forms[at], moved, nearby)) { @settle(at, :in_doubt) }
 }
 
 fn Recognition.is_contested(self, form: Form, moved: Map<Text, Size>, nearby: [Nearby]) -> Bool {
@@ -149,18 +151,20 @@ fn nearest(owners: [Slot], form: Form, nearby: [Nearby]) -> [Slot] {
   owners
 }
 
-// The checksums of the files in doubt, and of any other unmatched file that a household knows.
-fn unsettled_digests(leads: Leads, forms: [Form], standings: [Standing]) -> Set<Text> {
-  proved require standings.size == forms.size
-  claim every at, form in forms {
-    if standings[at] is :in_doubt or (standings[at] is :newcomer and leads.has(form.original)) {
+// Doubts the copies of the files in doubt. Any open file that a household knows is doubted too,
+// with its copies, so that none is paired.
+fn Recognition.doubt_copies(edit self) { @doubt_bytes(@unsettled_digests()) }
+
+fn Recognition.unsettled_digests(self) -> Set<Text> {
+  claim every at, form in @forms {
+    if @standings[at] is :in_doubt or (@is_open(at) and @leads.has(form.original)) {
       result.has(form.original.digest)
     }
   }
 
   var digests = Set<Text>()
-  for at, form in forms {
-    if standings[at] is :in_doubt or (standings[at] is :newcomer and leads.has(form.original)) {
+  for at, form in @forms {
+    if @standings[at] is :in_doubt or (@is_open(at) and @leads.has(form.original)) {
       digests.add(form.original.digest)
     }
   }
@@ -168,36 +172,44 @@ fn unsettled_digests(leads: Leads, forms: [Form], standings: [Standing]) -> Set<
   digests
 }
 
-// The checksums of the unpaired files that can't be newcomers. They were in doubt before, or their
-// district still lacks a household.
-fn Ledger.unpaired_digests(
-  self,
-  doubted: Map<Text, Size>,
-  forms: [Form],
-  standings: [Standing],
-) -> Set<Text> {
-  proved require standings.size == forms.size
-  claim every at, form in forms {
+// Doubts the unpaired files that can't be newcomers, with their copies. They were in doubt before,
+// or their district still lacks a household.
+fn Recognition.doubt_unpaired(edit self) { @doubt_bytes(@unpaired_digests()) }
+
+fn Recognition.unpaired_digests(self) -> Set<Text> {
+  claim every at, form in @forms {
     every slot: Slot {
-      if standings[at] is :newcomer
-          and @has_slot(slot)
-          and not is_found(standings, slot)
+      if @is_open(at)
+          and @ledger.has_slot(slot)
+          and not @found.has(slot)
           and district_of(@household(slot).path) == district_of(form.original.path) {
         result.has(form.original.digest)
       }
     }
   }
 
-  lacking = Set.of(@missing(standings).map(slot => @household(slot).district()))
+  lacking = Set.of(@missing().map(slot => @household(slot).district()))
   var digests = Set<Text>()
-  for at, form in forms {
+  for at, form in @forms {
     path = form.original.path
-    if standings[at] is :newcomer and (doubted.has(path) or lacking.has(district_of(path))) {
+    if @is_open(at) and (@leads.doubts.has(path) or lacking.has(district_of(path))) {
       digests.add(form.original.digest)
     }
   }
 
   digests
+}
+
+// Doubts every open file that has one of these checksums.
+fn Recognition.doubt_bytes(edit self, digests: Set<Text>) {
+  claim every at, before in old @standings {
+    is_doubted = before is :newcomer and digests.has(@file(at).digest)
+    @standings[at] == if is_doubted { Standing.in_doubt } else { before }
+  }
+
+  for at, form in @forms {
+    if @is_open(at) and digests.has(form.original.digest) { @settle(at, :in_doubt) }
+  }
 }
 
 // The doubts that a release of these forms leaves.

@@ -24,6 +24,13 @@ fn Recognition.household(self, slot: Slot) -> read Household { @ledger.household
 fn Recognition.is_open(self, at: Size) -> Bool { @standings[at] is :newcomer }
 
 fn Recognition.open_files(self) -> List<Size> {
+  claim every at in result { at < @forms.size and @is_open(at) }
+  claim every at in 0..@forms.size {
+    if @is_open(at) { result.has(at) }
+  }
+
+  claim result.all_distinct(at => at)
+
   var files = List<Size>()
   for at in 0..@forms.size {
     if @is_open(at) { files.push(at) }
@@ -32,7 +39,20 @@ fn Recognition.open_files(self) -> List<Size> {
   files
 }
 
-fn Recognition.missing(self) -> List<Slot> { @ledger.slots().filter(slot => not @found.has(slot)) }
+fn Recognition.missing(self) -> List<Slot> {
+  claim every slot: Slot {
+    result.has(slot) == (@ledger.has_slot(slot) and not @found.has(slot))
+  }
+
+  @ledger.slots().filter(slot => not @found.has(slot))
+}
+
+// Gives an open file a standing that takes it for nobody.
+fn Recognition.settle(edit self, at: Size, standing: Standing) {
+  proved require at < @forms.size, @is_open(at), standing is not :returning(_)
+
+  @standings[at] = standing
+}
 
 // Takes an open file for a missing household.
 fn Recognition.take_for(edit self, at: Size, slot: Slot, is_paired: Bool) {

@@ -1,4 +1,5 @@
-// Works out which of the ledger's households each form is from.
+// Works out which of the ledger's households each form is from. The rules have the numbers that
+// they have in README.md, under "Recognizing households".
 part of ledgers
 
 // Where the ledger has a form's household.
@@ -127,76 +128,59 @@ pub fn Ledger.recognize(self, forms: [Form], listed: Set<Text> = Set()) -> List<
     }
   }
 
-  var work = Recognition(self, forms)
-  work.match_released_bytes()
-  released = @released_digests()
-  others = unmatched_digests(released, forms, work.standings)
-  set_aside(others, :copy_of_other_version, forms, edit work.standings)
-  set_aside(released, :released_copy, forms, edit work.standings)
+  // Each rule only gets the files that the stronger ones before it have left open.
+  var recognition = Recognition(self, forms)
+  recognition.settle_released_bytes()
+  recognition.settle_corrections()
+  recognition.settle_known_files()
+  recognition.settle_unknown_files(listed)
+  recognition.standings
+}
 
-  work.leads = work.find_leads()
-  work.match_corrections()
-  work.doubt_returns()
+// Rule 1: a file with released bytes is that household's form, or else a copy.
+fn Recognition.settle_released_bytes(edit self) {
+  @match_released_bytes()
+  @settle_copies()
+}
 
-  // Paired with whoever is missing, these could count as a second household, or the wrong one.
-  work.doubt_contested()
-  @set_aside_rivals(forms, edit work.standings)
-  set_aside(
-    unsettled_digests(work.leads, forms, work.standings),
-    :in_doubt,
-    forms,
-    edit work.standings,
-  )
+// Rule 2: new bytes are a missing household's correction, if it knows the file's path or its bytes.
+fn Recognition.settle_corrections(edit self) {
+  @leads = @find_leads()
+  @match_corrections()
 
-  work.pair(listed)
-  @set_aside_rivals(forms, edit work.standings)
-  set_aside(
-    @unpaired_digests(work.leads.doubts, forms, work.standings),
-    :in_doubt,
-    forms,
-    edit work.standings,
-  )
-  work.standings
+  // Only now is it clear who has just gone missing. This can't wait until the rivals are settled,
+  // since a household whose match is taken back has none.
+  @doubt_returns()
+}
+
+// Rule 3: any other file that a household knows is its rival, or else is in doubt. Paired with
+// whoever is missing, such a file could count as a second household, or as the wrong one.
+fn Recognition.settle_known_files(edit self) {
+  // A rival can later become its household's correction. So a file that may be another's is doubted
+  // before the found households claim theirs.
+  @doubt_contested()
+  @settle_rivals()
+
+  // A doubt spreads to the same bytes elsewhere, but it comes last so as to take nobody's rival.
+  @doubt_copies()
+}
+
+// Rule 4: the files that no household knows are paired with their districts' missing households.
+fn Recognition.settle_unknown_files(edit self, listed: Set<Text>) {
+  @pair(listed)
+
+  // Each pair has found one more household, so a copy of its file has only now become a rival.
+  @settle_rivals()
+
+  // What's then left could be neither paired nor claimed, and may still not be a newcomer.
+  @doubt_unpaired()
 }
 
 // Nothing but its district links the file to a released household.
 spec fn is_stranger(standing: Standing) -> Bool { standing is :newcomer or is_paired(standing) }
 
-// Matches each household with a form that has bytes which it released, if there's one left.
-fn Recognition.match_released_bytes(edit self) {
-  claim only_matches_added(old @standings, @standings, :moved)
-  claim every at, form in @forms {
-    every slot: Slot {
-      if @is_open(at)
-          and @ledger.has_slot(slot)
-          and @household(slot).digests.has(form.original.digest) {
-        @found.has(slot)
-      }
-    }
-  }
-
-  @match_by(:untouched, @open_files())
-
-  // Bytes alone could mix up households with the same answers, and then their districts would be
-  // pooled.
-  for level in reverse 0..district_depth + 1 { @match_by(:renamed(level), @open_files()) }
-  @match_by(:moved, @open_files())
-}
-
 spec fn is_paired(standing: Standing) -> Bool {
   standing is :returning(sighting) and sighting.is_paired
-}
-
-// The households that a form has been taken for.
-fn found_in(standings: [Standing]) -> Set<Slot> {
-  claim every slot: Slot { result.has(slot) == is_found(standings, slot) }
-
-  var found = Set<Slot>()
-  for standing in standings {
-    if standing is :returning(sighting) { found.add(sighting.slot()) }
-  }
-
-  found
 }
 
 // For each household that was found, the position of its form and how it was found.
@@ -214,58 +198,4 @@ fn matches_in(standings: [Standing]) -> Map<Slot, (Size, Sighting)> {
   }
 
   matches
-}
-
-fn Ledger.missing(self, standings: [Standing]) -> List<Slot> {
-  claim every slot: Slot {
-    result.has(slot) == (@has_slot(slot) and not is_found(standings, slot))
-  }
-
-  found = found_in(standings)
-  @slots().filter(slot => not found.has(slot))
-}
-
-fn newcomers_in(standings: [Standing]) -> List<Size> {
-  claim every at in result { at < standings.size and standings[at] is :newcomer }
-  claim every at, standing in standings {
-    if standing is :newcomer { result.has(at) }
-  }
-
-  claim result.all_distinct(at => at)
-
-  var newcomers = List<Size>()
-  for at, standing in standings {
-    if standing is :newcomer { newcomers.push(at) }
-  }
-
-  newcomers
-}
-
-// The released checksums that no matched form has.
-fn unmatched_digests(released: Set<Text>, forms: [Form], standings: [Standing]) -> Set<Text> {
-  proved require standings.size == forms.size
-  claim every digest: Text {
-    if result.has(digest) { released.has(digest) }
-  }
-
-  var unmatched = copy released
-  for at, form in forms {
-    if standings[at] is :returning(_) { _ = unmatched.swap_remove(form.original.digest) }
-  }
-
-  unmatched
-}
-
-// Gives this standing to the unmatched forms that have one of these checksums.
-fn set_aside(digests: Set<Text>, reason: Standing, forms: [Form], edit standings: List<Standing>) {
-  proved require standings.size == forms.size
-  claim standings.size == forms.size
-  claim every at, before in old standings {
-    is_left_over = before is :newcomer and digests.has(forms[at].original.digest)
-    standings[at] == if is_left_over { reason } else { before }
-  }
-
-  for at, form in forms {
-    if standings[at] is :newcomer and digests.has(form.original.digest) { standings[at] = reason }
-  }
 }

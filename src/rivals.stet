@@ -162,29 +162,32 @@ fn put_each(edit positions: Map<Text, Size>, keys: [Text], at: Size) {
   for key in keys { positions[key] = at }
 }
 
-fn Ledger.set_aside_rivals(self, forms: [Form], edit standings: List<Standing>) {
-  proved require @all_fit(forms, standings)
-  claim standings.size == forms.size
-  claim every at, before in old standings {
-    standings[at] == before or (before is :newcomer and standings[at] is :rival)
+// Settles the open files that are rivals of the households found so far.
+fn Recognition.settle_rivals(edit self) {
+  claim every at, before in old @standings {
+    @standings[at] == before or (before is :newcomer and @standings[at] is :rival)
   }
 
-  claim every at, form in forms {
-    if standings[at] is :newcomer { not @is_claimed(form.original, forms, old standings) }
+  claim every at, form in @forms {
+    if @is_open(at) {
+      not @ledger.is_claimed(form.original, @forms, old @standings)
+    }
   }
 
-  claim every at, form in forms {
-    every other_at, other in forms {
-      if form.original.digest == other.original.digest and standings[at] is :newcomer {
-        standings[other_at] == (old standings)[other_at]
+  claim every at, form in @forms {
+    every other_at, other in @forms {
+      if form.original.digest == other.original.digest and @is_open(at) {
+        @standings[other_at] == (old @standings)[other_at]
       }
     }
   }
 
-  if not standings.has(:newcomer) { return }
+  files = @open_files()
+  if files.is_empty() { return }
 
-  for at, taken in @rivals(forms, standings) {
-    if standings[at] is :newcomer and taken is not none { standings[at] = :rival }
+  rivals = @ledger.rivals(@forms, @standings)
+  for at in files {
+    if rivals[at] is not none { @settle(at, :rival) }
   }
 }
 
