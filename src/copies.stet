@@ -4,7 +4,7 @@ part of ledgers
 
 // Matches each household with a form that has bytes which it released, if there's one left.
 fn Recognition.match_released_bytes(edit self) {
-  claim only_matches_added(old @standings, @standings, :moved)
+  claim only_matches_added(old @settled, @settled, :moved)
   claim every at, form in @forms {
     every slot: Slot {
       if @is_open(at)
@@ -25,11 +25,11 @@ fn Recognition.match_released_bytes(edit self) {
 
 // Every file with released bytes that's still open is a copy.
 fn Recognition.settle_copies(edit self) {
-  claim every at, before in old @standings {
-    if before is :newcomer and @ledger.has_released(@file(at).digest) {
-      @standings[at] is :released_copy | :copy_of_other_version
+  claim every at, before in old @settled {
+    if before is none and @ledger.has_released(@file(at).digest) {
+      @settled[at] is some(:released_copy | :copy_of_other_version)
     } else {
-      @standings[at] == before
+      @settled[at] == before
     }
   }
 

@@ -3,7 +3,7 @@
 part of ledgers
 
 fn Recognition.match_corrections(edit self) {
-  claim only_matches_added(old @standings, @standings, :corrected)
+  claim only_matches_added(old @settled, @settled, :corrected)
 
   @match_by(:corrected, @weigh().by_path)
   @match_moved_corrections(@weigh().by_bytes)
@@ -21,11 +21,11 @@ fn Recognition.match_corrections(edit self) {
 // Matches the waiting corrections that have been renamed. The smallest moves come first, since
 // households may have been corrected to the same answers.
 fn Recognition.match_moved_corrections(edit self, files: [Size]) {
-  claim only_matches_added(old @standings, @standings, :moved_while_withheld)
+  claim only_matches_added(old @settled, @settled, :moved_while_withheld)
 
   if files.is_empty() { return }
 
-  for evidence in @ledger.local_evidence(@forms, @standings) { @match_untied(evidence, files) }
+  for evidence in @ledger.local_evidence(@forms, @standings()) { @match_untied(evidence, files) }
   for level in reverse 0..district_depth { @match_untied(:renamed_while_withheld(level), files) }
   @match_untied(:moved_while_withheld, files)
 }
@@ -52,7 +52,7 @@ fn Ledger.local_evidence(self, forms: [Form], standings: [Standing]) -> [Evidenc
 
 // Matches by withheld bytes, except where equal corrections can't be told apart.
 fn Recognition.match_untied(edit self, evidence: Evidence, files: [Size]) {
-  claim only_matches_added(old @standings, @standings, evidence)
+  claim only_matches_added(old @settled, @settled, evidence)
 
   @match_by(evidence, @untied(evidence, files))
 }

@@ -59,18 +59,18 @@ fn Recognition.lasting_doubts(self, leads: Leads) -> Map<Text, Size> {
 // A household that was already gone may seem to be back with a correction, just as others in its
 // district go missing. Those may have been re-saved under its name, so the file is in doubt.
 fn Recognition.doubt_returns(edit self) {
-  claim every at, before in old @standings {
-    @standings[at] == before
-      or (before is :returning(sighting)
+  claim every at, before in old @settled {
+    @settled[at] == before
+      or (before is some(:returning(sighting))
         and sighting.version is none
-        and @standings[at] is :in_doubt)
+        and @settled[at] is some(:in_doubt))
   }
 
   short = @short_districts()
   if short.is_empty() { return }
 
   for at in 0..@forms.size {
-    :returning(sighting) = @standings[at] else continue
+    some(:returning(sighting)) = @settled[at] else continue
     household = @household(sighting.slot())
     if sighting.version is none
         and household.was_missing_from(@ledger.releases)
@@ -100,8 +100,8 @@ fn Recognition.short_districts(self) -> Set<Text> {
 
 // Doubts the open files that some household knows, unless they can only be rivals.
 fn Recognition.doubt_contested(edit self) {
-  claim every at, before in old @standings {
-    @standings[at] == before or (before is :newcomer and @standings[at] is :in_doubt)
+  claim every at, before in old @settled {
+    @settled[at] == before or (before is none and @settled[at] is some(:in_doubt))
   }
 
   files = @open_files()
@@ -138,7 +138,7 @@ data Nearby { evidence: Evidence, sharers: Map<Clue, List<Slot>> }
 fn Recognition.nearby_owners(self) -> List<Nearby> {
   if @leads.owners.all((_, owners) => owners.size == 1) { return [] }
 
-  @ledger.local_evidence(@forms, @standings)
+  @ledger.local_evidence(@forms, @standings())
     .map(evidence => Nearby { evidence, sharers: @sharers(evidence) })
 }
 
@@ -157,14 +157,14 @@ fn Recognition.doubt_copies(edit self) { @doubt_bytes(@unsettled_digests()) }
 
 fn Recognition.unsettled_digests(self) -> Set<Text> {
   claim every at, form in @forms {
-    if @standings[at] is :in_doubt or (@is_open(at) and @leads.has(form.original)) {
+    if @settled[at] is some(:in_doubt) or (@is_open(at) and @leads.has(form.original)) {
       result.has(form.original.digest)
     }
   }
 
   var digests = Set<Text>()
   for at, form in @forms {
-    if @standings[at] is :in_doubt or (@is_open(at) and @leads.has(form.original)) {
+    if @settled[at] is some(:in_doubt) or (@is_open(at) and @leads.has(form.original)) {
       digests.add(form.original.digest)
     }
   }
@@ -202,9 +202,9 @@ fn Recognition.unpaired_digests(self) -> Set<Text> {
 
 // Doubts every open file that has one of these checksums.
 fn Recognition.doubt_bytes(edit self, digests: Set<Text>) {
-  claim every at, before in old @standings {
-    is_doubted = before is :newcomer and digests.has(@file(at).digest)
-    @standings[at] == if is_doubted { Standing.in_doubt } else { before }
+  claim every at, before in old @settled {
+    is_doubted = before is none and digests.has(@file(at).digest)
+    @settled[at] == if is_doubted { some(Standing.in_doubt) } else { before }
   }
 
   for at, form in @forms {

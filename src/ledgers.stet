@@ -6,16 +6,8 @@
 // they get by adding, subtracting or intersecting released groups is made of whole cohorts, so it's
 // enough that no cohort is small.
 part households, older_ledgers
-part recognizing
-part recognition
-part matching
-part copies
-part leads
-part weighing
-part correcting
-part rivals
-part pairing
-part doubts
+part recognizing, recognition, matching
+part copies, leads, weighing, correcting, rivals, pairing, doubts
 part stand_ins, barring, recording, auditing, proofs/ledgers
 
 import json { Json }

@@ -103,11 +103,11 @@ fn without_name(path: Str, level: Size) -> Text {
 // A path that isn't UTF-8 is escaped in its text, which would sort in another order.
 fn byte_order(path: Str) -> List<u8> { system.raw_name_bytes(path) }
 
-spec fn only_matches_added(before: [Standing], after: [Standing], evidence: Evidence) -> Bool {
+spec fn only_matches_added(before: [Standing?], after: [Standing?], evidence: Evidence) -> Bool {
   after.size == before.size and every at, standing in after {
     standing == before[at]
-      or (before[at] is :newcomer
-        and standing is :returning(sighting)
+      or (before[at] is none
+        and standing is some(:returning(sighting))
         and sighting.is_paired == (evidence is :resaved)
         and if evidence is :untouched | :renamed(_) | :moved { sighting.version is not none })
   }
@@ -116,7 +116,7 @@ spec fn only_matches_added(before: [Standing], after: [Standing], evidence: Evid
 // Matches those of these files that are still open with any of the missing households. Of several
 // that fit, the one that was found most recently wins.
 fn Recognition.match_by(edit self, evidence: Evidence, files: [Size]) {
-  claim only_matches_added(old @standings, @standings, evidence)
+  claim only_matches_added(old @settled, @settled, evidence)
 
   // No match is left to make.
   claim every at, form in @forms {
@@ -142,7 +142,7 @@ fn Recognition.match_by(edit self, evidence: Evidence, files: [Size]) {
 // byte order of path, and each takes the last household that fits.
 fn Recognition.match_up(edit self, evidence: Evidence, files: [Size], households: [Slot]) {
   proved require every slot in households { @ledger.has_slot(slot) }
-  claim only_matches_added(old @standings, @standings, evidence)
+  claim only_matches_added(old @settled, @settled, evidence)
 
   // No match is left to make.
   claim every at, form in @forms {

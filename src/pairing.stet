@@ -10,7 +10,7 @@ part of ledgers
 data Pick { file: Size, slot: Slot }
 
 fn Recognition.pair(edit self, listed: Set<Text>) {
-  claim only_matches_added(old @standings, @standings, :resaved)
+  claim only_matches_added(old @settled, @settled, :resaved)
 
   // The listed files are paired apart, so that they take no place from the others.
   asked = digests_at(listed, @forms)
@@ -41,7 +41,7 @@ fn Recognition.is_asked(self, at: Size, asked: Set<Text>) -> Bool { asked.has(@f
 
 // Pairs each district's picked files with its picked households, both in byte order of path.
 fn Recognition.pair_up(edit self, picks: [Pick]) {
-  claim only_matches_added(old @standings, @standings, :resaved)
+  claim only_matches_added(old @settled, @settled, :resaved)
 
   if picks.is_empty() { return }
 

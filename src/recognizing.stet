@@ -17,6 +17,7 @@ fn Sighting.slot(self) -> Slot { Slot { cohort: @cohort, position: @position } }
 pub fn Ledger.last_path(self, sighting: Sighting) -> Str { @household(sighting.slot()).path }
 
 pub type Standing =
+  // Nothing links it to a released household.
   | newcomer
   | returning(Sighting)
   // It's left over, and has the bytes of a released form. Researchers would know those, so it can't
@@ -134,7 +135,9 @@ pub fn Ledger.recognize(self, forms: [Form], listed: Set<Text> = Set()) -> List<
   recognition.settle_corrections()
   recognition.settle_known_files()
   recognition.settle_unknown_files(listed)
-  recognition.standings
+
+  // Rule 5: the rest are newcomers.
+  recognition.standings()
 }
 
 // Rule 1: a file with released bytes is that household's form, or else a copy.

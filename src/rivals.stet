@@ -164,20 +164,20 @@ fn put_each(edit positions: Map<Text, Size>, keys: [Text], at: Size) {
 
 // Settles the open files that are rivals of the households found so far.
 fn Recognition.settle_rivals(edit self) {
-  claim every at, before in old @standings {
-    @standings[at] == before or (before is :newcomer and @standings[at] is :rival)
+  claim every at, before in old @settled {
+    @settled[at] == before or (before is none and @settled[at] is some(:rival))
   }
 
   claim every at, form in @forms {
     if @is_open(at) {
-      not @ledger.is_claimed(form.original, @forms, old @standings)
+      not @ledger.is_claimed(form.original, @forms, (old self).standings())
     }
   }
 
   claim every at, form in @forms {
     every other_at, other in @forms {
       if form.original.digest == other.original.digest and @is_open(at) {
-        @standings[other_at] == (old @standings)[other_at]
+        @settled[other_at] == (old @settled)[other_at]
       }
     }
   }
@@ -185,7 +185,7 @@ fn Recognition.settle_rivals(edit self) {
   files = @open_files()
   if files.is_empty() { return }
 
-  rivals = @ledger.rivals(@forms, @standings)
+  rivals = @ledger.rivals(@forms, @standings())
   for at in files {
     if rivals[at] is not none { @settle(at, :rival) }
   }
