@@ -174,6 +174,15 @@ fn Ledger.answers_of(self, slot: Slot, by_tie: Map<Tie, List<Text>>) -> List<Tex
   household = @household(slot)
   var answers = household.digests + household.withheld()
   answers.extend(by_tie.get(:taken_for(slot)) else [])
-  for path in household.paths() { answers.extend(by_tie.get(:left_at(path)) else []) }
-  answers
+  answers + digests_left_at(household.paths(), by_tie)
+}
+
+fn digests_left_at(paths: [Text], by_tie: Map<Tie, List<Text>>) -> List<Text> {
+  claim every digest: Text {
+    result.has(digest) == any path in paths { is_tied(by_tie, :left_at(path), digest) }
+  }
+
+  var digests = List<Text>()
+  for path in paths { digests.extend(by_tie.get(:left_at(path)) else []) }
+  digests
 }

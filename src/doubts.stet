@@ -104,11 +104,12 @@ fn Recognition.doubt_contested(edit self) {
     @settled[at] == before or (before is none and @settled[at] is some(:in_doubt))
   }
 
-  files = @open_files()
-  if files.is_empty() { return }
+  if @open_files().is_empty() { return }
 
   (moved, nearby) = (@moved_digests(), @nearby_owners())
-  for at in files.filter(at => @is_contested(@forms[at], moved, nearby)) { @settle(at, :in_doubt) }
+  for at, form in @forms {
+    if @is_open(at) and @is_contested(form, moved, nearby) { @settle(at, :in_doubt) }
+  }
 }
 
 fn Recognition.is_contested(self, form: Form, moved: Map<Text, Size>, nearby: [Nearby]) -> Bool {

@@ -35,10 +35,20 @@ fn district_of(path: Str) -> Text { path.cut_last('/').0 }
 fn Household.district(self) -> Text { district_of(@path) }
 
 // Where its form and its rivals were last found.
-fn Household.paths(self) -> List<Text> { [@path] + @rival_paths }
+fn Household.paths(self) -> List<Text> {
+  claim every path: Text {
+    result.has(path) == (@path == path or @rival_paths.has(path))
+  }
+
+  [@path] + @rival_paths
+}
 
 // The checksums of all the files that have been withheld for it.
 fn Household.withheld(self) -> List<Text> {
+  claim every digest: Text {
+    result.has(digest) == (@withheld_digest == digest or @rival_digests.has(digest))
+  }
+
   if @withheld_digest is some(digest) { @rival_digests + [digest] } else { @rival_digests }
 }
 

@@ -158,34 +158,58 @@ fn Recognition.match_up(edit self, evidence: Evidence, files: [Size], households
   var candidates = @ledger.index(households, evidence)
   if candidates.is_empty() { return }
 
-  for at in in_turn(files, evidence, @forms, candidates) {
+  turns = in_turn(files, evidence, @forms, candidates)
+  for done, at in turns {
+    invariant only_matches_added(old @settled, @settled, evidence)
+    invariant @ledger.holds_only_linked(candidates, evidence)
+    invariant every slot in households {
+      every key: Clue {
+        if not @found.has(slot) and evidence.links(@household(slot), key) {
+          is_candidate(candidates, key, slot)
+        }
+      }
+    }
+
+    invariant every earlier in turns[..done] {
+      every slot in households {
+        if earlier < @forms.size
+            and @is_open(earlier)
+            and evidence.links(@household(slot), evidence.key_of(@forms[earlier])) {
+          @found.has(slot)
+        }
+      }
+    }
+
     if not @is_open(at) { continue }
 
     edit matching = candidates.get(evidence.key_of(@forms[at])) else continue
     slot = pop_unfound(edit matching, @found) else continue
-    @take_for(at, slot, is_paired: evidence is :resaved)
+    @take_for(at, Sighting {
+      cohort: slot.cohort,
+      position: slot.position,
+      version: @household(slot).digests.find(@file(at).digest),
+      is_paired: evidence is :resaved,
+    })
   }
 }
 
 // The positions of the forms that have a candidate, in byte order of path. Their random order
 // mustn't choose between a renamed form and its copy.
 fn in_turn(
-  waiting: [Size],
+  files: [Size],
   evidence: Evidence,
   forms: [Form],
   candidates: Map<Clue, List<Slot>>,
 ) -> List<Size> {
-  proved require waiting.all_distinct(at => at), every at in waiting { at < forms.size }
-  claim result.all_distinct(at => at)
-  claim every at in result { waiting.has(at) }
-  claim every at in waiting {
-    result.has(at) or not candidates.has(evidence.key_of(forms[at]))
+  claim every at in result { files.has(at) }
+  claim every at, form in forms {
+    if files.has(at) and candidates.has(evidence.key_of(form)) { result.has(at) }
   }
 
   // Only one form has each path.
-  if evidence is :untouched | :corrected { return waiting }
+  if evidence is :untouched | :corrected { return files }
 
-  waiting
+  files
     .filter(at => candidates.has(evidence.key_of(forms[at])))
     .sorted_by(at => byte_order(forms[at].original.path))
 }

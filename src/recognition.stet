@@ -76,15 +76,18 @@ fn Recognition.settle(edit self, at: Size, standing: Standing) {
 }
 
 // Takes an open file for a missing household.
-fn Recognition.take_for(edit self, at: Size, slot: Slot, is_paired: Bool) {
-  version = @household(slot).digests.find(@file(at).digest)
-  sighting = Sighting { cohort: slot.cohort, position: slot.position, version, is_paired }
+fn Recognition.take_for(edit self, at: Size, sighting: Sighting) {
+  proved require at < @forms.size, @is_open(at), not @found.has(sighting.slot())
+  proved require @ledger.fits(@forms[at].original, sighting)
+
   @settled[at] = :returning(sighting)
-  @found[slot] = at
+  @found[sighting.slot()] = at
 }
 
 // Takes a match back. The file is in doubt, and its household is missing again.
 fn Recognition.doubt_match(edit self, at: Size, sighting: Sighting) {
+  proved require at < @forms.size, @settled[at] == some(Standing.returning(sighting))
+
   @settled[at] = :in_doubt
   _ = @found.swap_remove(sighting.slot())
 }

@@ -182,12 +182,10 @@ fn Recognition.settle_rivals(edit self) {
     }
   }
 
-  files = @open_files()
-  if files.is_empty() { return }
+  if @open_files().is_empty() { return }
 
-  rivals = @ledger.rivals(@forms, @standings())
-  for at in files {
-    if rivals[at] is not none { @settle(at, :rival) }
+  for at, rival_of in @ledger.rivals(@forms, @standings()) {
+    if @is_open(at) and rival_of is not none { @settle(at, :rival) }
   }
 }
 
