@@ -44,9 +44,12 @@ fn Recognition.lasting_doubts(self, leads: Leads) -> Map<Text, Size> {
     (path, digest) = (form.original.path, form.original.digest)
     doubt = @ledger.doubts[doubts.get(path) else continue]
     holders = leads.holders_of(path)
+
+    // It's still where a doubt was found, or it has moved to nobody's path.
     if doubted_paths.has(path) or holders.is_empty() { continue }
 
-    // It may have been renamed over the form of a household that its bytes rule out.
+    // It's settled, unless it may have been renamed over the form of a household that its bytes
+    // rule out. It wasn't renamed if the doubt's own path still has a file.
     clues = if leads.owners.has(digest) { [digest] } else { doubt.digests }
     is_ruled_out = leads.knows_any(clues)
       and not holders.any(slot => clues.any(clue => @household(slot).has_withheld(clue)))

@@ -231,4 +231,9 @@ fn Household.remember_rivals(edit self, taken: Questionnaire, rivals: [Questionn
   if @withheld_digest is some(replaced) and replaced != taken.digest { digests.add(replaced) }
   digests.extend(rivals.map(rival => rival.digest))
   @rival_digests = digests.keys().sorted()
+
+  // Each half is proved by itself, which keeps the search short.
+  prove every rival in rivals { @rival_paths.has(rival.path) }
+  prove every rival in rivals { digests.has(rival.digest) }
+  prove every rival in rivals { @rival_digests.has(rival.digest) }
 }
