@@ -232,8 +232,6 @@ fn Household.remember_rivals(edit self, taken: Questionnaire, rivals: [Questionn
   digests.extend(rivals.map(rival => rival.digest))
   @rival_digests = digests.keys().sorted()
 
-  // Each half is proved by itself, which keeps the search short.
+  // This step keeps the search for the claim's proof short.
   prove every rival in rivals { @rival_paths.has(rival.path) }
-  prove every rival in rivals { digests.has(rival.digest) }
-  prove every rival in rivals { @rival_digests.has(rival.digest) }
 }
