@@ -41,8 +41,8 @@ README.md defines the words that are used here, and gives the limits within whic
 ### Folders and runs
 - The release folder must be new, and its parent must exist, though a dry run checks neither. The source, the
   release and the private folder can't be inside one another.
-- `--first` is refused when there's a ledger. A ledger that's damaged, from a newer version or older than a report
-  beside it is refused.
+- `--first` is required when there's no ledger, and refused when there is. A ledger that's damaged, from a newer
+  version or older than a report beside it is refused.
 - An extension is one or more letters and digits.
 - Modification and access times are 2000-01-01T00:00:00Z. Linux can't set change or birth times, so files are
   written in the order of their new paths. Modes are 644 and 755, less the umask.
@@ -53,8 +53,8 @@ README.md defines the words that are used here, and gives the limits within whic
 - A small group prefers a small partner, then one that's pooled at a higher level, then the smallest. It leaves its
   settlement or region only if no other group there can take it.
 - A questionnaire that's refiled stays with its cohort, whose folder moves up to cover it.
-- Among equal households, those who are withheld as cover or get a stand-in are picked at random, so a dry run may
-  pick others. Cover comes from the version with the most households first.
+- Among equal households, those who get a stand-in or are withheld to hide others are picked at random, so a dry
+  run may pick differently. The withheld come from the version with the most households first.
 - A place's pools are numbered in the order of their first file names.
 
 ### Recognizing
@@ -82,8 +82,8 @@ README.md defines the words that are used here, and gives the limits within whic
 
 ### Lists
 - The list's lines are compared with paths byte for byte, so they needn't be UTF-8, and a line of spaces is refused.
-- A listed file that's in doubt bars the households that know its path, or any bytes that it has had in doubt.
+- A listed file that's in doubt keeps out the households that know its path, or any bytes that it has had in doubt.
 - A household that the list keeps out counts as missing in the report's Decisions too. The warning about versions
-  that are in no `--previous` folder doesn't count a stand-in that the list bars.
+  that are in no `--previous` folder doesn't count a stand-in that the list keeps out.
 - A listed file always gets the list's reason, even if it's a copy. An unlisted copy or rival keeps its own reason.
   Any other file that the list keeps out "may have the answers of a household that asked to be left out".
