@@ -5,6 +5,8 @@ part of ledgers
 fn Recognition.match_corrections(edit self) {
   claim only_matches_added(old @settled, @settled, :corrected)
 
+  if @leads.holders.is_empty() and @leads.owners.is_empty() { return }
+
   @match_by(:corrected, @weigh().by_path)
   @match_moved_corrections(@weigh().by_bytes)
 
